@@ -1,0 +1,3 @@
+// A register cache for chips on slow buses.
+
+pub module
