@@ -1,0 +1,47 @@
+// What a driver's author copies from the datasheet. It's all plain data, so it can be constants.
+
+// How a bit behaves.
+pub type Access =
+  | setting         // It keeps what's written, and only a write changes it.
+  | status          // The hardware sets it, and writes are ignored.
+  | live            // It can be written, and the hardware changes it too, as with a counter.
+  | clear_on_read   // An event that any read of its register clears. Writes are ignored.
+  | clear_on_one    // An event that's cleared by writing 1 to it.
+  | clear_on_zero   // An event that's cleared by writing 0 to it.
+  | clear_on_write  // An event that any write to its register clears.
+  | trigger         // Writing 1 starts an action, and writing 0 does nothing.
+  | queue           // Each read takes an item and each write adds one, as with a FIFO's data port.
+
+// How many bits a register or a field has.
+pub type Width = Int where 1 <= it <= 32
+
+pub data Register {
+  address: u32,
+  // What it holds when the chip powers up.
+  default: u32 = 0,
+  // How the bits behave that none of the chip's fields cover.
+  access: Access = :setting,
+}
+
+// Neighboring bits of a register, of which `shift` is the lowest.
+pub data Field { register: Register, shift: Size, width: Width = 1, access: Access = :setting }
+  where shift + width <= 32
+
+// Returns a word whose lowest bits are set.
+pub fn low_bits(width: Width) -> u32 { u32.max_value() >> (32 - width) }
+
+// Returns the field's bits, where they are in the register.
+pub fn Field.mask(self) -> u32 {
+  claim every bit in 0..32 {
+    ((result >> bit) & 1 == 1) == (@shift <= bit < @shift + @width)
+  }
+
+  low_bits(@width) << @shift
+}
+
+// Returns the field's part of a value that was read from its register.
+pub fn Field.extract(self, word: u32) -> u32 {
+  claim result << @shift == word & @mask()
+
+  (word >> @shift) & low_bits(@width)
+}
