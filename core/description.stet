@@ -23,9 +23,17 @@ pub data Register {
   access: Access = :setting,
 }
 
+pub Register is Shown {
+  fn text(self) -> Text { "register 0x{@address.hex(2)}" }
+}
+
 // Neighboring bits of a register, of which `shift` is the lowest.
 pub data Field { register: Register, shift: Size, width: Width = 1, access: Access = :setting }
   where shift + width <= 32
+
+pub Field is Shown {
+  fn text(self) -> Text { "field {@shift + @width - 1}:{@shift} of {@register}" }
+}
 
 // Returns a word whose lowest bits are set.
 pub fn low_bits(width: Width) -> u32 { u32.max_value() >> (32 - width) }
@@ -44,4 +52,12 @@ pub fn Field.extract(self, word: u32) -> u32 {
   claim result << @shift == word & @mask()
 
   (word >> @shift) & low_bits(@width)
+}
+
+pub data Chip {
+  // How many bits each register has.
+  width: Width = 8,
+  registers: List<Register>,
+  // A field that's a setting, in a register of settings, doesn't have to be listed.
+  fields: List<Field> = [],
 }

@@ -1,0 +1,74 @@
+// Checks a chip's description, and gives each register a numbered slot.
+import ./bits { Bits }
+import ./description { Chip, Field, Register, low_bits }
+
+// What's wrong with a description.
+pub type Mistake =
+  | address_taken(Register)
+  | default_too_wide(Register)
+  | field_too_wide(Field)
+  | unlisted_register(Register)
+  | fields_disagree(Field)
+  | cannot_restore(Register)
+
+Mistake is Shown {
+  fn text(self) -> Text {
+    match self {
+      :address_taken(register) => "{register} shares its address with another"
+      :default_too_wide(register) => "the default of {register} is wider than the chip's registers"
+      :field_too_wide(field) => "{field} is outside the chip's register width"
+      :unlisted_register(register) => "{register} isn't among the chip's registers"
+      :fields_disagree(field) => "{field} overlaps a field with another access"
+      :cannot_restore(register) =>
+        "the settings in {register} can't be written without a side effect"
+    }
+  }
+}
+
+pub data Slot { register: Register, bits: Bits }
+
+pub type Layout { pub readonly slots: List<Slot>, by_address: Map<u32, Size> }
+
+pub fn Layout.new(chip: Chip) -> Layout fails Mistake {
+  slots = chip.registers.map(register => Slot { register, bits: Bits.new() })
+  var layout = Layout { slots, by_address: Map() }
+  layout.index_addresses()
+  layout.assign_bits(chip)
+  layout
+}
+
+// Returns the register's slot, if the chip was described with exactly this register.
+pub fn Layout.find(self, register: Register) -> Size? {
+  claim if result is some(at) { at < @slots.size and @slots[at].register == register }
+
+  at = try @by_address.get(register.address)
+  if @slots[at].register == register { at } else { none }
+}
+
+fn Layout.index_addresses(edit self) fails Mistake {
+  for at, slot in @slots {
+    if @by_address.has(slot.register.address) { fail :address_taken(slot.register) }
+    @by_address[slot.register.address] = at
+  }
+}
+
+fn Layout.assign_bits(edit self, chip: Chip) fails Mistake {
+  all = low_bits(chip.width)
+  for field in chip.fields {
+    at = @find(field.register) else fail :unlisted_register(field.register)
+    if field.mask() & ~all != 0 { fail :field_too_wide(field) }
+    edit bits = @slots[at].bits
+    bits.assign(field.mask(), field.access)
+    if field.mask() & ~bits.having(field.access) != 0 { fail :fields_disagree(field) }
+  }
+
+  for edit slot in @slots {
+    if slot.register.default > all { fail :default_too_wide(slot.register) }
+    slot.bits.assign(all, slot.register.access)
+
+    // A restore would have to choose between losing the settings and losing an event.
+    if slot.bits.setting != 0 and not slot.bits.can_change_alone(slot.bits.setting) {
+      fail :cannot_restore(slot.register)
+    }
+  }
+}

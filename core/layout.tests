@@ -1,0 +1,56 @@
+const control = Register { address: 0x10, default: 0x04 }
+
+fn with_fields(take fields: List<Field>) -> Layout { Layout(Chip { registers: [control], fields }) }
+
+test "bits outside every field have the register's access" {
+  layout = with_fields([Field { register: control, shift: 7, access: :status }])
+  expect layout.find(control) == 0
+  expect layout.slots[0].bits.status == 0x80 and layout.slots[0].bits.setting == 0x7f
+}
+
+test "only a register that was described is found" {
+  layout = with_fields([])
+  expect layout.find(Register { address: 0x11 }) is none
+  expect layout.find(Register { ..control, access: :status }) is none
+}
+
+test "registers need their own addresses, and defaults that fit" {
+  twin = Register { address: 0x10 }
+  expect Layout(Chip { registers: [control, twin] }) fails :address_taken(twin)
+  expect Layout(Chip { width: 2, registers: [control] }) fails :default_too_wide(control)
+  expect Layout(Chip { width: 3, registers: [control] }) succeeds
+}
+
+test "a field has to be inside a listed register" {
+  wide = Field { register: control, shift: 7, width: 2 }
+  expect with_fields([wide]) fails :field_too_wide(wide)
+
+  stray = Register { address: 0x11 }
+  expect with_fields([Field { register: stray, shift: 0 }]) fails :unlisted_register(stray)
+}
+
+test "fields may overlap only if they behave alike" {
+  events = Field { register: control, shift: 0, width: 4, access: :clear_on_one }
+  one_event = Field { ..events, width: 1 }
+  expect with_fields([events, one_event]) succeeds
+
+  setting = Field { register: control, shift: 3, width: 2 }
+  expect with_fields([events, setting]) fails :fields_disagree(setting)
+}
+
+test "settings that couldn't be restored harmlessly are refused" {
+  expect with_fields([
+    Field { register: control, shift: 0, access: each(:clear_on_write, :queue) },
+  ]) fails :cannot_restore(control)
+
+  counter = Field { register: control, shift: 0, access: :live }
+  event = Field { register: control, shift: 1, access: :clear_on_read }
+  expect with_fields([counter, event]) fails :cannot_restore(control)
+  expect with_fields([each(counter, event)]) succeeds
+}
+
+test "a mistake says where it is" {
+  field = Field { register: control, shift: 6, width: 3 }
+  expect "{Mistake.field_too_wide(field)}"
+    == "field 8:6 of register 0x10 is outside the chip's register width"
+}
