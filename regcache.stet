@@ -1,11 +1,149 @@
 // A register cache for chips on slow buses.
+//
+// Describe the chip, make a Cache of it, and provide the Bus around your calls. A change to a
+// setting waits in the cache until a flush. Anything else that needs the chip flushes first, so the
+// chip never acts or answers on settings that are out of date.
 
 pub module
 
+import ./bus { Bus }
 import ./core/description
+import ./core/layout { Layout }
+import ./core/wire { Wire }
 
 pub type Access = description.Access
 pub type Width = description.Width
 pub type Register = description.Register
 pub type Field = description.Field
 pub type Chip = description.Chip
+pub type Mistake = layout.Mistake
+pub type BusFailed = wire.BusFailed
+
+// Why a call was refused. A call that's refused changes nothing, and doesn't use the bus.
+pub type Refusal = not_described(Register) | too_wide(u32) | read_only(Register)
+
+Refusal is Shown {
+  fn text(self) -> Text {
+    match self {
+      :not_described(register) => "that doesn't match the chip's description of {register}"
+      :too_wide(value) => "0x{value.hex(2)} doesn't fit in the register or field"
+      :read_only(register) => "those bits of {register} can't be written"
+    }
+  }
+}
+
+// The lists are indexed by slot. A Cache is unique, as a copy wouldn't know what the other sent.
+pub unique type Cache {
+  layout: Layout,
+  wire: Wire,
+  // The quiet word that gives each register the settings that the driver wants. A run of these can
+  // go straight to the bus.
+  wanted: List<u32>,
+  // The same for the settings that the chip holds, or none if that isn't known.
+  held: List<u32?>,
+  // Every slot in which those two may differ, once each and in no order.
+  pending: List<Size>,
+  is_pending: List<Bool>,
+}
+
+// Returns a cache for a chip that has just powered up or been reset. It doesn't use the bus.
+pub fn Cache.new(chip: Chip) -> Cache fails Mistake {
+  checked = Layout(chip)
+  wanted = checked.slots.map(slot => slot.default_word())
+  Cache {
+    held: wanted.map(word => some(word)),
+    pending: [],
+    is_pending: List.filled(wanted.size, false),
+    wanted,
+    wire: Wire(),
+    layout: checked,
+  }
+}
+
+// Returns a register's value, which comes from the cache only if every bit of it is a setting.
+pub fn Cache.read(edit self, register: Register) -> u32 fails Refusal | BusFailed uses Bus {
+  @read_slot(@slot_of(register))
+}
+
+// Writes a whole register. Its event and trigger bits do what the datasheet says.
+pub fn Cache.write(edit self, register: Register, value: u32) fails Refusal | BusFailed uses Bus {
+  at = @slot_of(register)
+  all = @layout.slots[at].bits.all()
+  if value > all { fail Refusal.too_wide(value) }
+  @change(at, all, value)
+}
+
+// Sends the pending changes. If it fails, those that may not have arrived stay pending.
+pub fn Cache.flush(edit self) fails BusFailed uses Bus {
+  @drop_settled()
+  @pending.sort()
+  for i in 0..@pending.size { @send(@pending[i]) }
+  @drop_settled()
+}
+
+fn Cache.slot_of(self, register: Register) -> Size fails Refusal {
+  @layout.find(register) else fail :not_described(register)
+}
+
+fn Cache.read_slot(edit self, at: Size) -> u32 fails BusFailed {
+  if @layout.slots[at].bits.volatile() == 0 { return @wanted[at] }
+  @flush()
+  @fetch(at)
+}
+
+fn Cache.fetch(edit self, at: Size) -> u32 fails BusFailed {
+  var values = [u32(0)]
+  @wire.read(@layout.slots[at].register, edit values)
+  values[0]
+}
+
+// Writes `value` to the bits in `mask`. If that fails, the wanted settings are as they were.
+fn Cache.change(edit self, at: Size, mask: u32, value: u32) fails Refusal | BusFailed {
+  slot = @layout.slots[at]
+  if mask & slot.bits.writable() == 0 { fail Refusal.read_only(slot.register) }
+
+  word = slot.bits.changing_word(mask, value, cached: @wanted[at], current: 0)
+  if slot.can_wait() and slot.bits.is_quiet(word) {
+    @wanted[at] = slot.bits.quiet_word(word)
+    @mark_pending(at)
+    return
+  }
+
+  @flush()
+  @send_change(at, mask, value)
+  @wanted[at] = slot.bits.quiet_word(word)
+}
+
+// Sends one register's wanted settings.
+fn Cache.send(edit self, at: Size) fails BusFailed {
+  @send_change(at, @layout.slots[at].bits.setting, @wanted[at])
+}
+
+// Writes the bits in `mask` by a transfer of their own, and keeps the register's other bits.
+fn Cache.send_change(edit self, at: Size, mask: u32, value: u32) fails BusFailed {
+  slot = @layout.slots[at]
+  current = if slot.bits.must_read_to_change(mask) { @fetch(at) } else { 0 }
+  word = slot.bits.changing_word(mask, value, cached: @wanted[at], current)
+  @mark_unknown(at)
+  @wire.write(slot.register, [word])
+  @held[at] = slot.bits.quiet_word(word)
+}
+
+fn Cache.mark_pending(edit self, at: Size) {
+  if @is_pending[at] { return }
+  @is_pending[at] = true
+  @pending.push(at)
+}
+
+// A register without settings has nothing to put right, and writing it again could have an effect.
+fn Cache.mark_unknown(edit self, at: Size) {
+  if @layout.slots[at].bits.setting == 0 { return }
+  @held[at] = none
+  @mark_pending(at)
+}
+
+// Takes the slots off the pending list in which the chip already holds what's wanted.
+fn Cache.drop_settled(edit self) {
+  for at in @pending { @is_pending[at] = @held[at] != @wanted[at] }
+  @pending.retain(at => @is_pending[at])
+}

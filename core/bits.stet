@@ -42,6 +42,8 @@ pub fn Bits.volatile(self) -> u32 {
     | @queue
 }
 
+pub fn Bits.writable(self) -> u32 { @all() & ~(@status | @clear_on_read) }
+
 // Gives an access to those bits of the mask that don't have one yet.
 pub fn Bits.assign(edit self, mask: u32, access: Access) {
   claim @having(access) == (old self).having(access) | (mask & ~(old self).all())

@@ -27,6 +27,12 @@ Mistake is Shown {
 
 pub data Slot { register: Register, bits: Bits }
 
+// Returns the quiet word for the settings that the register has at power-up.
+pub fn Slot.default_word(self) -> u32 { @bits.quiet_word(@register.default) }
+
+// Whether its quiet word can be written at any time and any number of times, to the same effect.
+pub fn Slot.can_wait(self) -> Bool { @bits.live | @bits.clear_on_write | @bits.queue == 0 }
+
 pub type Layout { pub readonly slots: List<Slot>, by_address: Map<u32, Size> }
 
 pub fn Layout.new(chip: Chip) -> Layout fails Mistake {
