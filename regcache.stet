@@ -7,7 +7,7 @@
 pub module
 
 import ./bus { Bus }
-import ./core/description
+import ./core/description { low_bits }
 import ./core/layout { Layout }
 import ./core/wire { Wire }
 
@@ -20,7 +20,12 @@ pub type Mistake = layout.Mistake
 pub type BusFailed = wire.BusFailed
 
 // Why a call was refused. A call that's refused changes nothing, and doesn't use the bus.
-pub type Refusal = not_described(Register) | too_wide(u32) | read_only(Register)
+pub type Refusal =
+  | not_described(Register)
+  | too_wide(u32)
+  | read_only(Register)
+  | not_clearable(Field)
+  | would_lose_events(Field)
 
 Refusal is Shown {
   fn text(self) -> Text {
@@ -28,6 +33,8 @@ Refusal is Shown {
       :not_described(register) => "that doesn't match the chip's description of {register}"
       :too_wide(value) => "0x{value.hex(2)} doesn't fit in the register or field"
       :read_only(register) => "those bits of {register} can't be written"
+      :not_clearable(field) => "{field} isn't an event that a write clears"
+      :would_lose_events(field) => "using {field} alone would lose what's in another field"
     }
   }
 }
@@ -73,6 +80,37 @@ pub fn Cache.write(edit self, register: Register, value: u32) fails Refusal | Bu
   @change(at, all, value)
 }
 
+// Returns one field, by reading its register. If that would clear another field, it's refused, so
+// read the register and extract each of its fields.
+pub fn Cache.get(edit self, field: Field) -> u32 fails Refusal | BusFailed uses Bus {
+  at = @slot_of_field(field)
+  if not @layout.slots[at].bits.can_read_alone(field.mask()) {
+    fail Refusal.would_lose_events(field)
+  }
+
+  field.extract(@read_slot(at))
+}
+
+// Writes one field. The register's other settings are kept, and its other events stay pending.
+pub fn Cache.set(edit self, field: Field, value: u32) fails Refusal | BusFailed uses Bus {
+  at = @slot_of_field(field)
+  if value > low_bits(field.width) { fail Refusal.too_wide(value) }
+  if not @layout.slots[at].bits.can_change_alone(field.mask()) {
+    fail Refusal.would_lose_events(field)
+  }
+
+  @change(at, field.mask(), value << field.shift)
+}
+
+// Clears the events in one field, by whichever write does that.
+pub fn Cache.clear(edit self, field: Field) fails Refusal | BusFailed uses Bus {
+  match field.access {
+    :clear_on_one => @set(field, low_bits(field.width))
+    :clear_on_zero | :clear_on_write => @set(field, 0)
+    else => fail Refusal.not_clearable(field)
+  }
+}
+
 // Sends the pending changes. If it fails, those that may not have arrived stay pending.
 pub fn Cache.flush(edit self) fails BusFailed uses Bus {
   @drop_settled()
@@ -83,6 +121,16 @@ pub fn Cache.flush(edit self) fails BusFailed uses Bus {
 
 fn Cache.slot_of(self, register: Register) -> Size fails Refusal {
   @layout.find(register) else fail :not_described(register)
+}
+
+// A field that disagrees with the description may be an event that was left out of it.
+fn Cache.slot_of_field(self, field: Field) -> Size fails Refusal {
+  at = @slot_of(field.register)
+  if field.mask() & ~@layout.slots[at].bits.having(field.access) != 0 {
+    fail :not_described(field.register)
+  }
+
+  at
 }
 
 fn Cache.read_slot(edit self, at: Size) -> u32 fails BusFailed {
