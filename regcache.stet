@@ -7,6 +7,7 @@
 pub module
 
 import ./bus { Bus }
+import ./core/bursts { Burst }
 import ./core/description { low_bits }
 import ./core/layout { Layout }
 import ./core/wire { Wire }
@@ -16,6 +17,8 @@ pub type Width = description.Width
 pub type Register = description.Register
 pub type Field = description.Field
 pub type Chip = description.Chip
+pub type Link = bursts.Link
+pub type BurstSize = bursts.BurstSize
 pub type Mistake = layout.Mistake
 pub type BusFailed = wire.BusFailed
 
@@ -42,6 +45,7 @@ Refusal is Shown {
 // The lists are indexed by slot. A Cache is unique, as a copy wouldn't know what the other sent.
 pub unique type Cache {
   layout: Layout,
+  link: Link,
   wire: Wire,
   // The quiet word that gives each register the settings that the driver wants. A run of these can
   // go straight to the bus.
@@ -54,7 +58,7 @@ pub unique type Cache {
 }
 
 // Returns a cache for a chip that has just powered up or been reset. It doesn't use the bus.
-pub fn Cache.new(chip: Chip) -> Cache fails Mistake {
+pub fn Cache.new(chip: Chip, link: Link = Link {}) -> Cache fails Mistake {
   checked = Layout(chip)
   wanted = checked.slots.map(slot => slot.default_word())
   Cache {
@@ -62,6 +66,7 @@ pub fn Cache.new(chip: Chip) -> Cache fails Mistake {
     pending: [],
     is_pending: List.filled(wanted.size, false),
     wanted,
+    link,
     wire: Wire(),
     layout: checked,
   }
@@ -70,6 +75,34 @@ pub fn Cache.new(chip: Chip) -> Cache fails Mistake {
 // Returns a register's value, which comes from the cache only if every bit of it is a setting.
 pub fn Cache.read(edit self, register: Register) -> u32 fails Refusal | BusFailed uses Bus {
   @read_slot(@slot_of(register))
+}
+
+// Reads registers in the order given. Those that need the bus are read in one burst wherever their
+// addresses are consecutive, up to the link's limit.
+pub fn Cache.read_many(edit self, registers: [Register]) -> List<u32> fails Refusal | BusFailed
+    uses Bus {
+  slots = registers.map(register => @slot_of(register))
+  var values = slots.map(at => @wanted[at]), start = 0
+  is_volatile = slots.map(at => @layout.slots[at].bits.volatile() != 0)
+  if is_volatile.has(true) { @flush() }
+
+  while start < slots.size {
+    var end = start + 1
+    if is_volatile[start] {
+      while end < slots.size
+          and end - start < @link.max_burst
+          and is_volatile[end]
+          and registers[end].follows(registers[end - 1]) {
+        end += 1
+      }
+
+      @wire.read(registers[start], edit values[start..end])
+    }
+
+    start = end
+  }
+
+  values
 }
 
 // Writes a whole register. Its event and trigger bits do what the datasheet says.
@@ -112,12 +145,7 @@ pub fn Cache.clear(edit self, field: Field) fails Refusal | BusFailed uses Bus {
 }
 
 // Sends the pending changes. If it fails, those that may not have arrived stay pending.
-pub fn Cache.flush(edit self) fails BusFailed uses Bus {
-  @drop_settled()
-  @pending.sort()
-  for i in 0..@pending.size { @send(@pending[i]) }
-  @drop_settled()
-}
+pub fn Cache.flush(edit self) fails BusFailed uses Bus { @send_pending() }
 
 fn Cache.slot_of(self, register: Register) -> Size fails Refusal {
   @layout.find(register) else fail :not_described(register)
@@ -162,9 +190,33 @@ fn Cache.change(edit self, at: Size, mask: u32, value: u32) fails Refusal | BusF
   @wanted[at] = slot.bits.quiet_word(word)
 }
 
-// Sends one register's wanted settings.
-fn Cache.send(edit self, at: Size) fails BusFailed {
-  @send_change(at, @layout.slots[at].bits.setting, @wanted[at])
+fn Cache.send_pending(edit self) fails BusFailed {
+  @drop_settled()
+  if @pending.is_empty() { return }
+
+  @pending.sort()
+  var planned = List<Burst>()
+  for run in @pending.chunks_by(at => @layout.slots[at].run) {
+    bursts.plan(run, @link, edit planned)
+  }
+
+  for burst in planned { @send_burst(burst) }
+  @drop_settled()
+}
+
+fn Cache.send_burst(edit self, burst: Burst) fails BusFailed {
+  first = @layout.slots[burst.start]
+  if not first.can_wait() {
+    @send_change(burst.start, first.bits.setting, @wanted[burst.start])
+    return
+  }
+
+  @wire.write(first.register, @wanted[burst.start..burst.end]) catch failure {
+    for at in burst.start..burst.end { @mark_unknown(at) }
+    fail failure
+  }
+
+  for at in burst.start..burst.end { @held[at] = @wanted[at] }
 }
 
 // Writes the bits in `mask` by a transfer of their own, and keeps the register's other bits.

@@ -27,6 +27,9 @@ pub Register is Shown {
   fn text(self) -> Text { "register 0x{@address.hex(2)}" }
 }
 
+// Whether a burst that reaches the other register goes on to this one.
+pub fn Register.follows(self, other: Register) -> Bool { Int(@address) == Int(other.address) + 1 }
+
 // Neighboring bits of a register, of which `shift` is the lowest.
 pub data Field { register: Register, shift: Size, width: Width = 1, access: Access = :setting }
   where shift + width <= 32

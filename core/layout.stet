@@ -25,7 +25,12 @@ Mistake is Shown {
   }
 }
 
-pub data Slot { register: Register, bits: Bits }
+pub data Slot {
+  register: Register,
+  bits: Bits,
+  // Slots with the same run are at consecutive addresses, and one burst may write any span of them.
+  run: Size = 0,
+}
 
 // Returns the quiet word for the settings that the register has at power-up.
 pub fn Slot.default_word(self) -> u32 { @bits.quiet_word(@register.default) }
@@ -33,6 +38,7 @@ pub fn Slot.default_word(self) -> u32 { @bits.quiet_word(@register.default) }
 // Whether its quiet word can be written at any time and any number of times, to the same effect.
 pub fn Slot.can_wait(self) -> Bool { @bits.live | @bits.clear_on_write | @bits.queue == 0 }
 
+// The slots that can wait come first, in order of address. The rest follow as they were described.
 pub type Layout { pub readonly slots: List<Slot>, by_address: Map<u32, Size> }
 
 pub fn Layout.new(chip: Chip) -> Layout fails Mistake {
@@ -40,6 +46,8 @@ pub fn Layout.new(chip: Chip) -> Layout fails Mistake {
   var layout = Layout { slots, by_address: Map() }
   layout.index_addresses()
   layout.assign_bits(chip)
+  layout.arrange_in_runs()
+  layout.index_addresses()
   layout
 }
 
@@ -52,6 +60,7 @@ pub fn Layout.find(self, register: Register) -> Size? {
 }
 
 fn Layout.index_addresses(edit self) fails Mistake {
+  @by_address.clear()
   for at, slot in @slots {
     if @by_address.has(slot.register.address) { fail :address_taken(slot.register) }
     @by_address[slot.register.address] = at
@@ -77,4 +86,19 @@ fn Layout.assign_bits(edit self, chip: Chip) fails Mistake {
       fail :cannot_restore(slot.register)
     }
   }
+}
+
+fn Layout.arrange_in_runs(edit self) {
+  @slots.sort_by(slot => if slot.can_wait() { (0, slot.register.address) } else { (1, 0) })
+  for at in 1..@slots.size {
+    @slots[at].run = if can_share_burst(@slots[at - 1], @slots[at]) {
+      @slots[at - 1].run
+    } else {
+      at
+    }
+  }
+}
+
+fn can_share_burst(earlier: Slot, later: Slot) -> Bool {
+  earlier.can_wait() and later.can_wait() and later.register.follows(earlier.register)
 }
