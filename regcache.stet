@@ -16,6 +16,7 @@ pub type Access = description.Access
 pub type Width = description.Width
 pub type Register = description.Register
 pub type Field = description.Field
+pub type BankSelector = description.BankSelector
 pub type Chip = description.Chip
 pub type Link = bursts.Link
 pub type BurstSize = bursts.BurstSize
@@ -67,7 +68,7 @@ pub fn Cache.new(chip: Chip, link: Link = Link {}) -> Cache fails Mistake {
     is_pending: List.filled(wanted.size, false),
     wanted,
     link,
-    wire: Wire(),
+    wire: Wire(chip),
     layout: checked,
   }
 }
@@ -200,8 +201,16 @@ fn Cache.send_pending(edit self) fails BusFailed {
     bursts.plan(run, @link, edit planned)
   }
 
+  if planned.size > 1 { planned.sort_by(burst => @turn_of(burst)) }
   for burst in planned { @send_burst(burst) }
   @drop_settled()
+}
+
+// Starting with the bank that's already selected saves selecting it again. Otherwise bursts keep
+// the order of their slots.
+fn Cache.turn_of(self, burst: Burst) -> Int {
+  first = @layout.slots[burst.start]
+  if first.can_wait() and @wire.can_see(first.register) { 0 } else { 1 }
 }
 
 fn Cache.send_burst(edit self, burst: Burst) fails BusFailed {

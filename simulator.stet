@@ -21,7 +21,9 @@ pub type Effect =
 type Cell { register: Register, accesses: List<Access>, value: u32 }
 
 pub type Simulator {
+  chip: Chip,
   cells: List<Cell>,
+  bank: u32,
   // How many more registers the bus will move before a transfer fails.
   until_fault: Size? = none,
   transfers: List<Transfer> = [],
@@ -36,7 +38,7 @@ pub fn Simulator.new(chip: Chip) -> Simulator {
     value: register.default,
   })
 
-  Simulator { cells }
+  Simulator { chip, cells, bank: chip.bank_selector?.default else 0 }
 }
 
 fn access_of(chip: Chip, register: Register, bit: Int) -> Access {
@@ -107,6 +109,11 @@ fn Simulator.read_one(edit self, address: u32) -> u32 {
 }
 
 fn Simulator.write_one(edit self, address: u32, word: u32) {
+  if @chip.bank_selector?.address == address {
+    @bank = word
+    return
+  }
+
   edit cell = @cells[@position_at(address)]
   var cleared: u32 = 0, started: u32 = 0, added: u32 = 0
   for bit, access in cell.accesses {
@@ -134,6 +141,10 @@ fn Simulator.position_of(self, register: Register) -> Size {
 }
 
 fn Simulator.position_at(self, address: u32) -> Size {
-  @cells.find_where(cell => cell.register.address == address)
+  @cells.find_where(cell => @is_at(cell.register, address))
     else panic("a transfer reached an address that wasn't described")
+}
+
+fn Simulator.is_at(self, register: Register, address: u32) -> Bool {
+  register.address == address and (register.bank is not some(bank) or bank == @bank)
 }

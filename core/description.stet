@@ -17,6 +17,8 @@ pub type Width = Int where 1 <= it <= 32
 
 pub data Register {
   address: u32,
+  // What the bank selector has to hold, or none if the register is there in every bank.
+  bank: u16? = none,
   // What it holds when the chip powers up.
   default: u32 = 0,
   // How the bits behave that none of the chip's fields cover.
@@ -24,11 +26,16 @@ pub data Register {
 }
 
 pub Register is Shown {
-  fn text(self) -> Text { "register 0x{@address.hex(2)}" }
+  fn text(self) -> Text {
+    name = "register 0x{@address.hex(2)}"
+    if @bank is some(bank) { "{name} in bank {bank}" } else { name }
+  }
 }
 
 // Whether a burst that reaches the other register goes on to this one.
-pub fn Register.follows(self, other: Register) -> Bool { Int(@address) == Int(other.address) + 1 }
+pub fn Register.follows(self, other: Register) -> Bool {
+  @bank == other.bank and Int(@address) == Int(other.address) + 1
+}
 
 // Neighboring bits of a register, of which `shift` is the lowest.
 pub data Field { register: Register, shift: Size, width: Width = 1, access: Access = :setting }
@@ -57,10 +64,15 @@ pub fn Field.extract(self, word: u32) -> u32 {
   (word >> @shift) & low_bits(@width)
 }
 
+// The register that chooses a bank. It's there in every bank, and only the cache writes it, so it
+// isn't listed with the others.
+pub data BankSelector { address: u32, default: u16 = 0 }
+
 pub data Chip {
   // How many bits each register has.
   width: Width = 8,
   registers: List<Register>,
   // A field that's a setting, in a register of settings, doesn't have to be listed.
   fields: List<Field> = [],
+  bank_selector: BankSelector? = none,
 }

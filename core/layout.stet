@@ -5,6 +5,7 @@ import ./description { Chip, Field, Register, low_bits }
 // What's wrong with a description.
 pub type Mistake =
   | address_taken(Register)
+  | cannot_select_bank(Register)
   | default_too_wide(Register)
   | field_too_wide(Field)
   | unlisted_register(Register)
@@ -15,6 +16,7 @@ Mistake is Shown {
   fn text(self) -> Text {
     match self {
       :address_taken(register) => "{register} shares its address with another"
+      :cannot_select_bank(register) => "there's no bank selector that can reach {register}"
       :default_too_wide(register) => "the default of {register} is wider than the chip's registers"
       :field_too_wide(field) => "{field} is outside the chip's register width"
       :unlisted_register(register) => "{register} isn't among the chip's registers"
@@ -38,10 +40,12 @@ pub fn Slot.default_word(self) -> u32 { @bits.quiet_word(@register.default) }
 // Whether its quiet word can be written at any time and any number of times, to the same effect.
 pub fn Slot.can_wait(self) -> Bool { @bits.live | @bits.clear_on_write | @bits.queue == 0 }
 
-// The slots that can wait come first, in order of address. The rest follow as they were described.
-pub type Layout { pub readonly slots: List<Slot>, by_address: Map<u32, Size> }
+// The slots that can wait come first, in order of bank and address. The rest follow as they were
+// described.
+pub type Layout { pub readonly slots: List<Slot>, by_address: Map<Int, Size> }
 
 pub fn Layout.new(chip: Chip) -> Layout fails Mistake {
+  check_addresses(chip)
   slots = chip.registers.map(register => Slot { register, bits: Bits.new() })
   var layout = Layout { slots, by_address: Map() }
   layout.index_addresses()
@@ -55,16 +59,45 @@ pub fn Layout.new(chip: Chip) -> Layout fails Mistake {
 pub fn Layout.find(self, register: Register) -> Size? {
   claim if result is some(at) { at < @slots.size and @slots[at].register == register }
 
-  at = try @by_address.get(register.address)
+  at = try @by_address.get(full_address(register))
   if @slots[at].register == register { at } else { none }
 }
 
-fn Layout.index_addresses(edit self) fails Mistake {
-  @by_address.clear()
-  for at, slot in @slots {
-    if @by_address.has(slot.register.address) { fail :address_taken(slot.register) }
-    @by_address[slot.register.address] = at
+// Returns the bank and the address as one number, which sorts by bank first.
+fn full_address(register: Register) -> Int {
+  page = if register.bank is some(bank) { Int(bank) + 1 } else { 0 }
+  page * (1 << 32) + register.address
+}
+
+// Checks that every register can be reached, and that no transfer could mean two of them.
+fn check_addresses(chip: Chip) fails Mistake {
+  var everything = List<Register>()
+  if chip.bank_selector is some(selector) {
+    register = Register { address: selector.address, default: selector.default }
+    if selector.default > low_bits(chip.width) { fail :default_too_wide(register) }
+    everything.push(register)
   }
+
+  everything.extend(chip.registers)
+  var taken = Set<Int>()
+  for register in everything {
+    if not taken.add(full_address(register)) { fail :address_taken(register) }
+  }
+
+  for register in everything {
+    bank = register.bank else continue
+    if chip.bank_selector is none or bank > low_bits(chip.width) {
+      fail :cannot_select_bank(register)
+    }
+
+    if taken.has(full_address(Register { ..register, bank: none })) {
+      fail :address_taken(register)
+    }
+  }
+}
+
+fn Layout.index_addresses(edit self) {
+  for at, slot in @slots { @by_address[full_address(slot.register)] = at }
 }
 
 fn Layout.assign_bits(edit self, chip: Chip) fails Mistake {
@@ -89,7 +122,7 @@ fn Layout.assign_bits(edit self, chip: Chip) fails Mistake {
 }
 
 fn Layout.arrange_in_runs(edit self) {
-  @slots.sort_by(slot => if slot.can_wait() { (0, slot.register.address) } else { (1, 0) })
+  @slots.sort_by(slot => if slot.can_wait() { (0, full_address(slot.register)) } else { (1, 0) })
   for at in 1..@slots.size {
     @slots[at].run = if can_share_burst(@slots[at - 1], @slots[at]) {
       @slots[at - 1].run

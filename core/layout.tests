@@ -1,3 +1,5 @@
+import ./description { BankSelector }
+
 const control = Register { address: 0x10, default: 0x04 }
 
 fn with_fields(take fields: List<Field>) -> Layout { Layout(Chip { registers: [control], fields }) }
@@ -19,6 +21,29 @@ test "registers need their own addresses, and defaults that fit" {
   expect Layout(Chip { registers: [control, twin] }) fails :address_taken(twin)
   expect Layout(Chip { width: 2, registers: [control] }) fails :default_too_wide(control)
   expect Layout(Chip { width: 3, registers: [control] }) succeeds
+}
+
+test "every bank has to be reachable" {
+  banked = Register { address: 0x20, bank: 256 }
+  bank_selector = BankSelector { address: 0x7f }
+  expect Layout(Chip { width: 9, registers: [banked] }) fails :cannot_select_bank(banked)
+  expect Layout(Chip { registers: [banked], bank_selector }) fails :cannot_select_bank(banked)
+  expect Layout(Chip { width: 9, registers: [banked], bank_selector }) succeeds
+  expect Layout(Chip {
+    registers: [],
+    bank_selector: BankSelector { address: 0, default: 256 },
+  }) fails :default_too_wide(_)
+}
+
+test "only registers in different banks can share an address" {
+  first = Register { address: 0x20, bank: 0 }
+  bank_selector = BankSelector { address: 0x7f }
+  expect Layout(Chip { registers: [first, Register { ..first, bank: 1 }], bank_selector }) succeeds
+
+  clash = Register { address: each(0x10, 0x20, 0x7f), bank: 0 }
+  expect Layout(Chip { registers: [first, clash, control], bank_selector }) fails :address_taken(
+    clash
+  )
 }
 
 test "a field has to be inside a listed register" {
