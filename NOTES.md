@@ -11,5 +11,5 @@
 3. After a flush, the chip's settings equal those that the same writes made singly would leave.
 4. After the chip sleeps, my settings come back, and only those that differ from the defaults are written.
 5. Nothing happens on the chip that I didn't ask for. No flush, bridge or restore clears an event, starts an action, feeds a queue or touches an address that I didn't describe.
-6. A call that succeeds leaves no group unlocked.
+6. Every locked group is locked again by the end of any call that uses the bus and succeeds.
 7. A bus failure loses no change that was accepted. The next flush that succeeds puts the chip right.

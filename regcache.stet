@@ -17,6 +17,7 @@ pub type Width = description.Width
 pub type Register = description.Register
 pub type Field = description.Field
 pub type BankSelector = description.BankSelector
+pub type LockedGroup = description.LockedGroup
 pub type Chip = description.Chip
 pub type Link = bursts.Link
 pub type BurstSize = bursts.BurstSize
@@ -146,7 +147,10 @@ pub fn Cache.clear(edit self, field: Field) fails Refusal | BusFailed uses Bus {
 }
 
 // Sends the pending changes. If it fails, those that may not have arrived stay pending.
-pub fn Cache.flush(edit self) fails BusFailed uses Bus { @send_pending() }
+pub fn Cache.flush(edit self) fails BusFailed uses Bus {
+  @send_pending()
+  @wire.lock_all()
+}
 
 fn Cache.slot_of(self, register: Register) -> Size fails Refusal {
   @layout.find(register) else fail :not_described(register)
@@ -186,8 +190,9 @@ fn Cache.change(edit self, at: Size, mask: u32, value: u32) fails Refusal | BusF
     return
   }
 
-  @flush()
+  @send_pending()
   @send_change(at, mask, value)
+  @wire.lock_all()
   @wanted[at] = slot.bits.quiet_word(word)
 }
 
@@ -210,7 +215,7 @@ fn Cache.send_pending(edit self) fails BusFailed {
 // the order of their slots.
 fn Cache.turn_of(self, burst: Burst) -> Int {
   first = @layout.slots[burst.start]
-  if first.can_wait() and @wire.can_see(first.register) { 0 } else { 1 }
+  if first.can_wait() and first.group is none and @wire.can_see(first.register) { 0 } else { 1 }
 }
 
 fn Cache.send_burst(edit self, burst: Burst) fails BusFailed {
@@ -220,6 +225,7 @@ fn Cache.send_burst(edit self, burst: Burst) fails BusFailed {
     return
   }
 
+  @wire.unlock_only(first.group)
   @wire.write(first.register, @wanted[burst.start..burst.end]) catch failure {
     for at in burst.start..burst.end { @mark_unknown(at) }
     fail failure
@@ -231,6 +237,7 @@ fn Cache.send_burst(edit self, burst: Burst) fails BusFailed {
 // Writes the bits in `mask` by a transfer of their own, and keeps the register's other bits.
 fn Cache.send_change(edit self, at: Size, mask: u32, value: u32) fails BusFailed {
   slot = @layout.slots[at]
+  @wire.unlock_only(slot.group)
   current = if slot.bits.must_read_to_change(mask) { @fetch(at) } else { 0 }
   word = slot.bits.changing_word(mask, value, cached: @wanted[at], current)
   @mark_unknown(at)

@@ -6,7 +6,7 @@
 pub module
 
 import ./bus { Bus }
-import ./regcache { Access, Chip, Field, Register }
+import ./regcache { Access, Chip, Field, LockedGroup, Register }
 
 // A transfer's first address, and its size or its values.
 pub type Transfer = read(u32, Size) | write(u32, List<u32>)
@@ -20,9 +20,13 @@ pub type Effect =
 
 type Cell { register: Register, accesses: List<Access>, value: u32 }
 
+// `recent` has the latest values that were written to the group's key register.
+type Lock { group: LockedGroup, recent: List<u32> = [], is_open: Bool = false }
+
 pub type Simulator {
   chip: Chip,
   cells: List<Cell>,
+  locks: List<Lock>,
   bank: u32,
   // How many more registers the bus will move before a transfer fails.
   until_fault: Size? = none,
@@ -38,7 +42,8 @@ pub fn Simulator.new(chip: Chip) -> Simulator {
     value: register.default,
   })
 
-  Simulator { chip, cells, bank: chip.bank_selector?.default else 0 }
+  locks = chip.locked_groups.map(group => Lock { group })
+  Simulator { chip, cells, locks, bank: chip.bank_selector?.default else 0 }
 }
 
 fn access_of(chip: Chip, register: Register, bit: Int) -> Access {
@@ -53,6 +58,8 @@ fn access_of(chip: Chip, register: Register, bit: Int) -> Access {
 
 // Returns what a register holds, without a transfer or an effect.
 pub fn Simulator.peek(self, register: Register) -> u32 { @cells[@position_of(register)].value }
+
+pub fn Simulator.is_all_locked(self) -> Bool { @locks.all(lock => not lock.is_open) }
 
 // Changes a field as the hardware would, such as to raise an event.
 pub fn Simulator.poke(edit self, field: Field, value: u32) {
@@ -114,7 +121,29 @@ fn Simulator.write_one(edit self, address: u32, word: u32) {
     return
   }
 
-  edit cell = @cells[@position_at(address)]
+  var is_key = false
+  for i in 0..@locks.size {
+    if @is_at(@locks[i].group.key_register(), address) {
+      @locks[i].turn(word)
+      is_key = true
+    }
+  }
+
+  if is_key { return }
+  at = @position_at(address)
+  register = @cells[at].register
+  if @locks.all(lock => lock.is_open or not lock.group.registers.has(register)) { @store(at, word) }
+}
+
+fn Lock.turn(edit self, word: u32) {
+  @recent.push(word)
+  if @recent.size > @group.keys.size { _ = @recent.remove(0) }
+  if @recent == @group.keys { @is_open = true }
+  if word == @group.relock { @is_open = false }
+}
+
+fn Simulator.store(edit self, at: Size, word: u32) {
+  edit cell = @cells[at]
   var cleared: u32 = 0, started: u32 = 0, added: u32 = 0
   for bit, access in cell.accesses {
     mask: u32 = 1 << bit

@@ -60,3 +60,18 @@ test "a fault cuts one burst short" {
   expect chip.peek(low) == 3 and chip.peek(high) == 2
   with Bus = edit chip { expect Bus.write(0, [5, 6]) == :done }
 }
+
+test "a locked register only takes a write between its keys and the relock" {
+  group = LockedGroup { key_address: 9, keys: [1, 2], registers: [low] }
+  var chip = Simulator(Chip { registers: [low, high], locked_groups: [group] })
+  for (key, expected) in [(u32(2), u32(0x11)), (1, 0x11), (2, 2), (7, 7), (0, 7)] {
+    with Bus = edit chip {
+      expect Bus.write(9, [key]) == :done
+      expect Bus.write(0, [key, key]) == :done
+    }
+
+    expect chip.peek(low) == expected and chip.peek(high) == key
+  }
+
+  expect chip.is_all_locked()
+}

@@ -68,6 +68,22 @@ pub fn Field.extract(self, word: u32) -> u32 {
 // isn't listed with the others.
 pub data BankSelector { address: u32, default: u16 = 0 }
 
+// Registers that ignore writes until their keys are written. They're locked at power-up, can always
+// be read, and stay unlocked until `relock` is written.
+pub data LockedGroup {
+  // Where the keys go. Only the cache writes that register, so it isn't listed with the others.
+  // Several groups may share it.
+  key_address: u32,
+  key_bank: u16? = none,
+  keys: List<u32>,
+  relock: u32 = 0,
+  registers: List<Register>,
+}
+
+pub fn LockedGroup.key_register(self) -> Register {
+  Register { address: @key_address, bank: @key_bank }
+}
+
 pub data Chip {
   // How many bits each register has.
   width: Width = 8,
@@ -75,4 +91,5 @@ pub data Chip {
   // A field that's a setting, in a register of settings, doesn't have to be listed.
   fields: List<Field> = [],
   bank_selector: BankSelector? = none,
+  locked_groups: List<LockedGroup> = [],
 }

@@ -11,6 +11,8 @@ pub type Mistake =
   | unlisted_register(Register)
   | fields_disagree(Field)
   | cannot_restore(Register)
+  | bad_keys(Register)
+  | in_two_groups(Register)
 
 Mistake is Shown {
   fn text(self) -> Text {
@@ -23,6 +25,8 @@ Mistake is Shown {
       :fields_disagree(field) => "{field} overlaps a field with another access"
       :cannot_restore(register) =>
         "the settings in {register} can't be written without a side effect"
+      :bad_keys(register) => "the keys for {register} are missing, too wide, or include the relock"
+      :in_two_groups(register) => "{register} is in two locked groups"
     }
   }
 }
@@ -30,6 +34,8 @@ Mistake is Shown {
 pub data Slot {
   register: Register,
   bits: Bits,
+  // Its position among the chip's locked groups.
+  group: Size? = none,
   // Slots with the same run are at consecutive addresses, and one burst may write any span of them.
   run: Size = 0,
 }
@@ -40,8 +46,8 @@ pub fn Slot.default_word(self) -> u32 { @bits.quiet_word(@register.default) }
 // Whether its quiet word can be written at any time and any number of times, to the same effect.
 pub fn Slot.can_wait(self) -> Bool { @bits.live | @bits.clear_on_write | @bits.queue == 0 }
 
-// The slots that can wait come first, in order of bank and address. The rest follow as they were
-// described.
+// The slots that can wait come first, in order of group, bank and address. The rest follow as they
+// were described.
 pub type Layout { pub readonly slots: List<Slot>, by_address: Map<Int, Size> }
 
 pub fn Layout.new(chip: Chip) -> Layout fails Mistake {
@@ -50,6 +56,7 @@ pub fn Layout.new(chip: Chip) -> Layout fails Mistake {
   var layout = Layout { slots, by_address: Map() }
   layout.index_addresses()
   layout.assign_bits(chip)
+  layout.assign_groups(chip)
   layout.arrange_in_runs()
   layout.index_addresses()
   layout
@@ -78,6 +85,7 @@ fn check_addresses(chip: Chip) fails Mistake {
     everything.push(register)
   }
 
+  for group in chip.locked_groups { everything.push_unique(group.key_register()) }
   everything.extend(chip.registers)
   var taken = Set<Int>()
   for register in everything {
@@ -121,8 +129,23 @@ fn Layout.assign_bits(edit self, chip: Chip) fails Mistake {
   }
 }
 
+fn Layout.assign_groups(edit self, chip: Chip) fails Mistake {
+  for number, group in chip.locked_groups {
+    is_too_wide = (group.keys + [group.relock]).any(value => value > low_bits(chip.width))
+    if is_too_wide or group.keys.is_empty() or group.keys.has(group.relock) {
+      fail :bad_keys(group.key_register())
+    }
+
+    for register in group.registers {
+      at = @find(register) else fail :unlisted_register(register)
+      if @slots[at].group is some(other) and other != number { fail :in_two_groups(register) }
+      @slots[at].group = number
+    }
+  }
+}
+
 fn Layout.arrange_in_runs(edit self) {
-  @slots.sort_by(slot => if slot.can_wait() { (0, full_address(slot.register)) } else { (1, 0) })
+  @slots.sort_by(slot => slot.rank())
   for at in 1..@slots.size {
     @slots[at].run = if can_share_burst(@slots[at - 1], @slots[at]) {
       @slots[at - 1].run
@@ -132,6 +155,14 @@ fn Layout.arrange_in_runs(edit self) {
   }
 }
 
+// The sort is stable, so slots of the same rank stay as they were described.
+fn Slot.rank(self) -> (Bool, Int, Int) {
+  if @can_wait() { (false, @group else -1, full_address(@register)) } else { (true, 0, 0) }
+}
+
 fn can_share_burst(earlier: Slot, later: Slot) -> Bool {
-  earlier.can_wait() and later.can_wait() and later.register.follows(earlier.register)
+  earlier.can_wait()
+    and later.can_wait()
+    and earlier.group == later.group
+    and later.register.follows(earlier.register)
 }

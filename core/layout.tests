@@ -1,4 +1,4 @@
-import ./description { BankSelector }
+import ./description { BankSelector, LockedGroup }
 
 const control = Register { address: 0x10, default: 0x04 }
 
@@ -72,6 +72,27 @@ test "settings that couldn't be restored harmlessly are refused" {
   event = Field { register: control, shift: 1, access: :clear_on_read }
   expect with_fields([counter, event]) fails :cannot_restore(control)
   expect with_fields([each(counter, event)]) succeeds
+}
+
+const group = LockedGroup { key_address: 0x70, keys: [0xca, 0x53], registers: [control] }
+
+fn with_groups(take locked_groups: List<LockedGroup>) -> Layout {
+  Layout(Chip { registers: [control], locked_groups })
+}
+
+test "a locked group needs keys that work" {
+  keys: List<u32> = each([], [0x100], [1, 0])
+  expect with_groups([LockedGroup { ..group, keys }]) fails :bad_keys(_)
+  expect with_groups([LockedGroup { ..group, relock: 0x100 }]) fails :bad_keys(_)
+  expect with_groups([LockedGroup { ..group, key_address: 0x10 }]) fails :address_taken(control)
+  expect with_groups([LockedGroup { ..group, key_bank: 1 }]) fails :cannot_select_bank(_)
+}
+
+test "a locked register is listed, and in one group" {
+  stray = Register { address: 0x11 }
+  expect with_groups([LockedGroup { ..group, registers: [stray] }]) fails :unlisted_register(stray)
+  expect with_groups([group, group]) fails :in_two_groups(control)
+  expect with_groups([group, LockedGroup { ..group, keys: [1], registers: [] }]) succeeds
 }
 
 test "a mistake says where it is" {

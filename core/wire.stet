@@ -1,7 +1,6 @@
-// Makes the transfers, and selects the bank that each needs. Nothing else in the cache uses the
-// bus.
+// Makes the transfers, selects their banks and works the locks. Nothing else uses the bus.
 import ../bus { Bus }
-import ./description { BankSelector, Chip, Register }
+import ./description { BankSelector, Chip, LockedGroup, Register }
 
 // A transfer didn't finish, so any part of it may have arrived.
 pub data BusFailed {}
@@ -14,11 +13,20 @@ pub type Wire {
   selector: BankSelector?,
   // The bank that's selected, or none if that isn't known.
   bank: u16?,
+  groups: List<LockedGroup>,
+  // The group that's known to be unlocked.
+  unlocked: Size? = none,
+  // Every group that may be unlocked, or may have had some of its keys.
+  to_relock: List<Size> = [],
 }
 
 // Returns the wire to a chip that has just powered up.
 pub fn Wire.new(chip: Chip) -> Wire {
-  Wire { selector: chip.bank_selector, bank: chip.bank_selector?.default }
+  Wire {
+    selector: chip.bank_selector,
+    bank: chip.bank_selector?.default,
+    groups: chip.locked_groups,
+  }
 }
 
 // Whether the register can be reached without changing banks.
@@ -36,6 +44,27 @@ pub fn Wire.write(edit self, first: Register, values: [u32]) fails BusFailed {
   @check(Bus.write(first.address, values) is :done)
 }
 
+// Unlocks this group, if there is one, and locks any other.
+pub fn Wire.unlock_only(edit self, group: Size?) fails BusFailed {
+  if group is not none and group == @unlocked { return }
+  @lock_all()
+  number = group else return
+  @to_relock.push(number)
+  for i in 0..@groups[number].keys.size {
+    @write(@groups[number].key_register(), [@groups[number].keys[i]])
+  }
+
+  @unlocked = number
+}
+
+pub fn Wire.lock_all(edit self) fails BusFailed {
+  @unlocked = none
+  while @to_relock.last() is some(number) {
+    @write(@groups[number].key_register(), [@groups[number].relock])
+    _ = @to_relock.pop()
+  }
+}
+
 fn Wire.select(edit self, bank: u16?) fails BusFailed {
   number = bank else return
   if @bank == number { return }
@@ -47,5 +76,6 @@ fn Wire.select(edit self, bank: u16?) fails BusFailed {
 fn Wire.check(edit self, is_done: Bool) fails BusFailed {
   if is_done { return }
   @bank = none
+  @unlocked = none
   fail BusFailed {}
 }

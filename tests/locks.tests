@@ -1,0 +1,83 @@
+// Registers that have to be unlocked.
+import ../bus { Bus }
+import ../regcache { BankSelector, BusFailed, Cache, Chip, LockedGroup, Register }
+import ../simulator { Simulator }
+
+const key: u32 = 0x70
+const selector: u32 = 0x7f
+const before = Register { address: 0 }
+const trim = Register { address: 1 }
+const after = Register { address: 2 }
+const limit = Register { address: 3 }
+const erase = Register { address: 8, access: :trigger }
+const voltage = Register { address: 9, bank: 1 }
+
+const chip = Chip {
+  registers: [before, trim, after, limit, erase, voltage],
+  bank_selector: BankSelector { address: selector },
+  locked_groups: [
+    LockedGroup {
+      key_address: key,
+      keys: [0xca, 0x53],
+      relock: 0xff,
+      registers: [trim, limit, erase],
+    },
+    LockedGroup { key_address: 0x71, key_bank: 0, keys: [0x5a], registers: [voltage] },
+  ],
+}
+
+with Bus = Simulator(chip)
+
+test "a group is unlocked once for its changes and its command" {
+  var cache = Cache(chip)
+  cache.write(trim, 1)
+  cache.write(limit, 2)
+  cache.write(erase, 1)
+  expect Bus.take_transfers() == [
+    :write(key, [0xca]),
+    :write(key, [0x53]),
+    :write(1, [1]),
+    :write(3, [2]),
+    :write(8, [1]),
+    :write(key, [0xff]),
+  ]
+}
+
+test "a group isn't unlocked or bridged for the sake of its neighbors" {
+  var cache = Cache(chip)
+  cache.write(before, 1)
+  cache.write(after, 2)
+  cache.flush()
+  expect Bus.take_transfers() == [:write(0, [1]), :write(2, [2])]
+}
+
+test "the keys can be in another bank than the group" {
+  var cache = Cache(chip)
+  cache.write(voltage, 3)
+  cache.flush()
+  expect Bus.take_transfers() == [
+    :write(0x71, [0x5a]),
+    :write(selector, [1]),
+    :write(9, [3]),
+    :write(selector, [0]),
+    :write(0x71, [0]),
+  ]
+}
+
+test "wherever a flush breaks off, the next one finishes it and locks up" {
+  var cache = Cache(chip)
+  cache.write(trim, 1)
+  cache.write(voltage, 3)
+  Bus.fail_after(each(0..=9))
+  expect cache.flush() fails BusFailed {}
+
+  // With the changes undone, locking up may be all that's left to do.
+  is_undone = each(false, true)
+  if is_undone {
+    for register in [trim, voltage] { cache.write(register, 0) }
+  }
+
+  cache.flush()
+  expect (Bus.peek(trim), Bus.peek(voltage)) == if is_undone { (0, 0) } else { (1, 3) }
+  expect Bus.is_all_locked()
+}
