@@ -44,7 +44,9 @@ pub data Slot {
 pub fn Slot.default_word(self) -> u32 { @bits.quiet_word(@register.default) }
 
 // Whether its quiet word can be written at any time and any number of times, to the same effect.
-pub fn Slot.can_wait(self) -> Bool { @bits.live | @bits.clear_on_write | @bits.queue == 0 }
+pub fn Slot.can_wait(self) -> Bool {
+  not @register.is_ordered and @bits.live | @bits.clear_on_write | @bits.queue == 0
+}
 
 // The slots that can wait come first, in order of group, bank and address. The rest follow as they
 // were described.
