@@ -31,6 +31,8 @@ pub type Refusal =
   | read_only(Register)
   | not_clearable(Field)
   | would_lose_events(Field)
+  | asleep
+  | not_asleep
 
 Refusal is Shown {
   fn text(self) -> Text {
@@ -40,6 +42,8 @@ Refusal is Shown {
       :read_only(register) => "those bits of {register} can't be written"
       :not_clearable(field) => "{field} isn't an event that a write clears"
       :would_lose_events(field) => "using {field} alone would lose what's in another field"
+      :asleep => "that needs the chip, which is asleep"
+      :not_asleep => "the cache wasn't told that the chip went to sleep"
     }
   }
 }
@@ -57,6 +61,7 @@ pub unique type Cache {
   // Every slot in which those two may differ, once each and in no order.
   pending: List<Size>,
   is_pending: List<Bool>,
+  pub readonly is_asleep: Bool = false,
 }
 
 // Returns a cache for a chip that has just powered up or been reset. It doesn't use the bus.
@@ -147,9 +152,37 @@ pub fn Cache.clear(edit self, field: Field) fails Refusal | BusFailed uses Bus {
 }
 
 // Sends the pending changes. If it fails, those that may not have arrived stay pending.
-pub fn Cache.flush(edit self) fails BusFailed uses Bus {
-  @send_pending()
+pub fn Cache.flush(edit self) fails Refusal | BusFailed uses Bus {
+  @check_awake()
+  @send_pending(@link)
   @wire.lock_all()
+}
+
+// Records that the chip has lost its settings, or is about to. It doesn't use the bus. Until the
+// chip wakes, settings can still be read and changed, and whatever needs the chip is refused.
+pub fn Cache.sleep(edit self) {
+  @is_asleep = true
+  @wire.assume_power_up()
+  for at, slot in @layout.slots { @held[at] = slot.default_word() }
+  for at in 0..@held.size {
+    if @held[at] != @wanted[at] { @mark_pending(at) }
+  }
+}
+
+// Writes the registers whose settings differ from their defaults, once the chip is back. Ordered
+// registers go last, as they were described. If it fails, the cache is still asleep, so call it
+// again.
+pub fn Cache.wake(edit self) fails Refusal | BusFailed uses Bus {
+  if not @is_asleep { fail Refusal.not_asleep }
+
+  // With free transfers no gap is worth bridging, so no default is written.
+  @send_pending(Link { ..@link, transfer_cost: 0 })
+  @wire.lock_all()
+  @is_asleep = false
+}
+
+fn Cache.check_awake(self) fails Refusal {
+  if @is_asleep { fail :asleep }
 }
 
 fn Cache.slot_of(self, register: Register) -> Size fails Refusal {
@@ -166,7 +199,7 @@ fn Cache.slot_of_field(self, field: Field) -> Size fails Refusal {
   at
 }
 
-fn Cache.read_slot(edit self, at: Size) -> u32 fails BusFailed {
+fn Cache.read_slot(edit self, at: Size) -> u32 fails Refusal | BusFailed {
   if @layout.slots[at].bits.volatile() == 0 { return @wanted[at] }
   @flush()
   @fetch(at)
@@ -190,20 +223,21 @@ fn Cache.change(edit self, at: Size, mask: u32, value: u32) fails Refusal | BusF
     return
   }
 
-  @send_pending()
+  @check_awake()
+  @send_pending(@link)
   @send_change(at, mask, value)
   @wire.lock_all()
   @wanted[at] = slot.bits.quiet_word(word)
 }
 
-fn Cache.send_pending(edit self) fails BusFailed {
+fn Cache.send_pending(edit self, link: Link) fails BusFailed {
   @drop_settled()
   if @pending.is_empty() { return }
 
   @pending.sort()
   var planned = List<Burst>()
   for run in @pending.chunks_by(at => @layout.slots[at].run) {
-    bursts.plan(run, @link, edit planned)
+    bursts.plan(run, link, edit planned)
   }
 
   if planned.size > 1 { planned.sort_by(burst => @turn_of(burst)) }

@@ -56,6 +56,14 @@ fn access_of(chip: Chip, register: Register, bit: Int) -> Access {
   register.access
 }
 
+// Returns the registers, the bank and the locks to how they are at power-up.
+pub fn Simulator.cycle_power(edit self) {
+  fresh = Simulator(@chip)
+  @cells = fresh.cells
+  @locks = fresh.locks
+  @bank = fresh.bank
+}
+
 // Returns what a register holds, without a transfer or an effect.
 pub fn Simulator.peek(self, register: Register) -> u32 { @cells[@position_of(register)].value }
 

@@ -48,8 +48,8 @@ pub fn Slot.can_wait(self) -> Bool {
   not @register.is_ordered and @bits.live | @bits.clear_on_write | @bits.queue == 0
 }
 
-// The slots that can wait come first, in order of group, bank and address. The rest follow as they
-// were described.
+// The slots that can wait come first, in order of group, bank and address. The ordered ones come
+// last, as they were described.
 pub type Layout { pub readonly slots: List<Slot>, by_address: Map<Int, Size> }
 
 pub fn Layout.new(chip: Chip) -> Layout fails Mistake {
@@ -158,8 +158,9 @@ fn Layout.arrange_in_runs(edit self) {
 }
 
 // The sort is stable, so slots of the same rank stay as they were described.
-fn Slot.rank(self) -> (Bool, Int, Int) {
-  if @can_wait() { (false, @group else -1, full_address(@register)) } else { (true, 0, 0) }
+fn Slot.rank(self) -> (Int, Int, Int) {
+  if @can_wait() { return (0, @group else -1, full_address(@register)) }
+  if @register.is_ordered { (2, 0, 0) } else { (1, 0, 0) }
 }
 
 fn can_share_burst(earlier: Slot, later: Slot) -> Bool {

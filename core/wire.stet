@@ -29,6 +29,12 @@ pub fn Wire.new(chip: Chip) -> Wire {
   }
 }
 
+pub fn Wire.assume_power_up(edit self) {
+  @bank = @selector?.default
+  @unlocked = none
+  @to_relock.clear()
+}
+
 // Whether the register can be reached without changing banks.
 pub fn Wire.can_see(self, register: Register) -> Bool {
   register.bank is none or register.bank == @bank
