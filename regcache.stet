@@ -181,6 +181,20 @@ pub fn Cache.wake(edit self) fails Refusal | BusFailed uses Bus {
   @is_asleep = false
 }
 
+// Writes every setting, selects the bank anew and locks every group, for a chip whose state isn't
+// known, as after a brownout or a restart of the driver. It wakes a cache that's asleep.
+pub fn Cache.rewrite_all(edit self) fails BusFailed uses Bus {
+  @assume_nothing()
+  @send_pending(@link)
+  @wire.lock_all()
+  @is_asleep = false
+}
+
+fn Cache.assume_nothing(edit self) {
+  @wire.assume_nothing()
+  for at in 0..@held.size { @mark_unknown(at) }
+}
+
 fn Cache.check_awake(self) fails Refusal {
   if @is_asleep { fail :asleep }
 }
@@ -225,9 +239,21 @@ fn Cache.change(edit self, at: Size, mask: u32, value: u32) fails Refusal | BusF
 
   @check_awake()
   @send_pending(@link)
-  @send_change(at, mask, value)
-  @wire.lock_all()
+  if word & slot.bits.reset == 0 {
+    @send_change(at, mask, value)
+    @wire.lock_all()
+    @wanted[at] = slot.bits.quiet_word(word)
+    return
+  }
+
+  // The chip may be gone as soon as this arrives, so nothing is sent after it.
+  @send_change(at, mask, value) catch failure {
+    @assume_nothing()
+    fail failure
+  }
+
   @wanted[at] = slot.bits.quiet_word(word)
+  @sleep()
 }
 
 fn Cache.send_pending(edit self, link: Link) fails BusFailed {

@@ -17,6 +17,7 @@ pub type Effect =
   | started(Register, u32)
   | added(Register, u32)
   | taken(Register)
+  | reset
 
 type Cell { register: Register, accesses: List<Access>, value: u32 }
 
@@ -152,7 +153,7 @@ fn Lock.turn(edit self, word: u32) {
 
 fn Simulator.store(edit self, at: Size, word: u32) {
   edit cell = @cells[at]
-  var cleared: u32 = 0, started: u32 = 0, added: u32 = 0
+  var cleared: u32 = 0, started: u32 = 0, added: u32 = 0, is_reset = false
   for bit, access in cell.accesses {
     mask: u32 = 1 << bit
     written = word & mask
@@ -163,6 +164,7 @@ fn Simulator.store(edit self, at: Size, word: u32) {
       :clear_on_zero => if written == 0 { cleared |= cell.value & mask }
       :clear_on_write => cleared |= cell.value & mask
       :trigger => started |= written
+      :reset => if written != 0 { is_reset = true }
       :queue => added |= written
     }
   }
@@ -171,6 +173,10 @@ fn Simulator.store(edit self, at: Size, word: u32) {
   if cleared != 0 { @effects.push(:cleared(cell.register, cleared)) }
   if started != 0 { @effects.push(:started(cell.register, started)) }
   if cell.accesses.has(:queue) { @effects.push(:added(cell.register, added)) }
+  if is_reset {
+    @effects.push(:reset)
+    @cycle_power()
+  }
 }
 
 fn Simulator.position_of(self, register: Register) -> Size {

@@ -23,6 +23,7 @@ test after_write {
   :clear_on_zero  => 0b0001
   :clear_on_write => 0b0000
   :trigger        => 0b0011
+  :reset          => 0b0011
   :queue          => 0b0011
 }
 
@@ -41,6 +42,7 @@ test "effects are recorded" {
     :clear_on_one => [:cleared(register, 0b0001)]
     :clear_on_zero => [:cleared(register, 0b0010)]
     :trigger => [:started(register, 0b0101)]
+    :reset => [:reset]
     :queue => [:taken(register), :added(register, 0b0101)]
   }
 

@@ -11,6 +11,7 @@ pub type Bits {
   pub readonly clear_on_zero: u32 = 0,
   pub readonly clear_on_write: u32 = 0,
   pub readonly trigger: u32 = 0,
+  pub readonly reset: u32 = 0,
   pub readonly queue: u32 = 0,
 }
   // No bit behaves in two ways.
@@ -30,6 +31,7 @@ pub fn Bits.having(self, access: Access) -> u32 {
     :clear_on_zero => @clear_on_zero
     :clear_on_write => @clear_on_write
     :trigger => @trigger
+    :reset => @reset
     :queue => @queue
   }
 }
@@ -39,7 +41,7 @@ pub fn Bits.all(self) -> u32 { @setting | @volatile() }
 // Returns the bits that the hardware can change.
 pub fn Bits.volatile(self) -> u32 {
   @status | @live | @clear_on_read | @clear_on_one | @clear_on_zero | @clear_on_write | @trigger
-    | @queue
+    | @reset | @queue
 }
 
 pub fn Bits.writable(self) -> u32 { @all() & ~(@status | @clear_on_read) }
@@ -61,6 +63,7 @@ pub fn Bits.assign(edit self, mask: u32, access: Access) {
     :clear_on_zero => @clear_on_zero |= free
     :clear_on_write => @clear_on_write |= free
     :trigger => @trigger |= free
+    :reset => @reset |= free
     :queue => @queue |= free
   }
 }
@@ -77,7 +80,7 @@ pub fn Bits.quiet_word(self, value: u32) -> u32 {
 pub fn Bits.is_quiet(self, word: u32) -> Bool {
   claim result == (@events_cleared(word) | @actions_started(word) == 0)
 
-  word & (@clear_on_one | @clear_on_zero | @trigger) == @clear_on_zero
+  word & (@clear_on_one | @clear_on_zero | @trigger | @reset) == @clear_on_zero
 }
 
 // Returns the word that writes `value` to the bits in `mask`. The other settings are taken from
@@ -108,4 +111,4 @@ pub spec fn Bits.events_cleared(self, word: u32) -> u32 {
   (word & @clear_on_one) | (~word & @clear_on_zero)
 }
 
-pub spec fn Bits.actions_started(self, word: u32) -> u32 { word & @trigger }
+pub spec fn Bits.actions_started(self, word: u32) -> u32 { word & (@trigger | @reset) }

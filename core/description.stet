@@ -2,15 +2,16 @@
 
 // How a bit behaves.
 pub type Access =
-  | setting         // It keeps what's written, and only a write changes it.
-  | status          // The hardware sets it, and writes are ignored.
-  | live            // It can be written, and the hardware changes it too, as with a counter.
-  | clear_on_read   // An event that any read of its register clears. Writes are ignored.
-  | clear_on_one    // An event that's cleared by writing 1 to it.
-  | clear_on_zero   // An event that's cleared by writing 0 to it.
+  | setting  // It keeps what's written, and only a write changes it.
+  | status  // The hardware sets it, and writes are ignored.
+  | live  // It can be written, and the hardware changes it too, as with a counter.
+  | clear_on_read  // An event that any read of its register clears. Writes are ignored.
+  | clear_on_one  // An event that's cleared by writing 1 to it.
+  | clear_on_zero  // An event that's cleared by writing 0 to it.
   | clear_on_write  // An event that any write to its register clears.
-  | trigger         // Writing 1 starts an action, and writing 0 does nothing.
-  | queue           // Each read takes an item and each write adds one, as with a FIFO's data port.
+  | trigger  // Writing 1 starts an action, and writing 0 does nothing.
+  | reset  // A trigger that resets the chip or powers it down, so that it loses its settings.
+  | queue  // Each read takes an item and each write adds one, as with a FIFO's data port.
 
 // How many bits a register or a field has.
 pub type Width = Int where 1 <= it <= 32

@@ -35,6 +35,12 @@ pub fn Wire.assume_power_up(edit self) {
   @to_relock.clear()
 }
 
+pub fn Wire.assume_nothing(edit self) {
+  @bank = none
+  @unlocked = none
+  @to_relock = List.filled_by(@groups.size, number => number)
+}
+
 // Whether the register can be reached without changing banks.
 pub fn Wire.can_see(self, register: Register) -> Bool {
   register.bank is none or register.bank == @bank

@@ -55,6 +55,7 @@ test writes_around {
   :clear_on_one   => [:write(0, [1, 0, 2])]
   :clear_on_zero  => [:write(0, [1, 0xff, 2])]
   :trigger        => [:write(0, [1, 0, 2])]
+  :reset          => [:write(0, [1, 0, 2])]
   :live           => [:write(0, [1]), :write(2, [2])]
   :clear_on_write => [:write(0, [1]), :write(2, [2])]
   :queue          => [:write(0, [1]), :write(2, [2])]

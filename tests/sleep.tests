@@ -16,12 +16,13 @@ const count = Field { register: timer, shift: 4, width: 4, access: :live }
 const clock_on = Register { address: 6, is_ordered: true }
 const core_on = Register { address: 5, is_ordered: true }
 const trim = Register { address: 8, bank: 1 }
+const soft_reset = Register { address: 9, bank: 1, access: :reset }
 
 const chip = Chip {
-  registers: [clock_on, core_on, gain, rate, control, timer, trim],
+  registers: [clock_on, core_on, gain, rate, control, timer, trim, soft_reset],
   fields: [woke, browned_out, start, count],
   bank_selector: BankSelector { address: 0x7f },
-  locked_groups: [LockedGroup { key_address: 0x70, keys: [0x5a], registers: [trim] }],
+  locked_groups: [LockedGroup { key_address: 0x70, keys: [0x5a], registers: [trim, soft_reset] }],
 }
 
 with Bus = Simulator(chip)
@@ -93,4 +94,38 @@ test "a restore that fails can be tried again, even after more changes" {
   cache.write(gain, 4)
   cache.wake()
   expect Bus.peek(gain) == 4 and Bus.peek(trim) == 7 and Bus.is_all_locked()
+}
+
+test "a reset puts the cache to sleep, and nothing follows it" {
+  var cache = Cache(chip)
+  cache.write(trim, 7)
+  cache.write(soft_reset, 1)
+  expect cache.is_asleep and Bus.peek(trim) == 0
+  expect Bus.take_transfers().last() == :write(9, [1])
+  cache.wake()
+  expect Bus.peek(trim) == 7 and Bus.take_effects() == [:reset]
+}
+
+test "the settings come back whether or not a failed reset arrived" {
+  var cache = Cache(chip)
+  cache.write(gain, 5)
+  cache.write(trim, 7)
+  cache.flush()
+  Bus.fail_after(each(0..=2))
+  expect cache.write(soft_reset, 1) fails BusFailed {}
+  cache.flush()
+  expect Bus.peek(gain) == 5 and Bus.peek(trim) == 7 and Bus.is_all_locked()
+}
+
+test "a new driver takes over a chip in any state" {
+  expect Bus.write(0, [1, 2]) == :done
+  expect Bus.write(0x70, [0x5a]) == :done
+  expect Bus.write(0x7f, [1]) == :done
+  expect Bus.write(8, [3]) == :done
+
+  var cache = Cache(chip)
+  cache.write(gain, 5)
+  cache.rewrite_all()
+  expect [gain, rate, trim].map(register => Bus.peek(register)) == [5, 8, 0]
+  expect Bus.is_all_locked() and Bus.take_effects() == []
 }
