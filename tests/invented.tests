@@ -1,0 +1,69 @@
+// Invents chips. Their fields cover every bit once, so a test needs nothing else to know a bit.
+import random { Rng }
+import ../regcache { Access, BankSelector, Chip, Field, LockedGroup, Register }
+
+// The selector and the keys are at this address and above.
+pub const first_control: u32 = 20
+
+pub fn word_of(width: Int, value: u32) -> u32 { u32(Int(value) % (1 << width)) }
+
+pub fn chip(edit rng: Rng) -> Chip {
+  width = [4, 8, 32][rng.below(3)]
+  var registers = List<Register>(), fields = List<Field>()
+  banks: List<u16?> = [none, 0, 1]
+  for bank in banks {
+    for offset in 0..6 {
+      if rng.chance(0.1) { continue }
+      register = Register {
+        address: u32(if bank is none { offset } else { 6 + offset }),
+        bank,
+        default: word_of(width, u32.wrap(rng.next())),
+        is_ordered: rng.chance(0.08),
+      }
+
+      registers.push(register)
+      fields.extend(fields_of(register, width, edit rng))
+    }
+  }
+
+  var groups = [
+    LockedGroup { key_address: first_control + 1, keys: [10, 5], relock: 15, registers: [] },
+    LockedGroup { key_address: first_control + 1, keys: [3], relock: 15, registers: [] },
+    LockedGroup { key_address: first_control + 2, key_bank: 1, keys: [7, 7], registers: [] },
+  ]
+
+  // Neighbors tend to be in the same group, as they are on real chips.
+  var choice = 3
+  for register in registers {
+    if rng.chance(0.3) { choice = rng.below(6) }
+    if choice < 3 { groups[choice].registers.push(register) }
+  }
+
+  rng.shuffle(edit registers)
+  bank_selector = BankSelector { address: first_control, default: u16(rng.below(2)) }
+  Chip { width, registers, fields, bank_selector, locked_groups: copy groups[..] }
+}
+
+fn fields_of(register: Register, width: Int, edit rng: Rng) -> List<Field> {
+  is_plain = rng.chance(0.5)
+  var fields = List<Field>(), shift = 0
+  while shift < width {
+    size = if fields.size == 3 { width - shift } else { 1 + rng.below(width - shift) }
+    is_setting = is_plain or rng.chance(0.3)
+    access = if is_setting { Access.setting } else { Access.all[rng.below(Access.all.size)] }
+    fields.push(Field { register, shift, width: size, access })
+    shift += size
+  }
+
+  // A description is refused if it has settings that can't be restored harmlessly.
+  accesses = fields.map(field => field.access)
+  if accesses.has(:clear_on_write)
+      or accesses.has(:queue)
+      or (accesses.has(:live) and accesses.has(:clear_on_read)) {
+    for edit field in fields {
+      if field.access is :setting { field.access = :status }
+    }
+  }
+
+  fields
+}

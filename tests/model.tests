@@ -1,0 +1,258 @@
+// Runs the cache beside the plain driver, on invented chips, with events, sleeps and bus faults.
+import random
+import ../bus { Bus }
+import ../regcache { BusFailed, Cache, Field, Link, Refusal, Register }
+import ../simulator { Simulator, Transfer }
+import ./invented { word_of }
+import ./plain { Driver, value_in }
+
+type Action =
+  | set
+  | write
+  | get
+  | read
+  | read_many
+  | flush
+  | hardware
+  | sleep
+  | wake
+  | rewrite
+  | fault
+
+data Step { action: Action, pick: u8, value: u32 }
+type Outcome = answered(List<u32>) | refused(Refusal) | bus_failed
+
+type Bench {
+  cache: Cache,
+  simulator: Simulator,
+  plain: Driver,
+  link: Link,
+  is_asleep: Bool = false,
+  // Whether a transfer has failed since the chip was last known to be at its defaults.
+  has_failed: Bool = false,
+}
+
+fn Bench.new(seed: Int) -> Bench {
+  var rng = random.new(seed)
+  chip = invented.chip(edit rng)
+  link = Link { transfer_cost: u32(rng.below(6)), max_burst: 1 + rng.below(7) }
+  plain = Driver { chip, simulator: Simulator(chip) }
+  Bench { cache: Cache(chip, link), simulator: Simulator(chip), plain, link }
+}
+
+fn Bench.field(self, step: Step) -> Field {
+  @plain.chip.fields[step.pick % @plain.chip.fields.size]
+}
+
+fn Bench.neighbors(self, step: Step) -> List<Register> {
+  first = @field(step).register
+  @plain.chip.registers
+    .filter(
+      other => other.bank == first.bank and first.address <= other.address < first.address + 3
+    )
+    .sorted_by(other => other.address)
+}
+
+fn Bench.run(edit self, step: Step) {
+  field = @field(step)
+  if step.action is :hardware and field.access is not :setting {
+    @simulator.poke(field, step.value)
+    @plain.simulator.poke(field, step.value)
+  }
+
+  if step.action is :fault { @simulator.fail_after(step.pick % 12) }
+  if step.action is :sleep { @simulator.cycle_power() }
+
+  plain_before = copy @plain
+  was_asleep = @is_asleep
+  expected = @run_plain(step)
+  outcome = @run_cache(step)
+  (effects, expected_effects) = (@simulator.take_effects(), @plain.simulator.take_effects())
+  transfers = @simulator.take_transfers()
+  _ = @plain.simulator.take_transfers()
+  expect transfers.all(transfer => size_of(transfer) <= @link.max_burst)
+
+  if outcome is :bus_failed {
+    // Part of the call may have happened, but nothing else, and its settings are taken back.
+    expect expected is :answered(_) and effects == expected_effects.first_items(effects.size)
+    (@plain, @is_asleep, @has_failed) = (plain_before, was_asleep, true)
+    @copy_hardware_state()
+  } else {
+    expect outcome == expected and effects == expected_effects
+    if outcome is :refused(_) or step.action is :sleep {
+      expect transfers == []
+    } else if not @is_asleep and (transfers != [] or step.action is :flush | :wake | :rewrite) {
+      @expect_same_chips()
+    }
+
+    if step.action is :wake and was_asleep and not @has_failed { @expect_no_defaults_in(transfers) }
+    if @is_asleep and not was_asleep { @has_failed = false }
+  }
+
+  expect @cache.is_asleep == @is_asleep
+}
+
+fn Bench.run_cache(edit self, step: Step) -> Outcome {
+  field = @field(step)
+  neighbors = @neighbors(step)
+  width = @plain.chip.width
+  with Bus = edit @simulator {
+    {
+      match step.action {
+        :get => return :answered([@cache.get(field)])
+        :read => return :answered([@cache.read(field.register)])
+        :read_many => return :answered(@cache.read_many(neighbors))
+        :set => @cache.set(field, word_of(field.width, step.value))
+        :write => @cache.write(field.register, word_of(width, step.value))
+        :flush => @cache.flush()
+        :sleep => @cache.sleep()
+        :wake => @cache.wake()
+        :rewrite => @cache.rewrite_all()
+        :hardware | :fault => {}
+      }
+    } catch failure {
+      return match failure {
+        Refusal(refusal) => :refused(refusal)
+        BusFailed(_) => :bus_failed
+      }
+    }
+  }
+
+  :answered([])
+}
+
+fn Bench.run_plain(edit self, step: Step) -> Outcome {
+  field = @field(step)
+  fields = @plain.fields_of(field.register)
+  others = fields.filter(other => other != field).map(other => other.access)
+  match step.action {
+    :get => {
+      if others.has(:clear_on_read) or others.has(:queue) {
+        return :refused(:would_lose_events(field))
+      }
+
+      outcome = @read_plain([field.register])
+      return if outcome is :answered(words) {
+        :answered([value_in(field, words[0])])
+      } else {
+        outcome
+      }
+    }
+    :read => return @read_plain([field.register])
+    :read_many => return @read_plain(@neighbors(step))
+    :set => {
+      read_loses = others.has(:live) and fields.any(any => any.access is :clear_on_read | :queue)
+      if read_loses or others.has(:clear_on_write) or others.has(:queue) {
+        return :refused(:would_lose_events(field))
+      }
+
+      return @write_plain([field], @plain.word_for(field, word_of(field.width, step.value)))
+    }
+    :write => return @write_plain(fields, word_of(@plain.chip.width, step.value))
+    :flush => if @is_asleep { return :refused(:asleep) }
+    :sleep => {
+      @plain.cycle_power()
+      (@is_asleep, @has_failed) = (true, false)
+    }
+    :wake => if not replace(edit @is_asleep, false) { return :refused(:not_asleep) }
+    :rewrite => @is_asleep = false
+    :hardware | :fault => {}
+  }
+
+  :answered([])
+}
+
+fn Bench.read_plain(edit self, registers: [Register]) -> Outcome {
+  fields = registers.flat_map(register => @plain.fields_of(register))
+  if @is_asleep and fields.any(field => field.access is not :setting) { return :refused(:asleep) }
+  :answered(registers.map(register => @plain.read(register)))
+}
+
+fn Bench.write_plain(edit self, written: [Field], word: u32) -> Outcome {
+  register = written[0].register
+  if written.all(field => field.access is :status | :clear_on_read) {
+    return :refused(:read_only(register))
+  }
+
+  needs_chip = register.is_ordered or @plain.fields_of(register).any(field => acts(field, word))
+  if @is_asleep and needs_chip { return :refused(:asleep) }
+  @plain.write(register, word)
+  if @plain.resets(register, word) { @is_asleep = true }
+  :answered([])
+}
+
+// Whether writing this word to the field's register does more to the field than store a setting.
+fn acts(field: Field, word: u32) -> Bool {
+  match field.access {
+    :setting | :status | :clear_on_read => false
+    :live | :clear_on_write | :queue => true
+    :clear_on_one | :trigger | :reset => value_in(field, word) != 0
+    :clear_on_zero => value_in(field, ~word) != 0
+  }
+}
+
+fn size_of(transfer: Transfer) -> Size {
+  match transfer {
+    :read(_, size) => size
+    :write(_, values) => values.size
+  }
+}
+
+fn Bench.copy_hardware_state(edit self) {
+  for field in @plain.chip.fields {
+    if field.access is :setting { continue }
+    @plain.simulator.poke(field, value_in(field, @simulator.peek(field.register)))
+  }
+}
+
+fn Bench.expect_same_chips(self) {
+  for register in @plain.chip.registers {
+    expect @simulator.peek(register) == @plain.simulator.peek(register)
+  }
+
+  expect @simulator.is_all_locked()
+}
+
+// The chips are the same by now, so every register that differs was written. If the counts agree
+// too, then no other was.
+fn Bench.expect_no_defaults_in(self, transfers: [Transfer]) {
+  changed = @plain.chip.registers.count(register => @plain.fields_of(register).any(field => {
+    field.access is :setting
+      and value_in(field, @simulator.peek(register)) != value_in(field, register.default)
+  }))
+
+  written = transfers.filter(
+    transfer => transfer is :write(address, _) and address < invented.first_control
+  )
+  expect written.sum(transfer => size_of(transfer)) == changed
+}
+
+// A fault may still be waiting, so this tries twice.
+fn Bench.finish(edit self) {
+  for _ in 0..2 {
+    for action in [Action.wake, :flush] { @run(Step { action, pick: 0, value: 0 }) }
+  }
+
+  @expect_same_chips()
+}
+
+test "the cache agrees with a plain driver" (seed: Int, steps: List<Step>) {
+  var bench = Bench(seed)
+  for step in steps { bench.run(step) }
+  bench.finish()
+}
+
+// Generated lists are short and evenly mixed, and seldom let changes pile up into bursts.
+test "the cache agrees with a plain driver over long runs" {
+  set_time_limit(120s)
+  weights: List<F64> = [30.0, 15.0, 3.0, 3.0, 3.0, 3.0, 10.0, 1.0, 8.0, 0.5, 3.0]
+  for seed in 0..60 {
+    var bench = Bench(seed), rng = random.stream(seed, 1)
+    for _ in 0..300 {
+      action = Action.all[rng.weighted(weights) else panic("the weights are positive")]
+      bench.run(Step { action, pick: u8.wrap(rng.next()), value: u32.wrap(rng.next()) })
+    }
+
+    bench.finish()
+  }
+}

@@ -1,0 +1,86 @@
+// A driver with no cache, which makes each write singly, on a simulated chip of its own. It's the
+// measure of the cache, so it uses none of the cache's code. Its chip never loses its settings.
+import ../bus { Bus }
+import ../regcache { Chip, Field, Register }
+import ../simulator { Simulator }
+import ./invented { word_of }
+
+pub data Driver { chip: Chip, simulator: Simulator }
+
+pub fn Driver.fields_of(self, register: Register) -> List<Field> {
+  @chip.fields.filter(field => field.register == register)
+}
+
+pub fn value_in(field: Field, word: u32) -> u32 { word_of(field.width, word >> field.shift) }
+
+pub fn Driver.read(edit self, register: Register) -> u32 {
+  @select(register.bank)
+  var values = [u32(0)]
+  with Bus = edit @simulator { expect Bus.read(register.address, edit values) == :done }
+  values[0]
+}
+
+// Returns the word that changes one field and leaves the rest as they are.
+pub fn Driver.word_for(self, changed: Field, value: u32) -> u32 {
+  var word = value << changed.shift
+  for field in @fields_of(changed.register) {
+    if field == changed { continue }
+    part = match field.access {
+      :setting | :live => value_in(field, @simulator.peek(field.register))
+      :clear_on_zero => word_of(field.width, u32.max_value())
+      else => 0
+    }
+
+    word += part << field.shift
+  }
+
+  word
+}
+
+pub fn Driver.write(edit self, register: Register, word: u32) {
+  before = copy @simulator
+  group = @chip.locked_groups.first_where(group => group.registers.has(register))
+  if group is some(lock) {
+    for key in lock.keys { @send(lock.key_bank, lock.key_address, key) }
+  }
+
+  @send(register.bank, register.address, word)
+  if group is some(lock) { @send(lock.key_bank, lock.key_address, lock.relock) }
+
+  if @resets(register, word) {
+    @keep_settings_of(before)
+    for field in @fields_of(register) {
+      if field.access is :setting { @simulator.poke(field, value_in(field, word)) }
+    }
+  }
+}
+
+pub fn Driver.resets(self, register: Register, word: u32) -> Bool {
+  @fields_of(register).any(field => field.access is :reset and value_in(field, word) != 0)
+}
+
+pub fn Driver.cycle_power(edit self) {
+  before = copy @simulator
+  @simulator.cycle_power()
+  @keep_settings_of(before)
+}
+
+fn Driver.keep_settings_of(edit self, other: Simulator) {
+  for field in @chip.fields {
+    if field.access is :setting {
+      @simulator.poke(field, value_in(field, other.peek(field.register)))
+    }
+  }
+}
+
+fn Driver.send(edit self, bank: u16?, address: u32, word: u32) {
+  @select(bank)
+  with Bus = edit @simulator { expect Bus.write(address, [word]) == :done }
+}
+
+fn Driver.select(edit self, bank: u16?) {
+  number = bank else return
+  with Bus = edit @simulator {
+    expect Bus.write(invented.first_control, [u32(number)]) == :done
+  }
+}
