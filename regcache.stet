@@ -81,6 +81,13 @@ pub fn Cache.new(chip: Chip, link: Link = Link {}) -> Cache fails Mistake {
 
 // Returns a register's value, which comes from the cache only if every bit of it is a setting.
 pub fn Cache.read(edit self, register: Register) -> u32 fails Refusal | BusFailed uses Bus {
+  claim if succeeds and (old self).is_volatile(register) {
+    last Bus.read(address, _) returned :done and address == register.address
+  }
+
+  claim if not (old self).is_volatile(register) { Bus.read never called and Bus.write never called }
+  claim if old @is_asleep { Bus.read never called and Bus.write never called }
+
   @read_slot(@slot_of(register))
 }
 
@@ -114,6 +121,9 @@ pub fn Cache.read_many(edit self, registers: [Register]) -> List<u32> fails Refu
 
 // Writes a whole register. Its event and trigger bits do what the datasheet says.
 pub fn Cache.write(edit self, register: Register, value: u32) fails Refusal | BusFailed uses Bus {
+  claim if fails { @wanted == old @wanted }
+  claim if old @is_asleep { Bus.read never called and Bus.write never called }
+
   at = @slot_of(register)
   all = @layout.slots[at].bits.all()
   if value > all { fail Refusal.too_wide(value) }
@@ -123,6 +133,12 @@ pub fn Cache.write(edit self, register: Register, value: u32) fails Refusal | Bu
 // Returns one field, by reading its register. If that would clear another field, it's refused, so
 // read the register and extract each of its fields.
 pub fn Cache.get(edit self, field: Field) -> u32 fails Refusal | BusFailed uses Bus {
+  claim if succeeds and (old self).is_volatile(field.register) {
+    last Bus.read(address, _) returned :done and address == field.register.address
+  }
+
+  claim if old @is_asleep { Bus.read never called and Bus.write never called }
+
   at = @slot_of_field(field)
   if not @layout.slots[at].bits.can_read_alone(field.mask()) {
     fail Refusal.would_lose_events(field)
@@ -133,6 +149,9 @@ pub fn Cache.get(edit self, field: Field) -> u32 fails Refusal | BusFailed uses 
 
 // Writes one field. The register's other settings are kept, and its other events stay pending.
 pub fn Cache.set(edit self, field: Field, value: u32) fails Refusal | BusFailed uses Bus {
+  claim if fails { @wanted == old @wanted }
+  claim if old @is_asleep { Bus.read never called and Bus.write never called }
+
   at = @slot_of_field(field)
   if value > low_bits(field.width) { fail Refusal.too_wide(value) }
   if not @layout.slots[at].bits.can_change_alone(field.mask()) {
@@ -153,6 +172,9 @@ pub fn Cache.clear(edit self, field: Field) fails Refusal | BusFailed uses Bus {
 
 // Sends the pending changes. If it fails, those that may not have arrived stay pending.
 pub fn Cache.flush(edit self) fails Refusal | BusFailed uses Bus {
+  claim @wanted == old @wanted
+  claim if old @is_asleep { Bus.read never called and Bus.write never called }
+
   @check_awake()
   @send_pending(@link)
   @wire.lock_all()
@@ -161,6 +183,8 @@ pub fn Cache.flush(edit self) fails Refusal | BusFailed uses Bus {
 // Records that the chip has lost its settings, or is about to. It doesn't use the bus. Until the
 // chip wakes, settings can still be read and changed, and whatever needs the chip is refused.
 pub fn Cache.sleep(edit self) {
+  claim @is_asleep and @wanted == old @wanted
+
   @is_asleep = true
   @wire.assume_power_up()
   for at, slot in @layout.slots { @held[at] = slot.default_word() }
@@ -173,6 +197,8 @@ pub fn Cache.sleep(edit self) {
 // registers go last, as they were described. If it fails, the cache is still asleep, so call it
 // again.
 pub fn Cache.wake(edit self) fails Refusal | BusFailed uses Bus {
+  claim @wanted == old @wanted
+
   if not @is_asleep { fail Refusal.not_asleep }
 
   // With free transfers no gap is worth bridging, so no default is written.
@@ -322,4 +348,11 @@ fn Cache.mark_unknown(edit self, at: Size) {
 fn Cache.drop_settled(edit self) {
   for at in @pending { @is_pending[at] = @held[at] != @wanted[at] }
   @pending.retain(at => @is_pending[at])
+}
+
+// Whether the register has a bit that's anything but a setting. Only claims use this.
+pub spec fn Cache.is_volatile(self, register: Register) -> Bool {
+  @layout.find(register) is some(at) and any access: Access {
+    access != :setting and @layout.slots[at].bits.having(access) != 0
+  }
 }
