@@ -55,3 +55,21 @@ test "a selection that fails isn't trusted either way" {
   cache.flush()
   expect Bus.peek(left) == 1 and Bus.peek(right) == 2
 }
+
+test "the highest address, bank and value work, and a burst stops at the end of its bank" {
+  top = u32.max_value()
+  registers = [
+    Register { address: top, bank: 0xfffe },
+    Register { address: 0, bank: 0xffff },
+    Register { address: top, bank: 0xffff },
+  ]
+
+  wide = Chip { width: 32, registers, bank_selector: BankSelector { address: selector } }
+  var cache = Cache(wide), simulator = Simulator(wide)
+  with Bus = edit simulator {
+    for register in registers { cache.write(register, top) }
+    cache.flush()
+  }
+
+  expect registers.all(register => simulator.peek(register) == top)
+}
