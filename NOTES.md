@@ -13,3 +13,19 @@
 5. Nothing happens on the chip that I didn't ask for. No flush, bridge or restore clears an event, starts an action, feeds a queue or touches an address that I didn't describe.
 6. Every locked group is locked again by the end of any call that uses the bus and succeeds.
 7. A bus failure loses no change that was accepted. The next flush that succeeds puts the chip right.
+
+## Other rules
+- A refused call changes nothing, and doesn't use the bus.
+- A write that fails on the bus is taken back: the next flush gives the register its old settings. Its command or its clearing of an event may have happened, and is never sent again.
+- After a failed transfer, nothing more is sent in that call. The next call that uses the bus selects its bank anew, and locks whatever may be open.
+- A `wake` that fails leaves the cache asleep, so it can be called again. `wake` is refused if the cache isn't asleep.
+- `sleep` doesn't flush, and takes every register to be lost. If the chip may have kept some, use `rewrite_all` in place of `wake`.
+- Writing a `reset` bit puts the cache to sleep, and the chip is trusted to lock itself. If that write fails, the next flush writes every setting.
+- A restore writes ordered registers last, in the order of the description. It doesn't restore `live` bits.
+- A write to an ordered register is sent even if it changes nothing. Any other change of settings that comes to nothing isn't sent.
+- A bridge may cross settings, status bits, triggers, resets, and events other than `clear_on_write`. It never crosses an ordered register, `live` or `queue` bits, or an address that wasn't described. A gap that costs the same either way isn't bridged.
+- A burst stays in one bank, or among the registers that are in every bank, and in one locked group or none. Only one group is unlocked at a time.
+- `get` is refused if the read would clear another field. `set` is refused if the write, or the read that it needs, would. Read or write the whole register instead.
+- A description is refused if a register's settings couldn't be restored harmlessly: they share it with `clear_on_write` or `queue` bits, or with both `live` and `clear_on_read` bits. Describe such settings as `live`, and restore them yourself.
+- To change a field beside `live` bits, the register is read and written back. What the hardware does to those bits between the two is lost, so an event shouldn't be described as `live`.
+- The bank selector and each key register are whole registers that only the cache writes. A bank's number is the value that's written to the selector, and has at most 16 bits.

@@ -1,2 +1,80 @@
 # regcache
-A register cache for chips on slow buses. SPEC.md says what it's for, and NOTES.md has its rules.
+A register cache for chips on slow buses such as I2C and SPI. You describe the chip. It answers reads of settings from its own copy, sends your changes as the cheapest bursts, selects banks, works locks, and puts the settings back after the chip sleeps.
+
+Add it with `stet add DIR chips/regcache`. It needs no permissions, as it only reaches the bus that you provide.
+
+```
+import chips/regcache { Cache, Chip, Field, Register }
+import chips/regcache/bus { Bus }
+import chips/regcache/simulator { Simulator }
+
+const control = Register { address: 0x00, default: 0x04 }
+const gain = Field { register: control, shift: 0, width: 3 }
+const threshold = Register { address: 0x01 }
+const interrupts = Register { address: 0x02 }
+const enabled = Field { register: interrupts, shift: 0 }
+const ready = Field { register: interrupts, shift: 7, access: :clear_on_one }
+const chip = Chip { registers: [control, threshold, interrupts], fields: [ready] }
+
+fn main() {
+  var cache = Cache(chip)  // The chip has just powered up.
+  with Bus = Simulator(chip) {
+    cache.set(gain, 2)
+    cache.set(enabled, 1)  // This leaves `ready` pending.
+    cache.flush()  // One burst, which bridges `threshold`.
+    Console.print("gain {cache.get(gain)}, ready {cache.get(ready)}")  // Only `ready` is read.
+
+    cache.sleep()  // Cut the chip's power here, and restore it.
+    cache.wake()
+  }
+}
+```
+
+For real hardware, replace the Simulator with your own provider of the two operations in bus.stet. demo/main.stet is a longer driver that prints its transfers. Build it with `stet build demo/main.stet -o tmp/demo`.
+
+## Describing a chip
+A `Chip` has registers of one `width`, from 1 to 32 bits, and may have a `bank_selector` and `locked_groups`. core/description.stet explains each part. A bit is a setting unless its register or one of the chip's `fields` says otherwise, so **list every field that isn't a setting.**
+
+| Access | The bit |
+|-|-|
+| `setting` | keeps what's written |
+| `status` | is set by the hardware, and ignores writes |
+| `live` | is changed by both writes and the hardware, like a counter |
+| `clear_on_read`, `clear_on_write` | is an event that any read, or any write, of its register clears |
+| `clear_on_one`, `clear_on_zero` | is an event that writing 1, or 0, clears |
+| `trigger` | starts an action when 1 is written |
+| `reset` | is a trigger that makes the chip lose its settings |
+| `queue` | is part of a FIFO's data port |
+
+A flush sends changes in whatever order is cheap. Give a register `is_ordered: true` if it has to come after the rest, like an enable bit, or if it mustn't be written in a burst or to bridge a gap.
+
+`Cache(chip, Link { transfer_cost: 2, register_cost: 1, max_burst: 32 })` says what the bus charges. Those costs are the defaults. Bursts have no limit by default, so give `max_burst: 1` for a chip that doesn't step through its addresses.
+
+## Calls
+| Call | What it does |
+|-|-|
+| `read(register)`, `get(field)` | Answers from the cache if every bit of the register is a setting. Otherwise it flushes and reads the chip. |
+| `read_many(registers)` | The same, in bursts. |
+| `write(register, value)`, `set(field, value)` | Holds a change of settings until the next flush. A write that does more, or is to a register that's ordered or has `live`, `clear_on_write` or `queue` bits, flushes and goes at once. |
+| `clear(field)` | Clears that field's events and no others. |
+| `flush()` | Sends the pending changes. |
+| `sleep()`, `wake()` | Records that the chip loses its settings, and later writes those that differ from the defaults. In between, you can still read and change what the cache holds. |
+| `rewrite_all()` | Writes every setting, for a chip whose state isn't known, as when your program restarts and the chip doesn't. |
+
+A bad description fails with a `Mistake`, a bad call with a `Refusal`, and a bad transfer with `BusFailed`. After that last one, a group may be left unlocked until you flush again. NOTES.md has the finer rules.
+
+## What's proved, and what's tested
+Proved:
+- If a register has a bit that isn't a setting, a `read` or `get` of it succeeds only after a bus read of its address. Any other `read` uses no bus.
+- The word that's worked out to change a field has the new value, keeps the other settings and live bits, and has no other bit that clears an event or starts an action. The word that's worked out to store a register's settings has no such bit at all.
+- A `write` or `set` that fails changes none of the cache's settings. Nor does any `flush`, `sleep` or `wake`.
+- While the chip sleeps, `read`, `get`, `write`, `set` and `flush` don't use the bus.
+
+The rest is only tested. That includes sorting a description's bits by access, that those words are the ones that reach the bus, refusing a field whose mere read or write would clear another, and that a read returns what the bus gave.
+- On invented chips, with events, sleeps and bus faults, the cache is compared with a driver that makes each write singly. They have to give the same answers and side effects, and leave the same registers after each flush, with every group locked. A wake has to write only what differs from the defaults.
+- The planner is compared with a plain search. It finds the cheapest bursts within each stretch of harmless registers that share a bank and a group.
+
+The cache's own indexes are checked at run time.
+
+## Speed
+bench/main.stet uses a chip of 65,536 registers, in 11 MB. A cached read took about 20 ns, a write in a large flush 180 ns, and a write with a flush of its own 330 ns. One byte of 400 kHz I2C takes 22,500 ns. A flush's time depends on what changed, and not on the size of the chip.

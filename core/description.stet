@@ -25,7 +25,7 @@ pub data Register {
   // How the bits behave that none of the chip's fields cover.
   access: Access = :setting,
   // Whether it matters when it's written, as with an enable bit or a latch. Each write to it is
-  // sent at once, after the pending changes, and it's never part of a burst.
+  // sent at once, after the pending changes, and never as part of a burst.
   is_ordered: Bool = false,
 }
 
