@@ -18,7 +18,7 @@
 - A refused call changes nothing, and doesn't use the bus.
 - A write that fails on the bus is taken back: the next flush gives the register its old settings. Its command or its clearing of an event may have happened, and is never sent again.
 - After a failed transfer, nothing more is sent in that call. The next call that uses the bus selects its bank anew, and locks whatever may be open.
-- A `wake` that fails leaves the cache asleep, so it can be called again. `wake` is refused if the cache isn't asleep.
+- A `wake` that fails leaves the cache asleep, so it can be called again, whether or not the power was cut in between. The next one starts from the beginning. It writes a default only where the failed one may have left something else, or after a `rewrite_all` that failed. `wake` is refused if the cache isn't asleep.
 - `sleep` doesn't flush, and takes every register to be lost. If the chip may have kept some, use `rewrite_all` in place of `wake`.
 - Writing a `reset` bit puts the cache to sleep, and the chip is trusted to lock itself. If that write fails, the next flush writes every setting.
 - A restore writes ordered registers last, in the order of the description. It doesn't restore `live` bits.

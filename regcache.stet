@@ -195,25 +195,42 @@ pub fn Cache.sleep(edit self) {
 
 // Writes the registers whose settings differ from their defaults, once the chip is back. Ordered
 // registers go last, as they were described. If it fails, the cache is still asleep, so call it
-// again.
+// again. The chip may lose its power in between.
 pub fn Cache.wake(edit self) fails Refusal | BusFailed uses Bus {
   claim @wanted == old @wanted
 
   if not @is_asleep { fail Refusal.not_asleep }
 
   // With free transfers no gap is worth bridging, so no default is written.
-  @send_pending(Link { ..@link, transfer_cost: 0 })
-  @wire.lock_all()
-  @is_asleep = false
+  @restore(Link { ..@link, transfer_cost: 0 })
 }
 
 // Writes every setting, selects the bank anew and locks every group, for a chip whose state isn't
 // known, as after a brownout or a restart of the driver. It wakes a cache that's asleep.
 pub fn Cache.rewrite_all(edit self) fails BusFailed uses Bus {
   @assume_nothing()
-  @send_pending(@link)
-  @wire.lock_all()
-  @is_asleep = false
+  @restore(@link)
+}
+
+// Sends the pending changes, and leaves the cache awake. If that fails, it sleeps on if it slept.
+fn Cache.restore(edit self, link: Link) fails BusFailed {
+  was_asleep = replace(edit @is_asleep, false)
+  {
+    @send_pending(link)
+    @wire.lock_all()
+  } catch failure {
+    if was_asleep { @resume_sleep() }
+    fail failure
+  }
+}
+
+// A sleeping chip may lose its power at any time, so what was restored may or may not stay.
+fn Cache.resume_sleep(edit self) {
+  for at in 0..@held.size {
+    if @held[at] != @layout.slots[at].default_word() { @mark_unknown(at) }
+  }
+
+  @is_asleep = true
 }
 
 fn Cache.assume_nothing(edit self) {

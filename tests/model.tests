@@ -18,6 +18,7 @@ type Action =
   | wake
   | rewrite
   | fault
+  | power_cut
 
 data Step { action: Action, pick: u8, value: u32 }
 type Outcome = answered(List<u32>) | refused(Refusal) | bus_failed
@@ -30,6 +31,8 @@ type Bench {
   is_asleep: Bool = false,
   // Whether a transfer has failed since the chip was last known to be at its defaults.
   has_failed: Bool = false,
+  // Whether a register that should be at its defaults may since have been left otherwise.
+  may_need_defaults: Bool = false,
 }
 
 fn Bench.new(seed: Int) -> Bench {
@@ -62,6 +65,10 @@ fn Bench.run(edit self, step: Step) {
 
   if step.action is :fault { @simulator.fail_after(step.pick % 12) }
   if step.action is :sleep { @simulator.cycle_power() }
+  if step.action is :power_cut and @is_asleep {
+    @simulator.cycle_power()
+    @plain.cycle_power()
+  }
 
   plain_before = copy @plain
   was_asleep = @is_asleep
@@ -76,6 +83,7 @@ fn Bench.run(edit self, step: Step) {
     // Part of the call may have happened, but nothing else, and its settings are taken back.
     expect expected is :answered(_) and effects == expected_effects.first_items(effects.size)
     (@plain, @is_asleep, @has_failed) = (plain_before, was_asleep, true)
+    if step.action is :rewrite { @may_need_defaults = true }
     @copy_hardware_state()
   } else {
     expect outcome == expected and effects == expected_effects
@@ -85,8 +93,14 @@ fn Bench.run(edit self, step: Step) {
       @expect_same_chips()
     }
 
-    if step.action is :wake and was_asleep and not @has_failed { @expect_no_defaults_in(transfers) }
-    if @is_asleep and not was_asleep { @has_failed = false }
+    if step.action is :wake and was_asleep and not @may_need_defaults {
+      @expect_no_defaults_in(transfers)
+    }
+
+    if step.action is :set | :write and @has_failed { @may_need_defaults = true }
+    if step.action is :sleep or (@is_asleep and not was_asleep) {
+      (@has_failed, @may_need_defaults) = (false, false)
+    }
   }
 
   expect @cache.is_asleep == @is_asleep
@@ -108,7 +122,7 @@ fn Bench.run_cache(edit self, step: Step) -> Outcome {
         :sleep => @cache.sleep()
         :wake => @cache.wake()
         :rewrite => @cache.rewrite_all()
-        :hardware | :fault => {}
+        :hardware | :fault | :power_cut => {}
       }
     } catch failure {
       return match failure {
@@ -152,11 +166,11 @@ fn Bench.run_plain(edit self, step: Step) -> Outcome {
     :flush => if @is_asleep { return :refused(:asleep) }
     :sleep => {
       @plain.cycle_power()
-      (@is_asleep, @has_failed) = (true, false)
+      @is_asleep = true
     }
     :wake => if not replace(edit @is_asleep, false) { return :refused(:not_asleep) }
     :rewrite => @is_asleep = false
-    :hardware | :fault => {}
+    :hardware | :fault | :power_cut => {}
   }
 
   :answered([])
@@ -242,10 +256,24 @@ test "the cache agrees with a plain driver" (seed: Int, steps: List<Step>) {
   bench.finish()
 }
 
-// Generated lists are short and evenly mixed, and seldom let changes pile up into bursts.
+// Generated lists are short and evenly mixed. These runs are long, and lean one way or another.
+type Mix = large_flushes | broken_restores
+
+table weight_of(mix: Mix, action: Action) -> F64 {
+  :large_flushes   | :set                          => 30.0
+  :large_flushes   | :sleep                        => 1.0
+  :large_flushes   | :rewrite                      => 0.5
+  :broken_restores | :fault or :power_cut or :wake => 15.0
+  _                | :write                        => 15.0
+  _                | :hardware                     => 10.0
+  _                | :wake                         => 8.0
+  _                | _                             => 3.0
+}
+
 test "the cache agrees with a plain driver over long runs" {
   set_time_limit(120s)
-  weights: List<F64> = [30.0, 15.0, 3.0, 3.0, 3.0, 3.0, 10.0, 1.0, 8.0, 0.5, 3.0]
+  mix = each(Mix.all)
+  weights = Action.all.map(action => weight_of(mix, action))
   for seed in 0..60 {
     var bench = Bench(seed), rng = random.stream(seed, 1)
     for _ in 0..300 {

@@ -96,6 +96,43 @@ test "a restore that fails can be tried again, even after more changes" {
   expect Bus.peek(gain) == 4 and Bus.peek(trim) == 7 and Bus.is_all_locked()
 }
 
+test "the power can be cut again after a restore that failed" {
+  (low, high) = (Register { address: 0 }, Register { address: 5 })
+  pair = Chip { registers: [low, high] }
+  var cache = Cache(pair), simulator = Simulator(pair)
+  simulator.fail_after(2)
+  with Bus = edit simulator {
+    cache.write(low, 1)
+    cache.write(high, 2)
+    cache.sleep()
+    expect cache.wake() fails BusFailed {}
+  }
+
+  simulator.cycle_power()
+  with Bus = edit simulator { cache.wake() }
+  expect simulator.peek(low) == 1 and simulator.peek(high) == 2
+}
+
+test "wherever a restore breaks off, the next one starts again" {
+  var cache = Cache(chip)
+  cache.write(clock_on, 1)
+  cache.write(gain, 5)
+  cache.write(trim, 7)
+  cache.sleep()
+  Bus.cycle_power()
+  Bus.fail_after(each(0..=6))
+  if each(false, true) {
+    expect cache.wake() fails BusFailed {}
+  } else {
+    expect cache.rewrite_all() fails BusFailed {}
+  }
+
+  if each(false, true) { Bus.cycle_power() }
+  cache.wake()
+  expect [clock_on, gain, trim].map(register => Bus.peek(register)) == [1, 5, 7]
+  expect Bus.is_all_locked()
+}
+
 test "a reset puts the cache to sleep, and nothing follows it" {
   var cache = Cache(chip)
   cache.write(trim, 7)
