@@ -4,6 +4,7 @@
 - **May a restore bridge a gap?** The spec bridges gaps "when that's cheaper", but replays "only what differs from the defaults". A bridge would rewrite a default, so a restore never bridges, and can cost a little more than a flush of the same registers.
 - **May a setting be answered from the cache if it shares a register with a status bit?** The spec speaks of whole registers, so it isn't.
 - **In what order do pending changes arrive?** The spec only fixes the settings after a flush, so a flush picks the order. A register whose order matters has to be described as ordered.
+- **May one group's keys also unlock another?** The spec doesn't say. Groups that share a key register are refused if one's keys or relock could complete another's keys, since that one would be opened unasked, and might stay open. That includes levels, such as keys [1] beside [1, 2], so describe those as one group with the longer keys. Groups with the same keys and the same relock are accepted, and count as one group.
 
 ## Rules that must always hold
 1. A register that the hardware can change is never answered from the cache.

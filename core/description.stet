@@ -76,7 +76,7 @@ pub data BankSelector { address: u32, default: u16 = 0 }
 // be read, and stay unlocked until `relock` is written.
 pub data LockedGroup {
   // Where the keys go. Only the cache writes that register, so it isn't listed with the others.
-  // Several groups may share it.
+  // Several groups may share it, if what one writes there can't unlock another.
   key_address: u32,
   key_bank: u16? = none,
   keys: List<u32>,

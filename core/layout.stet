@@ -1,6 +1,6 @@
 // Checks a chip's description, and gives each register a numbered slot.
 import ./bits { Bits }
-import ./description { Chip, Field, Register, low_bits }
+import ./description { Chip, Field, LockedGroup, Register, low_bits }
 
 // What's wrong with a description.
 pub type Mistake =
@@ -13,6 +13,7 @@ pub type Mistake =
   | cannot_restore(Register)
   | bad_keys(Register)
   | in_two_groups(Register)
+  | keys_clash(Register)
 
 Mistake is Shown {
   fn text(self) -> Text {
@@ -27,6 +28,7 @@ Mistake is Shown {
         "the settings in {register} can't be written without a side effect"
       :bad_keys(register) => "the keys for {register} are missing, too wide, or include the relock"
       :in_two_groups(register) => "{register} is in two locked groups"
+      :keys_clash(register) => "what one group writes to {register} could unlock another"
     }
   }
 }
@@ -133,17 +135,38 @@ fn Layout.assign_bits(edit self, chip: Chip) fails Mistake {
 
 fn Layout.assign_groups(edit self, chip: Chip) fails Mistake {
   for number, group in chip.locked_groups {
-    is_too_wide = (group.keys + [group.relock]).any(value => value > low_bits(chip.width))
-    if is_too_wide or group.keys.is_empty() or group.keys.has(group.relock) {
-      fail :bad_keys(group.key_register())
-    }
-
+    check_keys(chip, group)
     for register in group.registers {
       at = @find(register) else fail :unlisted_register(register)
       if @slots[at].group is some(other) and other != number { fail :in_two_groups(register) }
       @slots[at].group = number
     }
   }
+}
+
+fn check_keys(chip: Chip, group: LockedGroup) fails Mistake {
+  is_too_wide = (group.keys + [group.relock]).any(value => value > low_bits(chip.width))
+  if is_too_wide or group.keys.is_empty() or group.keys.has(group.relock) {
+    fail :bad_keys(group.key_register())
+  }
+
+  if could_open_by_accident(group, chip.locked_groups) { fail :keys_clash(group.key_register()) }
+}
+
+// Whether working the other locks on the group's key register could complete its keys. A failure
+// can cut any keys short, but a relock always comes before the next ones. So the group is safe if
+// no other lock writes the part of its keys that follows the last of their relocks.
+fn could_open_by_accident(group: LockedGroup, groups: [LockedGroup]) -> Bool {
+  others = groups.filter(other => {
+    is_same_lock = other.keys == group.keys and other.relock == group.relock
+    other.key_register() == group.key_register() and not is_same_lock
+  })
+
+  last_relock = group.keys.find_last_where(key => others.any(other => other.relock == key))
+  ending = group.keys[(last_relock else -1) + 1..]
+  others.any(other => any at in 0..other.keys.size - ending.size + 1 {
+    other.keys[at..at + ending.size] == ending
+  })
 }
 
 fn Layout.arrange_in_runs(edit self) {

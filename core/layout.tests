@@ -95,6 +95,35 @@ test "a locked register is listed, and in one group" {
   expect with_groups([group, LockedGroup { ..group, keys: [1], registers: [] }]) succeeds
 }
 
+fn can_share(keys: [u32], relock: u32, other_keys: [u32], other_relock: u32) -> Bool {
+  groups = [
+    LockedGroup { ..group, keys: copy keys, relock },
+    LockedGroup { ..group, keys: copy other_keys, relock: other_relock, registers: [] },
+  ]
+
+  _ = with_groups(copy groups[..]) catch :keys_clash(_) {
+    expect with_groups(groups.reversed()) fails :keys_clash(_)
+    expect with_groups([groups[0], LockedGroup { ..groups[1], key_address: 0x71 }]) succeeds
+    return false
+  }
+
+  true
+}
+
+test can_share {
+  [1], 2, [2], 0          => false
+  [1, 2], 0, [1], 255     => false
+  [1, 2, 3], 0, [2, 3], 0 => false
+  [1], 0, [1], 255        => false
+  [1], 2, [3, 2], 0       => false
+  [1], 2, [3, 2, 1, 1], 0 => false
+  [1, 4], 2, [3, 2, 1], 0 => false
+  [1], 2, [3, 2, 4], 0    => true
+  [1, 2], 0, [1, 3], 255  => true
+  [1, 2], 0, [2, 1], 0    => true
+  [1, 2], 0, [1, 2], 0    => true
+}
+
 test "a mistake says where it is" {
   field = Field { register: control, shift: 6, width: 3 }
   expect "{Mistake.field_too_wide(field)}"

@@ -1,6 +1,6 @@
 // Invents chips. Their fields cover every bit once, so a test needs nothing else to know a bit.
 import random { Rng }
-import ../regcache { Access, BankSelector, Chip, Field, LockedGroup, Register }
+import ../regcache { Access, BankSelector, Cache, Chip, Field, LockedGroup, Register }
 
 // The selector and the keys are at this address and above.
 pub const first_control: u32 = 20
@@ -26,11 +26,7 @@ pub fn chip(edit rng: Rng) -> Chip {
     }
   }
 
-  var groups = [
-    LockedGroup { key_address: first_control + 1, keys: [10, 5], relock: 15, registers: [] },
-    LockedGroup { key_address: first_control + 1, keys: [3], relock: 15, registers: [] },
-    LockedGroup { key_address: first_control + 2, key_bank: 1, keys: [7, 7], registers: [] },
-  ]
+  var groups = locks(edit rng)
 
   // Neighbors tend to be in the same group, as they are on real chips.
   var choice = 3
@@ -41,7 +37,29 @@ pub fn chip(edit rng: Rng) -> Chip {
 
   rng.shuffle(edit registers)
   bank_selector = BankSelector { address: first_control, default: u16(rng.below(2)) }
-  Chip { width, registers, fields, bank_selector, locked_groups: copy groups[..] }
+  Chip { width, registers, fields, bank_selector, locked_groups: groups }
+}
+
+// Returns three empty groups, of which two share a key register. The keys come from a few values,
+// so that they overlap, and any that the cache accepts have to work.
+fn locks(edit rng: Rng) -> List<LockedGroup> {
+  loop {
+    groups = List.filled_by(3, number => LockedGroup {
+      key_address: first_control + if number < 2 { 1 } else { 2 },
+      key_bank: if number < 2 { none } else { 1 },
+      keys: List.filled_by(1 + rng.below(3), _ => u32(rng.below(5))),
+      relock: u32(rng.below(5)),
+      registers: [],
+    })
+
+    bank_selector = BankSelector { address: first_control }
+    _ = Cache(Chip { registers: [], bank_selector, locked_groups: groups }) catch mistake {
+      expect mistake is :bad_keys(_) | :keys_clash(_)
+      continue
+    }
+
+    return groups
+  }
 }
 
 fn fields_of(register: Register, width: Int, edit rng: Rng) -> List<Field> {

@@ -81,3 +81,80 @@ test "wherever a flush breaks off, the next one finishes it and locks up" {
   expect (Bus.peek(trim), Bus.peek(voltage)) == if is_undone { (0, 0) } else { (1, 3) }
   expect Bus.is_all_locked()
 }
+
+// Every lock with up to three keys, made from three values, that would be accepted by itself.
+fn small_locks(register: Register) -> List<LockedGroup> {
+  var groups = List<LockedGroup>()
+  for relock in 0..3 {
+    for size in 1..=3 {
+      for choice in 0..1 << size {
+        keys = List.filled_by(size, i => u32((relock + 1 + ((choice >> i) & 1)) % 3))
+        groups.push(LockedGroup {
+          key_address: key,
+          keys,
+          relock: u32(relock),
+          registers: [register],
+        })
+      }
+    }
+  }
+
+  groups
+}
+
+fn takes_writes(take simulator: Simulator, register: Register) -> Bool {
+  with Bus = edit simulator { _ = Bus.write(register.address, [0xee]) }
+  simulator.peek(register) == 0xee
+}
+
+// Uses only the group of `trim`, with two faults. A fault shows the locks as they were just then.
+fn expect_only_trim_unlocked(two_groups: Chip, first_fault: Size, second_fault: Size) {
+  var cache = Cache(two_groups), simulator = Simulator(two_groups)
+  for value, fault in [first_fault, second_fault, 99] {
+    simulator.fail_after(fault)
+    with Bus = edit simulator {
+      cache.write(trim, u32(value + 1))
+      cache.flush() catch BusFailed(_) {}
+    }
+
+    simulator.fail_after(99)
+    expect not takes_writes(simulator, limit)
+  }
+
+  expect simulator.is_all_locked() and simulator.peek(trim) == 3
+}
+
+test "if two locks may share a key register, then working one never opens the other" {
+  set_time_limit(120s)
+  var accepted = 0
+  for used in small_locks(trim) {
+    for other in small_locks(limit) {
+      if (used.keys, used.relock) == (other.keys, other.relock) { continue }
+      two_groups = Chip { registers: [trim, limit], locked_groups: [used, other] }
+      _ = Cache(two_groups) catch :keys_clash(_) { continue }
+      accepted += 1
+      for faults in 0..36 {
+        expect_only_trim_unlocked(two_groups, faults / 6, faults % 6)
+      }
+    }
+  }
+
+  expect accepted > 300
+}
+
+test "groups with the same keys and relock work as one lock" {
+  locked_groups = [trim, limit].map(register => LockedGroup {
+    key_address: key,
+    keys: [1, 2],
+    registers: [register],
+  })
+
+  twins = Chip { registers: [trim, limit], locked_groups }
+  var cache = Cache(twins), simulator = Simulator(twins)
+  with Bus = edit simulator {
+    for register in [trim, limit] { cache.write(register, 1) }
+    cache.flush()
+  }
+
+  expect simulator.peek(trim) == 1 and simulator.peek(limit) == 1 and simulator.is_all_locked()
+}
