@@ -21,8 +21,10 @@ pub fn chip(edit rng: Rng) -> Chip {
         is_ordered: rng.chance(0.08),
       }
 
-      registers.push(register)
-      fields.extend(fields_of(register, width, edit rng))
+      parts = fields_of(register, width, edit rng)
+      described = Register { ..register, access: parts[rng.below(parts.size)].access }
+      registers.push(described)
+      fields.extend(parts.map(part => Field { ..part, register: described }))
     }
   }
 
@@ -38,6 +40,11 @@ pub fn chip(edit rng: Rng) -> Chip {
   rng.shuffle(edit registers)
   bank_selector = BankSelector { address: first_control, default: u16(rng.below(2)) }
   Chip { width, registers, fields, bank_selector, locked_groups: groups }
+}
+
+// Returns the same chip as an author would describe it, without the fields that go without saying.
+pub fn shortened(full: Chip) -> Chip {
+  Chip { ..full, fields: full.fields.filter(field => field.access != field.register.access) }
 }
 
 // Returns three empty groups, of which two share a key register. The keys come from a few values,

@@ -2,12 +2,13 @@
 import random
 import ../bus { Bus }
 import ../regcache { BusFailed, Cache, Field, Link, Refusal, Register }
-import ../simulator { Simulator, Transfer }
+import ../simulator { Effect, Simulator, Transfer }
 import ./invented { word_of }
 import ./plain { Driver, value_in }
 
 type Action =
   | set
+  | clear
   | write
   | get
   | read
@@ -40,7 +41,7 @@ fn Bench.new(seed: Int) -> Bench {
   chip = invented.chip(edit rng)
   link = Link { transfer_cost: u32(rng.below(6)), max_burst: 1 + rng.below(7) }
   plain = Driver { chip, simulator: Simulator(chip) }
-  Bench { cache: Cache(chip, link), simulator: Simulator(chip), plain, link }
+  Bench { cache: Cache(invented.shortened(chip), link), simulator: Simulator(chip), plain, link }
 }
 
 fn Bench.field(self, step: Step) -> Field {
@@ -78,6 +79,10 @@ fn Bench.run(edit self, step: Step) {
   transfers = @simulator.take_transfers()
   _ = @plain.simulator.take_transfers()
   expect transfers.all(transfer => size_of(transfer) <= @link.max_burst)
+  expect effects.all(effect => @was_asked_for(effect, step))
+  if step.action is :clear and outcome is :answered(_) {
+    expect value_in(field, @simulator.peek(field.register)) == 0
+  }
 
   if outcome is :bus_failed {
     // Part of the call may have happened, but nothing else, and its settings are taken back.
@@ -106,6 +111,30 @@ fn Bench.run(edit self, step: Step) {
   expect @cache.is_asleep == @is_asleep
 }
 
+// This doesn't rely on the plain driver, which could share a mistake with the cache.
+fn Bench.was_asked_for(self, effect: Effect, step: Step) -> Bool {
+  field = @field(step)
+  match step.action {
+    :set | :clear | :get => match effect {
+      :cleared(register, bits) | :started(register, bits) =>
+        register == field.register and bits == value_in(field, bits) << field.shift
+      :added(register, _) | :taken(register) =>
+        register == field.register and field.access is :queue
+      :reset => field.access is :reset
+    }
+    :write => match effect {
+      :cleared(register, _) | :started(register, _) | :added(register, _) =>
+        register == field.register
+      :taken(_) => false
+      :reset => @plain.resets(field.register, step.value)
+    }
+    :read => effect is :cleared(register, _) | :taken(register) and register == field.register
+    :read_many =>
+      effect is :cleared(register, _) | :taken(register) and @neighbors(step).has(register)
+    :flush | :sleep | :wake | :rewrite | :hardware | :fault | :power_cut => false
+  }
+}
+
 fn Bench.run_cache(edit self, step: Step) -> Outcome {
   field = @field(step)
   neighbors = @neighbors(step)
@@ -117,6 +146,7 @@ fn Bench.run_cache(edit self, step: Step) -> Outcome {
         :read => return :answered([@cache.read(field.register)])
         :read_many => return :answered(@cache.read_many(neighbors))
         :set => @cache.set(field, word_of(field.width, step.value))
+        :clear => @cache.clear(field)
         :write => @cache.write(field.register, word_of(width, step.value))
         :flush => @cache.flush()
         :sleep => @cache.sleep()
@@ -154,13 +184,13 @@ fn Bench.run_plain(edit self, step: Step) -> Outcome {
     }
     :read => return @read_plain([field.register])
     :read_many => return @read_plain(@neighbors(step))
-    :set => {
-      read_loses = others.has(:live) and fields.any(any => any.access is :clear_on_read | :queue)
-      if read_loses or others.has(:clear_on_write) or others.has(:queue) {
-        return :refused(:would_lose_events(field))
+    :set => return @set_plain(field, step.value)
+    :clear => {
+      if field.access is not :clear_on_one | :clear_on_zero | :clear_on_write {
+        return :refused(:not_clearable(field))
       }
 
-      return @write_plain([field], @plain.word_for(field, word_of(field.width, step.value)))
+      return @set_plain(field, if field.access is :clear_on_one { u32.max_value() } else { 0 })
     }
     :write => return @write_plain(fields, word_of(@plain.chip.width, step.value))
     :flush => if @is_asleep { return :refused(:asleep) }
@@ -180,6 +210,17 @@ fn Bench.read_plain(edit self, registers: [Register]) -> Outcome {
   fields = registers.flat_map(register => @plain.fields_of(register))
   if @is_asleep and fields.any(field => field.access is not :setting) { return :refused(:asleep) }
   :answered(registers.map(register => @plain.read(register)))
+}
+
+fn Bench.set_plain(edit self, field: Field, value: u32) -> Outcome {
+  fields = @plain.fields_of(field.register)
+  others = fields.filter(other => other != field).map(other => other.access)
+  read_loses = others.has(:live) and fields.any(any => any.access is :clear_on_read | :queue)
+  if read_loses or others.has(:clear_on_write) or others.has(:queue) {
+    return :refused(:would_lose_events(field))
+  }
+
+  @write_plain([field], @plain.word_for(field, word_of(field.width, value)))
 }
 
 fn Bench.write_plain(edit self, written: [Field], word: u32) -> Outcome {
@@ -265,7 +306,7 @@ table weight_of(mix: Mix, action: Action) -> F64 {
   :large_flushes   | :rewrite                      => 0.5
   :broken_restores | :fault or :power_cut or :wake => 15.0
   _                | :write                        => 15.0
-  _                | :hardware                     => 10.0
+  _                | :hardware or :clear           => 10.0
   _                | :wake                         => 8.0
   _                | _                             => 3.0
 }
