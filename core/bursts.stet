@@ -21,13 +21,27 @@ data Plan { cost: i128, written: Int, first_burst_last: Size }
 // Adds the cheapest bursts that cover the positions, which are in rising order. Any position
 // between two of them may be bridged.
 pub fn plan(positions: [Size], link: Link, edit bursts: List<Burst>) {
+  proved require is_rising(positions)
+  claim adds_cover(old bursts, bursts, positions, link)
+
   var from = 0
-  for at in 1..=positions.size {
+  for at in 1..positions.size + 1 {
+    invariant 0 <= from < at and (at <= positions.size or from == positions.size)
+    invariant adds_cover(old bursts, bursts, positions[..from], link)
+    invariant if link.transfer_cost == 0 {
+      every i in from + 1..min(at, positions.size) { positions[i] <= positions[i - 1] + 1 }
+    }
+
     if at < positions.size and link.is_worth_bridging(positions[at] - positions[at - 1] - 1) {
       continue
     }
 
     cluster = positions[from..at]
+    prove if link.transfer_cost == 0 { has_no_gap(cluster) } by {
+      small_steps_leave_no_gap(cluster)
+    }
+
+    spec earlier = bursts
     whole = Burst { start: cluster[0], end: cluster[cluster.size - 1] + 1 }
     if whole.end - whole.start <= link.max_burst {
       bursts.push(whole)
@@ -35,6 +49,7 @@ pub fn plan(positions: [Size], link: Link, edit bursts: List<Burst>) {
       split(cluster, link, edit bursts)
     }
 
+    proof covers_join(old bursts, earlier, bursts, positions[..at], from, link)
     from = at
   }
 }
@@ -46,12 +61,23 @@ fn Link.is_worth_bridging(self, gap: Int) -> Bool {
 // Covers a cluster that's too long for one burst. Filling each burst in turn can cost more than
 // cutting at a gap, so this works back from the end, and finds the best plan from each position.
 fn split(positions: [Size], link: Link, edit bursts: List<Burst>) {
+  proved require is_rising(positions)
+  proved require if link.transfer_cost == 0 { has_no_gap(positions) }
+  claim adds_cover(old bursts, bursts, positions, link)
+
   var plans = List.filled(positions.size + 1, Plan { cost: 0, written: 0, first_burst_last: 0 })
 
   // The places where a burst from `first` could end, with the furthest and best at the front. Which
   // of two is better doesn't depend on `first`, so one that's beaten by a nearer one is dropped.
   var ends = Deque<Size>()
   for first in reverse 0..positions.size {
+    invariant plans.size == positions.size + 1
+    invariant every last in ends { first <= last < positions.size }
+    invariant every i in first..positions.size {
+      last = plans[i].first_burst_last
+      i <= last < positions.size and positions[last] - positions[i] < link.max_burst
+    }
+
     alone = plan_for(positions, plans, link, first, first)
     while ends.last() is some(last) and alone.beats(plan_for(positions, plans, link, first, last)) {
       _ = ends.pop_back()
@@ -64,6 +90,9 @@ fn split(positions: [Size], link: Link, edit bursts: List<Burst>) {
 
   var next = 0
   while next < positions.size {
+    invariant 0 <= next <= positions.size
+    invariant adds_cover(old bursts, bursts, positions[..next], link)
+
     last = plans[next].first_burst_last
     bursts.push(Burst { start: positions[next], end: positions[last] + 1 })
     next = last + 1
@@ -82,3 +111,53 @@ fn plan_for(positions: [Size], plans: [Plan], link: Link, first: Size, last: Siz
 }
 
 fn Plan.beats(self, other: Plan) -> Bool { (@cost, @written) < (other.cost, other.written) }
+
+// Only claims use the rest.
+
+pub spec fn is_rising(positions: [Size]) -> Bool {
+  every j in 0..positions.size {
+    every i in 0..j { positions[i] <= positions[j] }
+  }
+}
+
+pub spec fn is_covered(position: Int, bursts: [Burst]) -> Bool {
+  any burst in bursts { burst.start <= position < burst.end }
+}
+
+// Whether `now` has the earlier bursts and covers the positions, and each new burst suits them.
+pub spec fn adds_cover(earlier: [Burst], now: [Burst], positions: [Size], link: Link) -> Bool {
+  (every burst in earlier { now.has(burst) })
+    and (every position in positions { is_covered(position, now) })
+    and (every burst in now { earlier.has(burst) or burst.suits(positions, link) })
+}
+
+// It keeps to the link's limit, starts and ends at positions, and bridges nothing if transfers are
+// free.
+pub spec fn Burst.suits(self, positions: [Size], link: Link) -> Bool {
+  1 <= @end - @start <= link.max_burst
+    and is_among(@start, positions)
+    and is_among(@end - 1, positions)
+    and (link.transfer_cost > 0 or every at in @start..@end { is_among(at, positions) })
+}
+
+pub spec fn is_among(at: Int, positions: [Size]) -> Bool {
+  any position in positions { position == at }
+}
+
+spec fn has_no_gap(positions: [Size]) -> Bool {
+  positions.is_empty()
+    or every at in positions[0]..positions[positions.size - 1] + 1 { is_among(at, positions) }
+}
+
+proof fn small_steps_leave_no_gap(positions: [Size]) {
+  require every i in 1..positions.size { positions[i] <= positions[i - 1] + 1 }
+  claim has_no_gap(positions)
+
+  if positions.size > 1 { small_steps_leave_no_gap(positions[..positions.size - 1]) }
+}
+
+proof fn covers_join(a: [Burst], b: [Burst], c: [Burst], positions: [Size], cut: Int, link: Link) {
+  require 0 <= cut <= positions.size
+  require adds_cover(a, b, positions[..cut], link) and adds_cover(b, c, positions[cut..], link)
+  claim adds_cover(a, c, positions, link)
+}
