@@ -82,14 +82,15 @@ fn full_address(register: Register) -> Int {
 
 // Checks that every register can be reached, and that no transfer could mean two of them.
 fn check_addresses(chip: Chip) fails Mistake {
+  // Groups may share a key register with each other, but not with the selector.
   var everything = List<Register>()
+  for group in chip.locked_groups { everything.push_unique(group.key_register()) }
   if chip.bank_selector is some(selector) {
     register = Register { address: selector.address, default: selector.default }
     if selector.default > low_bits(chip.width) { fail :default_too_wide(register) }
     everything.push(register)
   }
 
-  for group in chip.locked_groups { everything.push_unique(group.key_register()) }
   everything.extend(chip.registers)
   var taken = Set<Int>()
   for register in everything {

@@ -88,6 +88,12 @@ test "a locked group needs keys that work" {
   expect with_groups([LockedGroup { ..group, key_bank: 1 }]) fails :cannot_select_bank(_)
 }
 
+test "the bank selector can't be a key register too" {
+  bank_selector = BankSelector { address: group.key_address, default: each(0, 1) }
+  chip = Chip { registers: [control], bank_selector, locked_groups: [group] }
+  expect Layout(chip) fails :address_taken(_)
+}
+
 test "a locked register is listed, and in one group" {
   stray = Register { address: 0x11 }
   expect with_groups([LockedGroup { ..group, registers: [stray] }]) fails :unlisted_register(stray)
