@@ -49,6 +49,8 @@ pub fn Bits.writable(self) -> u32 { @all() & ~(@status | @clear_on_read) }
 // Gives an access to those bits of the mask that don't have one yet.
 pub fn Bits.assign(edit self, mask: u32, access: Access) {
   claim @having(access) == (old self).having(access) | (mask & ~(old self).all())
+  claim @all() == (old self).all() | mask
+  claim if mask & ~@having(access) == 0 { @having(access) == (old self).having(access) | mask }
   claim every other: Access {
     other == access or @having(other) == (old self).having(other)
   }

@@ -97,3 +97,46 @@ pub data Chip {
   bank_selector: BankSelector? = none,
   locked_groups: List<LockedGroup> = [],
 }
+
+// What a description means. Only claims use the rest.
+
+// Returns the bits of a register that the description gives this access.
+pub spec fn Chip.bits_having(self, register: Register, access: Access) -> u32 {
+  unlisted = low_bits(@width) & ~listed_bits(@fields, register)
+  listed_as(@fields, register, access) | if register.access == access { unlisted } else { 0 }
+}
+
+pub spec fn listed_bits(fields: [Field], register: Register) -> u32 {
+  last = fields.last() else return 0
+  earlier = listed_bits(fields[..fields.size - 1], register)
+  if last.register == register { earlier | last.mask() } else { earlier }
+}
+
+pub spec fn listed_as(fields: [Field], register: Register, access: Access) -> u32 {
+  last = fields.last() else return 0
+  earlier = listed_as(fields[..fields.size - 1], register, access)
+  if last.register == register and last.access == access { earlier | last.mask() } else { earlier }
+}
+
+// Whether the register has a bit that's anything but a setting.
+pub spec fn Chip.is_volatile(self, register: Register) -> Bool {
+  any access: Access { access != :setting and @bits_having(register, access) != 0 }
+}
+
+// Whether one transfer could reach both.
+pub spec fn Register.overlaps(self, other: Register) -> Bool {
+  @address == other.address and (@bank is none or other.bank is none or @bank == other.bank)
+}
+
+// Whether no transfer could mean two things: two registers, a register and a key, and so on.
+pub spec fn Chip.has_distinct_addresses(self) -> Bool {
+  (every j in 0..@registers.size {
+    every i in 0..j { not @registers[i].overlaps(@registers[j]) }
+  })
+    and (every register in @registers { @bank_selector?.address != register.address })
+    and every group in @locked_groups {
+      key = group.key_register()
+      @bank_selector?.address != key.address
+        and (every register in @registers { not key.overlaps(register) })
+    }
+}

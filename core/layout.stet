@@ -1,6 +1,8 @@
 // Checks a chip's description, and gives each register a numbered slot.
 import ./bits { Bits }
-import ./description { Chip, Field, LockedGroup, Register, low_bits }
+import ./description {
+  Access, Chip, Field, LockedGroup, Register, listed_as, listed_bits, low_bits,
+}
 
 // What's wrong with a description.
 pub type Mistake =
@@ -52,26 +54,54 @@ pub fn Slot.can_wait(self) -> Bool {
 
 // The slots that can wait come first, in order of group, bank and address. The ordered ones come
 // last, as they were described.
-pub type Layout { pub readonly slots: List<Slot>, by_address: Map<Int, Size> }
+pub type Layout {
+  pub readonly slots: List<Slot>,
+  by_address: Map<Int, Size>,
+  pub readonly chip: ProofOnly<Chip>,
+}
+  claim @chip.has_distinct_addresses()
+  // Each described register has one slot, with the bits and the group that the author gave it.
+  claim is_indexed(@slots, @by_address)
+  claim every register in @chip.registers {
+    any slot in @slots { slot.register == register }
+  }
+  claim every slot in @slots { slot.is_as_described(@chip) }
+  claim every at in 0..@slots.size { is_in_run(@slots, at) }
+
+// A layout that's still being worked out.
+type Draft { slots: List<Slot>, by_address: Map<Int, Size> }
 
 pub fn Layout.new(chip: Chip) -> Layout fails Mistake {
+  claim if succeeds { result.chip == chip }
+
   check_addresses(chip)
-  slots = chip.registers.map(register => Slot { register, bits: Bits.new() })
-  var layout = Layout { slots, by_address: Map() }
-  layout.index_addresses()
-  layout.assign_bits(chip)
-  layout.assign_groups(chip)
-  layout.arrange_in_runs()
-  layout.index_addresses()
-  layout
+  blank = chip.registers.map(register => Slot { register, bits: Bits.new() })
+  var draft = Draft { by_address: index_of(blank), slots: blank }
+  draft.assign_fields(chip)
+  draft.assign_other_bits(chip)
+  draft.assign_groups(chip)
+  var slots = take draft.slots
+  sort_by_rank(edit slots)
+  number_runs(edit slots)
+  Layout { by_address: index_of(slots), slots, chip: proof_only(chip) }
 }
 
 // Returns the register's slot, if the chip was described with exactly this register.
 pub fn Layout.find(self, register: Register) -> Size? {
   claim if result is some(at) { at < @slots.size and @slots[at].register == register }
+  claim (result is not none) == @chip.registers.has(register)
+  claim never panics
 
-  at = try @by_address.get(full_address(register))
-  if @slots[at].register == register { at } else { none }
+  find_slot(@slots, @by_address, register)
+}
+
+fn Draft.slot_of(self, register: Register) -> Size fails Mistake {
+  find_slot(@slots, @by_address, register) else fail :unlisted_register(register)
+}
+
+fn find_slot(slots: [Slot], by_address: Map<Int, Size>, register: Register) -> Size? {
+  at = try by_address.get(full_address(register))
+  if slots[at].register == register { at } else { none }
 }
 
 // Returns the bank and the address as one number, which sorts by bank first.
@@ -82,18 +112,47 @@ fn full_address(register: Register) -> Int {
 
 // Checks that every register can be reached, and that no transfer could mean two of them.
 fn check_addresses(chip: Chip) fails Mistake {
+  claim if succeeds { chip.has_distinct_addresses() }
+
   // Groups may share a key register with each other, but not with the selector.
   var everything = List<Register>()
-  for group in chip.locked_groups { everything.push_unique(group.key_register()) }
+  for done, group in chip.locked_groups {
+    invariant every earlier in chip.locked_groups[..done] { everything.has(earlier.key_register()) }
+
+    everything.push_unique(group.key_register())
+  }
+
+  spec keys = everything
   if chip.bank_selector is some(selector) {
     register = Register { address: selector.address, default: selector.default }
     if selector.default > low_bits(chip.width) { fail :default_too_wide(register) }
     everything.push(register)
   }
 
+  spec start = everything.size
   everything.extend(chip.registers)
+  check_reachable(chip, everything)
+  prove every i, key in keys { everything[i] == key }
+  prove every i, register in chip.registers { everything[start + i] == register }
+  prove if chip.bank_selector is some(selector) {
+    everything[keys.size].address == selector.address and everything[keys.size].bank is none
+  }
+}
+
+fn check_reachable(chip: Chip, everything: [Register]) fails Mistake {
+  claim if succeeds {
+    every j in 0..everything.size {
+      every i in 0..j { not everything[i].overlaps(everything[j]) }
+    }
+  }
+
   var taken = Set<Int>()
-  for register in everything {
+  for at, register in everything {
+    invariant every i in 0..at { taken.has(full_address(everything[i])) }
+    invariant every j in 0..at {
+      every i in 0..j { full_address(everything[i]) != full_address(everything[j]) }
+    }
+
     if not taken.add(full_address(register)) { fail :address_taken(register) }
   }
 
@@ -109,21 +168,52 @@ fn check_addresses(chip: Chip) fails Mistake {
   }
 }
 
-fn Layout.index_addresses(edit self) {
-  for at, slot in @slots { @by_address[full_address(slot.register)] = at }
+fn index_of(slots: [Slot]) -> Map<Int, Size> {
+  claim if are_apart(slots) { is_indexed(slots, result) }
+
+  var by_address = Map<Int, Size>()
+  for at, slot in slots {
+    invariant if are_apart(slots) { is_indexed(slots[..at], by_address) }
+
+    by_address[full_address(slot.register)] = at
+  }
+
+  by_address
 }
 
-fn Layout.assign_bits(edit self, chip: Chip) fails Mistake {
-  all = low_bits(chip.width)
-  for field in chip.fields {
-    at = @find(field.register) else fail :unlisted_register(field.register)
-    if field.mask() & ~all != 0 { fail :field_too_wide(field) }
+fn Draft.assign_fields(edit self, chip: Chip) fails Mistake {
+  proved require are_apart(@slots), every slot in @slots { slot.has_fields([]) }
+  claim differ_only_in_bits(@slots, old @slots)
+  claim if succeeds {
+    every slot in @slots { slot.has_fields(chip.fields) }
+  }
+
+  for done, field in chip.fields {
+    invariant differ_only_in_bits(@slots, old @slots)
+    invariant every slot in @slots { slot.has_fields(chip.fields[..done]) }
+
+    at = @slot_of(field.register)
+    if field.mask() & ~low_bits(chip.width) != 0 { fail :field_too_wide(field) }
     edit bits = @slots[at].bits
     bits.assign(field.mask(), field.access)
     if field.mask() & ~bits.having(field.access) != 0 { fail :fields_disagree(field) }
   }
+}
 
-  for edit slot in @slots {
+fn Draft.assign_other_bits(edit self, chip: Chip) fails Mistake {
+  proved require every slot in @slots { slot.has_fields(chip.fields) }
+  claim differ_only_in_bits(@slots, old @slots)
+  claim if succeeds {
+    every slot in @slots { slot.has_bits_of(chip) }
+  }
+
+  all = low_bits(chip.width)
+  for at in 0..@slots.size {
+    invariant differ_only_in_bits(@slots, old @slots)
+    invariant every i in 0..at { @slots[i].has_bits_of(chip) }
+    invariant every i in at..@slots.size { @slots[i].has_fields(chip.fields) }
+
+    edit slot = @slots[at]
     if slot.register.default > all { fail :default_too_wide(slot.register) }
     slot.bits.assign(all, slot.register.access)
 
@@ -134,11 +224,30 @@ fn Layout.assign_bits(edit self, chip: Chip) fails Mistake {
   }
 }
 
-fn Layout.assign_groups(edit self, chip: Chip) fails Mistake {
+fn Draft.assign_groups(edit self, chip: Chip) fails Mistake {
+  proved require are_apart(@slots), every slot in @slots { slot.group is none }
+  claim differ_only_in_groups(@slots, old @slots)
+  claim if succeeds {
+    every slot in @slots { slot.has_group_in(chip.locked_groups) }
+  }
+
   for number, group in chip.locked_groups {
+    invariant differ_only_in_groups(@slots, old @slots)
+    invariant every slot in @slots { slot.has_group_in(chip.locked_groups[..number]) }
+
     check_keys(chip, group)
-    for register in group.registers {
-      at = @find(register) else fail :unlisted_register(register)
+    spec earlier = @slots
+    for done, register in group.registers {
+      invariant differ_only_in_groups(@slots, old @slots)
+      invariant every i, slot in @slots {
+        if group.registers[..done].has(slot.register) {
+          slot.group == number and earlier[i].group is none
+        } else {
+          slot.group == earlier[i].group
+        }
+      }
+
+      at = @slot_of(register)
       if @slots[at].group is some(other) and other != number { fail :in_two_groups(register) }
       @slots[at].group = number
     }
@@ -170,14 +279,24 @@ fn could_open_by_accident(group: LockedGroup, groups: [LockedGroup]) -> Bool {
   })
 }
 
-fn Layout.arrange_in_runs(edit self) {
-  @slots.sort_by(slot => slot.rank())
-  for at in 1..@slots.size {
-    @slots[at].run = if can_share_burst(@slots[at - 1], @slots[at]) {
-      @slots[at - 1].run
-    } else {
-      at
-    }
+fn sort_by_rank(edit slots: List<Slot>) {
+  claim every slot in slots { (old slots).has(slot) }
+  claim every slot in old slots { slots.has(slot) }
+  claim if are_apart(old slots) { are_apart(slots) }
+
+  slots.sort_by(slot => slot.rank())
+}
+
+fn number_runs(edit slots: List<Slot>) {
+  claim differ_only_in_runs(slots, old slots)
+  claim every at in 0..slots.size { is_in_run(slots, at) }
+
+  for at in 0..slots.size {
+    invariant differ_only_in_runs(slots, old slots)
+    invariant every i in 0..at { is_in_run(slots, i) }
+
+    is_joined = at > 0 and can_share_burst(slots[at - 1], slots[at])
+    slots[at].run = if is_joined { slots[at - 1].run } else { at }
   }
 }
 
@@ -192,4 +311,71 @@ fn can_share_burst(earlier: Slot, later: Slot) -> Bool {
     and later.can_wait()
     and earlier.group == later.group
     and later.register.follows(earlier.register)
+}
+
+// Only claims use the rest.
+
+pub spec fn Slot.is_as_described(self, chip: Chip) -> Bool {
+  chip.registers.has(@register) and @has_bits_of(chip) and @has_group_in(chip.locked_groups)
+}
+
+spec fn Slot.has_bits_of(self, chip: Chip) -> Bool {
+  (every access: Access { @bits.having(access) == chip.bits_having(@register, access) })
+    and (@bits.setting == 0 or @bits.can_change_alone(@bits.setting))
+}
+
+spec fn Slot.has_fields(self, fields: [Field]) -> Bool {
+  @bits.all() == listed_bits(fields, @register)
+    and every access: Access { @bits.having(access) == listed_as(fields, @register, access) }
+}
+
+spec fn Slot.has_group_in(self, groups: [LockedGroup]) -> Bool {
+  (@group is not some(own) or own < groups.size)
+    and every number, group in groups { group.registers.has(@register) == (@group == number) }
+}
+
+// Whether a burst that starts where this slot's run does may go on as far as this slot.
+spec fn is_in_run(slots: [Slot], at: Int) -> Bool {
+  require 0 <= at < slots.size
+
+  start = slots[at].run
+  start <= at
+    and (every between in start..at { slots[between].run == start })
+    and (start == at or slots[at].is_further_on(slots[start], at - start))
+}
+
+pub spec fn Slot.is_further_on(self, first: Slot, distance: Int) -> Bool {
+  @can_wait()
+    and first.can_wait()
+    and @group == first.group
+    and @register.bank == first.register.bank
+    and @register.address == first.register.address + distance
+}
+
+pub spec fn are_apart(slots: [Slot]) -> Bool {
+  every j in 0..slots.size {
+    every i in 0..j { not slots[i].register.overlaps(slots[j].register) }
+  }
+}
+
+spec fn is_indexed(slots: [Slot], by_address: Map<Int, Size>) -> Bool {
+  are_apart(slots)
+    and (every at, slot in slots { by_address.get(full_address(slot.register)) == at })
+    and every _, at in by_address { at < slots.size }
+}
+
+spec fn differ_only_in_bits(a: [Slot], b: [Slot]) -> Bool {
+  a.size == b.size and every at in 0..a.size {
+    a[at].register == b[at].register and a[at].group == b[at].group
+  }
+}
+
+spec fn differ_only_in_groups(a: [Slot], b: [Slot]) -> Bool {
+  a.size == b.size and every at in 0..a.size {
+    a[at].register == b[at].register and a[at].bits == b[at].bits
+  }
+}
+
+spec fn differ_only_in_runs(a: [Slot], b: [Slot]) -> Bool {
+  differ_only_in_bits(a, b) and differ_only_in_groups(a, b)
 }
