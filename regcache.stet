@@ -7,10 +7,14 @@
 pub module
 
 import ./bus { Bus }
-import ./core/bursts { Burst }
+import ./core/bursts { Burst, is_covered, is_rising }
 import ./core/description { low_bits }
 import ./core/layout { Layout }
-import ./core/wire { Wire }
+import ./core/line { Line }
+import ./core/wire { Wire, are_described }
+
+// So every transfer is in the model that the other claims speak of.
+claim never uses Bus except [Line.read, Line.write]
 
 pub type Access = description.Access
 pub type Width = description.Width
@@ -63,6 +67,8 @@ pub unique type Cache {
   is_pending: List<Bool>,
   pub readonly is_asleep: Bool = false,
 }
+  claim @wire.model().slots == @layout.slots and @wire.model().chip == @layout.chip
+  claim @is_pending.size == @layout.slots.size and every at in @pending { at < @is_pending.size }
 
 // Returns a cache for a chip that has just powered up or been reset. It doesn't use the bus.
 pub fn Cache.new(chip: Chip, link: Link = Link {}) -> Cache fails Mistake {
@@ -74,7 +80,7 @@ pub fn Cache.new(chip: Chip, link: Link = Link {}) -> Cache fails Mistake {
     is_pending: List.filled(wanted.size, false),
     wanted,
     link,
-    wire: Wire(chip),
+    wire: Wire(chip, checked),
     layout: checked,
   }
 }
@@ -101,12 +107,23 @@ pub fn Cache.read_many(edit self, registers: [Register]) -> List<u32> fails Refu
   if is_volatile.has(true) { @flush() }
 
   while start < slots.size {
+    invariant start >= 0
+
     var end = start + 1
     if is_volatile[start] {
       while end < slots.size
           and end - start < @link.max_burst
           and is_volatile[end]
           and registers[end].follows(registers[end - 1]) {
+        invariant start < end <= slots.size
+        invariant every i in start..end {
+          registers[i].bank == registers[start].bank
+            and registers[i].address == registers[start].address + i - start
+        }
+
+        invariant are_described(@layout.slots, registers[start], end - start)
+
+        prove @layout.slots[slots[end]].register == registers[end]
         end += 1
       }
 
@@ -174,6 +191,7 @@ pub fn Cache.clear(edit self, field: Field) fails Refusal | BusFailed uses Bus {
 pub fn Cache.flush(edit self) fails Refusal | BusFailed uses Bus {
   claim @wanted == old @wanted
   claim if old @is_asleep { Bus.read never called and Bus.write never called }
+  claim (fails Refusal) == old @is_asleep
 
   @check_awake()
   @send_pending(@link)
@@ -257,6 +275,15 @@ fn Cache.slot_of_field(self, field: Field) -> Size fails Refusal {
 }
 
 fn Cache.read_slot(edit self, at: Size) -> u32 fails Refusal | BusFailed {
+  require at < @layout.slots.size
+  spec slot = (old @layout).slots[at]
+  claim if slot.bits.volatile() == 0 { Bus.read never called and Bus.write never called }
+  claim if succeeds and slot.bits.volatile() != 0 {
+    last Bus.read(address, _) returned :done and address == slot.register.address
+  }
+
+  claim if old @is_asleep { Bus.read never called and Bus.write never called }
+
   if @layout.slots[at].bits.volatile() == 0 { return @wanted[at] }
   @flush()
   @fetch(at)
@@ -304,14 +331,54 @@ fn Cache.send_pending(edit self, link: Link) fails BusFailed {
   if @pending.is_empty() { return }
 
   @pending.sort()
-  var planned = List<Burst>()
-  for run in @pending.chunks_by(at => @layout.slots[at].run) {
-    bursts.plan(run, link, edit planned)
+  planned = @plan_pending(link)
+  for burst in planned { @send_burst(burst) }
+  @drop_settled()
+}
+
+// Returns the bursts for the pending slots, in the order in which to send them.
+fn Cache.plan_pending(self, link: Link) -> List<Burst> {
+  proved require is_rising(@pending)
+  claim every at in @pending { is_covered(at, result) }
+  claim every burst in result {
+    burst.suits(@pending, link) and @layout.can_burst(burst.start, burst.end)
+  }
+
+  var planned = List<Burst>(), from = 0
+  while from < @pending.size {
+    invariant 0 <= from <= @pending.size
+    invariant every at in @pending[..from] { is_covered(at, planned) }
+    invariant every burst in planned {
+      burst.suits(@pending, link) and @layout.can_burst(burst.start, burst.end)
+    }
+
+    end = @end_of_run(from)
+    spec earlier = planned
+    bursts.plan(@pending[from..end], link, edit planned)
+    prove every burst in planned {
+      if not earlier.has(burst) { @layout.can_burst(burst.start, burst.end) }
+    } by {
+      layout.runs_can_burst(@layout, burst.start, burst.end)
+    }
+
+    from = end
   }
 
   if planned.size > 1 { planned.sort_by(burst => @turn_of(burst)) }
-  for burst in planned { @send_burst(burst) }
-  @drop_settled()
+  planned
+}
+
+// Returns where the pending list leaves the run that it's in at `from`.
+fn Cache.end_of_run(self, from: Size) -> Size {
+  claim from < result <= @pending.size
+  claim every at in @pending[from..result] {
+    @layout.slots[at].run == @layout.slots[@pending[from]].run
+  }
+
+  run = @layout.slots[@pending[from]].run
+  var end = from + 1
+  while end < @pending.size and @layout.slots[@pending[end]].run == run { end += 1 }
+  end
 }
 
 // Starting with the bank that's already selected saves selecting it again. Otherwise bursts keep
@@ -322,6 +389,8 @@ fn Cache.turn_of(self, burst: Burst) -> Int {
 }
 
 fn Cache.send_burst(edit self, burst: Burst) fails BusFailed {
+  proved require @layout.can_burst(burst.start, burst.end)
+
   first = @layout.slots[burst.start]
   if not first.can_wait() {
     @send_change(burst.start, first.bits.setting, @wanted[burst.start])
@@ -329,6 +398,7 @@ fn Cache.send_burst(edit self, burst: Burst) fails BusFailed {
   }
 
   @wire.unlock_only(first.group)
+  proof wire.burst_is_these_slots(@layout, burst.start, burst.end)
   @wire.write(first.register, @wanted[burst.start..burst.end]) catch failure {
     for at in burst.start..burst.end { @mark_unknown(at) }
     fail failure

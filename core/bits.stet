@@ -40,6 +40,8 @@ pub fn Bits.all(self) -> u32 { @setting | @volatile() }
 
 // Returns the bits that the hardware can change.
 pub fn Bits.volatile(self) -> u32 {
+  claim (result != 0) == any access: Access { access != :setting and @having(access) != 0 }
+
   @status | @live | @clear_on_read | @clear_on_one | @clear_on_zero | @clear_on_write | @trigger
     | @reset | @queue
 }
@@ -114,3 +116,10 @@ pub spec fn Bits.events_cleared(self, word: u32) -> u32 {
 }
 
 pub spec fn Bits.actions_started(self, word: u32) -> u32 { word & (@trigger | @reset) }
+
+// The bits in which writing the word clears an event, starts an action or feeds a queue.
+pub spec fn Bits.disturbed_by_write(self, word: u32) -> u32 {
+  @events_cleared(word) | @actions_started(word) | @clear_on_write | @queue
+}
+
+pub spec fn Bits.disturbed_by_read(self) -> u32 { @clear_on_read | @queue }

@@ -60,6 +60,7 @@ pub type Layout {
   pub readonly chip: ProofOnly<Chip>,
 }
   claim @chip.has_distinct_addresses()
+  claim every group in @chip.locked_groups { not group.keys.has(group.relock) }
   // Each described register has one slot, with the bits and the group that the author gave it.
   claim is_indexed(@slots, @by_address)
   claim every register in @chip.registers {
@@ -231,7 +232,12 @@ fn Draft.assign_groups(edit self, chip: Chip) fails Mistake {
     every slot in @slots { slot.has_group_in(chip.locked_groups) }
   }
 
+  claim if succeeds {
+    every group in chip.locked_groups { not group.keys.has(group.relock) }
+  }
+
   for number, group in chip.locked_groups {
+    invariant every checked in chip.locked_groups[..number] { not checked.keys.has(checked.relock) }
     invariant differ_only_in_groups(@slots, old @slots)
     invariant every slot in @slots { slot.has_group_in(chip.locked_groups[..number]) }
 
@@ -314,6 +320,17 @@ fn can_share_burst(earlier: Slot, later: Slot) -> Bool {
 }
 
 // Only claims use the rest.
+
+// Whether one burst may write these slots.
+pub spec fn Layout.can_burst(self, start: Size, end: Size) -> Bool {
+  start < end <= @slots.size
+    and every at in start + 1..end { @slots[at].is_further_on(@slots[start], at - start) }
+}
+
+pub proof fn runs_can_burst(layout: Layout, start: Size, end: Size) {
+  require start < end <= layout.slots.size, layout.slots[start].run == layout.slots[end - 1].run
+  claim layout.can_burst(start, end)
+}
 
 pub spec fn Slot.is_as_described(self, chip: Chip) -> Bool {
   chip.registers.has(@register) and @has_bits_of(chip) and @has_group_in(chip.locked_groups)

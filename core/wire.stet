@@ -1,6 +1,7 @@
-// Makes the transfers, selects their banks and works the locks. Nothing else uses the bus.
-import ../bus { Bus }
+// Makes the transfers, selects their banks and works the locks.
 import ./description { BankSelector, Chip, LockedGroup, Register }
+import ./layout { Layout, Slot, are_apart }
+import ./line { Line, Model, with_effect }
 
 // A transfer didn't finish, so any part of it may have arrived.
 pub data BusFailed {}
@@ -10,6 +11,7 @@ BusFailed is Shown {
 }
 
 pub type Wire {
+  line: Line,
   selector: BankSelector?,
   // The bank that's selected, or none if that isn't known.
   bank: u16?,
@@ -19,10 +21,22 @@ pub type Wire {
   // Every group that may be unlocked, or may have had some of its keys.
   to_relock: List<Size> = [],
 }
+  claim @selector == @line.model.chip.bank_selector and @groups == @line.model.chip.locked_groups
+  claim is_unambiguous(@line.model.chip, @line.model.slots)
+  // What the wire believes follows from its transfers.
+  claim if @bank is some(number) { @line.model.bank == u32(number) }
+  claim @line.model.is_unlocked(@unlocked)
+  claim every number, lock in @line.model.locks {
+    lock.is_shut or any owed in @to_relock { owed == number }
+  }
 
 // Returns the wire to a chip that has just powered up.
-pub fn Wire.new(chip: Chip) -> Wire {
+pub fn Wire.new(chip: Chip, checked: Layout) -> Wire {
+  proved require chip == checked.chip
+  claim result.model() == line.blank_model(checked).powered_up()
+
   Wire {
+    line: Line(checked),
     selector: chip.bank_selector,
     bank: chip.bank_selector?.default,
     groups: chip.locked_groups,
@@ -30,15 +44,22 @@ pub fn Wire.new(chip: Chip) -> Wire {
 }
 
 pub fn Wire.assume_power_up(edit self) {
+  claim @model() == (old self).model().powered_up() and @survives_power_cut()
+
+  @line.assume_power_up()
   @bank = @selector?.default
   @unlocked = none
   @to_relock.clear()
 }
 
 pub fn Wire.assume_nothing(edit self) {
+  claim @model() == (old self).model().forgotten() and @survives_power_cut()
+
+  @line.assume_nothing()
   @bank = none
   @unlocked = none
   @to_relock = List.filled_by(@groups.size, number => number)
+  prove every number in 0..@groups.size { @to_relock[number] == number }
 }
 
 // Whether the register can be reached without changing banks.
@@ -47,41 +68,132 @@ pub fn Wire.can_see(self, register: Register) -> Bool {
 }
 
 pub fn Wire.read(edit self, first: Register, edit values: [u32]) fails BusFailed {
+  proved require are_described(@model().slots, first, values.size)
+  spec was = (old self).model()
+  claim is_same_chip(@model(), was) and @model().locks == was.locks
+  claim every at, slot in was.slots {
+    (cell, earlier) = (@model().cells[at], was.cells[at])
+    if is_in_burst(slot.register, first, values.size) {
+      effects = with_effect(earlier.effects, slot.bits.disturbed_by_read())
+      cell.word == earlier.word
+        and if succeeds {
+          cell.effects == effects
+            and cell.answers == earlier.answers + [values[slot.register.address - first.address]]
+        } else {
+          cell.answers == earlier.answers
+            and (cell.effects == effects or cell.effects == earlier.effects)
+        }
+    } else {
+      cell == earlier
+    }
+  }
+
+  claim if fails { @survives_power_cut() }
+
   @select(first.bank)
-  @check(Bus.read(first.address, edit values) is :done)
+  proof misses_the_controls(@model(), first, values.size)
+  is_done = @line.read(first.address, edit values)
+  @check(is_done)
 }
 
 pub fn Wire.write(edit self, first: Register, values: [u32]) fails BusFailed {
+  proved require are_described(@model().slots, first, values.size)
+  spec was = (old self).model()
+  claim is_same_chip(@model(), was)
+  claim every at, slot in was.slots {
+    (cell, earlier) = (@model().cells[at], was.cells[at])
+    if is_in_burst(slot.register, first, values.size) {
+      word = values[slot.register.address - first.address]
+      effects = with_effect(earlier.effects, slot.bits.disturbed_by_write(word))
+      cell.answers == earlier.answers
+        and if succeeds {
+          cell.effects == effects and (cell.word == word or not was.is_unlocked(slot.group))
+        } else {
+          cell.effects == effects or cell.effects == earlier.effects
+        }
+    } else {
+      cell == earlier
+    }
+  }
+
+  claim if fails { @survives_power_cut() }
+
   @select(first.bank)
-  @check(Bus.write(first.address, values) is :done)
+  proof misses_the_controls(@model(), first, values.size)
+  is_done = @line.write(first.address, values)
+  @check(is_done)
 }
 
 // Unlocks this group, if there is one, and locks any other.
 pub fn Wire.unlock_only(edit self, group: Size?) fails BusFailed {
+  claim has_same_registers(@model(), (old self).model())
+  claim if succeeds { @model().is_unlocked(group) } else { @survives_power_cut() }
+
   if group is not none and group == @unlocked { return }
   @lock_all()
   number = group else return
   @to_relock.push(number)
+  @line.begin_unlock(number)
   for i in 0..@groups[number].keys.size {
-    @write(@groups[number].key_register(), [@groups[number].keys[i]])
+    invariant has_same_registers(@model(), (old self).model()) and @unlocked is none
+    invariant @model().locks[number].recent == @groups[number].keys[..i]
+    invariant not @model().locks[number].is_shut
+
+    @write_key_register(number, @groups[number].keys[i])
   }
 
   @unlocked = number
 }
 
 pub fn Wire.lock_all(edit self) fails BusFailed {
+  claim has_same_registers(@model(), (old self).model()) and @unlocked is none
+  claim if succeeds { @model().is_all_shut() } else { @survives_power_cut() }
+
   @unlocked = none
   while @to_relock.last() is some(number) {
-    @write(@groups[number].key_register(), [@groups[number].relock])
+    invariant has_same_registers(@model(), (old self).model()) and @unlocked is none
+
+    @write_key_register(number, @groups[number].relock)
     _ = @to_relock.pop()
   }
 }
 
+fn Wire.write_key_register(edit self, number: Size, word: u32) fails BusFailed {
+  require number < @groups.size
+  proved require @unlocked is none
+  proved require word == @groups[number].relock
+    or (@groups[number].keys.has(word) and not @model().locks[number].is_shut)
+  claim has_same_registers(@model(), (old self).model())
+  claim @unlocked is none and @to_relock == old @to_relock
+  claim if succeeds {
+    (lock, earlier) = (@model().locks[number], (old self).model().locks[number])
+    lock.recent == earlier.recent + [word]
+      and lock.is_shut == (earlier.is_shut or word == @groups[number].relock)
+  } else {
+    @survives_power_cut()
+  }
+
+  @select(@groups[number].key_bank)
+  is_done = @line.write(@groups[number].key_address, [word])
+  @check(is_done)
+}
+
 fn Wire.select(edit self, bank: u16?) fails BusFailed {
+  claim has_same_registers(@model(), (old self).model())
+    and @model().locks == (old self).model().locks
+  claim @to_relock == old @to_relock
+  claim if succeeds {
+    @unlocked == old @unlocked and (bank is none or @bank == bank)
+  } else {
+    @survives_power_cut()
+  }
+
   number = bank else return
   if @bank == number { return }
   selector = @selector else panic("a chip with banks was checked to have a selector")
-  @check(Bus.write(selector.address, [u32(number)]) is :done)
+  @bank = none
+  is_done = @line.write(selector.address, [u32(number)])
+  @check(is_done)
   @bank = number
 }
 
@@ -90,4 +202,102 @@ fn Wire.check(edit self, is_done: Bool) fails BusFailed {
   @bank = none
   @unlocked = none
   fail BusFailed {}
+}
+
+// Only claims use the rest.
+
+pub spec fn Wire.model(self) -> Model { @line.model }
+
+// Whether what the wire believes would still be true if the chip lost its power.
+pub spec fn Wire.survives_power_cut(self) -> Bool {
+  @unlocked is none and (@bank is none or @bank == @selector?.default)
+}
+
+pub spec fn is_same_chip(a: Model, b: Model) -> Bool { a.chip == b.chip and a.slots == b.slots }
+
+pub spec fn has_same_registers(a: Model, b: Model) -> Bool {
+  is_same_chip(a, b) and a.cells == b.cells
+}
+
+pub spec fn is_in_burst(register: Register, first: Register, size: Int) -> Bool {
+  register.bank == first.bank and 0 <= register.address - first.address < size
+}
+
+pub spec fn are_described(slots: [Slot], first: Register, size: Int) -> Bool {
+  every address in first.address..first.address + size { has_register(slots, first.bank, address) }
+}
+
+pub spec fn has_register(slots: [Slot], bank: u16?, address: Int) -> Bool {
+  any slot in slots {
+    slot.register.bank == bank and slot.register.address == address
+  }
+}
+
+spec fn is_unambiguous(chip: Chip, slots: [Slot]) -> Bool {
+  chip.has_distinct_addresses()
+    and are_apart(slots)
+    and (every group in chip.locked_groups { not group.keys.has(group.relock) })
+    and every slot in slots { chip.registers.has(slot.register) }
+}
+
+// A burst of described registers reaches no selector, no key register and no other register.
+proof fn misses_the_controls(model: Model, first: Register, size: Int) {
+  require is_unambiguous(model.chip, model.slots), are_described(model.slots, first, size)
+  require model.can_see(first)
+  claim every i in 0..size { model.is_described(first.address + i) }
+  claim if model.chip.bank_selector is some(selector) {
+    not (0 <= selector.address - first.address < size)
+  }
+
+  claim every group in model.chip.locked_groups {
+    not model.may_reach(group.key_register(), first.address, size)
+  }
+
+  claim every slot in model.slots {
+    model.may_reach(slot.register, first.address, size) == is_in_burst(slot.register, first, size)
+  }
+
+  prove every i in 0..size { model.is_described(first.address + i) } by {
+    prove has_register(model.slots, first.bank, first.address + i)
+  }
+
+  prove if model.chip.bank_selector is some(selector) {
+    not has_register(model.slots, first.bank, selector.address)
+  }
+
+  prove every group in model.chip.locked_groups {
+    if model.may_reach(group.key_register(), first.address, size) {
+      has_register(model.slots, first.bank, group.key_address)
+    }
+  }
+
+  prove every slot in model.slots {
+    if model.may_reach(slot.register, first.address, size) {
+      has_register(model.slots, first.bank, slot.register.address)
+    }
+  }
+}
+
+pub proof fn burst_is_these_slots(checked: Layout, start: Size, end: Size) {
+  require checked.can_burst(start, end)
+
+  spec first = checked.slots[start].register
+  claim are_described(checked.slots, first, end - start)
+  claim every at, slot in checked.slots {
+    is_in_burst(slot.register, first, end - start) == (start <= at < end)
+  }
+
+  prove every address in first.address..first.address + end - start {
+    has_register(checked.slots, first.bank, address)
+  } by {
+    prove checked.slots[start + address - first.address].register.address == address
+  }
+
+  prove every at, slot in checked.slots {
+    if is_in_burst(slot.register, first, end - start) { start <= at < end }
+  } by {
+    prove checked.slots[start + slot.register.address - first.address].register.overlaps(
+      slot.register
+    )
+  }
 }
