@@ -7,10 +7,11 @@
 pub module
 
 import ./bus { Bus }
-import ./core/bursts { Burst, is_covered, is_rising }
+import ./core/bits { other_bits_do_nothing }
+import ./core/bursts { Burst, is_among, is_covered, is_rising }
 import ./core/description { low_bits }
 import ./core/layout { Layout }
-import ./core/line { Line }
+import ./core/line { Cell, Line, with_effect }
 import ./core/wire { Wire, are_described }
 
 // So every transfer is in the model that the other claims speak of.
@@ -69,6 +70,19 @@ pub unique type Cache {
 }
   claim @wire.model().slots == @layout.slots and @wire.model().chip == @layout.chip
   claim @is_pending.size == @layout.slots.size and every at in @pending { at < @is_pending.size }
+  claim @wanted.size == @layout.slots.size and @held.size == @layout.slots.size
+  claim every at, slot in @layout.slots {
+    @wanted[at] == slot.bits.quiet_word(@wanted[at])
+      and (slot.bits.setting != 0 or @held[at] == @wanted[at])
+  }
+  // Whatever has failed, the chip has what the cache takes it to have, and the rest is pending.
+  claim every at, slot in @layout.slots {
+    if @held[at] is some(word) { @wire.model().cells[at].has_settings(word, slot.bits) }
+  }
+  claim every at in 0..@held.size { @held[at] == @wanted[at] or @is_pending[at] }
+  claim every at in 0..@held.size {
+    if @is_pending[at] { is_among(at, @pending) }
+  }
 
 // Returns a cache for a chip that has just powered up or been reset. It doesn't use the bus.
 pub fn Cache.new(chip: Chip, link: Link = Link {}) -> Cache fails Mistake {
@@ -138,12 +152,17 @@ pub fn Cache.read_many(edit self, registers: [Register]) -> List<u32> fails Refu
 
 // Writes a whole register. Its event and trigger bits do what the datasheet says.
 pub fn Cache.write(edit self, register: Register, value: u32) fails Refusal | BusFailed uses Bus {
+  spec whole = u32.max_value()
+  claim if succeeds { @recorded_since(old self, register, whole, value) }
+  claim @had_only_the_effects_of(old self, register, whole, value, is_done: succeeds)
+  claim if fails Refusal(_) { identical(self, old self) }
   claim if fails { @wanted == old @wanted }
   claim if old @is_asleep { Bus.read never called and Bus.write never called }
 
   at = @slot_of(register)
   all = @layout.slots[at].bits.all()
   if value > all { fail Refusal.too_wide(value) }
+  proof other_bits_do_nothing(@layout.slots[at].bits, @wanted[at], value)
   @change(at, all, value)
 }
 
@@ -166,6 +185,13 @@ pub fn Cache.get(edit self, field: Field) -> u32 fails Refusal | BusFailed uses 
 
 // Writes one field. The register's other settings are kept, and its other events stay pending.
 pub fn Cache.set(edit self, field: Field, value: u32) fails Refusal | BusFailed uses Bus {
+  spec word = value <<% field.shift
+  claim if succeeds {
+    @recorded_since(old self, field.register, field.mask(), word)
+  }
+
+  claim @had_only_the_effects_of(old self, field.register, field.mask(), word, is_done: succeeds)
+  claim if fails Refusal(_) { identical(self, old self) }
   claim if fails { @wanted == old @wanted }
   claim if old @is_asleep { Bus.read never called and Bus.write never called }
 
@@ -180,6 +206,11 @@ pub fn Cache.set(edit self, field: Field, value: u32) fails Refusal | BusFailed 
 
 // Clears the events in one field, by whichever write does that.
 pub fn Cache.clear(edit self, field: Field) fails Refusal | BusFailed uses Bus {
+  spec word = if field.access is :clear_on_one { field.mask() } else { 0 }
+  claim @had_only_the_effects_of(old self, field.register, field.mask(), word, is_done: succeeds)
+  claim if fails Refusal(_) { identical(self, old self) }
+  claim if old @is_asleep { Bus.read never called and Bus.write never called }
+
   match field.access {
     :clear_on_one => @set(field, low_bits(field.width))
     :clear_on_zero | :clear_on_write => @set(field, 0)
@@ -189,6 +220,8 @@ pub fn Cache.clear(edit self, field: Field) fails Refusal | BusFailed uses Bus {
 
 // Sends the pending changes. If it fails, those that may not have arrived stay pending.
 pub fn Cache.flush(edit self) fails Refusal | BusFailed uses Bus {
+  claim if succeeds { @is_in_step() and @is_locked_up() }
+  claim @only_sent_settings_since(old self)
   claim @wanted == old @wanted
   claim if old @is_asleep { Bus.read never called and Bus.write never called }
   claim (fails Refusal) == old @is_asleep
@@ -201,13 +234,26 @@ pub fn Cache.flush(edit self) fails Refusal | BusFailed uses Bus {
 // Records that the chip has lost its settings, or is about to. It doesn't use the bus. Until the
 // chip wakes, settings can still be read and changed, and whatever needs the chip is refused.
 pub fn Cache.sleep(edit self) {
+  claim @only_sent_settings_since(old self)
   claim @is_asleep and @wanted == old @wanted
 
   @is_asleep = true
   @wire.assume_power_up()
-  for at, slot in @layout.slots { @held[at] = slot.default_word() }
-  for at in 0..@held.size {
-    if @held[at] != @wanted[at] { @mark_pending(at) }
+  @pending.clear()
+  for at, slot in @layout.slots {
+    invariant @held.size == @wanted.size and @is_pending.size == @wanted.size
+    invariant every i in @pending { i < at }
+    invariant every i in 0..at {
+      @held[i] == @layout.slots[i].default_word() and @is_pending[i] == (@held[i] != @wanted[i])
+    }
+
+    invariant every i in 0..at {
+      if @is_pending[i] { is_among(i, @pending) }
+    }
+
+    @held[at] = slot.default_word()
+    @is_pending[at] = @held[at] != @wanted[at]
+    if @is_pending[at] { @pending.push(at) }
   }
 }
 
@@ -245,18 +291,22 @@ fn Cache.restore(edit self, link: Link) fails BusFailed {
 // A sleeping chip may lose its power at any time, so what was restored may or may not stay.
 fn Cache.resume_sleep(edit self) {
   for at in 0..@held.size {
-    if @held[at] != @layout.slots[at].default_word() { @mark_unknown(at) }
+    if @held[at] != @layout.slots[at].default_word() { @mark_unknown(at, at + 1) }
   }
 
   @is_asleep = true
 }
 
 fn Cache.assume_nothing(edit self) {
+  claim @only_sent_settings_since(old self)
+
+  @mark_unknown(0, @held.size)
   @wire.assume_nothing()
-  for at in 0..@held.size { @mark_unknown(at) }
 }
 
 fn Cache.check_awake(self) fails Refusal {
+  claim fails == @is_asleep
+
   if @is_asleep { fail :asleep }
 }
 
@@ -290,25 +340,82 @@ fn Cache.read_slot(edit self, at: Size) -> u32 fails Refusal | BusFailed {
 }
 
 fn Cache.fetch(edit self, at: Size) -> u32 fails BusFailed {
+  require at < @layout.slots.size
+  proved require not @is_asleep
+  claim if succeeds {
+    last Bus.read(address, _) returned :done and address == (old @layout).slots[at].register.address
+  }
+
+  claim before Bus.read(_, _) { not old @is_asleep }
+  claim before Bus.write(_, _) { not old @is_asleep }
+  spec earlier = (old self).cells()[at]
+  spec asked = with_effect(earlier.effects, (old @layout).slots[at].bits.disturbed_by_read())
+  claim @cells()[at].effects == asked or (fails and @cells()[at].effects == earlier.effects)
+  claim @cells()[at].answers == if succeeds { earlier.answers + [result] } else { earlier.answers }
+  claim every other in 0..@held.size { other == at or @cells()[other] == (old self).cells()[other] }
+  claim @wire.model().locks == (old @wire).model().locks
+
   var values = [u32(0)]
+  proof wire.burst_is_these_slots(@layout, at, at + 1)
   @wire.read(@layout.slots[at].register, edit values)
   values[0]
 }
 
 // Writes `value` to the bits in `mask`. If that fails, the wanted settings are as they were.
 fn Cache.change(edit self, at: Size, mask: u32, value: u32) fails Refusal | BusFailed {
+  require at < @layout.slots.size
+  proved require @layout.slots[at].bits.can_change_alone(mask)
+  claim if fails { @wanted == old @wanted }
+  claim if old @is_asleep { Bus.read never called and Bus.write never called }
+  claim if fails Refusal(_) { identical(self, old self) }
+  spec register = (old @layout).slots[at].register
+  claim if succeeds { @recorded_since(old self, register, mask, value) }
+  claim @had_only_the_effects_of(old self, register, mask, value, is_done: succeeds)
+
   slot = @layout.slots[at]
   if mask & slot.bits.writable() == 0 { fail Refusal.read_only(slot.register) }
 
   word = slot.bits.changing_word(mask, value, cached: @wanted[at], current: 0)
+  prove every other, its in @layout.slots { (its.register == slot.register) == (other == at) }
   if slot.can_wait() and slot.bits.is_quiet(word) {
-    @wanted[at] = slot.bits.quiet_word(word)
+    prove slot.bits.disturbed_by_write(word) == 0
     @mark_pending(at)
+    @wanted[at] = slot.bits.quiet_word(word)
     return
   }
 
+  @change_now(at, mask, value)
+}
+
+// Sends the pending changes, and then this one.
+fn Cache.change_now(edit self, at: Size, mask: u32, value: u32) fails Refusal | BusFailed {
+  require at < @layout.slots.size
+  proved require @layout.slots[at].bits.can_change_alone(mask)
+  claim if old @is_asleep { Bus.read never called and Bus.write never called }
+
   @check_awake()
   @send_pending(@link)
+  @send_and_record(at, mask, value)
+}
+
+fn Cache.send_and_record(edit self, at: Size, mask: u32, value: u32) fails BusFailed {
+  require at < @layout.slots.size
+  proved require @layout.slots[at].bits.can_change_alone(mask)
+  proved require not @is_asleep
+  claim before Bus.read(_, _) { not old @is_asleep }
+  claim before Bus.write(_, _) { not old @is_asleep }
+  spec register = (old @layout).slots[at].register
+  claim if succeeds {
+    @recorded_since(old self, register, mask, value)
+  } else {
+    @wanted == old @wanted
+  }
+
+  claim @had_only_the_effects_of(old self, register, mask, value, is_done: succeeds)
+
+  slot = @layout.slots[at]
+  word = slot.bits.changing_word(mask, value, cached: @wanted[at], current: 0)
+  prove every other, its in @layout.slots { (its.register == slot.register) == (other == at) }
   if word & slot.bits.reset == 0 {
     @send_change(at, mask, value)
     @wire.lock_all()
@@ -327,12 +434,33 @@ fn Cache.change(edit self, at: Size, mask: u32, value: u32) fails Refusal | BusF
 }
 
 fn Cache.send_pending(edit self, link: Link) fails BusFailed {
+  proved require not @is_asleep
+  claim before Bus.read(_, _) { not old @is_asleep }
+  claim before Bus.write(_, _) { not old @is_asleep }
+  claim @only_sent_settings_since(old self)
+  claim if succeeds { @is_settled() }
+  claim if link.transfer_cost == 0 { @spared_the_settled_since(old self) }
+
   @drop_settled()
   if @pending.is_empty() { return }
 
   @pending.sort()
   planned = @plan_pending(link)
-  for burst in planned { @send_burst(burst) }
+  spec sent = @pending
+  for done, burst in planned {
+    invariant @only_sent_settings_since(old self)
+    invariant if link.transfer_cost == 0 { @spared_the_settled_since(old self) }
+    invariant every at in 0..@held.size {
+      @held[at] == @wanted[at] or is_covered(at, planned[done..])
+    }
+
+    prove if link.transfer_cost == 0 {
+      every at in burst.start..burst.end { is_among(at, sent) and (old @held)[at] != @wanted[at] }
+    }
+
+    @send_burst(burst)
+  }
+
   @drop_settled()
 }
 
@@ -390,6 +518,18 @@ fn Cache.turn_of(self, burst: Burst) -> Int {
 
 fn Cache.send_burst(edit self, burst: Burst) fails BusFailed {
   proved require @layout.can_burst(burst.start, burst.end)
+  proved require @layout.slots[burst.start].bits.setting != 0
+  proved require not @is_asleep
+  claim before Bus.read(_, _) { not old @is_asleep }
+  claim before Bus.write(_, _) { not old @is_asleep }
+  claim @only_sent_settings_since(old self)
+  claim every at in 0..@held.size {
+    if burst.start <= at < burst.end {
+      fails or @held[at] == @wanted[at]
+    } else {
+      @held[at] == (old @held)[at] and @cells()[at] == (old self).cells()[at]
+    }
+  }
 
   first = @layout.slots[burst.start]
   if not first.can_wait() {
@@ -399,41 +539,87 @@ fn Cache.send_burst(edit self, burst: Burst) fails BusFailed {
 
   @wire.unlock_only(first.group)
   proof wire.burst_is_these_slots(@layout, burst.start, burst.end)
-  @wire.write(first.register, @wanted[burst.start..burst.end]) catch failure {
-    for at in burst.start..burst.end { @mark_unknown(at) }
-    fail failure
-  }
+  @mark_unknown(burst.start, burst.end)
+  @wire.write(first.register, @wanted[burst.start..burst.end])
+  spec unknown = @held
+  for at in burst.start..burst.end {
+    invariant @held.size == unknown.size
+    invariant every i in 0..@held.size {
+      @held[i] == if burst.start <= i < at { some(@wanted[i]) } else { unknown[i] }
+    }
 
-  for at in burst.start..burst.end { @held[at] = @wanted[at] }
+    @held[at] = @wanted[at]
+  }
 }
 
 // Writes the bits in `mask` by a transfer of their own, and keeps the register's other bits.
 fn Cache.send_change(edit self, at: Size, mask: u32, value: u32) fails BusFailed {
+  require at < @layout.slots.size
+  proved require @layout.slots[at].bits.can_change_alone(mask)
+  proved require not @is_asleep
+  claim before Bus.read(_, _) { not old @is_asleep }
+  claim before Bus.write(_, _) { not old @is_asleep }
+  spec bits = (old @layout).slots[at].bits
+  spec earlier = (old self).cells()[at]
+  spec asked = with_effect(earlier.effects, bits.disturbed_by_write(value) & mask)
+  claim @cells()[at].effects == asked or (fails and @cells()[at].effects == earlier.effects)
+  claim earlier.answers.size <= @cells()[at].answers.size
+  claim if succeeds { @held[at] == bits.with_settings(@wanted[at], mask, value) }
+  claim every other in 0..@held.size {
+    other == at
+      or (@held[other] == (old @held)[other] and @cells()[other] == (old self).cells()[other])
+  }
+
   slot = @layout.slots[at]
   @wire.unlock_only(slot.group)
   current = if slot.bits.must_read_to_change(mask) { @fetch(at) } else { 0 }
   word = slot.bits.changing_word(mask, value, cached: @wanted[at], current)
-  @mark_unknown(at)
+  @mark_unknown(at, at + 1)
+  proof wire.burst_is_these_slots(@layout, at, at + 1)
   @wire.write(slot.register, [word])
   @held[at] = slot.bits.quiet_word(word)
 }
 
 fn Cache.mark_pending(edit self, at: Size) {
+  claim @is_pending == (old @is_pending).with_item_at(at, true)
+
   if @is_pending[at] { return }
   @is_pending[at] = true
   @pending.push(at)
 }
 
 // A register without settings has nothing to put right, and writing it again could have an effect.
-fn Cache.mark_unknown(edit self, at: Size) {
-  if @layout.slots[at].bits.setting == 0 { return }
-  @held[at] = none
-  @mark_pending(at)
+fn Cache.mark_unknown(edit self, start: Size, end: Size) {
+  require start <= end <= @held.size
+  claim every at, slot in @layout.slots {
+    @held[at] == if start <= at < end and slot.bits.setting != 0 { none } else { (old @held)[at] }
+  }
+
+  for at in start..end {
+    invariant every i, slot in @layout.slots {
+      @held[i] == if start <= i < at and slot.bits.setting != 0 { none } else { (old @held)[i] }
+    }
+
+    if @layout.slots[at].bits.setting == 0 { continue }
+    @mark_pending(at)
+    @held[at] = none
+  }
 }
 
 // Takes the slots off the pending list in which the chip already holds what's wanted.
 fn Cache.drop_settled(edit self) {
-  for at in @pending { @is_pending[at] = @held[at] != @wanted[at] }
+  claim every at in @pending { @held[at] != @wanted[at] }
+
+  for done, at in @pending {
+    invariant @is_pending.size == @held.size
+    invariant every i in 0..@held.size {
+      @is_pending[i]
+        == if is_among(i, @pending[..done]) { @held[i] != @wanted[i] } else { (old @is_pending)[i] }
+    }
+
+    @is_pending[at] = @held[at] != @wanted[at]
+  }
+
   @pending.retain(at => @is_pending[at])
 }
 
@@ -441,5 +627,65 @@ fn Cache.drop_settled(edit self) {
 pub spec fn Cache.is_volatile(self, register: Register) -> Bool {
   @layout.find(register) is some(at) and any access: Access {
     access != :setting and @layout.slots[at].bits.having(access) != 0
+  }
+}
+
+spec fn Cache.cells(self) -> [Cell] { @wire.model().cells }
+
+spec fn Cache.is_settled(self) -> Bool {
+  every at in 0..@held.size { @held[at] == @wanted[at] }
+}
+
+// Whether the chip is sure to have every setting that the driver wants.
+pub spec fn Cache.is_in_step(self) -> Bool {
+  every at, slot in @layout.slots { @cells()[at].has_settings(@wanted[at], slot.bits) }
+}
+
+// Whether every group that was sent a key has since had its relock, or lost its power.
+pub spec fn Cache.is_locked_up(self) -> Bool { @wire.model().is_all_shut() }
+
+// Whether the same settings are wanted as earlier, and no transfer has had a side effect.
+pub spec fn Cache.only_sent_settings_since(self, earlier: Cache) -> Bool {
+  @wanted == earlier.wanted and every at in 0..@wanted.size {
+    @cells()[at].effects == earlier.cells()[at].effects
+      and @cells()[at].answers.size >= earlier.cells()[at].answers.size
+  }
+}
+
+spec fn Cache.spared_the_settled_since(self, earlier: Cache) -> Bool {
+  @held.size == earlier.held.size and every at in 0..@held.size {
+    earlier.held[at] != earlier.wanted[at] or @cells()[at].writes == earlier.cells()[at].writes
+  }
+}
+
+// Whether the register's settings in the mask now come from `value`, and all others are as earlier.
+pub spec fn Cache.recorded_since(
+  self,
+  earlier: Cache,
+  register: Register,
+  mask: u32,
+  value: u32,
+) -> Bool {
+  earlier.wanted.size == @wanted.size and every at, slot in @layout.slots {
+    was = earlier.wanted[at]
+    @wanted[at]
+      == if slot.register == register { slot.bits.with_settings(was, mask, value) } else { was }
+  }
+}
+
+// Whether the only side effects since then are those that `value` has on the register's bits in the
+// mask. They happened once, or if the call isn't done, perhaps not at all.
+pub spec fn Cache.had_only_the_effects_of(
+  self,
+  earlier: Cache,
+  register: Register,
+  mask: u32,
+  value: u32,
+  is_done: Bool,
+) -> Bool {
+  earlier.wanted.size == @wanted.size and every at, slot in @layout.slots {
+    (now, was) = (@cells()[at].effects, earlier.cells()[at].effects)
+    asked = if slot.register == register { slot.bits.disturbed_by_write(value) & mask } else { 0 }
+    now == with_effect(was, asked) or (not is_done and now == was)
   }
 }

@@ -74,6 +74,7 @@ pub fn Bits.assign(edit self, mask: u32, access: Access) {
 
 // Returns the word that keeps the settings in `value`, and asks the chip for nothing else.
 pub fn Bits.quiet_word(self, value: u32) -> u32 {
+  claim @disturbed_by_write(result) == @clear_on_write | @queue
   claim result & @setting == value & @setting
   claim @is_quiet(result)
 
@@ -94,6 +95,11 @@ pub fn Bits.changing_word(self, mask: u32, value: u32, cached: u32, current: u32
   claim (result ^ cached) & @setting & ~mask == 0
   claim (result ^ current) & @live & ~mask == 0
   claim (@events_cleared(result) | @actions_started(result)) & ~mask == 0
+  claim if @can_change_alone(mask) {
+    @disturbed_by_write(result) == @disturbed_by_write(value) & mask
+  }
+
+  claim @quiet_word(result) == @with_settings(@quiet_word(cached), mask, value)
 
   (value & mask) | ((@quiet_word(cached) | (current & @live)) & ~mask)
 }
@@ -123,3 +129,15 @@ pub spec fn Bits.disturbed_by_write(self, word: u32) -> u32 {
 }
 
 pub spec fn Bits.disturbed_by_read(self) -> u32 { @clear_on_read | @queue }
+
+// Returns the word with those of its settings that are in the mask taken from `value`.
+pub spec fn Bits.with_settings(self, word: u32, mask: u32, value: u32) -> u32 {
+  (word & ~(mask & @setting)) | (value & mask & @setting)
+}
+
+pub proof fn other_bits_do_nothing(bits: Bits, word: u32, value: u32) {
+  spec whole = u32.max_value()
+  claim bits.can_change_alone(bits.all())
+  claim bits.with_settings(word, bits.all(), value) == bits.with_settings(word, whole, value)
+  claim bits.disturbed_by_write(value) & bits.all() == bits.disturbed_by_write(value) & whole
+}

@@ -1,6 +1,7 @@
 // The only code that uses the bus. For proofs, it keeps a model of what the transfers so far are
 // sure to have done to the chip, and what they may have done. The model is never built or run.
 import ../bus { Bus }
+import ./bits { Bits }
 import ./description { Chip, Register }
 import ./layout { Layout, Slot }
 
@@ -244,4 +245,9 @@ pub spec fn Model.may_write(self, address: Int, word: u32) -> Bool {
 
 pub spec fn Model.is_all_shut(self) -> Bool {
   every lock in @locks { lock.is_shut }
+}
+
+// Whether the register is sure to have the settings in this word.
+pub spec fn Cell.has_settings(self, word: u32, bits: Bits) -> Bool {
+  bits.setting == 0 or (@word is some(taken) and taken & bits.setting == word & bits.setting)
 }

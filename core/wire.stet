@@ -1,4 +1,5 @@
 // Makes the transfers, selects their banks and works the locks.
+import ../bus { Bus }
 import ./description { BankSelector, Chip, LockedGroup, Register }
 import ./layout { Layout, Slot, are_apart }
 import ./line { Line, Model, with_effect }
@@ -69,6 +70,12 @@ pub fn Wire.can_see(self, register: Register) -> Bool {
 
 pub fn Wire.read(edit self, first: Register, edit values: [u32]) fails BusFailed {
   proved require are_described(@model().slots, first, values.size)
+  claim before Bus.read(address, _) { address == first.address }
+  claim before Bus.write(_, words) { words.size == 1 }
+  claim if succeeds {
+    last Bus.read(address, _) returned :done and address == first.address
+  }
+
   spec was = (old self).model()
   claim is_same_chip(@model(), was) and @model().locks == was.locks
   claim every at, slot in was.slots {
@@ -98,6 +105,7 @@ pub fn Wire.read(edit self, first: Register, edit values: [u32]) fails BusFailed
 
 pub fn Wire.write(edit self, first: Register, values: [u32]) fails BusFailed {
   proved require are_described(@model().slots, first, values.size)
+  claim before Bus.write(_, words) { words.size == 1 or words == values }
   spec was = (old self).model()
   claim is_same_chip(@model(), was)
   claim every at, slot in was.slots {
@@ -126,6 +134,7 @@ pub fn Wire.write(edit self, first: Register, values: [u32]) fails BusFailed {
 
 // Unlocks this group, if there is one, and locks any other.
 pub fn Wire.unlock_only(edit self, group: Size?) fails BusFailed {
+  claim before Bus.write(_, words) { words.size == 1 }
   claim has_same_registers(@model(), (old self).model())
   claim if succeeds { @model().is_unlocked(group) } else { @survives_power_cut() }
 
@@ -146,6 +155,7 @@ pub fn Wire.unlock_only(edit self, group: Size?) fails BusFailed {
 }
 
 pub fn Wire.lock_all(edit self) fails BusFailed {
+  claim before Bus.write(_, words) { words.size == 1 }
   claim has_same_registers(@model(), (old self).model()) and @unlocked is none
   claim if succeeds { @model().is_all_shut() } else { @survives_power_cut() }
 
