@@ -83,9 +83,18 @@ pub unique type Cache {
   claim every at in 0..@held.size {
     if @is_pending[at] { is_among(at, @pending) }
   }
+  // Nothing that a sleeping cache believes would be made false by a power cut.
+  claim if @is_asleep {
+    @wire.survives_power_cut()
+      and every at, slot in @layout.slots { @held[at] is none or @held[at] == slot.default_word() }
+  }
 
 // Returns a cache for a chip that has just powered up or been reset. It doesn't use the bus.
 pub fn Cache.new(chip: Chip, link: Link = Link {}) -> Cache fails Mistake {
+  claim if succeeds {
+    result.layout.chip == chip and result.is_in_step() and not result.is_asleep
+  }
+
   checked = Layout(chip)
   wanted = checked.slots.map(slot => slot.default_word())
   Cache {
@@ -152,6 +161,7 @@ pub fn Cache.read_many(edit self, registers: [Register]) -> List<u32> fails Refu
 
 // Writes a whole register. Its event and trigger bits do what the datasheet says.
 pub fn Cache.write(edit self, register: Register, value: u32) fails Refusal | BusFailed uses Bus {
+  claim if succeeds or old @is_asleep { @is_tidy_since(old self) }
   spec whole = u32.max_value()
   claim if succeeds { @recorded_since(old self, register, whole, value) }
   claim @had_only_the_effects_of(old self, register, whole, value, is_done: succeeds)
@@ -185,6 +195,7 @@ pub fn Cache.get(edit self, field: Field) -> u32 fails Refusal | BusFailed uses 
 
 // Writes one field. The register's other settings are kept, and its other events stay pending.
 pub fn Cache.set(edit self, field: Field, value: u32) fails Refusal | BusFailed uses Bus {
+  claim if succeeds or old @is_asleep { @is_tidy_since(old self) }
   spec word = value <<% field.shift
   claim if succeeds {
     @recorded_since(old self, field.register, field.mask(), word)
@@ -206,6 +217,7 @@ pub fn Cache.set(edit self, field: Field, value: u32) fails Refusal | BusFailed 
 
 // Clears the events in one field, by whichever write does that.
 pub fn Cache.clear(edit self, field: Field) fails Refusal | BusFailed uses Bus {
+  claim if succeeds or old @is_asleep { @is_tidy_since(old self) }
   spec word = if field.access is :clear_on_one { field.mask() } else { 0 }
   claim @had_only_the_effects_of(old self, field.register, field.mask(), word, is_done: succeeds)
   claim if fails Refusal(_) { identical(self, old self) }
@@ -234,6 +246,7 @@ pub fn Cache.flush(edit self) fails Refusal | BusFailed uses Bus {
 // Records that the chip has lost its settings, or is about to. It doesn't use the bus. Until the
 // chip wakes, settings can still be read and changed, and whatever needs the chip is refused.
 pub fn Cache.sleep(edit self) {
+  claim @is_asleep_at_defaults() and @is_locked_up()
   claim @only_sent_settings_since(old self)
   claim @is_asleep and @wanted == old @wanted
 
@@ -261,6 +274,11 @@ pub fn Cache.sleep(edit self) {
 // registers go last, as they were described. If it fails, the cache is still asleep, so call it
 // again. The chip may lose its power in between.
 pub fn Cache.wake(edit self) fails Refusal | BusFailed uses Bus {
+  claim if succeeds { @is_in_step() and @is_locked_up() }
+  claim @is_asleep == (old @is_asleep and fails)
+  claim @only_sent_settings_since(old self)
+  claim (fails Refusal) != old @is_asleep
+  claim if (old self).is_asleep_at_defaults() { @wrote_no_default_since(old self) }
   claim @wanted == old @wanted
 
   if not @is_asleep { fail Refusal.not_asleep }
@@ -272,12 +290,21 @@ pub fn Cache.wake(edit self) fails Refusal | BusFailed uses Bus {
 // Writes every setting, selects the bank anew and locks every group, for a chip whose state isn't
 // known, as after a brownout or a restart of the driver. It wakes a cache that's asleep.
 pub fn Cache.rewrite_all(edit self) fails BusFailed uses Bus {
+  claim if succeeds { @is_in_step() and @is_locked_up() }
+  claim @is_asleep == (old @is_asleep and fails)
+  claim @only_sent_settings_since(old self)
+
   @assume_nothing()
   @restore(@link)
 }
 
 // Sends the pending changes, and leaves the cache awake. If that fails, it sleeps on if it slept.
 fn Cache.restore(edit self, link: Link) fails BusFailed {
+  claim if succeeds { @is_in_step() and @is_locked_up() }
+  claim @is_asleep == (old @is_asleep and fails)
+  claim @only_sent_settings_since(old self)
+  claim if link.transfer_cost == 0 { @spared_the_settled_since(old self) }
+
   was_asleep = replace(edit @is_asleep, false)
   {
     @send_pending(link)
@@ -290,7 +317,14 @@ fn Cache.restore(edit self, link: Link) fails BusFailed {
 
 // A sleeping chip may lose its power at any time, so what was restored may or may not stay.
 fn Cache.resume_sleep(edit self) {
+  proved require not @is_asleep and @wire.survives_power_cut()
+  claim @is_asleep
+
   for at in 0..@held.size {
+    invariant every i in 0..at {
+      @held[i] is none or @held[i] == @layout.slots[i].default_word()
+    }
+
     if @held[at] != @layout.slots[at].default_word() { @mark_unknown(at, at + 1) }
   }
 
@@ -342,6 +376,7 @@ fn Cache.read_slot(edit self, at: Size) -> u32 fails Refusal | BusFailed {
 fn Cache.fetch(edit self, at: Size) -> u32 fails BusFailed {
   require at < @layout.slots.size
   proved require not @is_asleep
+  claim if fails { @wire.survives_power_cut() }
   claim if succeeds {
     last Bus.read(address, _) returned :done and address == (old @layout).slots[at].register.address
   }
@@ -365,6 +400,7 @@ fn Cache.fetch(edit self, at: Size) -> u32 fails BusFailed {
 fn Cache.change(edit self, at: Size, mask: u32, value: u32) fails Refusal | BusFailed {
   require at < @layout.slots.size
   proved require @layout.slots[at].bits.can_change_alone(mask)
+  claim if succeeds or old @is_asleep { @is_tidy_since(old self) }
   claim if fails { @wanted == old @wanted }
   claim if old @is_asleep { Bus.read never called and Bus.write never called }
   claim if fails Refusal(_) { identical(self, old self) }
@@ -402,6 +438,12 @@ fn Cache.send_and_record(edit self, at: Size, mask: u32, value: u32) fails BusFa
   require at < @layout.slots.size
   proved require @layout.slots[at].bits.can_change_alone(mask)
   proved require not @is_asleep
+  proved require @is_settled()
+  claim if succeeds {
+    is_reset = value & mask & (old @layout).slots[at].bits.reset != 0
+    @is_locked_up() and if is_reset { @is_asleep_at_defaults() } else { @is_in_step() }
+  }
+
   claim before Bus.read(_, _) { not old @is_asleep }
   claim before Bus.write(_, _) { not old @is_asleep }
   spec register = (old @layout).slots[at].register
@@ -435,6 +477,7 @@ fn Cache.send_and_record(edit self, at: Size, mask: u32, value: u32) fails BusFa
 
 fn Cache.send_pending(edit self, link: Link) fails BusFailed {
   proved require not @is_asleep
+  claim if fails { @wire.survives_power_cut() }
   claim before Bus.read(_, _) { not old @is_asleep }
   claim before Bus.write(_, _) { not old @is_asleep }
   claim @only_sent_settings_since(old self)
@@ -520,6 +563,7 @@ fn Cache.send_burst(edit self, burst: Burst) fails BusFailed {
   proved require @layout.can_burst(burst.start, burst.end)
   proved require @layout.slots[burst.start].bits.setting != 0
   proved require not @is_asleep
+  claim if fails { @wire.survives_power_cut() }
   claim before Bus.read(_, _) { not old @is_asleep }
   claim before Bus.write(_, _) { not old @is_asleep }
   claim @only_sent_settings_since(old self)
@@ -557,6 +601,7 @@ fn Cache.send_change(edit self, at: Size, mask: u32, value: u32) fails BusFailed
   require at < @layout.slots.size
   proved require @layout.slots[at].bits.can_change_alone(mask)
   proved require not @is_asleep
+  claim if fails { @wire.survives_power_cut() }
   claim before Bus.read(_, _) { not old @is_asleep }
   claim before Bus.write(_, _) { not old @is_asleep }
   spec bits = (old @layout).slots[at].bits
@@ -687,5 +732,26 @@ pub spec fn Cache.had_only_the_effects_of(
     (now, was) = (@cells()[at].effects, earlier.cells()[at].effects)
     asked = if slot.register == register { slot.bits.disturbed_by_write(value) & mask } else { 0 }
     now == with_effect(was, asked) or (not is_done and now == was)
+  }
+}
+
+// Whether the chip has been left alone since then, or else was awake, is locked up, and either has
+// every setting or has been reset.
+pub spec fn Cache.is_tidy_since(self, earlier: Cache) -> Bool {
+  (@wire.model() == earlier.wire.model()
+      and @held == earlier.held
+      and @is_asleep == earlier.is_asleep)
+    or (not earlier.is_asleep and @is_locked_up() and (@is_in_step() or @is_asleep_at_defaults()))
+}
+
+// This holds from a sleep or a reset until a restore begins.
+pub spec fn Cache.is_asleep_at_defaults(self) -> Bool {
+  @is_asleep and every at, slot in @layout.slots { @held[at] == slot.default_word() }
+}
+
+// Whether no register whose wanted settings are its defaults has been written since then.
+pub spec fn Cache.wrote_no_default_since(self, earlier: Cache) -> Bool {
+  earlier.wanted.size == @wanted.size and every at, slot in @layout.slots {
+    @wanted[at] != slot.default_word() or @cells()[at].writes == earlier.cells()[at].writes
   }
 }
