@@ -7,12 +7,12 @@
 pub module
 
 import ./bus { Bus }
-import ./core/bits { other_bits_do_nothing }
+import ./core/bits { only_settings_are_stored, other_bits_do_nothing }
 import ./core/bursts { Burst, is_among, is_covered, is_rising }
 import ./core/description { low_bits }
 import ./core/layout { Layout }
 import ./core/line { Cell, Line, with_effect }
-import ./core/wire { Wire, are_described }
+import ./core/wire { Wire, are_described, is_in_burst, is_same_chip }
 
 // So every transfer is in the model that the other claims speak of.
 claim never uses Bus except [Line.read, Line.write]
@@ -110,6 +110,11 @@ pub fn Cache.new(chip: Chip, link: Link = Link {}) -> Cache fails Mistake {
 
 // Returns a register's value, which comes from the cache only if every bit of it is a setting.
 pub fn Cache.read(edit self, register: Register) -> u32 fails Refusal | BusFailed uses Bus {
+  claim @had_only_the_effects_of_reading(old self, register, u32.max_value())
+  claim if succeeds { @is_fresh_answer(old self, register, result) }
+  claim if succeeds or old @is_asleep { @is_tidy_since(old self) }
+  claim if fails Refusal(_) { identical(self, old self) }
+  claim @wanted == old @wanted
   claim if succeeds and (old self).is_volatile(register) {
     last Bus.read(address, _) returned :done and address == register.address
   }
@@ -124,13 +129,37 @@ pub fn Cache.read(edit self, register: Register) -> u32 fails Refusal | BusFaile
 // addresses are consecutive, up to the link's limit.
 pub fn Cache.read_many(edit self, registers: [Register]) -> List<u32> fails Refusal | BusFailed
     uses Bus {
+  claim if succeeds {
+    result.size == registers.size
+      and every i, register in registers { @is_fresh_answer(old self, register, result[i]) }
+  }
+
+  claim if succeeds or old @is_asleep { @is_tidy_since(old self) }
+  claim if fails Refusal(_) { identical(self, old self) }
+  claim @wanted == old @wanted
+
   slots = registers.map(register => @slot_of(register))
   var values = slots.map(at => @wanted[at]), start = 0
+  prove every i, register in registers { @layout.find(register) == slots[i] }
   is_volatile = slots.map(at => @layout.slots[at].bits.volatile() != 0)
   if is_volatile.has(true) { @flush() }
+  spec flushed = @wire.model()
 
   while start < slots.size {
-    invariant start >= 0
+    invariant 0 <= start <= slots.size and values.size == slots.size
+    invariant is_same_chip(@wire.model(), flushed) and @wire.model().locks == flushed.locks
+    invariant is_volatile.has(true) or identical(@wire, old @wire)
+    invariant every at in 0..@wanted.size {
+      @cells()[at].word == flushed.cells[at].word
+        and @cells()[at].answers.size >= (old self).cells()[at].answers.size
+    }
+
+    invariant every i in 0..slots.size { is_volatile[i] or values[i] == @wanted[slots[i]] }
+    invariant every i in 0..start {
+      if is_volatile[i] {
+        @cells()[slots[i]].answered_since((old self).cells()[slots[i]], values[i])
+      }
+    }
 
     var end = start + 1
     if is_volatile[start] {
@@ -140,7 +169,8 @@ pub fn Cache.read_many(edit self, registers: [Register]) -> List<u32> fails Refu
           and registers[end].follows(registers[end - 1]) {
         invariant start < end <= slots.size
         invariant every i in start..end {
-          registers[i].bank == registers[start].bank
+          is_volatile[i]
+            and registers[i].bank == registers[start].bank
             and registers[i].address == registers[start].address + i - start
         }
 
@@ -150,7 +180,20 @@ pub fn Cache.read_many(edit self, registers: [Register]) -> List<u32> fails Refu
         end += 1
       }
 
+      prove every i in start..end {
+        is_in_burst(@layout.slots[slots[i]].register, registers[start], end - start)
+      }
+
+      spec earlier = @cells()
       @wire.read(registers[start], edit values[start..end])
+      prove every at in 0..@wanted.size { earlier[at].answers.is_prefix_of(@cells()[at].answers) }
+      prove every i in start..end {
+        @cells()[slots[i]].answers == earlier[slots[i]].answers + [values[i]]
+      }
+
+      prove every i in start..end {
+        @cells()[slots[i]].answers[earlier[slots[i]].answers.size] == values[i]
+      }
     }
 
     start = end
@@ -179,6 +222,16 @@ pub fn Cache.write(edit self, register: Register, value: u32) fails Refusal | Bu
 // Returns one field, by reading its register. If that would clear another field, it's refused, so
 // read the register and extract each of its fields.
 pub fn Cache.get(edit self, field: Field) -> u32 fails Refusal | BusFailed uses Bus {
+  claim @had_only_the_effects_of_reading(old self, field.register, field.mask())
+  claim if succeeds {
+    any word: u32 {
+      @is_fresh_answer(old self, field.register, word) and result == field.extract(word)
+    }
+  }
+
+  claim if succeeds or old @is_asleep { @is_tidy_since(old self) }
+  claim if fails Refusal(_) { identical(self, old self) }
+  claim @wanted == old @wanted
   claim if succeeds and (old self).is_volatile(field.register) {
     last Bus.read(address, _) returned :done and address == field.register.address
   }
@@ -190,11 +243,15 @@ pub fn Cache.get(edit self, field: Field) -> u32 fails Refusal | BusFailed uses 
     fail Refusal.would_lose_events(field)
   }
 
+  spec disturbed = @layout.slots[at].bits.disturbed_by_read()
+  prove disturbed & field.mask() == disturbed & u32.max_value()
+  prove every other, slot in @layout.slots { (slot.register == field.register) == (other == at) }
   field.extract(@read_slot(at))
 }
 
 // Writes one field. The register's other settings are kept, and its other events stay pending.
 pub fn Cache.set(edit self, field: Field, value: u32) fails Refusal | BusFailed uses Bus {
+  claim field.access is :setting or @wanted == old @wanted
   claim if succeeds or old @is_asleep { @is_tidy_since(old self) }
   spec word = value <<% field.shift
   claim if succeeds {
@@ -212,11 +269,20 @@ pub fn Cache.set(edit self, field: Field, value: u32) fails Refusal | BusFailed 
     fail Refusal.would_lose_events(field)
   }
 
+  prove every other, slot in @layout.slots { (slot.register == field.register) == (other == at) }
+  proof only_settings_are_stored(
+    @layout.slots[at].bits,
+    field.access,
+    @wanted[at],
+    field.mask(),
+    word,
+  )
   @change(at, field.mask(), value << field.shift)
 }
 
 // Clears the events in one field, by whichever write does that.
 pub fn Cache.clear(edit self, field: Field) fails Refusal | BusFailed uses Bus {
+  claim @wanted == old @wanted
   claim if succeeds or old @is_asleep { @is_tidy_since(old self) }
   spec word = if field.access is :clear_on_one { field.mask() } else { 0 }
   claim @had_only_the_effects_of(old self, field.register, field.mask(), word, is_done: succeeds)
@@ -232,6 +298,7 @@ pub fn Cache.clear(edit self, field: Field) fails Refusal | BusFailed uses Bus {
 
 // Sends the pending changes. If it fails, those that may not have arrived stay pending.
 pub fn Cache.flush(edit self) fails Refusal | BusFailed uses Bus {
+  claim if fails Refusal(_) { identical(self, old self) }
   claim if succeeds { @is_in_step() and @is_locked_up() }
   claim @only_sent_settings_since(old self)
   claim @wanted == old @wanted
@@ -274,6 +341,7 @@ pub fn Cache.sleep(edit self) {
 // registers go last, as they were described. If it fails, the cache is still asleep, so call it
 // again. The chip may lose its power in between.
 pub fn Cache.wake(edit self) fails Refusal | BusFailed uses Bus {
+  claim if fails Refusal(_) { identical(self, old self) }
   claim if succeeds { @is_in_step() and @is_locked_up() }
   claim @is_asleep == (old @is_asleep and fails)
   claim @only_sent_settings_since(old self)
@@ -360,6 +428,18 @@ fn Cache.slot_of_field(self, field: Field) -> Size fails Refusal {
 
 fn Cache.read_slot(edit self, at: Size) -> u32 fails Refusal | BusFailed {
   require at < @layout.slots.size
+  claim @had_only_the_effects_of_reading(
+    old self,
+    (old @layout).slots[at].register,
+    u32.max_value(),
+  )
+  claim if succeeds {
+    @is_fresh_answer(old self, (old @layout).slots[at].register, result)
+  }
+
+  claim if succeeds or old @is_asleep { @is_tidy_since(old self) }
+  claim if fails Refusal(_) { identical(self, old self) }
+  claim @wanted == old @wanted
   spec slot = (old @layout).slots[at]
   claim if slot.bits.volatile() == 0 { Bus.read never called and Bus.write never called }
   claim if succeeds and slot.bits.volatile() != 0 {
@@ -368,6 +448,7 @@ fn Cache.read_slot(edit self, at: Size) -> u32 fails Refusal | BusFailed {
 
   claim if old @is_asleep { Bus.read never called and Bus.write never called }
 
+  prove @layout.find(slot.register) == at
   if @layout.slots[at].bits.volatile() == 0 { return @wanted[at] }
   @flush()
   @fetch(at)
@@ -376,6 +457,7 @@ fn Cache.read_slot(edit self, at: Size) -> u32 fails Refusal | BusFailed {
 fn Cache.fetch(edit self, at: Size) -> u32 fails BusFailed {
   require at < @layout.slots.size
   proved require not @is_asleep
+  claim @cells()[at].word == (old self).cells()[at].word
   claim if fails { @wire.survives_power_cut() }
   claim if succeeds {
     last Bus.read(address, _) returned :done and address == (old @layout).slots[at].register.address
@@ -668,11 +750,25 @@ fn Cache.drop_settled(edit self) {
   @pending.retain(at => @is_pending[at])
 }
 
-// Whether the register has a bit that's anything but a setting. Only claims use this.
+// Only claims use the rest. They speak of the chip through the model in core/line.stet.
+
+// Whether the author described the register with a bit that's anything but a setting.
 pub spec fn Cache.is_volatile(self, register: Register) -> Bool {
-  @layout.find(register) is some(at) and any access: Access {
-    access != :setting and @layout.slots[at].bits.having(access) != 0
-  }
+  claim result == (@layout.find(register) is some(at) and @layout.slots[at].bits.volatile() != 0)
+
+  @layout.chip.registers.has(register) and @layout.chip.is_volatile(register)
+}
+
+// Whether the bus has returned this value for the register since then, with its bank selected. If
+// the register isn't volatile, it has to be the wanted settings.
+pub spec fn Cache.is_fresh_answer(self, earlier: Cache, register: Register, value: u32) -> Bool {
+  earlier.wanted.size == @wanted.size
+    and @layout.find(register) is some(at)
+    and if @is_volatile(register) {
+      @cells()[at].answered_since(earlier.cells()[at], value)
+    } else {
+      value == @wanted[at]
+    }
 }
 
 spec fn Cache.cells(self) -> [Cell] { @wire.model().cells }
@@ -732,6 +828,21 @@ pub spec fn Cache.had_only_the_effects_of(
     (now, was) = (@cells()[at].effects, earlier.cells()[at].effects)
     asked = if slot.register == register { slot.bits.disturbed_by_write(value) & mask } else { 0 }
     now == with_effect(was, asked) or (not is_done and now == was)
+  }
+}
+
+// Whether the only side effects since then are those of at most one read of the bits in the mask.
+pub spec fn Cache.had_only_the_effects_of_reading(
+  self,
+  earlier: Cache,
+  register: Register,
+  mask: u32,
+) -> Bool {
+  earlier.wanted.size == @wanted.size and every at, slot in @layout.slots {
+    (now, was) = (@cells()[at].effects, earlier.cells()[at].effects)
+    now == was
+      or (slot.register == register
+        and now == with_effect(was, slot.bits.disturbed_by_read() & mask))
   }
 }
 

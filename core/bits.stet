@@ -141,3 +141,16 @@ pub proof fn other_bits_do_nothing(bits: Bits, word: u32, value: u32) {
   claim bits.with_settings(word, bits.all(), value) == bits.with_settings(word, whole, value)
   claim bits.disturbed_by_write(value) & bits.all() == bits.disturbed_by_write(value) & whole
 }
+
+pub proof fn only_settings_are_stored(
+  bits: Bits,
+  access: Access,
+  word: u32,
+  mask: u32,
+  value: u32,
+) {
+  require mask & ~bits.having(access) == 0
+  claim access is :setting or bits.with_settings(word, mask, value) == word
+
+  prove access is :setting or bits.having(access) & bits.having(:setting) == 0
+}

@@ -251,3 +251,7 @@ pub spec fn Model.is_all_shut(self) -> Bool {
 pub spec fn Cell.has_settings(self, word: u32, bits: Bits) -> Bool {
   bits.setting == 0 or (@word is some(taken) and taken & bits.setting == word & bits.setting)
 }
+
+pub spec fn Cell.answered_since(self, earlier: Cell, value: u32) -> Bool {
+  any i in earlier.answers.size..@answers.size { @answers[i] == value }
+}
