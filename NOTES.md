@@ -29,4 +29,4 @@
 - `get` is refused if the read would clear another field. `set` is refused if the write, or the read that it needs, would. Read or write the whole register instead.
 - A description is refused if a register's settings couldn't be restored harmlessly: they share it with `clear_on_write` or `queue` bits, or with both `live` and `clear_on_read` bits. Describe such settings as `live`, and restore them yourself.
 - To change a field beside `live` bits, the register is read and written back. What the hardware does to those bits between the two is lost, so an event shouldn't be described as `live`.
-- The bank selector and each key register are whole registers that only the cache writes. A bank's number is the value that's written to the selector, and has at most 16 bits.
+- The bank selector and each key register are whole registers that only the cache writes, and the selector can't also be a key register. A bank's number is the value that's written to the selector, and has at most 16 bits.

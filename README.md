@@ -46,6 +46,8 @@ A `Chip` has registers of one `width`, from 1 to 32 bits, and may have a `bank_s
 | `reset` | is a trigger that makes the chip lose its settings |
 | `queue` | is part of a FIFO's data port |
 
+Locked groups may share a key register, but are refused with `:keys_clash` if what one writes there could unlock another.
+
 A flush sends changes in whatever order is cheap. Give a register `is_ordered: true` if it has to come after the rest, like an enable bit, or if it mustn't be written in a burst or to bridge a gap.
 
 `Cache(chip, Link { transfer_cost: 2, register_cost: 1, max_burst: 32 })` says what the bus charges. Those costs are the defaults. Bursts have no limit by default, so give `max_burst: 1` for a chip that doesn't step through its addresses.
@@ -64,17 +66,28 @@ A flush sends changes in whatever order is cheap. Give a register `is_ordered: t
 A bad description fails with a `Mistake`, a bad call with a `Refusal`, and a bad transfer with `BusFailed`. After that last one, a group may be left unlocked until you flush again. NOTES.md has the finer rules.
 
 ## What's proved, and what's tested
-Proved:
-- If a register has a bit that isn't a setting, a `read` or `get` of it succeeds only after a bus read of its address. Any other `read` uses no bus.
-- The word that's worked out to change a field has the new value, keeps the other settings and live bits, and has no other bit that clears an event or starts an action. The word that's worked out to store a register's settings has no such bit at all.
-- A `write` or `set` that fails changes none of the cache's settings. Nor does any `flush`, `sleep` or `wake`.
-- While the chip sleeps, `read`, `get`, `write`, `set` and `flush` don't use the bus.
+The proofs are about a model of the chip, in core/line.stet, which follows every transfer. There a write only counts if it finished, with its bank selected and its group unlocked, while one that failed may still have had its side effects. They take on trust that your chip behaves as you described it, that nothing else writes to it, and that it loses its settings when you call `sleep` or write a `reset` bit, and never while the cache is awake.
 
-The rest is only tested. That includes sorting a description's bits by access, that those words are the ones that reach the bus, refusing a field whose mere read or write would clear another, and that a read returns what the bus gave.
-- On invented chips, with events, sleeps and bus faults, the cache is compared with a driver that makes each write singly. They have to give the same answers and side effects, and leave the same registers after each flush, with every group locked. A wake has to write only what differs from the defaults.
-- The planner is compared with a plain search. It finds the cheapest bursts within each stretch of harmless registers that share a bank and a group.
+Proved, for every description that's accepted and whichever transfers fail, by the numbers of the rules in NOTES.md:
+1. If you described a register with a bit that isn't a setting, `read`, `get` and `read_many` answer with what the bus gave for it during that call, in its bank. Any other register is answered with your settings, and a `read` of it uses no bus.
+2. `set` and `clear` clear no event, start no action and touch no queue outside their field, and nor does `get`. If a `write`, `set` or `clear` succeeds, the side effects of its own bits happened exactly once.
+3. A `write` or `set` that succeeds records its value and keeps every other setting. One that fails changes none of the cache's settings, and nor does any other call. After a `flush` that succeeds, the chip has them all.
+4. So it does after a `wake` or a `rewrite_all` that succeeds. The first attempt to restore the chip after a `sleep`, if it's a `wake`, writes no register whose settings are at their defaults. A power cut makes nothing false that a sleeping cache believes, and reads, changes and flushes don't use the bus while it sleeps.
+5. No `flush`, `wake` or `rewrite_all` clears an event, starts an action or touches a queue, even in a bridge. Every transfer goes to described registers, the bank selector or a key register.
+6. When a call that used the bus succeeds, each group that the cache began to unlock has had its relock, or has lost its power or been reset.
+7. All of that still holds after any bus failures, so the next flush that succeeds puts the chip right.
 
-The cache's own indexes are checked at run time.
+A call that's refused is also proved to change nothing.
+
+The rest is only tested:
+- Which calls and descriptions are refused, and that the others succeed if the bus works.
+- That one group's keys and relock never unlock another that shares its key register. Every pair of small locks is tried, with two bus faults.
+- That `live` bits are kept, that ordered registers keep their order, that a `reset` bit puts the cache to sleep, what follows a reset that failed, that `rewrite_all` writes everything, and that a repeated `wake` writes no needless default.
+- That bursts are the cheapest within each stretch of harmless registers that share a bank and a group. The planner is compared with a plain search.
+
+On invented chips, with events, sleeps, power cuts and bus faults, the cache is compared with a driver that makes each write singly. They have to give the same answers and side effects, and leave the same registers after each flush, with every group locked. The simulated chip is written apart from the proofs' model. Nothing has run on real hardware.
+
+The cache's own indexes are checked at run time, and its calls aren't proved to end.
 
 ## Speed
 bench/main.stet uses a chip of 65,536 registers, in 11 MB. A cached read took about 20 ns, a write in a large flush 180 ns, and a write with a flush of its own 330 ns. One byte of 400 kHz I2C takes 22,500 ns. A flush's time depends on what changed, and not on the size of the chip.
