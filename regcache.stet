@@ -322,7 +322,6 @@ pub fn Cache.sleep(edit self) {
   @pending.clear()
   for at, slot in @layout.slots {
     invariant @held.size == @wanted.size and @is_pending.size == @wanted.size
-    invariant every i in @pending { i < at }
     invariant every i in 0..at {
       @held[i] == @layout.slots[i].default_word() and @is_pending[i] == (@held[i] != @wanted[i])
     }
@@ -454,6 +453,8 @@ fn Cache.read_slot(edit self, at: Size) -> u32 fails Refusal | BusFailed {
   @fetch(at)
 }
 
+// Each helper that leads to the bus has the same two `before` rules. The proof that a sleeping chip
+// is left alone can't see through a helper without them.
 fn Cache.fetch(edit self, at: Size) -> u32 fails BusFailed {
   require at < @layout.slots.size
   proved require not @is_asleep
@@ -473,7 +474,6 @@ fn Cache.fetch(edit self, at: Size) -> u32 fails BusFailed {
   claim @wire.model().locks == (old @wire).model().locks
 
   var values = [u32(0)]
-  proof wire.burst_is_these_slots(@layout, at, at + 1)
   @wire.read(@layout.slots[at].register, edit values)
   values[0]
 }
@@ -573,7 +573,6 @@ fn Cache.send_pending(edit self, link: Link) fails BusFailed {
   planned = @plan_pending(link)
   spec sent = @pending
   for done, burst in planned {
-    invariant @only_sent_settings_since(old self)
     invariant if link.transfer_cost == 0 { @spared_the_settled_since(old self) }
     invariant every at in 0..@held.size {
       @held[at] == @wanted[at] or is_covered(at, planned[done..])
@@ -599,8 +598,6 @@ fn Cache.plan_pending(self, link: Link) -> List<Burst> {
 
   var planned = List<Burst>(), from = 0
   while from < @pending.size {
-    invariant 0 <= from <= @pending.size
-    invariant every at in @pending[..from] { is_covered(at, planned) }
     invariant every burst in planned {
       burst.suits(@pending, link) and @layout.can_burst(burst.start, burst.end)
     }
@@ -665,6 +662,8 @@ fn Cache.send_burst(edit self, burst: Burst) fails BusFailed {
 
   @wire.unlock_only(first.group)
   proof wire.burst_is_these_slots(@layout, burst.start, burst.end)
+
+  // This comes first, since a burst that fails may have changed any of them.
   @mark_unknown(burst.start, burst.end)
   @wire.write(first.register, @wanted[burst.start..burst.end])
   spec unknown = @held
@@ -723,10 +722,6 @@ fn Cache.mark_unknown(edit self, start: Size, end: Size) {
   }
 
   for at in start..end {
-    invariant every i, slot in @layout.slots {
-      @held[i] == if start <= i < at and slot.bits.setting != 0 { none } else { (old @held)[i] }
-    }
-
     if @layout.slots[at].bits.setting == 0 { continue }
     @mark_pending(at)
     @held[at] = none
@@ -738,7 +733,6 @@ fn Cache.drop_settled(edit self) {
   claim every at in @pending { @held[at] != @wanted[at] }
 
   for done, at in @pending {
-    invariant @is_pending.size == @held.size
     invariant every i in 0..@held.size {
       @is_pending[i]
         == if is_among(i, @pending[..done]) { @held[i] != @wanted[i] } else { (old @is_pending)[i] }

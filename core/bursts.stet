@@ -26,20 +26,15 @@ pub fn plan(positions: [Size], link: Link, edit bursts: List<Burst>) {
 
   var from = 0
   for at in 1..positions.size + 1 {
+    // The positions before `from` have their bursts, and the rest up to `at` are one cluster.
     invariant 0 <= from < at and (at <= positions.size or from == positions.size)
     invariant adds_cover(old bursts, bursts, positions[..from], link)
-    invariant if link.transfer_cost == 0 {
-      every i in from + 1..min(at, positions.size) { positions[i] <= positions[i - 1] + 1 }
-    }
 
     if at < positions.size and link.is_worth_bridging(positions[at] - positions[at - 1] - 1) {
       continue
     }
 
     cluster = positions[from..at]
-    prove if link.transfer_cost == 0 { has_no_gap(cluster) } by {
-      small_steps_leave_no_gap(cluster)
-    }
 
     spec earlier = bursts
     whole = Burst { start: cluster[0], end: cluster[cluster.size - 1] + 1 }
@@ -71,7 +66,6 @@ fn split(positions: [Size], link: Link, edit bursts: List<Burst>) {
   // of two is better doesn't depend on `first`, so one that's beaten by a nearer one is dropped.
   var ends = Deque<Size>()
   for first in reverse 0..positions.size {
-    invariant plans.size == positions.size + 1
     invariant every last in ends { first <= last < positions.size }
     invariant every i in first..positions.size {
       last = plans[i].first_burst_last
@@ -90,9 +84,6 @@ fn split(positions: [Size], link: Link, edit bursts: List<Burst>) {
 
   var next = 0
   while next < positions.size {
-    invariant 0 <= next <= positions.size
-    invariant adds_cover(old bursts, bursts, positions[..next], link)
-
     last = plans[next].first_burst_last
     bursts.push(Burst { start: positions[next], end: positions[last] + 1 })
     next = last + 1
@@ -147,13 +138,6 @@ pub spec fn is_among(at: Int, positions: [Size]) -> Bool {
 spec fn has_no_gap(positions: [Size]) -> Bool {
   positions.is_empty()
     or every at in positions[0]..positions[positions.size - 1] + 1 { is_among(at, positions) }
-}
-
-proof fn small_steps_leave_no_gap(positions: [Size]) {
-  require every i in 1..positions.size { positions[i] <= positions[i - 1] + 1 }
-  claim has_no_gap(positions)
-
-  if positions.size > 1 { small_steps_leave_no_gap(positions[..positions.size - 1]) }
 }
 
 proof fn covers_join(a: [Burst], b: [Burst], c: [Burst], positions: [Size], cut: Int, link: Link) {

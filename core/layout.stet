@@ -123,21 +123,14 @@ fn check_addresses(chip: Chip) fails Mistake {
     everything.push_unique(group.key_register())
   }
 
-  spec keys = everything
   if chip.bank_selector is some(selector) {
     register = Register { address: selector.address, default: selector.default }
     if selector.default > low_bits(chip.width) { fail :default_too_wide(register) }
     everything.push(register)
   }
 
-  spec start = everything.size
   everything.extend(chip.registers)
   check_reachable(chip, everything)
-  prove every i, key in keys { everything[i] == key }
-  prove every i, register in chip.registers { everything[start + i] == register }
-  prove if chip.bank_selector is some(selector) {
-    everything[keys.size].address == selector.address and everything[keys.size].bank is none
-  }
 }
 
 fn check_reachable(chip: Chip, everything: [Register]) fails Mistake {
@@ -173,11 +166,7 @@ fn index_of(slots: [Slot]) -> Map<Int, Size> {
   claim if are_apart(slots) { is_indexed(slots, result) }
 
   var by_address = Map<Int, Size>()
-  for at, slot in slots {
-    invariant if are_apart(slots) { is_indexed(slots[..at], by_address) }
-
-    by_address[full_address(slot.register)] = at
-  }
+  for at, slot in slots { by_address[full_address(slot.register)] = at }
 
   by_address
 }
@@ -190,7 +179,6 @@ fn Draft.assign_fields(edit self, chip: Chip) fails Mistake {
   }
 
   for done, field in chip.fields {
-    invariant differ_only_in_bits(@slots, old @slots)
     invariant every slot in @slots { slot.has_fields(chip.fields[..done]) }
 
     at = @slot_of(field.register)
@@ -237,14 +225,11 @@ fn Draft.assign_groups(edit self, chip: Chip) fails Mistake {
   }
 
   for number, group in chip.locked_groups {
-    invariant every checked in chip.locked_groups[..number] { not checked.keys.has(checked.relock) }
-    invariant differ_only_in_groups(@slots, old @slots)
     invariant every slot in @slots { slot.has_group_in(chip.locked_groups[..number]) }
 
     check_keys(chip, group)
     spec earlier = @slots
     for done, register in group.registers {
-      invariant differ_only_in_groups(@slots, old @slots)
       invariant every i, slot in @slots {
         if group.registers[..done].has(slot.register) {
           slot.group == number and earlier[i].group is none
@@ -298,9 +283,6 @@ fn number_runs(edit slots: List<Slot>) {
   claim every at in 0..slots.size { is_in_run(slots, at) }
 
   for at in 0..slots.size {
-    invariant differ_only_in_runs(slots, old slots)
-    invariant every i in 0..at { is_in_run(slots, i) }
-
     is_joined = at > 0 and can_share_burst(slots[at - 1], slots[at])
     slots[at].run = if is_joined { slots[at - 1].run } else { at }
   }

@@ -60,7 +60,6 @@ pub fn Wire.assume_nothing(edit self) {
   @bank = none
   @unlocked = none
   @to_relock = List.filled_by(@groups.size, number => number)
-  prove every number in 0..@groups.size { @to_relock[number] == number }
 }
 
 // Whether the register can be reached without changing banks.
@@ -271,19 +270,9 @@ proof fn misses_the_controls(model: Model, first: Register, size: Int) {
     prove has_register(model.slots, first.bank, first.address + i)
   }
 
-  prove if model.chip.bank_selector is some(selector) {
-    not has_register(model.slots, first.bank, selector.address)
-  }
-
   prove every group in model.chip.locked_groups {
     if model.may_reach(group.key_register(), first.address, size) {
       has_register(model.slots, first.bank, group.key_address)
-    }
-  }
-
-  prove every slot in model.slots {
-    if model.may_reach(slot.register, first.address, size) {
-      has_register(model.slots, first.bank, slot.register.address)
     }
   }
 }
