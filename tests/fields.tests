@@ -98,3 +98,28 @@ test "a bad use of a field is refused" {
   expect cache.set(glitch, 0) fails :read_only(interrupts)
   expect cache.clear(gain) fails :not_clearable(gain)
 }
+
+test "naming a field of a status register doesn't put it in the cache" {
+  sensor = Register { address: 0, access: :status }
+  level = Field { register: sensor, shift: 0, width: 8 }
+  var cache = Cache(Chip { registers: [sensor], fields: [level] })
+  var simulator = Simulator(Chip { registers: [sensor] })
+  simulator.poke(level, 7)
+  with Bus = edit simulator { expect cache.get(level) == 7 }
+}
+
+test "naming the flags of an event register doesn't let one clear another" {
+  events = Register { address: 0, access: :clear_on_one }
+  (sent, received) = (Field { register: events, shift: 0 }, Field { register: events, shift: 1 })
+  var cache = Cache(Chip { registers: [events], fields: [sent, received] })
+  var simulator = Simulator(Chip { registers: [events] })
+  for (cleared, other) in [(sent, received), (received, sent)] {
+    simulator.poke(other, 1)
+    with Bus = edit simulator {
+      cache.set(cleared, 1)
+      cache.flush()
+    }
+
+    expect simulator.peek(events) == other.mask()
+  }
+}
