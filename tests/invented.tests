@@ -42,9 +42,17 @@ pub fn chip(edit rng: Rng) -> Chip {
   Chip { width, registers, fields, bank_selector, locked_groups: groups }
 }
 
-// Returns the same chip as an author would describe it, without the fields that go without saying.
-pub fn shortened(full: Chip) -> Chip {
-  Chip { ..full, fields: full.fields.filter(field => field.access != field.register.access) }
+// Returns the same chip as an author would describe it, who may or may not list a field that goes
+// without saying.
+pub fn shortened(full: Chip, edit rng: Rng) -> Chip {
+  listed = full.fields.filter(field => field.access != field.register.access or rng.chance(0.5))
+  Chip { ..full, fields: listed.map(field => as_written(field)) }
+}
+
+// An author doesn't repeat the register's access.
+pub fn as_written(field: Field) -> Field {
+  if field.access != field.register.access { return field }
+  Field { register: field.register, shift: field.shift, width: field.width }
 }
 
 // Returns three empty groups, of which two share a key register. The keys come from a few values,

@@ -3,7 +3,7 @@ import random
 import ../bus { Bus }
 import ../regcache { BusFailed, Cache, Field, Link, Refusal, Register }
 import ../simulator { Effect, Simulator, Transfer }
-import ./invented { word_of }
+import ./invented { as_written, word_of }
 import ./plain { Driver, value_in }
 
 type Action =
@@ -41,7 +41,8 @@ fn Bench.new(seed: Int) -> Bench {
   chip = invented.chip(edit rng)
   link = Link { transfer_cost: u32(rng.below(6)), max_burst: 1 + rng.below(7) }
   plain = Driver { chip, simulator: Simulator(chip) }
-  Bench { cache: Cache(invented.shortened(chip), link), simulator: Simulator(chip), plain, link }
+  described = invented.shortened(chip, edit rng)
+  Bench { cache: Cache(described, link), simulator: Simulator(described), plain, link }
 }
 
 fn Bench.field(self, step: Step) -> Field {
@@ -136,7 +137,7 @@ fn Bench.was_asked_for(self, effect: Effect, step: Step) -> Bool {
 }
 
 fn Bench.run_cache(edit self, step: Step) -> Outcome {
-  field = @field(step)
+  field = as_written(@field(step))
   neighbors = @neighbors(step)
   width = @plain.chip.width
   with Bus = edit @simulator {
@@ -172,7 +173,7 @@ fn Bench.run_plain(edit self, step: Step) -> Outcome {
   match step.action {
     :get => {
       if others.has(:clear_on_read) or others.has(:queue) {
-        return :refused(:would_lose_events(field))
+        return :refused(:would_lose_events(as_written(field)))
       }
 
       outcome = @read_plain([field.register])
@@ -187,7 +188,7 @@ fn Bench.run_plain(edit self, step: Step) -> Outcome {
     :set => return @set_plain(field, step.value)
     :clear => {
       if field.access is not :clear_on_one | :clear_on_zero | :clear_on_write {
-        return :refused(:not_clearable(field))
+        return :refused(:not_clearable(as_written(field)))
       }
 
       return @set_plain(field, if field.access is :clear_on_one { u32.max_value() } else { 0 })
@@ -217,7 +218,7 @@ fn Bench.set_plain(edit self, field: Field, value: u32) -> Outcome {
   others = fields.filter(other => other != field).map(other => other.access)
   read_loses = others.has(:live) and fields.any(any => any.access is :clear_on_read | :queue)
   if read_loses or others.has(:clear_on_write) or others.has(:queue) {
-    return :refused(:would_lose_events(field))
+    return :refused(:would_lose_events(as_written(field)))
   }
 
   @write_plain([field], @plain.word_for(field, word_of(field.width, value)))
