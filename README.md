@@ -33,7 +33,7 @@ fn main() {
 For real hardware, replace the Simulator with your own provider of the two operations in bus.stet. demo/main.stet is a longer driver that prints its transfers. Build it with `stet build demo/main.stet -o tmp/demo`.
 
 ## Describing a chip
-A `Chip` has registers of one `width`, from 1 to 32 bits, and may have a `bank_selector` and `locked_groups`. core/description.stet explains each part. A bit is a setting unless its register or one of the chip's `fields` says otherwise, so **list every field that isn't a setting.**
+A `Chip` has registers of one `width`, from 1 to 32 bits, and may have a `bank_selector` and `locked_groups`. core/description.stet explains each part. A register holds settings unless you give it another `access`, and a field behaves as its register does unless you give it its own. **List every field that differs from its register in the chip's `fields`.**
 
 | Access | The bit |
 |-|-|

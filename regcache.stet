@@ -251,7 +251,7 @@ pub fn Cache.get(edit self, field: Field) -> u32 fails Refusal | BusFailed uses 
 
 // Writes one field. The register's other settings are kept, and its other events stay pending.
 pub fn Cache.set(edit self, field: Field, value: u32) fails Refusal | BusFailed uses Bus {
-  claim field.access is :setting or @wanted == old @wanted
+  claim field.actual_access() is :setting or @wanted == old @wanted
   claim if succeeds or old @is_asleep { @is_tidy_since(old self) }
   spec word = value <<% field.shift
   claim if succeeds {
@@ -272,7 +272,7 @@ pub fn Cache.set(edit self, field: Field, value: u32) fails Refusal | BusFailed 
   prove every other, slot in @layout.slots { (slot.register == field.register) == (other == at) }
   proof only_settings_are_stored(
     @layout.slots[at].bits,
-    field.access,
+    field.actual_access(),
     @wanted[at],
     field.mask(),
     word,
@@ -284,12 +284,12 @@ pub fn Cache.set(edit self, field: Field, value: u32) fails Refusal | BusFailed 
 pub fn Cache.clear(edit self, field: Field) fails Refusal | BusFailed uses Bus {
   claim @wanted == old @wanted
   claim if succeeds or old @is_asleep { @is_tidy_since(old self) }
-  spec word = if field.access is :clear_on_one { field.mask() } else { 0 }
+  spec word = if field.actual_access() is :clear_on_one { field.mask() } else { 0 }
   claim @had_only_the_effects_of(old self, field.register, field.mask(), word, is_done: succeeds)
   claim if fails Refusal(_) { identical(self, old self) }
   claim if old @is_asleep { Bus.read never called and Bus.write never called }
 
-  match field.access {
+  match field.actual_access() {
     :clear_on_one => @set(field, low_bits(field.width))
     :clear_on_zero | :clear_on_write => @set(field, 0)
     else => fail Refusal.not_clearable(field)
@@ -418,7 +418,7 @@ fn Cache.slot_of(self, register: Register) -> Size fails Refusal {
 // A field that disagrees with the description may be an event that was left out of it.
 fn Cache.slot_of_field(self, field: Field) -> Size fails Refusal {
   at = @slot_of(field.register)
-  if field.mask() & ~@layout.slots[at].bits.having(field.access) != 0 {
+  if field.mask() & ~@layout.slots[at].bits.having(field.actual_access()) != 0 {
     fail :not_described(field.register)
   }
 

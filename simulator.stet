@@ -50,7 +50,7 @@ pub fn Simulator.new(chip: Chip) -> Simulator {
 fn access_of(chip: Chip, register: Register, bit: Int) -> Access {
   for field in chip.fields {
     if field.register == register and field.shift <= bit < field.shift + field.width {
-      return field.access
+      return field.access else register.access
     }
   }
 

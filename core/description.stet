@@ -22,7 +22,7 @@ pub data Register {
   bank: u16? = none,
   // What it holds when the chip powers up.
   default: u32 = 0,
-  // How the bits behave that none of the chip's fields cover.
+  // How its bits behave, unless one of the chip's fields gives them another access.
   access: Access = :setting,
   // Whether it matters when it's written, as with an enable bit or a latch. Each write to it is
   // sent at once, after the pending changes, and never as part of a burst.
@@ -42,8 +42,15 @@ pub fn Register.follows(self, other: Register) -> Bool {
 }
 
 // Neighboring bits of a register, of which `shift` is the lowest.
-pub data Field { register: Register, shift: Size, width: Width = 1, access: Access = :setting }
-  where shift + width <= 32
+pub data Field {
+  register: Register,
+  shift: Size,
+  width: Width = 1,
+  // How its bits behave, or none if they behave as the register says.
+  access: Access? = none,
+} where shift + width <= 32
+
+pub fn Field.actual_access(self) -> Access { @access else @register.access }
 
 pub Field is Shown {
   fn text(self) -> Text { "field {@shift + @width - 1}:{@shift} of {@register}" }
@@ -92,7 +99,7 @@ pub data Chip {
   // How many bits each register has.
   width: Width = 8,
   registers: List<Register>,
-  // A field that's a setting, in a register of settings, doesn't have to be listed.
+  // A field that behaves as its register says doesn't have to be listed.
   fields: List<Field> = [],
   bank_selector: BankSelector? = none,
   locked_groups: List<LockedGroup> = [],
@@ -115,7 +122,8 @@ pub spec fn listed_bits(fields: [Field], register: Register) -> u32 {
 pub spec fn listed_as(fields: [Field], register: Register, access: Access) -> u32 {
   last = fields.last() else return 0
   earlier = listed_as(fields[..fields.size - 1], register, access)
-  if last.register == register and last.access == access { earlier | last.mask() } else { earlier }
+  has_access = last.access == access or (last.access is none and register.access == access)
+  if last.register == register and has_access { earlier | last.mask() } else { earlier }
 }
 
 // Whether the register has a bit that's anything but a setting.

@@ -184,8 +184,8 @@ fn Draft.assign_fields(edit self, chip: Chip) fails Mistake {
     at = @slot_of(field.register)
     if field.mask() & ~low_bits(chip.width) != 0 { fail :field_too_wide(field) }
     edit bits = @slots[at].bits
-    bits.assign(field.mask(), field.access)
-    if field.mask() & ~bits.having(field.access) != 0 { fail :fields_disagree(field) }
+    bits.assign(field.mask(), field.actual_access())
+    if field.mask() & ~bits.having(field.actual_access()) != 0 { fail :fields_disagree(field) }
   }
 }
 

@@ -1,4 +1,5 @@
-// Invents chips. Their fields cover every bit once, so a test needs nothing else to know a bit.
+// Invents chips. Their fields cover every bit once and spell out their access, so a test needs
+// nothing else to know a bit.
 import random { Rng }
 import ../regcache { Access, BankSelector, Cache, Chip, Field, LockedGroup, Register }
 
@@ -22,7 +23,7 @@ pub fn chip(edit rng: Rng) -> Chip {
       }
 
       parts = fields_of(register, width, edit rng)
-      described = Register { ..register, access: parts[rng.below(parts.size)].access }
+      described = Register { ..register, access: parts[rng.below(parts.size)].actual_access() }
       registers.push(described)
       fields.extend(parts.map(part => Field { ..part, register: described }))
     }

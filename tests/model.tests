@@ -239,7 +239,7 @@ fn Bench.write_plain(edit self, written: [Field], word: u32) -> Outcome {
 
 // Whether writing this word to the field's register does more to the field than store a setting.
 fn acts(field: Field, word: u32) -> Bool {
-  match field.access {
+  match field.actual_access() {
     :setting | :status | :clear_on_read => false
     :live | :clear_on_write | :queue => true
     :clear_on_one | :trigger | :reset => value_in(field, word) != 0
