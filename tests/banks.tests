@@ -73,3 +73,16 @@ test "the highest address, bank and value work, and a burst stops at the end of 
 
   expect registers.all(register => simulator.peek(register) == top)
 }
+
+test "a wake writes no default just because an earlier one couldn't select its bank" {
+  var cache = Cache(chip)
+  cache.write(right, 1)
+  cache.sleep()
+  Bus.fail_after(each(0, 1))
+  expect cache.wake() fails BusFailed {}
+  expect Bus.take_transfers() == [:write(selector, [1])]
+
+  cache.write(right, 0)
+  cache.wake()
+  expect Bus.take_transfers() == []
+}

@@ -1,12 +1,18 @@
 // Registers for which the order of writes matters.
 import ../bus { Bus }
-import ../regcache { BusFailed, Cache, Chip, Register }
+import ../regcache { BankSelector, BusFailed, Cache, Chip, Register }
 import ../simulator { Simulator }
 
 const clock = Register { address: 0 }
 const enable = Register { address: 1, is_ordered: true }
 const mode = Register { address: 2 }
-const chip = Chip { registers: [clock, enable, mode] }
+const latch = Register { address: 3, bank: 1, is_ordered: true }
+const soft_reset = Register { address: 4, bank: 1, access: :reset }
+
+const chip = Chip {
+  registers: [clock, enable, mode, latch, soft_reset],
+  bank_selector: BankSelector { address: 0x7f },
+}
 
 with Bus = Simulator(chip)
 
@@ -30,4 +36,12 @@ test "an ordered write that fails is taken back" {
   expect cache.read(enable) == 0
   cache.flush()
   expect Bus.peek(enable) == 0
+}
+
+test "a write that failed before it was sent isn't taken back" {
+  var cache = Cache(chip)
+  Bus.fail_after(each(0, 1))
+  expect cache.write(each(latch, soft_reset), 1) fails BusFailed {}
+  cache.flush()
+  expect Bus.take_transfers() == [:write(0x7f, [1])]
 }
