@@ -22,6 +22,7 @@ type Action =
   | power_cut
 
 data Step { action: Action, pick: u8, value: u32 }
+data Write { register: Register, word: u32 }
 type Outcome = answered(List<u32>) | refused(Refusal) | bus_failed
 
 type Bench {
@@ -30,10 +31,10 @@ type Bench {
   plain: Driver,
   link: Link,
   is_asleep: Bool = false,
-  // Whether a transfer has failed since the chip was last known to be at its defaults.
-  has_failed: Bool = false,
-  // Whether a register that should be at its defaults may since have been left otherwise.
-  may_need_defaults: Bool = false,
+  // The bank that the cache last asked for, or none if it hasn't since the chip powered up.
+  bank: u16? = none,
+  // The registers that a failed call may have changed, since the chip's state was last known.
+  in_doubt: List<Register> = [],
 }
 
 fn Bench.new(seed: Int) -> Bench {
@@ -72,6 +73,7 @@ fn Bench.run(edit self, step: Step) {
     @plain.cycle_power()
   }
 
+  if @is_asleep { @bank = none }
   plain_before = copy @plain
   was_asleep = @is_asleep
   expected = @run_plain(step)
@@ -79,6 +81,8 @@ fn Bench.run(edit self, step: Step) {
   (effects, expected_effects) = (@simulator.take_effects(), @plain.simulator.take_effects())
   transfers = @simulator.take_transfers()
   _ = @plain.simulator.take_transfers()
+  writes = @writes_in(transfers)
+  @expect_none_needless(writes, step)
   expect transfers.all(transfer => size_of(transfer) <= @link.max_burst)
   expect effects.all(effect => @was_asked_for(effect, step))
   if step.action is :clear and outcome is :answered(_) {
@@ -88,8 +92,12 @@ fn Bench.run(edit self, step: Step) {
   if outcome is :bus_failed {
     // Part of the call may have happened, but nothing else, and its settings are taken back.
     expect expected is :answered(_) and effects == expected_effects.first_items(effects.size)
-    (@plain, @is_asleep, @has_failed) = (plain_before, was_asleep, true)
-    if step.action is :rewrite { @may_need_defaults = true }
+    (@plain, @is_asleep) = (plain_before, was_asleep)
+    @in_doubt.extend(writes.map(write => write.register))
+    if step.action is :rewrite or writes.any(write => @plain.resets(write.register, write.word)) {
+      @in_doubt = @plain.chip.registers
+    }
+
     @copy_hardware_state()
   } else {
     expect outcome == expected and effects == expected_effects
@@ -97,16 +105,10 @@ fn Bench.run(edit self, step: Step) {
       expect transfers == []
     } else if not @is_asleep and (transfers != [] or step.action is :flush | :wake | :rewrite) {
       @expect_same_chips()
+      @in_doubt.clear()
     }
 
-    if step.action is :wake and was_asleep and not @may_need_defaults {
-      @expect_no_defaults_in(transfers)
-    }
-
-    if step.action is :set | :write and @has_failed { @may_need_defaults = true }
-    if step.action is :sleep or (@is_asleep and not was_asleep) {
-      (@has_failed, @may_need_defaults) = (false, false)
-    }
+    if step.action is :sleep or (@is_asleep and not was_asleep) { @in_doubt.clear() }
   }
 
   expect @cache.is_asleep == @is_asleep
@@ -269,18 +271,41 @@ fn Bench.expect_same_chips(self) {
   expect @simulator.is_all_locked()
 }
 
-// The chips are the same by now, so every register that differs was written. If the counts agree
-// too, then no other was.
-fn Bench.expect_no_defaults_in(self, transfers: [Transfer]) {
-  changed = @plain.chip.registers.count(register => @plain.fields_of(register).any(field => {
-    field.access is :setting
-      and value_in(field, @simulator.peek(register)) != value_in(field, register.default)
-  }))
+// Returns what the transfers sent to described registers, whether or not it arrived.
+fn Bench.writes_in(edit self, transfers: [Transfer]) -> List<Write> {
+  var writes = List<Write>()
+  for transfer in transfers {
+    :write(address, words) = transfer else continue
+    if address == invented.first_control { @bank = u16(words[0]) }
+    if address >= invented.first_control { continue }
+    bank = @bank else @plain.chip.bank_selector?.default
+    for i, word in words {
+      register = @plain.chip.registers.first_where(register => {
+        register.address == address + i and (register.bank is none or register.bank == bank)
+      }) else panic("a write went to an address that wasn't described")
 
-  written = transfers.filter(
-    transfer => transfer is :write(address, _) and address < invented.first_control
-  )
-  expect written.sum(transfer => size_of(transfer)) == changed
+      writes.push(Write { register, word })
+    }
+  }
+
+  writes
+}
+
+// A wake writes no default, and no call writes an ordered register unasked. The one exception is
+// to put right what a failed call may have changed.
+fn Bench.expect_none_needless(self, writes: [Write], step: Step) {
+  for register in writes.map(write => write.register) {
+    if step.action is not :wake and not register.is_ordered { continue }
+    repairs = if @in_doubt.has(register) { 1 } else { 0 }
+    allowed = match step.action {
+      :set | :clear | :write if register == @field(step).register => repairs + 1
+      :wake if @plain.differs_from_default(register) => 1
+      :rewrite => 1
+      else => repairs
+    }
+
+    expect writes.count(write => write.register == register) <= allowed
+  }
 }
 
 // A fault may still be waiting, so this tries twice.

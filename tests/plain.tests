@@ -13,6 +13,11 @@ pub fn Driver.fields_of(self, register: Register) -> List<Field> {
 
 pub fn value_in(field: Field, word: u32) -> u32 { word_of(field.width, word >> field.shift) }
 
+pub fn Driver.differs_from_default(self, register: Register) -> Bool {
+  changed = @simulator.peek(register) ^ register.default
+  @fields_of(register).any(field => field.access is :setting and value_in(field, changed) != 0)
+}
+
 pub fn Driver.read(edit self, register: Register) -> u32 {
   @select(register.bank)
   var values = [u32(0)]
