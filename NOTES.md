@@ -17,11 +17,11 @@
 
 ## Other rules
 - A refused call changes nothing, and doesn't use the bus.
-- A write that fails on the bus is taken back: the next flush gives the register its old settings. Its command or its clearing of an event may have happened, and is never sent again.
+- A write that fails on the bus is taken back: the next flush gives the register its old settings, unless the call failed before the register was sent anything. Its command or its clearing of an event may have happened, and is never sent again.
 - After a failed transfer, nothing more is sent in that call. The next call that uses the bus selects its bank anew, and locks whatever may be open.
 - A `wake` that fails leaves the cache asleep, so it can be called again, whether or not the power was cut in between. The next one starts from the beginning. It writes a default only where the failed one may have left something else, or after a `rewrite_all` that failed. `wake` is refused if the cache isn't asleep.
 - `sleep` doesn't flush, and takes every register to be lost. If the chip may have kept some, use `rewrite_all` in place of `wake`.
-- Writing a `reset` bit puts the cache to sleep, and the chip is trusted to lock itself. If that write fails, the next flush writes every setting.
+- Writing a `reset` bit puts the cache to sleep, and the chip is trusted to lock itself. If the transfer that carries the bit fails, the next flush writes every setting.
 - A restore writes ordered registers last, in the order of the description. It doesn't restore `live` bits.
 - A write to an ordered register is sent even if it changes nothing. Any other change of settings that comes to nothing isn't sent.
 - A bridge may cross settings, status bits, triggers, resets, and events other than `clear_on_write`. It never crosses an ordered register, `live` or `queue` bits, or an address that wasn't described. A gap that costs the same either way isn't bridged.

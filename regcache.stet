@@ -460,6 +460,7 @@ fn Cache.fetch(edit self, at: Size) -> u32 fails BusFailed {
   proved require not @is_asleep
   claim @cells()[at].word == (old self).cells()[at].word
   claim if fails { @wire.survives_power_cut() }
+  claim if succeeds { @wire.can_see((old @layout).slots[at].register) }
   claim if succeeds {
     last Bus.read(address, _) returned :done and address == (old @layout).slots[at].register.address
   }
@@ -540,21 +541,13 @@ fn Cache.send_and_record(edit self, at: Size, mask: u32, value: u32) fails BusFa
   slot = @layout.slots[at]
   word = slot.bits.changing_word(mask, value, cached: @wanted[at], current: 0)
   prove every other, its in @layout.slots { (its.register == slot.register) == (other == at) }
-  if word & slot.bits.reset == 0 {
-    @send_change(at, mask, value)
-    @wire.lock_all()
-    @wanted[at] = slot.bits.quiet_word(word)
-    return
-  }
+  @send_change(at, mask, value)
 
-  // The chip may be gone as soon as this arrives, so nothing is sent after it.
-  @send_change(at, mask, value) catch failure {
-    @assume_nothing()
-    fail failure
-  }
-
+  // The chip may be gone as soon as a reset arrives, so nothing is sent after one.
+  is_reset = word & slot.bits.reset != 0
+  if not is_reset { @wire.lock_all() }
   @wanted[at] = slot.bits.quiet_word(word)
-  @sleep()
+  if is_reset { @sleep() }
 }
 
 fn Cache.send_pending(edit self, link: Link) fails BusFailed {
@@ -660,7 +653,7 @@ fn Cache.send_burst(edit self, burst: Burst) fails BusFailed {
     return
   }
 
-  @wire.unlock_only(first.group)
+  @wire.prepare_write(first)
   proof wire.burst_is_these_slots(@layout, burst.start, burst.end)
 
   // This comes first, since a burst that fails may have changed any of them.
@@ -692,17 +685,25 @@ fn Cache.send_change(edit self, at: Size, mask: u32, value: u32) fails BusFailed
   claim earlier.answers.size <= @cells()[at].answers.size
   claim if succeeds { @held[at] == bits.with_settings(@wanted[at], mask, value) }
   claim every other in 0..@held.size {
+    other == at or @cells()[other].effects == (old self).cells()[other].effects
+  }
+
+  claim (fails and value & mask & bits.reset != 0) or every other in 0..@held.size {
     other == at
       or (@held[other] == (old @held)[other] and @cells()[other] == (old self).cells()[other])
   }
 
   slot = @layout.slots[at]
-  @wire.unlock_only(slot.group)
+  @wire.prepare_write(slot)
   current = if slot.bits.must_read_to_change(mask) { @fetch(at) } else { 0 }
   word = slot.bits.changing_word(mask, value, cached: @wanted[at], current)
   @mark_unknown(at, at + 1)
   proof wire.burst_is_these_slots(@layout, at, at + 1)
-  @wire.write(slot.register, [word])
+  @wire.write(slot.register, [word]) catch failure {
+    if word & slot.bits.reset != 0 { @assume_nothing() }
+    fail failure
+  }
+
   @held[at] = slot.bits.quiet_word(word)
 }
 

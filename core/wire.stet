@@ -94,7 +94,7 @@ pub fn Wire.read(edit self, first: Register, edit values: [u32]) fails BusFailed
     }
   }
 
-  claim if fails { @survives_power_cut() }
+  claim if succeeds { @can_see(first) } else { @survives_power_cut() }
 
   @select(first.bank)
   proof misses_the_controls(@model(), first, values.size)
@@ -102,22 +102,19 @@ pub fn Wire.read(edit self, first: Register, edit values: [u32]) fails BusFailed
   @check(is_done)
 }
 
+// Makes a single transfer, so call `prepare_write` first.
 pub fn Wire.write(edit self, first: Register, values: [u32]) fails BusFailed {
-  proved require are_described(@model().slots, first, values.size)
-  claim before Bus.write(_, words) { words.size == 1 or words == values }
+  proved require are_described(@model().slots, first, values.size) and @can_see(first)
+  claim before Bus.write(_, words) { words == values }
   spec was = (old self).model()
   claim is_same_chip(@model(), was)
   claim every at, slot in was.slots {
     (cell, earlier) = (@model().cells[at], was.cells[at])
     if is_in_burst(slot.register, first, values.size) {
       word = values[slot.register.address - first.address]
-      effects = with_effect(earlier.effects, slot.bits.disturbed_by_write(word))
       cell.answers == earlier.answers
-        and if succeeds {
-          cell.effects == effects and (cell.word == word or not was.is_unlocked(slot.group))
-        } else {
-          cell.effects == effects or cell.effects == earlier.effects
-        }
+        and cell.effects == with_effect(earlier.effects, slot.bits.disturbed_by_write(word))
+        and (fails or cell.word == word or not was.is_unlocked(slot.group))
     } else {
       cell == earlier
     }
@@ -125,14 +122,24 @@ pub fn Wire.write(edit self, first: Register, values: [u32]) fails BusFailed {
 
   claim if fails { @survives_power_cut() }
 
-  @select(first.bank)
   proof misses_the_controls(@model(), first, values.size)
   is_done = @line.write(first.address, values)
   @check(is_done)
 }
 
+// Unlocks the slot's group and selects its bank. If that fails, no register has changed.
+pub fn Wire.prepare_write(edit self, slot: Slot) fails BusFailed {
+  claim before Bus.write(_, words) { words.size == 1 }
+  claim has_same_registers(@model(), (old self).model())
+  claim if succeeds { @model().is_unlocked(slot.group) and @can_see(slot.register) }
+  claim if fails { @survives_power_cut() }
+
+  @unlock_only(slot.group)
+  @select(slot.register.bank)
+}
+
 // Unlocks this group, if there is one, and locks any other.
-pub fn Wire.unlock_only(edit self, group: Size?) fails BusFailed {
+fn Wire.unlock_only(edit self, group: Size?) fails BusFailed {
   claim before Bus.write(_, words) { words.size == 1 }
   claim has_same_registers(@model(), (old self).model())
   claim if succeeds { @model().is_unlocked(group) } else { @survives_power_cut() }
