@@ -46,6 +46,12 @@ pub fn Line.new(checked: Layout) -> Line {
 // Returns whether the transfer finished.
 pub fn Line.write(edit self, address: u32, values: [u32]) -> Bool {
   proved require every i, value in values { @model.may_write(address + i, value) }
+
+  // The model counts a write's side effects, which a locked register would ignore.
+  proved require every slot in @model.slots {
+    if @model.may_reach(slot.register, address, values.size) { @model.is_unlocked(slot.group) }
+  }
+
   claim @model == (old @model).after_write(address, values, result)
   claim Bus.write.calls.size == 1 and Bus.read never called
   claim every Bus.write(to, sent) returned answer {

@@ -105,6 +105,10 @@ pub fn Wire.read(edit self, first: Register, edit values: [u32]) fails BusFailed
 // Makes a single transfer, so call `prepare_write` first.
 pub fn Wire.write(edit self, first: Register, values: [u32]) fails BusFailed {
   proved require are_described(@model().slots, first, values.size) and @can_see(first)
+  proved require every slot in @model().slots {
+    if is_in_burst(slot.register, first, values.size) { @model().is_unlocked(slot.group) }
+  }
+
   claim before Bus.write(_, words) { words == values }
   spec was = (old self).model()
   claim is_same_chip(@model(), was)
@@ -114,7 +118,7 @@ pub fn Wire.write(edit self, first: Register, values: [u32]) fails BusFailed {
       word = values[slot.register.address - first.address]
       cell.answers == earlier.answers
         and cell.effects == with_effect(earlier.effects, slot.bits.disturbed_by_write(word))
-        and (fails or cell.word == word or not was.is_unlocked(slot.group))
+        and (fails or cell.word == word)
     } else {
       cell == earlier
     }
