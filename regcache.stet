@@ -208,6 +208,7 @@ pub fn Cache.write(edit self, register: Register, value: u32) fails Refusal | Bu
   spec whole = u32.max_value()
   claim if succeeds { @recorded_since(old self, register, whole, value) }
   claim @had_only_the_effects_of(old self, register, whole, value, is_done: succeeds)
+  claim @heeded_any_reset_since(old self, register, value, is_done: succeeds)
   claim if fails Refusal(_) { identical(self, old self) }
   claim if fails { @wanted == old @wanted }
   claim if old @is_asleep { Bus.read never called and Bus.write never called }
@@ -259,6 +260,7 @@ pub fn Cache.set(edit self, field: Field, value: u32) fails Refusal | BusFailed 
   }
 
   claim @had_only_the_effects_of(old self, field.register, field.mask(), word, is_done: succeeds)
+  claim @heeded_any_reset_since(old self, field.register, word & field.mask(), is_done: succeeds)
   claim if fails Refusal(_) { identical(self, old self) }
   claim if fails { @wanted == old @wanted }
   claim if old @is_asleep { Bus.read never called and Bus.write never called }
@@ -399,7 +401,7 @@ fn Cache.resume_sleep(edit self) {
 }
 
 fn Cache.assume_nothing(edit self) {
-  claim @only_sent_settings_since(old self)
+  claim @only_sent_settings_since(old self) and @wire.model().knows_nothing()
 
   @mark_unknown(0, @held.size)
   @wire.assume_nothing()
@@ -490,14 +492,17 @@ fn Cache.change(edit self, at: Size, mask: u32, value: u32) fails Refusal | BusF
   spec register = (old @layout).slots[at].register
   claim if succeeds { @recorded_since(old self, register, mask, value) }
   claim @had_only_the_effects_of(old self, register, mask, value, is_done: succeeds)
+  claim @heeded_any_reset_since(old self, register, value & mask, is_done: succeeds)
 
   slot = @layout.slots[at]
   if mask & slot.bits.writable() == 0 { fail Refusal.read_only(slot.register) }
 
   word = slot.bits.changing_word(mask, value, cached: @wanted[at], current: 0)
   prove every other, its in @layout.slots { (its.register == slot.register) == (other == at) }
+  prove @layout.find(slot.register) == at
   if slot.can_wait() and slot.bits.is_quiet(word) {
     prove slot.bits.disturbed_by_write(word) == 0
+    prove value & mask & slot.bits.reset == 0
     @mark_pending(at)
     @wanted[at] = slot.bits.quiet_word(word)
     return
@@ -537,10 +542,12 @@ fn Cache.send_and_record(edit self, at: Size, mask: u32, value: u32) fails BusFa
   }
 
   claim @had_only_the_effects_of(old self, register, mask, value, is_done: succeeds)
+  claim @heeded_any_reset_since(old self, register, value & mask, is_done: succeeds)
 
   slot = @layout.slots[at]
   word = slot.bits.changing_word(mask, value, cached: @wanted[at], current: 0)
   prove every other, its in @layout.slots { (its.register == slot.register) == (other == at) }
+  prove @layout.find(slot.register) == at
   @send_change(at, mask, value)
 
   // The chip may be gone as soon as a reset arrives, so nothing is sent after one.
@@ -683,6 +690,10 @@ fn Cache.send_change(edit self, at: Size, mask: u32, value: u32) fails BusFailed
   spec asked = with_effect(earlier.effects, bits.disturbed_by_write(value) & mask)
   claim @cells()[at].effects == asked or (fails and @cells()[at].effects == earlier.effects)
   claim earlier.answers.size <= @cells()[at].answers.size
+  claim if fails and value & mask & bits.reset != 0 {
+    @cells()[at].effects == earlier.effects or @wire.model().knows_nothing()
+  }
+
   claim if succeeds { @held[at] == bits.with_settings(@wanted[at], mask, value) }
   claim every other in 0..@held.size {
     other == at or @cells()[other].effects == (old self).cells()[other].effects
@@ -824,6 +835,23 @@ pub spec fn Cache.had_only_the_effects_of(
     asked = if slot.register == register { slot.bits.disturbed_by_write(value) & mask } else { 0 }
     now == with_effect(was, asked) or (not is_done and now == was)
   }
+}
+
+// Whether a write of this word that's done put the cache to sleep just if it has a reset bit. If it
+// isn't done, and the reset may have arrived, the chip is no longer taken to hold anything.
+pub spec fn Cache.heeded_any_reset_since(
+  self,
+  earlier: Cache,
+  register: Register,
+  word: u32,
+  is_done: Bool,
+) -> Bool {
+  if earlier.wanted.size != @wanted.size { return false }
+  at = @layout.find(register) else return not is_done
+  is_reset = word & @layout.slots[at].bits.reset != 0
+  if is_done { return @is_asleep == (earlier.is_asleep or is_reset) }
+  was_sent = @cells()[at].effects != earlier.cells()[at].effects
+  not (is_reset and was_sent) or @wire.model().knows_nothing()
 }
 
 // Whether the only side effects since then are those of at most one read of the bits in the mask.

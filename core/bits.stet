@@ -138,6 +138,7 @@ pub spec fn Bits.with_settings(self, word: u32, mask: u32, value: u32) -> u32 {
 pub proof fn other_bits_do_nothing(bits: Bits, word: u32, value: u32) {
   spec whole = u32.max_value()
   claim bits.can_change_alone(bits.all())
+  claim value & bits.all() & bits.reset == value & bits.reset
   claim bits.with_settings(word, bits.all(), value) == bits.with_settings(word, whole, value)
   claim bits.disturbed_by_write(value) & bits.all() == bits.disturbed_by_write(value) & whole
 }

@@ -249,6 +249,12 @@ pub spec fn Model.may_write(self, address: Int, word: u32) -> Bool {
     }
 }
 
+pub spec fn Model.knows_nothing(self) -> Bool {
+  @bank is none
+    and (every cell in @cells { cell.word is none })
+    and every lock in @locks { lock.recent.is_empty() and not lock.is_shut }
+}
+
 pub spec fn Model.is_all_shut(self) -> Bool {
   every lock in @locks { lock.is_shut }
 }
