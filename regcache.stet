@@ -134,6 +134,7 @@ pub fn Cache.read_many(edit self, registers: [Register]) -> List<u32> fails Refu
       and every i, register in registers { @is_fresh_answer(old self, register, result[i]) }
   }
 
+  claim @read_no_more_than(old self, registers)
   claim if succeeds or old @is_asleep { @is_tidy_since(old self) }
   claim if fails Refusal(_) { identical(self, old self) }
   claim @wanted == old @wanted
@@ -149,6 +150,7 @@ pub fn Cache.read_many(edit self, registers: [Register]) -> List<u32> fails Refu
     invariant 0 <= start <= slots.size and values.size == slots.size
     invariant is_same_chip(@wire.model(), flushed) and @wire.model().locks == flushed.locks
     invariant is_volatile.has(true) or identical(@wire, old @wire)
+    invariant @read_no_more_than(old self, registers[..start])
     invariant every at in 0..@wanted.size {
       @cells()[at].word == flushed.cells[at].word
         and @cells()[at].answers.size >= (old self).cells()[at].answers.size
@@ -182,6 +184,25 @@ pub fn Cache.read_many(edit self, registers: [Register]) -> List<u32> fails Refu
 
       prove every i in start..end {
         is_in_burst(@layout.slots[slots[i]].register, registers[start], end - start)
+      }
+
+      prove every slot in @layout.slots {
+        if is_in_burst(slot.register, registers[start], end - start) {
+          registers[start..end].has(slot.register)
+        }
+      } by {
+        spec i = start + slot.register.address - registers[start].address
+        prove @layout.slots[slots[i]].register.overlaps(slot.register)
+        prove registers[i] == slot.register
+      }
+
+      prove every slot in @layout.slots {
+        is_read = is_in_burst(slot.register, registers[start], end - start)
+        times_listed(slot.register, registers[..start]) + Int(is_read)
+          <= times_listed(slot.register, registers[..end])
+          <= times_listed(slot.register, registers)
+      } by {
+        listings_add_up(slot.register, registers, start, end)
       }
 
       spec earlier = @cells()
@@ -867,6 +888,30 @@ pub spec fn Cache.had_only_the_effects_of_reading(
       or (slot.register == register
         and now == with_effect(was, slot.bits.disturbed_by_read() & mask))
   }
+}
+
+// Whether each register's only side effects since then are those of a read, at most once for each
+// time that it's listed.
+pub spec fn Cache.read_no_more_than(self, earlier: Cache, registers: [Register]) -> Bool {
+  earlier.wanted.size == @wanted.size and every at, slot in @layout.slots {
+    (now, was) = (@cells()[at].effects, earlier.cells()[at].effects)
+    now.size <= was.size + times_listed(slot.register, registers)
+      and every i in was.size..now.size { now[i] == slot.bits.disturbed_by_read() }
+  }
+}
+
+pub spec fn times_listed(register: Register, registers: [Register]) -> Int {
+  registers.count(other => other == register)
+}
+
+proof fn listings_add_up(register: Register, registers: [Register], start: Int, end: Int) {
+  require 0 <= start <= end <= registers.size
+  claim times_listed(register, registers[..start]) + Int(registers[start..end].has(register))
+    <= times_listed(register, registers[..end])
+    <= times_listed(register, registers)
+
+  count_join(registers[..start], registers[start..end], other => other == register)
+  count_join(registers[..end], registers[end..], other => other == register)
 }
 
 // Whether the chip has been left alone since then, or else was awake, is locked up, and either has
