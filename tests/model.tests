@@ -22,7 +22,7 @@ type Action =
   | power_cut
 
 data Step { action: Action, pick: u8, value: u32 }
-data Write { register: Register, word: u32 }
+data Write { register: Register, word: u32, is_alone: Bool }
 type Outcome = answered(List<u32>) | refused(Refusal) | bus_failed
 
 type Bench {
@@ -83,6 +83,12 @@ fn Bench.run(edit self, step: Step) {
   _ = @plain.simulator.take_transfers()
   writes = @writes_in(transfers)
   @expect_none_needless(writes, step)
+  if outcome is :answered(_) { @expect_order_kept(writes, step) }
+  if step.action is :rewrite and outcome is :answered(_) {
+    settings = @plain.chip.fields.filter(other => other.access is :setting)
+    expect settings.all(setting => writes.any(write => write.register == setting.register))
+  }
+
   expect transfers.all(transfer => size_of(transfer) <= @link.max_burst)
   expect effects.all(effect => @was_asked_for(effect, step))
   if step.action is :clear and outcome is :answered(_) {
@@ -284,7 +290,7 @@ fn Bench.writes_in(edit self, transfers: [Transfer]) -> List<Write> {
         register.address == address + i and (register.bank is none or register.bank == bank)
       }) else panic("a write went to an address that wasn't described")
 
-      writes.push(Write { register, word })
+      writes.push(Write { register, word, is_alone: words.size == 1 })
     }
   }
 
@@ -306,6 +312,23 @@ fn Bench.expect_none_needless(self, writes: [Write], step: Step) {
 
     expect writes.count(write => write.register == register) <= allowed
   }
+}
+
+// An ordered register is written alone and after the rest. If the call was to write it, it comes
+// last of all, and otherwise in the order of the description.
+fn Bench.expect_order_kept(self, writes: [Write], step: Step) {
+  expect writes.all(write => write.is_alone or not write.register.is_ordered)
+
+  var flushed = writes.map(write => write.register)
+  if step.action is :set | :clear | :write {
+    own = @field(step).register
+    last = flushed.pop()
+    expect last == own or (last is none and not own.is_ordered)
+  }
+
+  rest = flushed.filter(register => not register.is_ordered)
+  ordered = @plain.chip.registers.filter(register => register.is_ordered and flushed.has(register))
+  expect flushed == rest + ordered
 }
 
 // A fault may still be waiting, so this tries twice.
