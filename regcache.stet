@@ -423,6 +423,7 @@ fn Cache.resume_sleep(edit self) {
 
 fn Cache.assume_nothing(edit self) {
   claim @only_sent_settings_since(old self) and @wire.model().knows_nothing()
+  claim every at in 0..@held.size { @cells()[at].writes == (old self).cells()[at].writes }
 
   @mark_unknown(0, @held.size)
   @wire.assume_nothing()
@@ -482,6 +483,7 @@ fn Cache.fetch(edit self, at: Size) -> u32 fails BusFailed {
   require at < @layout.slots.size
   proved require not @is_asleep
   claim @cells()[at].word == (old self).cells()[at].word
+  claim @cells()[at].writes == (old self).cells()[at].writes
   claim if fails { @wire.survives_power_cut() }
   claim if succeeds { @wire.can_see((old @layout).slots[at].register) }
   claim if succeeds {
@@ -675,6 +677,8 @@ fn Cache.send_burst(edit self, burst: Burst) fails BusFailed {
     }
   }
 
+  claim every at in burst.start..burst.end { @is_kept_unless_written_since(old self, at) }
+
   first = @layout.slots[burst.start]
   if not first.can_wait() {
     @send_change(burst.start, first.bits.setting, @wanted[burst.start])
@@ -711,24 +715,28 @@ fn Cache.send_change(edit self, at: Size, mask: u32, value: u32) fails BusFailed
   spec asked = with_effect(earlier.effects, bits.disturbed_by_write(value) & mask)
   claim @cells()[at].effects == asked or (fails and @cells()[at].effects == earlier.effects)
   claim earlier.answers.size <= @cells()[at].answers.size
-  claim if fails and value & mask & bits.reset != 0 {
+  spec is_reset = value & mask & bits.reset != 0
+  claim if fails and is_reset {
     @cells()[at].effects == earlier.effects or @wire.model().knows_nothing()
   }
 
   claim if succeeds { @held[at] == bits.with_settings(@wanted[at], mask, value) }
+  claim @is_kept_unless_written_since(old self, at)
   claim every other in 0..@held.size {
-    other == at or @cells()[other].effects == (old self).cells()[other].effects
-  }
-
-  claim (fails and value & mask & bits.reset != 0) or every other in 0..@held.size {
+    (cell, was) = (@cells()[other], (old self).cells()[other])
     other == at
-      or (@held[other] == (old @held)[other] and @cells()[other] == (old self).cells()[other])
+      or (@held[other] == (old @held)[other] and cell == was)
+      or (fails
+        and is_reset
+        and @cells()[at].writes > earlier.writes
+        and cell.effects == was.effects)
   }
 
   slot = @layout.slots[at]
   @wire.prepare_write(slot)
   current = if slot.bits.must_read_to_change(mask) { @fetch(at) } else { 0 }
   word = slot.bits.changing_word(mask, value, cached: @wanted[at], current)
+  prove (word & slot.bits.reset != 0) == is_reset
   @mark_unknown(at, at + 1)
   proof wire.burst_is_these_slots(@layout, at, at + 1)
   @wire.write(slot.register, [word]) catch failure {
@@ -824,6 +832,13 @@ spec fn Cache.spared_the_settled_since(self, earlier: Cache) -> Bool {
   @held.size == earlier.held.size and every at in 0..@held.size {
     earlier.held[at] != earlier.wanted[at] or @cells()[at].writes == earlier.cells()[at].writes
   }
+}
+
+// Whether the cache believes what it did of this slot, or else has sent the register something.
+spec fn Cache.is_kept_unless_written_since(self, earlier: Cache, at: Int) -> Bool {
+  require 0 <= at < @held.size and at < earlier.held.size
+
+  @held[at] == earlier.held[at] or @cells()[at].writes > earlier.cells()[at].writes
 }
 
 // Whether the register's settings in the mask now come from `value`, and all others are as earlier.

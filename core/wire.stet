@@ -82,6 +82,7 @@ pub fn Wire.read(edit self, first: Register, edit values: [u32]) fails BusFailed
     if is_in_burst(slot.register, first, values.size) {
       effects = with_effect(earlier.effects, slot.bits.disturbed_by_read())
       cell.word == earlier.word
+        and cell.writes == earlier.writes
         and if succeeds {
           cell.effects == effects
             and cell.answers == earlier.answers + [values[slot.register.address - first.address]]
@@ -117,6 +118,7 @@ pub fn Wire.write(edit self, first: Register, values: [u32]) fails BusFailed {
     if is_in_burst(slot.register, first, values.size) {
       word = values[slot.register.address - first.address]
       cell.answers == earlier.answers
+        and cell.writes == earlier.writes + 1
         and cell.effects == with_effect(earlier.effects, slot.bits.disturbed_by_write(word))
         and (fails or cell.word == word)
     } else {
