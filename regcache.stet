@@ -138,6 +138,7 @@ pub fn Cache.read_many(edit self, registers: [Register]) -> List<u32> fails Refu
   claim if succeeds or old @is_asleep { @is_tidy_since(old self) }
   claim if fails Refusal(_) { identical(self, old self) }
   claim @wanted == old @wanted
+  claim if old @is_asleep { Bus.read never called and Bus.write never called }
 
   slots = registers.map(register => @slot_of(register))
   var values = slots.map(at => @wanted[at]), start = 0
