@@ -60,7 +60,7 @@ A flush sends changes in whatever order is cheap. Give a register `is_ordered: t
 | `write(register, value)`, `set(field, value)` | Holds a change of settings until the next flush. A write that does more, or is to a register that's ordered or has `live`, `clear_on_write` or `queue` bits, flushes and goes at once. |
 | `clear(field)` | Clears that field's events and no others. |
 | `flush()` | Sends the pending changes. |
-| `sleep()`, `wake()` | Records that the chip loses its settings, and later writes those that differ from the defaults. In between, you can still read and change what the cache holds. |
+| `sleep()`, `wake()` | Records that the chip loses its settings, and later writes those that differ from the defaults. In between, reads that the cache answers and changes that it holds back still work, and the rest are refused. |
 | `rewrite_all()` | Writes every setting, for a chip whose state isn't known, as when your program restarts and the chip doesn't. |
 
 A bad description fails with a `Mistake`, a bad call with a `Refusal`, and a bad transfer with `BusFailed`. After that last one, a group may be left unlocked until you flush again. NOTES.md has the finer rules.
@@ -70,19 +70,19 @@ The proofs are about a model of the chip, in core/line.stet, which follows every
 
 Proved, for every description that's accepted and whichever transfers fail, by the numbers of the rules in NOTES.md:
 1. If you described a register with a bit that isn't a setting, `read`, `get` and `read_many` answer with what the bus gave for it during that call, in its bank. Any other register is answered with your settings, and a `read` of it uses no bus.
-2. `set` and `clear` clear no event, start no action and touch no queue outside their field, and nor does `get`. If a `write`, `set` or `clear` succeeds, the side effects of its own bits happened exactly once.
+2. `set` and `clear` clear no event, start no action and touch no queue outside their field, and nor does `get`. The exception is a `reset`, which loses every event. If a `write`, `set` or `clear` succeeds, the side effects of its own bits happened exactly once. `read_many` disturbs a register at most once for each time that you list it.
 3. A `write` or `set` that succeeds records its value and keeps every other setting. One that fails changes none of the cache's settings, and nor does any other call. After a `flush` that succeeds, the chip has them all.
-4. So it does after a `wake` or a `rewrite_all` that succeeds. The first attempt to restore the chip after a `sleep`, if it's a `wake`, writes no register whose settings are at their defaults. A power cut makes nothing false that a sleeping cache believes, and reads, changes and flushes don't use the bus while it sleeps.
-5. No `flush`, `wake` or `rewrite_all` clears an event, starts an action or touches a queue, even in a bridge. Every transfer goes to described registers, the bank selector or a key register.
+4. So it does after a `wake` or a `rewrite_all` that succeeds. The first attempt to restore the chip after a `sleep`, if it's a `wake`, writes no register whose settings are at their defaults. A power cut makes nothing false that a sleeping cache believes, and reads, changes and flushes don't use the bus while it sleeps. A `write` or `set` that succeeds puts the cache to sleep just if it has a `reset` bit.
+5. No `flush`, `wake` or `rewrite_all` clears an event, starts an action or touches a queue, even in a bridge. Every transfer goes to described registers, the bank selector or a key register, and no register is written while it's locked.
 6. When a call that used the bus succeeds, each group that the cache began to unlock has had its relock, or has lost its power or been reset.
-7. All of that still holds after any bus failures, so the next flush that succeeds puts the chip right.
+7. All of that still holds after any bus failures, so the next flush that succeeds puts the chip right. After a reset that may or may not have arrived, no setting, bank or lock is trusted.
 
 A call that's refused is also proved to change nothing.
 
 The rest is only tested:
 - Which calls and descriptions are refused, and that the others succeed if the bus works.
 - That one group's keys and relock never unlock another that shares its key register. Every pair of small locks is tried, with two bus faults.
-- That `live` bits are kept, that ordered registers keep their order, that a `reset` bit puts the cache to sleep, what follows a reset that failed, that `rewrite_all` writes everything, and that a repeated `wake` writes no needless default.
+- That `live` bits are kept, that ordered registers keep their order and are written only when asked or to undo a failure, that `rewrite_all` writes everything, and that a repeated `wake` writes no needless default.
 - That bursts are the cheapest within each stretch of harmless registers that share a bank and a group. The planner is compared with a plain search.
 
 On invented chips, with events, sleeps, power cuts and bus faults, the cache is compared with a driver that makes each write singly. They have to give the same answers and side effects, and leave the same registers after each flush, with every group locked. The simulated chip is written apart from the proofs' model. Nothing has run on real hardware.

@@ -335,7 +335,7 @@ pub fn Cache.flush(edit self) fails Refusal | BusFailed uses Bus {
 }
 
 // Records that the chip has lost its settings, or is about to. It doesn't use the bus. Until the
-// chip wakes, settings can still be read and changed, and whatever needs the chip is refused.
+// chip wakes, whatever would need it is refused, including a write that would go at once.
 pub fn Cache.sleep(edit self) {
   claim @is_asleep_at_defaults() and @is_locked_up()
   claim @only_sent_settings_since(old self)
