@@ -925,9 +925,6 @@ proof fn listings_add_up(register: Register, registers: [Register], start: Int, 
   claim times_listed(register, registers[..start]) + Int(registers[start..end].has(register))
     <= times_listed(register, registers[..end])
     <= times_listed(register, registers)
-
-  count_join(registers[..start], registers[start..end], other => other == register)
-  count_join(registers[..end], registers[end..], other => other == register)
 }
 
 // Whether the chip has been left alone since then, or else was awake, is locked up, and either has

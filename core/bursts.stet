@@ -26,8 +26,9 @@ pub fn plan(positions: [Size], link: Link, edit bursts: List<Burst>) {
 
   var from = 0
   for at in 1..positions.size + 1 {
-    // The positions before `from` have their bursts, and the rest up to `at` are one cluster.
     invariant 0 <= from < at and (at <= positions.size or from == positions.size)
+
+    // The positions before `from` have their bursts, and the rest up to `at` are one cluster.
     invariant adds_cover(old bursts, bursts, positions[..from], link)
 
     if at < positions.size and link.is_worth_bridging(positions[at] - positions[at - 1] - 1) {
