@@ -1,10 +1,6 @@
 # Notes
 
 ## Open questions
-- **May a restore bridge a gap?** The spec bridges gaps "when that's cheaper", but replays "only what differs from the defaults". A bridge would rewrite a default, so a restore never bridges, and can cost a little more than a flush of the same registers.
-- **May a setting be answered from the cache if it shares a register with a status bit?** The spec speaks of whole registers, so it isn't.
-- **In what order do pending changes arrive?** The spec only fixes the settings after a flush, so a flush picks the order. A register whose order matters has to be described as ordered.
-- **May one group's keys also unlock another?** The spec doesn't say. Groups that share a key register are refused if one's keys or relock could complete another's keys, since that one would be opened unasked, and might stay open. That includes levels, such as keys [1] beside [1, 2], so describe those as one group with the longer keys. Groups with the same keys and the same relock are accepted, and open together.
 - **Should a failed write to an ordered register be taken back?** It is, like any other. So retrying `write(enable, 1)` after a lost acknowledgment sends 1, 0 and 1, and changes made after the failure arrive before the 0. The alternative is to let a retry replace the taking back, or to take back first.
 - **Should a reset forget the settings?** It's treated as a sleep, so `wake` brings them back, where the same writes made singly would leave the defaults. Settings in the same word as the reset bit are kept too: after `write(control, 0x80)`, a wake writes 0 there, whatever the default. To start from the defaults, make a new Cache. The alternative is for a reset to do that.
 - **Should a failed `read_many` hand over what it did read?** It returns nothing, so events and queued items that its earlier transfers took are lost. Read such registers singly. The alternative is a failure that carries those values.
@@ -25,6 +21,9 @@
 - A `wake` that fails leaves the cache asleep, so it can be called again, whether or not the power was cut in between. The next one starts from the beginning. It writes a default only where the failed one may have left something else, or after a `rewrite_all` that failed. `wake` is refused if the cache isn't asleep.
 - `sleep` doesn't flush, and takes every register to be lost. If the chip may have kept some, use `rewrite_all` in place of `wake`.
 - Writing a `reset` bit puts the cache to sleep, and the chip is trusted to lock itself. If the transfer that carries the bit fails, the next flush writes every setting.
+- A setting that shares a register with a status bit, or any other bit that isn't a setting, is read from the chip.
+- A flush picks the order in which pending changes arrive. A register whose order matters has to be described as ordered.
+- A restore by `wake` never bridges a gap, since that would rewrite a default, so it can cost a little more than a flush of the same registers.
 - A restore writes ordered registers last, in the order of the description. It doesn't restore `live` bits.
 - A write to an ordered register, or to one with `live` bits, is sent even if it changes nothing, and is refused while the cache is asleep. Any other change of settings that comes to nothing isn't sent.
 - A bridge may cross settings, status bits, triggers, resets, and events other than `clear_on_write`. It never crosses an ordered register, `live` or `queue` bits, or an address that wasn't described. A gap that costs the same either way isn't bridged.
@@ -32,4 +31,5 @@
 - `get` is refused if the read would clear another field. `set` is refused if the write, or the read that it needs, would. Read or write the whole register instead.
 - A description is refused if a register's settings couldn't be restored harmlessly: they share it with `clear_on_write` or `queue` bits, or with both `live` and `clear_on_read` bits. Describe such settings as `live`, and restore them yourself.
 - To change or restore a field beside `live` bits, the register is read and written back. What the hardware does to those bits between the two is lost, so an event shouldn't be described as `live`.
+- Groups that share a key register are refused if one's keys or relock could complete another's keys, since that one would be opened unasked, and might stay open. That includes levels, such as keys [1] beside [1, 2], so describe those as one group with the longer keys. Groups with the same keys and the same relock are accepted, and open together.
 - The bank selector and each key register are whole registers that only the cache writes, and the selector can't also be a key register. A bank's number is the value that's written to the selector, and has at most 16 bits.
