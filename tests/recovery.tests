@@ -1,0 +1,71 @@
+// Retries, soft resets and reads that fail partway.
+import ../bus { Bus }
+import ../regcache { BusFailed, Cache, Chip, Field, Register }
+import ../simulator { Simulator }
+
+const control = Register { address: 0x00, default: 0x40 }
+const soft_reset = Field { register: control, shift: 7, access: :reset }
+const level = Register { address: 0x01 }
+const enable = Register { address: 0x02, is_ordered: true }
+const latch = Register { address: 0x03, is_ordered: true }
+const events = Register { address: 0x04, access: :clear_on_read }
+const heat = Register { address: 0x06, access: :status }
+const volts = Register { address: 0x07, access: :status }
+const fifo = Register { address: 0x09, access: :queue }
+
+const chip = Chip {
+  registers: [control, level, enable, latch, events, heat, volts, fifo],
+  fields: [soft_reset],
+}
+
+with Bus = Simulator(chip)
+
+test "a retry replaces the taking back, and follows the other changes" {
+  var cache = Cache(chip)
+  Bus.fail_after(1)
+  expect cache.write(enable, 1) fails BusFailed {}
+  cache.write(level, 9)
+  cache.write(enable, 1)
+  expect Bus.take_transfers() == [:write(2, [1]), :write(1, [9]), :write(2, [1])]
+  cache.flush()
+  expect Bus.take_transfers() == []
+}
+
+test "after a retry that fails, another call still takes the write back" {
+  var cache = Cache(chip)
+  for _ in 0..2 {
+    Bus.fail_after(1)
+    expect cache.write(enable, 1) fails BusFailed {}
+    expect Bus.take_transfers() == [:write(2, [1])]
+  }
+
+  expect cache.read(enable) == 0 and Bus.take_transfers() == []
+  cache.write(latch, 1)
+  expect Bus.take_transfers() == [:write(2, [0]), :write(3, [1])]
+}
+
+test "a change that replaces the taking back has nothing of the failed write" {
+  var cache = Cache(chip)
+  Bus.fail_after(1)
+  expect cache.write(enable, 0x03) fails BusFailed {}
+  cache.set(Field { register: enable, shift: 4 }, 1)
+  expect Bus.take_transfers() == [:write(2, [0x03]), :write(2, [0x10])]
+}
+
+test "the repair after a failed reset or rewrite_all keeps its order, even in a retry" {
+  var cache = Cache(chip)
+  Bus.fail_after(1)
+  expect cache.write(enable, 1) fails BusFailed {}
+  if each(false, true) {
+    Bus.fail_after(0)
+    expect cache.rewrite_all() fails BusFailed {}
+  } else {
+    Bus.fail_after(2)
+    expect cache.write(control, 0x80) fails BusFailed {}
+  }
+
+  _ = Bus.take_transfers()
+  cache.write(enable, 1)
+  expect Bus.take_transfers()
+    == [:write(0, [0x40, 0]), :write(2, [0]), :write(3, [0]), :write(2, [1])]
+}
