@@ -22,8 +22,11 @@ type Action =
   | power_cut
 
 data Step { action: Action, pick: u8, value: u32 }
-data Write { register: Register, word: u32, is_alone: Bool }
+data Write { register: Register, word: u32, is_alone: Bool, is_done: Bool }
 type Outcome = answered(List<u32>) | refused(Refusal) | bus_failed
+
+// Why an ordered register has to be given its settings again.
+type Debt = taking_back | repair
 
 type Bench {
   cache: Cache,
@@ -35,6 +38,7 @@ type Bench {
   bank: u16? = none,
   // The registers that a failed call may have changed, since the chip's state was last known.
   in_doubt: List<Register> = [],
+  debts: Map<Register, Debt> = Map(),
 }
 
 fn Bench.new(seed: Int) -> Bench {
@@ -81,9 +85,13 @@ fn Bench.run(edit self, step: Step) {
   (effects, expected_effects) = (@simulator.take_effects(), @plain.simulator.take_effects())
   transfers = @simulator.take_transfers()
   _ = @plain.simulator.take_transfers()
-  writes = @writes_in(transfers)
+  writes = @writes_in(transfers, has_failed: outcome is :bus_failed)
   @expect_none_needless(writes, step)
   if outcome is :answered(_) { @expect_order_kept(writes, step) }
+  if not was_asleep and (transfers != [] or step.action is :flush) {
+    @expect_debts_paid(writes, step, plain_before, has_failed: outcome is :bus_failed)
+  }
+
   if step.action is :rewrite and outcome is :answered(_) {
     settings = @plain.chip.fields.filter(other => other.access is :setting)
     expect settings.all(setting => writes.any(write => write.register == setting.register))
@@ -117,6 +125,7 @@ fn Bench.run(edit self, step: Step) {
     if step.action is :sleep or (@is_asleep and not was_asleep) { @in_doubt.clear() }
   }
 
+  if @is_asleep { @debts.clear() }
   expect @cache.is_asleep == @is_asleep
 }
 
@@ -278,10 +287,11 @@ fn Bench.expect_same_chips(self) {
 }
 
 // Returns what the transfers sent to described registers, whether or not it arrived.
-fn Bench.writes_in(edit self, transfers: [Transfer]) -> List<Write> {
+fn Bench.writes_in(edit self, transfers: [Transfer], has_failed: Bool) -> List<Write> {
   var writes = List<Write>()
-  for transfer in transfers {
+  for at, transfer in transfers {
     :write(address, words) = transfer else continue
+    is_done = not has_failed or at < transfers.size - 1
     if address == invented.first_control { @bank = u16(words[0]) }
     if address >= invented.first_control { continue }
     bank = @bank else @plain.chip.bank_selector?.default
@@ -290,7 +300,7 @@ fn Bench.writes_in(edit self, transfers: [Transfer]) -> List<Write> {
         register.address == address + i and (register.bank is none or register.bank == bank)
       }) else panic("a write went to an address that wasn't described")
 
-      writes.push(Write { register, word, is_alone: words.size == 1 })
+      writes.push(Write { register, word, is_alone: words.size == 1, is_done })
     }
   }
 
@@ -331,6 +341,49 @@ fn Bench.expect_order_kept(self, writes: [Write], step: Step) {
   expect flushed == rest + ordered
 }
 
+// Says exactly what a call sends to ordered registers, or sends until it fails. It pays the debts
+// in the order of the description, and then makes its own write, which replaces a taking back.
+fn Bench.expect_debts_paid(
+  edit self,
+  writes: [Write],
+  step: Step,
+  before: Driver,
+  has_failed: Bool,
+) {
+  if step.action is :rewrite { @owe_repairs() }
+  own = if step.action is :set | :clear | :write { some(@field(step).register) } else { none }
+  due = @plain.chip.registers.filter(register => {
+    @debts.get(register) is some(debt) and (debt is :repair or register != own)
+  })
+
+  sent = writes.filter(write => write.register.is_ordered)
+  var expected = copy due
+  if own is some(register) and register.is_ordered { expected.push(register) }
+  if has_failed { expected.truncate(sent.size) }
+  expect sent.map(write => write.register) == expected
+
+  for write in sent.first_items(due.size) {
+    expect before.has_settings_of(write.register, write.word)
+    if write.is_done { _ = @debts.swap_remove(write.register) }
+  }
+
+  if sent.get(due.size) is some(write) {
+    expect @plain.resets(write.register, write.word)
+      or @plain.has_settings_of(write.register, write.word)
+    may_differ = not write.is_done or not before.has_settings_of(write.register, write.word)
+    if may_differ and @plain.has_settings(write.register) { @debts[write.register] = :taking_back }
+  }
+
+  if not has_failed { @debts.clear() }
+  if writes.any(write => @plain.resets(write.register, write.word)) { @owe_repairs() }
+}
+
+fn Bench.owe_repairs(edit self) {
+  for register in @plain.chip.registers {
+    if register.is_ordered and @plain.has_settings(register) { @debts[register] = :repair }
+  }
+}
+
 // A fault may still be waiting, so this tries twice.
 fn Bench.finish(edit self) {
   for _ in 0..2 {
@@ -347,17 +400,23 @@ test "the cache agrees with a plain driver" (seed: Int, steps: List<Step>) {
 }
 
 // Generated lists are short and evenly mixed. These runs are long, and lean one way or another.
-type Mix = large_flushes | broken_restores
+type Mix = large_flushes | broken_restores | retries
 
 table weight_of(mix: Mix, action: Action) -> F64 {
   :large_flushes   | :set                          => 30.0
   :large_flushes   | :sleep                        => 1.0
   :large_flushes   | :rewrite                      => 0.5
   :broken_restores | :fault or :power_cut or :wake => 15.0
+  :retries         | :fault                        => 30.0
   _                | :write                        => 15.0
   _                | :hardware or :clear           => 10.0
   _                | :wake                         => 8.0
   _                | _                             => 3.0
+}
+
+fn Bench.ordered_picks(self) -> List<u8> {
+  picks = List.filled_by(@plain.chip.fields.size, at => u8(at))
+  picks.filter(pick => @plain.chip.fields[pick].register.is_ordered)
 }
 
 test "the cache agrees with a plain driver over long runs" {
@@ -366,9 +425,15 @@ test "the cache agrees with a plain driver over long runs" {
   weights = Action.all.map(action => weight_of(mix, action))
   for seed in 0..60 {
     var bench = Bench(seed), rng = random.stream(seed, 1)
+    ordered = bench.ordered_picks()
     for _ in 0..300 {
       action = Action.all[rng.weighted(weights) else panic("the weights are positive")]
-      bench.run(Step { action, pick: u8.wrap(rng.next()), value: u32.wrap(rng.next()) })
+      var step = Step { action, pick: u8.wrap(rng.next()), value: u32.wrap(rng.next()) }
+      if mix is :retries and action is not :fault and ordered.size > 0 and rng.chance(0.7) {
+        step.pick = ordered[rng.below(ordered.size)]
+      }
+
+      bench.run(step)
     }
 
     bench.finish()

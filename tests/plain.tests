@@ -13,9 +13,18 @@ pub fn Driver.fields_of(self, register: Register) -> List<Field> {
 
 pub fn value_in(field: Field, word: u32) -> u32 { word_of(field.width, word >> field.shift) }
 
+pub fn Driver.has_settings(self, register: Register) -> Bool {
+  @fields_of(register).any(field => field.access is :setting)
+}
+
+// Whether the register's settings are those in the word.
+pub fn Driver.has_settings_of(self, register: Register, word: u32) -> Bool {
+  changed = @simulator.peek(register) ^ word
+  @fields_of(register).all(field => field.access is not :setting or value_in(field, changed) == 0)
+}
+
 pub fn Driver.differs_from_default(self, register: Register) -> Bool {
-  changed = @simulator.peek(register) ^ register.default
-  @fields_of(register).any(field => field.access is :setting and value_in(field, changed) != 0)
+  not @has_settings_of(register, register.default)
 }
 
 pub fn Driver.read(edit self, register: Register) -> u32 {
