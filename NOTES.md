@@ -1,7 +1,6 @@
 # Notes
 
 ## Open questions
-- **Should a failed write to an ordered register be taken back?** It is, like any other. So retrying `write(enable, 1)` after a lost acknowledgment sends 1, 0 and 1, and changes made after the failure arrive before the 0. The alternative is to let a retry replace the taking back, or to take back first.
 - **Should a reset forget the settings?** It's treated as a sleep, so `wake` brings them back, where the same writes made singly would leave the defaults. Settings in the same word as the reset bit are kept too: after `write(control, 0x80)`, a wake writes 0 there, whatever the default. To start from the defaults, make a new Cache. The alternative is for a reset to do that.
 - **Should a failed `read_many` hand over what it did read?** It returns nothing, so events and queued items that its earlier transfers took are lost. Read such registers singly. The alternative is a failure that carries those values.
 
@@ -13,10 +12,13 @@
 5. Nothing happens on the chip that I didn't ask for. No flush, bridge or restore clears an event, starts an action, feeds a queue or touches an address that I didn't describe.
 6. Every locked group is locked again by the end of any call that uses the bus and succeeds.
 7. A bus failure loses no change that was accepted. The next flush that succeeds puts the chip right.
+8. Retrying a failed write to an ordered register never sends its old value in between, except in the repair after a failed reset or `rewrite_all`.
 
 ## Other rules
 - A refused call changes nothing, and doesn't use the bus.
 - A write that fails on the bus is taken back: the next flush gives the register its old settings, unless the call failed before the register was sent anything. Its command or its clearing of an event may have happened, and is never sent again.
+- While an ordered register is waiting to have a failed write taken back, a `write`, `set` or `clear` of it replaces the taking back, whatever its value. Other pending changes go first, and then it's written once, with its last accepted settings and the new change. If that call fails at any point, the taking back is still owed. Any other call takes back after the other pending changes.
+- The repair after a failed reset or `rewrite_all` is never replaced. It sends ordered registers in the order of the description, and a call's own write follows it.
 - After a failed transfer, nothing more is sent in that call. The next call that uses the bus selects its bank anew, and locks whatever may be open.
 - A `wake` that fails leaves the cache asleep, so it can be called again, whether or not the power was cut in between. The next one starts from the beginning. It writes a default only where the failed one may have left something else, or after a `rewrite_all` that failed. `wake` is refused if the cache isn't asleep.
 - `sleep` doesn't flush, and takes every register to be lost. If the chip may have kept some, use `rewrite_all` in place of `wake`.

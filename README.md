@@ -63,7 +63,7 @@ A flush sends changes in whatever order is cheap. Give a register `is_ordered: t
 | `sleep()`, `wake()` | Records that the chip loses its settings, and later writes those that differ from the defaults. In between, reads that the cache answers and changes that it holds back still work, and the rest are refused. |
 | `rewrite_all()` | Writes every setting, for a chip whose state isn't known, as when your program restarts and the chip doesn't. |
 
-A bad description fails with a `Mistake`, a bad call with a `Refusal`, and a bad transfer with `BusFailed`. After that last one, a group may be left unlocked until you flush again. NOTES.md has the finer rules.
+A bad description fails with a `Mistake`, a bad call with a `Refusal`, and a bad transfer with `BusFailed`. After that last one, a group may be left unlocked until you flush again. A write that failed is taken back by the next flush, but if you retry one to an ordered register, the chip doesn't see the old value in between. NOTES.md has the finer rules.
 
 ## What's proved, and what's tested
 The proofs are about a model of the chip, in core/line.stet, which follows every transfer. There a write only counts if it finished, with its bank selected and its group unlocked, while one that failed may still have had its side effects. They take on trust that your chip behaves as you described it, that nothing else writes to it, and that it loses its settings when you call `sleep` or write a `reset` bit, and never while the cache is awake.

@@ -66,6 +66,8 @@ pub unique type Cache {
   // Every slot in which those two may differ, once each and in no order.
   pending: List<Size>,
   is_pending: List<Bool>,
+  // Whether every setting is being written anew, after a `rewrite_all` or a reset that failed.
+  is_repairing: Bool = false,
   pub readonly is_asleep: Bool = false,
 }
   claim @wire.model().slots == @layout.slots and @wire.model().chip == @layout.chip
@@ -426,6 +428,7 @@ fn Cache.assume_nothing(edit self) {
   claim @only_sent_settings_since(old self) and @wire.model().knows_nothing()
   claim every at in 0..@held.size { @cells()[at].writes == (old self).cells()[at].writes }
 
+  @is_repairing = true
   @mark_unknown(0, @held.size)
   @wire.assume_nothing()
 }
@@ -542,7 +545,11 @@ fn Cache.change_now(edit self, at: Size, mask: u32, value: u32) fails Refusal | 
   claim if old @is_asleep { Bus.read never called and Bus.write never called }
 
   @check_awake()
-  @send_pending(@link)
+
+  // Outside a repair, an ordered register is only pending to have a failed write taken back. This
+  // write replaces that, so that the chip doesn't see the old settings in between.
+  is_replacing = @layout.slots[at].register.is_ordered and not @is_repairing
+  @send_pending(@link, except: if is_replacing { at } else { none })
   @send_and_record(at, mask, value)
 }
 
@@ -550,7 +557,7 @@ fn Cache.send_and_record(edit self, at: Size, mask: u32, value: u32) fails BusFa
   require at < @layout.slots.size
   proved require @layout.slots[at].bits.can_change_alone(mask)
   proved require not @is_asleep
-  proved require @is_settled()
+  proved require @is_settled(except: at)
   claim if succeeds {
     is_reset = value & mask & (old @layout).slots[at].bits.reset != 0
     @is_locked_up() and if is_reset { @is_asleep_at_defaults() } else { @is_in_step() }
@@ -572,26 +579,39 @@ fn Cache.send_and_record(edit self, at: Size, mask: u32, value: u32) fails BusFa
   word = slot.bits.changing_word(mask, value, cached: @wanted[at], current: 0)
   prove every other, its in @layout.slots { (its.register == slot.register) == (other == at) }
   prove @layout.find(slot.register) == at
+  is_retry = @held[at] != @wanted[at]
   @send_change(at, mask, value)
 
   // The chip may be gone as soon as a reset arrives, so nothing is sent after one.
   is_reset = word & slot.bits.reset != 0
-  if not is_reset { @wire.lock_all() }
+  if not is_reset {
+    @wire.lock_all() catch failure {
+      // Only a call that succeeds replaces a taking back, even if it sent the old settings.
+      if is_retry { @mark_unknown(at, at + 1) }
+      fail failure
+    }
+  }
+
   @wanted[at] = slot.bits.quiet_word(word)
   if is_reset { @sleep() }
 }
 
-fn Cache.send_pending(edit self, link: Link) fails BusFailed {
+// `except` is an ordered slot to leave pending.
+fn Cache.send_pending(edit self, link: Link, except: Size? = none) fails BusFailed {
   proved require not @is_asleep
+  proved require if except is some(at) { at < @held.size and not @layout.slots[at].can_wait() }
   claim if fails { @wire.survives_power_cut() }
   claim before Bus.read(_, _) { not old @is_asleep }
   claim before Bus.write(_, _) { not old @is_asleep }
   claim @only_sent_settings_since(old self)
-  claim if succeeds { @is_settled() }
+  claim if succeeds { @is_settled(except) }
   claim if link.transfer_cost == 0 { @spared_the_settled_since(old self) }
 
   @drop_settled()
-  if @pending.is_empty() { return }
+  if @pending.is_empty() {
+    @is_repairing = false
+    return
+  }
 
   @pending.sort()
   planned = @plan_pending(link)
@@ -599,16 +619,17 @@ fn Cache.send_pending(edit self, link: Link) fails BusFailed {
   for done, burst in planned {
     invariant if link.transfer_cost == 0 { @spared_the_settled_since(old self) }
     invariant every at in 0..@held.size {
-      @held[at] == @wanted[at] or is_covered(at, planned[done..])
+      @held[at] == @wanted[at] or at == except or is_covered(at, planned[done..])
     }
 
     prove if link.transfer_cost == 0 {
       every at in burst.start..burst.end { is_among(at, sent) and (old @held)[at] != @wanted[at] }
     }
 
-    @send_burst(burst)
+    if burst.start != except { @send_burst(burst) }
   }
 
+  @is_repairing = false
   @drop_settled()
 }
 
@@ -809,8 +830,8 @@ pub spec fn Cache.is_fresh_answer(self, earlier: Cache, register: Register, valu
 
 spec fn Cache.cells(self) -> [Cell] { @wire.model().cells }
 
-spec fn Cache.is_settled(self) -> Bool {
-  every at in 0..@held.size { @held[at] == @wanted[at] }
+spec fn Cache.is_settled(self, except: Size?) -> Bool {
+  every at in 0..@held.size { @held[at] == @wanted[at] or at == except }
 }
 
 // Whether the chip is sure to have every setting that the driver wants.

@@ -1,6 +1,6 @@
 // Retries, soft resets and reads that fail partway.
 import ../bus { Bus }
-import ../regcache { BusFailed, Cache, Chip, Field, Register }
+import ../regcache { BusFailed, Cache, Chip, Field, LockedGroup, Register }
 import ../simulator { Simulator }
 
 const control = Register { address: 0x00, default: 0x40 }
@@ -42,6 +42,24 @@ test "after a retry that fails, another call still takes the write back" {
   expect cache.read(enable) == 0 and Bus.take_transfers() == []
   cache.write(latch, 1)
   expect Bus.take_transfers() == [:write(2, [0]), :write(3, [1])]
+}
+
+test "wherever a retry fails, and whatever its value, the taking back is still owed" {
+  lock = LockedGroup { key_address: 0x70, keys: [0x5a], registers: [enable] }
+  locked = Chip { ..chip, locked_groups: [lock] }
+  var cache = Cache(locked)
+  with Bus = Simulator(locked) {
+    Bus.fail_after(2)
+    expect cache.write(enable, 1) fails BusFailed {}
+    cache.write(level, 9)
+
+    // The retry relocks, and sends level, the key, enable and the relock.
+    Bus.fail_after(each(0..=5))
+    expect cache.write(enable, each(0, 1)) fails BusFailed {}
+    _ = Bus.take_transfers()
+    cache.flush()
+    expect Bus.take_transfers().last_items(2) == [:write(2, [0]), :write(0x70, [0])]
+  }
 }
 
 test "a change that replaces the taking back has nothing of the failed write" {
