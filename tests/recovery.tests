@@ -87,3 +87,23 @@ test "the repair after a failed reset or rewrite_all keeps its order, even in a 
   expect Bus.take_transfers()
     == [:write(0, [0x40, 0]), :write(2, [0]), :write(3, [0]), :write(2, [1])]
 }
+
+test "the word that resets the chip isn't a setting" {
+  var cache = Cache(chip)
+  cache.write(level, 5)
+  cache.write(control, 0x80)
+  expect cache.is_asleep and Bus.take_transfers() == [:write(1, [5]), :write(0, [0x80])]
+  cache.wake()
+  expect Bus.take_transfers() == [:write(1, [5])]
+  expect cache.read(control) == 0x40
+}
+
+test "a wake brings back the settings from before a reset, even in its own register" {
+  var cache = Cache(chip)
+  cache.write(control, 0x03)
+  cache.flush()
+  cache.write(control, 0x85)
+  expect Bus.take_transfers() == [:write(0, [0x03]), :write(0, [0x85])]
+  cache.wake()
+  expect Bus.take_transfers() == [:write(0, [0x03])]
+}
