@@ -90,6 +90,10 @@ pub unique type Cache {
     @wire.survives_power_cut()
       and every at, slot in @layout.slots { @held[at] is none or @held[at] == slot.default_word() }
   }
+  // Whatever makes the chip lose its settings, those that come back are the ones from before.
+  claim every pub method {
+    if @is_asleep and not old @is_asleep { @wanted == old @wanted }
+  }
 
 // Returns a cache for a chip that has just powered up or been reset. It doesn't use the bus.
 pub fn Cache.new(chip: Chip, link: Link = Link {}) -> Cache fails Mistake {
@@ -864,6 +868,7 @@ spec fn Cache.is_kept_unless_written_since(self, earlier: Cache, at: Int) -> Boo
 }
 
 // Whether the register's settings in the mask now come from `value`, and all others are as earlier.
+// A value that resets the chip gives no settings.
 pub spec fn Cache.recorded_since(
   self,
   earlier: Cache,
@@ -873,8 +878,8 @@ pub spec fn Cache.recorded_since(
 ) -> Bool {
   earlier.wanted.size == @wanted.size and every at, slot in @layout.slots {
     was = earlier.wanted[at]
-    @wanted[at]
-      == if slot.register == register { slot.bits.with_settings(was, mask, value) } else { was }
+    is_stored = slot.register == register and value & mask & slot.bits.reset == 0
+    @wanted[at] == if is_stored { slot.bits.with_settings(was, mask, value) } else { was }
   }
 }
 

@@ -61,12 +61,7 @@ pub fn Driver.write(edit self, register: Register, word: u32) {
   @send(register.bank, register.address, word)
   if group is some(lock) { @send(lock.key_bank, lock.key_address, lock.relock) }
 
-  if @resets(register, word) {
-    @keep_settings_of(before)
-    for field in @fields_of(register) {
-      if field.access is :setting { @simulator.poke(field, value_in(field, word)) }
-    }
-  }
+  if @resets(register, word) { @keep_settings_of(before) }
 }
 
 pub fn Driver.resets(self, register: Register, word: u32) -> Bool {
