@@ -1,7 +1,6 @@
 # Notes
 
 ## Open questions
-- **Should a reset forget the settings?** It's treated as a sleep, so `wake` brings them back, where the same writes made singly would leave the defaults. Settings in the same word as the reset bit are kept too: after `write(control, 0x80)`, a wake writes 0 there, whatever the default. To start from the defaults, make a new Cache. The alternative is for a reset to do that.
 - **Should a failed `read_many` hand over what it did read?** It returns nothing, so events and queued items that its earlier transfers took are lost. Read such registers singly. The alternative is a failure that carries those values.
 
 ## Rules that must always hold
@@ -13,6 +12,7 @@
 6. Every locked group is locked again by the end of any call that uses the bus and succeeds.
 7. A bus failure loses no change that was accepted. The next flush that succeeds puts the chip right.
 8. Retrying a failed write to an ordered register never sends its old value in between, except in the repair after a failed reset or `rewrite_all`.
+9. A write that resets the chip changes none of my settings.
 
 ## Other rules
 - A refused call changes nothing, and doesn't use the bus.
@@ -22,7 +22,7 @@
 - After a failed transfer, nothing more is sent in that call. The next call that uses the bus selects its bank anew, and locks whatever may be open.
 - A `wake` that fails leaves the cache asleep, so it can be called again, whether or not the power was cut in between. The next one starts from the beginning. It writes a default only where the failed one may have left something else, or after a `rewrite_all` that failed. `wake` is refused if the cache isn't asleep.
 - `sleep` doesn't flush, and takes every register to be lost. If the chip may have kept some, use `rewrite_all` in place of `wake`.
-- Writing a `reset` bit puts the cache to sleep, and the chip is trusted to lock itself. If the transfer that carries the bit fails, the next flush writes every setting.
+- A write with a `reset` bit is sent as it was given, but the settings in its word aren't kept. It puts the cache to sleep, so `wake` brings back the settings from before it, and the chip is trusted to lock itself. If the transfer that carries the bit fails, the next flush writes every setting.
 - A setting that shares a register with a status bit, or any other bit that isn't a setting, is read from the chip.
 - A flush picks the order in which pending changes arrive. A register whose order matters has to be described as ordered.
 - A restore by `wake` never bridges a gap, since that would rewrite a default, so it can cost a little more than a flush of the same registers.

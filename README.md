@@ -63,6 +63,8 @@ A flush sends changes in whatever order is cheap. Give a register `is_ordered: t
 | `sleep()`, `wake()` | Records that the chip loses its settings, and later writes those that differ from the defaults. In between, reads that the cache answers and changes that it holds back still work, and the rest are refused. |
 | `rewrite_all()` | Writes every setting, for a chip whose state isn't known, as when your program restarts and the chip doesn't. |
 
+Writing a `reset` bit counts as a `sleep`. It changes none of the cache's settings, not even those in its own word, so `wake` brings back the settings from before it. To start from the defaults, make a new Cache after the reset.
+
 A bad description fails with a `Mistake`, a bad call with a `Refusal`, and a bad transfer with `BusFailed`. After that last one, a group may be left unlocked until you flush again. A write that failed is taken back by the next flush, but if you retry one to an ordered register, the chip doesn't see the old value in between. NOTES.md has the finer rules.
 
 ## What's proved, and what's tested
@@ -71,7 +73,7 @@ The proofs are about a model of the chip, in core/line.stet, which follows every
 Proved, for every description that's accepted and whichever transfers fail, by the numbers of the rules in NOTES.md:
 1. If you described a register with a bit that isn't a setting, `read`, `get` and `read_many` answer with what the bus gave for it during that call, in its bank. Any other register is answered with your settings, and a `read` of it uses no bus.
 2. `set` and `clear` clear no event, start no action and touch no queue outside their field, and nor does `get`. The exception is a `reset`, which loses every event. If a `write`, `set` or `clear` succeeds, the side effects of its own bits happened exactly once. `read_many` disturbs a register at most once for each time that you list it.
-3. A `write` or `set` that succeeds records its value and keeps every other setting. One that fails changes none of the cache's settings, and nor does any other call. After a `flush` that succeeds, the chip has them all.
+3. A `write` or `set` that succeeds records its value and keeps every other setting. One that fails or has a `reset` bit changes none of the cache's settings, and nor does any other call. After a `flush` that succeeds, the chip has them all.
 4. So it does after a `wake` or a `rewrite_all` that succeeds. The first attempt to restore the chip after a `sleep`, if it's a `wake`, writes no register whose settings are at their defaults. A power cut makes nothing false that a sleeping cache believes, and reads, changes and flushes don't use the bus while it sleeps. A `write` or `set` that succeeds puts the cache to sleep just if it has a `reset` bit.
 5. No `flush`, `wake` or `rewrite_all` clears an event, starts an action or touches a queue, even in a bridge. Every transfer goes to described registers, the bank selector or a key register, and no register is written while it's locked.
 6. When a call that used the bus succeeds, each group that the cache began to unlock has had its relock, or has lost its power or been reset.

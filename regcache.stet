@@ -230,7 +230,8 @@ pub fn Cache.read_many(edit self, registers: [Register]) -> List<u32> fails Refu
   values
 }
 
-// Writes a whole register. Its event and trigger bits do what the datasheet says.
+// Writes a whole register. Its event and trigger bits do what the datasheet says. A value with a
+// reset bit puts the cache to sleep, and changes none of its settings.
 pub fn Cache.write(edit self, register: Register, value: u32) fails Refusal | BusFailed uses Bus {
   claim if succeeds or old @is_asleep { @is_tidy_since(old self) }
   spec whole = u32.max_value()
@@ -586,18 +587,20 @@ fn Cache.send_and_record(edit self, at: Size, mask: u32, value: u32) fails BusFa
   is_retry = @held[at] != @wanted[at]
   @send_change(at, mask, value)
 
-  // The chip may be gone as soon as a reset arrives, so nothing is sent after one.
-  is_reset = word & slot.bits.reset != 0
-  if not is_reset {
-    @wire.lock_all() catch failure {
-      // Only a call that succeeds replaces a taking back, even if it sent the old settings.
-      if is_retry { @mark_unknown(at, at + 1) }
-      fail failure
-    }
+  // The chip may be gone as soon as a reset arrives, so nothing is sent after one. The rest of its
+  // word is lost with it, and doesn't become a setting.
+  if word & slot.bits.reset != 0 {
+    @sleep()
+    return
+  }
+
+  @wire.lock_all() catch failure {
+    // Only a call that succeeds replaces a taking back, even if it sent the old settings.
+    if is_retry { @mark_unknown(at, at + 1) }
+    fail failure
   }
 
   @wanted[at] = slot.bits.quiet_word(word)
-  if is_reset { @sleep() }
 }
 
 // `except` is an ordered slot to leave pending.
