@@ -107,3 +107,55 @@ test "a wake brings back the settings from before a reset, even in its own regis
   cache.wake()
   expect Bus.take_transfers() == [:write(0, [0x03])]
 }
+
+// Returns what the caller gets from a read that the bus has to fail.
+fn values_despite_failure(edit cache: Cache, registers: [Register]) -> List<u32> {
+  _ = cache.read_many(registers) catch BusFailed(_) { return [] }
+  panic("the read didn't fail")
+}
+
+fn whole(register: Register) -> Field { Field { register, shift: 0, width: 8 } }
+
+test "a read that fails hands over the events that it had cleared, and no half of a burst" {
+  var cache = Cache(chip)
+  Bus.poke(whole(events), 0x11)
+  Bus.poke(whole(heat), 25)
+  Bus.fail_after(2)
+  expect values_despite_failure(edit cache, [events, level, heat, volts]) == [0x11, 0]
+  expect Bus.take_transfers() == [:read(4, 1), :read(6, 2)]
+}
+
+// The simulator's queues hold just one item. This one fails the transfer that takes its last.
+type Queue { items: List<u32> }
+
+Queue is Bus {
+  fn read(edit self, _address: u32, edit values: [u32]) -> Bus.read {
+    values[0] = @items.remove(0)
+    if @items.is_empty() { :failed } else { :done }
+  }
+
+  fn write(self, _address: u32, _values: [u32]) -> Bus.write { panic("nothing was to be written") }
+}
+
+test "a read that fails hands over the items that it had taken from a queue" {
+  var cache = Cache(chip)
+  with Bus = Queue { items: [10, 20, 30] } {
+    expect values_despite_failure(edit cache, [fifo, fifo, fifo]) == [10, 20]
+  }
+}
+
+test "a read whose flush fails hands over what the cache answers first" {
+  var cache = Cache(chip)
+  Bus.poke(whole(events), 0x11)
+  cache.write(level, 9)
+  Bus.fail_after(each(0, 1))
+  expect values_despite_failure(edit cache, [level, events]) == [9]
+  expect cache.read_many([level, events]) == [9, 0x11]
+}
+
+test "a read whose first transfer fails may hand over nothing" {
+  var cache = Cache(chip)
+  if each(false, true) { cache.write(level, 9) }
+  Bus.fail_after(each(0, 1))
+  expect values_despite_failure(edit cache, [events, level]) == []
+}
