@@ -23,7 +23,7 @@ type Action =
 
 data Step { action: Action, pick: u8, value: u32 }
 data Write { register: Register, word: u32, is_alone: Bool, is_done: Bool }
-type Outcome = answered(List<u32>) | refused(Refusal) | bus_failed
+type Outcome = answered(List<u32>) | refused(Refusal) | bus_failed(List<u32>)
 
 // Why an ordered register has to be given its settings again.
 type Debt = taking_back | repair
@@ -54,8 +54,14 @@ fn Bench.field(self, step: Step) -> Field {
   @plain.chip.fields[step.pick % @plain.chip.fields.size]
 }
 
-fn Bench.neighbors(self, step: Step) -> List<Register> {
-  first = @field(step).register
+// Returns what to read together. If it's two stretches, they may overlap or be in different banks.
+fn Bench.listed(self, step: Step) -> List<Register> {
+  stretch = @neighbors(@field(step).register)
+  if step.value % 2 == 0 { return stretch }
+  stretch + @neighbors(@plain.chip.registers[step.value / 2 % @plain.chip.registers.size])
+}
+
+fn Bench.neighbors(self, first: Register) -> List<Register> {
   @plain.chip.registers
     .filter(
       other => other.bank == first.bank and first.address <= other.address < first.address + 3
@@ -85,11 +91,11 @@ fn Bench.run(edit self, step: Step) {
   (effects, expected_effects) = (@simulator.take_effects(), @plain.simulator.take_effects())
   transfers = @simulator.take_transfers()
   _ = @plain.simulator.take_transfers()
-  writes = @writes_in(transfers, has_failed: outcome is :bus_failed)
+  writes = @writes_in(transfers, has_failed: outcome is :bus_failed(_))
   @expect_none_needless(writes, step)
   if outcome is :answered(_) { @expect_order_kept(writes, step) }
   if not was_asleep and (transfers != [] or step.action is :flush) {
-    @expect_debts_paid(writes, step, plain_before, has_failed: outcome is :bus_failed)
+    @expect_debts_paid(writes, step, plain_before, has_failed: outcome is :bus_failed(_))
   }
 
   if step.action is :rewrite and outcome is :answered(_) {
@@ -103,7 +109,11 @@ fn Bench.run(edit self, step: Step) {
     expect value_in(field, @simulator.peek(field.register)) == 0
   }
 
-  if outcome is :bus_failed {
+  if outcome is :bus_failed(values) {
+    if step.action is :read_many and expected is :answered(all) {
+      expect values == all[..@count_answered(@listed(step), transfers)]
+    }
+
     // Part of the call may have happened, but nothing else, and its settings are taken back.
     expect expected is :answered(_) and effects == expected_effects.first_items(effects.size)
     (@plain, @is_asleep) = (plain_before, was_asleep)
@@ -129,6 +139,27 @@ fn Bench.run(edit self, step: Step) {
   expect @cache.is_asleep == @is_asleep
 }
 
+// Returns how many registers come before the first that needs the bus and wasn't read by a finished
+// transfer. The last of the transfers failed.
+fn Bench.count_answered(self, registers: [Register], transfers: [Transfer]) -> Size {
+  var unclaimed = 0
+  for at, transfer in transfers {
+    match transfer {
+      :read(_, size) => if at < transfers.size - 1 { unclaimed += size }
+      // Any read so far was part of the flush, to keep a register's live bits.
+      :write(address, _) => if address < invented.first_control { unclaimed = 0 }
+    }
+  }
+
+  for at, register in registers {
+    if @plain.fields_of(register).all(field => field.access is :setting) { continue }
+    if unclaimed == 0 { return at }
+    unclaimed -= 1
+  }
+
+  panic("a read failed after it had read everything")
+}
+
 // This doesn't rely on the plain driver, which could share a mistake with the cache.
 fn Bench.was_asked_for(self, effect: Effect, step: Step) -> Bool {
   field = @field(step)
@@ -147,22 +178,21 @@ fn Bench.was_asked_for(self, effect: Effect, step: Step) -> Bool {
       :reset => @plain.resets(field.register, step.value)
     }
     :read => effect is :cleared(register, _) | :taken(register) and register == field.register
-    :read_many =>
-      effect is :cleared(register, _) | :taken(register) and @neighbors(step).has(register)
+    :read_many => effect is :cleared(register, _) | :taken(register) and @listed(step).has(register)
     :flush | :sleep | :wake | :rewrite | :hardware | :fault | :power_cut => false
   }
 }
 
 fn Bench.run_cache(edit self, step: Step) -> Outcome {
   field = as_written(@field(step))
-  neighbors = @neighbors(step)
+  listed = @listed(step)
   width = @plain.chip.width
   with Bus = edit @simulator {
     {
       match step.action {
         :get => return :answered([@cache.get(field)])
         :read => return :answered([@cache.read(field.register)])
-        :read_many => return :answered(@cache.read_many(neighbors))
+        :read_many => return :answered(@cache.read_many(listed))
         :set => @cache.set(field, word_of(field.width, step.value))
         :clear => @cache.clear(field)
         :write => @cache.write(field.register, word_of(width, step.value))
@@ -175,7 +205,7 @@ fn Bench.run_cache(edit self, step: Step) -> Outcome {
     } catch failure {
       return match failure {
         Refusal(refusal) => :refused(refusal)
-        BusFailed(_) => :bus_failed
+        BusFailed(_) => :bus_failed([])
       }
     }
   }
@@ -201,7 +231,7 @@ fn Bench.run_plain(edit self, step: Step) -> Outcome {
       }
     }
     :read => return @read_plain([field.register])
-    :read_many => return @read_plain(@neighbors(step))
+    :read_many => return @read_plain(@listed(step))
     :set => return @set_plain(field, step.value)
     :clear => {
       if field.access is not :clear_on_one | :clear_on_zero | :clear_on_write {
@@ -400,7 +430,7 @@ test "the cache agrees with a plain driver" (seed: Int, steps: List<Step>) {
 }
 
 // Generated lists are short and evenly mixed. These runs are long, and lean one way or another.
-type Mix = large_flushes | broken_restores | retries
+type Mix = large_flushes | broken_restores | retries | broken_reads
 
 table weight_of(mix: Mix, action: Action) -> F64 {
   :large_flushes   | :set                          => 30.0
@@ -408,6 +438,7 @@ table weight_of(mix: Mix, action: Action) -> F64 {
   :large_flushes   | :rewrite                      => 0.5
   :broken_restores | :fault or :power_cut or :wake => 15.0
   :retries         | :fault                        => 30.0
+  :broken_reads    | :fault or :read_many          => 30.0
   _                | :write                        => 15.0
   _                | :hardware or :clear           => 10.0
   _                | :wake                         => 8.0
