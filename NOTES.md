@@ -1,7 +1,7 @@
 # Notes
 
 ## Open questions
-- **Should a failed `read_many` hand over what it did read?** It returns nothing, so events and queued items that its earlier transfers took are lost. Read such registers singly. The alternative is a failure that carries those values.
+None.
 
 ## Rules that must always hold
 1. A register that the hardware can change is never answered from the cache.
@@ -13,6 +13,7 @@
 7. A bus failure loses no change that was accepted. The next flush that succeeds puts the chip right.
 8. Retrying a failed write to an ordered register never sends its old value in between, except in the repair after a failed reset or `rewrite_all`.
 9. A write that resets the chip changes none of my settings.
+10. Every value that `read_many` got from a finished transfer for a register that I listed reaches me, even if the call then fails.
 
 ## Other rules
 - A refused call changes nothing, and doesn't use the bus.
@@ -20,6 +21,7 @@
 - While an ordered register is waiting to have a failed write taken back, a `write`, `set` or `clear` of it replaces the taking back, whatever its value. Other pending changes go first, and then it's written once, with its last accepted settings and the new change. If that call fails at any point, the taking back is still owed. Any other call takes back after the other pending changes.
 - The repair after a failed reset or `rewrite_all` is never replaced. It sends ordered registers in the order of the description, and a call's own write follows it.
 - After a failed transfer, nothing more is sent in that call. The next call that uses the bus selects its bank anew, and locks whatever may be open.
+- The flush at the start of a `read_many` may read a register to keep its `live` bits while it puts its settings right. That read clears nothing and isn't one of the call's answers: a listed register is read after the flush.
 - A `wake` that fails leaves the cache asleep, so it can be called again, whether or not the power was cut in between. The next one starts from the beginning. It writes a default only where the failed one may have left something else, or after a `rewrite_all` that failed. `wake` is refused if the cache isn't asleep.
 - `sleep` doesn't flush, and takes every register to be lost. If the chip may have kept some, use `rewrite_all` in place of `wake`.
 - A write with a `reset` bit is sent as it was given, but the settings in its word aren't kept. It puts the cache to sleep, so `wake` brings back the settings from before it, and the chip is trusted to lock itself. If the transfer that carries the bit fails, the next flush writes every setting.

@@ -56,7 +56,7 @@ A flush sends changes in whatever order is cheap. Give a register `is_ordered: t
 | Call | What it does |
 |-|-|
 | `read(register)`, `get(field)` | Answers from the cache if every bit of the register is a setting. Otherwise it flushes and reads the chip. |
-| `read_many(registers)` | The same, in bursts. |
+| `read_many(registers)` | The same, in bursts. If the bus fails, you still get the values so far. |
 | `write(register, value)`, `set(field, value)` | Holds a change of settings until the next flush. A write that does more, or is to a register that's ordered or has `live`, `clear_on_write` or `queue` bits, flushes and goes at once. |
 | `clear(field)` | Clears that field's events and no others. |
 | `flush()` | Sends the pending changes. |
@@ -65,7 +65,11 @@ A flush sends changes in whatever order is cheap. Give a register `is_ordered: t
 
 Writing a `reset` bit counts as a `sleep`. It changes none of the cache's settings, not even those in its own word, so `wake` brings back the settings from before it. To start from the defaults, make a new Cache after the reset.
 
-A bad description fails with a `Mistake`, a bad call with a `Refusal`, and a bad transfer with `BusFailed`. After that last one, a group may be left unlocked until you flush again. A write that failed is taken back by the next flush, but if you retry one to an ordered register, the chip doesn't see the old value in between. NOTES.md has the finer rules.
+A bad description fails with a `Mistake`, a bad call with a `Refusal`, and a bad transfer with `BusFailed`. After that last one, a group may be left unlocked until you flush again. A write that failed is taken back by the next flush, but if you retry one to an ordered register, the chip doesn't see the old value in between.
+
+In `read_many`, a bad transfer is a `ReadFailed` instead. Its `values` are those of the listed registers, in order, up to but not including the first one that needs the bus and wasn't read by a finished transfer. Those answered from the cache count, and there may be none at all. Nothing of the failed transfer is handed over, so **the events or queued items that it cleared may be lost.**
+
+NOTES.md has the finer rules.
 
 ## What's proved, and what's tested
 The proofs are about a model of the chip, in core/line.stet, which follows every transfer. There a write only counts if it finished, with its bank selected and its group unlocked, while one that failed may still have had its side effects. They take on trust that your chip behaves as you described it, that nothing else writes to it, and that it loses its settings when you call `sleep` or write a `reset` bit, and never while the cache is awake.

@@ -53,6 +53,16 @@ Refusal is Shown {
   }
 }
 
+// The bus failed in `read_many`. These are the values of the listed registers, up to the first one
+// that needs the bus and wasn't read by a finished transfer.
+pub data ReadFailed { values: List<u32> }
+
+ReadFailed is Shown {
+  fn text(self) -> Text {
+    "a transfer on the bus failed after {@values.size.with_noun("value", "values")}"
+  }
+}
+
 // The lists are indexed by slot. A Cache is unique, as a copy wouldn't know what the other sent.
 pub unique type Cache {
   layout: Layout,
@@ -132,8 +142,9 @@ pub fn Cache.read(edit self, register: Register) -> u32 fails Refusal | BusFaile
 }
 
 // Reads registers in the order given. Those that need the bus are read in one burst wherever their
-// addresses are consecutive, up to the link's limit.
-pub fn Cache.read_many(edit self, registers: [Register]) -> List<u32> fails Refusal | BusFailed
+// addresses are consecutive, up to the link's limit. If the bus fails, the failure has the values
+// so far, since reading them may have cleared events or taken items from a queue.
+pub fn Cache.read_many(edit self, registers: [Register]) -> List<u32> fails Refusal | ReadFailed
     uses Bus {
   claim if succeeds {
     result.size == registers.size
@@ -150,7 +161,10 @@ pub fn Cache.read_many(edit self, registers: [Register]) -> List<u32> fails Refu
   var values = slots.map(at => @wanted[at]), start = 0
   prove every i, register in registers { @layout.find(register) == slots[i] }
   is_volatile = slots.map(at => @layout.slots[at].bits.volatile() != 0)
-  if is_volatile.has(true) { @flush() }
+  if is_volatile.find(true) is some(first) {
+    @flush() catch BusFailed(_) { fail ReadFailed { values: values[..first] } }
+  }
+
   spec flushed = @wire.model()
 
   while start < slots.size {
@@ -213,7 +227,10 @@ pub fn Cache.read_many(edit self, registers: [Register]) -> List<u32> fails Refu
       }
 
       spec earlier = @cells()
-      @wire.read(registers[start], edit values[start..end])
+      @wire.read(registers[start], edit values[start..end]) catch BusFailed(_) {
+        fail ReadFailed { values: values[..start] }
+      }
+
       prove every at in 0..@wanted.size { earlier[at].answers.is_prefix_of(@cells()[at].answers) }
       prove every i in start..end {
         @cells()[slots[i]].answers == earlier[slots[i]].answers + [values[i]]

@@ -1,7 +1,7 @@
 // Runs the cache beside the plain driver, on invented chips, with events, sleeps and bus faults.
 import random
 import ../bus { Bus }
-import ../regcache { BusFailed, Cache, Field, Link, Refusal, Register }
+import ../regcache { BusFailed, Cache, Field, Link, ReadFailed, Refusal, Register }
 import ../simulator { Effect, Simulator, Transfer }
 import ./invented { as_written, word_of }
 import ./plain { Driver, value_in }
@@ -206,6 +206,7 @@ fn Bench.run_cache(edit self, step: Step) -> Outcome {
       return match failure {
         Refusal(refusal) => :refused(refusal)
         BusFailed(_) => :bus_failed([])
+        ReadFailed(partial) => :bus_failed(partial.values)
       }
     }
   }

@@ -1,6 +1,6 @@
 // Retries, soft resets and reads that fail partway.
 import ../bus { Bus }
-import ../regcache { BusFailed, Cache, Chip, Field, LockedGroup, Register }
+import ../regcache { BusFailed, Cache, Chip, Field, LockedGroup, ReadFailed, Register }
 import ../simulator { Simulator }
 
 const control = Register { address: 0x00, default: 0x40 }
@@ -108,12 +108,6 @@ test "a wake brings back the settings from before a reset, even in its own regis
   expect Bus.take_transfers() == [:write(0, [0x03])]
 }
 
-// Returns what the caller gets from a read that the bus has to fail.
-fn values_despite_failure(edit cache: Cache, registers: [Register]) -> List<u32> {
-  _ = cache.read_many(registers) catch BusFailed(_) { return [] }
-  panic("the read didn't fail")
-}
-
 fn whole(register: Register) -> Field { Field { register, shift: 0, width: 8 } }
 
 test "a read that fails hands over the events that it had cleared, and no half of a burst" {
@@ -121,7 +115,7 @@ test "a read that fails hands over the events that it had cleared, and no half o
   Bus.poke(whole(events), 0x11)
   Bus.poke(whole(heat), 25)
   Bus.fail_after(2)
-  expect values_despite_failure(edit cache, [events, level, heat, volts]) == [0x11, 0]
+  expect cache.read_many([events, level, heat, volts]) fails ReadFailed { values: [0x11, 0] }
   expect Bus.take_transfers() == [:read(4, 1), :read(6, 2)]
 }
 
@@ -140,7 +134,7 @@ Queue is Bus {
 test "a read that fails hands over the items that it had taken from a queue" {
   var cache = Cache(chip)
   with Bus = Queue { items: [10, 20, 30] } {
-    expect values_despite_failure(edit cache, [fifo, fifo, fifo]) == [10, 20]
+    expect cache.read_many([fifo, fifo, fifo]) fails ReadFailed { values: [10, 20] }
   }
 }
 
@@ -149,7 +143,7 @@ test "a read whose flush fails hands over what the cache answers first" {
   Bus.poke(whole(events), 0x11)
   cache.write(level, 9)
   Bus.fail_after(each(0, 1))
-  expect values_despite_failure(edit cache, [level, events]) == [9]
+  expect cache.read_many([level, events]) fails ReadFailed { values: [9] }
   expect cache.read_many([level, events]) == [9, 0x11]
 }
 
@@ -157,5 +151,5 @@ test "a read whose first transfer fails may hand over nothing" {
   var cache = Cache(chip)
   if each(false, true) { cache.write(level, 9) }
   Bus.fail_after(each(0, 1))
-  expect values_despite_failure(edit cache, [events, level]) == []
+  expect cache.read_many([events, level]) fails ReadFailed { values: [] }
 }
