@@ -82,6 +82,8 @@ Proved, for every description that's accepted and whichever transfers fail, by t
 5. No `flush`, `wake` or `rewrite_all` clears an event, starts an action or touches a queue, even in a bridge. Every transfer goes to described registers, the bank selector or a key register, and no register is written while it's locked.
 6. When a call that used the bus succeeds, each group that the cache began to unlock has had its relock, or has lost its power or been reset.
 7. All of that still holds after any bus failures, so the next flush that succeeds puts the chip right. After a reset that may or may not have arrived, no setting, bank or lock is trusted.
+9. A `write` or `set` with a `reset` bit changes none of the cache's settings, whether it succeeds or fails.
+10. A `read_many` that fails on the bus has right answers for the first of the listed registers, and stops at one that needs the bus. Whether it succeeds or fails, it hands over every value that its finished transfers read, in order. That last part is only tested for a register with both settings and `live` bits, which a flush may read for itself.
 
 A call that's refused is also proved to change nothing.
 

@@ -148,7 +148,15 @@ pub fn Cache.read_many(edit self, registers: [Register]) -> List<u32> fails Refu
     uses Bus {
   claim if succeeds {
     result.size == registers.size
-      and every i, register in registers { @is_fresh_answer(old self, register, result[i]) }
+      and (every i, register in registers { @is_fresh_answer(old self, register, result[i]) })
+      and @lost_no_answer_since(old self, registers, result)
+  }
+
+  claim if fails ReadFailed(partial) {
+    partial.values.size < registers.size
+      and @is_volatile(registers[partial.values.size])
+      and (every i, value in partial.values { @is_fresh_answer(old self, registers[i], value) })
+      and @lost_no_answer_since(old self, registers, partial.values)
   }
 
   claim @read_no_more_than(old self, registers)
@@ -162,6 +170,10 @@ pub fn Cache.read_many(edit self, registers: [Register]) -> List<u32> fails Refu
   prove every i, register in registers { @layout.find(register) == slots[i] }
   is_volatile = slots.map(at => @layout.slots[at].bits.volatile() != 0)
   if is_volatile.find(true) is some(first) {
+    prove every slot in @layout.slots {
+      slot.bits.volatile() == 0 or values_for(slot.register, registers, values[..first]).is_empty()
+    }
+
     @flush() catch BusFailed(_) { fail ReadFailed { values: values[..first] } }
   }
 
@@ -172,6 +184,7 @@ pub fn Cache.read_many(edit self, registers: [Register]) -> List<u32> fails Refu
     invariant is_same_chip(@wire.model(), flushed) and @wire.model().locks == flushed.locks
     invariant is_volatile.has(true) or identical(@wire, old @wire)
     invariant @read_no_more_than(old self, registers[..start])
+    invariant @lost_no_answer_since(old self, registers, values[..start])
     invariant every at in 0..@wanted.size {
       @cells()[at].word == flushed.cells[at].word
         and @cells()[at].answers.size >= (old self).cells()[at].answers.size
@@ -185,6 +198,7 @@ pub fn Cache.read_many(edit self, registers: [Register]) -> List<u32> fails Refu
     }
 
     var end = start + 1
+    spec so_far = values[..start]
     if is_volatile[start] {
       while end < slots.size
           and end - start < @link.max_burst
@@ -231,6 +245,21 @@ pub fn Cache.read_many(edit self, registers: [Register]) -> List<u32> fails Refu
         fail ReadFailed { values: values[..start] }
       }
 
+      prove values[..start] == so_far
+      prove every slot in @layout.slots {
+        i = start + slot.register.address - registers[start].address
+        is_read = is_in_burst(slot.register, registers[start], end - start)
+        values_for(slot.register, registers, values[..end])
+          == values_for(slot.register, registers, so_far) + if is_read { [values[i]] } else { [] }
+      } by {
+        spec i = start + slot.register.address - registers[start].address
+        spec is_read = is_in_burst(slot.register, registers[start], end - start)
+        prove if is_read { @layout.slots[slots[i]].register.overlaps(slot.register) }
+        prove if is_read { registers[i] == slot.register }
+        values_add_up(slot.register, registers, values, start, end, if is_read { i } else { -1 })
+      }
+
+      prove @lost_no_answer_since(old self, registers, values[..end])
       prove every at in 0..@wanted.size { earlier[at].answers.is_prefix_of(@cells()[at].answers) }
       prove every i in start..end {
         @cells()[slots[i]].answers == earlier[slots[i]].answers + [values[i]]
@@ -239,6 +268,16 @@ pub fn Cache.read_many(edit self, registers: [Register]) -> List<u32> fails Refu
       prove every i in start..end {
         @cells()[slots[i]].answers[earlier[slots[i]].answers.size] == values[i]
       }
+    }
+
+    prove if not is_volatile[start] {
+      every slot in @layout.slots {
+        slot.bits.volatile() == 0
+          or values_for(slot.register, registers, values[..end])
+            == values_for(slot.register, registers, so_far)
+      }
+    } by {
+      prove values[..end][..start] == so_far
     }
 
     start = end
@@ -761,6 +800,7 @@ fn Cache.send_change(edit self, at: Size, mask: u32, value: u32) fails BusFailed
   spec asked = with_effect(earlier.effects, bits.disturbed_by_write(value) & mask)
   claim @cells()[at].effects == asked or (fails and @cells()[at].effects == earlier.effects)
   claim earlier.answers.size <= @cells()[at].answers.size
+  claim bits.must_read_to_change(mask) or @cells()[at].answers == earlier.answers
   spec is_reset = value & mask & bits.reset != 0
   claim if fails and is_reset {
     @cells()[at].effects == earlier.effects or @wire.model().knows_nothing()
@@ -866,11 +906,14 @@ pub spec fn Cache.is_in_step(self) -> Bool {
 // Whether every group that was sent a key has since had its relock, or lost its power.
 pub spec fn Cache.is_locked_up(self) -> Bool { @wire.model().is_all_shut() }
 
-// Whether the same settings are wanted as earlier, and no transfer has had a side effect.
+// Whether the same settings are wanted as earlier, no transfer has had a side effect, and no
+// register was read unless its settings couldn't be sent without that.
 pub spec fn Cache.only_sent_settings_since(self, earlier: Cache) -> Bool {
   @wanted == earlier.wanted and every at in 0..@wanted.size {
     @cells()[at].effects == earlier.cells()[at].effects
       and @cells()[at].answers.size >= earlier.cells()[at].answers.size
+      and (@layout.slots[at].is_read_to_restore()
+        or @cells()[at].answers == earlier.cells()[at].answers)
   }
 }
 
@@ -971,6 +1014,52 @@ proof fn listings_add_up(register: Register, registers: [Register], start: Int, 
   claim times_listed(register, registers[..start]) + Int(registers[start..end].has(register))
     <= times_listed(register, registers[..end])
     <= times_listed(register, registers)
+}
+
+// Whether the values, which answer the first of the registers, have all that the bus has returned
+// since then, in order. That leaves out the registers that a flush may read for itself.
+pub spec fn Cache.lost_no_answer_since(
+  self,
+  earlier: Cache,
+  registers: [Register],
+  values: [u32],
+) -> Bool {
+  earlier.wanted.size == @wanted.size and every at, slot in @layout.slots {
+    if slot.bits.volatile() != 0 and not slot.is_read_to_restore() {
+      @cells()[at].answers
+        == earlier.cells()[at].answers + values_for(slot.register, registers, values)
+    }
+  }
+}
+
+// Returns the values at the places where the register is listed.
+pub spec fn values_for(register: Register, registers: [Register], values: [u32]) -> [u32] {
+  claim result.is_empty() or any i in 0..values.size { registers.get(i) == register }
+
+  last = values.last() else return []
+  earlier = values_for(register, registers, values[..values.size - 1])
+  if registers.get(values.size - 1) == register { earlier + [last] } else { earlier }
+}
+
+// From `start` to `end`, the register is listed only at `place`, or nowhere if that's outside them.
+proof fn values_add_up(
+  register: Register,
+  registers: [Register],
+  values: [u32],
+  start: Int,
+  end: Int,
+  place: Int,
+) {
+  require 0 <= start <= end <= values.size <= registers.size
+  require every i in start..end { (registers[i] == register) == (i == place) }
+  claim values_for(register, registers, values[..end])
+    == values_for(register, registers, values[..start])
+      + if start <= place < end { [values[place]] } else { [] }
+
+  if start < end {
+    values_add_up(register, registers, values, start, end - 1, place)
+    prove values[..end][..end - 1] == values[..end - 1]
+  }
 }
 
 // Whether the chip has been left alone since then, or else was awake, is locked up, and either has

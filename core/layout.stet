@@ -303,6 +303,9 @@ fn can_share_burst(earlier: Slot, later: Slot) -> Bool {
 
 // Only claims use the rest.
 
+// Whether it has settings beside live bits, so that it has to be read before they're sent.
+pub spec fn Slot.is_read_to_restore(self) -> Bool { @bits.setting != 0 and @bits.live != 0 }
+
 // Whether one burst may write these slots.
 pub spec fn Layout.can_burst(self, start: Size, end: Size) -> Bool {
   start < end <= @slots.size
