@@ -82,6 +82,7 @@ Proved, for every description that's accepted and whichever transfers fail, by t
 5. No `flush`, `wake` or `rewrite_all` clears an event, starts an action or touches a queue, even in a bridge. Every transfer goes to described registers, the bank selector or a key register, and no register is written while it's locked.
 6. When a call that used the bus succeeds, each group that the cache began to unlock has had its relock, or has lost its power or been reset.
 7. All of that still holds after any bus failures, so the next flush that succeeds puts the chip right. After a reset that may or may not have arrived, no setting, bank or lock is trusted.
+8. A `write`, `set` or `clear` of an ordered register writes it at most once, except during a repair. Only a `rewrite_all` or a reset that fails leaves a repair to be done, and it's over once a call that uses the bus succeeds. That a retry which fails sent its own word, and not the old one, is only tested.
 9. A `write` or `set` with a `reset` bit changes none of the cache's settings, whether it succeeds or fails.
 10. A `read_many` that fails on the bus has right answers for the first of the listed registers, and stops at one that needs the bus. Whether it succeeds or fails, it hands over every value that its finished transfers read, in order. That last part is only tested for a register with both settings and `live` bits, which a flush may read for itself.
 
@@ -90,10 +91,10 @@ A call that's refused is also proved to change nothing.
 The rest is only tested:
 - Which calls and descriptions are refused, and that the others succeed if the bus works.
 - That one group's keys and relock never unlock another that shares its key register. Every pair of small locks is tried, with two bus faults.
-- That `live` bits are kept, that ordered registers keep their order and are written only when asked or to undo a failure, that `rewrite_all` writes everything, and that a repeated `wake` writes no needless default.
+- That `live` bits are kept, that ordered registers keep their order and are written only when asked or to undo a failure, that a reset is sent with the rest of its word, that `rewrite_all` writes everything, and that a repeated `wake` writes no needless default.
 - That bursts are the cheapest within each stretch of harmless registers that share a bank and a group. The planner is compared with a plain search.
 
-On invented chips, with events, sleeps, power cuts and bus faults, the cache is compared with a driver that makes each write singly. They have to give the same answers and side effects, and leave the same registers after each flush, with every group locked. The simulated chip is written apart from the proofs' model. Nothing has run on real hardware.
+On invented chips, with events, sleeps, power cuts and bus faults, the cache is compared with a driver that makes each write singly. They have to give the same answers and side effects, and leave the same registers after each flush, with every group locked. Each write to an ordered register has to be just the one that's due, and a failed `read_many` has to hand over just what it read. The simulated chip is written apart from the proofs' model. Nothing has run on real hardware.
 
 The cache's own indexes are checked at run time, and its calls aren't proved to end.
 

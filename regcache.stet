@@ -104,11 +104,18 @@ pub unique type Cache {
   claim every pub method {
     if @is_asleep and not old @is_asleep { @wanted == old @wanted }
   }
+  // Only `rewrite_all` and a reset begin a repair. `write` and `set` say so for themselves.
+  claim every pub method except [rewrite_all, write, set] {
+    if @is_repairing { old @is_repairing }
+  }
 
 // Returns a cache for a chip that has just powered up or been reset. It doesn't use the bus.
 pub fn Cache.new(chip: Chip, link: Link = Link {}) -> Cache fails Mistake {
   claim if succeeds {
-    result.layout.chip == chip and result.is_in_step() and not result.is_asleep
+    result.layout.chip == chip
+      and result.is_in_step()
+      and not result.is_asleep
+      and not result.is_repairing
   }
 
   checked = Layout(chip)
@@ -294,6 +301,7 @@ pub fn Cache.write(edit self, register: Register, value: u32) fails Refusal | Bu
   claim if succeeds { @recorded_since(old self, register, whole, value) }
   claim @had_only_the_effects_of(old self, register, whole, value, is_done: succeeds)
   claim @heeded_any_reset_since(old self, register, value, is_done: succeeds)
+  claim @sent_no_taking_back_since(old self, register)
   claim if fails Refusal(_) { identical(self, old self) }
   claim if fails { @wanted == old @wanted }
   claim if old @is_asleep { Bus.read never called and Bus.write never called }
@@ -346,6 +354,7 @@ pub fn Cache.set(edit self, field: Field, value: u32) fails Refusal | BusFailed 
 
   claim @had_only_the_effects_of(old self, field.register, field.mask(), word, is_done: succeeds)
   claim @heeded_any_reset_since(old self, field.register, word & field.mask(), is_done: succeeds)
+  claim @sent_no_taking_back_since(old self, field.register)
   claim if fails Refusal(_) { identical(self, old self) }
   claim if fails { @wanted == old @wanted }
   claim if old @is_asleep { Bus.read never called and Bus.write never called }
@@ -373,6 +382,7 @@ pub fn Cache.clear(edit self, field: Field) fails Refusal | BusFailed uses Bus {
   claim if succeeds or old @is_asleep { @is_tidy_since(old self) }
   spec word = if field.actual_access() is :clear_on_one { field.mask() } else { 0 }
   claim @had_only_the_effects_of(old self, field.register, field.mask(), word, is_done: succeeds)
+  claim @sent_no_taking_back_since(old self, field.register)
   claim if fails Refusal(_) { identical(self, old self) }
   claim if old @is_asleep { Bus.read never called and Bus.write never called }
 
@@ -386,7 +396,7 @@ pub fn Cache.clear(edit self, field: Field) fails Refusal | BusFailed uses Bus {
 // Sends the pending changes. If it fails, those that may not have arrived stay pending.
 pub fn Cache.flush(edit self) fails Refusal | BusFailed uses Bus {
   claim if fails Refusal(_) { identical(self, old self) }
-  claim if succeeds { @is_in_step() and @is_locked_up() }
+  claim if succeeds { @is_in_step() and @is_locked_up() and not @is_repairing }
   claim @only_sent_settings_since(old self)
   claim @wanted == old @wanted
   claim if old @is_asleep { Bus.read never called and Bus.write never called }
@@ -403,6 +413,7 @@ pub fn Cache.sleep(edit self) {
   claim @is_asleep_at_defaults() and @is_locked_up()
   claim @only_sent_settings_since(old self)
   claim @is_asleep and @wanted == old @wanted
+  claim every at in 0..@held.size { @cells()[at].writes == (old self).cells()[at].writes }
 
   @is_asleep = true
   @wire.assume_power_up()
@@ -428,7 +439,7 @@ pub fn Cache.sleep(edit self) {
 // again. The chip may lose its power in between.
 pub fn Cache.wake(edit self) fails Refusal | BusFailed uses Bus {
   claim if fails Refusal(_) { identical(self, old self) }
-  claim if succeeds { @is_in_step() and @is_locked_up() }
+  claim if succeeds { @is_in_step() and @is_locked_up() and not @is_repairing }
   claim @is_asleep == (old @is_asleep and fails)
   claim @only_sent_settings_since(old self)
   claim (fails Refusal) != old @is_asleep
@@ -444,7 +455,7 @@ pub fn Cache.wake(edit self) fails Refusal | BusFailed uses Bus {
 // Writes every setting, selects the bank anew and locks every group, for a chip whose state isn't
 // known, as after a brownout or a restart of the driver. It wakes a cache that's asleep.
 pub fn Cache.rewrite_all(edit self) fails BusFailed uses Bus {
-  claim if succeeds { @is_in_step() and @is_locked_up() }
+  claim if succeeds { @is_in_step() and @is_locked_up() and not @is_repairing }
   claim @is_asleep == (old @is_asleep and fails)
   claim @only_sent_settings_since(old self)
 
@@ -454,7 +465,7 @@ pub fn Cache.rewrite_all(edit self) fails BusFailed uses Bus {
 
 // Sends the pending changes, and leaves the cache awake. If that fails, it sleeps on if it slept.
 fn Cache.restore(edit self, link: Link) fails BusFailed {
-  claim if succeeds { @is_in_step() and @is_locked_up() }
+  claim if succeeds { @is_in_step() and @is_locked_up() and not @is_repairing }
   claim @is_asleep == (old @is_asleep and fails)
   claim @only_sent_settings_since(old self)
   claim if link.transfer_cost == 0 { @spared_the_settled_since(old self) }
@@ -581,6 +592,7 @@ fn Cache.change(edit self, at: Size, mask: u32, value: u32) fails Refusal | BusF
   claim if succeeds { @recorded_since(old self, register, mask, value) }
   claim @had_only_the_effects_of(old self, register, mask, value, is_done: succeeds)
   claim @heeded_any_reset_since(old self, register, value & mask, is_done: succeeds)
+  claim @sent_no_taking_back_since(old self, register)
 
   slot = @layout.slots[at]
   if mask & slot.bits.writable() == 0 { fail Refusal.read_only(slot.register) }
@@ -618,7 +630,7 @@ fn Cache.send_and_record(edit self, at: Size, mask: u32, value: u32) fails BusFa
   require at < @layout.slots.size
   proved require @layout.slots[at].bits.can_change_alone(mask)
   proved require not @is_asleep
-  proved require @is_settled(except: at)
+  proved require @is_settled(except: at) and not @is_repairing
   claim if succeeds {
     is_reset = value & mask & (old @layout).slots[at].bits.reset != 0
     @is_locked_up() and if is_reset { @is_asleep_at_defaults() } else { @is_in_step() }
@@ -635,11 +647,13 @@ fn Cache.send_and_record(edit self, at: Size, mask: u32, value: u32) fails BusFa
 
   claim @had_only_the_effects_of(old self, register, mask, value, is_done: succeeds)
   claim @heeded_any_reset_since(old self, register, value & mask, is_done: succeeds)
+  claim @cells()[at].writes <= (old self).cells()[at].writes + 1
 
   slot = @layout.slots[at]
   word = slot.bits.changing_word(mask, value, cached: @wanted[at], current: 0)
   prove every other, its in @layout.slots { (its.register == slot.register) == (other == at) }
   prove @layout.find(slot.register) == at
+  prove (word & slot.bits.reset != 0) == (value & mask & slot.bits.reset != 0)
   is_retry = @held[at] != @wanted[at]
   @send_change(at, mask, value)
 
@@ -668,6 +682,8 @@ fn Cache.send_pending(edit self, link: Link, except: Size? = none) fails BusFail
   claim before Bus.write(_, _) { not old @is_asleep }
   claim @only_sent_settings_since(old self)
   claim if succeeds { @is_settled(except) }
+  claim @is_repairing == (old @is_repairing and fails)
+  claim if except is some(at) { @cells()[at].writes == (old self).cells()[at].writes }
   claim if link.transfer_cost == 0 { @spared_the_settled_since(old self) }
 
   @drop_settled()
@@ -680,6 +696,8 @@ fn Cache.send_pending(edit self, link: Link, except: Size? = none) fails BusFail
   planned = @plan_pending(link)
   spec sent = @pending
   for done, burst in planned {
+    invariant @is_repairing == old @is_repairing
+    invariant if except is some(at) { @cells()[at].writes == (old self).cells()[at].writes }
     invariant if link.transfer_cost == 0 { @spared_the_settled_since(old self) }
     invariant every at in 0..@held.size {
       @held[at] == @wanted[at] or at == except or is_covered(at, planned[done..])
@@ -763,6 +781,7 @@ fn Cache.send_burst(edit self, burst: Burst) fails BusFailed {
   }
 
   claim every at in burst.start..burst.end { @is_kept_unless_written_since(old self, at) }
+  claim @is_repairing == old @is_repairing
 
   first = @layout.slots[burst.start]
   if not first.can_wait() {
@@ -808,6 +827,8 @@ fn Cache.send_change(edit self, at: Size, mask: u32, value: u32) fails BusFailed
 
   claim if succeeds { @held[at] == bits.with_settings(@wanted[at], mask, value) }
   claim @is_kept_unless_written_since(old self, at)
+  claim @cells()[at].writes <= earlier.writes + 1
+  claim @is_repairing == old @is_repairing or (fails and is_reset)
   claim every other in 0..@held.size {
     (cell, was) = (@cells()[other], (old self).cells()[other])
     other == at
@@ -964,7 +985,8 @@ pub spec fn Cache.had_only_the_effects_of(
 }
 
 // Whether a write of this word that's done put the cache to sleep just if it has a reset bit. If it
-// isn't done, and the reset may have arrived, the chip is no longer taken to hold anything.
+// isn't done, and the reset may have arrived, the chip is no longer taken to hold anything. No
+// other write begins a repair.
 pub spec fn Cache.heeded_any_reset_since(
   self,
   earlier: Cache,
@@ -973,11 +995,22 @@ pub spec fn Cache.heeded_any_reset_since(
   is_done: Bool,
 ) -> Bool {
   if earlier.wanted.size != @wanted.size { return false }
-  at = @layout.find(register) else return not is_done
+  began_repair = @is_repairing and not earlier.is_repairing
+  at = @layout.find(register) else return not is_done and not began_repair
   is_reset = word & @layout.slots[at].bits.reset != 0
+  if began_repair and (is_done or not is_reset) { return false }
   if is_done { return @is_asleep == (earlier.is_asleep or is_reset) }
   was_sent = @cells()[at].effects != earlier.cells()[at].effects
   not (is_reset and was_sent) or @wire.model().knows_nothing()
+}
+
+// Whether an ordered register has had no write since then but the call's own, unless in a repair.
+pub spec fn Cache.sent_no_taking_back_since(self, earlier: Cache, register: Register) -> Bool {
+  earlier.wanted.size == @wanted.size and every at, slot in @layout.slots {
+    if slot.register == register and register.is_ordered and not earlier.is_repairing {
+      @cells()[at].writes <= earlier.cells()[at].writes + 1
+    }
+  }
 }
 
 // Whether the only side effects since then are those of at most one read of the bits in the mask.
@@ -1062,13 +1095,16 @@ proof fn values_add_up(
   }
 }
 
-// Whether the chip has been left alone since then, or else was awake, is locked up, and either has
-// every setting or has been reset.
+// Whether the chip has been left alone since then, or else was awake, is locked up, has finished
+// any repair, and either has every setting or has been reset.
 pub spec fn Cache.is_tidy_since(self, earlier: Cache) -> Bool {
   (@wire.model() == earlier.wire.model()
       and @held == earlier.held
       and @is_asleep == earlier.is_asleep)
-    or (not earlier.is_asleep and @is_locked_up() and (@is_in_step() or @is_asleep_at_defaults()))
+    or (not earlier.is_asleep
+      and @is_locked_up()
+      and not @is_repairing
+      and (@is_in_step() or @is_asleep_at_defaults()))
 }
 
 // This holds from a sleep or a reset until a restore begins.
