@@ -339,7 +339,6 @@ pub fn Cache.get(edit self, field: Field) -> u32 fails Refusal | BusFailed uses 
 
   spec disturbed = @layout.slots[at].bits.disturbed_by_read()
   prove disturbed & field.mask() == disturbed & u32.max_value()
-  prove every other, slot in @layout.slots { (slot.register == field.register) == (other == at) }
   field.extract(@read_slot(at))
 }
 
@@ -696,7 +695,6 @@ fn Cache.send_pending(edit self, link: Link, except: Size? = none) fails BusFail
   planned = @plan_pending(link)
   spec sent = @pending
   for done, burst in planned {
-    invariant @is_repairing == old @is_repairing
     invariant if except is some(at) { @cells()[at].writes == (old self).cells()[at].writes }
     invariant if link.transfer_cost == 0 { @spared_the_settled_since(old self) }
     invariant every at in 0..@held.size {
@@ -785,6 +783,8 @@ fn Cache.send_burst(edit self, burst: Burst) fails BusFailed {
 
   first = @layout.slots[burst.start]
   if not first.can_wait() {
+    // No setting is a reset bit, so sending them can't begin a repair.
+    prove @wanted[burst.start] & first.bits.setting & first.bits.reset == 0
     @send_change(burst.start, first.bits.setting, @wanted[burst.start])
     return
   }
@@ -1091,7 +1091,6 @@ proof fn values_add_up(
 
   if start < end {
     values_add_up(register, registers, values, start, end - 1, place)
-    prove values[..end][..end - 1] == values[..end - 1]
   }
 }
 
