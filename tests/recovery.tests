@@ -88,6 +88,32 @@ test "the repair after a failed reset or rewrite_all keeps its order, even in a 
     == [:write(0, [0x40, 0]), :write(2, [0]), :write(3, [0]), :write(2, [1])]
 }
 
+test "once a repair is over, a retry replaces the taking back again" {
+  var cache = Cache(chip)
+  Bus.fail_after(0)
+  expect cache.rewrite_all() fails BusFailed {}
+
+  // The four registers are repaired, and then the write itself arrives and fails.
+  Bus.fail_after(5)
+  expect cache.write(enable, 1) fails BusFailed {}
+  expect Bus.take_transfers().last() == :write(2, [1])
+  cache.write(enable, 1)
+  expect Bus.take_transfers() == [:write(2, [1])]
+}
+
+test "a register that isn't ordered is taken back before a retry" {
+  timer = Register { address: 0 }
+  count = Field { register: timer, shift: 4, width: 4, access: :live }
+  ticking = Chip { registers: [timer], fields: [count] }
+  var cache = Cache(ticking)
+  with Bus = Simulator(ticking) {
+    Bus.fail_after(1)
+    expect cache.write(timer, 1) fails BusFailed {}
+    cache.write(timer, 1)
+    expect Bus.take_transfers() == [:write(0, [1]), :read(0, 1), :write(0, [0]), :write(0, [1])]
+  }
+}
+
 test "the word that resets the chip isn't a setting" {
   var cache = Cache(chip)
   cache.write(level, 5)
