@@ -785,6 +785,9 @@ fn Cache.send_burst(edit self, burst: Burst) fails BusFailed {
   if not first.can_wait() {
     // No setting is a reset bit, so sending them can't begin a repair.
     prove @wanted[burst.start] & first.bits.setting & first.bits.reset == 0
+
+    // It only reads the register first if there are live bits to keep.
+    prove first.is_read_to_restore() or not first.bits.must_read_to_change(first.bits.setting)
     @send_change(burst.start, first.bits.setting, @wanted[burst.start])
     return
   }
