@@ -18,7 +18,7 @@ None.
 ## Other rules
 - A refused call changes nothing, and doesn't use the bus.
 - A write that fails on the bus is taken back: the next flush gives the register its old settings, unless the call failed before the register was sent anything. Its command or its clearing of an event may have happened, and is never sent again.
-- While an ordered register is waiting to have a failed write taken back, a `write`, `set` or `clear` of it replaces the taking back, whatever its value. Other pending changes go first, and then it's written once, with its last accepted settings and the new change. If that call fails at any point, the taking back is still owed. Any other call takes back after the other pending changes.
+- While an ordered register is waiting to have a failed write taken back, a `write`, `set` or `clear` of it replaces the taking back, whatever its value. Other pending changes go first, and then it's written once, with its last accepted settings and the new change. If that call fails at any point, the taking back is still owed. Any other call takes back after the other pending changes. Only settings are taken back, so `live` bits stay as the chip has them, even if the failed write changed them.
 - The repair after a failed reset or `rewrite_all` is never replaced. It sends ordered registers in the order of the description, and a call's own write follows it.
 - After a failed transfer, nothing more is sent in that call. The next call that uses the bus selects its bank anew, and locks whatever may be open.
 - The flush at the start of a `read_many` may read a register to keep its `live` bits while it puts its settings right. That read clears nothing and isn't one of the call's answers: a listed register is read after the flush.

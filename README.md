@@ -65,7 +65,7 @@ A flush sends changes in whatever order is cheap. Give a register `is_ordered: t
 
 Writing a `reset` bit counts as a `sleep`. It changes none of the cache's settings, not even those in its own word, so `wake` brings back the settings from before it. To start from the defaults, make a new Cache after the reset.
 
-A bad description fails with a `Mistake`, a bad call with a `Refusal`, and a bad transfer with `BusFailed`. After that last one, a group may be left unlocked until you flush again. A write that failed is taken back by the next flush, but if you retry one to an ordered register, the chip doesn't see the old value in between.
+A bad description fails with a `Mistake`, a bad call with a `Refusal`, and a bad transfer with `BusFailed`. After that last one, a group may be left unlocked until you flush again. A write that failed is taken back by the next flush, but if you retry one to an ordered register, the chip doesn't see the old value in between, except in the repair after a failed reset or `rewrite_all`.
 
 In `read_many`, a bad transfer is a `ReadFailed` instead. Its `values` are those of the listed registers, in order, up to but not including the first one that needs the bus and wasn't read by a finished transfer. Those answered from the cache count, and there may be none at all. Nothing of the failed transfer is handed over, so **the events or queued items that it cleared may be lost.**
 
@@ -84,7 +84,7 @@ Proved, for every description that's accepted and whichever transfers fail, by t
 7. All of that still holds after any bus failures, so the next flush that succeeds puts the chip right. After a reset that may or may not have arrived, no setting, bank or lock is trusted.
 8. A `write`, `set` or `clear` of an ordered register writes it at most once, except during a repair. Only a `rewrite_all` or a reset that fails leaves a repair to be done, and it's over once a call that uses the bus succeeds. That a retry which fails sent its own word, and not the old one, is only tested.
 9. A `write` or `set` with a `reset` bit changes none of the cache's settings, whether it succeeds or fails.
-10. A `read_many` that fails on the bus has right answers for the first of the listed registers, and stops at one that needs the bus. Whether it succeeds or fails, it hands over every value that its finished transfers read, in order. That last part is only tested for a register with both settings and `live` bits, which a flush may read for itself.
+10. A `read_many` that fails on the bus has right answers for the first of the listed registers, and stops at one that needs the bus. Whether it succeeds or fails, it hands over every value that its finished transfers read from a register that needs the bus, in order. That last part is only tested for a register with both settings and `live` bits, which a flush may read for itself.
 
 A call that's refused is also proved to change nothing.
 
