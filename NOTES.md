@@ -13,9 +13,12 @@ None.
 7. A bus failure loses no change that was accepted. The next flush that succeeds puts the chip right.
 8. Retrying a failed write to an ordered register never sends its old value in between, except in the repair after a failed reset or `rewrite_all`.
 9. A write that resets the chip changes none of my settings.
-10. Every value that `read_many` got from a finished transfer for a register that I listed reaches me, even if the call then fails.
+10. Every value that `read_many` or `read_entries` got from a finished transfer for something that I listed reaches me, even if the call then fails.
+11. The bus is never asked to read or write only some of a wide value's registers.
+12. Setting a field of a wide value changes none of its other settings.
 
 ## Other rules
+- A wide value behaves as one register that has all of its registers' bits, so "register" in any other rule here means the whole value. Only costs and the burst limit count its registers singly.
 - A refused call changes nothing, and doesn't use the bus.
 - A write that fails on the bus is taken back: the next flush gives the register its old settings, unless the call failed before the register was sent anything. Its command or its clearing of an event may have happened, and is never sent again.
 - While an ordered register is waiting to have a failed write taken back, a `write`, `set` or `clear` of it replaces the taking back, whatever its value. Other pending changes go first, and then it's written once, with its last accepted settings and the new change. If that call fails at any point, the taking back is still owed. Any other call takes back after the other pending changes. Only settings are taken back, so `live` bits stay as the chip has them, even if the failed write changed them.
@@ -37,3 +40,10 @@ None.
 - To change or restore a field beside `live` bits, the register is read and written back. What the hardware does to those bits between the two is lost, so an event shouldn't be described as `live`.
 - Groups that share a key register are refused if one's keys or relock could complete another's keys, since that one would be opened unasked, and might stay open. That includes levels, such as keys [1] beside [1, 2], so describe those as one group with the longer keys. Groups with the same keys and the same relock are accepted, and open together.
 - The bank selector and each key register are whole registers that only the cache writes, and the selector can't also be a key register. A bank's number is the value that's written to the selector, and has at most 16 bits.
+- A wide value lists its registers from the lowest address up, whichever is the most significant. Any other order is refused as not consecutive, since it could be meant either way.
+- A wide value is only known by exactly the registers and the order that the cache was given.
+- In a restore, an ordered wide value takes the turn of whichever of its registers comes first in the chip's `registers`.
+- A wide field has no access of its own. It takes that of its bits, and is refused if they differ or lie outside the value.
+- If the bus returns bits above the chip's width, they're left out of a wide value's number.
+- A signed field of one bit holds 0 or -1.
+- Drivers may match every case of `Mistake` and `Refusal`, and every field of `Chip` and `ReadFailed`, so wide values add nothing to those types, and no failure to an older call.
