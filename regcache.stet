@@ -12,6 +12,7 @@ import ./core/bursts { Burst, is_among, is_covered, is_rising }
 import ./core/description { low_bits }
 import ./core/layout { Layout }
 import ./core/line { Cell, Line, with_effect }
+import ./core/numbers { from_signed, to_signed }
 import ./core/wire { Wire, are_described, is_in_burst, is_same_chip }
 
 // So every transfer is in the model that the other claims speak of.
@@ -27,6 +28,7 @@ pub type Chip = description.Chip
 pub type Link = bursts.Link
 pub type BurstSize = bursts.BurstSize
 pub type Mistake = layout.Mistake
+pub type OutOfRange = numbers.OutOfRange
 pub type BusFailed = wire.BusFailed
 
 // Why a call was refused. A call that's refused changes nothing, and doesn't use the bus.
@@ -105,7 +107,7 @@ pub unique type Cache {
     if @is_asleep and not old @is_asleep { @wanted == old @wanted }
   }
   // Only `rewrite_all` and a reset begin a repair. `write` and `set` say so for themselves.
-  claim every pub method except [rewrite_all, write, set] {
+  claim every pub method except [rewrite_all, write, set, set_signed] {
     if @is_repairing { old @is_repairing }
   }
 
@@ -373,6 +375,17 @@ pub fn Cache.set(edit self, field: Field, value: u32) fails Refusal | BusFailed 
     word,
   )
   @change(at, field.mask(), value << field.shift)
+}
+
+// Returns a field as `get` does, in two's complement.
+pub fn Cache.get_signed(edit self, field: Field) -> Int fails Refusal | BusFailed uses Bus {
+  to_signed(@get(field), field.width)
+}
+
+// Writes a field as `set` does, in two's complement.
+pub fn Cache.set_signed(edit self, field: Field, number: Int) fails Refusal | OutOfRange | BusFailed
+    uses Bus {
+  @set(field, u32(from_signed(number, field.width)))
 }
 
 // Clears the events in one field, by whichever write does that.

@@ -1,4 +1,5 @@
 // What a driver's author copies from the datasheet. It's all plain data, so it can be constants.
+import ./numbers { to_signed }
 
 // How a bit behaves.
 pub type Access =
@@ -74,6 +75,9 @@ pub fn Field.extract(self, word: u32) -> u32 {
 
   (word >> @shift) & low_bits(@width)
 }
+
+// The same, in two's complement.
+pub fn Field.extract_signed(self, word: u32) -> Int { to_signed(@extract(word), @width) }
 
 // The register that chooses a bank. It's there in every bank, and only the cache writes it, so it
 // isn't listed with the others.

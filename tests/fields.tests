@@ -1,6 +1,6 @@
 // Using one field of a register that has others.
 import ../bus { Bus }
-import ../regcache { Cache, Chip, Field, Register }
+import ../regcache { Cache, Chip, Field, OutOfRange, Register }
 import ../simulator { Simulator }
 
 const control = Register { address: 0, default: 0x81 }
@@ -38,6 +38,19 @@ test "changes to a register's fields become one write, with no read" {
   expect cache.get(gain) == 5
   cache.flush()
   expect Bus.take_transfers() == [:write(0, [0xab])]
+}
+
+test "a field can be used as a signed number" {
+  var cache = Cache(chip)
+  cache.set_signed(gain, -4)
+  expect cache.get_signed(gain) == -4 and cache.get(gain) == 4
+  cache.set_signed(gain, 3)
+  number = each(4, -5)
+  expect cache.set_signed(gain, number) fails OutOfRange { number }
+  expect cache.read(control) == 0x87 and Bus.take_transfers() == []
+
+  Bus.poke(count, 0xe)
+  expect cache.get_signed(count) == -2 and count.extract_signed(cache.read(timer)) == -2
 }
 
 test "changing a setting leaves the events beside it pending" {
