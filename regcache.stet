@@ -8,7 +8,7 @@ pub module
 
 import ./bus { Bus }
 import ./core/bits { only_settings_are_stored, other_bits_do_nothing }
-import ./core/bursts { Burst, is_among, is_covered, is_rising }
+import ./core/bursts { Span, is_among, is_covered, is_rising }
 import ./core/description { low_bits }
 import ./core/layout { Layout }
 import ./core/line { Cell, Line, with_effect }
@@ -726,22 +726,24 @@ fn Cache.send_pending(edit self, link: Link, except: Size? = none) fails BusFail
 }
 
 // Returns the bursts for the pending slots, in the order in which to send them.
-fn Cache.plan_pending(self, link: Link) -> List<Burst> {
+fn Cache.plan_pending(self, link: Link) -> List<Span> {
   proved require is_rising(@pending)
   claim every at in @pending { is_covered(at, result) }
   claim every burst in result {
-    burst.suits(@pending, link) and @layout.can_burst(burst.start, burst.end)
+    burst.suits(@pending.map(at => Span { start: at, end: at + 1 }), link)
+      and @layout.can_burst(burst.start, burst.end)
   }
 
-  var planned = List<Burst>(), from = 0
+  values = @pending.map(at => Span { start: at, end: at + 1 })
+  var planned = List<Span>(), from = 0
   while from < @pending.size {
     invariant every burst in planned {
-      burst.suits(@pending, link) and @layout.can_burst(burst.start, burst.end)
+      burst.suits(values, link) and @layout.can_burst(burst.start, burst.end)
     }
 
     end = @end_of_run(from)
     spec earlier = planned
-    bursts.plan(@pending[from..end], link, edit planned)
+    bursts.plan(values[from..end], link, edit planned)
     prove every burst in planned {
       if not earlier.has(burst) { @layout.can_burst(burst.start, burst.end) }
     } by {
@@ -770,12 +772,12 @@ fn Cache.end_of_run(self, from: Size) -> Size {
 
 // Starting with the bank that's already selected saves selecting it again. Otherwise bursts keep
 // the order of their slots.
-fn Cache.turn_of(self, burst: Burst) -> Int {
+fn Cache.turn_of(self, burst: Span) -> Int {
   first = @layout.slots[burst.start]
   if first.can_wait() and first.group is none and @wire.can_see(first.register) { 0 } else { 1 }
 }
 
-fn Cache.send_burst(edit self, burst: Burst) fails BusFailed {
+fn Cache.send_burst(edit self, burst: Span) fails BusFailed {
   proved require @layout.can_burst(burst.start, burst.end)
   proved require @layout.slots[burst.start].bits.setting != 0
   proved require not @is_asleep
