@@ -10,6 +10,7 @@ import ./bus { Bus }
 import ./core/bits { only_settings_are_stored, other_bits_do_nothing }
 import ./core/bursts { Span, is_among, is_covered, is_rising }
 import ./core/description { low_bits }
+import ./core/joins { BadJoin }
 import ./core/layout { Layout }
 import ./core/line { Cell, Line, with_effect }
 import ./core/numbers { from_signed, to_signed }
@@ -120,7 +121,7 @@ pub fn Cache.new(chip: Chip, link: Link = Link {}) -> Cache fails Mistake {
       and not result.is_repairing
   }
 
-  checked = Layout(chip)
+  checked = Layout(chip) catch BadJoin(_) { panic("there are no wide values") }
   wanted = checked.slots.map(slot => slot.default_word())
   Cache {
     held: wanted.map(word => some(word)),

@@ -46,6 +46,12 @@ pub fn Bits.volatile(self) -> u32 {
     | @reset | @queue
 }
 
+// Whether no read or write can clear an event, start an action or touch a queue.
+pub fn Bits.has_no_effects(self) -> Bool {
+  @clear_on_read | @clear_on_one | @clear_on_zero | @clear_on_write | @trigger | @reset | @queue
+    == 0
+}
+
 pub fn Bits.writable(self) -> u32 { @all() & ~(@status | @clear_on_read) }
 
 // Gives an access to those bits of the mask that don't have one yet.

@@ -79,6 +79,21 @@ pub fn Field.extract(self, word: u32) -> u32 {
 // The same, in two's complement.
 pub fn Field.extract_signed(self, word: u32) -> Int { to_signed(@extract(word), @width) }
 
+// Which end of a wide value is at its lowest address.
+pub type Order = most_significant_first | least_significant_first
+
+// Two or more registers that hold one number of up to 64 bits, and always cross the bus together.
+// They're listed from the lowest address up.
+pub data Wide { registers: List<Register>, order: Order }
+
+// Returns where the lowest bit of the register at this position is in the number.
+pub fn Wide.shift_of(self, position: Size, width: Width) -> Int {
+  match @order {
+    :most_significant_first => (@registers.size - 1 - position) * width
+    :least_significant_first => position * width
+  }
+}
+
 // The register that chooses a bank. It's there in every bank, and only the cache writes it, so it
 // isn't listed with the others.
 pub data BankSelector { address: u32, default: u16 = 0 }

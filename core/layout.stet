@@ -1,8 +1,10 @@
 // Checks a chip's description, and gives each register a numbered slot.
 import ./bits { Bits }
+import ./bursts { BurstSize, Span }
 import ./description {
-  Access, Chip, Field, LockedGroup, Register, listed_as, listed_bits, low_bits,
+  Access, Chip, Field, LockedGroup, Register, Wide, Width, listed_as, listed_bits, low_bits,
 }
+import ./joins { BadJoin, Value, check_join }
 
 // What's wrong with a description.
 pub type Mistake =
@@ -42,21 +44,28 @@ pub data Slot {
   group: Size? = none,
   // Slots with the same run are at consecutive addresses, and one burst may write any span of them.
   run: Size = 0,
+  // The value that it's part of, that value's slots, and where its lowest bit is in the number.
+  value: Value = Value {},
+  span: Span = Span { start: 0, end: 0 },
+  shift: Shift = 0,
 }
+
+type Shift = u8 where it < 64
 
 // Returns the quiet word for the settings that the register has at power-up.
 pub fn Slot.default_word(self) -> u32 { @bits.quiet_word(@register.default) }
 
 // Whether its quiet word can be written at any time and any number of times, to the same effect.
 pub fn Slot.can_wait(self) -> Bool {
-  not @register.is_ordered and @bits.live | @bits.clear_on_write | @bits.queue == 0
+  not @register.is_ordered and not @value.has_live_bits and @bits.clear_on_write | @bits.queue == 0
 }
 
 // The slots that can wait come first, in order of group, bank and address. The ordered ones come
-// last, as they were described.
+// last, as they were described. Those of a wide value are together, in order of address.
 pub type Layout {
   pub readonly slots: List<Slot>,
   by_address: Map<Int, Size>,
+  pub readonly wide_values: List<Wide>,
   pub readonly chip: ProofOnly<Chip>,
 }
   claim @chip.has_distinct_addresses()
@@ -72,8 +81,12 @@ pub type Layout {
 // A layout that's still being worked out.
 type Draft { slots: List<Slot>, by_address: Map<Int, Size> }
 
-pub fn Layout.new(chip: Chip) -> Layout fails Mistake {
-  claim if succeeds { result.chip == chip }
+pub fn Layout.new(
+  chip: Chip,
+  wide_values: [Wide] = [],
+  max_burst: BurstSize = Int.max_value(),
+) -> Layout fails Mistake | BadJoin {
+  claim if succeeds { result.chip == chip and result.wide_values == wide_values }
 
   check_addresses(chip)
   blank = chip.registers.map(register => Slot { register, bits: Bits.new() })
@@ -81,10 +94,12 @@ pub fn Layout.new(chip: Chip) -> Layout fails Mistake {
   draft.assign_fields(chip)
   draft.assign_other_bits(chip)
   draft.assign_groups(chip)
+  draft.assign_values(wide_values, chip.width, max_burst)
   var slots = take draft.slots
   sort_by_rank(edit slots)
+  number_spans(edit slots)
   number_runs(edit slots)
-  Layout { by_address: index_of(slots), slots, chip: proof_only(chip) }
+  Layout { by_address: index_of(slots), slots, wide_values, chip: proof_only(chip) }
 }
 
 // Returns the register's slot, if the chip was described with exactly this register.
@@ -94,6 +109,13 @@ pub fn Layout.find(self, register: Register) -> Size? {
   claim never panics
 
   find_slot(@slots, @by_address, register)
+}
+
+// Returns the first slot of a wide value, if the cache was given exactly this one.
+pub fn Layout.find_wide(self, wide: Wide) -> Size? {
+  at = try @find(try wide.registers.first())
+  number = try @slots[at].value.wide
+  if @wide_values[number] == wide { at } else { none }
 }
 
 fn Draft.slot_of(self, register: Register) -> Size fails Mistake {
@@ -270,6 +292,27 @@ fn could_open_by_accident(group: LockedGroup, groups: [LockedGroup]) -> Bool {
   })
 }
 
+fn Draft.assign_values(edit self, wide_values: [Wide], width: Width, max_burst: BurstSize)
+    fails Mistake | BadJoin {
+  claim have_same_descriptions(@slots, old @slots)
+
+  for at in 0..@slots.size {
+    @slots[at].value = Value.of_parts(@slots[at..at + 1], wide: none, turn: at)
+  }
+
+  for number, wide in wide_values {
+    places = wide.registers.map(register => @slot_of(register))
+    parts = places.map(at => @slots[at])
+    check_join(parts, width, max_burst)
+    turn = places.min() else panic("a wide value was checked to have registers")
+    value = Value.of_parts(parts, wide: number, turn)
+    for i, at in places {
+      @slots[at].value = value
+      @slots[at].shift = u8(wide.shift_of(i, width))
+    }
+  }
+}
+
 fn sort_by_rank(edit slots: List<Slot>) {
   claim every slot in slots { (old slots).has(slot) }
   claim every slot in old slots { slots.has(slot) }
@@ -278,8 +321,19 @@ fn sort_by_rank(edit slots: List<Slot>) {
   slots.sort_by(slot => slot.rank())
 }
 
+fn number_spans(edit slots: List<Slot>) {
+  claim have_same_descriptions(slots, old slots)
+
+  var start = 0
+  for end in 1..slots.size + 1 {
+    if end < slots.size and slots[end].value.turn == slots[start].value.turn { continue }
+    for at in start..end { slots[at].span = Span { start, end } }
+    start = end
+  }
+}
+
 fn number_runs(edit slots: List<Slot>) {
-  claim differ_only_in_runs(slots, old slots)
+  claim have_same_descriptions(slots, old slots)
   claim every at in 0..slots.size { is_in_run(slots, at) }
 
   for at in 0..slots.size {
@@ -288,10 +342,9 @@ fn number_runs(edit slots: List<Slot>) {
   }
 }
 
-// The sort is stable, so slots of the same rank stay as they were described.
 fn Slot.rank(self) -> (Int, Int, Int) {
   if @can_wait() { return (0, @group else -1, full_address(@register)) }
-  if @register.is_ordered { (2, 0, 0) } else { (1, 0, 0) }
+  (if @register.is_ordered { 2 } else { 1 }, @value.turn, @register.address)
 }
 
 fn can_share_burst(earlier: Slot, later: Slot) -> Bool {
@@ -378,6 +431,6 @@ spec fn differ_only_in_groups(a: [Slot], b: [Slot]) -> Bool {
   }
 }
 
-spec fn differ_only_in_runs(a: [Slot], b: [Slot]) -> Bool {
+spec fn have_same_descriptions(a: [Slot], b: [Slot]) -> Bool {
   differ_only_in_bits(a, b) and differ_only_in_groups(a, b)
 }

@@ -1,0 +1,72 @@
+// Says which registers can be joined into a wide value, and what they then have in common.
+import ./bursts { BurstSize }
+import ./description { Register, Width }
+import ./layout { Slot }
+
+// What's wrong with a wide value. It isn't a Mistake, since a driver may match every case of that.
+pub type BadJoin =
+  | no_registers
+  | only_register(Register)
+  | in_two_values(Register)
+  | in_another_bank(Register)
+  | not_consecutive(Register)
+  | in_another_group(Register)
+  | partly_ordered(Register)
+  | has_side_effects(Register)
+  | over_64_bits(Register)
+  | over_burst_limit(Register)
+
+BadJoin is Shown {
+  fn text(self) -> Text {
+    match self {
+      :no_registers => "a wide value has no registers"
+      :only_register(register) => "{register} is the only one in its wide value"
+      :in_two_values(register) => "{register} is in two wide values"
+      :in_another_bank(register) => "{register} isn't in the bank where its wide value starts"
+      :not_consecutive(register) => "{register} doesn't follow the one before it in its wide value"
+      :in_another_group(register) => "{register} isn't locked as the start of its wide value is"
+      :partly_ordered(register) => "{register} isn't ordered as the start of its wide value is"
+      :has_side_effects(register) =>
+        "{register} is in a wide value, which can only have settings, status and live bits"
+      :over_64_bits(register) => "{register} takes its wide value past 64 bits"
+      :over_burst_limit(register) => "{register} takes its wide value past the link's max_burst"
+    }
+  }
+}
+
+// What the registers of one value share. An ordinary register is a value by itself.
+pub data Value {
+  // Its position among the wide values, if it's one.
+  wide: Size? = none,
+  // The position of whichever of its registers was described first.
+  turn: Size = 0,
+  is_volatile: Bool = false,
+  has_settings: Bool = false,
+  has_live_bits: Bool = false,
+}
+
+pub fn Value.of_parts(parts: [Slot], wide: Size?, turn: Size) -> Value {
+  Value {
+    wide,
+    turn,
+    is_volatile: parts.any(part => part.bits.volatile() != 0),
+    has_settings: parts.any(part => part.bits.setting != 0),
+    has_live_bits: parts.any(part => part.bits.live != 0),
+  }
+}
+
+pub fn check_join(parts: [Slot], width: Width, max_burst: BurstSize) fails BadJoin {
+  first = parts.first() else fail :no_registers
+  if parts.size == 1 { fail :only_register(first.register) }
+  for i, part in parts {
+    register = part.register
+    if part.value.wide is not none { fail :in_two_values(register) }
+    if register.bank != first.register.bank { fail :in_another_bank(register) }
+    if register.address != first.register.address + i { fail :not_consecutive(register) }
+    if part.group != first.group { fail :in_another_group(register) }
+    if register.is_ordered != first.register.is_ordered { fail :partly_ordered(register) }
+    if not part.bits.has_no_effects() { fail :has_side_effects(register) }
+    if (i + 1) * width > 64 { fail :over_64_bits(register) }
+    if i + 1 > max_burst { fail :over_burst_limit(register) }
+  }
+}
