@@ -10,8 +10,8 @@ import ./bus { Bus }
 import ./core/bits { only_settings_are_stored, other_bits_do_nothing }
 import ./core/bursts { Span, is_among, is_covered, is_rising }
 import ./core/description { low_bits }
-import ./core/joins { BadJoin }
-import ./core/layout { Layout }
+import ./core/joins
+import ./core/layout { Layout, Slot }
 import ./core/line { Cell, Line, with_effect }
 import ./core/numbers { from_signed, to_signed }
 import ./core/wire { Wire, are_described, is_in_burst, is_same_chip }
@@ -23,12 +23,15 @@ pub type Access = description.Access
 pub type Width = description.Width
 pub type Register = description.Register
 pub type Field = description.Field
+pub type Order = description.Order
+pub type Wide = description.Wide
 pub type BankSelector = description.BankSelector
 pub type LockedGroup = description.LockedGroup
 pub type Chip = description.Chip
 pub type Link = bursts.Link
 pub type BurstSize = bursts.BurstSize
 pub type Mistake = layout.Mistake
+pub type BadJoin = joins.BadJoin
 pub type OutOfRange = numbers.OutOfRange
 pub type BusFailed = wire.BusFailed
 
@@ -65,6 +68,9 @@ ReadFailed is Shown {
     "a transfer on the bus failed after {@values.size.with_noun("value", "values")}"
   }
 }
+
+// Room for the words of one value, which has at most 64 registers.
+type Words = [u32; 64]
 
 // The lists are indexed by slot. A Cache is unique, as a copy wouldn't know what the other sent.
 pub unique type Cache {
@@ -121,7 +127,21 @@ pub fn Cache.new(chip: Chip, link: Link = Link {}) -> Cache fails Mistake {
       and not result.is_repairing
   }
 
-  checked = Layout(chip) catch BadJoin(_) { panic("there are no wide values") }
+  Cache.with_wide_values(chip, [], link) catch BadJoin(_) { panic("nothing was joined") }
+}
+
+// The same, for a chip with values that span several registers.
+pub fn Cache.with_wide_values(chip: Chip, wide_values: [Wide], link: Link = Link {}) -> Cache
+    fails Mistake | BadJoin {
+  claim if succeeds {
+    result.layout.chip == chip
+      and result.layout.wide_values == wide_values
+      and result.is_in_step()
+      and not result.is_asleep
+      and not result.is_repairing
+  }
+
+  checked = Layout(chip, wide_values, link.max_burst)
   wanted = checked.slots.map(slot => slot.default_word())
   Cache {
     held: wanted.map(word => some(word)),
@@ -148,7 +168,18 @@ pub fn Cache.read(edit self, register: Register) -> u32 fails Refusal | BusFaile
   claim if not (old self).is_volatile(register) { Bus.read never called and Bus.write never called }
   claim if old @is_asleep { Bus.read never called and Bus.write never called }
 
-  @read_slot(@slot_of(register))
+  @read_slot(@slot_of_whole(register))
+}
+
+// Returns a wide value's number, from the cache if every bit of it is a setting, and otherwise by
+// one transfer.
+pub fn Cache.read_wide(edit self, wide: Wide) -> u64 fails Refusal | BusFailed uses Bus {
+  at = @slot_of_wide(wide)
+  slot = @layout.slots[at]
+  if not slot.value.is_volatile { return @layout.join(at, @wanted[at..slot.span.end]) }
+  @flush()
+  words = @fetch(at)
+  @layout.join(at, words)
 }
 
 // Reads registers in the order given. Those that need the bus are read in one burst wherever their
@@ -175,7 +206,7 @@ pub fn Cache.read_many(edit self, registers: [Register]) -> List<u32> fails Refu
   claim @wanted == old @wanted
   claim if old @is_asleep { Bus.read never called and Bus.write never called }
 
-  slots = registers.map(register => @slot_of(register))
+  slots = registers.map(register => @slot_of_whole(register))
   var values = slots.map(at => @wanted[at]), start = 0
   prove every i, register in registers { @layout.find(register) == slots[i] }
   is_volatile = slots.map(at => @layout.slots[at].bits.volatile() != 0)
@@ -309,11 +340,19 @@ pub fn Cache.write(edit self, register: Register, value: u32) fails Refusal | Bu
   claim if fails { @wanted == old @wanted }
   claim if old @is_asleep { Bus.read never called and Bus.write never called }
 
-  at = @slot_of(register)
+  at = @slot_of_whole(register)
   all = @layout.slots[at].bits.all()
   if value > all { fail Refusal.too_wide(value) }
   proof other_bits_do_nothing(@layout.slots[at].bits, @wanted[at], value)
   @change(at, all, value)
+}
+
+// Writes all of a wide value, as `write` does a register.
+pub fn Cache.write_wide(edit self, wide: Wide, number: u64) fails Refusal | OutOfRange | BusFailed
+    uses Bus {
+  at = @slot_of_wide(wide)
+  if number > @layout.all_bits(at) { fail OutOfRange { number } }
+  @change(at, u64.max_value(), number)
 }
 
 // Returns one field, by reading its register. If that would clear another field, it's refused, so
@@ -375,7 +414,8 @@ pub fn Cache.set(edit self, field: Field, value: u32) fails Refusal | BusFailed 
     field.mask(),
     word,
   )
-  @change(at, field.mask(), value << field.shift)
+  slot = @layout.slots[at]
+  @change(at, slot.in_place(field.mask()), slot.in_place(value << field.shift))
 }
 
 // Returns a field as `get` does, in two's complement.
@@ -528,6 +568,17 @@ fn Cache.slot_of(self, register: Register) -> Size fails Refusal {
   @layout.find(register) else fail :not_described(register)
 }
 
+// Two calls that each used a part of a wide value could mix two of its numbers.
+fn Cache.slot_of_whole(self, register: Register) -> Size fails Refusal {
+  at = @slot_of(register)
+  if @layout.slots[at].value.wide is not none { fail :not_described(register) }
+  at
+}
+
+fn Cache.slot_of_wide(self, wide: Wide) -> Size fails Refusal {
+  @layout.find_wide(wide) else fail :not_described(wide.registers[0])
+}
+
 // A field that disagrees with the description may be an event that was left out of it.
 fn Cache.slot_of_field(self, field: Field) -> Size fails Refusal {
   at = @slot_of(field.register)
@@ -553,22 +604,25 @@ fn Cache.read_slot(edit self, at: Size) -> u32 fails Refusal | BusFailed {
   claim if fails Refusal(_) { identical(self, old self) }
   claim @wanted == old @wanted
   spec slot = (old @layout).slots[at]
-  claim if slot.bits.volatile() == 0 { Bus.read never called and Bus.write never called }
-  claim if succeeds and slot.bits.volatile() != 0 {
+  claim if not slot.value.is_volatile { Bus.read never called and Bus.write never called }
+  claim if succeeds and slot.value.is_volatile {
     last Bus.read(address, _) returned :done and address == slot.register.address
   }
 
   claim if old @is_asleep { Bus.read never called and Bus.write never called }
 
   prove @layout.find(slot.register) == at
-  if @layout.slots[at].bits.volatile() == 0 { return @wanted[at] }
+  if not @layout.slots[at].value.is_volatile { return @wanted[at] }
   @flush()
-  @fetch(at)
+  words = @fetch(at)
+  words[at - @layout.slots[at].span.start]
 }
 
+// Reads all of the value that the slot is part of.
+//
 // Each helper that leads to the bus has the same two `before` rules. The proof that a sleeping chip
 // is left alone can't see through a helper without them.
-fn Cache.fetch(edit self, at: Size) -> u32 fails BusFailed {
+fn Cache.fetch(edit self, at: Size) -> Words fails BusFailed {
   require at < @layout.slots.size
   proved require not @is_asleep
   claim @cells()[at].word == (old self).cells()[at].word
@@ -584,109 +638,148 @@ fn Cache.fetch(edit self, at: Size) -> u32 fails BusFailed {
   spec earlier = (old self).cells()[at]
   spec asked = with_effect(earlier.effects, (old @layout).slots[at].bits.disturbed_by_read())
   claim @cells()[at].effects == asked or (fails and @cells()[at].effects == earlier.effects)
-  claim @cells()[at].answers == if succeeds { earlier.answers + [result] } else { earlier.answers }
+  claim @cells()[at].answers
+    == if succeeds { earlier.answers + [result[0]] } else { earlier.answers }
   claim every other in 0..@held.size { other == at or @cells()[other] == (old self).cells()[other] }
   claim @wire.model().locks == (old @wire).model().locks
 
-  var values = [u32(0)]
-  @wire.read(@layout.slots[at].register, edit values)
-  values[0]
+  span = @layout.slots[at].span
+  var words: Words = [0; 64]
+  @wire.read(@layout.slots[span.start].register, edit words[..span.size()])
+  words
 }
 
-// Writes `value` to the bits in `mask`. If that fails, the wanted settings are as they were.
-fn Cache.change(edit self, at: Size, mask: u32, value: u32) fails Refusal | BusFailed {
+// Writes `number` to the bits in `mask` of the value that the slot is part of. If that fails, the
+// wanted settings are as they were. Only an ordinary register has side effects, so this slot alone
+// says what those are.
+fn Cache.change(edit self, at: Size, mask: u64, number: u64) fails Refusal | BusFailed {
   require at < @layout.slots.size
-  proved require @layout.slots[at].bits.can_change_alone(mask)
+  spec own = (old @layout).slots[at]
+  proved require @layout.slots[at].can_change_alone(mask)
   claim if succeeds or old @is_asleep { @is_tidy_since(old self) }
   claim if fails { @wanted == old @wanted }
   claim if old @is_asleep { Bus.read never called and Bus.write never called }
   claim if fails Refusal(_) { identical(self, old self) }
-  spec register = (old @layout).slots[at].register
-  claim if succeeds { @recorded_since(old self, register, mask, value) }
-  claim @had_only_the_effects_of(old self, register, mask, value, is_done: succeeds)
-  claim @heeded_any_reset_since(old self, register, value & mask, is_done: succeeds)
-  claim @sent_no_taking_back_since(old self, register)
+  claim if succeeds { @recorded_change_since(old self, own, mask, number) }
+  claim @had_only_the_effects_of(
+    old self,
+    own.register,
+    own.mask_from(mask),
+    own.word_from(number),
+    is_done: succeeds,
+  )
+  claim @heeded_any_reset_since(
+    old self,
+    own.register,
+    own.word_from(number) & own.mask_from(mask),
+    is_done: succeeds,
+  )
+  claim @sent_no_taking_back_since(old self, own.register)
 
   slot = @layout.slots[at]
-  if mask & slot.bits.writable() == 0 { fail Refusal.read_only(slot.register) }
+  if @layout.parts(at).all(part => part.mask_from(mask) & part.bits.writable() == 0) {
+    fail Refusal.read_only(slot.register)
+  }
 
-  word = slot.bits.changing_word(mask, value, cached: @wanted[at], current: 0)
+  word = slot.changing_word(mask, number, cached: @wanted[at], current: 0)
   prove every other, its in @layout.slots { (its.register == slot.register) == (other == at) }
   prove @layout.find(slot.register) == at
   if slot.can_wait() and slot.bits.is_quiet(word) {
     prove slot.bits.disturbed_by_write(word) == 0
-    prove value & mask & slot.bits.reset == 0
-    @mark_pending(at)
-    @wanted[at] = slot.bits.quiet_word(word)
+    prove slot.word_from(number) & slot.mask_from(mask) & slot.bits.reset == 0
+    @record(at, mask, number)
     return
   }
 
-  @change_now(at, mask, value)
+  @change_now(at, mask, number)
 }
 
 // Sends the pending changes, and then this one.
-fn Cache.change_now(edit self, at: Size, mask: u32, value: u32) fails Refusal | BusFailed {
+fn Cache.change_now(edit self, at: Size, mask: u64, number: u64) fails Refusal | BusFailed {
   require at < @layout.slots.size
-  proved require @layout.slots[at].bits.can_change_alone(mask)
+  proved require @layout.slots[at].can_change_alone(mask)
   claim if old @is_asleep { Bus.read never called and Bus.write never called }
 
   @check_awake()
 
   // Outside a repair, an ordered register is only pending to have a failed write taken back. This
   // write replaces that, so that the chip doesn't see the old settings in between.
-  is_replacing = @layout.slots[at].register.is_ordered and not @is_repairing
-  @send_pending(@link, except: if is_replacing { at } else { none })
-  @send_and_record(at, mask, value)
+  slot = @layout.slots[at]
+  is_replacing = slot.register.is_ordered and not @is_repairing
+  @send_pending(@link, except: if is_replacing { slot.span.start } else { none })
+  @send_and_record(at, mask, number)
 }
 
-fn Cache.send_and_record(edit self, at: Size, mask: u32, value: u32) fails BusFailed {
+fn Cache.send_and_record(edit self, at: Size, mask: u64, number: u64) fails BusFailed {
   require at < @layout.slots.size
-  proved require @layout.slots[at].bits.can_change_alone(mask)
+  spec own = (old @layout).slots[at]
+  proved require @layout.slots[at].can_change_alone(mask)
   proved require not @is_asleep
-  proved require @is_settled(except: at) and not @is_repairing
+  proved require @is_settled(except: @layout.slots[at].span.start) and not @is_repairing
   claim if succeeds {
-    is_reset = value & mask & (old @layout).slots[at].bits.reset != 0
-    @is_locked_up() and if is_reset { @is_asleep_at_defaults() } else { @is_in_step() }
+    @is_locked_up()
+      and if own.is_reset_by(mask, number) { @is_asleep_at_defaults() } else { @is_in_step() }
   }
 
   claim before Bus.read(_, _) { not old @is_asleep }
   claim before Bus.write(_, _) { not old @is_asleep }
-  spec register = (old @layout).slots[at].register
   claim if succeeds {
-    @recorded_since(old self, register, mask, value)
+    @recorded_change_since(old self, own, mask, number)
   } else {
     @wanted == old @wanted
   }
 
-  claim @had_only_the_effects_of(old self, register, mask, value, is_done: succeeds)
-  claim @heeded_any_reset_since(old self, register, value & mask, is_done: succeeds)
-  claim @cells()[at].writes <= (old self).cells()[at].writes + 1
+  claim @had_only_the_effects_of(
+    old self,
+    own.register,
+    own.mask_from(mask),
+    own.word_from(number),
+    is_done: succeeds,
+  )
+  claim @heeded_any_reset_since(
+    old self,
+    own.register,
+    own.word_from(number) & own.mask_from(mask),
+    is_done: succeeds,
+  )
+  claim every i in own.span.start..own.span.end {
+    @cells()[i].writes <= (old self).cells()[i].writes + 1
+  }
 
   slot = @layout.slots[at]
-  word = slot.bits.changing_word(mask, value, cached: @wanted[at], current: 0)
   prove every other, its in @layout.slots { (its.register == slot.register) == (other == at) }
   prove @layout.find(slot.register) == at
-  prove (word & slot.bits.reset != 0) == (value & mask & slot.bits.reset != 0)
-  is_retry = @held[at] != @wanted[at]
-  @send_change(at, mask, value)
+  is_retry = any i in slot.span.start..slot.span.end { @held[i] != @wanted[i] }
+  @send_change(at, mask, number)
 
   // The chip may be gone as soon as a reset arrives, so nothing is sent after one. The rest of its
   // word is lost with it, and doesn't become a setting.
-  if word & slot.bits.reset != 0 {
+  if slot.is_reset_by(mask, number) {
     @sleep()
     return
   }
 
   @wire.lock_all() catch failure {
     // Only a call that succeeds replaces a taking back, even if it sent the old settings.
-    if is_retry { @mark_unknown(at, at + 1) }
+    if is_retry { @mark_unknown(slot.span.start, slot.span.end) }
     fail failure
   }
 
-  @wanted[at] = slot.bits.quiet_word(word)
+  @record(at, mask, number)
 }
 
-// `except` is an ordered slot to leave pending.
+// Makes the settings in `mask` the wanted ones.
+fn Cache.record(edit self, at: Size, mask: u64, number: u64) {
+  span = @layout.slots[at].span
+  for i in span.start..span.end {
+    @mark_pending(i)
+    slot = @layout.slots[i]
+    @wanted[i] =
+      slot.bits.quiet_word(slot.changing_word(mask, number, cached: @wanted[i], current: 0))
+  }
+}
+
+// `except` is the first slot of an ordered value to leave pending.
 fn Cache.send_pending(edit self, link: Link, except: Size? = none) fails BusFailed {
   proved require not @is_asleep
   proved require if except is some(at) { at < @held.size and not @layout.slots[at].can_wait() }
@@ -731,18 +824,20 @@ fn Cache.plan_pending(self, link: Link) -> List<Span> {
   proved require is_rising(@pending)
   claim every at in @pending { is_covered(at, result) }
   claim every burst in result {
-    burst.suits(@pending.map(at => Span { start: at, end: at + 1 }), link)
+    burst.suits(@pending.map(at => @layout.slots[at].span), link)
       and @layout.can_burst(burst.start, burst.end)
   }
 
-  values = @pending.map(at => Span { start: at, end: at + 1 })
+  // A value is sent whole, however little of it has changed.
+  var values = @pending.map(at => @layout.slots[at].span)
+  values.dedup()
   var planned = List<Span>(), from = 0
-  while from < @pending.size {
+  while from < values.size {
     invariant every burst in planned {
       burst.suits(values, link) and @layout.can_burst(burst.start, burst.end)
     }
 
-    end = @end_of_run(from)
+    end = @end_of_run(values, from)
     spec earlier = planned
     bursts.plan(values[from..end], link, edit planned)
     prove every burst in planned {
@@ -758,16 +853,16 @@ fn Cache.plan_pending(self, link: Link) -> List<Span> {
   planned
 }
 
-// Returns where the pending list leaves the run that it's in at `from`.
-fn Cache.end_of_run(self, from: Size) -> Size {
-  claim from < result <= @pending.size
-  claim every at in @pending[from..result] {
-    @layout.slots[at].run == @layout.slots[@pending[from]].run
+// Returns where the values leave the run that they're in at `from`.
+fn Cache.end_of_run(self, values: [Span], from: Size) -> Size {
+  claim from < result <= values.size
+  claim every value in values[from..result] {
+    @layout.slots[value.start].run == @layout.slots[values[from].start].run
   }
 
-  run = @layout.slots[@pending[from]].run
+  run = @layout.slots[values[from].start].run
   var end = from + 1
-  while end < @pending.size and @layout.slots[@pending[end]].run == run { end += 1 }
+  while end < values.size and @layout.slots[values[end].start].run == run { end += 1 }
   end
 }
 
@@ -780,7 +875,7 @@ fn Cache.turn_of(self, burst: Span) -> Int {
 
 fn Cache.send_burst(edit self, burst: Span) fails BusFailed {
   proved require @layout.can_burst(burst.start, burst.end)
-  proved require @layout.slots[burst.start].bits.setting != 0
+  proved require @layout.slots[burst.start].value.has_settings
   proved require not @is_asleep
   claim if fails { @wire.survives_power_cut() }
   claim before Bus.read(_, _) { not old @is_asleep }
@@ -799,12 +894,8 @@ fn Cache.send_burst(edit self, burst: Span) fails BusFailed {
 
   first = @layout.slots[burst.start]
   if not first.can_wait() {
-    // No setting is a reset bit, so sending them can't begin a repair.
-    prove @wanted[burst.start] & first.bits.setting & first.bits.reset == 0
-
-    // It only reads the register first if there are live bits to keep.
-    prove first.is_read_to_restore() or not first.bits.must_read_to_change(first.bits.setting)
-    @send_change(burst.start, first.bits.setting, @wanted[burst.start])
+    // A change of no bits sends the wanted settings, and keeps any live bits.
+    @send_change(burst.start, mask: 0, number: 0)
     return
   }
 
@@ -825,52 +916,57 @@ fn Cache.send_burst(edit self, burst: Span) fails BusFailed {
   }
 }
 
-// Writes the bits in `mask` by a transfer of their own, and keeps the register's other bits.
-fn Cache.send_change(edit self, at: Size, mask: u32, value: u32) fails BusFailed {
+// Writes the bits in `mask` by a transfer of their value's own, and keeps its other bits.
+fn Cache.send_change(edit self, at: Size, mask: u64, number: u64) fails BusFailed {
   require at < @layout.slots.size
-  proved require @layout.slots[at].bits.can_change_alone(mask)
+  spec own = (old @layout).slots[at]
+  proved require @layout.slots[at].can_change_alone(mask)
   proved require not @is_asleep
   claim if fails { @wire.survives_power_cut() }
   claim before Bus.read(_, _) { not old @is_asleep }
   claim before Bus.write(_, _) { not old @is_asleep }
-  spec bits = (old @layout).slots[at].bits
-  spec earlier = (old self).cells()[at]
-  spec asked = with_effect(earlier.effects, bits.disturbed_by_write(value) & mask)
-  claim @cells()[at].effects == asked or (fails and @cells()[at].effects == earlier.effects)
-  claim earlier.answers.size <= @cells()[at].answers.size
-  claim bits.must_read_to_change(mask) or @cells()[at].answers == earlier.answers
-  spec is_reset = value & mask & bits.reset != 0
+  spec is_reset = own.is_reset_by(mask, number)
   claim if fails and is_reset {
-    @cells()[at].effects == earlier.effects or @wire.model().knows_nothing()
+    @cells()[at].effects == (old self).cells()[at].effects or @wire.model().knows_nothing()
   }
 
-  claim if succeeds { @held[at] == bits.with_settings(@wanted[at], mask, value) }
-  claim @is_kept_unless_written_since(old self, at)
-  claim @cells()[at].writes <= earlier.writes + 1
   claim @is_repairing == old @is_repairing or (fails and is_reset)
-  claim every other in 0..@held.size {
-    (cell, was) = (@cells()[other], (old self).cells()[other])
-    other == at
-      or (@held[other] == (old @held)[other] and cell == was)
-      or (fails
-        and is_reset
-        and @cells()[at].writes > earlier.writes
-        and cell.effects == was.effects)
+  claim every i, part in @layout.slots {
+    (cell, was) = (@cells()[i], (old self).cells()[i])
+    if part.span == own.span {
+      asked = with_effect(
+        was.effects,
+        part.bits.disturbed_by_write(part.word_from(number)) & part.mask_from(mask),
+      )
+      (cell.effects == asked or (fails and cell.effects == was.effects))
+        and was.answers.size <= cell.answers.size
+        and (own.value.has_live_bits or cell.answers == was.answers)
+        and (fails or @held[i] == part.with_settings(@wanted[i], mask, number))
+        and @is_kept_unless_written_since(old self, i)
+        and cell.writes <= was.writes + 1
+    } else {
+      (@held[i] == (old @held)[i] and cell == was)
+        or (fails
+          and is_reset
+          and @cells()[at].writes > (old self).cells()[at].writes
+          and cell.effects == was.effects)
+    }
   }
 
-  slot = @layout.slots[at]
-  @wire.prepare_write(slot)
-  current = if slot.bits.must_read_to_change(mask) { @fetch(at) } else { 0 }
-  word = slot.bits.changing_word(mask, value, cached: @wanted[at], current)
-  prove (word & slot.bits.reset != 0) == is_reset
-  @mark_unknown(at, at + 1)
-  proof wire.burst_is_these_slots(@layout, at, at + 1)
-  @wire.write(slot.register, [word]) catch failure {
-    if word & slot.bits.reset != 0 { @assume_nothing() }
+  span = @layout.slots[at].span
+  @wire.prepare_write(@layout.slots[span.start])
+  var words: Words = if @layout.must_read_to_change(at, mask) { @fetch(at) } else { [0; 64] }
+  @layout.change_words(at, mask, number, cached: @wanted, edit words)
+  @mark_unknown(span.start, span.end)
+  proof wire.burst_is_these_slots(@layout, span.start, span.end)
+  @wire.write(@layout.slots[span.start].register, words[..span.size()]) catch failure {
+    if @layout.slots[at].is_reset_by(mask, number) { @assume_nothing() }
     fail failure
   }
 
-  @held[at] = slot.bits.quiet_word(word)
+  for i in span.start..span.end {
+    @held[i] = @layout.slots[i].bits.quiet_word(words[i - span.start])
+  }
 }
 
 fn Cache.mark_pending(edit self, at: Size) {
@@ -983,6 +1079,21 @@ pub spec fn Cache.recorded_since(
     was = earlier.wanted[at]
     is_stored = slot.register == register and value & mask & slot.bits.reset == 0
     @wanted[at] == if is_stored { slot.bits.with_settings(was, mask, value) } else { was }
+  }
+}
+
+// The same, for a change to the number of the value that `own` is part of.
+spec fn Cache.recorded_change_since(
+  self,
+  earlier: Cache,
+  own: Slot,
+  mask: u64,
+  number: u64,
+) -> Bool {
+  earlier.wanted.size == @wanted.size and every at, slot in @layout.slots {
+    was = earlier.wanted[at]
+    is_stored = slot.span == own.span and not own.is_reset_by(mask, number)
+    @wanted[at] == if is_stored { slot.with_settings(was, mask, number) } else { was }
   }
 }
 

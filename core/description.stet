@@ -84,7 +84,7 @@ pub type Order = most_significant_first | least_significant_first
 
 // Two or more registers that hold one number of up to 64 bits, and always cross the bus together.
 // They're listed from the lowest address up.
-pub data Wide { registers: List<Register>, order: Order }
+pub data Wide { registers: List<Register>, order: Order } where not registers.is_empty()
 
 // Returns where the lowest bit of the register at this position is in the number.
 pub fn Wide.shift_of(self, position: Size, width: Width) -> Int {

@@ -5,7 +5,6 @@ import ./layout { Slot }
 
 // What's wrong with a wide value. It isn't a Mistake, since a driver may match every case of that.
 pub type BadJoin =
-  | no_registers
   | only_register(Register)
   | in_two_values(Register)
   | in_another_bank(Register)
@@ -19,7 +18,6 @@ pub type BadJoin =
 BadJoin is Shown {
   fn text(self) -> Text {
     match self {
-      :no_registers => "a wide value has no registers"
       :only_register(register) => "{register} is the only one in its wide value"
       :in_two_values(register) => "{register} is in two wide values"
       :in_another_bank(register) => "{register} isn't in the bank where its wide value starts"
@@ -56,7 +54,7 @@ pub fn Value.of_parts(parts: [Slot], wide: Size?, turn: Size) -> Value {
 }
 
 pub fn check_join(parts: [Slot], width: Width, max_burst: BurstSize) fails BadJoin {
-  first = parts.first() else fail :no_registers
+  first = parts[0]
   if parts.size == 1 { fail :only_register(first.register) }
   for i, part in parts {
     register = part.register

@@ -26,13 +26,12 @@ test "a wide value's slots are together, wherever its registers were described" 
 
 test "only a wide value that was described is found" {
   layout = Layout(Chip { registers: [low, high, next] }, [wide([low, high])])
-  registers: List<Register> = each([], [low], [next], [high, low], [high, next], [low, high, next])
+  registers: List<Register> = each([low], [next], [high, low], [high, next], [low, high, next])
   expect layout.find_wide(wide(registers)) is none
   expect layout.find_wide(Wide { registers: [low, high], order: :most_significant_first }) is none
 }
 
 test "a wide value has two or more listed registers, which are in no other" {
-  expect joined([]) fails BadJoin.no_registers
   expect joined([low]) fails BadJoin.only_register(low)
   expect Layout(Chip { registers: [low] }, [wide([low, high])]) fails :unlisted_register(high)
   chip = Chip { registers: [low, high, next] }

@@ -55,6 +55,24 @@ type Shift = u8 where it < 64
 // Returns the quiet word for the settings that the register has at power-up.
 pub fn Slot.default_word(self) -> u32 { @bits.quiet_word(@register.default) }
 
+// Returns its part of a mask for its value's bits.
+pub fn Slot.mask_from(self, mask: u64) -> u32 { @word_from(mask) & @bits.all() }
+
+// Returns its value's number, shifted so that the register's own bits are the lowest.
+pub fn Slot.word_from(self, number: u64) -> u32 { u32.wrap(number >> @shift) }
+
+// Returns a word's bits, where they are in its value's number.
+pub fn Slot.in_place(self, word: u32) -> u64 { u64(word & @bits.all()) << @shift }
+
+// Returns its word for a change to the bits in `mask` of its value.
+pub fn Slot.changing_word(self, mask: u64, number: u64, cached: u32, current: u32) -> u32 {
+  @bits.changing_word(@mask_from(mask), @word_from(number), cached, current)
+}
+
+pub fn Slot.is_reset_by(self, mask: u64, number: u64) -> Bool {
+  @word_from(number) & @mask_from(mask) & @bits.reset != 0
+}
+
 // Whether its quiet word can be written at any time and any number of times, to the same effect.
 pub fn Slot.can_wait(self) -> Bool {
   not @register.is_ordered and not @value.has_live_bits and @bits.clear_on_write | @bits.queue == 0
@@ -113,9 +131,43 @@ pub fn Layout.find(self, register: Register) -> Size? {
 
 // Returns the first slot of a wide value, if the cache was given exactly this one.
 pub fn Layout.find_wide(self, wide: Wide) -> Size? {
-  at = try @find(try wide.registers.first())
+  at = try @find(wide.registers[0])
   number = try @slots[at].value.wide
   if @wide_values[number] == wide { at } else { none }
+}
+
+// Returns the slots of the value that this one is part of.
+pub fn Layout.parts(self, at: Size) -> [Slot] { @slots[@slots[at].span.start..@slots[at].span.end] }
+
+// Returns the largest number that the slot's value holds.
+pub fn Layout.all_bits(self, at: Size) -> u64 { @join(at, [u32.max_value(); 64]) }
+
+// Returns the number that a wide value's words make.
+pub fn Layout.join(self, at: Size, words: [u32]) -> u64 {
+  var number: u64 = 0
+  for i, part in @parts(at) { number |= part.in_place(words[i]) }
+  number
+}
+
+// Whether the slot's value has to be read before the bits in the mask are changed.
+pub fn Layout.must_read_to_change(self, at: Size, mask: u64) -> Bool {
+  @parts(at).any(part => part.bits.must_read_to_change(part.mask_from(mask)))
+}
+
+// Turns the words that were read from the slot's value into those that change the bits in `mask`.
+// `cached` has a word for every slot.
+pub fn Layout.change_words(
+  self,
+  at: Size,
+  mask: u64,
+  number: u64,
+  cached: [u32],
+  edit words: [u32],
+) {
+  start = @slots[at].span.start
+  for i, part in @parts(at) {
+    words[i] = part.changing_word(mask, number, cached[start + i], words[i])
+  }
 }
 
 fn Draft.slot_of(self, register: Register) -> Size fails Mistake {
@@ -304,7 +356,7 @@ fn Draft.assign_values(edit self, wide_values: [Wide], width: Width, max_burst: 
     places = wide.registers.map(register => @slot_of(register))
     parts = places.map(at => @slots[at])
     check_join(parts, width, max_burst)
-    turn = places.min() else panic("a wide value was checked to have registers")
+    turn = places.min() else panic("a wide value has registers")
     value = Value.of_parts(parts, wide: number, turn)
     for i, at in places {
       @slots[at].value = value
@@ -356,8 +408,16 @@ fn can_share_burst(earlier: Slot, later: Slot) -> Bool {
 
 // Only claims use the rest.
 
+pub spec fn Slot.can_change_alone(self, mask: u64) -> Bool {
+  @bits.can_change_alone(@mask_from(mask))
+}
+
+pub spec fn Slot.with_settings(self, word: u32, mask: u64, number: u64) -> u32 {
+  @bits.with_settings(word, @mask_from(mask), @word_from(number))
+}
+
 // Whether it has settings beside live bits, so that it has to be read before they're sent.
-pub spec fn Slot.is_read_to_restore(self) -> Bool { @bits.setting != 0 and @bits.live != 0 }
+pub spec fn Slot.is_read_to_restore(self) -> Bool { @value.has_settings and @value.has_live_bits }
 
 // Whether one burst may write these slots.
 pub spec fn Layout.can_burst(self, start: Size, end: Size) -> Bool {

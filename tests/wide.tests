@@ -1,0 +1,140 @@
+// Values that span several registers.
+import ../bus { Bus }
+import ../regcache {
+  BadJoin, BusFailed, Cache, Chip, Field, Link, LockedGroup, Order, OutOfRange, Register, Wide,
+}
+import ../simulator { Simulator }
+
+fn pair(first: Register, order: Order) -> Wide {
+  Wide { registers: [first, Register { ..first, address: first.address + 1, default: 0 }], order }
+}
+
+const mode = Register { address: 0x00 }
+const limit = pair(Register { address: 0x01, default: 0x01 }, :most_significant_first)
+const gain = Register { address: 0x03 }
+const flags = Register { address: 0x04, access: :status }
+const x = pair(Register { address: 0x05, access: :status }, :least_significant_first)
+const y = pair(Register { address: 0x07, access: :status }, :least_significant_first)
+const output = pair(Register { address: 0x10, is_ordered: true }, :most_significant_first)
+const count = pair(Register { address: 0x12, access: :live }, :least_significant_first)
+
+const wide_values = [limit, x, y, output, count]
+const chip = Chip { registers: [mode, gain, flags] + wide_values.flat_map(wide => wide.registers) }
+
+with Bus = Simulator(chip)
+
+fn new_cache(link: Link = Link {}) -> Cache { Cache.with_wide_values(chip, wide_values, link) }
+
+// Returns a chip whose registers hold these bytes, from this address on.
+fn holding(address: u32, bytes: [u32]) -> Simulator {
+  var simulator = Simulator(chip)
+  for register in chip.registers {
+    byte = bytes.get(Int(register.address) - address) else continue
+    simulator.poke(Field { register, shift: 0, width: 8 }, byte)
+  }
+
+  simulator
+}
+
+test "a flush and a wake send all of a value, or none of it" {
+  var cache = new_cache()
+  expect cache.read_wide(limit) == 0x0100
+  cache.write_wide(limit, 0x0134)
+  cache.flush()
+  expect Bus.take_transfers() == [:write(0x01, [0x01, 0x34])]
+  expect cache.read_wide(limit) == 0x0134 and Bus.take_transfers() == []
+
+  cache.sleep()
+  cache.wake()
+  expect Bus.take_transfers() == [:write(0x01, [0x01, 0x34])]
+
+  cache.sleep()
+  cache.write_wide(limit, 0x0100)
+  cache.wake()
+  expect Bus.take_transfers() == []
+}
+
+test "the burst limit doesn't cut a value" {
+  var cache = new_cache(Link { max_burst: 2 })
+  cache.write(mode, 7)
+  cache.write_wide(limit, 0x0234)
+  cache.write(gain, 9)
+  cache.flush()
+  expect Bus.take_transfers() == [:write(0x00, [7]), :write(0x01, [0x02, 0x34]), :write(0x03, [9])]
+}
+
+test "a bridge crosses all of a value, or none of it" {
+  max_burst = each(Int.max_value(), 3)
+  var cache = new_cache(Link { transfer_cost: 3, register_cost: 1, max_burst })
+  cache.write(mode, 7)
+  cache.write(gain, 9)
+  cache.flush()
+  if max_burst == 3 {
+    expect Bus.take_transfers() == [:write(0x00, [7]), :write(0x03, [9])]
+  } else {
+    expect Bus.take_transfers() == [:write(0x00, [7, 0x01, 0x00, 9])]
+  }
+}
+
+test "a value that the hardware changes is read by one transfer, even for an ordinary field"
+    with Bus = holding(0x05, [0x30, 0xff]) {
+  var cache = new_cache()
+  expect cache.read_wide(x) == 0xff30
+  expect cache.get(Field { register: x.registers[1], shift: 4, width: 4 }) == 0xf
+  expect Bus.take_transfers() == [:read(0x05, 2), :read(0x05, 2)]
+}
+
+test "a failed write to an ordered value is replaced by a retry, or taken back whole" {
+  var cache = new_cache()
+  cache.write(gain, 9)
+  Bus.fail_after(2)
+  expect cache.write_wide(output, 0x1234) fails BusFailed {}
+  expect Bus.take_transfers() == [:write(0x03, [9]), :write(0x10, [0x12, 0x34])]
+  expect output.registers.map(register => Bus.peek(register)) == [0x12, 0]
+  expect cache.read_wide(output) == 0 and Bus.take_transfers() == []
+
+  is_retried = each(true, false)
+  if is_retried { cache.write_wide(output, 0x1234) }
+  cache.flush()
+  expect Bus.take_transfers() == [:write(0x10, if is_retried { [0x12, 0x34] } else { [0, 0] })]
+}
+
+test "a part of a value is refused, and so is a number that can't be written" {
+  var cache = new_cache()
+  (low_x, low_limit) = (x.registers[0], limit.registers[1])
+  expect cache.read(low_x) fails :not_described(low_x)
+  expect cache.read_many([flags, low_x, x.registers[1]]) fails :not_described(low_x)
+  expect cache.write(low_limit, 1) fails :not_described(low_limit)
+  expect cache.write_wide(limit, 0x10000) fails OutOfRange { number: 0x10000 }
+  expect cache.write_wide(x, 0) fails :read_only(low_x)
+  expect cache.read_wide(Wide { ..x, order: :most_significant_first }) fails :not_described(low_x)
+  cache.flush()
+  expect Bus.take_transfers() == []
+}
+
+test "a bad wide value is refused when the cache is made" {
+  low_limit = limit.registers[1]
+  expect new_cache(Link { max_burst: 1 }) fails :over_burst_limit(low_limit)
+
+  apart = Wide { registers: [mode, gain], order: :most_significant_first }
+  expect Cache.with_wide_values(chip, [apart]) fails BadJoin.not_consecutive(gain)
+
+  group = LockedGroup { key_address: 0x70, keys: [1], registers: [limit.registers[0]] }
+  locked = Chip { ..chip, locked_groups: [group] }
+  expect Cache.with_wide_values(locked, wide_values) fails :in_another_group(low_limit)
+}
+
+test "a value can have 64 bits, and no more" {
+  registers = List.filled_by(3, at => Register { address: u32(at) })
+  large = Chip { width: 32, registers }
+  total = Wide { registers: registers[..2], order: :most_significant_first }
+  var cache = Cache.with_wide_values(large, [total])
+  with Bus = Simulator(large) {
+    cache.write_wide(total, 0xffff_ffff_0000_0001)
+    cache.flush()
+    expect Bus.take_transfers() == [:write(0, [0xffff_ffff, 1])]
+    expect cache.read_wide(total) == 0xffff_ffff_0000_0001
+  }
+
+  expect Cache.with_wide_values(large, [Wide { ..total, registers }]) fails :over_64_bits(_)
+}
