@@ -176,7 +176,7 @@ pub fn Cache.read(edit self, register: Register) -> u32 fails Refusal | BusFaile
 pub fn Cache.read_wide(edit self, wide: Wide) -> u64 fails Refusal | BusFailed uses Bus {
   at = @slot_of_wide(wide)
   slot = @layout.slots[at]
-  if not slot.value.is_volatile { return @layout.join(at, @wanted[at..slot.span.end]) }
+  if not slot.value.is_volatile { return @layout.join(at, @wanted[at..at + slot.value.size]) }
   @flush()
   words = @fetch(at)
   @layout.join(at, words)
@@ -569,9 +569,9 @@ fn Cache.slot_of(self, register: Register) -> Size fails Refusal {
 }
 
 // Two calls that each used a part of a wide value could mix two of its numbers.
-fn Cache.slot_of_whole(self, register: Register) -> Size fails Refusal {
+inline fn Cache.slot_of_whole(self, register: Register) -> Size fails Refusal {
   at = @slot_of(register)
-  if @layout.slots[at].value.wide is not none { fail :not_described(register) }
+  if @layout.slots[at].value.is_wide() { fail :not_described(register) }
   at
 }
 
@@ -615,7 +615,7 @@ fn Cache.read_slot(edit self, at: Size) -> u32 fails Refusal | BusFailed {
   if not @layout.slots[at].value.is_volatile { return @wanted[at] }
   @flush()
   words = @fetch(at)
-  words[at - @layout.slots[at].span.start]
+  words[at - @layout.span(at).start]
 }
 
 // Reads all of the value that the slot is part of.
@@ -643,7 +643,7 @@ fn Cache.fetch(edit self, at: Size) -> Words fails BusFailed {
   claim every other in 0..@held.size { other == at or @cells()[other] == (old self).cells()[other] }
   claim @wire.model().locks == (old @wire).model().locks
 
-  span = @layout.slots[at].span
+  span = @layout.span(at)
   var words: Words = [0; 64]
   @wire.read(@layout.slots[span.start].register, edit words[..span.size()])
   words
@@ -660,7 +660,7 @@ fn Cache.change(edit self, at: Size, mask: u64, number: u64) fails Refusal | Bus
   claim if fails { @wanted == old @wanted }
   claim if old @is_asleep { Bus.read never called and Bus.write never called }
   claim if fails Refusal(_) { identical(self, old self) }
-  claim if succeeds { @recorded_change_since(old self, own, mask, number) }
+  claim if succeeds { @recorded_change_since(old self, at, mask, number) }
   claim @had_only_the_effects_of(
     old self,
     own.register,
@@ -677,7 +677,9 @@ fn Cache.change(edit self, at: Size, mask: u64, number: u64) fails Refusal | Bus
   claim @sent_no_taking_back_since(old self, own.register)
 
   slot = @layout.slots[at]
-  if @layout.parts(at).all(part => part.mask_from(mask) & part.bits.writable() == 0) {
+
+  // Asking the slot first saves an ordinary register the time of a loop.
+  if not slot.is_written_by(mask) and not @layout.parts(at).any(part => part.is_written_by(mask)) {
     fail Refusal.read_only(slot.register)
   }
 
@@ -706,7 +708,7 @@ fn Cache.change_now(edit self, at: Size, mask: u64, number: u64) fails Refusal |
   // write replaces that, so that the chip doesn't see the old settings in between.
   slot = @layout.slots[at]
   is_replacing = slot.register.is_ordered and not @is_repairing
-  @send_pending(@link, except: if is_replacing { slot.span.start } else { none })
+  @send_pending(@link, except: if is_replacing { @layout.span(at).start } else { none })
   @send_and_record(at, mask, number)
 }
 
@@ -715,7 +717,7 @@ fn Cache.send_and_record(edit self, at: Size, mask: u64, number: u64) fails BusF
   spec own = (old @layout).slots[at]
   proved require @layout.slots[at].can_change_alone(mask)
   proved require not @is_asleep
-  proved require @is_settled(except: @layout.slots[at].span.start) and not @is_repairing
+  proved require @is_settled(except: @layout.span(at).start) and not @is_repairing
   claim if succeeds {
     @is_locked_up()
       and if own.is_reset_by(mask, number) { @is_asleep_at_defaults() } else { @is_in_step() }
@@ -724,7 +726,7 @@ fn Cache.send_and_record(edit self, at: Size, mask: u64, number: u64) fails BusF
   claim before Bus.read(_, _) { not old @is_asleep }
   claim before Bus.write(_, _) { not old @is_asleep }
   claim if succeeds {
-    @recorded_change_since(old self, own, mask, number)
+    @recorded_change_since(old self, at, mask, number)
   } else {
     @wanted == old @wanted
   }
@@ -742,14 +744,15 @@ fn Cache.send_and_record(edit self, at: Size, mask: u64, number: u64) fails BusF
     own.word_from(number) & own.mask_from(mask),
     is_done: succeeds,
   )
-  claim every i in own.span.start..own.span.end {
+  claim every i in (old @layout).span(at).start..(old @layout).span(at).end {
     @cells()[i].writes <= (old self).cells()[i].writes + 1
   }
 
   slot = @layout.slots[at]
   prove every other, its in @layout.slots { (its.register == slot.register) == (other == at) }
   prove @layout.find(slot.register) == at
-  is_retry = any i in slot.span.start..slot.span.end { @held[i] != @wanted[i] }
+  span = @layout.span(at)
+  is_retry = any i in span.start..span.end { @held[i] != @wanted[i] }
   @send_change(at, mask, number)
 
   // The chip may be gone as soon as a reset arrives, so nothing is sent after one. The rest of its
@@ -761,7 +764,7 @@ fn Cache.send_and_record(edit self, at: Size, mask: u64, number: u64) fails BusF
 
   @wire.lock_all() catch failure {
     // Only a call that succeeds replaces a taking back, even if it sent the old settings.
-    if is_retry { @mark_unknown(slot.span.start, slot.span.end) }
+    if is_retry { @mark_unknown(span.start, span.end) }
     fail failure
   }
 
@@ -770,13 +773,17 @@ fn Cache.send_and_record(edit self, at: Size, mask: u64, number: u64) fails BusF
 
 // Makes the settings in `mask` the wanted ones.
 fn Cache.record(edit self, at: Size, mask: u64, number: u64) {
-  span = @layout.slots[at].span
-  for i in span.start..span.end {
-    @mark_pending(i)
-    slot = @layout.slots[i]
-    @wanted[i] =
-      slot.bits.quiet_word(slot.changing_word(mask, number, cached: @wanted[i], current: 0))
-  }
+  // The usual case is faster without a loop, which has to wait for the slot to learn its bounds.
+  if not @layout.slots[at].value.is_wide() { return @record_part(at, mask, number) }
+  span = @layout.span(at)
+  for i in span.start..span.end { @record_part(i, mask, number) }
+}
+
+fn Cache.record_part(edit self, at: Size, mask: u64, number: u64) {
+  slot = @layout.slots[at]
+  word = slot.bits.quiet_word(slot.changing_word(mask, number, cached: @wanted[at], current: 0))
+  @mark_pending(at)
+  @wanted[at] = word
 }
 
 // `except` is the first slot of an ordered value to leave pending.
@@ -824,46 +831,32 @@ fn Cache.plan_pending(self, link: Link) -> List<Span> {
   proved require is_rising(@pending)
   claim every at in @pending { is_covered(at, result) }
   claim every burst in result {
-    burst.suits(@pending.map(at => @layout.slots[at].span), link)
+    burst.suits(@pending.map(at => @layout.span(at)), link)
       and @layout.can_burst(burst.start, burst.end)
   }
 
-  // A value is sent whole, however little of it has changed.
-  var values = @pending.map(at => @layout.slots[at].span)
-  values.dedup()
-  var planned = List<Span>(), from = 0
-  while from < values.size {
-    invariant every burst in planned {
-      burst.suits(values, link) and @layout.can_burst(burst.start, burst.end)
-    }
-
-    end = @end_of_run(values, from)
-    spec earlier = planned
-    bursts.plan(values[from..end], link, edit planned)
-    prove every burst in planned {
-      if not earlier.has(burst) { @layout.can_burst(burst.start, burst.end) }
-    } by {
-      layout.runs_can_burst(@layout, burst.start, burst.end)
-    }
-
-    from = end
+  var planned = List<Span>(), values = List<Span>(), from = 0
+  while from < @pending.size {
+    from = @gather_run(from, edit values)
+    bursts.plan(values, link, edit planned)
   }
 
   if planned.size > 1 { planned.sort_by(burst => @turn_of(burst)) }
   planned
 }
 
-// Returns where the values leave the run that they're in at `from`.
-fn Cache.end_of_run(self, values: [Span], from: Size) -> Size {
-  claim from < result <= values.size
-  claim every value in values[from..result] {
-    @layout.slots[value.start].run == @layout.slots[values[from].start].run
+// Lists the values of the pending slots from `from` until they leave its run, and returns where
+// that is. A value is listed whole, however little of it has changed.
+fn Cache.gather_run(self, from: Size, edit values: List<Span>) -> Size {
+  values.clear()
+  run = @layout.slots[@layout.span(@pending[from]).start].run
+  for end in from..@pending.size {
+    value = @layout.span(@pending[end])
+    if @layout.slots[value.start].run != run { return end }
+    if values.last() != value { values.push(value) }
   }
 
-  run = @layout.slots[values[from].start].run
-  var end = from + 1
-  while end < values.size and @layout.slots[values[end].start].run == run { end += 1 }
-  end
+  @pending.size
 }
 
 // Starting with the bank that's already selected saves selecting it again. Otherwise bursts keep
@@ -933,7 +926,7 @@ fn Cache.send_change(edit self, at: Size, mask: u64, number: u64) fails BusFaile
   claim @is_repairing == old @is_repairing or (fails and is_reset)
   claim every i, part in @layout.slots {
     (cell, was) = (@cells()[i], (old self).cells()[i])
-    if part.span == own.span {
+    if @layout.span(at).has(i) {
       asked = with_effect(
         was.effects,
         part.bits.disturbed_by_write(part.word_from(number)) & part.mask_from(mask),
@@ -953,7 +946,7 @@ fn Cache.send_change(edit self, at: Size, mask: u64, number: u64) fails BusFaile
     }
   }
 
-  span = @layout.slots[at].span
+  span = @layout.span(at)
   @wire.prepare_write(@layout.slots[span.start])
   var words: Words = if @layout.must_read_to_change(at, mask) { @fetch(at) } else { [0; 64] }
   @layout.change_words(at, mask, number, cached: @wanted, edit words)
@@ -1082,18 +1075,20 @@ pub spec fn Cache.recorded_since(
   }
 }
 
-// The same, for a change to the number of the value that `own` is part of.
+// The same, for a change to the number of the value that the slot is part of.
 spec fn Cache.recorded_change_since(
   self,
   earlier: Cache,
-  own: Slot,
+  at: Size,
   mask: u64,
   number: u64,
 ) -> Bool {
-  earlier.wanted.size == @wanted.size and every at, slot in @layout.slots {
-    was = earlier.wanted[at]
-    is_stored = slot.span == own.span and not own.is_reset_by(mask, number)
-    @wanted[at] == if is_stored { slot.with_settings(was, mask, number) } else { was }
+  require at < @layout.slots.size
+
+  earlier.wanted.size == @wanted.size and every i, slot in @layout.slots {
+    was = earlier.wanted[i]
+    is_stored = @layout.span(at).has(i) and not @layout.slots[at].is_reset_by(mask, number)
+    @wanted[i] == if is_stored { slot.with_settings(was, mask, number) } else { was }
   }
 }
 

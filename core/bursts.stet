@@ -120,6 +120,8 @@ pub spec fn are_in_order(values: [Span]) -> Bool {
   }
 }
 
+pub spec fn Span.has(self, at: Int) -> Bool { @start <= at < @end }
+
 pub spec fn is_covered(position: Int, spans: [Span]) -> Bool {
   any span in spans { span.start <= position < span.end }
 }

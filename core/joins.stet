@@ -34,19 +34,18 @@ BadJoin is Shown {
 
 // What the registers of one value share. An ordinary register is a value by itself.
 pub data Value {
-  // Its position among the wide values, if it's one.
-  wide: Size? = none,
-  // The position of whichever of its registers was described first.
-  turn: Size = 0,
+  // How many registers it has.
+  size: u8 = 1,
   is_volatile: Bool = false,
   has_settings: Bool = false,
   has_live_bits: Bool = false,
 }
 
-pub fn Value.of_parts(parts: [Slot], wide: Size?, turn: Size) -> Value {
+pub fn Value.is_wide(self) -> Bool { @size > 1 }
+
+pub fn Value.of_parts(parts: [Slot]) -> Value {
   Value {
-    wide,
-    turn,
+    size: u8(parts.size),
     is_volatile: parts.any(part => part.bits.volatile() != 0),
     has_settings: parts.any(part => part.bits.setting != 0),
     has_live_bits: parts.any(part => part.bits.live != 0),
@@ -58,7 +57,7 @@ pub fn check_join(parts: [Slot], width: Width, max_burst: BurstSize) fails BadJo
   if parts.size == 1 { fail :only_register(first.register) }
   for i, part in parts {
     register = part.register
-    if part.value.wide is not none { fail :in_two_values(register) }
+    if part.value.is_wide() { fail :in_two_values(register) }
     if register.bank != first.register.bank { fail :in_another_bank(register) }
     if register.address != first.register.address + i { fail :not_consecutive(register) }
     if part.group != first.group { fail :in_another_group(register) }

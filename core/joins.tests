@@ -19,7 +19,7 @@ test "a wide value's slots are together, wherever its registers were described" 
   top = Register { ..high, access }
   value = Wide { registers: [low, top], order: each(Order.all) }
   layout = Layout(Chip { registers: [top, Register { ..next, access }, low] }, [value])
-  expect layout.find_wide(value) == 0 and layout.slots.map(slot => slot.span.end) == [2, 2, 3]
+  expect layout.find_wide(value) == 0 and [0, 1, 2].map(at => layout.span(at).end) == [2, 2, 3]
   expect layout.slots[0].can_wait() == (access is :setting)
   expect layout.slots[0].shift == if value.order is :most_significant_first { 8 } else { 0 }
 }

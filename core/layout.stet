@@ -39,15 +39,16 @@ Mistake is Shown {
 
 pub data Slot {
   register: Register,
+  // The value that it's part of, how many of that value's registers come before it, and where its
+  // lowest bit is in the number. These are small, since the size of a slot sets the cache's speed.
+  value: Value = Value {},
+  offset: u8 = 0,
+  shift: Shift = 0,
   bits: Bits,
   // Its position among the chip's locked groups.
   group: Size? = none,
   // Slots with the same run are at consecutive addresses, and one burst may write any span of them.
   run: Size = 0,
-  // The value that it's part of, that value's slots, and where its lowest bit is in the number.
-  value: Value = Value {},
-  span: Span = Span { start: 0, end: 0 },
-  shift: Shift = 0,
 }
 
 type Shift = u8 where it < 64
@@ -69,6 +70,8 @@ pub fn Slot.changing_word(self, mask: u64, number: u64, cached: u32, current: u3
   @bits.changing_word(@mask_from(mask), @word_from(number), cached, current)
 }
 
+pub fn Slot.is_written_by(self, mask: u64) -> Bool { @mask_from(mask) & @bits.writable() != 0 }
+
 pub fn Slot.is_reset_by(self, mask: u64, number: u64) -> Bool {
   @word_from(number) & @mask_from(mask) & @bits.reset != 0
 }
@@ -83,6 +86,7 @@ pub fn Slot.can_wait(self) -> Bool {
 pub type Layout {
   pub readonly slots: List<Slot>,
   by_address: Map<Int, Size>,
+  width: Width,
   pub readonly wide_values: List<Wide>,
   pub readonly chip: ProofOnly<Chip>,
 }
@@ -114,10 +118,15 @@ pub fn Layout.new(
   draft.assign_groups(chip)
   draft.assign_values(wide_values, chip.width, max_burst)
   var slots = take draft.slots
-  sort_by_rank(edit slots)
-  number_spans(edit slots)
+  sort_by_rank(edit slots, described_at: draft.by_address)
   number_runs(edit slots)
-  Layout { by_address: index_of(slots), slots, wide_values, chip: proof_only(chip) }
+  Layout {
+    by_address: index_of(slots),
+    slots,
+    width: chip.width,
+    wide_values,
+    chip: proof_only(chip),
+  }
 }
 
 // Returns the register's slot, if the chip was described with exactly this register.
@@ -132,12 +141,30 @@ pub fn Layout.find(self, register: Register) -> Size? {
 // Returns the first slot of a wide value, if the cache was given exactly this one.
 pub fn Layout.find_wide(self, wide: Wide) -> Size? {
   at = try @find(wide.registers[0])
-  number = try @slots[at].value.wide
-  if @wide_values[number] == wide { at } else { none }
+  if is_wide_at(@slots, at, wide, @width) { at } else { none }
 }
 
-// Returns the slots of the value that this one is part of.
-pub fn Layout.parts(self, at: Size) -> [Slot] { @slots[@slots[at].span.start..@slots[at].span.end] }
+fn is_wide_at(slots: [Slot], at: Size, wide: Wide, width: Width) -> Bool {
+  size = wide.registers.size
+  1 < size <= slots.size - at and every i in 0..size {
+    slot = slots[at + i]
+    slot.register == wide.registers[i]
+      and slot.offset == i
+      and slot.value.size == size
+      and slot.shift == wide.shift_of(i, width)
+  }
+}
+
+// Returns where the value is that this slot is part of.
+pub fn Layout.span(self, at: Size) -> Span {
+  start = at - @slots[at].offset
+  Span { start, end: start + @slots[at].value.size }
+}
+
+pub fn Layout.parts(self, at: Size) -> [Slot] {
+  span = @span(at)
+  @slots[span.start..span.end]
+}
 
 // Returns the largest number that the slot's value holds.
 pub fn Layout.all_bits(self, at: Size) -> u64 { @join(at, [u32.max_value(); 64]) }
@@ -164,7 +191,7 @@ pub fn Layout.change_words(
   cached: [u32],
   edit words: [u32],
 ) {
-  start = @slots[at].span.start
+  start = @span(at).start
   for i, part in @parts(at) {
     words[i] = part.changing_word(mask, number, cached[start + i], words[i])
   }
@@ -348,40 +375,27 @@ fn Draft.assign_values(edit self, wide_values: [Wide], width: Width, max_burst: 
     fails Mistake | BadJoin {
   claim have_same_descriptions(@slots, old @slots)
 
-  for at in 0..@slots.size {
-    @slots[at].value = Value.of_parts(@slots[at..at + 1], wide: none, turn: at)
-  }
+  for at in 0..@slots.size { @slots[at].value = Value.of_parts(@slots[at..at + 1]) }
 
-  for number, wide in wide_values {
+  for wide in wide_values {
     places = wide.registers.map(register => @slot_of(register))
     parts = places.map(at => @slots[at])
     check_join(parts, width, max_burst)
-    turn = places.min() else panic("a wide value has registers")
-    value = Value.of_parts(parts, wide: number, turn)
+    value = Value.of_parts(parts)
     for i, at in places {
       @slots[at].value = value
+      @slots[at].offset = u8(i)
       @slots[at].shift = u8(wide.shift_of(i, width))
     }
   }
 }
 
-fn sort_by_rank(edit slots: List<Slot>) {
+fn sort_by_rank(edit slots: List<Slot>, described_at: Map<Int, Size>) {
   claim every slot in slots { (old slots).has(slot) }
   claim every slot in old slots { slots.has(slot) }
   claim if are_apart(old slots) { are_apart(slots) }
 
-  slots.sort_by(slot => slot.rank())
-}
-
-fn number_spans(edit slots: List<Slot>) {
-  claim have_same_descriptions(slots, old slots)
-
-  var start = 0
-  for end in 1..slots.size + 1 {
-    if end < slots.size and slots[end].value.turn == slots[start].value.turn { continue }
-    for at in start..end { slots[at].span = Span { start, end } }
-    start = end
-  }
+  slots.sort_by(slot => slot.rank(described_at))
 }
 
 fn number_runs(edit slots: List<Slot>) {
@@ -394,9 +408,14 @@ fn number_runs(edit slots: List<Slot>) {
   }
 }
 
-fn Slot.rank(self) -> (Int, Int, Int) {
+fn Slot.rank(self, described_at: Map<Int, Size>) -> (Int, Int, Int) {
   if @can_wait() { return (0, @group else -1, full_address(@register)) }
-  (if @register.is_ordered { 2 } else { 1 }, @value.turn, @register.address)
+
+  // A value takes the turn of whichever of its registers was described first.
+  first = full_address(@register) - @offset
+  var turn = Int.max_value()
+  for address in first..first + @value.size { turn = min(turn, described_at[address]) }
+  (if @register.is_ordered { 2 } else { 1 }, turn, @offset)
 }
 
 fn can_share_burst(earlier: Slot, later: Slot) -> Bool {
