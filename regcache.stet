@@ -13,7 +13,7 @@ import ./core/description { low_bits }
 import ./core/joins
 import ./core/layout { Layout, Slot }
 import ./core/line { Cell, Line, with_effect }
-import ./core/numbers { from_signed, to_signed }
+import ./core/numbers { from_signed, ones, to_signed }
 import ./core/wire { Wire, are_described, is_in_burst, is_same_chip }
 
 // So every transfer is in the model that the other claims speak of.
@@ -25,6 +25,8 @@ pub type Register = description.Register
 pub type Field = description.Field
 pub type Order = description.Order
 pub type Wide = description.Wide
+pub type WideField = description.WideField
+pub type WideWidth = numbers.WideWidth
 pub type BankSelector = description.BankSelector
 pub type LockedGroup = description.LockedGroup
 pub type Chip = description.Chip
@@ -174,12 +176,7 @@ pub fn Cache.read(edit self, register: Register) -> u32 fails Refusal | BusFaile
 // Returns a wide value's number, from the cache if every bit of it is a setting, and otherwise by
 // one transfer.
 pub fn Cache.read_wide(edit self, wide: Wide) -> u64 fails Refusal | BusFailed uses Bus {
-  at = @slot_of_wide(wide)
-  slot = @layout.slots[at]
-  if not slot.value.is_volatile { return @layout.join(at, @wanted[at..at + slot.value.size]) }
-  @flush()
-  words = @fetch(at)
-  @layout.join(at, words)
+  @read_number(@slot_of_wide(wide))
 }
 
 // Reads registers in the order given. Those that need the bus are read in one burst wherever their
@@ -429,6 +426,31 @@ pub fn Cache.set_signed(edit self, field: Field, number: Int) fails Refusal | Ou
   @set(field, u32(from_signed(number, field.width)))
 }
 
+// Returns one field of a wide value, by reading all of it.
+pub fn Cache.get_wide(edit self, field: WideField) -> u64 fails Refusal | BusFailed uses Bus {
+  field.extract(@read_number(@slot_of_wide_field(field)))
+}
+
+// Writes one field of a wide value, and keeps its other bits.
+pub fn Cache.set_wide(edit self, field: WideField, number: u64)
+    fails Refusal | OutOfRange | BusFailed uses Bus {
+  at = @slot_of_wide_field(field)
+  if number > ones(field.width) { fail OutOfRange { number } }
+  @change(at, field.mask(), number << field.shift)
+}
+
+// Returns a field as `get_wide` does, in two's complement.
+pub fn Cache.get_wide_signed(edit self, field: WideField) -> Int fails Refusal | BusFailed
+    uses Bus {
+  to_signed(@get_wide(field), field.width)
+}
+
+// Writes a field as `set_wide` does, in two's complement.
+pub fn Cache.set_wide_signed(edit self, field: WideField, number: Int)
+    fails Refusal | OutOfRange | BusFailed uses Bus {
+  @set_wide(field, from_signed(number, field.width))
+}
+
 // Clears the events in one field, by whichever write does that.
 pub fn Cache.clear(edit self, field: Field) fails Refusal | BusFailed uses Bus {
   claim @wanted == old @wanted
@@ -589,6 +611,12 @@ fn Cache.slot_of_field(self, field: Field) -> Size fails Refusal {
   at
 }
 
+fn Cache.slot_of_wide_field(self, field: WideField) -> Size fails Refusal {
+  at = @slot_of_wide(field.value)
+  if not @layout.has_one_access(at, field.mask()) { fail :not_described(field.value.registers[0]) }
+  at
+}
+
 fn Cache.read_slot(edit self, at: Size) -> u32 fails Refusal | BusFailed {
   require at < @layout.slots.size
   claim @had_only_the_effects_of_reading(
@@ -616,6 +644,14 @@ fn Cache.read_slot(edit self, at: Size) -> u32 fails Refusal | BusFailed {
   @flush()
   words = @fetch(at)
   words[at - @layout.span(at).start]
+}
+
+// Returns the number of the wide value that starts at this slot.
+fn Cache.read_number(edit self, at: Size) -> u64 fails Refusal | BusFailed {
+  if not @layout.slots[at].value.is_volatile { return @layout.join(at, @wanted[at..]) }
+  @flush()
+  words = @fetch(at)
+  @layout.join(at, words)
 }
 
 // Reads all of the value that the slot is part of.

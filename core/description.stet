@@ -1,5 +1,5 @@
 // What a driver's author copies from the datasheet. It's all plain data, so it can be constants.
-import ./numbers { to_signed }
+import ./numbers { WideWidth, ones, to_signed }
 
 // How a bit behaves.
 pub type Access =
@@ -93,6 +93,36 @@ pub fn Wide.shift_of(self, position: Size, width: Width) -> Int {
     :least_significant_first => position * width
   }
 }
+
+// Returns an ordinary field as bits of the wide value, or none if it isn't in one of its registers.
+pub fn Wide.locate(self, field: Field, chip: Chip) -> WideField? {
+  shift = @shift_of(try @registers.find(field.register), chip.width) + field.shift
+  if field.shift + field.width > chip.width or shift + field.width > 64 { return none }
+  WideField { value: self, shift, width: field.width }
+}
+
+// Neighboring bits of a wide value that have one access, even across its registers. `shift` is the
+// lowest, counting from the number's least significant bit.
+pub data WideField { value: Wide, shift: Size, width: WideWidth = 1 } where shift + width <= 64
+
+// Returns the field's bits, where they are in the number.
+pub fn WideField.mask(self) -> u64 {
+  claim every bit in 0..64 {
+    ((result >> bit) & 1 == 1) == (@shift <= bit < @shift + @width)
+  }
+
+  ones(@width) << @shift
+}
+
+// Returns the field's part of a number that was read from its wide value.
+pub fn WideField.extract(self, number: u64) -> u64 {
+  claim result << @shift == number & @mask()
+
+  (number >> @shift) & ones(@width)
+}
+
+// The same, in two's complement.
+pub fn WideField.extract_signed(self, number: u64) -> Int { to_signed(@extract(number), @width) }
 
 // The register that chooses a bank. It's there in every bank, and only the cache writes it, so it
 // isn't listed with the others.

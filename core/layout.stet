@@ -169,6 +169,13 @@ pub fn Layout.parts(self, at: Size) -> [Slot] {
 // Returns the largest number that the slot's value holds.
 pub fn Layout.all_bits(self, at: Size) -> u64 { @join(at, [u32.max_value(); 64]) }
 
+// Whether the mask has only bits of the slot's value, and they all have the same access.
+pub fn Layout.has_one_access(self, at: Size, mask: u64) -> Bool {
+  mask & ~@all_bits(at) == 0 and Access.all.any(access => {
+    @parts(at).all(part => part.mask_from(mask) & ~part.bits.having(access) == 0)
+  })
+}
+
 // Returns the number that a wide value's words make.
 pub fn Layout.join(self, at: Size, words: [u32]) -> u64 {
   var number: u64 = 0

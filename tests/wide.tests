@@ -2,6 +2,7 @@
 import ../bus { Bus }
 import ../regcache {
   BadJoin, BusFailed, Cache, Chip, Field, Link, LockedGroup, Order, OutOfRange, Register, Wide,
+  WideField,
 }
 import ../simulator { Simulator }
 
@@ -84,6 +85,52 @@ test "a value that the hardware changes is read by one transfer, even for an ord
   expect Bus.take_transfers() == [:read(0x05, 2), :read(0x05, 2)]
 }
 
+test "a field is taken out of a number that was read" {
+  sample = WideField { value: x, shift: 4, width: 12 }
+  expect sample.extract(0xff30) == 4083 and sample.extract_signed(0xff30) == -13
+
+  nibble = Field { register: limit.registers[0], shift: 4, width: 4 }
+  expect limit.locate(nibble, chip) == WideField { value: limit, shift: 12, width: 4 }
+  expect x.locate(nibble, chip) is none and limit.locate(Field { ..nibble, width: 5 }, chip) is none
+}
+
+test "a field can cross registers, and an ordinary one moves the whole value" {
+  var cache = new_cache()
+  middle = WideField { value: limit, shift: 4, width: 8 }
+  cache.set_wide_signed(middle, -2)
+  cache.flush()
+  expect Bus.take_transfers() == [:write(0x01, [0x0f, 0xe0])]
+  expect cache.get_wide(middle) == 0xfe and cache.get_wide_signed(middle) == -2
+
+  number = each(128, -129)
+  expect cache.set_wide_signed(middle, number) fails OutOfRange { number }
+  expect cache.set_wide(middle, 256) fails OutOfRange { number: 256 }
+  cache.set(Field { register: limit.registers[1], shift: 0 }, 1)
+  cache.flush()
+  expect Bus.take_transfers() == [:write(0x01, [0x0f, 0xe1])]
+}
+
+test "live bits are kept by reading all of the value" with Bus = holding(0x12, [0xff, 0x02]) {
+  var cache = new_cache()
+  cache.set_wide(WideField { value: count, shift: 15 }, 1)
+  expect Bus.take_transfers() == [:read(0x12, 2), :write(0x12, [0xff, 0x82])]
+  cache.sleep()
+  cache.wake()
+  expect Bus.take_transfers() == []
+}
+
+test "a field is refused unless its bits are in the value, and have one access" {
+  high = limit.registers[0]
+  mixed = Chip { ..chip, fields: [Field { register: high, shift: 7, access: :status }] }
+  var cache = Cache.with_wide_values(mixed, wide_values)
+  bad = WideField { value: limit, shift: each(14, 15, 16, 62), width: 2 }
+  expect cache.get_wide(bad) fails :not_described(high)
+  expect cache.set_wide(bad, 0) fails :not_described(high)
+  expect cache.set_wide(WideField { value: limit, shift: 15 }, 0) fails :read_only(high)
+  cache.set_wide(WideField { value: limit, shift: 0, width: 15 }, 0x7fff)
+  expect Bus.take_transfers() == []
+}
+
 test "a failed write to an ordered value is replaced by a retry, or taken back whole" {
   var cache = new_cache()
   cache.write(gain, 9)
@@ -134,6 +181,11 @@ test "a value can have 64 bits, and no more" {
     cache.flush()
     expect Bus.take_transfers() == [:write(0, [0xffff_ffff, 1])]
     expect cache.read_wide(total) == 0xffff_ffff_0000_0001
+
+    everything = WideField { value: total, shift: 0, width: 64 }
+    expect cache.get_wide_signed(everything) == -0xffff_ffff
+    cache.set_wide_signed(everything, Int.min_value())
+    expect cache.get_wide(everything) == 0x8000_0000_0000_0000
   }
 
   expect Cache.with_wide_values(large, [Wide { ..total, registers }]) fails :over_64_bits(_)
