@@ -71,6 +71,18 @@ ReadFailed is Shown {
   }
 }
 
+// One thing for `read_entries` to read.
+pub type Entry = register(Register) | wide(Wide)
+
+// The same as ReadFailed, for `read_entries`.
+pub data EntriesFailed { values: List<u64> }
+
+EntriesFailed is Shown {
+  fn text(self) -> Text {
+    "a transfer on the bus failed after {@values.size.with_noun("entry", "entries")}"
+  }
+}
+
 // Room for the words of one value, which has at most 64 registers.
 type Words = [u32; 64]
 
@@ -203,125 +215,22 @@ pub fn Cache.read_many(edit self, registers: [Register]) -> List<u32> fails Refu
   claim @wanted == old @wanted
   claim if old @is_asleep { Bus.read never called and Bus.write never called }
 
-  slots = registers.map(register => @slot_of_whole(register))
-  var values = slots.map(at => @wanted[at]), start = 0
-  prove every i, register in registers { @layout.find(register) == slots[i] }
-  is_volatile = slots.map(at => @layout.slots[at].bits.volatile() != 0)
-  if is_volatile.find(true) is some(first) {
-    prove every slot in @layout.slots {
-      slot.bits.volatile() == 0 or values_for(slot.register, registers, values[..first]).is_empty()
-    }
+  @read_slots(registers, registers.map(register => @slot_of_whole(register)))
+}
 
-    @flush() catch BusFailed(_) { fail ReadFailed { values: values[..first] } }
+// Reads wide values and ordinary registers as `read_many` does, and returns a number for each. A
+// burst takes as many whole entries as fit.
+pub fn Cache.read_entries(edit self, entries: [Entry]) -> List<u64> fails Refusal | EntriesFailed
+    uses Bus {
+  slots = @slots_of_entries(entries)
+  words = @read_slots(
+    slots.map(at => @layout.slots[at].register),
+    slots,
+  ) catch ReadFailed(partial) {
+    fail EntriesFailed { values: @layout.numbers(slots, partial.values) }
   }
 
-  spec flushed = @wire.model()
-
-  while start < slots.size {
-    invariant 0 <= start <= slots.size and values.size == slots.size
-    invariant is_same_chip(@wire.model(), flushed) and @wire.model().locks == flushed.locks
-    invariant is_volatile.has(true) or identical(@wire, old @wire)
-    invariant @read_no_more_than(old self, registers[..start])
-    invariant @lost_no_answer_since(old self, registers, values[..start])
-    invariant every at in 0..@wanted.size {
-      @cells()[at].word == flushed.cells[at].word
-        and @cells()[at].answers.size >= (old self).cells()[at].answers.size
-    }
-
-    invariant every i in 0..slots.size { is_volatile[i] or values[i] == @wanted[slots[i]] }
-    invariant every i in 0..start {
-      if is_volatile[i] {
-        @cells()[slots[i]].answered_since((old self).cells()[slots[i]], values[i])
-      }
-    }
-
-    var end = start + 1
-    spec so_far = values[..start]
-    if is_volatile[start] {
-      while end < slots.size
-          and end - start < @link.max_burst
-          and is_volatile[end]
-          and registers[end].follows(registers[end - 1]) {
-        invariant start < end <= slots.size
-        invariant every i in start..end {
-          is_volatile[i]
-            and registers[i].bank == registers[start].bank
-            and registers[i].address == registers[start].address + i - start
-        }
-
-        invariant are_described(@layout.slots, registers[start], end - start)
-
-        prove @layout.slots[slots[end]].register == registers[end]
-        end += 1
-      }
-
-      prove every i in start..end {
-        is_in_burst(@layout.slots[slots[i]].register, registers[start], end - start)
-      }
-
-      prove every slot in @layout.slots {
-        if is_in_burst(slot.register, registers[start], end - start) {
-          registers[start..end].has(slot.register)
-        }
-      } by {
-        spec i = start + slot.register.address - registers[start].address
-        prove @layout.slots[slots[i]].register.overlaps(slot.register)
-        prove registers[i] == slot.register
-      }
-
-      prove every slot in @layout.slots {
-        is_read = is_in_burst(slot.register, registers[start], end - start)
-        times_listed(slot.register, registers[..start]) + Int(is_read)
-          <= times_listed(slot.register, registers[..end])
-          <= times_listed(slot.register, registers)
-      } by {
-        listings_add_up(slot.register, registers, start, end)
-      }
-
-      spec earlier = @cells()
-      @wire.read(registers[start], edit values[start..end]) catch BusFailed(_) {
-        fail ReadFailed { values: values[..start] }
-      }
-
-      prove values[..start] == so_far
-      prove every slot in @layout.slots {
-        i = start + slot.register.address - registers[start].address
-        is_read = is_in_burst(slot.register, registers[start], end - start)
-        values_for(slot.register, registers, values[..end])
-          == values_for(slot.register, registers, so_far) + if is_read { [values[i]] } else { [] }
-      } by {
-        spec i = start + slot.register.address - registers[start].address
-        spec is_read = is_in_burst(slot.register, registers[start], end - start)
-        prove if is_read { @layout.slots[slots[i]].register.overlaps(slot.register) }
-        prove if is_read { registers[i] == slot.register }
-        values_add_up(slot.register, registers, values, start, end, if is_read { i } else { -1 })
-      }
-
-      prove @lost_no_answer_since(old self, registers, values[..end])
-      prove every at in 0..@wanted.size { earlier[at].answers.is_prefix_of(@cells()[at].answers) }
-      prove every i in start..end {
-        @cells()[slots[i]].answers == earlier[slots[i]].answers + [values[i]]
-      }
-
-      prove every i in start..end {
-        @cells()[slots[i]].answers[earlier[slots[i]].answers.size] == values[i]
-      }
-    }
-
-    prove if not is_volatile[start] {
-      every slot in @layout.slots {
-        slot.bits.volatile() == 0
-          or values_for(slot.register, registers, values[..end])
-            == values_for(slot.register, registers, so_far)
-      }
-    } by {
-      prove values[..end][..start] == so_far
-    }
-
-    start = end
-  }
-
-  values
+  @layout.numbers(slots, words)
 }
 
 // Writes a whole register. Its event and trigger bits do what the datasheet says. A value with a
@@ -601,6 +510,21 @@ fn Cache.slot_of_wide(self, wide: Wide) -> Size fails Refusal {
   @layout.find_wide(wide) else fail :not_described(wide.registers[0])
 }
 
+// Returns the slot of each of their registers.
+fn Cache.slots_of_entries(self, entries: [Entry]) -> List<Size> fails Refusal {
+  var slots = List<Size>()
+  for entry in entries {
+    first = match entry {
+      :register(register) => @slot_of_whole(register)
+      :wide(wide) => @slot_of_wide(wide)
+    }
+
+    for at in first..@layout.span(first).end { slots.push(at) }
+  }
+
+  slots
+}
+
 // A field that disagrees with the description may be an event that was left out of it.
 fn Cache.slot_of_field(self, field: Field) -> Size fails Refusal {
   at = @slot_of(field.register)
@@ -652,6 +576,149 @@ fn Cache.read_number(edit self, at: Size) -> u64 fails Refusal | BusFailed {
   @flush()
   words = @fetch(at)
   @layout.join(at, words)
+}
+
+// `slots` are those of the registers, which list each wide value whole and in order.
+fn Cache.read_slots(edit self, registers: [Register], slots: [Size]) -> List<u32>
+    fails Refusal | ReadFailed {
+  claim if succeeds {
+    result.size == registers.size
+      and (every i, register in registers { @is_fresh_answer(old self, register, result[i]) })
+      and @lost_no_answer_since(old self, registers, result)
+  }
+
+  claim if fails ReadFailed(partial) {
+    partial.values.size < registers.size
+      and @is_volatile(registers[partial.values.size])
+      and (every i, value in partial.values { @is_fresh_answer(old self, registers[i], value) })
+      and @lost_no_answer_since(old self, registers, partial.values)
+  }
+
+  claim @read_no_more_than(old self, registers)
+  claim if succeeds or old @is_asleep { @is_tidy_since(old self) }
+  claim if fails Refusal(_) { identical(self, old self) }
+  claim @wanted == old @wanted
+  claim if old @is_asleep { Bus.read never called and Bus.write never called }
+
+  var values = slots.map(at => @wanted[at]), start = 0
+  prove every i, register in registers { @layout.find(register) == slots[i] }
+  is_volatile = slots.map(at => @layout.slots[at].value.is_volatile)
+  if is_volatile.find(true) is some(first) {
+    prove every slot in @layout.slots {
+      not slot.value.is_volatile or values_for(slot.register, registers, values[..first]).is_empty()
+    }
+
+    @flush() catch BusFailed(_) { fail ReadFailed { values: values[..first] } }
+  }
+
+  spec flushed = @wire.model()
+
+  while start < slots.size {
+    invariant 0 <= start <= slots.size and values.size == slots.size
+    invariant is_same_chip(@wire.model(), flushed) and @wire.model().locks == flushed.locks
+    invariant is_volatile.has(true) or identical(@wire, old @wire)
+    invariant @read_no_more_than(old self, registers[..start])
+    invariant @lost_no_answer_since(old self, registers, values[..start])
+    invariant every at in 0..@wanted.size {
+      @cells()[at].word == flushed.cells[at].word
+        and @cells()[at].answers.size >= (old self).cells()[at].answers.size
+    }
+
+    invariant every i in 0..slots.size { is_volatile[i] or values[i] == @wanted[slots[i]] }
+    invariant every i in 0..start {
+      if is_volatile[i] {
+        @cells()[slots[i]].answered_since((old self).cells()[slots[i]], values[i])
+      }
+    }
+
+    end = if is_volatile[start] { @end_of_read(slots, start) } else { start + 1 }
+    spec so_far = values[..start]
+    if is_volatile[start] {
+      prove every i in start..end {
+        is_in_burst(@layout.slots[slots[i]].register, registers[start], end - start)
+      }
+
+      prove every slot in @layout.slots {
+        if is_in_burst(slot.register, registers[start], end - start) {
+          registers[start..end].has(slot.register)
+        }
+      } by {
+        spec i = start + slot.register.address - registers[start].address
+        prove @layout.slots[slots[i]].register.overlaps(slot.register)
+        prove registers[i] == slot.register
+      }
+
+      prove every slot in @layout.slots {
+        is_read = is_in_burst(slot.register, registers[start], end - start)
+        times_listed(slot.register, registers[..start]) + Int(is_read)
+          <= times_listed(slot.register, registers[..end])
+          <= times_listed(slot.register, registers)
+      } by {
+        listings_add_up(slot.register, registers, start, end)
+      }
+
+      spec earlier = @cells()
+      @wire.read(registers[start], edit values[start..end]) catch BusFailed(_) {
+        fail ReadFailed { values: values[..start] }
+      }
+
+      prove values[..start] == so_far
+      prove every slot in @layout.slots {
+        i = start + slot.register.address - registers[start].address
+        is_read = is_in_burst(slot.register, registers[start], end - start)
+        values_for(slot.register, registers, values[..end])
+          == values_for(slot.register, registers, so_far) + if is_read { [values[i]] } else { [] }
+      } by {
+        spec i = start + slot.register.address - registers[start].address
+        spec is_read = is_in_burst(slot.register, registers[start], end - start)
+        prove if is_read { @layout.slots[slots[i]].register.overlaps(slot.register) }
+        prove if is_read { registers[i] == slot.register }
+        values_add_up(slot.register, registers, values, start, end, if is_read { i } else { -1 })
+      }
+
+      prove @lost_no_answer_since(old self, registers, values[..end])
+      prove every at in 0..@wanted.size { earlier[at].answers.is_prefix_of(@cells()[at].answers) }
+      prove every i in start..end {
+        @cells()[slots[i]].answers == earlier[slots[i]].answers + [values[i]]
+      }
+
+      prove every i in start..end {
+        @cells()[slots[i]].answers[earlier[slots[i]].answers.size] == values[i]
+      }
+    }
+
+    prove if not is_volatile[start] {
+      every slot in @layout.slots {
+        not slot.value.is_volatile
+          or values_for(slot.register, registers, values[..end])
+            == values_for(slot.register, registers, so_far)
+      }
+    } by {
+      prove values[..end][..start] == so_far
+    }
+
+    start = end
+  }
+
+  values
+}
+
+// Returns where the burst ends that starts at this place in a list of slots to read.
+fn Cache.end_of_read(self, slots: [Size], start: Size) -> Size {
+  var end = start + @layout.slots[slots[start]].value.size
+  while end < slots.size {
+    next = @layout.slots[slots[end]]
+    fits = end - start + next.value.size <= @link.max_burst
+    if not (fits
+        and next.value.is_volatile
+        and next.register.follows(@layout.slots[slots[end - 1]].register)) {
+      break
+    }
+
+    end += next.value.size
+  }
+
+  end
 }
 
 // Reads all of the value that the slot is part of.
@@ -1219,7 +1286,7 @@ pub spec fn Cache.lost_no_answer_since(
   values: [u32],
 ) -> Bool {
   earlier.wanted.size == @wanted.size and every at, slot in @layout.slots {
-    if slot.bits.volatile() != 0 and not slot.is_read_to_restore() {
+    if slot.value.is_volatile and not slot.is_read_to_restore() {
       @cells()[at].answers
         == earlier.cells()[at].answers + values_for(slot.register, registers, values)
     }

@@ -183,6 +183,18 @@ pub fn Layout.join(self, at: Size, words: [u32]) -> u64 {
   number
 }
 
+// Returns a number for each value whose words were read, from a list of slots that has them whole.
+pub fn Layout.numbers(self, listed: [Size], words: [u32]) -> List<u64> {
+  var numbers = List<u64>()
+  for i, word in words {
+    slot = @slots[listed[i]]
+    if slot.offset > 0 { continue }
+    numbers.push(if slot.value.is_wide() { @join(listed[i], words[i..]) } else { word })
+  }
+
+  numbers
+}
+
 // Whether the slot's value has to be read before the bits in the mask are changed.
 pub fn Layout.must_read_to_change(self, at: Size, mask: u64) -> Bool {
   @parts(at).any(part => part.bits.must_read_to_change(part.mask_from(mask)))

@@ -1,8 +1,8 @@
 // Values that span several registers.
 import ../bus { Bus }
 import ../regcache {
-  BadJoin, BusFailed, Cache, Chip, Field, Link, LockedGroup, Order, OutOfRange, Register, Wide,
-  WideField,
+  BadJoin, BusFailed, Cache, Chip, EntriesFailed, Entry, Field, Link, LockedGroup, Order,
+  OutOfRange, Register, Wide, WideField,
 }
 import ../simulator { Simulator }
 
@@ -85,9 +85,40 @@ test "a value that the hardware changes is read by one transfer, even for an ord
   expect Bus.take_transfers() == [:read(0x05, 2), :read(0x05, 2)]
 }
 
+const sample: List<Entry> = [:register(flags), :wide(x), :wide(y)]
+const sample_bytes: List<u32> = [0x01, 0x30, 0xff, 0x10, 0x02]
+
+test "values and registers are read together" with Bus = holding(0x04, sample_bytes) {
+  var cache = new_cache()
+  expect cache.read_entries(sample) == [0x01, 0xff30, 0x0210]
+  expect Bus.take_transfers() == [:read(0x04, 5)]
+
+  expect cache.read_entries([:wide(y), :wide(limit), :wide(x), :wide(x)])
+    == [0x0210, 0x0100, 0xff30, 0xff30]
+  expect Bus.take_transfers() == [:read(0x07, 2), :read(0x05, 2), :read(0x05, 2)]
+}
+
+test "each burst reads as many whole entries as fit" with Bus = holding(0x04, sample_bytes) {
+  var cache = new_cache(Link { max_burst: 4 })
+  expect cache.read_entries(sample) == [0x01, 0xff30, 0x0210]
+  expect Bus.take_transfers() == [:read(0x04, 3), :read(0x07, 2)]
+
+  Bus.fail_after(each(4, 5))
+  expect cache.read_entries(sample) fails EntriesFailed { values: [0x01, 0xff30] }
+}
+
+test "a list whose flush fails hands over what the cache answers first" {
+  var cache = new_cache()
+  cache.write_wide(limit, 0x0234)
+  Bus.fail_after(1)
+  expect cache.read_entries([:wide(limit), :wide(x), :register(gain)]) fails EntriesFailed {
+    values: [0x0234],
+  }
+}
+
 test "a field is taken out of a number that was read" {
-  sample = WideField { value: x, shift: 4, width: 12 }
-  expect sample.extract(0xff30) == 4083 and sample.extract_signed(0xff30) == -13
+  reading = WideField { value: x, shift: 4, width: 12 }
+  expect reading.extract(0xff30) == 4083 and reading.extract_signed(0xff30) == -13
 
   nibble = Field { register: limit.registers[0], shift: 4, width: 4 }
   expect limit.locate(nibble, chip) == WideField { value: limit, shift: 12, width: 4 }
@@ -151,6 +182,7 @@ test "a part of a value is refused, and so is a number that can't be written" {
   (low_x, low_limit) = (x.registers[0], limit.registers[1])
   expect cache.read(low_x) fails :not_described(low_x)
   expect cache.read_many([flags, low_x, x.registers[1]]) fails :not_described(low_x)
+  expect cache.read_entries([:wide(y), :register(low_x)]) fails :not_described(low_x)
   expect cache.write(low_limit, 1) fails :not_described(low_limit)
   expect cache.write_wide(limit, 0x10000) fails OutOfRange { number: 0x10000 }
   expect cache.write_wide(x, 0) fails :read_only(low_x)
@@ -189,4 +221,21 @@ test "a value can have 64 bits, and no more" {
   }
 
   expect Cache.with_wide_values(large, [Wide { ..total, registers }]) fails :over_64_bits(_)
+}
+
+// A bus that returns more bits than the chip's registers have.
+type Noisy {}
+
+Noisy is Bus {
+  fn read(self, _address: u32, edit values: [u32]) -> Bus.read {
+    for edit value in values { value = 0xff01 }
+    :done
+  }
+
+  fn write(self, _address: u32, _values: [u32]) -> Bus.write { panic("nothing was to be written") }
+}
+
+test "stray bits from the bus don't reach a neighbor's part of the number" with Bus = Noisy {} {
+  var cache = new_cache()
+  expect cache.read_wide(x) == 0x0101 and cache.read_entries([:wide(x)]) == [0x0101]
 }
