@@ -1,7 +1,7 @@
 // Invents chips. Their fields cover every bit once and spell out their access, so a test needs
 // nothing else to know a bit.
 import random { Rng }
-import ../regcache { Access, BankSelector, Cache, Chip, Field, LockedGroup, Register }
+import ../regcache { Access, BankSelector, Cache, Chip, Field, LockedGroup, Order, Register, Wide }
 
 // The selector and the keys are at this address and above.
 pub const first_control: u32 = 20
@@ -41,6 +41,55 @@ pub fn chip(edit rng: Rng) -> Chip {
   rng.shuffle(edit registers)
   bank_selector = BankSelector { address: first_control, default: u16(rng.below(2)) }
   Chip { width, registers, fields, bank_selector, locked_groups: groups }
+}
+
+// Returns wide values for the chip, whose registers it changes so that they can be joined.
+pub fn wide_values(edit chip: Chip, max_burst: Int, edit rng: Rng) -> List<Wide> {
+  var values = List<Wide>(), left = chip.registers.sorted_by(r => (r.bank else 9, r.address))
+  while left.size > 0 {
+    most = min(1 + rng.below(4), min(max_burst, 64 / chip.width))
+    var parts = [left.remove(0)].list()
+    while parts.size < most and left.first() is some(next) and next.follows(parts[parts.size - 1]) {
+      parts.push(left.remove(0))
+    }
+
+    if parts.size == 1 { continue }
+    is_ordered = rng.chance(0.3)
+    group = rng.below(6)
+    registers = parts.map(part => make_joinable(edit chip, part, is_ordered, group))
+    values.push(Wide { registers, order: Order.all[rng.below(2)] })
+  }
+
+  values
+}
+
+fn make_joinable(edit chip: Chip, was: Register, is_ordered: Bool, group: Int) -> Register {
+  now = Register { ..was, is_ordered, access: without_effects(was.access) }
+  for edit register in chip.registers {
+    if register == was { register = now }
+  }
+
+  for edit field in chip.fields {
+    if field.register == was {
+      field = Field { ..field, register: now, access: without_effects(field.actual_access()) }
+    }
+  }
+
+  for number in 0..chip.locked_groups.size {
+    edit members = chip.locked_groups[number].registers
+    members.retain(member => member != was)
+    if number == group { members.push(now) }
+  }
+
+  now
+}
+
+fn without_effects(access: Access) -> Access {
+  match access {
+    :setting | :status | :live => access
+    :clear_on_read | :clear_on_write | :queue => :status
+    :clear_on_one | :clear_on_zero | :trigger | :reset => :setting
+  }
 }
 
 // Returns the same chip as an author would describe it, who may or may not list a field that goes

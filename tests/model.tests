@@ -1,7 +1,10 @@
 // Runs the cache beside the plain driver, on invented chips, with events, sleeps and bus faults.
 import random
 import ../bus { Bus }
-import ../regcache { BusFailed, Cache, Field, Link, ReadFailed, Refusal, Register }
+import ../regcache {
+  BusFailed, Cache, EntriesFailed, Entry, Field, Link, OutOfRange, ReadFailed, Refusal, Register,
+  WideField,
+}
 import ../simulator { Effect, Simulator, Transfer }
 import ./invented { as_written, word_of }
 import ./plain { Driver, value_in }
@@ -22,8 +25,10 @@ type Action =
   | power_cut
 
 data Step { action: Action, pick: u8, value: u32 }
-data Write { register: Register, word: u32, is_alone: Bool, is_done: Bool }
-type Outcome = answered(List<u32>) | refused(Refusal) | bus_failed(List<u32>)
+
+// What a transfer sent to a register, or to the wide value that it's the leader of.
+data Write { register: Register, words: List<u32>, is_alone: Bool, is_done: Bool }
+type Outcome = answered(List<u64>) | refused(Refusal) | bus_failed(List<u64>)
 
 // Why an ordered register has to be given its settings again.
 type Debt = taking_back | repair
@@ -41,17 +46,49 @@ type Bench {
   debts: Map<Register, Debt> = Map(),
 }
 
-fn Bench.new(seed: Int) -> Bench {
+fn Bench.new(seed: Int, is_wide: Bool) -> Bench {
   var rng = random.new(seed)
-  chip = invented.chip(edit rng)
+  var chip = invented.chip(edit rng)
   link = Link { transfer_cost: u32(rng.below(6)), max_burst: 1 + rng.below(7) }
-  plain = Driver { chip, simulator: Simulator(chip) }
+  wide_values = if is_wide { invented.wide_values(edit chip, link.max_burst, edit rng) } else { [] }
+  plain = Driver { chip, wide_values, simulator: Simulator(chip) }
   described = invented.shortened(chip, edit rng)
-  Bench { cache: Cache(described, link), simulator: Simulator(described), plain, link }
+  cache = Cache.with_wide_values(described, wide_values, link)
+  Bench { cache, simulator: Simulator(described), plain, link }
 }
 
 fn Bench.field(self, step: Step) -> Field {
   @plain.chip.fields[step.pick % @plain.chip.fields.size]
+}
+
+// Returns the register that stands for the one that the step uses.
+fn Bench.own(self, step: Step) -> Register { @plain.leader(@field(step).register) }
+
+// Returns the bits of a wide value that the step uses. For a `get` or a `set`, that's a run around
+// its field, or none if it uses the ordinary field.
+fn Bench.wide_field(self, step: Step) -> WideField? {
+  field = @field(step)
+  value = try @plain.wide_of(field.register)
+  bits = @plain.bits_of(value)
+  if step.action is :read | :write { return WideField { value, shift: 0, width: bits.size } }
+  if step.action is not :get | :set or step.value % 3 == 0 { return none }
+
+  var start =
+    try bits.find_where(bit => bit.register == field.register and bit.shift == field.shift)
+  var end = start + 1
+  for _ in 0..step.value % 37 {
+    if start > 0 and bits[start - 1].access == field.access { start -= 1 }
+  }
+
+  for _ in 0..step.value % 41 {
+    if end < bits.size and bits[end].access == field.access { end += 1 }
+  }
+
+  WideField { value, shift: start, width: end - start }
+}
+
+fn number_for(field: WideField, step: Step) -> u64 {
+  (u64(step.value) *% 0x9e37_79b9_7f4a_7c15) >> (64 - field.width)
 }
 
 // Returns what to read together. If it's two stretches, they may overlap or be in different banks.
@@ -62,11 +99,14 @@ fn Bench.listed(self, step: Step) -> List<Register> {
 }
 
 fn Bench.neighbors(self, first: Register) -> List<Register> {
-  @plain.chip.registers
+  var leaders = @plain.chip.registers
     .filter(
       other => other.bank == first.bank and first.address <= other.address < first.address + 3
     )
     .sorted_by(other => other.address)
+    .map(other => @plain.leader(other))
+  leaders.dedup()
+  leaders
 }
 
 fn Bench.run(edit self, step: Step) {
@@ -100,11 +140,19 @@ fn Bench.run(edit self, step: Step) {
 
   if step.action is :rewrite and outcome is :answered(_) {
     settings = @plain.chip.fields.filter(other => other.access is :setting)
-    expect settings.all(setting => writes.any(write => write.register == setting.register))
+    expect settings.all(
+      setting => writes.any(write => write.register == @plain.leader(setting.register))
+    )
   }
 
   expect transfers.all(transfer => size_of(transfer) <= @link.max_burst)
   expect effects.all(effect => @was_asked_for(effect, step))
+  if step.action is :read_many and outcome is :answered(_) {
+    sizes = transfers.filter(transfer => transfer is :read(_, _)).map(read => Int(size_of(read)))
+    bursts = @read_bursts(@listed(step))
+    expect sizes.last_items(bursts.size) == bursts
+  }
+
   if step.action is :clear and outcome is :answered(_) {
     expect value_in(field, @simulator.peek(field.register)) == 0
   }
@@ -118,7 +166,8 @@ fn Bench.run(edit self, step: Step) {
     expect expected is :answered(_) and effects == expected_effects.first_items(effects.size)
     (@plain, @is_asleep) = (plain_before, was_asleep)
     @in_doubt.extend(writes.map(write => write.register))
-    if step.action is :rewrite or writes.any(write => @plain.resets(write.register, write.word)) {
+    if step.action is :rewrite
+        or writes.any(write => @plain.resets(write.register, write.words[0])) {
       @in_doubt = @plain.chip.registers
     }
 
@@ -139,7 +188,31 @@ fn Bench.run(edit self, step: Step) {
   expect @cache.is_asleep == @is_asleep
 }
 
-// Returns how many registers come before the first that needs the bus and wasn't read by a finished
+// Returns the sizes of the bursts that read these, each with as many whole entries as fit.
+fn Bench.read_bursts(self, listed: [Register]) -> List<Int> {
+  var sizes = List<Int>(), previous: Register? = none
+  for register in listed {
+    parts = @plain.parts(register)
+    if @plain.fields_of(register).all(field => field.access is :setting) {
+      previous = none
+      continue
+    }
+
+    is_next =
+      previous is some(last) and last.bank == register.bank and last.address + 1 == parts[0].address
+    if is_next and sizes[sizes.size - 1] + parts.size <= @link.max_burst {
+      sizes[sizes.size - 1] += parts.size
+    } else {
+      sizes.push(parts.size)
+    }
+
+    previous = parts.last()
+  }
+
+  sizes
+}
+
+// Returns how many entries come before the first that needs the bus and wasn't read by a finished
 // transfer. The last of the transfers failed.
 fn Bench.count_answered(self, registers: [Register], transfers: [Transfer]) -> Size {
   var unclaimed = 0
@@ -154,7 +227,7 @@ fn Bench.count_answered(self, registers: [Register], transfers: [Transfer]) -> S
   for at, register in registers {
     if @plain.fields_of(register).all(field => field.access is :setting) { continue }
     if unclaimed == 0 { return at }
-    unclaimed -= 1
+    unclaimed -= @plain.parts(register).size
   }
 
   panic("a read failed after it had read everything")
@@ -186,13 +259,30 @@ fn Bench.was_asked_for(self, effect: Effect, step: Step) -> Bool {
 fn Bench.run_cache(edit self, step: Step) -> Outcome {
   field = as_written(@field(step))
   listed = @listed(step)
+  entries = listed.map(register => {
+    if @plain.wide_of(register) is some(wide) { Entry.wide(wide) } else { Entry.register(register) }
+  })
+
+  wide_field = @wide_field(step)
   width = @plain.chip.width
   with Bus = edit @simulator {
     {
+      if wide_field is some(part) {
+        match step.action {
+          :get => return :answered([@cache.get_wide(part)])
+          :read => return :answered([@cache.read_wide(part.value)])
+          :set => @cache.set_wide(part, number_for(part, step))
+          else => @cache.write_wide(part.value, number_for(part, step))
+        }
+
+        return :answered([])
+      }
+
       match step.action {
         :get => return :answered([@cache.get(field)])
         :read => return :answered([@cache.read(field.register)])
-        :read_many => return :answered(@cache.read_many(listed))
+        :read_many if @plain.wide_values != [] => return :answered(@cache.read_entries(entries))
+        :read_many => return :answered(@cache.read_many(listed).map(word => u64(word)))
         :set => @cache.set(field, word_of(field.width, step.value))
         :clear => @cache.clear(field)
         :write => @cache.write(field.register, word_of(width, step.value))
@@ -206,7 +296,9 @@ fn Bench.run_cache(edit self, step: Step) -> Outcome {
       return match failure {
         Refusal(refusal) => :refused(refusal)
         BusFailed(_) => :bus_failed([])
-        ReadFailed(partial) => :bus_failed(partial.values)
+        ReadFailed(partial) => :bus_failed(partial.values.map(word => u64(word)))
+        EntriesFailed(partial) => :bus_failed(partial.values)
+        OutOfRange(_) => panic("a number that fits was refused")
       }
     }
   }
@@ -215,6 +307,7 @@ fn Bench.run_cache(edit self, step: Step) -> Outcome {
 }
 
 fn Bench.run_plain(edit self, step: Step) -> Outcome {
+  if @wide_field(step) is some(part) { return @run_plain_wide(part, step) }
   field = @field(step)
   fields = @plain.fields_of(field.register)
   others = fields.filter(other => other != field).map(other => other.access)
@@ -225,11 +318,10 @@ fn Bench.run_plain(edit self, step: Step) -> Outcome {
       }
 
       outcome = @read_plain([field.register])
-      return if outcome is :answered(words) {
-        :answered([value_in(field, words[0])])
-      } else {
-        outcome
-      }
+      :answered(words) = outcome else return outcome
+      is_part = @plain.wide_of(field.register) is not none
+      word = if is_part { @plain.simulator.peek(field.register) } else { u32(words[0]) }
+      return :answered([value_in(field, word)])
     }
     :read => return @read_plain([field.register])
     :read_many => return @read_plain(@listed(step))
@@ -255,10 +347,29 @@ fn Bench.run_plain(edit self, step: Step) -> Outcome {
   :answered([])
 }
 
+fn Bench.run_plain_wide(edit self, part: WideField, step: Step) -> Outcome {
+  first = part.value.registers[0]
+  all = @plain.bits_of(part.value)
+  bits = all[part.shift..part.shift + part.width]
+  if step.action is :get | :read {
+    if @is_asleep and all.any(bit => bit.access is not :setting) { return :refused(:asleep) }
+    return :answered([@plain.read_bits(bits)])
+  }
+
+  if bits.all(bit => bit.access is :status) { return :refused(:read_only(first)) }
+  needs_chip = first.is_ordered or all.any(bit => bit.access is :live)
+  if @is_asleep and needs_chip { return :refused(:asleep) }
+  @plain.write_bits(bits, number_for(part, step))
+  :answered([])
+}
+
 fn Bench.read_plain(edit self, registers: [Register]) -> Outcome {
   fields = registers.flat_map(register => @plain.fields_of(register))
   if @is_asleep and fields.any(field => field.access is not :setting) { return :refused(:asleep) }
-  :answered(registers.map(register => @plain.read(register)))
+  :answered(registers.map(register => {
+    wide = @plain.wide_of(register) else return u64(@plain.read(register))
+    @plain.read_bits(@plain.bits_of(wide))
+  }))
 }
 
 fn Bench.set_plain(edit self, field: Field, value: u32) -> Outcome {
@@ -317,25 +428,39 @@ fn Bench.expect_same_chips(self) {
   expect @simulator.is_all_locked()
 }
 
-// Returns what the transfers sent to described registers, whether or not it arrived.
+// Returns what the transfers sent to described registers, whether or not it arrived. It also checks
+// that no read or write cut a wide value.
 fn Bench.writes_in(edit self, transfers: [Transfer], has_failed: Bool) -> List<Write> {
   var writes = List<Write>()
   for at, transfer in transfers {
-    :write(address, words) = transfer else continue
-    is_done = not has_failed or at < transfers.size - 1
-    if address == invented.first_control { @bank = u16(words[0]) }
+    (:read(address, _) | :write(address, _)) = transfer
+    if transfer is :write(_, words) and address == invented.first_control { @bank = u16(words[0]) }
     if address >= invented.first_control { continue }
-    bank = @bank else @plain.chip.bank_selector?.default
-    for i, word in words {
-      register = @plain.chip.registers.first_where(register => {
-        register.address == address + i and (register.bank is none or register.bank == bank)
-      }) else panic("a write went to an address that wasn't described")
+    reached = List.filled_by(size_of(transfer), i => @register_at(address + i))
+    expect reached.all(register => @plain.parts(register).all(part => reached.has(part)))
 
-      writes.push(Write { register, word, is_alone: words.size == 1, is_done })
+    :write(_, words) = transfer else continue
+    is_done = not has_failed or at < transfers.size - 1
+    for i, register in reached {
+      parts = @plain.parts(register)
+      if register != parts[0] { continue }
+      writes.push(Write {
+        register: @plain.leader(register),
+        words: words[i..i + parts.size],
+        is_alone: reached == parts,
+        is_done,
+      })
     }
   }
 
   writes
+}
+
+fn Bench.register_at(self, address: Int) -> Register {
+  bank = @bank else @plain.chip.bank_selector?.default
+  @plain.chip.registers.first_where(register => {
+    register.address == address and (register.bank is none or register.bank == bank)
+  }) else panic("a transfer went to an address that wasn't described")
 }
 
 // A wake writes no default, and no call writes an ordered register unasked. The one exception is
@@ -345,7 +470,7 @@ fn Bench.expect_none_needless(self, writes: [Write], step: Step) {
     if step.action is not :wake and not register.is_ordered { continue }
     repairs = if @in_doubt.has(register) { 1 } else { 0 }
     allowed = match step.action {
-      :set | :clear | :write if register == @field(step).register => repairs + 1
+      :set | :clear | :write if register == @own(step) => repairs + 1
       :wake if @plain.differs_from_default(register) => 1
       :rewrite => 1
       else => repairs
@@ -356,20 +481,24 @@ fn Bench.expect_none_needless(self, writes: [Write], step: Step) {
 }
 
 // An ordered register is written alone and after the rest. If the call was to write it, it comes
-// last of all, and otherwise in the order of the description.
+// last of all, and otherwise in the order of the description. One with live bits is written alone.
 fn Bench.expect_order_kept(self, writes: [Write], step: Step) {
-  expect writes.all(write => write.is_alone or not write.register.is_ordered)
+  expect writes.all(write => write.is_alone or not @goes_at_once(write.register))
 
   var flushed = writes.map(write => write.register)
   if step.action is :set | :clear | :write {
-    own = @field(step).register
+    own = @own(step)
     last = flushed.pop()
-    expect last == own or (last is none and not own.is_ordered)
+    expect last == own or (last is none and not @goes_at_once(own))
   }
 
   rest = flushed.filter(register => not register.is_ordered)
   ordered = @plain.chip.registers.filter(register => register.is_ordered and flushed.has(register))
   expect flushed == rest + ordered
+}
+
+fn Bench.goes_at_once(self, register: Register) -> Bool {
+  register.is_ordered or @plain.fields_of(register).any(field => field.access is :live)
 }
 
 // Says exactly what a call sends to ordered registers, or sends until it fails. It pays the debts
@@ -382,7 +511,7 @@ fn Bench.expect_debts_paid(
   has_failed: Bool,
 ) {
   if step.action is :rewrite { @owe_repairs() }
-  own = if step.action is :set | :clear | :write { some(@field(step).register) } else { none }
+  own = if step.action is :set | :clear | :write { some(@own(step)) } else { none }
   due = @plain.chip.registers.filter(register => {
     @debts.get(register) is some(debt) and (debt is :repair or register != own)
   })
@@ -394,23 +523,24 @@ fn Bench.expect_debts_paid(
   expect sent.map(write => write.register) == expected
 
   for write in sent.first_items(due.size) {
-    expect before.has_settings_of(write.register, write.word)
+    expect before.has_settings_of(write.register, write.words)
     if write.is_done { _ = @debts.swap_remove(write.register) }
   }
 
   if sent.get(due.size) is some(write) {
-    expect @plain.resets(write.register, write.word)
-      or @plain.has_settings_of(write.register, write.word)
-    may_differ = not write.is_done or not before.has_settings_of(write.register, write.word)
+    expect @plain.resets(write.register, write.words[0])
+      or @plain.has_settings_of(write.register, write.words)
+    may_differ = not write.is_done or not before.has_settings_of(write.register, write.words)
     if may_differ and @plain.has_settings(write.register) { @debts[write.register] = :taking_back }
   }
 
   if not has_failed { @debts.clear() }
-  if writes.any(write => @plain.resets(write.register, write.word)) { @owe_repairs() }
+  if writes.any(write => @plain.resets(write.register, write.words[0])) { @owe_repairs() }
 }
 
 fn Bench.owe_repairs(edit self) {
   for register in @plain.chip.registers {
+    if register != @plain.leader(register) { continue }
     if register.is_ordered and @plain.has_settings(register) { @debts[register] = :repair }
   }
 }
@@ -425,7 +555,7 @@ fn Bench.finish(edit self) {
 }
 
 test "the cache agrees with a plain driver" (seed: Int, steps: List<Step>) {
-  var bench = Bench(seed)
+  var bench = Bench(seed, is_wide: each(false, true))
   for step in steps { bench.run(step) }
   bench.finish()
 }
@@ -453,10 +583,10 @@ fn Bench.ordered_picks(self) -> List<u8> {
 
 test "the cache agrees with a plain driver over long runs" {
   set_time_limit(120s)
-  mix = each(Mix.all)
+  (mix, is_wide) = (each(Mix.all), each(false, true))
   weights = Action.all.map(action => weight_of(mix, action))
   for seed in 0..60 {
-    var bench = Bench(seed), rng = random.stream(seed, 1)
+    var bench = Bench(seed, is_wide), rng = random.stream(seed, 1)
     ordered = bench.ordered_picks()
     for _ in 0..300 {
       action = Action.all[rng.weighted(weights) else panic("the weights are positive")]

@@ -1,13 +1,43 @@
 // A driver with no cache, which makes each write singly, on a simulated chip of its own. It's the
 // measure of the cache, so it uses none of the cache's code. Its chip never loses its settings.
 import ../bus { Bus }
-import ../regcache { Chip, Field, Register }
+import ../regcache { Chip, Field, Register, Wide }
 import ../simulator { Simulator }
 import ./invented { word_of }
 
-pub data Driver { chip: Chip, simulator: Simulator }
+pub data Driver { chip: Chip, wide_values: List<Wide>, simulator: Simulator }
+
+pub fn Driver.wide_of(self, register: Register) -> Wide? {
+  @wide_values.first_where(wide => wide.registers.has(register))
+}
+
+// Returns the registers that behave as one with this one.
+pub fn Driver.parts(self, register: Register) -> List<Register> {
+  if @wide_of(register) is some(wide) { wide.registers } else { [register] }
+}
+
+// Returns whichever of them was described first, which stands for them all.
+pub fn Driver.leader(self, register: Register) -> Register {
+  wide = @wide_of(register) else return register
+  @chip.registers.first_where(other => wide.registers.has(other)) else panic("they're described")
+}
+
+// Returns each of their bits as a field, from the least significant up.
+pub fn Driver.bits_of(self, wide: Wide) -> List<Field> {
+  is_rising = wide.order is :least_significant_first
+  registers = if is_rising { wide.registers } else { wide.registers.reversed() }
+  registers.flat_map(register => List.filled_by(@chip.width, shift => {
+    field =
+      @own_fields(register).first_where(field => field.shift <= shift < field.shift + field.width)
+    Field { register, shift, access: field?.access }
+  }))
+}
 
 pub fn Driver.fields_of(self, register: Register) -> List<Field> {
+  @parts(register).flat_map(part => @own_fields(part))
+}
+
+fn Driver.own_fields(self, register: Register) -> List<Field> {
   @chip.fields.filter(field => field.register == register)
 }
 
@@ -17,14 +47,31 @@ pub fn Driver.has_settings(self, register: Register) -> Bool {
   @fields_of(register).any(field => field.access is :setting)
 }
 
-// Whether the register's settings are those in the word.
-pub fn Driver.has_settings_of(self, register: Register, word: u32) -> Bool {
-  changed = @simulator.peek(register) ^ word
-  @fields_of(register).all(field => field.access is not :setting or value_in(field, changed) == 0)
+// Whether the settings of the register's parts are those in the words.
+pub fn Driver.has_settings_of(self, register: Register, words: [u32]) -> Bool {
+  parts = @parts(register)
+  every i, part in parts {
+    changed = @simulator.peek(part) ^ words[i]
+    @own_fields(part).all(field => field.access is not :setting or value_in(field, changed) == 0)
+  }
 }
 
 pub fn Driver.differs_from_default(self, register: Register) -> Bool {
-  not @has_settings_of(register, register.default)
+  not @has_settings_of(register, @parts(register).map(part => part.default))
+}
+
+// Returns the number in these bits of a wide value, which no read disturbs.
+pub fn Driver.read_bits(self, bits: [Field]) -> u64 {
+  var number: u64 = 0
+  for bit in bits.reversed() {
+    number = number * 2 + value_in(bit, @simulator.peek(bit.register))
+  }
+
+  number
+}
+
+pub fn Driver.write_bits(edit self, bits: [Field], number: u64) {
+  for i, bit in bits { @write(bit.register, @word_for(bit, u32((number >> i) % 2))) }
 }
 
 pub fn Driver.read(edit self, register: Register) -> u32 {
@@ -37,15 +84,14 @@ pub fn Driver.read(edit self, register: Register) -> u32 {
 // Returns the word that changes one field and leaves the rest as they are.
 pub fn Driver.word_for(self, changed: Field, value: u32) -> u32 {
   var word = value << changed.shift
-  for field in @fields_of(changed.register) {
-    if field == changed { continue }
+  for field in @own_fields(changed.register) {
     part = match field.access {
       :setting | :live => value_in(field, @simulator.peek(field.register))
       :clear_on_zero => word_of(field.width, u32.max_value())
       else => 0
     }
 
-    word += part << field.shift
+    word += (part << field.shift) & ~changed.mask()
   }
 
   word
