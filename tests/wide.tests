@@ -177,6 +177,26 @@ test "a failed write to an ordered value is replaced by a retry, or taken back w
   expect Bus.take_transfers() == [:write(0x10, if is_retried { [0x12, 0x34] } else { [0, 0] })]
 }
 
+test "a retry whose relock fails leaves the taking back owed, even through a part with no settings" {
+  (level, setting) = (output.registers[0], output.registers[1])
+  group = LockedGroup { key_address: 0x70, keys: [1], registers: output.registers }
+  fields = [Field { register: level, shift: 0, width: 8, access: :status }]
+  locked = Chip { ..chip, fields, locked_groups: [group] }
+  var cache = Cache.with_wide_values(locked, wide_values)
+  with Bus = Simulator(locked) {
+    Bus.fail_after(3)
+    expect cache.write_wide(output, 0x34) fails BusFailed {}
+    expect Bus.peek(setting) == 0x34
+
+    // The retry relocks, and sends the key, the old settings and the relock.
+    Bus.fail_after(5)
+    expect cache.write_wide(output, 0) fails BusFailed {}
+    expect Bus.take_transfers().last_items(2) == [:write(0x10, [0, 0]), :write(0x70, [0])]
+    cache.flush()
+    expect Bus.take_transfers().last_items(2) == [:write(0x10, [0, 0]), :write(0x70, [0])]
+  }
+}
+
 test "a part of a value is refused, and so is a number that can't be written" {
   var cache = new_cache()
   (low_x, low_limit) = (x.registers[0], limit.registers[1])
