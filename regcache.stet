@@ -8,13 +8,15 @@ pub module
 
 import ./bus { Bus }
 import ./core/bits { only_settings_are_stored, other_bits_do_nothing }
-import ./core/bursts { Span, is_among, is_covered, is_rising }
+import ./core/bursts { Span, are_in_order, is_among, is_covered, is_rising }
 import ./core/description { low_bits }
 import ./core/joins
-import ./core/layout { Layout, Slot }
+import ./core/layout {
+  Layout, Slot, burst_cuts_nothing, is_in_burst, stays_in_place, volatile_as_described,
+}
 import ./core/line { Cell, Line, with_effect }
 import ./core/numbers { from_signed, ones, to_signed }
-import ./core/wire { Wire, are_described, is_in_burst, is_same_chip }
+import ./core/wire { Wire, are_described, is_same_chip }
 
 // So every transfer is in the model that the other claims speak of.
 claim never uses Bus except [Line.read, Line.write]
@@ -104,6 +106,7 @@ pub unique type Cache {
   pub readonly is_asleep: Bool = false,
 }
   claim @wire.model().slots == @layout.slots and @wire.model().chip == @layout.chip
+  claim @wire.model().wide_values == @layout.wide_values
   claim @is_pending.size == @layout.slots.size and every at in @pending { at < @is_pending.size }
   claim @wanted.size == @layout.slots.size and @held.size == @layout.slots.size
   claim every at, slot in @layout.slots {
@@ -127,7 +130,8 @@ pub unique type Cache {
   claim every pub method {
     if @is_asleep and not old @is_asleep { @wanted == old @wanted }
   }
-  // Only `rewrite_all` and a reset begin a repair. `write` and `set` say so for themselves.
+  // Only `rewrite_all` and a reset begin a repair. The calls that can write one say so
+  // for themselves.
   claim every pub method except [rewrite_all, write, set, set_signed] {
     if @is_repairing { old @is_repairing }
   }
@@ -182,13 +186,26 @@ pub fn Cache.read(edit self, register: Register) -> u32 fails Refusal | BusFaile
   claim if not (old self).is_volatile(register) { Bus.read never called and Bus.write never called }
   claim if old @is_asleep { Bus.read never called and Bus.write never called }
 
-  @read_slot(@slot_of_whole(register))
+  at = @slot_of_whole(register)
+  proof volatile_as_described(@layout, at)
+  @read_slot(at)
 }
 
 // Returns a wide value's number, from the cache if every bit of it is a setting, and otherwise by
 // one transfer.
 pub fn Cache.read_wide(edit self, wide: Wide) -> u64 fails Refusal | BusFailed uses Bus {
-  @read_number(@slot_of_wide(wide))
+  claim if succeeds { @is_fresh_number(old self, wide, result) }
+  claim @had_no_effects_since(old self)
+  claim if succeeds or old @is_asleep { @is_tidy_since(old self) }
+  claim if fails Refusal(_) { identical(self, old self) }
+  claim @wanted == old @wanted
+  claim if not (old self).is_volatile(wide.registers[0]) {
+    Bus.read never called and Bus.write never called
+  }
+
+  claim if old @is_asleep { Bus.read never called and Bus.write never called }
+
+  @read_number(proof_only(wide), @slot_of_wide(wide))
 }
 
 // Reads registers in the order given. Those that need the bus are read in one burst wherever their
@@ -215,13 +232,21 @@ pub fn Cache.read_many(edit self, registers: [Register]) -> List<u32> fails Refu
   claim @wanted == old @wanted
   claim if old @is_asleep { Bus.read never called and Bus.write never called }
 
-  @read_slots(registers, registers.map(register => @slot_of_whole(register)))
+  slots = registers.map(register => @slot_of_whole(register))
+  prove @layout.are_slots_of(slots, registers) and @layout.lists_whole_values(slots)
+  @read_slots(registers, slots)
 }
 
 // Reads wide values and ordinary registers as `read_many` does, and returns a number for each. A
 // burst takes as many whole entries as fit.
 pub fn Cache.read_entries(edit self, entries: [Entry]) -> List<u64> fails Refusal | EntriesFailed
     uses Bus {
+  claim @read_no_more_than(old self, entries.flat_map(entry => entry.registers()))
+  claim if succeeds or old @is_asleep { @is_tidy_since(old self) }
+  claim if fails Refusal(_) { identical(self, old self) }
+  claim @wanted == old @wanted
+  claim if old @is_asleep { Bus.read never called and Bus.write never called }
+
   slots = @slots_of_entries(entries)
   words = @read_slots(
     slots.map(at => @layout.slots[at].register),
@@ -250,15 +275,28 @@ pub fn Cache.write(edit self, register: Register, value: u32) fails Refusal | Bu
   all = @layout.slots[at].bits.all()
   if value > all { fail Refusal.too_wide(value) }
   proof other_bits_do_nothing(@layout.slots[at].bits, @wanted[at], value)
+  prove @layout.slots[at].mask_from(all) == all and @layout.slots[at].word_from(value) == value
+  prove every other, slot in @layout.slots { (slot.register == register) == (other == at) }
   @change(at, all, value)
 }
 
 // Writes all of a wide value, as `write` does a register.
 pub fn Cache.write_wide(edit self, wide: Wide, number: u64) fails Refusal | OutOfRange | BusFailed
     uses Bus {
+  claim if succeeds {
+    @recorded_number_since(old self, wide, u64.max_value(), number)
+  }
+
+  claim @had_no_effects_since(old self) and @is_asleep == old @is_asleep
+  claim @sent_no_taking_back_since(old self, wide.registers[0])
+  claim if succeeds or old @is_asleep { @is_tidy_since(old self) }
+  claim if fails Refusal(_) or fails OutOfRange(_) { identical(self, old self) }
+  claim if fails { @wanted == old @wanted }
+  claim if old @is_asleep { Bus.read never called and Bus.write never called }
+
   at = @slot_of_wide(wide)
   if number > @layout.all_bits(at) { fail OutOfRange { number } }
-  @change(at, u64.max_value(), number)
+  @change_number(proof_only(wide), at, u64.max_value(), number)
 }
 
 // Returns one field, by reading its register. If that would clear another field, it's refused, so
@@ -275,7 +313,7 @@ pub fn Cache.get(edit self, field: Field) -> u32 fails Refusal | BusFailed uses 
   claim if fails Refusal(_) { identical(self, old self) }
   claim @wanted == old @wanted
   claim if succeeds and (old self).is_volatile(field.register) {
-    last Bus.read(address, _) returned :done and address == field.register.address
+    last Bus.read(address, _) returned :done and (old @layout).is_read_from(field.register, address)
   }
 
   claim if old @is_asleep { Bus.read never called and Bus.write never called }
@@ -285,6 +323,7 @@ pub fn Cache.get(edit self, field: Field) -> u32 fails Refusal | BusFailed uses 
     fail Refusal.would_lose_events(field)
   }
 
+  proof volatile_as_described(@layout, at)
   spec disturbed = @layout.slots[at].bits.disturbed_by_read()
   prove disturbed & field.mask() == disturbed & u32.max_value()
   field.extract(@read_slot(at))
@@ -321,7 +360,16 @@ pub fn Cache.set(edit self, field: Field, value: u32) fails Refusal | BusFailed 
     word,
   )
   slot = @layout.slots[at]
-  @change(at, slot.in_place(field.mask()), slot.in_place(value << field.shift))
+  (mask, number) = (slot.in_place(field.mask()), slot.in_place(value << field.shift))
+  proof layout.field_stays_in_place(@layout, at, field, value, mask, number, @wanted)
+  @change(at, mask, number)
+  prove every i in 0..@wanted.size { i == at or @wanted[i] == (old @wanted)[i] }
+  prove @wanted[at]
+    == if word & field.mask() & slot.bits.reset == 0 {
+      slot.bits.with_settings((old @wanted)[at], field.mask(), word)
+    } else {
+      (old @wanted)[at]
+    }
 }
 
 // Returns a field as `get` does, in two's complement.
@@ -332,20 +380,56 @@ pub fn Cache.get_signed(edit self, field: Field) -> Int fails Refusal | BusFaile
 // Writes a field as `set` does, in two's complement.
 pub fn Cache.set_signed(edit self, field: Field, number: Int) fails Refusal | OutOfRange | BusFailed
     uses Bus {
+  claim if fails Refusal(_) or fails OutOfRange(_) { identical(self, old self) }
+  claim if fails { @wanted == old @wanted }
+  claim if succeeds {
+    from_signed(number, field.width) returns value
+      and @recorded_since(old self, field.register, field.mask(), u32.wrap(value) <<% field.shift)
+  }
+
+  claim if from_signed(number, field.width) returns value {
+    word = u32.wrap(value) <<% field.shift
+    @heeded_any_reset_since(old self, field.register, word & field.mask(), is_done: succeeds)
+  }
+
   @set(field, u32(from_signed(number, field.width)))
 }
 
 // Returns one field of a wide value, by reading all of it.
 pub fn Cache.get_wide(edit self, field: WideField) -> u64 fails Refusal | BusFailed uses Bus {
-  field.extract(@read_number(@slot_of_wide_field(field)))
+  claim if succeeds {
+    any number: u64 {
+      @is_fresh_number(old self, field.value, number) and result == field.extract(number)
+    }
+  }
+
+  claim @had_no_effects_since(old self)
+  claim if succeeds or old @is_asleep { @is_tidy_since(old self) }
+  claim if fails Refusal(_) { identical(self, old self) }
+  claim @wanted == old @wanted
+  claim if old @is_asleep { Bus.read never called and Bus.write never called }
+
+  field.extract(@read_number(proof_only(field.value), @slot_of_wide_field(field)))
 }
 
 // Writes one field of a wide value, and keeps its other bits.
 pub fn Cache.set_wide(edit self, field: WideField, number: u64)
     fails Refusal | OutOfRange | BusFailed uses Bus {
+  claim if succeeds {
+    @recorded_number_since(old self, field.value, field.mask(), number <<% field.shift)
+  }
+
+  claim @kept_the_settings_outside(old self, field.value, field.mask())
+  claim @had_no_effects_since(old self) and @is_asleep == old @is_asleep
+  claim @sent_no_taking_back_since(old self, field.value.registers[0])
+  claim if succeeds or old @is_asleep { @is_tidy_since(old self) }
+  claim if fails Refusal(_) or fails OutOfRange(_) { identical(self, old self) }
+  claim if fails { @wanted == old @wanted }
+  claim if old @is_asleep { Bus.read never called and Bus.write never called }
+
   at = @slot_of_wide_field(field)
   if number > ones(field.width) { fail OutOfRange { number } }
-  @change(at, field.mask(), number << field.shift)
+  @change_number(proof_only(field.value), at, field.mask(), number << field.shift)
 }
 
 // Returns a field as `get_wide` does, in two's complement.
@@ -357,6 +441,9 @@ pub fn Cache.get_wide_signed(edit self, field: WideField) -> Int fails Refusal |
 // Writes a field as `set_wide` does, in two's complement.
 pub fn Cache.set_wide_signed(edit self, field: WideField, number: Int)
     fails Refusal | OutOfRange | BusFailed uses Bus {
+  claim @kept_the_settings_outside(old self, field.value, field.mask())
+  claim if fails Refusal(_) or fails OutOfRange(_) { identical(self, old self) }
+
   @set_wide(field, from_signed(number, field.width))
 }
 
@@ -507,19 +594,40 @@ inline fn Cache.slot_of_whole(self, register: Register) -> Size fails Refusal {
 }
 
 fn Cache.slot_of_wide(self, wide: Wide) -> Size fails Refusal {
+  claim if succeeds { @layout.is_first_of(result, wide) }
+
   @layout.find_wide(wide) else fail :not_described(wide.registers[0])
 }
 
 // Returns the slot of each of their registers.
 fn Cache.slots_of_entries(self, entries: [Entry]) -> List<Size> fails Refusal {
+  claim if succeeds { @layout.lists_whole_values(result) }
+  claim if succeeds {
+    @layout.are_slots_of(result, entries.flat_map(entry => entry.registers()))
+  }
+
   var slots = List<Size>()
-  for entry in entries {
+  for done, entry in entries {
+    invariant @layout.lists_whole_values(slots)
+    invariant @layout.are_slots_of(slots, entries[..done].flat_map(entry => entry.registers()))
+
     first = match entry {
       :register(register) => @slot_of_whole(register)
       :wide(wide) => @slot_of_wide(wide)
     }
 
-    for at in first..@layout.span(first).end { slots.push(at) }
+    spec earlier = slots
+    for at in first..@layout.span(first).end {
+      invariant slots.size == earlier.size + at - first and slots[..earlier.size] == earlier
+      invariant every i in earlier.size..slots.size { slots[i] == first + i - earlier.size }
+
+      slots.push(at)
+    }
+
+    proof layout.value_extends_list(@layout, earlier, slots, first)
+    prove entries[..done + 1].flat_map(its => its.registers())
+      == entries[..done].flat_map(its => its.registers()) + entry.registers()
+    prove @layout.are_slots_of(slots[earlier.size..], entry.registers())
   }
 
   slots
@@ -536,6 +644,8 @@ fn Cache.slot_of_field(self, field: Field) -> Size fails Refusal {
 }
 
 fn Cache.slot_of_wide_field(self, field: WideField) -> Size fails Refusal {
+  claim if succeeds { @layout.is_first_of(result, field.value) }
+
   at = @slot_of_wide(field.value)
   if not @layout.has_one_access(at, field.mask()) { fail :not_described(field.value.registers[0]) }
   at
@@ -558,20 +668,35 @@ fn Cache.read_slot(edit self, at: Size) -> u32 fails Refusal | BusFailed {
   spec slot = (old @layout).slots[at]
   claim if not slot.value.is_volatile { Bus.read never called and Bus.write never called }
   claim if succeeds and slot.value.is_volatile {
-    last Bus.read(address, _) returned :done and address == slot.register.address
+    last Bus.read(address, _) returned :done and address == slot.register.address - slot.offset
   }
 
   claim if old @is_asleep { Bus.read never called and Bus.write never called }
 
   prove @layout.find(slot.register) == at
+  proof volatile_as_described(@layout, at)
   if not @layout.slots[at].value.is_volatile { return @wanted[at] }
   @flush()
   words = @fetch(at)
   words[at - @layout.span(at).start]
 }
 
-// Returns the number of the wide value that starts at this slot.
-fn Cache.read_number(edit self, at: Size) -> u64 fails Refusal | BusFailed {
+// Returns the number of the wide value, which starts at this slot.
+fn Cache.read_number(edit self, wide: ProofOnly<Wide>, at: Size) -> u64 fails Refusal | BusFailed {
+  require at < @layout.slots.size
+  proved require @layout.is_first_of(at, wide)
+  claim if succeeds { @is_fresh_number(old self, wide, result) }
+  claim @had_no_effects_since(old self)
+  claim if succeeds or old @is_asleep { @is_tidy_since(old self) }
+  claim if fails Refusal(_) { identical(self, old self) }
+  claim @wanted == old @wanted
+  claim if not (old self).is_volatile(wide.registers[0]) {
+    Bus.read never called and Bus.write never called
+  }
+
+  claim if old @is_asleep { Bus.read never called and Bus.write never called }
+
+  proof volatile_as_described(@layout, at)
   if not @layout.slots[at].value.is_volatile { return @layout.join(at, @wanted[at..]) }
   @flush()
   words = @fetch(at)
@@ -581,6 +706,8 @@ fn Cache.read_number(edit self, at: Size) -> u64 fails Refusal | BusFailed {
 // `slots` are those of the registers, which list each wide value whole and in order.
 fn Cache.read_slots(edit self, registers: [Register], slots: [Size]) -> List<u32>
     fails Refusal | ReadFailed {
+  proved require @layout.are_slots_of(slots, registers) and @layout.lists_whole_values(slots)
+  claim @is_asleep == old @is_asleep and if @is_repairing { old @is_repairing }
   claim if succeeds {
     result.size == registers.size
       and (every i, register in registers { @is_fresh_answer(old self, register, result[i]) })
@@ -603,6 +730,10 @@ fn Cache.read_slots(edit self, registers: [Register], slots: [Size]) -> List<u32
   var values = slots.map(at => @wanted[at]), start = 0
   prove every i, register in registers { @layout.find(register) == slots[i] }
   is_volatile = slots.map(at => @layout.slots[at].value.is_volatile)
+  prove every i, register in registers { @is_volatile(register) == is_volatile[i] } by {
+    volatile_as_described(@layout, slots[i])
+  }
+
   if is_volatile.find(true) is some(first) {
     prove every slot in @layout.slots {
       not slot.value.is_volatile or values_for(slot.register, registers, values[..first]).is_empty()
@@ -612,11 +743,12 @@ fn Cache.read_slots(edit self, registers: [Register], slots: [Size]) -> List<u32
   }
 
   spec flushed = @wire.model()
-
+  proof layout.next_can_start_read(@layout, slots, 0)
   while start < slots.size {
     invariant 0 <= start <= slots.size and values.size == slots.size
     invariant is_same_chip(@wire.model(), flushed) and @wire.model().locks == flushed.locks
     invariant is_volatile.has(true) or identical(@wire, old @wire)
+    invariant @layout.can_start_read(slots, start)
     invariant @read_no_more_than(old self, registers[..start])
     invariant @lost_no_answer_since(old self, registers, values[..start])
     invariant every at in 0..@wanted.size {
@@ -634,6 +766,22 @@ fn Cache.read_slots(edit self, registers: [Register], slots: [Size]) -> List<u32
     end = if is_volatile[start] { @end_of_read(slots, start) } else { start + 1 }
     spec so_far = values[..start]
     if is_volatile[start] {
+      prove every i in start..end {
+        is_volatile[i]
+          and registers[i].bank == registers[start].bank
+          and registers[i].address == registers[start].address + i - start
+      }
+
+      prove are_described(@layout.slots, registers[start], end - start) by {
+        prove every address in registers[start].address..registers[start].address + end - start {
+          wire.has_register(@layout.slots, registers[start].bank, address)
+        } by {
+          prove @layout.slots[slots[start + address - registers[start].address]].register.address
+            == address
+        }
+      }
+
+      proof burst_cuts_nothing(@layout, slots[start], slots[end - 1], end - start)
       prove every i in start..end {
         is_in_burst(@layout.slots[slots[i]].register, registers[start], end - start)
       }
@@ -697,6 +845,7 @@ fn Cache.read_slots(edit self, registers: [Register], slots: [Size]) -> List<u32
       prove values[..end][..start] == so_far
     }
 
+    proof layout.next_can_start_read(@layout, slots, end)
     start = end
   }
 
@@ -705,8 +854,16 @@ fn Cache.read_slots(edit self, registers: [Register], slots: [Size]) -> List<u32
 
 // Returns where the burst ends that starts at this place in a list of slots to read.
 fn Cache.end_of_read(self, slots: [Size], start: Size) -> Size {
+  require start < slots.size
+  proved require @layout.lists_whole_values(slots) and @layout.can_start_read(slots, start)
+  proved require @layout.slots[slots[start]].value.is_volatile
+  claim @layout.can_read(slots, start, result)
+
+  proof layout.value_can_be_read(@layout, slots, start)
   var end = start + @layout.slots[slots[start]].value.size
   while end < slots.size {
+    invariant @layout.can_read(slots, start, end)
+
     next = @layout.slots[slots[end]]
     fits = end - start + next.value.size <= @link.max_burst
     if not (fits
@@ -715,6 +872,8 @@ fn Cache.end_of_read(self, slots: [Size], start: Size) -> Size {
       break
     }
 
+    proof layout.next_can_start_read(@layout, slots, end)
+    proof layout.value_can_be_read(@layout, slots, end)
     end += next.value.size
   }
 
@@ -728,28 +887,78 @@ fn Cache.end_of_read(self, slots: [Size], start: Size) -> Size {
 fn Cache.fetch(edit self, at: Size) -> Words fails BusFailed {
   require at < @layout.slots.size
   proved require not @is_asleep
-  claim @cells()[at].word == (old self).cells()[at].word
-  claim @cells()[at].writes == (old self).cells()[at].writes
+  spec own = (old @layout).slots[at]
   claim if fails { @wire.survives_power_cut() }
-  claim if succeeds { @wire.can_see((old @layout).slots[at].register) }
+  claim if succeeds { @wire.can_see(own.register) }
   claim if succeeds {
-    last Bus.read(address, _) returned :done and address == (old @layout).slots[at].register.address
+    last Bus.read(address, _) returned :done and address == own.register.address - own.offset
   }
 
   claim before Bus.read(_, _) { not old @is_asleep }
   claim before Bus.write(_, _) { not old @is_asleep }
   spec earlier = (old self).cells()[at]
-  spec asked = with_effect(earlier.effects, (old @layout).slots[at].bits.disturbed_by_read())
+  spec asked = with_effect(earlier.effects, own.bits.disturbed_by_read())
   claim @cells()[at].effects == asked or (fails and @cells()[at].effects == earlier.effects)
-  claim @cells()[at].answers
-    == if succeeds { earlier.answers + [result[0]] } else { earlier.answers }
-  claim every other in 0..@held.size { other == at or @cells()[other] == (old self).cells()[other] }
+  claim every i in 0..@held.size {
+    (cell, was) = (@cells()[i], (old self).cells()[i])
+    if @layout.has_part(at, i) {
+      cell.word == was.word
+        and cell.writes == was.writes
+        and (i == at or cell.effects == was.effects)
+        and cell.answers
+          == if succeeds { was.answers + [result[i - @layout.start_of(at)]] } else { was.answers }
+    } else {
+      cell == was
+    }
+  }
+
   claim @wire.model().locks == (old @wire).model().locks
 
   span = @layout.span(at)
+  proof layout.value_can_burst(@layout, at)
+  proof wire.burst_is_these_slots(@layout, span.start, span.end)
+  prove every i in span.start..span.end {
+    i == at or @layout.slots[i].bits.disturbed_by_read() == 0
+  } by {
+    bits.nothing_is_disturbed(@layout.slots[i].bits, 0, 0)
+  }
+
   var words: Words = [0; 64]
   @wire.read(@layout.slots[span.start].register, edit words[..span.size()])
   words
+}
+
+// The same as `change`, in the terms of the wide value that starts at this slot.
+fn Cache.change_number(edit self, wide: ProofOnly<Wide>, at: Size, mask: u64, number: u64)
+    fails Refusal | BusFailed {
+  require at < @layout.slots.size
+  proved require @layout.is_first_of(at, wide)
+  claim if succeeds { @recorded_number_since(old self, wide, mask, number) }
+  claim @kept_the_settings_outside(old self, wide, mask)
+  claim @had_no_effects_since(old self) and @is_asleep == old @is_asleep
+  claim if @is_repairing { old @is_repairing }
+  claim @sent_no_taking_back_since(old self, wide.registers[0])
+  claim if succeeds or old @is_asleep { @is_tidy_since(old self) }
+  claim if fails Refusal(_) { identical(self, old self) }
+  claim if fails { @wanted == old @wanted }
+  claim if old @is_asleep { Bus.read never called and Bus.write never called }
+
+  spec own = @layout.slots[at]
+  proof bits.nothing_is_disturbed(own.bits, own.mask_from(mask), own.word_from(number))
+  prove @layout.find(own.register) == at
+  prove own.disturbed_by(mask, number) == 0 and not own.is_reset_by(mask, number)
+  prove every i in at..@layout.end_of(at) {
+    @layout.slots[i].with_settings(@wanted[i], mask, number) == @layout.slots[i].bits.with_settings(
+      @wanted[i],
+      wide.word_at(i - at, @layout.chip.width, mask),
+      wide.word_at(i - at, @layout.chip.width, number),
+    )
+  } by {
+    layout.parts_are_as_described(@layout, i, wide, @wanted[i], mask, number)
+  }
+
+  @change(at, mask, number)
+  proof recording_keeps_the_rest(self, old self, wide, mask, number)
 }
 
 // Writes `number` to the bits in `mask` of the value that the slot is part of. If that fails, the
@@ -778,6 +987,9 @@ fn Cache.change(edit self, at: Size, mask: u64, number: u64) fails Refusal | Bus
     is_done: succeeds,
   )
   claim @sent_no_taking_back_since(old self, own.register)
+  claim own.is_reset_by(mask, number)
+    or (@is_asleep == old @is_asleep and (old @is_repairing or not @is_repairing))
+  claim own.disturbed_by(mask, number) != 0 or @had_no_effects_since(old self)
 
   slot = @layout.slots[at]
 
@@ -791,7 +1003,7 @@ fn Cache.change(edit self, at: Size, mask: u64, number: u64) fails Refusal | Bus
   prove @layout.find(slot.register) == at
   if slot.can_wait() and slot.bits.is_quiet(word) {
     prove slot.bits.disturbed_by_write(word) == 0
-    prove slot.word_from(number) & slot.mask_from(mask) & slot.bits.reset == 0
+    prove slot.disturbed_by(mask, number) == 0 and not slot.is_reset_by(mask, number)
     @record(at, mask, number)
     return
   }
@@ -811,7 +1023,7 @@ fn Cache.change_now(edit self, at: Size, mask: u64, number: u64) fails Refusal |
   // write replaces that, so that the chip doesn't see the old settings in between.
   slot = @layout.slots[at]
   is_replacing = slot.register.is_ordered and not @is_repairing
-  @send_pending(@link, except: if is_replacing { @layout.span(at).start } else { none })
+  @send_pending(@link, except: if is_replacing { at } else { none })
   @send_and_record(at, mask, number)
 }
 
@@ -820,7 +1032,7 @@ fn Cache.send_and_record(edit self, at: Size, mask: u64, number: u64) fails BusF
   spec own = (old @layout).slots[at]
   proved require @layout.slots[at].can_change_alone(mask)
   proved require not @is_asleep
-  proved require @is_settled(except: @layout.span(at).start) and not @is_repairing
+  proved require @is_settled(except: at) and not @is_repairing
   claim if succeeds {
     @is_locked_up()
       and if own.is_reset_by(mask, number) { @is_asleep_at_defaults() } else { @is_in_step() }
@@ -847,7 +1059,8 @@ fn Cache.send_and_record(edit self, at: Size, mask: u64, number: u64) fails BusF
     own.word_from(number) & own.mask_from(mask),
     is_done: succeeds,
   )
-  claim every i in (old @layout).span(at).start..(old @layout).span(at).end {
+  claim own.is_reset_by(mask, number) or not @is_asleep
+  claim every i in @layout.start_of(at)..@layout.end_of(at) {
     @cells()[i].writes <= (old self).cells()[i].writes + 1
   }
 
@@ -876,20 +1089,47 @@ fn Cache.send_and_record(edit self, at: Size, mask: u64, number: u64) fails BusF
 
 // Makes the settings in `mask` the wanted ones.
 fn Cache.record(edit self, at: Size, mask: u64, number: u64) {
+  require at < @layout.slots.size
+  claim @wanted.size == (old @wanted).size and every i, slot in @layout.slots {
+    @wanted[i]
+      == if @layout.has_part(at, i) {
+        slot.with_settings((old @wanted)[i], mask, number)
+      } else {
+        (old @wanted)[i]
+      }
+  }
+
   // The usual case is faster without a loop, which has to wait for the slot to learn its bounds.
   if not @layout.slots[at].value.is_wide() { return @record_part(at, mask, number) }
   span = @layout.span(at)
-  for i in span.start..span.end { @record_part(i, mask, number) }
+  for part in span.start..span.end {
+    invariant every i, slot in @layout.slots {
+      @wanted[i]
+        == if span.start <= i < part {
+          slot.with_settings((old @wanted)[i], mask, number)
+        } else {
+          (old @wanted)[i]
+        }
+    }
+
+    @record_part(part, mask, number)
+  }
 }
 
 fn Cache.record_part(edit self, at: Size, mask: u64, number: u64) {
+  require at < @layout.slots.size
+  claim @wanted == (old @wanted).with_item_at(
+    at,
+    @layout.slots[at].with_settings((old @wanted)[at], mask, number),
+  )
+
   slot = @layout.slots[at]
   word = slot.bits.quiet_word(slot.changing_word(mask, number, cached: @wanted[at], current: 0))
   @mark_pending(at)
   @wanted[at] = word
 }
 
-// `except` is the first slot of an ordered value to leave pending.
+// `except` is a slot of an ordered value to leave pending.
 fn Cache.send_pending(edit self, link: Link, except: Size? = none) fails BusFailed {
   proved require not @is_asleep
   proved require if except is some(at) { at < @held.size and not @layout.slots[at].can_wait() }
@@ -899,7 +1139,7 @@ fn Cache.send_pending(edit self, link: Link, except: Size? = none) fails BusFail
   claim @only_sent_settings_since(old self)
   claim if succeeds { @is_settled(except) }
   claim @is_repairing == (old @is_repairing and fails)
-  claim if except is some(at) { @cells()[at].writes == (old self).cells()[at].writes }
+  claim @spared_the_value_since(old self, except)
   claim if link.transfer_cost == 0 { @spared_the_settled_since(old self) }
 
   @drop_settled()
@@ -909,20 +1149,49 @@ fn Cache.send_pending(edit self, link: Link, except: Size? = none) fails BusFail
   }
 
   @pending.sort()
+  prove every at in @pending { @layout.slots[at].value.has_settings }
   planned = @plan_pending(link)
-  spec sent = @pending
+  prove every at in @pending { (old @held)[at] != @wanted[at] }
+  prove every at in 0..@held.size {
+    if @is_value_pending(at) { (old self).is_value_unsettled(at) }
+  } by {
+    prove every part in @pending {
+      if @layout.has_part(part, at) { (old self).is_value_unsettled(at) }
+    } by {
+      prove (old @held)[part] != (old @wanted)[part] and (old @layout).has_part(part, at)
+    }
+  }
+
+  prove every burst in planned {
+    @layout.can_burst(burst.start, burst.end) and @layout.slots[burst.start].value.has_settings
+  }
+
+  prove if link.transfer_cost == 0 {
+    every burst in planned {
+      every at in burst.start..burst.end { (old self).is_value_unsettled(at) }
+    }
+  }
+
   for done, burst in planned {
-    invariant if except is some(at) { @cells()[at].writes == (old self).cells()[at].writes }
+    invariant @spared_the_value_since(old self, except)
     invariant if link.transfer_cost == 0 { @spared_the_settled_since(old self) }
     invariant every at in 0..@held.size {
-      @held[at] == @wanted[at] or at == except or is_covered(at, planned[done..])
+      @held[at] == @wanted[at] or @is_part(at, except) or is_covered(at, planned[done..])
     }
 
     prove if link.transfer_cost == 0 {
-      every at in burst.start..burst.end { is_among(at, sent) and (old @held)[at] != @wanted[at] }
+      every at in burst.start..burst.end { (old self).is_value_unsettled(at) }
     }
 
-    if burst.start != except { @send_burst(burst) }
+    is_left = except is some(at) and burst.has(at)
+    prove every at in burst.start..burst.end { @is_part(at, except) == is_left } by {
+      layout.is_sent_alone(@layout, burst, except)
+    }
+
+    if is_left { continue }
+    spec before = @cells()
+    @send_burst(burst)
+    prove every at in 0..@held.size { burst.has(at) or @cells()[at].writes == before[at].writes }
   }
 
   @is_repairing = false
@@ -933,15 +1202,22 @@ fn Cache.send_pending(edit self, link: Link, except: Size? = none) fails BusFail
 fn Cache.plan_pending(self, link: Link) -> List<Span> {
   proved require is_rising(@pending)
   claim every at in @pending { is_covered(at, result) }
-  claim every burst in result {
-    burst.suits(@pending.map(at => @layout.span(at)), link)
-      and @layout.can_burst(burst.start, burst.end)
-  }
+  claim every burst in result { @suits(burst, link) }
 
   var planned = List<Span>(), values = List<Span>(), from = 0
   while from < @pending.size {
-    from = @gather_run(from, edit values)
+    invariant 0 <= from <= @pending.size
+    invariant every i in 0..from { is_covered(@pending[i], planned) }
+    invariant every burst in planned { @suits(burst, link) }
+
+    end = @gather_run(from, edit values)
+    spec earlier = planned
     bursts.plan(values, link, edit planned)
+    prove every burst in planned { earlier.has(burst) or @suits(burst, link) } by {
+      planned_burst_suits(self, values, burst, link)
+    }
+
+    from = end
   }
 
   if planned.size > 1 { planned.sort_by(burst => @turn_of(burst)) }
@@ -951,11 +1227,36 @@ fn Cache.plan_pending(self, link: Link) -> List<Span> {
 // Lists the values of the pending slots from `from` until they leave its run, and returns where
 // that is. A value is listed whole, however little of it has changed.
 fn Cache.gather_run(self, from: Size, edit values: List<Span>) -> Size {
+  require from < @pending.size
+  proved require is_rising(@pending)
+  claim from < result <= @pending.size
+  claim are_in_order(values) and @are_pending_in_one_run(values)
+  claim every i in from..result { is_covered(@pending[i], values) }
+
   values.clear()
   run = @layout.slots[@layout.span(@pending[from]).start].run
   for end in from..@pending.size {
+    invariant are_in_order(values)
+    invariant every value in values {
+      @is_pending_value(value) and @layout.slots[value.start].run == run
+    }
+
+    invariant every i in from..end { is_covered(@pending[i], values) }
+    invariant if end == from {
+      values.is_empty()
+    } else {
+      values.size > 0 and @layout.is_span_of(values[values.size - 1], @pending[end - 1])
+    }
+
     value = @layout.span(@pending[end])
     if @layout.slots[value.start].run != run { return end }
+    prove @layout.is_span_of(value, @pending[end])
+    prove if end > from {
+      values[values.size - 1] == value or values[values.size - 1].end <= value.start
+    } by {
+      layout.values_are_in_order(@layout, @pending[end - 1], @pending[end])
+    }
+
     if values.last() != value { values.push(value) }
   }
 
@@ -991,6 +1292,11 @@ fn Cache.send_burst(edit self, burst: Span) fails BusFailed {
   first = @layout.slots[burst.start]
   if not first.can_wait() {
     // A change of no bits sends the wanted settings, and keeps any live bits.
+    proof layout.can_send_settings(@layout, burst.start)
+    prove every at in burst.start..burst.end {
+      @layout.slots[at].with_settings(@wanted[at], 0, 0) == @wanted[at]
+    }
+
     @send_change(burst.start, mask: 0, number: 0)
     return
   }
@@ -1021,47 +1327,106 @@ fn Cache.send_change(edit self, at: Size, mask: u64, number: u64) fails BusFaile
   claim if fails { @wire.survives_power_cut() }
   claim before Bus.read(_, _) { not old @is_asleep }
   claim before Bus.write(_, _) { not old @is_asleep }
+  spec earlier = (old self).cells()[at]
+  spec asked = with_effect(earlier.effects, own.disturbed_by(mask, number))
+  claim @cells()[at].effects == asked or (fails and @cells()[at].effects == earlier.effects)
   spec is_reset = own.is_reset_by(mask, number)
   claim if fails and is_reset {
-    @cells()[at].effects == (old self).cells()[at].effects or @wire.model().knows_nothing()
+    @cells()[at].effects == earlier.effects or @wire.model().knows_nothing()
   }
 
   claim @is_repairing == old @is_repairing or (fails and is_reset)
-  claim every i, part in @layout.slots {
+  claim every i in 0..@held.size {
+    i == at or @cells()[i].effects == (old self).cells()[i].effects
+  }
+
+  claim every i in @layout.start_of(at)..@layout.end_of(at) {
     (cell, was) = (@cells()[i], (old self).cells()[i])
-    if @layout.span(at).has(i) {
-      asked = with_effect(
-        was.effects,
-        part.bits.disturbed_by_write(part.word_from(number)) & part.mask_from(mask),
-      )
-      (cell.effects == asked or (fails and cell.effects == was.effects))
-        and was.answers.size <= cell.answers.size
-        and (own.value.has_live_bits or cell.answers == was.answers)
-        and (fails or @held[i] == part.with_settings(@wanted[i], mask, number))
-        and @is_kept_unless_written_since(old self, i)
-        and cell.writes <= was.writes + 1
-    } else {
-      (@held[i] == (old @held)[i] and cell == was)
-        or (fails
-          and is_reset
-          and @cells()[at].writes > (old self).cells()[at].writes
-          and cell.effects == was.effects)
+    was.answers.size <= cell.answers.size
+      and (own.value.has_live_bits or cell.answers == was.answers)
+      and @is_kept_unless_written_since(old self, i)
+      and cell.writes <= was.writes + 1
+  }
+
+  claim if succeeds {
+    every i in @layout.start_of(at)..@layout.end_of(at) {
+      @held[i] == @layout.slots[i].with_settings(@wanted[i], mask, number)
     }
   }
 
+  claim every i in 0..@held.size {
+    @layout.has_part(at, i)
+      or (@held[i] == (old @held)[i] and @cells()[i] == (old self).cells()[i])
+      or (fails and is_reset and @cells()[at].writes > earlier.writes)
+  }
+
   span = @layout.span(at)
+  proof layout.value_can_burst(@layout, at)
   @wire.prepare_write(@layout.slots[span.start])
-  var words: Words = if @layout.must_read_to_change(at, mask) { @fetch(at) } else { [0; 64] }
+  must_read = @layout.must_read_to_change(at, mask)
+  prove not must_read or own.bits.disturbed_by_read() == 0 by {
+    bits.nothing_is_disturbed(own.bits, 0, 0)
+  }
+
+  var words: Words = if must_read { @fetch(at) } else { [0; 64] }
+  prove every i in 0..@held.size { @cells()[i].effects == (old self).cells()[i].effects }
   @layout.change_words(at, mask, number, cached: @wanted, edit words)
-  @mark_unknown(span.start, span.end)
-  proof wire.burst_is_these_slots(@layout, span.start, span.end)
-  @wire.write(@layout.slots[span.start].register, words[..span.size()]) catch failure {
+  sent = words[..span.size()]
+  prove every i in span.start..span.end {
+    @layout.slots[i].bits.disturbed_by_write(sent[i - span.start])
+      == if i == at { own.disturbed_by(mask, number) } else { 0 }
+  } by {
+    bits.nothing_is_disturbed(@layout.slots[i].bits, 0, sent[i - span.start])
+  }
+
+  @send_words(span, sent) catch failure {
+    prove @cells()[at].effects == asked and @cells()[at].writes > earlier.writes
+    prove every i in 0..@held.size {
+      i == at or @cells()[i].effects == (old self).cells()[i].effects
+    }
+
     if @layout.slots[at].is_reset_by(mask, number) { @assume_nothing() }
     fail failure
   }
+}
 
-  for i in span.start..span.end {
-    @held[i] = @layout.slots[i].bits.quiet_word(words[i - span.start])
+// Makes the transfer that gives these slots their words, so call `prepare_write` first.
+fn Cache.send_words(edit self, span: Span, words: [u32]) fails BusFailed {
+  proved require @layout.can_burst(span.start, span.end) and words.size == span.end - span.start
+  proved require not @is_asleep and @wire.can_see(@layout.slots[span.start].register)
+  proved require @wire.model().is_unlocked(@layout.slots[span.start].group)
+  claim if fails { @wire.survives_power_cut() }
+  claim before Bus.write(_, _) { not old @is_asleep }
+  claim @is_repairing == old @is_repairing and @wanted == old @wanted
+  claim every at in 0..@held.size {
+    span.has(at) or (@cells()[at] == (old self).cells()[at] and @held[at] == (old @held)[at])
+  }
+
+  claim every at in span.start..span.end {
+    (cell, was) = (@cells()[at], (old self).cells()[at])
+    (bits, word) = (@layout.slots[at].bits, words[at - span.start])
+    cell.answers == was.answers
+      and cell.writes == was.writes + 1
+      and cell.effects == with_effect(was.effects, bits.disturbed_by_write(word))
+      and (fails or @held[at] == bits.quiet_word(word))
+  }
+
+  @mark_unknown(span.start, span.end)
+  proof wire.burst_is_these_slots(@layout, span.start, span.end)
+  @wire.write(@layout.slots[span.start].register, words)
+  spec unknown = @held
+  for at in span.start..span.end {
+    invariant @held.size == unknown.size
+    invariant every i, slot in @layout.slots {
+      @held[i]
+        == if span.start <= i < at {
+          some(slot.bits.quiet_word(words[i - span.start]))
+        } else {
+          unknown[i]
+        }
+    }
+
+    @held[at] = @layout.slots[at].bits.quiet_word(words[at - span.start])
   }
 }
 
@@ -1105,12 +1470,9 @@ fn Cache.drop_settled(edit self) {
 
 // Only claims use the rest. They speak of the chip through the model in core/line.stet.
 
-// Whether the author described the register with a bit that's anything but a setting.
-pub spec fn Cache.is_volatile(self, register: Register) -> Bool {
-  claim result == (@layout.find(register) is some(at) and @layout.slots[at].bits.volatile() != 0)
-
-  @layout.chip.registers.has(register) and @layout.chip.is_volatile(register)
-}
+// Whether the author described the register, or another in its wide value, with a bit that's
+// anything but a setting.
+pub spec fn Cache.is_volatile(self, register: Register) -> Bool { @layout.is_volatile(register) }
 
 // Whether the bus has returned this value for the register since then, with its bank selected. If
 // the register isn't volatile, it has to be the wanted settings.
@@ -1124,10 +1486,93 @@ pub spec fn Cache.is_fresh_answer(self, earlier: Cache, register: Register, valu
     }
 }
 
+// Whether each of the wide value's registers has its part of the number: as the last thing that the
+// bus has returned for it since then, or as its wanted settings if the value isn't volatile.
+pub spec fn Cache.is_fresh_number(self, earlier: Cache, wide: Wide, number: u64) -> Bool {
+  earlier.wanted.size == @wanted.size
+    and @layout.find(wide.registers[0]) is some(first)
+    and @layout.is_first_of(first, wide)
+    and every at in first..first + wide.registers.size {
+      answers = @cells()[at].answers
+      all = @layout.slots[at].bits.all()
+      part = wide.word_at(at - first, @layout.chip.width, number) & all
+      if @is_volatile(wide.registers[0]) {
+        answers.size > earlier.cells()[at].answers.size and part == answers[answers.size - 1] & all
+      } else {
+        part == @wanted[at] & all
+      }
+    }
+}
+
+pub spec fn Entry.registers(self) -> [Register] {
+  match self {
+    :register(register) => [register]
+    :wide(wide) => wide.registers
+  }
+}
+
 spec fn Cache.cells(self) -> [Cell] { @wire.model().cells }
 
 spec fn Cache.is_settled(self, except: Size?) -> Bool {
-  every at in 0..@held.size { @held[at] == @wanted[at] or at == except }
+  every at in 0..@held.size { @held[at] == @wanted[at] or @is_part(at, except) }
+}
+
+// Whether the slot is in the same value as the other, if there is one.
+spec fn Cache.is_part(self, at: Int, other: Size?) -> Bool {
+  other is some(its) and @layout.has_part(its, at)
+}
+
+spec fn Cache.is_value_unsettled(self, at: Int) -> Bool {
+  opaque
+
+  any part in 0..@held.size { @layout.has_part(part, at) and @held[part] != @wanted[part] }
+}
+
+spec fn Cache.is_value_pending(self, at: Int) -> Bool {
+  any part in @pending { @layout.has_part(part, at) }
+}
+
+// It keeps to the link's limit, starts and ends with pending values, and bridges nothing if
+// transfers are free.
+spec fn Cache.suits(self, burst: Span, link: Link) -> Bool {
+  @layout.can_burst(burst.start, burst.end)
+    and burst.end - burst.start <= link.max_burst
+    and @is_value_pending(burst.start)
+    and @is_value_pending(burst.end - 1)
+    and (link.transfer_cost > 0 or every at in burst.start..burst.end { @is_value_pending(at) })
+}
+
+spec fn Cache.is_pending_value(self, value: Span) -> Bool {
+  any at in @pending { @layout.is_span_of(value, at) }
+}
+
+spec fn Cache.are_pending_in_one_run(self, values: [Span]) -> Bool {
+  every value in values {
+    @is_pending_value(value)
+      and @layout.slots[value.start].run == @layout.slots[values[0].start].run
+  }
+}
+
+proof fn planned_burst_suits(cache: Cache, values: [Span], burst: Span, link: Link) {
+  require cache.are_pending_in_one_run(values)
+  claim if burst.suits(values, link) { cache.suits(burst, link) }
+
+  spec checked = cache.layout
+  prove every value in values {
+    value.start < value.end <= checked.slots.size
+      and checked.start_of(value.start) == value.start
+      and checked.start_of(value.end - 1) == value.start
+      and checked.end_of(value.end - 1) == value.end
+      and every at in value.start..value.end { cache.is_value_pending(at) }
+  }
+
+  if burst.suits(values, link) { layout.runs_can_burst(checked, burst.start, burst.end) }
+}
+
+spec fn Cache.spared_the_value_since(self, earlier: Cache, slot: Size?) -> Bool {
+  @held.size == earlier.held.size and every at in 0..@held.size {
+    not @is_part(at, slot) or @cells()[at].writes == earlier.cells()[at].writes
+  }
 }
 
 // Whether the chip is sure to have every setting that the driver wants.
@@ -1151,7 +1596,7 @@ pub spec fn Cache.only_sent_settings_since(self, earlier: Cache) -> Bool {
 
 spec fn Cache.spared_the_settled_since(self, earlier: Cache) -> Bool {
   @held.size == earlier.held.size and every at in 0..@held.size {
-    earlier.held[at] != earlier.wanted[at] or @cells()[at].writes == earlier.cells()[at].writes
+    earlier.is_value_unsettled(at) or @cells()[at].writes == earlier.cells()[at].writes
   }
 }
 
@@ -1190,9 +1635,75 @@ spec fn Cache.recorded_change_since(
 
   earlier.wanted.size == @wanted.size and every i, slot in @layout.slots {
     was = earlier.wanted[i]
-    is_stored = @layout.span(at).has(i) and not @layout.slots[at].is_reset_by(mask, number)
+    is_stored = @layout.has_part(at, i) and not @layout.slots[at].is_reset_by(mask, number)
     @wanted[i] == if is_stored { slot.with_settings(was, mask, number) } else { was }
   }
+}
+
+// Whether the wide value's settings in the mask now come from the number, and all others are as
+// earlier.
+pub spec fn Cache.recorded_number_since(
+  self,
+  earlier: Cache,
+  wide: Wide,
+  mask: u64,
+  number: u64,
+) -> Bool {
+  earlier.wanted.size == @wanted.size
+    and @layout.find(wide.registers[0]) is some(first)
+    and @layout.is_first_of(first, wide)
+    and every at, slot in @layout.slots {
+      was = earlier.wanted[at]
+      @wanted[at]
+        == if first <= at < first + wide.registers.size {
+          width = @layout.chip.width
+          slot.bits.with_settings(
+            was,
+            wide.word_at(at - first, width, mask),
+            wide.word_at(at - first, width, number),
+          )
+        } else {
+          was
+        }
+    }
+}
+
+// Whether each bit of the wanted settings that has changed since then is one of the wide value's,
+// and is in the mask.
+pub spec fn Cache.kept_the_settings_outside(self, earlier: Cache, wide: Wide, mask: u64) -> Bool {
+  earlier.wanted.size == @wanted.size and every at in 0..@wanted.size {
+    @wanted[at] == earlier.wanted[at]
+      or (@wanted[at] ^ earlier.wanted[at]) & ~@layout.bits_among(at, wide, mask) == 0
+  }
+}
+
+proof fn recording_keeps_the_rest(now: Cache, earlier: Cache, wide: Wide, mask: u64, number: u64) {
+  require now.recorded_number_since(earlier, wide, mask, number)
+  claim now.kept_the_settings_outside(earlier, wide, mask)
+
+  if now.layout.find(wide.registers[0]) is some(first) {
+    spec width = now.layout.chip.width
+    prove every at, slot in now.layout.slots {
+      now.wanted[at] == earlier.wanted[at]
+        or (now.wanted[at] ^ earlier.wanted[at]) & ~now.layout.bits_among(at, wide, mask) == 0
+    } by {
+      if first <= at < first + wide.registers.size {
+        prove slot.offset == at - first and wide.registers[at - first] == slot.register
+        prove now.layout.bits_among(at, wide, mask) == wide.word_at(at - first, width, mask)
+        bits.only_the_mask_is_stored(
+          slot.bits,
+          earlier.wanted[at],
+          wide.word_at(at - first, width, mask),
+          wide.word_at(at - first, width, number),
+        )
+      }
+    }
+  }
+}
+
+pub spec fn Cache.had_no_effects_since(self, earlier: Cache) -> Bool {
+  earlier.wanted.size == @wanted.size
+    and every at in 0..@wanted.size { @cells()[at].effects == earlier.cells()[at].effects }
 }
 
 // Whether the only side effects since then are those that `value` has on the register's bits in the
@@ -1232,11 +1743,14 @@ pub spec fn Cache.heeded_any_reset_since(
   not (is_reset and was_sent) or @wire.model().knows_nothing()
 }
 
-// Whether an ordered register has had no write since then but the call's own, unless in a repair.
+// Whether an ordered register, and any other in its wide value, has had no write since then but the
+// call's own, unless in a repair.
 pub spec fn Cache.sent_no_taking_back_since(self, earlier: Cache, register: Register) -> Bool {
   earlier.wanted.size == @wanted.size and every at, slot in @layout.slots {
     if slot.register == register and register.is_ordered and not earlier.is_repairing {
-      @cells()[at].writes <= earlier.cells()[at].writes + 1
+      every part in @layout.start_of(at)..@layout.end_of(at) {
+        @cells()[part].writes <= earlier.cells()[part].writes + 1
+      }
     }
   }
 }
@@ -1339,9 +1853,11 @@ pub spec fn Cache.is_asleep_at_defaults(self) -> Bool {
   @is_asleep and every at, slot in @layout.slots { @held[at] == slot.default_word() }
 }
 
-// Whether no register whose wanted settings are its defaults has been written since then.
+// Whether no value whose wanted settings are all its defaults has been written since then.
 pub spec fn Cache.wrote_no_default_since(self, earlier: Cache) -> Bool {
-  earlier.wanted.size == @wanted.size and every at, slot in @layout.slots {
-    @wanted[at] != slot.default_word() or @cells()[at].writes == earlier.cells()[at].writes
+  earlier.wanted.size == @wanted.size and every at in 0..@wanted.size {
+    @cells()[at].writes == earlier.cells()[at].writes or any part, slot in @layout.slots {
+      @layout.has_part(part, at) and @wanted[part] != slot.default_word()
+    }
   }
 }

@@ -16,6 +16,8 @@ pub data Span { start: Size, end: Size }
 
 pub fn Span.size(self) -> Int { @end - @start }
 
+pub fn Span.has(self, at: Int) -> Bool { @start <= at < @end }
+
 // The cheapest way to cover the values from one of them on. Of two plans that cost the same, the
 // one that writes fewer registers is better.
 data Plan { cost: i128, written: Int, first_burst_last: Size }
@@ -119,8 +121,6 @@ pub spec fn are_in_order(values: [Span]) -> Bool {
     values[j].start < values[j].end and every i in 0..j { values[i].end <= values[j].start }
   }
 }
-
-pub spec fn Span.has(self, at: Int) -> Bool { @start <= at < @end }
 
 pub spec fn is_covered(position: Int, spans: [Span]) -> Bool {
   any span in spans { span.start <= position < span.end }

@@ -180,6 +180,12 @@ pub spec fn Chip.is_volatile(self, register: Register) -> Bool {
   any access: Access { access != :setting and @bits_having(register, access) != 0 }
 }
 
+// Returns the bits of the number that go in the register at this position, with others above them.
+pub spec fn Wide.word_at(self, position: Size, width: Width, number: u64) -> u32 {
+  shift = @shift_of(position, width)
+  if 0 <= shift < 64 { u32.wrap(number >> shift) } else { 0 }
+}
+
 // Whether one transfer could reach both.
 pub spec fn Register.overlaps(self, other: Register) -> Bool {
   @address == other.address and (@bank is none or other.bank is none or @bank == other.bank)

@@ -1,4 +1,6 @@
 // Checks a chip's description, and gives each register a numbered slot.
+part values
+
 import ./bits { Bits }
 import ./bursts { BurstSize, Span }
 import ./description {
@@ -63,11 +65,16 @@ pub fn Slot.mask_from(self, mask: u64) -> u32 { @word_from(mask) & @bits.all() }
 pub fn Slot.word_from(self, number: u64) -> u32 { u32.wrap(number >> @shift) }
 
 // Returns a word's bits, where they are in its value's number.
-pub fn Slot.in_place(self, word: u32) -> u64 { u64(word & @bits.all()) << @shift }
+pub fn Slot.in_place(self, word: u32) -> u64 { u64(word & @bits.all()) <<% @shift }
 
 // Returns its word for a change to the bits in `mask` of its value.
 pub fn Slot.changing_word(self, mask: u64, number: u64, cached: u32, current: u32) -> u32 {
-  @bits.changing_word(@mask_from(mask), @word_from(number), cached, current)
+  claim @is_changed_by(result, cached, mask, number)
+
+  (own_mask, value) = (@mask_from(mask), @word_from(number))
+  word = @bits.changing_word(own_mask, value, cached, current)
+  proof bits.resets_only_if_asked(@bits, own_mask, value, cached, current)
+  word
 }
 
 pub fn Slot.is_written_by(self, mask: u64) -> Bool { @mask_from(mask) & @bits.writable() != 0 }
@@ -99,6 +106,10 @@ pub type Layout {
   }
   claim every slot in @slots { slot.is_as_described(@chip) }
   claim every at in 0..@slots.size { is_in_run(@slots, at) }
+  // The slots make whole values, and the wide ones are those that the author joined.
+  claim @width == @chip.width
+  claim are_whole_values(@slots)
+  claim are_joined_as(@slots, @wide_values, @width)
 
 // A layout that's still being worked out.
 type Draft { slots: List<Slot>, by_address: Map<Int, Size> }
@@ -120,13 +131,9 @@ pub fn Layout.new(
   var slots = take draft.slots
   sort_by_rank(edit slots, described_at: draft.by_address)
   number_runs(edit slots)
-  Layout {
-    by_address: index_of(slots),
-    slots,
-    width: chip.width,
-    wide_values,
-    chip: proof_only(chip),
-  }
+  by_address = index_of(slots)
+  check_values(slots, by_address, wide_values, chip.width)
+  Layout { by_address, slots, width: chip.width, wide_values, chip: proof_only(chip) }
 }
 
 // Returns the register's slot, if the chip was described with exactly this register.
@@ -140,6 +147,8 @@ pub fn Layout.find(self, register: Register) -> Size? {
 
 // Returns the first slot of a wide value, if the cache was given exactly this one.
 pub fn Layout.find_wide(self, wide: Wide) -> Size? {
+  claim if result is some(at) { @is_first_of(at, wide) }
+
   at = try @find(wide.registers[0])
   if is_wide_at(@slots, at, wide, @width) { at } else { none }
 }
@@ -157,6 +166,8 @@ fn is_wide_at(slots: [Slot], at: Size, wide: Wide, width: Width) -> Bool {
 
 // Returns where the value is that this slot is part of.
 pub fn Layout.span(self, at: Size) -> Span {
+  require at < @slots.size
+
   start = at - @slots[at].offset
   Span { start, end: start + @slots[at].value.size }
 }
@@ -178,8 +189,32 @@ pub fn Layout.has_one_access(self, at: Size, mask: u64) -> Bool {
 
 // Returns the number that a wide value's words make.
 pub fn Layout.join(self, at: Size, words: [u32]) -> u64 {
+  require at < @slots.size and @slots[at].value.size <= words.size
+  claim every i in @start_of(at)..@end_of(at) {
+    @slots[i].mask_from(result) == words[i - @start_of(at)] & @slots[i].bits.all()
+  }
+
+  span = @span(at)
   var number: u64 = 0
-  for i, part in @parts(at) { number |= part.in_place(words[i]) }
+  for done in span.start..span.end {
+    invariant every i in span.start..span.end {
+      @slots[i].mask_from(number)
+        == if i < done { words[i - span.start] & @slots[i].bits.all() } else { 0 }
+    }
+
+    part = @slots[done].in_place(words[done - span.start])
+    proof stays_in_place(self, done, words[done - span.start])
+    prove every i in span.start..span.end {
+      @slots[i].mask_from(number | part)
+        == if i <= done { words[i - span.start] & @slots[i].bits.all() } else { 0 }
+    } by {
+      masks_add_up(@slots[i], number, part)
+      cases i == done
+    }
+
+    number |= part
+  }
+
   number
 }
 
@@ -197,7 +232,16 @@ pub fn Layout.numbers(self, listed: [Size], words: [u32]) -> List<u64> {
 
 // Whether the slot's value has to be read before the bits in the mask are changed.
 pub fn Layout.must_read_to_change(self, at: Size, mask: u64) -> Bool {
-  @parts(at).any(part => part.bits.must_read_to_change(part.mask_from(mask)))
+  require at < @slots.size
+  claim if result { @slots[at].value.has_live_bits }
+  claim if result and not @slots[at].value.is_wide() {
+    @slots[at].bits.must_read_to_change(@slots[at].mask_from(mask))
+  }
+
+  span = @span(at)
+  any i in span.start..span.end {
+    @slots[i].bits.must_read_to_change(@slots[i].mask_from(mask))
+  }
 }
 
 // Turns the words that were read from the slot's value into those that change the bits in `mask`.
@@ -210,9 +254,19 @@ pub fn Layout.change_words(
   cached: [u32],
   edit words: [u32],
 ) {
-  start = @span(at).start
-  for i, part in @parts(at) {
-    words[i] = part.changing_word(mask, number, cached[start + i], words[i])
+  require at < @slots.size and cached.size == @slots.size and @slots[at].value.size <= words.size
+  claim every i in @start_of(at)..@end_of(at) {
+    @slots[i].is_changed_by(words[i - @start_of(at)], cached[i], mask, number)
+  }
+
+  span = @span(at)
+  for done in span.start..span.end {
+    invariant every i in span.start..done {
+      @slots[i].is_changed_by(words[i - span.start], cached[i], mask, number)
+    }
+
+    current = words[done - span.start]
+    words[done - span.start] = @slots[done].changing_word(mask, number, cached[done], current)
   }
 }
 
@@ -393,15 +447,29 @@ fn could_open_by_accident(group: LockedGroup, groups: [LockedGroup]) -> Bool {
 fn Draft.assign_values(edit self, wide_values: [Wide], width: Width, max_burst: BurstSize)
     fails Mistake | BadJoin {
   claim have_same_descriptions(@slots, old @slots)
+  claim if succeeds {
+    every slot in @slots { slot.is_alone_or_among(wide_values) }
+  }
 
-  for at in 0..@slots.size { @slots[at].value = Value.of_parts(@slots[at..at + 1]) }
+  for at in 0..@slots.size {
+    invariant have_same_descriptions(@slots, old @slots)
+    invariant every i in 0..at { not @slots[i].value.is_wide() }
+
+    @slots[at].value = Value.of_parts(@slots[at..at + 1])
+  }
 
   for wide in wide_values {
-    places = wide.registers.map(register => @slot_of(register))
-    parts = places.map(at => @slots[at])
+    invariant have_same_descriptions(@slots, old @slots)
+    invariant every slot in @slots { slot.is_alone_or_among(wide_values) }
+
+    parts = wide.registers.map(register => @slots[@slot_of(register)])
     check_join(parts, width, max_burst)
     value = Value.of_parts(parts)
-    for i, at in places {
+    for i, register in wide.registers {
+      invariant have_same_descriptions(@slots, old @slots)
+      invariant every slot in @slots { slot.is_alone_or_among(wide_values) }
+
+      at = @slot_of(register)
       @slots[at].value = value
       @slots[at].offset = u8(i)
       @slots[at].shift = u8(wide.shift_of(i, width))
@@ -419,6 +487,7 @@ fn sort_by_rank(edit slots: List<Slot>, described_at: Map<Int, Size>) {
 
 fn number_runs(edit slots: List<Slot>) {
   claim have_same_descriptions(slots, old slots)
+  claim every at, slot in slots { slot.value == (old slots)[at].value }
   claim every at in 0..slots.size { is_in_run(slots, at) }
 
   for at in 0..slots.size {
@@ -457,15 +526,47 @@ pub spec fn Slot.with_settings(self, word: u32, mask: u64, number: u64) -> u32 {
 // Whether it has settings beside live bits, so that it has to be read before they're sent.
 pub spec fn Slot.is_read_to_restore(self) -> Bool { @value.has_settings and @value.has_live_bits }
 
-// Whether one burst may write these slots.
+// Whether the word makes this change to the register, which has the settings in `cached`.
+pub spec fn Slot.is_changed_by(self, word: u32, cached: u32, mask: u64, number: u64) -> Bool {
+  @bits.quiet_word(word) == @with_settings(@bits.quiet_word(cached), mask, number)
+    and (word & @bits.reset != 0) == @is_reset_by(mask, number)
+    and if @can_change_alone(mask) {
+      @bits.disturbed_by_write(word) == @disturbed_by(mask, number)
+    }
+}
+
+pub spec fn Slot.disturbed_by(self, mask: u64, number: u64) -> u32 {
+  @bits.disturbed_by_write(@word_from(number)) & @mask_from(mask)
+}
+
+// Whether one burst may write these slots. They're whole values, and just one unless they can wait.
 pub spec fn Layout.can_burst(self, start: Size, end: Size) -> Bool {
   start < end <= @slots.size
-    and every at in start + 1..end { @slots[at].is_further_on(@slots[start], at - start) }
+    and @start_of(start) == start
+    and @end_of(end - 1) == end
+    and every at in start..end {
+      @slots[at].is_beside(@slots[start], at - start)
+        and (@end_of(start) == end or @slots[at].can_wait())
+    }
 }
 
 pub proof fn runs_can_burst(layout: Layout, start: Size, end: Size) {
-  require start < end <= layout.slots.size, layout.slots[start].run == layout.slots[end - 1].run
+  require start < end <= layout.slots.size
+  require layout.start_of(start) == start and layout.end_of(end - 1) == end
+  require layout.slots[start].run == layout.slots[layout.start_of(end - 1)].run
   claim layout.can_burst(start, end)
+
+  spec last = layout.start_of(end - 1)
+  prove start <= last and layout.end_of(last) == end
+  prove is_in_run(layout.slots, last) and is_in_run(layout.slots, start)
+  prove every at in start + 1..last + 1 {
+    layout.slots[at].is_further_on(layout.slots[start], at - start)
+  }
+
+  prove every at in last..end {
+    layout.slots[at].is_beside(layout.slots[last], at - last)
+      and layout.slots[at].can_wait() == layout.slots[last].can_wait()
+  }
 }
 
 pub spec fn Slot.is_as_described(self, chip: Chip) -> Bool {
@@ -498,11 +599,7 @@ spec fn is_in_run(slots: [Slot], at: Int) -> Bool {
 }
 
 pub spec fn Slot.is_further_on(self, first: Slot, distance: Int) -> Bool {
-  @can_wait()
-    and first.can_wait()
-    and @group == first.group
-    and @register.bank == first.register.bank
-    and @register.address == first.register.address + distance
+  @can_wait() and first.can_wait() and @is_beside(first, distance)
 }
 
 pub spec fn are_apart(slots: [Slot]) -> Bool {

@@ -2,7 +2,7 @@
 // sure to have done to the chip, and what they may have done. The model is never built or run.
 import ../bus { Bus }
 import ./bits { Bits }
-import ./description { Chip, Register }
+import ./description { Chip, Register, Wide }
 import ./layout { Layout, Slot }
 
 pub type Line { pub readonly model: ProofOnly<Model> }
@@ -11,6 +11,7 @@ pub type Line { pub readonly model: ProofOnly<Model> }
 // There's a cell for each slot, and a lock for each group. `bank` is none if it isn't known.
 pub spec data Model {
   chip: Chip,
+  wide_values: List<Wide>,
   slots: List<Slot>,
   bank: u32?,
   cells: List<Cell>,
@@ -46,6 +47,7 @@ pub fn Line.new(checked: Layout) -> Line {
 // Returns whether the transfer finished.
 pub fn Line.write(edit self, address: u32, values: [u32]) -> Bool {
   proved require every i, value in values { @model.may_write(address + i, value) }
+  proved require @model.cuts_no_value(address, values.size)
 
   // The model counts a write's side effects, which a locked register would ignore.
   proved require every slot in @model.slots {
@@ -66,6 +68,7 @@ pub fn Line.write(edit self, address: u32, values: [u32]) -> Bool {
 // Returns whether the transfer finished.
 pub fn Line.read(edit self, address: u32, edit values: [u32]) -> Bool {
   proved require every i in 0..values.size { @model.is_described(address + i) }
+  proved require @model.cuts_no_value(address, values.size)
   claim @model == (old @model).after_read(address, values, result)
   claim Bus.read.calls.size == 1 and Bus.write never called
   claim every Bus.read(from, received) returned answer {
@@ -87,6 +90,7 @@ pub fn Line.begin_unlock(edit self, number: Size) { @model = proof_only(@model.o
 pub spec fn blank_model(checked: Layout) -> Model {
   Model {
     chip: checked.chip,
+    wide_values: checked.wide_values,
     slots: checked.slots,
     bank: none,
     cells: checked.slots.map(_ => Cell { word: none, writes: 0, effects: [], answers: [] }),
@@ -223,6 +227,15 @@ pub spec fn Model.can_see(self, register: Register) -> Bool {
 
 pub spec fn Model.may_reach(self, register: Register, address: u32, size: Int) -> Bool {
   0 <= register.address - address < size and (@bank is none or @can_see(register))
+}
+
+// Whether a transfer reaches all of each wide value's registers, or none of them.
+pub spec fn Model.cuts_no_value(self, address: u32, size: Int) -> Bool {
+  every wide in @wide_values {
+    every part in wide.registers {
+      @may_reach(part, address, size) == @may_reach(wide.registers[0], address, size)
+    }
+  }
 }
 
 // Whether the registers of this group, or of no group, are sure to take a write.

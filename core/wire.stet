@@ -1,7 +1,7 @@
 // Makes the transfers, selects their banks and works the locks.
 import ../bus { Bus }
 import ./description { BankSelector, Chip, LockedGroup, Register }
-import ./layout { Layout, Slot, are_apart }
+import ./layout { Layout, Slot, are_apart, cuts_nothing, has_every_part, is_in_burst }
 import ./line { Line, Model, with_effect }
 
 // A transfer didn't finish, so any part of it may have arrived.
@@ -24,6 +24,7 @@ pub type Wire {
 }
   claim @selector == @line.model.chip.bank_selector and @groups == @line.model.chip.locked_groups
   claim is_unambiguous(@line.model.chip, @line.model.slots)
+  claim has_every_part(@line.model.slots, @line.model.wide_values)
   // What the wire believes follows from its transfers.
   claim if @bank is some(number) { @line.model.bank == u32(number) }
   claim @line.model.is_unlocked(@unlocked)
@@ -36,6 +37,7 @@ pub fn Wire.new(chip: Chip, checked: Layout) -> Wire {
   proved require chip == checked.chip
   claim result.model() == line.blank_model(checked).powered_up()
 
+  proof layout.parts_have_slots(checked)
   Wire {
     line: Line(checked),
     selector: chip.bank_selector,
@@ -69,6 +71,7 @@ pub fn Wire.can_see(self, register: Register) -> Bool {
 
 pub fn Wire.read(edit self, first: Register, edit values: [u32]) fails BusFailed {
   proved require are_described(@model().slots, first, values.size)
+  proved require cuts_nothing(@model().wide_values, first, values.size)
   claim before Bus.read(address, _) { address == first.address }
   claim before Bus.write(_, words) { words.size == 1 }
   claim if succeeds {
@@ -99,6 +102,7 @@ pub fn Wire.read(edit self, first: Register, edit values: [u32]) fails BusFailed
 
   @select(first.bank)
   proof misses_the_controls(@model(), first, values.size)
+  proof reaches_whole_values(@model(), first, values.size)
   is_done = @line.read(first.address, edit values)
   @check(is_done)
 }
@@ -106,6 +110,7 @@ pub fn Wire.read(edit self, first: Register, edit values: [u32]) fails BusFailed
 // Makes a single transfer, so call `prepare_write` first.
 pub fn Wire.write(edit self, first: Register, values: [u32]) fails BusFailed {
   proved require are_described(@model().slots, first, values.size) and @can_see(first)
+  proved require cuts_nothing(@model().wide_values, first, values.size)
   proved require every slot in @model().slots {
     if is_in_burst(slot.register, first, values.size) { @model().is_unlocked(slot.group) }
   }
@@ -129,6 +134,7 @@ pub fn Wire.write(edit self, first: Register, values: [u32]) fails BusFailed {
   claim if fails { @survives_power_cut() }
 
   proof misses_the_controls(@model(), first, values.size)
+  proof reaches_whole_values(@model(), first, values.size)
   is_done = @line.write(first.address, values)
   @check(is_done)
 }
@@ -196,6 +202,7 @@ fn Wire.write_key_register(edit self, number: Size, word: u32) fails BusFailed {
   }
 
   @select(@groups[number].key_bank)
+  proof reaches_no_value(@model(), @groups[number].key_address)
   is_done = @line.write(@groups[number].key_address, [word])
   @check(is_done)
 }
@@ -214,6 +221,7 @@ fn Wire.select(edit self, bank: u16?) fails BusFailed {
   if @bank == number { return }
   selector = @selector else panic("a chip with banks was checked to have a selector")
   @bank = none
+  proof reaches_no_value(@model(), selector.address)
   is_done = @line.write(selector.address, [u32(number)])
   @check(is_done)
   @bank = number
@@ -235,14 +243,12 @@ pub spec fn Wire.survives_power_cut(self) -> Bool {
   @unlocked is none and (@bank is none or @bank == @selector?.default)
 }
 
-pub spec fn is_same_chip(a: Model, b: Model) -> Bool { a.chip == b.chip and a.slots == b.slots }
+pub spec fn is_same_chip(a: Model, b: Model) -> Bool {
+  a.chip == b.chip and a.wide_values == b.wide_values and a.slots == b.slots
+}
 
 pub spec fn has_same_registers(a: Model, b: Model) -> Bool {
   is_same_chip(a, b) and a.cells == b.cells
-}
-
-pub spec fn is_in_burst(register: Register, first: Register, size: Int) -> Bool {
-  register.bank == first.bank and 0 <= register.address - first.address < size
 }
 
 pub spec fn are_described(slots: [Slot], first: Register, size: Int) -> Bool {
@@ -290,15 +296,33 @@ proof fn misses_the_controls(model: Model, first: Register, size: Int) {
   }
 }
 
+proof fn reaches_whole_values(model: Model, first: Register, size: Int) {
+  require has_every_part(model.slots, model.wide_values)
+    and cuts_nothing(model.wide_values, first, size)
+  require every slot in model.slots {
+    model.may_reach(slot.register, first.address, size) == is_in_burst(slot.register, first, size)
+  }
+
+  claim model.cuts_no_value(first.address, size)
+}
+
+proof fn reaches_no_value(model: Model, address: u32) {
+  require has_every_part(model.slots, model.wide_values)
+  require every slot in model.slots { not model.may_reach(slot.register, address, 1) }
+  claim model.cuts_no_value(address, 1)
+}
+
 pub proof fn burst_is_these_slots(checked: Layout, start: Size, end: Size) {
   require checked.can_burst(start, end)
 
   spec first = checked.slots[start].register
   claim are_described(checked.slots, first, end - start)
+  claim cuts_nothing(checked.wide_values, first, end - start)
   claim every at, slot in checked.slots {
     is_in_burst(slot.register, first, end - start) == (start <= at < end)
   }
 
+  layout.burst_cuts_nothing(checked, start, end - 1, end - start)
   prove every address in first.address..first.address + end - start {
     has_register(checked.slots, first.bank, address)
   } by {
