@@ -187,7 +187,6 @@ pub fn Cache.read(edit self, register: Register) -> u32 fails Refusal | BusFaile
   claim if old @is_asleep { Bus.read never called and Bus.write never called }
 
   at = @slot_of_whole(register)
-  proof volatile_as_described(@layout, at)
   @read_slot(at)
 }
 
@@ -233,7 +232,6 @@ pub fn Cache.read_many(edit self, registers: [Register]) -> List<u32> fails Refu
   claim if old @is_asleep { Bus.read never called and Bus.write never called }
 
   slots = registers.map(register => @slot_of_whole(register))
-  prove @layout.are_slots_of(slots, registers) and @layout.lists_whole_values(slots)
   @read_slots(registers, slots)
 }
 
@@ -608,7 +606,6 @@ fn Cache.slots_of_entries(self, entries: [Entry]) -> List<Size> fails Refusal {
 
   var slots = List<Size>()
   for done, entry in entries {
-    invariant @layout.lists_whole_values(slots)
     invariant @layout.are_slots_of(slots, entries[..done].flat_map(entry => entry.registers()))
 
     first = match entry {
@@ -623,11 +620,6 @@ fn Cache.slots_of_entries(self, entries: [Entry]) -> List<Size> fails Refusal {
 
       slots.push(at)
     }
-
-    proof layout.value_extends_list(@layout, earlier, slots, first)
-    prove entries[..done + 1].flat_map(its => its.registers())
-      == entries[..done].flat_map(its => its.registers()) + entry.registers()
-    prove @layout.are_slots_of(slots[earlier.size..], entry.registers())
   }
 
   slots
@@ -862,8 +854,6 @@ fn Cache.end_of_read(self, slots: [Size], start: Size) -> Size {
   proof layout.value_can_be_read(@layout, slots, start)
   var end = start + @layout.slots[slots[start]].value.size
   while end < slots.size {
-    invariant @layout.can_read(slots, start, end)
-
     next = @layout.slots[slots[end]]
     fits = end - start + next.value.size <= @link.max_burst
     if not (fits
@@ -872,8 +862,6 @@ fn Cache.end_of_read(self, slots: [Size], start: Size) -> Size {
       break
     }
 
-    proof layout.next_can_start_read(@layout, slots, end)
-    proof layout.value_can_be_read(@layout, slots, end)
     end += next.value.size
   }
 
@@ -915,7 +903,6 @@ fn Cache.fetch(edit self, at: Size) -> Words fails BusFailed {
   claim @wire.model().locks == (old @wire).model().locks
 
   span = @layout.span(at)
-  proof layout.value_can_burst(@layout, at)
   proof wire.burst_is_these_slots(@layout, span.start, span.end)
   prove every i in span.start..span.end {
     i == at or @layout.slots[i].bits.disturbed_by_read() == 0
@@ -1206,10 +1193,6 @@ fn Cache.plan_pending(self, link: Link) -> List<Span> {
 
   var planned = List<Span>(), values = List<Span>(), from = 0
   while from < @pending.size {
-    invariant 0 <= from <= @pending.size
-    invariant every i in 0..from { is_covered(@pending[i], planned) }
-    invariant every burst in planned { @suits(burst, link) }
-
     end = @gather_run(from, edit values)
     spec earlier = planned
     bursts.plan(values, link, edit planned)
@@ -1236,12 +1219,10 @@ fn Cache.gather_run(self, from: Size, edit values: List<Span>) -> Size {
   values.clear()
   run = @layout.slots[@layout.span(@pending[from]).start].run
   for end in from..@pending.size {
-    invariant are_in_order(values)
     invariant every value in values {
       @is_pending_value(value) and @layout.slots[value.start].run == run
     }
 
-    invariant every i in from..end { is_covered(@pending[i], values) }
     invariant if end == from {
       values.is_empty()
     } else {
@@ -1250,7 +1231,6 @@ fn Cache.gather_run(self, from: Size, edit values: List<Span>) -> Size {
 
     value = @layout.span(@pending[end])
     if @layout.slots[value.start].run != run { return end }
-    prove @layout.is_span_of(value, @pending[end])
     prove if end > from {
       values[values.size - 1] == value or values[values.size - 1].end <= value.start
     } by {
@@ -1416,7 +1396,6 @@ fn Cache.send_words(edit self, span: Span, words: [u32]) fails BusFailed {
   @wire.write(@layout.slots[span.start].register, words)
   spec unknown = @held
   for at in span.start..span.end {
-    invariant @held.size == unknown.size
     invariant every i, slot in @layout.slots {
       @held[i]
         == if span.start <= i < at {
@@ -1688,14 +1667,7 @@ proof fn recording_keeps_the_rest(now: Cache, earlier: Cache, wide: Wide, mask: 
         or (now.wanted[at] ^ earlier.wanted[at]) & ~now.layout.bits_among(at, wide, mask) == 0
     } by {
       if first <= at < first + wide.registers.size {
-        prove slot.offset == at - first and wide.registers[at - first] == slot.register
         prove now.layout.bits_among(at, wide, mask) == wide.word_at(at - first, width, mask)
-        bits.only_the_mask_is_stored(
-          slot.bits,
-          earlier.wanted[at],
-          wide.word_at(at - first, width, mask),
-          wide.word_at(at - first, width, number),
-        )
       }
     }
   }

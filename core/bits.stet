@@ -165,9 +165,6 @@ pub proof fn only_settings_are_stored(
 pub proof fn resets_only_if_asked(bits: Bits, mask: u32, value: u32, cached: u32, current: u32) {
   spec word = bits.changing_word(mask, value, cached, current)
   claim word & bits.reset == value & mask & bits.reset
-
-  prove word & mask == value & mask
-  prove (bits.events_cleared(word) | bits.actions_started(word)) & ~mask == 0
 }
 
 pub proof fn nothing_is_disturbed(bits: Bits, mask: u32, word: u32) {
@@ -177,11 +174,6 @@ pub proof fn nothing_is_disturbed(bits: Bits, mask: u32, word: u32) {
       and bits.reset == 0
       and bits.can_change_alone(mask)
   }
-}
-
-pub proof fn only_the_mask_is_stored(bits: Bits, word: u32, mask: u32, value: u32) {
-  claim (bits.with_settings(word, mask, value) ^ word) & ~mask == 0
-  claim if mask == 0 { bits.with_settings(word, mask, value) == word }
 }
 
 pub proof fn other_bits_store_nothing(bits: Bits, word: u32, mask: u32, value: u32) {

@@ -30,8 +30,6 @@ pub fn plan(values: [Span], link: Link, edit bursts: List<Span>) {
 
   var from = 0
   for at in 1..values.size + 1 {
-    invariant 0 <= from < at and (at <= values.size or from == values.size)
-
     // The values before `from` have their bursts, and the rest up to `at` are one cluster.
     invariant adds_cover(old bursts, bursts, values[..from], link)
 

@@ -209,7 +209,6 @@ pub fn Layout.join(self, at: Size, words: [u32]) -> u64 {
         == if i <= done { words[i - span.start] & @slots[i].bits.all() } else { 0 }
     } by {
       masks_add_up(@slots[i], number, part)
-      cases i == done
     }
 
     number |= part
@@ -261,10 +260,6 @@ pub fn Layout.change_words(
 
   span = @span(at)
   for done in span.start..span.end {
-    invariant every i in span.start..done {
-      @slots[i].is_changed_by(words[i - span.start], cached[i], mask, number)
-    }
-
     current = words[done - span.start]
     words[done - span.start] = @slots[done].changing_word(mask, number, cached[done], current)
   }
@@ -452,21 +447,16 @@ fn Draft.assign_values(edit self, wide_values: [Wide], width: Width, max_burst: 
   }
 
   for at in 0..@slots.size {
-    invariant have_same_descriptions(@slots, old @slots)
     invariant every i in 0..at { not @slots[i].value.is_wide() }
 
     @slots[at].value = Value.of_parts(@slots[at..at + 1])
   }
 
   for wide in wide_values {
-    invariant have_same_descriptions(@slots, old @slots)
-    invariant every slot in @slots { slot.is_alone_or_among(wide_values) }
-
     parts = wide.registers.map(register => @slots[@slot_of(register)])
     check_join(parts, width, max_burst)
     value = Value.of_parts(parts)
     for i, register in wide.registers {
-      invariant have_same_descriptions(@slots, old @slots)
       invariant every slot in @slots { slot.is_alone_or_among(wide_values) }
 
       at = @slot_of(register)
@@ -557,8 +547,6 @@ pub proof fn runs_can_burst(layout: Layout, start: Size, end: Size) {
   claim layout.can_burst(start, end)
 
   spec last = layout.start_of(end - 1)
-  prove start <= last and layout.end_of(last) == end
-  prove is_in_run(layout.slots, last) and is_in_run(layout.slots, start)
   prove every at in start + 1..last + 1 {
     layout.slots[at].is_further_on(layout.slots[start], at - start)
   }

@@ -157,7 +157,6 @@ pub proof fn parts_are_as_described(
   spec own_word = wide.word_at(slot.offset, layout.chip.width, number)
   claim slot.with_settings(word, mask, number) == slot.bits.with_settings(word, own_mask, own_word)
 
-  prove own_mask == slot.word_from(mask) and own_word == slot.word_from(number)
   bits.other_bits_store_nothing(slot.bits, word, own_mask, own_word)
 }
 
@@ -200,11 +199,6 @@ pub proof fn is_sent_alone(layout: Layout, burst: Span, slot: Size?) {
       layout.end_of(at) <= burst.start or burst.end <= layout.start_of(at)
     }
   }
-
-  if slot is some(at) {
-    if at < burst.start { values_are_in_order(layout, at, burst.start) }
-    if at >= burst.end { values_are_in_order(layout, burst.end - 1, at) }
-  }
 }
 
 // A change of no bits disturbs nothing in a value that has settings.
@@ -214,8 +208,6 @@ pub proof fn can_send_settings(layout: Layout, at: Size) {
   spec slot = layout.slots[at]
   claim slot.can_change_alone(0) and slot.disturbed_by(0, 0) == 0 and not slot.is_reset_by(0, 0)
 
-  prove slot.mask_from(0) == 0
-  prove slot.bits.has_no_effects() or slot.bits.can_change_alone(slot.bits.setting)
   prove slot.bits.having(:setting) & slot.bits.having(:live) == 0
   prove slot.bits.having(:setting) & slot.bits.having(:queue) == 0
   prove slot.bits.having(:setting) & slot.bits.having(:clear_on_write) == 0
@@ -245,11 +237,6 @@ pub proof fn value_can_be_read(layout: Layout, listed: [Size], i: Int) {
   require layout.lists_whole_values(listed) and 0 <= i < listed.size
   require layout.can_start_read(listed, i) and layout.slots[listed[i]].value.is_volatile
   claim layout.can_read(listed, i, i + layout.slots[listed[i]].value.size)
-
-  prove every j in i..i + layout.slots[listed[i]].value.size {
-    listed[j] == listed[i] + j - i
-      and layout.slots[listed[j]].is_joined_to(layout.slots[listed[i]], j - i)
-  }
 }
 
 pub proof fn next_can_start_read(layout: Layout, listed: [Size], i: Int) {
@@ -259,25 +246,6 @@ pub proof fn next_can_start_read(layout: Layout, listed: [Size], i: Int) {
       or not layout.slots[listed[i - 1]].value.is_volatile
       or layout.end_of(listed[i - 1]) == listed[i - 1] + 1 {
     layout.can_start_read(listed, i)
-  }
-
-  if i < listed.size and layout.slots[listed[i]].offset > 0 {
-    prove i > 0 and listed[i - 1] == listed[i] - 1
-    prove layout.slots[listed[i - 1]].is_joined_to(layout.slots[listed[i]], -1)
-  }
-}
-
-pub proof fn value_extends_list(layout: Layout, earlier: [Size], now: [Size], first: Size) {
-  require layout.lists_whole_values(earlier)
-    and first < layout.slots.size
-    and layout.start_of(first) == first
-  require now.size == earlier.size + layout.slots[first].value.size
-    and now[..earlier.size] == earlier
-  require every i in earlier.size..now.size { now[i] == first + i - earlier.size }
-  claim layout.lists_whole_values(now)
-
-  prove every i in earlier.size..now.size {
-    layout.slots[now[i]].is_joined_to(layout.slots[first], i - earlier.size)
   }
 }
 
@@ -306,21 +274,11 @@ pub proof fn field_stays_in_place(
     i == at or layout.slots[i].with_settings(cached[i], mask, number) == cached[i]
   }
 
-  prove field.mask() & slot.bits.all() == field.mask() by { cases field.actual_access() }
+  prove field.mask() & slot.bits.all() == field.mask()
   prove word & field.mask() == word
   prove word & slot.bits.all() == word
   stays_in_place(layout, at, field.mask())
   stays_in_place(layout, at, word)
-  prove every i in layout.start_of(at)..layout.end_of(at) {
-    i == at or layout.slots[i].with_settings(cached[i], mask, number) == cached[i]
-  } by {
-    bits.only_the_mask_is_stored(
-      layout.slots[i].bits,
-      cached[i],
-      layout.slots[i].mask_from(mask),
-      layout.slots[i].word_from(number),
-    )
-  }
 }
 
 // Whether the list has each value's slots together, and in order.
@@ -373,12 +331,6 @@ proof fn wide_is_its_value(layout: Layout, wide: Wide, at: Int) {
 
   prove every start in 0..layout.slots.size {
     if is_wide_at(layout.slots, start, wide, layout.width) { start == layout.start_of(at) }
-  } by {
-    prove every i in 0..wide.registers.size {
-      if wide.registers[i] == layout.slots[at].register { start + i == at }
-    } by {
-      prove layout.slots[start + i].register.overlaps(layout.slots[at].register)
-    }
   }
 }
 
@@ -463,11 +415,6 @@ pub proof fn burst_cuts_nothing(layout: Layout, first: Int, last: Int, size: Int
       prove lowest == wide.registers[0]
         and layout.start_of(start) == start
         and layout.end_of(start) == start + wide.registers.size
-      prove every i, part in wide.registers {
-        part == layout.slots[start + i].register
-          and part.bank == lowest.bank
-          and part.address == lowest.address + i
-      }
 
       reaches_only_its_parts(layout, start, first)
       reaches_only_its_parts(layout, start, last)

@@ -102,7 +102,6 @@ pub fn Wire.read(edit self, first: Register, edit values: [u32]) fails BusFailed
 
   @select(first.bank)
   proof misses_the_controls(@model(), first, values.size)
-  proof reaches_whole_values(@model(), first, values.size)
   is_done = @line.read(first.address, edit values)
   @check(is_done)
 }
@@ -134,7 +133,6 @@ pub fn Wire.write(edit self, first: Register, values: [u32]) fails BusFailed {
   claim if fails { @survives_power_cut() }
 
   proof misses_the_controls(@model(), first, values.size)
-  proof reaches_whole_values(@model(), first, values.size)
   is_done = @line.write(first.address, values)
   @check(is_done)
 }
@@ -294,16 +292,6 @@ proof fn misses_the_controls(model: Model, first: Register, size: Int) {
       has_register(model.slots, first.bank, group.key_address)
     }
   }
-}
-
-proof fn reaches_whole_values(model: Model, first: Register, size: Int) {
-  require has_every_part(model.slots, model.wide_values)
-    and cuts_nothing(model.wide_values, first, size)
-  require every slot in model.slots {
-    model.may_reach(slot.register, first.address, size) == is_in_burst(slot.register, first, size)
-  }
-
-  claim model.cuts_no_value(first.address, size)
 }
 
 proof fn reaches_no_value(model: Model, address: u32) {
