@@ -372,6 +372,9 @@ pub fn Cache.set(edit self, field: Field, value: u32) fails Refusal | BusFailed 
 
 // Returns a field as `get` does, in two's complement.
 pub fn Cache.get_signed(edit self, field: Field) -> Int fails Refusal | BusFailed uses Bus {
+  claim if fails Refusal(_) { identical(self, old self) }
+  claim @wanted == old @wanted
+
   to_signed(@get(field), field.width)
 }
 
@@ -433,6 +436,9 @@ pub fn Cache.set_wide(edit self, field: WideField, number: u64)
 // Returns a field as `get_wide` does, in two's complement.
 pub fn Cache.get_wide_signed(edit self, field: WideField) -> Int fails Refusal | BusFailed
     uses Bus {
+  claim if fails Refusal(_) { identical(self, old self) }
+  claim @wanted == old @wanted
+
   to_signed(@get_wide(field), field.width)
 }
 
