@@ -116,7 +116,7 @@ Writing a `reset` bit counts as a `sleep`. It changes none of the cache's settin
 
 A bad description fails with a `Mistake`, a bad call with a `Refusal`, and a bad transfer with `BusFailed`. A signed or wide number that doesn't fit is refused with `OutOfRange`. After a bad transfer, a group may be left unlocked until you flush again. A write that failed is taken back by the next flush, but if you retry one to an ordered register, the chip doesn't see the old value in between, except in the repair after a failed reset or `rewrite_all`.
 
-In `read_many`, a bad transfer is a `ReadFailed` instead. Its `values` are those of the listed registers, in order, up to but not including the first one that needs the bus and wasn't read by a finished transfer. Those answered from the cache count, and there may be none at all. Nothing of the failed transfer is handed over, so **the events or queued items that it cleared may be lost.** `read_entries` does the same with an `EntriesFailed`, which has a number for each entry.
+In `read_many`, a bad transfer is a `ReadFailed` instead. Its `values` are those of the listed registers, in order, up to but not including the first one that needs the bus and wasn't read by a finished transfer. Those answered from the cache count, and there may be none at all. Nothing of the failed transfer is handed over, so **the events or queued items that it cleared may be lost.** `read_entries` does the same with an `EntriesFailed`, whose `values` are the numbers of the entries so far.
 
 NOTES.md has the finer rules.
 
