@@ -6,7 +6,7 @@ None.
 ## Rules that must always hold
 1. A register that the hardware can change is never answered from the cache.
 2. Changing one field never clears a pending event in another.
-3. After a flush, the chip's settings equal those that the same writes made singly would leave.
+3. After a flush, the chip's settings equal those that the same writes made singly would leave. A change that I've dropped counts as never made.
 4. After the chip sleeps, my settings come back, and only those that differ from the defaults are written.
 5. Nothing happens on the chip that I didn't ask for. No flush, bridge or restore clears an event, starts an action, feeds a queue or touches an address that I didn't describe.
 6. Every locked group is locked again by the end of any call that uses the bus and succeeds.
@@ -16,6 +16,7 @@ None.
 10. Every value that `read_many` or `read_entries` got from a finished transfer for something that I listed reaches me, even if the call then fails.
 11. The bus is never asked to read or write only some of a wide value's registers.
 12. Setting a field of a wide value changes none of its other settings.
+13. A change that I've dropped is never sent afterwards, unless I make it again.
 
 ## Other rules
 - A wide value behaves as one register that has all of its registers' bits, so "register" in any other rule here means the whole value. Only costs and the burst limit count its registers singly.
@@ -27,6 +28,11 @@ None.
 - The flush at the start of a `read_many` may read a register to keep its `live` bits while it puts its settings right. That read clears nothing and isn't one of the call's answers: a listed register is read after the flush.
 - A `wake` that fails leaves the cache asleep, so it can be called again, whether or not the power was cut in between. The next one starts from the beginning. It writes a default only where the failed one may have left something else, or after a `rewrite_all` that failed. `wake` is refused if the cache isn't asleep.
 - `sleep` doesn't flush, and takes every register to be lost. If the chip may have kept some, use `rewrite_all` in place of `wake`.
+- A change is held back, and `drop_changes` drops it, until a finished transfer has carried it. From then on it stays, even if that call goes on to fail, as a `wake` may.
+- A change in a transfer that failed is still held back, though it may have arrived. If it's dropped, the next flush or `wake` gives the register its old settings.
+- A change that needs no transfer, such as one back to a default while the chip sleeps, is held back until a call has sent everything else that's pending.
+- Changes stay held back through a `sleep`, and can be dropped while the cache is asleep. `wake` then restores the settings from before them.
+- `drop_changes` drops nothing that the cache owes the chip: a restore, a repair, a taking back or a relock.
 - A write with a `reset` bit is sent as it was given, but the settings in its word aren't kept. It puts the cache to sleep, so `wake` brings back the settings from before it, and the chip is trusted to lock itself. If the transfer that carries the bit fails, the next flush writes every setting.
 - A setting that shares a register with a status bit, or any other bit that isn't a setting, is read from the chip.
 - A flush picks the order in which pending changes arrive. A register whose order matters has to be described as ordered.
