@@ -107,6 +107,7 @@ A `WideField` is any run of its bits that have one access, where bit 0 is the nu
 | `get_signed`, `set_signed`, `get_wide_signed`, `set_wide_signed` | The same as those without `_signed`, in two's complement. |
 | `clear(field)` | Clears that field's events and no others. |
 | `flush()` | Sends the pending changes. |
+| `drop_changes()` | Drops the changes that are held back, so each setting is as it was before the first of them. Those that any call has sent stay. It doesn't use the bus and can't fail, even while the cache is asleep. |
 | `sleep()`, `wake()` | Records that the chip loses its settings, and later writes those that differ from the defaults. In between, reads that the cache answers and changes that it holds back still work, and the rest are refused. |
 | `rewrite_all()` | Writes every setting, for a chip whose state isn't known, as when your program restarts and the chip doesn't. |
 

@@ -101,6 +101,12 @@ pub unique type Cache {
   // Every slot in which those two may differ, once each and in no order.
   pending: List<Size>,
   is_pending: List<Bool>,
+  // What would be wanted without the changes that are held back. `held` can't say, as a sleep or a
+  // failure loses it.
+  fallback: List<u32>,
+  // Every slot in which that may differ from `wanted`, once each and in no order.
+  changed: List<Size>,
+  is_changed: List<Bool>,
   // Whether every setting is being written anew, after a `rewrite_all` or a reset that failed.
   is_repairing: Bool = false,
   pub readonly is_asleep: Bool = false,
@@ -165,6 +171,9 @@ pub fn Cache.with_wide_values(chip: Chip, wide_values: [Wide], link: Link = Link
     held: wanted.map(word => some(word)),
     pending: [],
     is_pending: List.filled(wanted.size, false),
+    fallback: wanted,
+    changed: [],
+    is_changed: List.filled(wanted.size, false),
     wanted,
     link,
     wire: Wire(chip, checked),
@@ -480,6 +489,20 @@ pub fn Cache.flush(edit self) fails Refusal | BusFailed uses Bus {
   @check_awake()
   @send_pending(@link)
   @wire.lock_all()
+}
+
+// Drops the changes that are held back, so that each setting is as it was before the first of them.
+// Those that a finished transfer has sent stay. It doesn't use the bus, and works while asleep.
+pub fn Cache.drop_changes(edit self) {
+  for i in 0..@changed.size {
+    at = @changed[i]
+
+    // The chip may not have the old settings, after a sleep or a failure.
+    @mark_pending(at)
+    @wanted[at] = @fallback[at]
+  }
+
+  @keep_changes()
 }
 
 // Records that the chip has lost its settings, or is about to. It doesn't use the bus. Until the
@@ -1078,6 +1101,7 @@ fn Cache.send_and_record(edit self, at: Size, mask: u64, number: u64) fails BusF
   }
 
   @record(at, mask, number)
+  @keep_changes()
 }
 
 // Makes the settings in `mask` the wanted ones.
@@ -1119,7 +1143,18 @@ fn Cache.record_part(edit self, at: Size, mask: u64, number: u64) {
   slot = @layout.slots[at]
   word = slot.bits.quiet_word(slot.changing_word(mask, number, cached: @wanted[at], current: 0))
   @mark_pending(at)
+  @mark_changed(at)
   @wanted[at] = word
+}
+
+// Makes the wanted settings the ones that a drop goes back to.
+fn Cache.keep_changes(edit self) {
+  for at in @changed {
+    @fallback[at] = @wanted[at]
+    @is_changed[at] = false
+  }
+
+  @changed.clear()
 }
 
 // `except` is a slot of an ordered value to leave pending.
@@ -1138,6 +1173,7 @@ fn Cache.send_pending(edit self, link: Link, except: Size? = none) fails BusFail
   @drop_settled()
   if @pending.is_empty() {
     @is_repairing = false
+    @keep_changes()
     return
   }
 
@@ -1188,6 +1224,7 @@ fn Cache.send_pending(edit self, link: Link, except: Size? = none) fails BusFail
   }
 
   @is_repairing = false
+  @keep_changes()
   @drop_settled()
 }
 
@@ -1301,6 +1338,9 @@ fn Cache.send_burst(edit self, burst: Span) fails BusFailed {
     }
 
     @held[at] = @wanted[at]
+
+    // This change stays, even if a later burst fails.
+    @fallback[at] = @wanted[at]
   }
 }
 
@@ -1421,6 +1461,12 @@ fn Cache.mark_pending(edit self, at: Size) {
   if @is_pending[at] { return }
   @is_pending[at] = true
   @pending.push(at)
+}
+
+fn Cache.mark_changed(edit self, at: Size) {
+  if @is_changed[at] { return }
+  @is_changed[at] = true
+  @changed.push(at)
 }
 
 // A register without settings has nothing to put right, and writing it again could have an effect.
