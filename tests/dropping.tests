@@ -1,6 +1,8 @@
 // Dropping the changes that are held back.
 import ../bus { Bus }
-import ../regcache { Cache, Chip, Field, Link, LockedGroup, OutOfRange, Register, Wide, WideField }
+import ../regcache {
+  BusFailed, Cache, Chip, Field, Link, LockedGroup, OutOfRange, Register, Wide, WideField,
+}
 import ../simulator { Simulator }
 
 const mode = Register { address: 0x00, default: 0x04 }
@@ -111,4 +113,103 @@ test "a dropped change unlocks nothing" {
   cache.drop_changes()
   cache.flush()
   expect Bus.take_transfers() == []
+}
+
+test "a wake restores the settings from before a dropped change" {
+  var cache = new_cache()
+  cache.write(gain, 5)
+  cache.flush()
+  _ = Bus.take_transfers()
+
+  // One change is from before the sleep. Writing 0 leaves nothing to restore, until it's dropped.
+  cache.write(mode, 7)
+  cache.sleep()
+  cache.write(gain, each(6, 0))
+  cache.drop_changes()
+  expect cache.is_asleep and cache.read_many([mode, gain]) == [0x04, 5]
+  cache.wake()
+  expect Bus.take_transfers() == [:write(0x03, [5])]
+}
+
+test "a change back to a default stays once a wake has finished, though nothing was sent" {
+  var cache = new_cache()
+  cache.write(gain, 5)
+  cache.flush()
+  _ = Bus.take_transfers()
+  cache.sleep()
+  cache.write(gain, 0)
+  cache.wake()
+  cache.drop_changes()
+  cache.flush()
+  expect cache.read(gain) == 0 and Bus.take_transfers() == []
+}
+
+test "after a wake that fails, only the changes that it sent stay" {
+  var cache = new_cache()
+  cache.write(gain, 5)
+  cache.flush()
+  cache.sleep()
+  Bus.cycle_power()
+  cache.write(mode, 7)
+  cache.write(gain, 0)
+  cache.set(alarm_level, 0x22)
+  Bus.fail_after(2)
+  expect cache.wake() fails BusFailed {}
+  expect Bus.take_transfers() == [:write(0x03, [5]), :write(0x00, [7]), :write(0x04, [0x22])]
+
+  cache.drop_changes()
+  if each(false, true) { Bus.cycle_power() }
+  cache.wake()
+  expect Bus.take_transfers() == [:write(0x00, [7]), :write(0x03, [5, 0])]
+}
+
+test "after a flush that fails, a drop takes back all of the failed transfer" {
+  var cache = new_cache(Link { max_burst: 2 })
+  cache.write(mode, 7)
+  cache.write_wide(limit, 0x0234)
+  cache.write(gain, 9)
+
+  // Half of the limit arrives, or all of it.
+  Bus.fail_after(each(2, 3))
+  expect cache.flush() fails BusFailed {}
+  expect Bus.take_transfers() == [:write(0x00, [7]), :write(0x01, [0x02, 0x34])]
+
+  cache.drop_changes()
+  expect cache.read_entries([:register(mode), :wide(limit), :register(gain)]) == [7, 0x0100, 0]
+  cache.flush()
+  expect Bus.take_transfers() == [:write(0x01, [0x01, 0x00])]
+}
+
+test "a change stays if only its relock failed, and the relock is still owed" {
+  var cache = new_cache()
+  cache.write(trim, 3)
+  Bus.fail_after(3)
+  expect cache.flush() fails BusFailed {}
+  expect Bus.take_transfers() == [:write(0x7f, [0x55]), :write(0x20, [3]), :write(0x7f, [0])]
+  cache.drop_changes()
+  cache.flush()
+  expect cache.read(trim) == 3 and Bus.take_transfers() == [:write(0x7f, [0])]
+}
+
+test "a failed write is still taken back after a drop, and the changes before it stay" {
+  var cache = new_cache()
+  cache.write(gain, 9)
+  Bus.fail_after(2)
+  expect cache.write(enable, 1) fails BusFailed {}
+  expect Bus.take_transfers() == [:write(0x03, [9]), :write(0x10, [1])]
+  cache.drop_changes()
+  cache.flush()
+  expect cache.read(gain) == 9 and Bus.take_transfers() == [:write(0x10, [0])]
+}
+
+test "a repair goes on after a drop, with the old settings" {
+  var cache = new_cache()
+  cache.write(gain, 9)
+  Bus.fail_after(0)
+  expect cache.rewrite_all() fails BusFailed {}
+  _ = Bus.take_transfers()
+  cache.drop_changes()
+  cache.flush()
+  expect Bus.take_transfers().filter(transfer => transfer is not :write(0x7f, _))
+    == [:write(0x00, [0x04, 0x01, 0x00, 0, 0]), :write(0x20, [0]), :write(0x10, [0])]
 }
