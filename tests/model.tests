@@ -17,6 +17,7 @@ type Action =
   | read
   | read_many
   | flush
+  | drop
   | hardware
   | sleep
   | wake
@@ -44,6 +45,10 @@ type Bench {
   // The registers that a failed call may have changed, since the chip's state was last known.
   in_doubt: List<Register> = [],
   debts: Map<Register, Debt> = Map(),
+  // What each register had before the first of its changes that are still held back.
+  held_back: Map<Register, List<u32>> = Map(),
+  // The words of each register whose settings are sure, by the transfers so far.
+  known: Map<Register, List<u32>>,
 }
 
 fn Bench.new(seed: Int, is_wide: Bool) -> Bench {
@@ -54,7 +59,7 @@ fn Bench.new(seed: Int, is_wide: Bool) -> Bench {
   plain = Driver { chip, wide_values, simulator: Simulator(chip) }
   described = invented.shortened(chip, edit rng)
   cache = Cache.with_wide_values(described, wide_values, link)
-  Bench { cache, simulator: Simulator(described), plain, link }
+  Bench { cache, simulator: Simulator(described), known: plain.defaults(), plain, link }
 }
 
 fn Bench.field(self, step: Step) -> Field {
@@ -133,6 +138,20 @@ fn Bench.run(edit self, step: Step) {
   _ = @plain.simulator.take_transfers()
   writes = @writes_in(transfers, has_failed: outcome is :bus_failed(_))
   @expect_none_needless(writes, step)
+
+  // Nothing that was dropped is sent, even by a transfer that fails or by a bridge.
+  for write in writes {
+    expect plain_before.has_settings_of(write.register, write.words)
+      or @plain.has_settings_of(write.register, write.words)
+      or @plain.resets(write.register, write.words[0])
+  }
+
+  if transfers != [] or (outcome is :answered(_) and step.action is :flush | :wake | :rewrite) {
+    @follow_writes(writes, step, plain_before)
+  } else if outcome is :answered(_) and step.action is :set | :write {
+    _ = @held_back.get_or_insert(@own(step), plain_before.words_of(@own(step)))
+  }
+
   if outcome is :answered(_) { @expect_order_kept(writes, step) }
   if not was_asleep and (transfers != [] or step.action is :flush) {
     @expect_debts_paid(writes, step, plain_before, has_failed: outcome is :bus_failed(_))
@@ -171,21 +190,58 @@ fn Bench.run(edit self, step: Step) {
       @in_doubt = @plain.chip.registers
     }
 
+    if @is_asleep {
+      @known.retain((register, words) => @plain.are_defaults(register, words))
+    }
+
     @copy_hardware_state()
   } else {
     expect outcome == expected and effects == expected_effects
-    if outcome is :refused(_) or step.action is :sleep {
+    if outcome is :refused(_) or step.action is :sleep | :drop {
       expect transfers == []
     } else if not @is_asleep and (transfers != [] or step.action is :flush | :wake | :rewrite) {
       @expect_same_chips()
       @in_doubt.clear()
+      expect @held_back.is_empty()
     }
 
-    if step.action is :sleep or (@is_asleep and not was_asleep) { @in_doubt.clear() }
+    if step.action is :sleep or (@is_asleep and not was_asleep) {
+      @in_doubt.clear()
+      @known = @plain.defaults()
+    }
   }
 
   if @is_asleep { @debts.clear() }
   expect @cache.is_asleep == @is_asleep
+}
+
+// A change is held back until a finished transfer carries it, or the chip is sure to have every
+// setting that the call's flush owes it.
+fn Bench.follow_writes(edit self, writes: [Write], step: Step, before: Driver) {
+  if step.action is :rewrite { @known.clear() }
+  for register, _ in @debts { _ = @known.swap_remove(register) }
+  if @is_flushed(step, before) { @held_back.clear() }
+  for write in writes {
+    if write.is_done {
+      @known[write.register] = write.words
+      _ = @held_back.swap_remove(write.register)
+    } else {
+      _ = @known.swap_remove(write.register)
+    }
+
+    if @plain.resets(write.register, write.words[0]) { @known.clear() }
+    if not @held_back.is_empty() and @is_flushed(step, before) { @held_back.clear() }
+  }
+}
+
+fn Bench.is_flushed(self, step: Step, before: Driver) -> Bool {
+  own = @own(step)
+  is_replacing = step.action is :set | :clear | :write and @debts.get(own) == :taking_back
+  before.leaders().all(register => {
+    (@known.get(register) is some(words) and before.has_settings_of(register, words))
+      or not before.has_settings(register)
+      or (is_replacing and register == own)
+  })
 }
 
 // Returns the sizes of the bursts that read these, each with as many whole entries as fit.
@@ -252,7 +308,7 @@ fn Bench.was_asked_for(self, effect: Effect, step: Step) -> Bool {
     }
     :read => effect is :cleared(register, _) | :taken(register) and register == field.register
     :read_many => effect is :cleared(register, _) | :taken(register) and @listed(step).has(register)
-    :flush | :sleep | :wake | :rewrite | :hardware | :fault | :power_cut => false
+    :flush | :drop | :sleep | :wake | :rewrite | :hardware | :fault | :power_cut => false
   }
 }
 
@@ -287,6 +343,7 @@ fn Bench.run_cache(edit self, step: Step) -> Outcome {
         :clear => @cache.clear(field)
         :write => @cache.write(field.register, word_of(width, step.value))
         :flush => @cache.flush()
+        :drop => @cache.drop_changes()
         :sleep => @cache.sleep()
         :wake => @cache.wake()
         :rewrite => @cache.rewrite_all()
@@ -335,6 +392,10 @@ fn Bench.run_plain(edit self, step: Step) -> Outcome {
     }
     :write => return @write_plain(fields, word_of(@plain.chip.width, step.value))
     :flush => if @is_asleep { return :refused(:asleep) }
+    :drop => {
+      for register, words in @held_back { @plain.put_settings(register, words) }
+      @held_back.clear()
+    }
     :sleep => {
       @plain.cycle_power()
       @is_asleep = true
@@ -561,7 +622,7 @@ test "the cache agrees with a plain driver" (seed: Int, steps: List<Step>) {
 }
 
 // Generated lists are short and evenly mixed. These runs are long, and lean one way or another.
-type Mix = large_flushes | broken_restores | retries | broken_reads
+type Mix = large_flushes | broken_restores | retries | broken_reads | drops
 
 table weight_of(mix: Mix, action: Action) -> F64 {
   :large_flushes   | :set                          => 30.0
@@ -570,6 +631,8 @@ table weight_of(mix: Mix, action: Action) -> F64 {
   :broken_restores | :fault or :power_cut or :wake => 15.0
   :retries         | :fault                        => 30.0
   :broken_reads    | :fault or :read_many          => 30.0
+  :drops           | :set or :fault                => 30.0
+  :drops           | :drop or :sleep               => 10.0
   _                | :write                        => 15.0
   _                | :hardware or :clear           => 10.0
   _                | :wake                         => 8.0

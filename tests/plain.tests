@@ -22,6 +22,10 @@ pub fn Driver.leader(self, register: Register) -> Register {
   @chip.registers.first_where(other => wide.registers.has(other)) else panic("they're described")
 }
 
+pub fn Driver.leaders(self) -> List<Register> {
+  @chip.registers.filter(register => @leader(register) == register)
+}
+
 // Returns each of their bits as a field, from the least significant up.
 pub fn Driver.bits_of(self, wide: Wide) -> List<Field> {
   is_rising = wide.order is :least_significant_first
@@ -50,10 +54,34 @@ pub fn Driver.has_settings(self, register: Register) -> Bool {
 // Whether the settings of the register's parts are those in the words.
 pub fn Driver.has_settings_of(self, register: Register, words: [u32]) -> Bool {
   parts = @parts(register)
-  every i, part in parts {
-    changed = @simulator.peek(part) ^ words[i]
-    @own_fields(part).all(field => field.access is not :setting or value_in(field, changed) == 0)
+  every i, part in parts { @agree_on_settings(part, @simulator.peek(part), words[i]) }
+}
+
+pub fn Driver.words_of(self, register: Register) -> List<u32> {
+  @parts(register).map(part => @simulator.peek(part))
+}
+
+// Gives the register's parts the settings in the words, as if they had never had any others.
+pub fn Driver.put_settings(edit self, register: Register, words: [u32]) {
+  for i, part in @parts(register) {
+    for field in @own_fields(part) {
+      if field.access is :setting { @simulator.poke(field, value_in(field, words[i])) }
+    }
   }
+}
+
+// Returns the words that each leader's parts have at power-up.
+pub fn Driver.defaults(self) -> Map<Register, List<u32>> {
+  Map.of(@leaders(), leader => (leader, @parts(leader).map(part => part.default)))
+}
+
+pub fn Driver.are_defaults(self, register: Register, words: [u32]) -> Bool {
+  parts = @parts(register)
+  every i, part in parts { @agree_on_settings(part, part.default, words[i]) }
+}
+
+fn Driver.agree_on_settings(self, part: Register, a: u32, b: u32) -> Bool {
+  @own_fields(part).all(field => field.access is not :setting or value_in(field, a ^ b) == 0)
 }
 
 pub fn Driver.differs_from_default(self, register: Register) -> Bool {
