@@ -127,6 +127,13 @@ pub unique type Cache {
   claim every at in 0..@held.size {
     if @is_pending[at] { is_among(at, @pending) }
   }
+  claim @fallback.size == @wanted.size and @is_changed.size == @wanted.size
+  claim every at in @changed { at < @is_changed.size }
+  claim every at, slot in @layout.slots { @fallback[at] == slot.bits.quiet_word(@fallback[at]) }
+  claim every at in 0..@wanted.size { @fallback[at] == @wanted[at] or @is_changed[at] }
+  claim every at in 0..@wanted.size {
+    if @is_changed[at] { is_among(at, @changed) }
+  }
   // Nothing that a sleeping cache believes would be made false by a power cut.
   claim if @is_asleep {
     @wire.survives_power_cut()
@@ -141,12 +148,15 @@ pub unique type Cache {
   claim every pub method except [rewrite_all, write, set, set_signed] {
     if @is_repairing { old @is_repairing }
   }
+  // So no later drop can bring back a change that was dropped.
+  claim every pub method { @kept_only_the_wanted_since(old self) }
 
 // Returns a cache for a chip that has just powered up or been reset. It doesn't use the bus.
 pub fn Cache.new(chip: Chip, link: Link = Link {}) -> Cache fails Mistake {
   claim if succeeds {
     result.layout.chip == chip
       and result.is_in_step()
+      and result.has_nothing_to_drop()
       and not result.is_asleep
       and not result.is_repairing
   }
@@ -161,6 +171,7 @@ pub fn Cache.with_wide_values(chip: Chip, wide_values: [Wide], link: Link = Link
     result.layout.chip == chip
       and result.layout.wide_values == wide_values
       and result.is_in_step()
+      and result.has_nothing_to_drop()
       and not result.is_asleep
       and not result.is_repairing
   }
@@ -481,6 +492,7 @@ pub fn Cache.clear(edit self, field: Field) fails Refusal | BusFailed uses Bus {
 pub fn Cache.flush(edit self) fails Refusal | BusFailed uses Bus {
   claim if fails Refusal(_) { identical(self, old self) }
   claim if succeeds { @is_in_step() and @is_locked_up() and not @is_repairing }
+  claim if succeeds { @has_nothing_to_drop() }
   claim @only_sent_settings_since(old self)
   claim @wanted == old @wanted
   claim if old @is_asleep { Bus.read never called and Bus.write never called }
@@ -493,8 +505,17 @@ pub fn Cache.flush(edit self) fails Refusal | BusFailed uses Bus {
 
 // Drops the changes that are held back, so that each setting is as it was before the first of them.
 // Those that a finished transfer has sent stay. It doesn't use the bus, and works while asleep.
-pub fn Cache.drop_changes(edit self) {
+pub fn Cache.drop_changes(edit self) uses nothing {
+  claim @wanted == old @fallback and @has_nothing_to_drop()
+  claim identical(@wire, old @wire) and @held == old @held
+  claim @is_asleep == old @is_asleep and @is_repairing == old @is_repairing
+  claim never panics
+
   for i in 0..@changed.size {
+    invariant every at in 0..@wanted.size {
+      @wanted[at] == @fallback[at] or is_among(at, @changed[i..])
+    }
+
     at = @changed[i]
 
     // The chip may not have the old settings, after a sleep or a failure.
@@ -510,7 +531,7 @@ pub fn Cache.drop_changes(edit self) {
 pub fn Cache.sleep(edit self) {
   claim @is_asleep_at_defaults() and @is_locked_up()
   claim @only_sent_settings_since(old self)
-  claim @is_asleep and @wanted == old @wanted
+  claim @is_asleep and @wanted == old @wanted and @fallback == old @fallback
   claim every at in 0..@held.size { @cells()[at].writes == (old self).cells()[at].writes }
 
   @is_asleep = true
@@ -538,6 +559,7 @@ pub fn Cache.sleep(edit self) {
 pub fn Cache.wake(edit self) fails Refusal | BusFailed uses Bus {
   claim if fails Refusal(_) { identical(self, old self) }
   claim if succeeds { @is_in_step() and @is_locked_up() and not @is_repairing }
+  claim if succeeds { @has_nothing_to_drop() }
   claim @is_asleep == (old @is_asleep and fails)
   claim @only_sent_settings_since(old self)
   claim (fails Refusal) != old @is_asleep
@@ -554,6 +576,7 @@ pub fn Cache.wake(edit self) fails Refusal | BusFailed uses Bus {
 // known, as after a brownout or a restart of the driver. It wakes a cache that's asleep.
 pub fn Cache.rewrite_all(edit self) fails BusFailed uses Bus {
   claim if succeeds { @is_in_step() and @is_locked_up() and not @is_repairing }
+  claim if succeeds { @has_nothing_to_drop() }
   claim @is_asleep == (old @is_asleep and fails)
   claim @only_sent_settings_since(old self)
 
@@ -564,6 +587,7 @@ pub fn Cache.rewrite_all(edit self) fails BusFailed uses Bus {
 // Sends the pending changes, and leaves the cache awake. If that fails, it sleeps on if it slept.
 fn Cache.restore(edit self, link: Link) fails BusFailed {
   claim if succeeds { @is_in_step() and @is_locked_up() and not @is_repairing }
+  claim if succeeds { @has_nothing_to_drop() }
   claim @is_asleep == (old @is_asleep and fails)
   claim @only_sent_settings_since(old self)
   claim if link.transfer_cost == 0 { @spared_the_settled_since(old self) }
@@ -746,6 +770,7 @@ fn Cache.read_slots(edit self, registers: [Register], slots: [Size]) -> List<u32
   claim if succeeds or old @is_asleep { @is_tidy_since(old self) }
   claim if fails Refusal(_) { identical(self, old self) }
   claim @wanted == old @wanted
+  claim @kept_only_the_wanted_since(old self)
   claim if old @is_asleep { Bus.read never called and Bus.write never called }
 
   var values = slots.map(at => @wanted[at]), start = 0
@@ -957,6 +982,7 @@ fn Cache.change_number(edit self, wide: ProofOnly<Wide>, at: Size, mask: u64, nu
   claim if succeeds or old @is_asleep { @is_tidy_since(old self) }
   claim if fails Refusal(_) { identical(self, old self) }
   claim if fails { @wanted == old @wanted }
+  claim @kept_only_the_wanted_since(old self)
   claim if old @is_asleep { Bus.read never called and Bus.write never called }
 
   spec own = @layout.slots[at]
@@ -986,6 +1012,7 @@ fn Cache.change(edit self, at: Size, mask: u64, number: u64) fails Refusal | Bus
   proved require @layout.slots[at].can_change_alone(mask)
   claim if succeeds or old @is_asleep { @is_tidy_since(old self) }
   claim if fails { @wanted == old @wanted }
+  claim @kept_only_the_wanted_since(old self)
   claim if old @is_asleep { Bus.read never called and Bus.write never called }
   claim if fails Refusal(_) { identical(self, old self) }
   claim if succeeds { @recorded_change_since(old self, at, mask, number) }
@@ -1048,7 +1075,8 @@ fn Cache.send_and_record(edit self, at: Size, mask: u64, number: u64) fails BusF
   spec own = (old @layout).slots[at]
   proved require @layout.slots[at].can_change_alone(mask)
   proved require not @is_asleep
-  proved require @is_settled(except: at) and not @is_repairing
+  proved require @is_settled(except: at) and not @is_repairing and @has_nothing_to_drop()
+  claim @has_nothing_to_drop()
   claim if succeeds {
     @is_locked_up()
       and if own.is_reset_by(mask, number) { @is_asleep_at_defaults() } else { @is_in_step() }
@@ -1149,7 +1177,13 @@ fn Cache.record_part(edit self, at: Size, mask: u64, number: u64) {
 
 // Makes the wanted settings the ones that a drop goes back to.
 fn Cache.keep_changes(edit self) {
-  for at in @changed {
+  claim @has_nothing_to_drop()
+
+  for done, at in @changed {
+    invariant every i in 0..@wanted.size {
+      if @is_changed[i] { is_among(i, @changed[done..]) }
+    }
+
     @fallback[at] = @wanted[at]
     @is_changed[at] = false
   }
@@ -1165,7 +1199,7 @@ fn Cache.send_pending(edit self, link: Link, except: Size? = none) fails BusFail
   claim before Bus.read(_, _) { not old @is_asleep }
   claim before Bus.write(_, _) { not old @is_asleep }
   claim @only_sent_settings_since(old self)
-  claim if succeeds { @is_settled(except) }
+  claim if succeeds { @is_settled(except) and @has_nothing_to_drop() }
   claim @is_repairing == (old @is_repairing and fails)
   claim @spared_the_value_since(old self, except)
   claim if link.transfer_cost == 0 { @spared_the_settled_since(old self) }
@@ -1464,6 +1498,8 @@ fn Cache.mark_pending(edit self, at: Size) {
 }
 
 fn Cache.mark_changed(edit self, at: Size) {
+  claim @is_changed == (old @is_changed).with_item_at(at, true)
+
   if @is_changed[at] { return }
   @is_changed[at] = true
   @changed.push(at)
@@ -1611,18 +1647,29 @@ pub spec fn Cache.is_in_step(self) -> Bool {
   every at, slot in @layout.slots { @cells()[at].has_settings(@wanted[at], slot.bits) }
 }
 
+pub spec fn Cache.has_nothing_to_drop(self) -> Bool { @fallback == @wanted }
+
+// Whether a drop would give each register what it would have earlier, or else leave it as it is.
+pub spec fn Cache.kept_only_the_wanted_since(self, earlier: Cache) -> Bool {
+  earlier.fallback.size == @fallback.size and every at in 0..@fallback.size {
+    @fallback[at] == earlier.fallback[at] or @fallback[at] == @wanted[at]
+  }
+}
+
 // Whether every group that was sent a key has since had its relock, or lost its power.
 pub spec fn Cache.is_locked_up(self) -> Bool { @wire.model().is_all_shut() }
 
 // Whether the same settings are wanted as earlier, no transfer has had a side effect, and no
 // register was read unless its settings couldn't be sent without that.
 pub spec fn Cache.only_sent_settings_since(self, earlier: Cache) -> Bool {
-  @wanted == earlier.wanted and every at in 0..@wanted.size {
-    @cells()[at].effects == earlier.cells()[at].effects
-      and @cells()[at].answers.size >= earlier.cells()[at].answers.size
-      and (@layout.slots[at].is_read_to_restore()
-        or @cells()[at].answers == earlier.cells()[at].answers)
-  }
+  @wanted == earlier.wanted
+    and @kept_only_the_wanted_since(earlier)
+    and every at in 0..@wanted.size {
+      @cells()[at].effects == earlier.cells()[at].effects
+        and @cells()[at].answers.size >= earlier.cells()[at].answers.size
+        and (@layout.slots[at].is_read_to_restore()
+          or @cells()[at].answers == earlier.cells()[at].answers)
+    }
 }
 
 spec fn Cache.spared_the_settled_since(self, earlier: Cache) -> Bool {
@@ -1860,15 +1907,18 @@ proof fn values_add_up(
   }
 }
 
-// Whether the chip has been left alone since then, or else was awake, is locked up, has finished
-// any repair, and either has every setting or has been reset.
+// Whether the chip and what a drop goes back to have been left alone since then, or else the chip
+// was awake, is locked up, has finished any repair, and either has every setting or has been reset,
+// and there's nothing to drop.
 pub spec fn Cache.is_tidy_since(self, earlier: Cache) -> Bool {
   (@wire.model() == earlier.wire.model()
       and @held == earlier.held
+      and @fallback == earlier.fallback
       and @is_asleep == earlier.is_asleep)
     or (not earlier.is_asleep
       and @is_locked_up()
       and not @is_repairing
+      and @has_nothing_to_drop()
       and (@is_in_step() or @is_asleep_at_defaults()))
 }
 
