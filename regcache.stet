@@ -148,7 +148,11 @@ pub unique type Cache {
   claim every pub method except [rewrite_all, write, set, set_signed] {
     if @is_repairing { old @is_repairing }
   }
-  // So no later drop can bring back a change that was dropped.
+  // A dropped change is no longer wanted, so no call sends it and no later drop brings it back. The
+  // calls that make a change say for themselves what else they send.
+  claim every pub method except [write, set, set_signed, write_wide, set_wide, set_wide_signed] {
+    @sent_only_the_wanted_since(old self)
+  }
   claim every pub method { @kept_only_the_wanted_since(old self) }
 
 // Returns a cache for a chip that has just powered up or been reset. It doesn't use the bus.
@@ -287,6 +291,7 @@ pub fn Cache.write(edit self, register: Register, value: u32) fails Refusal | Bu
   claim @sent_no_taking_back_since(old self, register)
   claim if fails Refusal(_) { identical(self, old self) }
   claim if fails { @wanted == old @wanted }
+  claim @sent_only_as_asked_since(old self, register, whole, value)
   claim if old @is_asleep { Bus.read never called and Bus.write never called }
 
   at = @slot_of_whole(register)
@@ -310,6 +315,7 @@ pub fn Cache.write_wide(edit self, wide: Wide, number: u64) fails Refusal | OutO
   claim if succeeds or old @is_asleep { @is_tidy_since(old self) }
   claim if fails Refusal(_) or fails OutOfRange(_) { identical(self, old self) }
   claim if fails { @wanted == old @wanted }
+  claim @sent_only_the_number_since(old self, wide, u64.max_value(), number)
   claim if old @is_asleep { Bus.read never called and Bus.write never called }
 
   at = @slot_of_wide(wide)
@@ -361,6 +367,8 @@ pub fn Cache.set(edit self, field: Field, value: u32) fails Refusal | BusFailed 
   claim @sent_no_taking_back_since(old self, field.register)
   claim if fails Refusal(_) { identical(self, old self) }
   claim if fails { @wanted == old @wanted }
+  claim @sent_only_as_asked_since(old self, field.register, field.mask(), word)
+  claim field.actual_access() is :setting or @sent_only_the_wanted_since(old self)
   claim if old @is_asleep { Bus.read never called and Bus.write never called }
 
   at = @slot_of_field(field)
@@ -411,6 +419,7 @@ pub fn Cache.set_signed(edit self, field: Field, number: Int) fails Refusal | Ou
   claim if from_signed(number, field.width) returns value {
     word = u32.wrap(value) <<% field.shift
     @heeded_any_reset_since(old self, field.register, word & field.mask(), is_done: succeeds)
+      and @sent_only_as_asked_since(old self, field.register, field.mask(), word)
   }
 
   @set(field, u32(from_signed(number, field.width)))
@@ -446,6 +455,7 @@ pub fn Cache.set_wide(edit self, field: WideField, number: u64)
   claim if succeeds or old @is_asleep { @is_tidy_since(old self) }
   claim if fails Refusal(_) or fails OutOfRange(_) { identical(self, old self) }
   claim if fails { @wanted == old @wanted }
+  claim @sent_only_the_number_since(old self, field.value, field.mask(), number <<% field.shift)
   claim if old @is_asleep { Bus.read never called and Bus.write never called }
 
   at = @slot_of_wide_field(field)
@@ -467,6 +477,9 @@ pub fn Cache.set_wide_signed(edit self, field: WideField, number: Int)
     fails Refusal | OutOfRange | BusFailed uses Bus {
   claim @kept_the_settings_outside(old self, field.value, field.mask())
   claim if fails Refusal(_) or fails OutOfRange(_) { identical(self, old self) }
+  claim if from_signed(number, field.width) returns value {
+    @sent_only_the_number_since(old self, field.value, field.mask(), value <<% field.shift)
+  }
 
   @set_wide(field, from_signed(number, field.width))
 }
@@ -533,6 +546,7 @@ pub fn Cache.sleep(edit self) {
   claim @only_sent_settings_since(old self)
   claim @is_asleep and @wanted == old @wanted and @fallback == old @fallback
   claim every at in 0..@held.size { @cells()[at].writes == (old self).cells()[at].writes }
+  claim every at in 0..@held.size { @cells()[at].sent == (old self).cells()[at].sent }
 
   @is_asleep = true
   @wire.assume_power_up()
@@ -590,6 +604,7 @@ fn Cache.restore(edit self, link: Link) fails BusFailed {
   claim if succeeds { @has_nothing_to_drop() }
   claim @is_asleep == (old @is_asleep and fails)
   claim @only_sent_settings_since(old self)
+  claim @sent_only_the_wanted_since(old self)
   claim if link.transfer_cost == 0 { @spared_the_settled_since(old self) }
 
   was_asleep = replace(edit @is_asleep, false)
@@ -621,6 +636,7 @@ fn Cache.resume_sleep(edit self) {
 fn Cache.assume_nothing(edit self) {
   claim @only_sent_settings_since(old self) and @wire.model().knows_nothing()
   claim every at in 0..@held.size { @cells()[at].writes == (old self).cells()[at].writes }
+  claim every at in 0..@held.size { @cells()[at].sent == (old self).cells()[at].sent }
 
   @is_repairing = true
   @mark_unknown(0, @held.size)
@@ -710,6 +726,7 @@ fn Cache.read_slot(edit self, at: Size) -> u32 fails Refusal | BusFailed {
   claim if succeeds or old @is_asleep { @is_tidy_since(old self) }
   claim if fails Refusal(_) { identical(self, old self) }
   claim @wanted == old @wanted
+  claim @sent_only_the_wanted_since(old self)
   spec slot = (old @layout).slots[at]
   claim if not slot.value.is_volatile { Bus.read never called and Bus.write never called }
   claim if succeeds and slot.value.is_volatile {
@@ -735,6 +752,7 @@ fn Cache.read_number(edit self, wide: ProofOnly<Wide>, at: Size) -> u64 fails Re
   claim if succeeds or old @is_asleep { @is_tidy_since(old self) }
   claim if fails Refusal(_) { identical(self, old self) }
   claim @wanted == old @wanted
+  claim @sent_only_the_wanted_since(old self)
   claim if not (old self).is_volatile(wide.registers[0]) {
     Bus.read never called and Bus.write never called
   }
@@ -770,6 +788,7 @@ fn Cache.read_slots(edit self, registers: [Register], slots: [Size]) -> List<u32
   claim if succeeds or old @is_asleep { @is_tidy_since(old self) }
   claim if fails Refusal(_) { identical(self, old self) }
   claim @wanted == old @wanted
+  claim @sent_only_the_wanted_since(old self)
   claim @kept_only_the_wanted_since(old self)
   claim if old @is_asleep { Bus.read never called and Bus.write never called }
 
@@ -799,6 +818,7 @@ fn Cache.read_slots(edit self, registers: [Register], slots: [Size]) -> List<u32
     invariant @lost_no_answer_since(old self, registers, values[..start])
     invariant every at in 0..@wanted.size {
       @cells()[at].word == flushed.cells[at].word
+        and @cells()[at].sent == flushed.cells[at].sent
         and @cells()[at].answers.size >= (old self).cells()[at].answers.size
     }
 
@@ -946,6 +966,7 @@ fn Cache.fetch(edit self, at: Size) -> Words fails BusFailed {
     if @layout.has_part(at, i) {
       cell.word == was.word
         and cell.writes == was.writes
+        and cell.sent == was.sent
         and (i == at or cell.effects == was.effects)
         and cell.answers
           == if succeeds { was.answers + [result[i - @layout.start_of(at)]] } else { was.answers }
@@ -982,6 +1003,7 @@ fn Cache.change_number(edit self, wide: ProofOnly<Wide>, at: Size, mask: u64, nu
   claim if succeeds or old @is_asleep { @is_tidy_since(old self) }
   claim if fails Refusal(_) { identical(self, old self) }
   claim if fails { @wanted == old @wanted }
+  claim @sent_only_the_number_since(old self, wide, mask, number)
   claim @kept_only_the_wanted_since(old self)
   claim if old @is_asleep { Bus.read never called and Bus.write never called }
 
@@ -1012,6 +1034,7 @@ fn Cache.change(edit self, at: Size, mask: u64, number: u64) fails Refusal | Bus
   proved require @layout.slots[at].can_change_alone(mask)
   claim if succeeds or old @is_asleep { @is_tidy_since(old self) }
   claim if fails { @wanted == old @wanted }
+  claim @sent_only_the_change_since(old self, at, mask, number)
   claim @kept_only_the_wanted_since(old self)
   claim if old @is_asleep { Bus.read never called and Bus.write never called }
   claim if fails Refusal(_) { identical(self, old self) }
@@ -1077,6 +1100,7 @@ fn Cache.send_and_record(edit self, at: Size, mask: u64, number: u64) fails BusF
   proved require not @is_asleep
   proved require @is_settled(except: at) and not @is_repairing and @has_nothing_to_drop()
   claim @has_nothing_to_drop()
+  claim @sent_only_the_change_since(old self, at, mask, number)
   claim if succeeds {
     @is_locked_up()
       and if own.is_reset_by(mask, number) { @is_asleep_at_defaults() } else { @is_in_step() }
@@ -1199,6 +1223,7 @@ fn Cache.send_pending(edit self, link: Link, except: Size? = none) fails BusFail
   claim before Bus.read(_, _) { not old @is_asleep }
   claim before Bus.write(_, _) { not old @is_asleep }
   claim @only_sent_settings_since(old self)
+  claim @sent_only_the_wanted_since(old self)
   claim if succeeds { @is_settled(except) and @has_nothing_to_drop() }
   claim @is_repairing == (old @is_repairing and fails)
   claim @spared_the_value_since(old self, except)
@@ -1237,6 +1262,7 @@ fn Cache.send_pending(edit self, link: Link, except: Size? = none) fails BusFail
 
   for done, burst in planned {
     invariant @spared_the_value_since(old self, except)
+    invariant @sent_only_the_wanted_since(old self)
     invariant if link.transfer_cost == 0 { @spared_the_settled_since(old self) }
     invariant every at in 0..@held.size {
       @held[at] == @wanted[at] or @is_part(at, except) or is_covered(at, planned[done..])
@@ -1335,6 +1361,7 @@ fn Cache.send_burst(edit self, burst: Span) fails BusFailed {
   claim before Bus.read(_, _) { not old @is_asleep }
   claim before Bus.write(_, _) { not old @is_asleep }
   claim @only_sent_settings_since(old self)
+  claim @sent_only_the_wanted_since(old self)
   claim every at in 0..@held.size {
     if burst.start <= at < burst.end {
       fails or @held[at] == @wanted[at]
@@ -1396,6 +1423,7 @@ fn Cache.send_change(edit self, at: Size, mask: u64, number: u64) fails BusFaile
   }
 
   claim @is_repairing == old @is_repairing or (fails and is_reset)
+  claim @sent_only_the_change_since(old self, at, mask, number)
   claim every i in 0..@held.size {
     i == at or @cells()[i].effects == (old self).cells()[i].effects
   }
@@ -1467,6 +1495,7 @@ fn Cache.send_words(edit self, span: Span, words: [u32]) fails BusFailed {
     (bits, word) = (@layout.slots[at].bits, words[at - span.start])
     cell.answers == was.answers
       and cell.writes == was.writes + 1
+      and cell.sent == was.sent + [bits.quiet_word(word)]
       and cell.effects == with_effect(was.effects, bits.disturbed_by_write(word))
       and (fails or @held[at] == bits.quiet_word(word))
   }
@@ -1653,6 +1682,62 @@ pub spec fn Cache.has_nothing_to_drop(self) -> Bool { @fallback == @wanted }
 pub spec fn Cache.kept_only_the_wanted_since(self, earlier: Cache) -> Bool {
   earlier.fallback.size == @fallback.size and every at in 0..@fallback.size {
     @fallback[at] == earlier.fallback[at] or @fallback[at] == @wanted[at]
+  }
+}
+
+// Whether every write since then has had the settings that were wanted then.
+pub spec fn Cache.sent_only_the_wanted_since(self, earlier: Cache) -> Bool {
+  earlier.wanted.size == @wanted.size and every at, was in earlier.wanted {
+    @cells()[at].was_only_sent_since(earlier.cells()[at], was, was)
+  }
+}
+
+// The same, but the register's settings in the mask may also have come from `value`.
+pub spec fn Cache.sent_only_as_asked_since(
+  self,
+  earlier: Cache,
+  register: Register,
+  mask: u32,
+  value: u32,
+) -> Bool {
+  earlier.wanted.size == @wanted.size and every at, slot in @layout.slots {
+    was = earlier.wanted[at]
+    asked = if slot.register == register { slot.bits.with_settings(was, mask, value) } else { was }
+    @cells()[at].was_only_sent_since(earlier.cells()[at], was, asked)
+  }
+}
+
+// The same, for a change to the number of the value that the slot is part of.
+spec fn Cache.sent_only_the_change_since(
+  self,
+  earlier: Cache,
+  at: Size,
+  mask: u64,
+  number: u64,
+) -> Bool {
+  earlier.wanted.size == @wanted.size and every i, slot in @layout.slots {
+    was = earlier.wanted[i]
+    asked = if @layout.has_part(at, i) { slot.with_settings(was, mask, number) } else { was }
+    @cells()[i].was_only_sent_since(earlier.cells()[i], was, asked)
+  }
+}
+
+// The same, for a change to a wide value.
+pub spec fn Cache.sent_only_the_number_since(
+  self,
+  earlier: Cache,
+  wide: Wide,
+  mask: u64,
+  number: u64,
+) -> Bool {
+  earlier.wanted.size == @wanted.size and every at, slot in @layout.slots {
+    was = earlier.wanted[at]
+    asked = slot.bits.with_settings(
+      was,
+      @layout.bits_among(at, wide, mask),
+      @layout.bits_among(at, wide, number),
+    )
+    @cells()[at].was_only_sent_since(earlier.cells()[at], was, asked)
   }
 }
 

@@ -23,6 +23,8 @@ pub spec data Cell {
   word: u32?,
   // How many writes may have reached it.
   writes: Int,
+  // The settings in each of those writes, as a quiet word.
+  sent: List<u32>,
   // For each transfer that may have had a side effect here, the bits that it may have cleared,
   // started or queued.
   effects: List<u32>,
@@ -93,7 +95,13 @@ pub spec fn blank_model(checked: Layout) -> Model {
     wide_values: checked.wide_values,
     slots: checked.slots,
     bank: none,
-    cells: checked.slots.map(_ => Cell { word: none, writes: 0, effects: [], answers: [] }),
+    cells: checked.slots.map(_ => Cell {
+      word: none,
+      writes: 0,
+      sent: [],
+      effects: [],
+      answers: [],
+    }),
     locks: checked.chip.locked_groups.map(_ => Lock { recent: [], is_shut: false }),
   }
 }
@@ -162,6 +170,7 @@ pub spec fn Model.cell_after_write(
     ..@cells[at],
     word: if is_taken { some(word) } else { none },
     writes: @cells[at].writes + 1,
+    sent: @cells[at].sent + [slot.bits.quiet_word(word)],
     effects: with_effect(@cells[at].effects, slot.bits.disturbed_by_write(word)),
   }
 }
@@ -280,3 +289,12 @@ pub spec fn Cell.has_settings(self, word: u32, bits: Bits) -> Bool {
 pub spec fn Cell.answered_since(self, earlier: Cell, value: u32) -> Bool {
   any i in earlier.answers.size..@answers.size { @answers[i] == value }
 }
+
+// Whether each write since then, even one that failed, had the settings in one of these two words.
+pub spec fn Cell.was_only_sent_since(self, earlier: Cell, kept: u32, asked: u32) -> Bool {
+  every word: u32 {
+    word == kept or word == asked or @times_sent(word) == earlier.times_sent(word)
+  }
+}
+
+pub spec fn Cell.times_sent(self, word: u32) -> Int { @sent.count(other => other == word) }

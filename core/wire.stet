@@ -86,6 +86,7 @@ pub fn Wire.read(edit self, first: Register, edit values: [u32]) fails BusFailed
       effects = with_effect(earlier.effects, slot.bits.disturbed_by_read())
       cell.word == earlier.word
         and cell.writes == earlier.writes
+        and cell.sent == earlier.sent
         and if succeeds {
           cell.effects == effects
             and cell.answers == earlier.answers + [values[slot.register.address - first.address]]
@@ -123,6 +124,7 @@ pub fn Wire.write(edit self, first: Register, values: [u32]) fails BusFailed {
       word = values[slot.register.address - first.address]
       cell.answers == earlier.answers
         and cell.writes == earlier.writes + 1
+        and cell.sent == earlier.sent + [slot.bits.quiet_word(word)]
         and cell.effects == with_effect(earlier.effects, slot.bits.disturbed_by_write(word))
         and (fails or cell.word == word)
     } else {
