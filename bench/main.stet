@@ -54,6 +54,16 @@ fn main() {
     report("one write and a flush", start, rounds * chosen.size)
 
     start = Clock.monotonic()
+    for _ in 0..rounds {
+      for register in chosen {
+        cache.write(register, 0)
+        cache.drop_changes()
+      }
+    }
+
+    report("one write and a drop", start, rounds * chosen.size)
+
+    start = Clock.monotonic()
     var total = 0
     for _ in 0..rounds {
       for register in registers { total += cache.read(register) }
