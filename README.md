@@ -117,6 +117,8 @@ Writing a `reset` bit counts as a `sleep`. It changes none of the cache's settin
 
 A bad description fails with a `Mistake`, a bad call with a `Refusal`, and a bad transfer with `BusFailed`. A signed or wide number that doesn't fit is refused with `OutOfRange`. After a bad transfer, a group may be left unlocked until you flush again. A write that failed is taken back by the next flush, but if you retry one to an ordered register, the chip doesn't see the old value in between, except in the repair after a failed reset or `rewrite_all`.
 
+If you call `drop_changes` after a bad transfer, **the changes that earlier transfers carried stay,** even those of the same flush. The rest are dropped. Those in the bad transfer may have arrived, so the next flush writes their old settings.
+
 In `read_many`, a bad transfer is a `ReadFailed` instead. Its `values` are those of the listed registers, in order, up to but not including the first one that needs the bus and wasn't read by a finished transfer. Those answered from the cache count, and there may be none at all. Nothing of the failed transfer is handed over, so **the events or queued items that it cleared may be lost.** `read_entries` does the same with an `EntriesFailed`, whose `values` are the numbers of the entries so far.
 
 NOTES.md has the finer rules.
@@ -127,7 +129,7 @@ The proofs are about a model of the chip, in core/line.stet, which follows every
 Proved, for every description that's accepted and whichever transfers fail, by the numbers of the rules in NOTES.md. A wide value counts as one register:
 1. If you described a register with a bit that isn't a setting, `read`, `get` and `read_many` answer with what the bus gave for it during that call, in its bank. Any other register is answered with your settings, and a `read` of it uses no bus. So it is with `read_wide` and `get_wide`, and each register's bits are in their described place in the number.
 2. `set` and `clear` clear no event, start no action and touch no queue outside their field, and nor does `get`. The exception is a `reset`, which loses every event. If a `write`, `set` or `clear` succeeds, the side effects of its own bits happened exactly once. `read_many` disturbs a register at most once for each time that you list it, and so does `read_entries`. `read_wide`, `write_wide`, `get_wide` and `set_wide` disturb nothing.
-3. A `write`, `set`, `write_wide` or `set_wide` that succeeds records its value and keeps every other setting. One that fails or has a `reset` bit changes none of the cache's settings, and nor does any other call. After a `flush` that succeeds, the chip has them all.
+3. A `write`, `set`, `write_wide` or `set_wide` that succeeds records its value and keeps every other setting. One that fails or has a `reset` bit changes none of the cache's settings, and nor does any other call but `drop_changes`. After a `flush` that succeeds, the chip has them all.
 4. So it does after a `wake` or a `rewrite_all` that succeeds. The first attempt to restore the chip after a `sleep`, if it's a `wake`, writes no register whose settings are at their defaults. A power cut makes nothing false that a sleeping cache believes, and reads, changes and flushes don't use the bus while it sleeps. A `write` or `set` that succeeds puts the cache to sleep just if it has a `reset` bit.
 5. No `flush`, `wake` or `rewrite_all` clears an event, starts an action or touches a queue, even in a bridge. Every transfer goes to described registers, the bank selector or a key register, and no register is written while it's locked.
 6. When a call that used the bus succeeds, each group that the cache began to unlock has had its relock, or has lost its power or been reset.
@@ -137,6 +139,7 @@ Proved, for every description that's accepted and whichever transfers fail, by t
 10. A `read_many` that fails on the bus has right answers for the first of the listed registers, and stops at one that needs the bus. Whether it succeeds or fails, it hands over every value that its finished transfers read from a register that needs the bus, in order. That last part is only tested for a register with both settings and `live` bits, which a flush may read for itself. `read_entries` reads its registers by the same proved code, but putting their words together into its numbers is only tested.
 11. Every read and write on the bus reaches all of a wide value's registers or none of them, whichever call makes it.
 12. `set_wide` and `set_wide_signed` change none of the cache's settings outside their field, and by rule 3 nor does a `set` of an ordinary field in a wide value.
+13. Every write to a described register, even a bridge or one that fails, has the settings that the cache had when the call began, or those with the call's own change. `drop_changes` puts the cache's settings back, and no later drop undoes that. It doesn't use the bus, can't panic, and changes nothing that the cache knows of the chip. Holding a change back, or a `sleep`, doesn't move what a drop goes back to, and there's nothing to drop once a `flush` or a call that used the bus has succeeded. Which changes stay after a call that fails on the bus is only tested.
 
 A call that's refused is also proved to change nothing. The signed calls only convert a number and make the unsigned call. That conversion is proved to be two's complement, and to refuse just the numbers that don't fit.
 
@@ -149,9 +152,9 @@ The rest is only tested:
 - That `live` bits are kept, that ordered registers keep their order and are written only when asked or to undo a failure, that a reset is sent with the rest of its word, that `rewrite_all` writes everything, and that a repeated `wake` writes no needless default.
 - That bursts are the cheapest, of those that cut no wide value, within each stretch of harmless registers that share a bank and a group. That each burst of a list takes as many entries as fit. The planner is compared with a plain search.
 
-On invented chips with and without wide values, and with events, sleeps, power cuts and bus faults, the cache is compared with a driver that makes each write singly. They have to give the same answers and side effects, and leave the same registers after each flush, with every group locked. Each write to an ordered register has to be just the one that's due, and a failed `read_many` or `read_entries` has to hand over just what it read. The simulated chip is written apart from the proofs' model. Nothing has run on real hardware.
+On invented chips with and without wide values, and with events, sleeps, drops, power cuts and bus faults, the cache is compared with a driver that makes each write singly. They have to give the same answers and side effects, and leave the same registers after each flush, with every group locked. Each write to an ordered register has to be just the one that's due, and a failed `read_many` or `read_entries` has to hand over just what it read. The simulated chip is written apart from the proofs' model. Nothing has run on real hardware.
 
 The cache's own indexes are checked at run time, and its calls aren't proved to end.
 
 ## Speed
-bench/main.stet uses a chip of 65,536 registers, in 11 MB. A cached read took about 20 ns, a write in a large flush 180 ns, and a write with a flush of its own 330 ns. One byte of 400 kHz I2C takes 22,500 ns. A flush's time depends on what changed, and not on the size of the chip.
+bench/main.stet uses a chip of 65,536 registers, in 12 MB. A cached read took about 20 ns, a write in a large flush 180 ns, and a write with a flush of its own 330 ns. One byte of 400 kHz I2C takes 22,500 ns. The time of a flush or a drop depends on what changed, and not on the size of the chip.
