@@ -347,7 +347,6 @@ pub fn Cache.get(edit self, field: Field) -> u32 fails Refusal | BusFailed uses 
     fail Refusal.would_lose_events(field)
   }
 
-  proof volatile_as_described(@layout, at)
   spec disturbed = @layout.slots[at].bits.disturbed_by_read()
   prove disturbed & field.mask() == disturbed & u32.max_value()
   field.extract(@read_slot(at))
@@ -800,15 +799,10 @@ fn Cache.read_slots(edit self, registers: [Register], slots: [Size]) -> List<u32
   }
 
   if is_volatile.find(true) is some(first) {
-    prove every slot in @layout.slots {
-      not slot.value.is_volatile or values_for(slot.register, registers, values[..first]).is_empty()
-    }
-
     @flush() catch BusFailed(_) { fail ReadFailed { values: values[..first] } }
   }
 
   spec flushed = @wire.model()
-  proof layout.next_can_start_read(@layout, slots, 0)
   while start < slots.size {
     invariant 0 <= start <= slots.size and values.size == slots.size
     invariant is_same_chip(@wire.model(), flushed) and @wire.model().locks == flushed.locks
@@ -1203,11 +1197,7 @@ fn Cache.record_part(edit self, at: Size, mask: u64, number: u64) {
 fn Cache.keep_changes(edit self) {
   claim @has_nothing_to_drop()
 
-  for done, at in @changed {
-    invariant every i in 0..@wanted.size {
-      if @is_changed[i] { is_among(i, @changed[done..]) }
-    }
-
+  for at in @changed {
     @fallback[at] = @wanted[at]
     @is_changed[at] = false
   }

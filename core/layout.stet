@@ -545,16 +545,6 @@ pub proof fn runs_can_burst(layout: Layout, start: Size, end: Size) {
   require layout.start_of(start) == start and layout.end_of(end - 1) == end
   require layout.slots[start].run == layout.slots[layout.start_of(end - 1)].run
   claim layout.can_burst(start, end)
-
-  spec last = layout.start_of(end - 1)
-  prove every at in start + 1..last + 1 {
-    layout.slots[at].is_further_on(layout.slots[start], at - start)
-  }
-
-  prove every at in last..end {
-    layout.slots[at].is_beside(layout.slots[last], at - last)
-      and layout.slots[at].can_wait() == layout.slots[last].can_wait()
-  }
 }
 
 pub spec fn Slot.is_as_described(self, chip: Chip) -> Bool {
