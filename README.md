@@ -124,37 +124,47 @@ In `read_many`, a bad transfer is a `ReadFailed` instead. Its `values` are those
 NOTES.md has the finer rules.
 
 ## What's proved, and what's tested
-The proofs are about a model of the chip, in core/line.stet, which follows every transfer. There a write only counts if it finished, with its bank selected and its group unlocked, while one that failed may still have had its side effects. They take on trust that your chip behaves as you described it, that nothing else writes to it, and that it loses its settings when you call `sleep` or write a `reset` bit, and never while the cache is awake.
+The proofs hold for every description that's accepted, whichever transfers fail. They're about a model of the chip, in core/line.stet, and take three things on trust:
+- Your chip behaves as you described it.
+- Nothing else writes to it.
+- It goes back to its defaults and locks itself whenever you call `sleep` or write a `reset` bit, and never while the cache is awake.
 
-Proved, for every description that's accepted and whichever transfers fail, by the numbers of the rules in NOTES.md. A wide value counts as one register:
-1. If you described a register with a bit that isn't a setting, `read`, `get` and `read_many` answer with what the bus gave for it during that call, in its bank. Any other register is answered with your settings, and a `read` of it uses no bus. So it is with `read_wide` and `get_wide`, and each register's bits are in their described place in the number.
-2. `set` and `clear` clear no event, start no action and touch no queue outside their field, and nor does `get`. The exception is a `reset`, which loses every event. If a `write`, `set` or `clear` succeeds, the side effects of its own bits happened exactly once. `read_many` disturbs a register at most once for each time that you list it, and so does `read_entries`. `read_wide`, `write_wide`, `get_wide` and `set_wide` disturb nothing.
-3. A `write`, `set`, `write_wide` or `set_wide` that succeeds records its value and keeps every other setting. One that fails or has a `reset` bit changes none of the cache's settings, and nor does any other call but `drop_changes`. After a `flush` that succeeds, the chip has them all.
-4. So it does after a `wake` or a `rewrite_all` that succeeds. The first attempt to restore the chip after a `sleep`, if it's a `wake`, writes no register whose settings are at their defaults. A power cut makes nothing false that a sleeping cache believes, and reads, changes and flushes don't use the bus while it sleeps. A `write` or `set` that succeeds puts the cache to sleep just if it has a `reset` bit.
-5. No `flush`, `wake` or `rewrite_all` clears an event, starts an action or touches a queue, even in a bridge. Every transfer goes to described registers, the bank selector or a key register, and no register is written while it's locked.
-6. When a call that used the bus succeeds, each group that the cache began to unlock has had its relock, or has lost its power or been reset.
-7. All of that still holds after any bus failures, so the next flush that succeeds puts the chip right. After a reset that may or may not have arrived, no setting, bank or lock is trusted.
-8. A `write`, `set`, `clear`, `write_wide` or `set_wide` of an ordered register writes it at most once, except during a repair. Only a `rewrite_all` or a reset that fails leaves a repair to be done, and it's over once a call that uses the bus succeeds. That a retry which fails sent its own word, and not the old one, is only tested.
-9. A `write` or `set` with a `reset` bit changes none of the cache's settings, whether it succeeds or fails.
-10. A `read_many` that fails on the bus has right answers for the first of the listed registers, and stops at one that needs the bus. Whether it succeeds or fails, it hands over every value that its finished transfers read from a register that needs the bus, in order. That last part is only tested for a register with both settings and `live` bits, which a flush may read for itself. `read_entries` reads its registers by the same proved code, but putting their words together into its numbers is only tested.
-11. Every read and write on the bus reaches all of a wide value's registers or none of them, whichever call makes it.
-12. `set_wide` and `set_wide_signed` change none of the cache's settings outside their field, and by rule 3 nor does a `set` of an ordinary field in a wide value.
-13. Every write to a described register, even a bridge or one that fails, has the settings that the cache had when the call began, or those with the call's own change. `drop_changes` puts the cache's settings back, and no later drop undoes that. It doesn't use the bus, can't panic, and changes nothing that the cache knows of the chip. Holding a change back, or a `sleep`, doesn't move what a drop goes back to, and there's nothing to drop once a `flush` or a call that used the bus has succeeded. Which changes stay after a call that fails on the bus is only tested.
+These are proved. They're numbered as the rules in NOTES.md are, and a wide value counts as one register.
+1. If a register has any bit that isn't a setting, `read`, `get`, `read_many`, `read_wide` and `get_wide` answer with what the chip gave for it during that call. Any other register is answered with your settings, and a `read` or `read_wide` of it doesn't use the bus.
+2. `get`, `set` and `clear` have no side effect outside their field: they clear no event, start no action and touch no queue. The exception is a `reset`, which loses every event. A `write`, `set` or `clear` that succeeds has its own side effects exactly once. `read_many` and `read_entries` cause a register's side effects at most once for each time that you list it. `read_wide`, `write_wide`, `get_wide` and `set_wide` have none.
+3. A `write`, `set`, `write_wide` or `set_wide` that succeeds stores your value and keeps every other setting, unless it's a reset. One that fails changes no setting in the cache. Only those calls, their signed forms and `drop_changes` change your settings. After a `flush` that succeeds, the chip has them all.
+4. After a `wake` or a `rewrite_all` that succeeds, the chip has all your settings, even if its power was cut again while it slept. On the first try after a `sleep`, `wake` writes no register whose settings are at their defaults. Reads, changes and flushes don't use the bus while the cache is asleep. A `write` or `set` that succeeds puts the cache to sleep if it has a `reset` bit, and not otherwise.
+5. `flush`, `wake` and `rewrite_all` have no side effects, even when they bridge a gap. Every transfer goes to described registers, the bank selector or a key register, and no register is written while it's locked.
+6. When a call that used the bus succeeds, every group that the cache began to unlock is locked again.
+7. After any bus failures, the next flush that succeeds gives the chip all your settings. If a reset may or may not have arrived, the cache assumes nothing about the chip's settings, bank or locks.
+8. A call that changes an ordered register writes it at most once, so a retry can't send the old value and then the new one. The exception is the repair after a failed reset or `rewrite_all`, which is over once a call that uses the bus succeeds.
+9. A `write` or `set` with a `reset` bit changes none of your settings, whether it succeeds or fails.
+10. `read_many` hands over every value that its finished transfers read for you, in order. If the bus fails, the values so far are right, and they stop at a register that needs the bus. That no value is lost is only tested for a register that has both settings and `live` bits.
+11. Every transfer reaches all of a wide value's registers or none of them.
+12. Setting a field of a wide value changes none of its other settings.
+13. A dropped change is never sent, even in a bridge or a transfer that fails, since a call sends only your current settings and its own change. `drop_changes` puts back the settings from before the changes that are held back, even across a `sleep`, and no later drop undoes that. It doesn't use the bus and can't panic. There's nothing to drop after a `flush` that succeeds, or any other call that uses the bus and succeeds. Which changes a drop keeps after a bus failure is only tested.
 
-A call that's refused is also proved to change nothing. The signed calls only convert a number and make the unsigned call. That conversion is proved to be two's complement, and to refuse just the numbers that don't fit.
+Also proved:
+- A call that's refused changes nothing.
+- Signed numbers are converted as two's complement, and the conversion refuses just those that don't fit.
 
-The proofs about wide values rely on the cache having laid out each one's registers together, with bits that don't overlap. That's checked whenever a cache is made.
+The proofs about wide values rely on each one's registers being laid out together, with bits that don't overlap. That's checked whenever a cache is made.
 
 The rest is only tested:
+- **Which writes are held back, and so can be dropped.** The proofs would allow an awake cache to send every write at once.
+- That pending changes reach the chip before a read, a command or an ordered write, and not just by the end of that call.
 - Which calls and descriptions are refused, and that the others succeed if the bus works.
-- Which register each `order` makes the most significant, since the code and the claims share that rule.
+- That each signed call is its unsigned call with that conversion, and that `read_entries` puts its words together into the right numbers.
+- Which register each `order` makes the most significant.
 - That one group's keys and relock never unlock another that shares its key register. Every pair of small locks is tried, with two bus faults.
-- That `live` bits are kept, that ordered registers keep their order and are written only when asked or to undo a failure, that a reset is sent with the rest of its word, that `rewrite_all` writes everything, and that a repeated `wake` writes no needless default.
-- That bursts are the cheapest, of those that cut no wide value, within each stretch of harmless registers that share a bank and a group. That each burst of a list takes as many entries as fit. The planner is compared with a plain search.
+- That `live` bits are kept.
+- That ordered registers keep their order, and are written only when asked or to undo a failure. That a retry which fails sent the new value, and not the old one.
+- That a reset is sent with the rest of its word, that `rewrite_all` writes everything, and that a repeated `wake` writes no needless default.
+- That bursts are the cheapest that cut no wide value, wherever harmless registers of one bank and group lie together. The planner is compared with a plain search. That each burst of a list takes as many entries as fit.
 
-On invented chips with and without wide values, and with events, sleeps, drops, power cuts and bus faults, the cache is compared with a driver that makes each write singly. They have to give the same answers and side effects, and leave the same registers after each flush, with every group locked. Each write to an ordered register has to be just the one that's due, and a failed `read_many` or `read_entries` has to hand over just what it read. The simulated chip is written apart from the proofs' model. Nothing has run on real hardware.
+The tests also compare the cache with a driver that makes each write singly, on invented chips with and without wide values, and with events, sleeps, drops, power cuts and bus faults. The two have to give the same answers and side effects, and leave the same registers after each flush, with every group locked. Each write to an ordered register has to be just the one that's due, and a failed `read_many` or `read_entries` has to hand over just what it read. The simulated chip shares no logic with the proofs' model. Nothing has run on real hardware.
 
-The cache's own indexes are checked at run time, and its calls aren't proved to end.
+Apart from `drop_changes`, calls aren't proved never to panic, as the cache's own indexes are checked at run time. Nor are calls proved to end.
 
 ## Speed
 bench/main.stet uses a chip of 65,536 registers, in 12 MB. A cached read took about 20 ns, a write in a large flush 180 ns, and a write with a flush of its own 330 ns. One byte of 400 kHz I2C takes 22,500 ns. The time of a flush or a drop depends on what changed, and not on the size of the chip.
