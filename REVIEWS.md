@@ -23,3 +23,43 @@ README.md or NOTES.md allows each of these, but they could hurt a driver. I saw 
 - The Simulator's start-up time grows with registers times listed fields. With four fields in each 32-bit register, it took 1 s for 4,096 registers and 23 s for 16,384, where the cache took 10 ms. Chips on slow buses are seldom that large, so I don't count it as a bug.
 - The benchmark's writes took about 500 and 700 ns here, against README.md's 180 and 330. They took 440 and 620 ns here before drops were added, so most of that gap isn't from drops.
 - Every claim is still proved if an awake cache holds no write back, and the signed reads use the wrong width. README.md didn't list either as only tested.
+
+## 2027-01-07, at 9fedfd9
+**One bug: a program that adds the package can't be released.** I found no wrong answer or transfer.
+
+### Bugs
+1. **`stet release` fails for a driver that uses the package, even README.md's first example.**
+   - **Input:** Run `stet new driver tool`, and in it delete test/ and the files in src/. Put README.md's first example in src/main.stet. Run `stet add DIR chips/regcache`, `stet check --fix`, `stet accept` and `stet release`. This was with stet 20270105-b000e3838.
+   - **The right answer:** The release passes, and writes out/main. SPEC.md asks for "a package that other programs import", and a release is how a Stet program ships. The driver has no claims of its own.
+   - **What it did:** It exits with 1 and builds nothing. The driver's `stet prove` fails on the same claim.
+     ```
+     deps/chips.regcache/core/layout.stet:104: not proved: `Layout.new` couldn't be proved to preserve it. The search reached its limit where the function ends at line 136, …
+       It couldn't prove `any slot in @slots { slot.register == register }` (line 105).
+     release: FAILED: the claim at deps/chips.regcache/core/layout.stet:104 isn't proved.
+     ```
+   - **Which drivers:** All five that I tried, including README.md's second example, a copy of the demo, and one that only makes a Cache of one register. It also fails with the package as it was at 52c96e3 and f5b6818, so it didn't come with drops or the last pruning.
+   - **What doesn't help:** Running it again, `--no-tests`, `stet prove --thorough --fresh`, and copying this project's proofs/found/ into the driver.
+   - **What passes:** The driver's `stet build`, `stet run` and `stet prove deps`, and its release if it adds the package but doesn't use it. So do `stet release` and `stet release demo/main.stet` in this project. It only shows from a separate project.
+
+### What I tried
+All of it was from separate programs that added the package.
+- 400,000 random descriptions, of which over half were refused, against rules that I wrote out myself. Each was accepted or refused rightly, and none panicked. That leaves out the 4,759 refused for clashing keys.
+- 100 random calls on each accepted chip that had a register, with bus faults and sleeps, both now and at f5b6818, before drops were added. The answers and all 5.3 million transfers were the same.
+- 8,369 accepted sets of three to five locks on one key register, with 20% of transfers failing and with restarts of the driver. No lock was opened by another, and none was open after a call that succeeded.
+- 200,000 flushes of chips with gaps, wide values and registers that can't be bridged, against a plain search. Each was the cheapest, and no change was sent before its flush.
+- A task's deadline landing in each transfer of a `read_many` and its flush, followed by a drop and a flush. No event was lost, and the chip ended up locked, with the cache's settings.
+- Ordered, `live`, locked, banked and event registers, in chips of 256 and 65,536. A set, a read, a flush and a drop took about 0.1 and 0.5 µs together. The benchmark's writes took 182 and 219 ns this time, which is in line with README.md.
+
+### For the owner to decide
+README.md or NOTES.md allows each of these, but they could hurt a driver. I saw each one happen. They're numbered on from the last review's.
+
+7. **One write that the chip keeps refusing blocks every call, even switching off.** The chip doesn't acknowledge writes to `gain` while `enable` is 1. The driver writes 9 to `gain`, sees the flush fail, and drops the change. The old value is still owed and goes first, so writing 0 to `enable`, reading a status register and `rewrite_all` all fail at `gain`, and the output stays on. Should a driver be able to send one write ahead of what's owed?
+8. **A status read can switch the output back on.** The ordered `enable` is 1, and a write of 0 arrives but fails. The error handler drops its changes and reads `flags`, which first writes 1 to `enable`. Only a retry that succeeds keeps it off.
+9. **A change of mode is only droppable if none of its settings goes at once.** Write 7 to `mode`, set a setting that shares its register with `live` bits, write 9 to `gain`, and drop. The chip has the first two and not the third, with no bus failure. That's the half mode that the ticket wanted to avoid.
+10. **After a brownout that the driver hasn't noticed, writes land in the wrong bank.** With bank 1 selected, the chip loses its power. A write to 0x40 in bank 1 and a flush then succeed, and change 0x40 in bank 0. Writing a lost setting again sends nothing. The cache has no call that checks the chip, and a driver can't read a settings register past it.
+11. **A `wake` can reverse the order of ordered registers.** The driver writes `clock` and then `enable`, but lists them by address with `enable` first. `wake` writes `enable` before `clock`. README.md doesn't say that the order of the list matters, though NOTES.md does.
+12. **Reading an event in a list makes it easier to lose.** In `read_many([events, flags])`, the burst fails after `events` has been read and cleared. No value is handed over, and a retry reads 0. Read alone first, the event would have survived a failure at `flags`.
+13. **Changing a setting can wind back the counter beside it.** A `live` counter that ticks between the cache's read and its write is put back by that tick.
+
+### Also noticed
+- NOTES.md says that a burst stays in one locked group or none. That's only so for writes: `read_many` reads a locked register and its unlocked neighbor together. That's harmless, as locked registers can always be read.
