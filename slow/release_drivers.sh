@@ -27,3 +27,52 @@ readme_example() {
 
 readme_example 1 | release first_example "gain 2, ready 0"
 readme_example 2 | release second_example "flags 0, tilt 0"
+
+# The claims that a release needs depend on what the driver calls, so these are the two extremes.
+release fewest_calls "false" <<'END'
+import chips/regcache { Cache, Chip, Register }
+
+fn main() { Console.print("{Cache(Chip { registers: [Register { address: 0 }] }).is_asleep}") }
+END
+
+cat > "$work/every_call.stet" <<'END'
+import chips/regcache { Cache, Chip, Field, Register, Wide, WideField }
+import chips/regcache/bus { Bus }
+import chips/regcache/simulator { Simulator }
+
+const control = Register { address: 0 }
+const gain = Field { register: control, shift: 0, width: 4 }
+const ready = Field { register: Register { address: 1, access: :clear_on_one }, shift: 0 }
+const limit = Wide {
+  registers: [Register { address: 2 }, Register { address: 3 }],
+  order: :most_significant_first,
+}
+
+const tilt = WideField { value: limit, shift: 4, width: 8 }
+const chip = Chip { registers: [control, ready.register] + limit.registers }
+
+fn main() {
+  var cache = Cache.with_wide_values(chip, [limit])
+  with Bus = Simulator(chip) {
+    cache.write(control, cache.read(control) + 1)
+    cache.set(gain, cache.get(gain) + 1)
+    cache.set_signed(gain, cache.get_signed(gain) + 1)
+    cache.write_wide(limit, cache.read_wide(limit) + 1)
+    cache.set_wide(tilt, cache.get_wide(tilt) + 1)
+    cache.set_wide_signed(tilt, cache.get_wide_signed(tilt) + 1)
+    cache.clear(ready)
+    cache.drop_changes()
+    cache.flush()
+    cache.sleep()
+    cache.wake()
+    cache.rewrite_all()
+    Console.print("{cache.read_many([control])} {cache.read_entries([:wide(limit)])}")
+  }
+}
+END
+
+for call in $(sed -n 's/^pub fn Cache\.\([a-z_]*\)(edit self.*/\1/p' "$package/regcache.stet"); do
+  grep -q "cache\.$call(" "$work/every_call.stet" || { echo "every_call lacks $call"; exit 1; }
+done
+
+release every_call "[3] [33]" < "$work/every_call.stet"
