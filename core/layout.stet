@@ -129,6 +129,10 @@ pub fn Layout.new(
   draft.assign_groups(chip)
   draft.assign_values(wide_values, chip.width, max_burst)
   var slots = take draft.slots
+
+  // A driver's release has no saved proofs, and needs these steps to follow each register.
+  prove every at, register in chip.registers { slots[at].register == register }
+  prove every register in chip.registers { has_slot(slots, register) }
   sort_by_rank(edit slots, described_at: draft.by_address)
   number_runs(edit slots)
   by_address = index_of(slots)
@@ -470,6 +474,7 @@ fn Draft.assign_values(edit self, wide_values: [Wide], width: Width, max_burst: 
 fn sort_by_rank(edit slots: List<Slot>, described_at: Map<Int, Size>) {
   claim every slot in slots { (old slots).has(slot) }
   claim every slot in old slots { slots.has(slot) }
+  claim every register: Register { has_slot(slots, register) == has_slot(old slots, register) }
   claim if are_apart(old slots) { are_apart(slots) }
 
   slots.sort_by(slot => slot.rank(described_at))
@@ -479,6 +484,7 @@ fn number_runs(edit slots: List<Slot>) {
   claim have_same_descriptions(slots, old slots)
   claim every at, slot in slots { slot.value == (old slots)[at].value }
   claim every at in 0..slots.size { is_in_run(slots, at) }
+  claim every register: Register { has_slot(slots, register) == has_slot(old slots, register) }
 
   for at in 0..slots.size {
     is_joined = at > 0 and can_share_burst(slots[at - 1], slots[at])
@@ -584,6 +590,12 @@ pub spec fn are_apart(slots: [Slot]) -> Bool {
   every j in 0..slots.size {
     every i in 0..j { not slots[i].register.overlaps(slots[j].register) }
   }
+}
+
+spec fn has_slot(slots: [Slot], register: Register) -> Bool {
+  opaque
+
+  any slot in slots { slot.register == register }
 }
 
 spec fn is_indexed(slots: [Slot], by_address: Map<Int, Size>) -> Bool {
