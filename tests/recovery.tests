@@ -134,6 +134,26 @@ test "a wake brings back the settings from before a reset, even in its own regis
   expect Bus.take_transfers() == [:write(0, [0x03])]
 }
 
+test "a reset doesn't switch the output back on first" {
+  var cache = Cache(chip)
+  cache.write(level, 5)
+  cache.write(enable, 1)
+  Bus.fail_after(1)
+  (failed, word) = each((control, u32(0x80)), (enable, u32(0)))
+  expect cache.write(failed, word) fails BusFailed {}
+  expect Bus.peek(enable) == 0
+  _ = Bus.take_transfers()
+
+  if each(false, true) { cache.write(control, 0xc0) } else { cache.set(soft_reset, 1) }
+  if failed == control {
+    expect Bus.take_transfers() == [:write(0, [0x40, 5]), :write(0, [0xc0])]
+  }
+
+  if failed == enable { expect Bus.take_transfers() == [:write(0, [0xc0])] }
+  cache.wake()
+  expect Bus.take_transfers() == [:write(1, [5]), :write(2, [1])]
+}
+
 fn whole(register: Register) -> Field { Field { register, shift: 0, width: 8 } }
 
 test "a read that fails hands over the events that it had cleared, and no half of a burst" {
