@@ -289,6 +289,7 @@ pub fn Cache.write(edit self, register: Register, value: u32) fails Refusal | Bu
   claim @had_only_the_effects_of(old self, register, whole, value, is_done: succeeds)
   claim @heeded_any_reset_since(old self, register, value, is_done: succeeds)
   claim @sent_no_taking_back_since(old self, register)
+  claim @reset_before_any_ordered_since(old self, register, value)
   claim if fails Refusal(_) { identical(self, old self) }
   claim if fails { @wanted == old @wanted }
   claim @sent_only_as_asked_since(old self, register, whole, value)
@@ -363,6 +364,7 @@ pub fn Cache.set(edit self, field: Field, value: u32) fails Refusal | BusFailed 
 
   claim @had_only_the_effects_of(old self, field.register, field.mask(), word, is_done: succeeds)
   claim @heeded_any_reset_since(old self, field.register, word & field.mask(), is_done: succeeds)
+  claim @reset_before_any_ordered_since(old self, field.register, word & field.mask())
   claim @sent_no_taking_back_since(old self, field.register)
   claim if fails Refusal(_) { identical(self, old self) }
   claim if fails { @wanted == old @wanted }
@@ -418,6 +420,7 @@ pub fn Cache.set_signed(edit self, field: Field, number: Int) fails Refusal | Ou
   claim if from_signed(number, field.width) returns value {
     word = u32.wrap(value) <<% field.shift
     @heeded_any_reset_since(old self, field.register, word & field.mask(), is_done: succeeds)
+      and @reset_before_any_ordered_since(old self, field.register, word & field.mask())
       and @sent_only_as_asked_since(old self, field.register, field.mask(), word)
   }
 
@@ -1047,6 +1050,7 @@ fn Cache.change(edit self, at: Size, mask: u64, number: u64) fails Refusal | Bus
     is_done: succeeds,
   )
   claim @sent_no_taking_back_since(old self, own.register)
+  claim if own.is_reset_by(mask, number) { @spared_the_ordered_since(old self, at) }
   claim own.is_reset_by(mask, number)
     or (@is_asleep == old @is_asleep and (old @is_repairing or not @is_repairing))
   claim own.disturbed_by(mask, number) != 0 or @had_no_effects_since(old self)
@@ -1898,6 +1902,28 @@ pub spec fn Cache.sent_no_taking_back_since(self, earlier: Cache, register: Regi
         @cells()[part].writes <= earlier.cells()[part].writes + 1
       }
     }
+  }
+}
+
+// Whether, if this word has a reset bit, no ordered register has been written since then but by the
+// word itself.
+pub spec fn Cache.reset_before_any_ordered_since(
+  self,
+  earlier: Cache,
+  register: Register,
+  word: u32,
+) -> Bool {
+  at = @layout.find(register) else return true
+  word & @layout.slots[at].bits.reset == 0 or @spared_the_ordered_since(earlier, at)
+}
+
+// Whether no ordered register has had a write since then, but for one with a side effect in `own`.
+spec fn Cache.spared_the_ordered_since(self, earlier: Cache, own: Size) -> Bool {
+  earlier.wanted.size == @wanted.size and every at, slot in @layout.slots {
+    (cell, was) = (@cells()[at], earlier.cells()[at])
+    not slot.register.is_ordered
+      or cell.writes == was.writes
+      or (at == own and cell.writes == was.writes + 1 and cell.effects.size > was.effects.size)
   }
 }
 

@@ -69,6 +69,16 @@ fn Bench.field(self, step: Step) -> Field {
 // Returns the register that stands for the one that the step uses.
 fn Bench.own(self, step: Step) -> Register { @plain.leader(@field(step).register) }
 
+// Whether the step asks for a reset, whether or not that gets as far as the bus.
+fn Bench.is_reset(self, step: Step) -> Bool {
+  field = @field(step)
+  match step.action {
+    :set => field.access is :reset and word_of(field.width, step.value) != 0
+    :write => @plain.resets(field.register, step.value)
+    else => false
+  }
+}
+
 // Returns the bits of a wide value that the step uses. For a `get` or a `set`, that's a run around
 // its field, or none if it uses the ordinary field.
 fn Bench.wide_field(self, step: Step) -> WideField? {
@@ -144,6 +154,13 @@ fn Bench.run(edit self, step: Step) {
     expect plain_before.has_settings_of(write.register, write.words)
       or @plain.has_settings_of(write.register, write.words)
       or @plain.resets(write.register, write.words[0])
+  }
+
+  // A reset never switches an output back on first.
+  for write in writes {
+    if @is_reset(step) and write.register.is_ordered {
+      expect @plain.resets(write.register, write.words[0])
+    }
   }
 
   if transfers != [] or (outcome is :answered(_) and step.action is :flush | :wake | :rewrite) {
@@ -241,6 +258,7 @@ fn Bench.is_flushed(self, step: Step, before: Driver) -> Bool {
     (@known.get(register) is some(words) and before.has_settings_of(register, words))
       or not before.has_settings(register)
       or (is_replacing and register == own)
+      or (register.is_ordered and @is_reset(step))
   })
 }
 
@@ -563,7 +581,8 @@ fn Bench.goes_at_once(self, register: Register) -> Bool {
 }
 
 // Says exactly what a call sends to ordered registers, or sends until it fails. It pays the debts
-// in the order of the description, and then makes its own write, which replaces a taking back.
+// in the order of the description, and then makes its own write, which replaces a taking back. A
+// reset pays none.
 fn Bench.expect_debts_paid(
   edit self,
   writes: [Write],
@@ -574,7 +593,9 @@ fn Bench.expect_debts_paid(
   if step.action is :rewrite { @owe_repairs() }
   own = if step.action is :set | :clear | :write { some(@own(step)) } else { none }
   due = @plain.chip.registers.filter(register => {
-    @debts.get(register) is some(debt) and (debt is :repair or register != own)
+    @debts.get(register) is some(debt)
+      and (debt is :repair or register != own)
+      and not @is_reset(step)
   })
 
   sent = writes.filter(write => write.register.is_ordered)
