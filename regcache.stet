@@ -88,6 +88,10 @@ EntriesFailed is Shown {
 // Room for the words of one value, which has at most 64 registers.
 type Words = [u32; 64]
 
+// What a call leaves pending while it sends the rest: the value that a slot is part of, if that
+// can't wait, or every ordered register.
+type Spared = nothing | value(Size) | ordered
+
 // The lists are indexed by slot. A Cache is unique, as a copy wouldn't know what the other sent.
 pub unique type Cache {
   layout: Layout,
@@ -544,13 +548,14 @@ pub fn Cache.drop_changes(edit self) uses nothing {
 // Records that the chip has lost its settings, or is about to. It doesn't use the bus. Until the
 // chip wakes, whatever would need it is refused, including a write that would go at once.
 pub fn Cache.sleep(edit self) {
-  claim @is_asleep_at_defaults() and @is_locked_up()
+  claim @is_asleep_at_defaults() and @is_locked_up() and not @is_repairing
   claim @only_sent_settings_since(old self)
   claim @is_asleep and @wanted == old @wanted and @fallback == old @fallback
   claim every at in 0..@held.size { @cells()[at].writes == (old self).cells()[at].writes }
   claim every at in 0..@held.size { @cells()[at].sent == (old self).cells()[at].sent }
 
   @is_asleep = true
+  @is_repairing = false
   @wire.assume_power_up()
   @pending.clear()
   for at, slot in @layout.slots {
@@ -1083,11 +1088,19 @@ fn Cache.change_now(edit self, at: Size, mask: u64, number: u64) fails Refusal |
 
   @check_awake()
 
-  // Outside a repair, an ordered register is only pending to have a failed write taken back. This
-  // write replaces that, so that the chip doesn't see the old settings in between.
   slot = @layout.slots[at]
-  is_replacing = slot.register.is_ordered and not @is_repairing
-  @send_pending(@link, except: if is_replacing { at } else { none })
+  spared: Spared = if slot.is_reset_by(mask, number) {
+    // Putting these right could switch an output on, only for the reset to switch it off again.
+    :ordered
+  } else if slot.register.is_ordered and not @is_repairing {
+    // Outside a repair, an ordered register is only pending to have a failed write taken back. This
+    // write replaces that, so that the chip doesn't see the old settings in between.
+    :value(at)
+  } else {
+    :nothing
+  }
+
+  @send_pending(@link, spared)
   @send_and_record(at, mask, number)
 }
 
@@ -1096,11 +1109,14 @@ fn Cache.send_and_record(edit self, at: Size, mask: u64, number: u64) fails BusF
   spec own = (old @layout).slots[at]
   proved require @layout.slots[at].can_change_alone(mask)
   proved require not @is_asleep
-  proved require @is_settled(except: at) and not @is_repairing and @has_nothing_to_drop()
+  proved require @has_nothing_to_drop()
+  proved require @layout.slots[at].is_reset_by(mask, number)
+    or (@is_settled(except: :value(at)) and not @is_repairing)
   claim @has_nothing_to_drop()
   claim @sent_only_the_change_since(old self, at, mask, number)
   claim if succeeds {
     @is_locked_up()
+      and not @is_repairing
       and if own.is_reset_by(mask, number) { @is_asleep_at_defaults() } else { @is_in_step() }
   }
 
@@ -1126,6 +1142,7 @@ fn Cache.send_and_record(edit self, at: Size, mask: u64, number: u64) fails BusF
     is_done: succeeds,
   )
   claim own.is_reset_by(mask, number) or not @is_asleep
+  claim if own.is_reset_by(mask, number) { @spared_the_ordered_since(old self, at) }
   claim every i in @layout.start_of(at)..@layout.end_of(at) {
     @cells()[i].writes <= (old self).cells()[i].writes + 1
   }
@@ -1133,6 +1150,12 @@ fn Cache.send_and_record(edit self, at: Size, mask: u64, number: u64) fails BusF
   slot = @layout.slots[at]
   prove every other, its in @layout.slots { (its.register == slot.register) == (other == at) }
   prove @layout.find(slot.register) == at
+  prove if slot.is_reset_by(mask, number) {
+    not slot.value.is_wide() and slot.disturbed_by(mask, number) != 0
+  } by {
+    bits.nothing_is_disturbed(slot.bits, 0, 0)
+  }
+
   span = @layout.span(at)
   is_retry = any i in span.start..span.end { @held[i] != @wanted[i] }
   @send_change(at, mask, number)
@@ -1209,18 +1232,22 @@ fn Cache.keep_changes(edit self) {
   @changed.clear()
 }
 
-// `except` is a slot of an ordered value to leave pending.
-fn Cache.send_pending(edit self, link: Link, except: Size? = none) fails BusFailed {
+fn Cache.send_pending(edit self, link: Link, except: Spared = :nothing) fails BusFailed {
   proved require not @is_asleep
-  proved require if except is some(at) { at < @held.size and not @layout.slots[at].can_wait() }
+  proved require if except is :value(at) { at < @held.size and not @layout.slots[at].can_wait() }
   claim if fails { @wire.survives_power_cut() }
   claim before Bus.read(_, _) { not old @is_asleep }
   claim before Bus.write(_, _) { not old @is_asleep }
   claim @only_sent_settings_since(old self)
   claim @sent_only_the_wanted_since(old self)
   claim if succeeds { @is_settled(except) and @has_nothing_to_drop() }
-  claim @is_repairing == (old @is_repairing and fails)
-  claim @spared_the_value_since(old self, except)
+  claim if except is :ordered and succeeds {
+    old @is_repairing or not @is_repairing
+  } else {
+    @is_repairing == (old @is_repairing and fails)
+  }
+
+  claim @spared_since(old self, except)
   claim if link.transfer_cost == 0 { @spared_the_settled_since(old self) }
 
   @drop_settled()
@@ -1255,20 +1282,25 @@ fn Cache.send_pending(edit self, link: Link, except: Size? = none) fails BusFail
   }
 
   for done, burst in planned {
-    invariant @spared_the_value_since(old self, except)
+    invariant @spared_since(old self, except)
     invariant @sent_only_the_wanted_since(old self)
     invariant if link.transfer_cost == 0 { @spared_the_settled_since(old self) }
     invariant every at in 0..@held.size {
-      @held[at] == @wanted[at] or @is_part(at, except) or is_covered(at, planned[done..])
+      @held[at] == @wanted[at] or @is_spared(at, except) or is_covered(at, planned[done..])
     }
 
     prove if link.transfer_cost == 0 {
       every at in burst.start..burst.end { (old self).is_value_unsettled(at) }
     }
 
-    is_left = except is some(at) and burst.has(at)
-    prove every at in burst.start..burst.end { @is_part(at, except) == is_left } by {
-      layout.is_sent_alone(@layout, burst, except)
+    is_left = match except {
+      :nothing => false
+      :value(at) => burst.has(at)
+      :ordered => @layout.slots[burst.start].register.is_ordered
+    }
+
+    prove every at in burst.start..burst.end { @is_spared(at, except) == is_left } by {
+      layout.is_sent_alone(@layout, burst, if except is :value(its) { some(its) } else { none })
     }
 
     if is_left { continue }
@@ -1277,9 +1309,11 @@ fn Cache.send_pending(edit self, link: Link, except: Size? = none) fails BusFail
     prove every at in 0..@held.size { burst.has(at) or @cells()[at].writes == before[at].writes }
   }
 
-  @is_repairing = false
   @keep_changes()
   @drop_settled()
+
+  // A repair goes on while it still owes the ordered registers.
+  if except is not :ordered or @pending.is_empty() { @is_repairing = false }
 }
 
 // Returns the bursts for the pending slots, in the order in which to send them.
@@ -1417,6 +1451,12 @@ fn Cache.send_change(edit self, at: Size, mask: u64, number: u64) fails BusFaile
   }
 
   claim @is_repairing == old @is_repairing or (fails and is_reset)
+  claim @cells()[at].writes == earlier.writes
+    or (@cells()[at].writes == earlier.writes + 1 and @cells()[at].effects == asked)
+  claim every i in 0..@held.size {
+    @layout.has_part(at, i) or @cells()[i].writes == (old self).cells()[i].writes
+  }
+
   claim @sent_only_the_change_since(old self, at, mask, number)
   claim every i in 0..@held.size {
     i == at or @cells()[i].effects == (old self).cells()[i].effects
@@ -1603,13 +1643,18 @@ pub spec fn Entry.registers(self) -> [Register] {
 
 spec fn Cache.cells(self) -> [Cell] { @wire.model().cells }
 
-spec fn Cache.is_settled(self, except: Size?) -> Bool {
-  every at in 0..@held.size { @held[at] == @wanted[at] or @is_part(at, except) }
+spec fn Cache.is_settled(self, except: Spared) -> Bool {
+  every at in 0..@held.size { @held[at] == @wanted[at] or @is_spared(at, except) }
 }
 
-// Whether the slot is in the same value as the other, if there is one.
-spec fn Cache.is_part(self, at: Int, other: Size?) -> Bool {
-  other is some(its) and @layout.has_part(its, at)
+spec fn Cache.is_spared(self, at: Int, spared: Spared) -> Bool {
+  require 0 <= at < @held.size
+
+  match spared {
+    :nothing => false
+    :value(its) => @layout.has_part(its, at)
+    :ordered => @layout.slots[at].register.is_ordered
+  }
 }
 
 spec fn Cache.is_value_unsettled(self, at: Int) -> Bool {
@@ -1659,9 +1704,9 @@ proof fn planned_burst_suits(cache: Cache, values: [Span], burst: Span, link: Li
   if burst.suits(values, link) { layout.runs_can_burst(checked, burst.start, burst.end) }
 }
 
-spec fn Cache.spared_the_value_since(self, earlier: Cache, slot: Size?) -> Bool {
+spec fn Cache.spared_since(self, earlier: Cache, spared: Spared) -> Bool {
   @held.size == earlier.held.size and every at in 0..@held.size {
-    not @is_part(at, slot) or @cells()[at].writes == earlier.cells()[at].writes
+    not @is_spared(at, spared) or @cells()[at].writes == earlier.cells()[at].writes
   }
 }
 

@@ -78,7 +78,7 @@ test "the repair after a failed reset or rewrite_all keeps its order, even in a 
     Bus.fail_after(0)
     expect cache.rewrite_all() fails BusFailed {}
   } else {
-    Bus.fail_after(2)
+    Bus.fail_after(1)
     expect cache.write(control, 0x80) fails BusFailed {}
   }
 
@@ -152,6 +152,41 @@ test "a reset doesn't switch the output back on first" {
   if failed == enable { expect Bus.take_transfers() == [:write(0, [0xc0])] }
   cache.wake()
   expect Bus.take_transfers() == [:write(1, [5]), :write(2, [1])]
+}
+
+test "a reset that fails before it's sent still owes the ordered registers" {
+  lock = LockedGroup { key_address: 0x70, keys: [0x5a], registers: [control] }
+  locked = Chip { ..chip, locked_groups: [lock] }
+  var cache = Cache(locked)
+  with Bus = Simulator(locked) {
+    cache.write(enable, 1)
+    Bus.fail_after(1)
+    expect cache.write(enable, 0) fails BusFailed {}
+    cache.write(level, 5)
+    _ = Bus.take_transfers()
+
+    Bus.fail_after(2)
+    expect cache.set(soft_reset, 1) fails BusFailed {}
+    expect Bus.take_transfers() == [:write(1, [5]), :write(0x70, [0x5a])]
+    cache.flush()
+    expect Bus.take_transfers() == [:write(0x70, [0]), :write(2, [1])]
+  }
+}
+
+test "a reset in an ordered register doesn't repair that register first" {
+  power = Register { address: 0, is_ordered: true }
+  restart = Field { register: power, shift: 7, access: :reset }
+  switched = Chip { registers: [power], fields: [restart] }
+  var cache = Cache(switched)
+  with Bus = Simulator(switched) {
+    cache.write(power, 1)
+    Bus.fail_after(1)
+    expect cache.write(power, 0x80) fails BusFailed {}
+    cache.write(power, 0x80)
+    cache.wake()
+    expect Bus.take_transfers()
+      == [:write(0, [1]), :write(0, [0x80]), :write(0, [0x80]), :write(0, [1])]
+  }
 }
 
 fn whole(register: Register) -> Field { Field { register, shift: 0, width: 8 } }
