@@ -18,19 +18,24 @@ None.
 12. Setting a field of a wide value changes none of its other settings.
 13. A change that I've dropped is never sent afterwards, unless I make it again.
 14. A call that resets the chip writes no ordered register before the reset's own word.
+15. A direct call writes nothing but its own word, the bank selector and key registers.
+16. After any direct calls, the next flush that succeeds gives the chip all my settings.
 
 ## Other rules
 - A wide value behaves as one register that has all of its registers' bits, so "register" in any other rule here means the whole value. Only costs and the burst limit count its registers singly.
 - A refused call changes nothing, and doesn't use the bus.
 - A write that fails on the bus is taken back: the next flush gives the register its old settings, unless the call failed before the register was sent anything. Its command or its clearing of an event may have happened, and is never sent again.
 - While an ordered register is waiting to have a failed write taken back, a `write`, `set` or `clear` of it replaces the taking back, whatever its value. Other pending changes go first, and then it's written once, with its last accepted settings and the new change. If that call fails at any point, the taking back is still owed. Any other call but a reset takes back after the other pending changes. Only settings are taken back, so `live` bits stay as the chip has them, even if the failed write changed them.
-- The repair after a failed reset or `rewrite_all` is never replaced. It sends ordered registers in the order of the description, and a call's own write follows it.
+- The repair after a failed reset or `rewrite_all` sends ordered registers in the order of the description, and an ordinary call's own write follows it. Only a direct write replaces a register's part in it. Direct calls don't end a repair, so if a direct write fails during one, its taking back is part of the repair.
 - A call that resets the chip first sends what's held back or owed for the registers that aren't ordered. It restores and takes back no ordered register, not even its own, and leaves those to `wake`. If it fails, they're still owed, and a repair is still a repair.
+- A direct call locks whatever may be open before its own transfer, so it fails if that relock does. It selects its register's bank anew. A direct write also does so for its group's key register, if that's in a bank.
+- A direct write replaces what's held back or owed for its register only if the whole call succeeds, including its relock. One with a `reset` bit replaces nothing, so even its own register's change stays held back through the sleep.
+- What a direct read finds isn't remembered. If it differs from the settings, no flush puts that right unless it was already owed.
 - After a failed transfer, nothing more is sent in that call. The next call that uses the bus selects its bank anew, and locks whatever may be open.
 - The flush at the start of a `read_many` may read a register to keep its `live` bits while it puts its settings right. That read clears nothing and isn't one of the call's answers: a listed register is read after the flush.
 - A `wake` that fails leaves the cache asleep, so it can be called again, whether or not the power was cut in between. The next one starts from the beginning. It writes a default only where the failed one may have left something else, or after a `rewrite_all` that failed. `wake` is refused if the cache isn't asleep.
 - `sleep` doesn't flush, and takes every register to be lost. If the chip may have kept some, use `rewrite_all` in place of `wake`.
-- A change is held back, and `drop_changes` drops it, until a finished transfer has carried it. From then on it stays, even if that call goes on to fail, as a `wake` may.
+- A change is held back, and `drop_changes` drops it, until a finished transfer has carried it or a direct write has replaced it. From then on it stays, even if that call goes on to fail, as a `wake` may.
 - A change in a transfer that failed is still held back, though it may have arrived. If it's dropped, the next flush or `wake` gives the register its old settings.
 - A change that needs no transfer, such as one back to a default while the chip sleeps, is held back until a call has sent everything else that's pending.
 - Changes stay held back through a `sleep`, and can be dropped while the cache is asleep. `wake` then restores the settings from before them.
