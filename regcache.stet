@@ -2,7 +2,7 @@
 //
 // Describe the chip, make a Cache of it, and provide the Bus around your calls. A change to a
 // setting waits in the cache until a flush. Anything else that needs the chip flushes first, so the
-// chip never acts or answers on settings that are out of date.
+// chip never acts or answers on settings that are out of date. Only the direct calls don't.
 
 pub module
 
@@ -505,6 +505,19 @@ pub fn Cache.clear(edit self, field: Field) fails Refusal | BusFailed uses Bus {
     :clear_on_zero | :clear_on_write => @set(field, 0)
     else => fail Refusal.not_clearable(field)
   }
+}
+
+// Returns what the chip holds, even in a register of settings. It sends nothing that's pending, and
+// the cache doesn't remember the answer.
+pub fn Cache.read_direct(edit self, register: Register) -> u32 fails Refusal | BusFailed uses Bus {
+  at = @slot_of_whole(register)
+  @check_awake()
+  @wire.doubt(register.bank)
+
+  // This comes first, since a relock that failed after the read would lose its events.
+  @wire.lock_all()
+  words = @fetch(at)
+  words[0]
 }
 
 // Sends the pending changes. If it fails, those that may not have arrived stay pending.

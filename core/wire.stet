@@ -64,6 +64,13 @@ pub fn Wire.assume_nothing(edit self) {
   @to_relock = List.filled_by(@groups.size, number => number)
 }
 
+// If this is a bank, it's selected anew when it's next needed, as a brownout may have changed it.
+pub fn Wire.doubt(edit self, bank: u16?) {
+  claim @model() == (old self).model()
+
+  if bank is not none { @bank = none }
+}
+
 // Whether the register can be reached without changing banks.
 pub fn Wire.can_see(self, register: Register) -> Bool {
   register.bank is none or register.bank == @bank

@@ -66,6 +66,7 @@ fn main() {
     cache.sleep()
     cache.wake()
     cache.rewrite_all()
+    _ = cache.read_direct(control)
     Console.print("{cache.read_many([control])} {cache.read_entries([:wide(limit)])}")
   }
 }

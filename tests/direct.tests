@@ -1,0 +1,122 @@
+// Reads and writes that go ahead of whatever is held back or owed.
+import ../bus { Bus }
+import ../regcache { BankSelector, BusFailed, Cache, Chip, LockedGroup, Register, Wide }
+import ../simulator { Simulator }
+
+const mode = Register { address: 0x00, default: 0x04 }
+const gain = Register { address: 0x03 }
+const flags = Register { address: 0x05, access: :status }
+const enable = Register { address: 0x10, is_ordered: true }
+const trim = Register { address: 0x20 }
+const restart = Register { address: 0x30, access: :reset }
+const offset = Register { address: 0x40, bank: 1 }
+
+const chip = Chip {
+  registers: [mode, gain, flags, enable, trim, restart, offset],
+  bank_selector: BankSelector { address: 0x7e },
+  locked_groups: [LockedGroup { key_address: 0x7f, keys: [0x55], registers: [trim] }],
+}
+
+with Bus = Simulator(chip)
+
+// A chip that doesn't acknowledge writes to one register while its output is on.
+type Stubborn { simulator: Simulator, refused: Register }
+
+Stubborn is Bus {
+  fn read(edit self, address: u32, edit values: [u32]) -> Bus.read {
+    with Bus = edit @simulator {
+      if Bus.read(address, edit values) is :done { :done } else { :failed }
+    }
+  }
+
+  fn write(edit self, address: u32, values: [u32]) -> Bus.write {
+    if address == @refused.address and @simulator.peek(enable) == 1 { return :failed }
+    with Bus = edit @simulator {
+      if Bus.write(address, values) is :done { :done } else { :failed }
+    }
+  }
+}
+
+test "a direct read doesn't switch the output back on" {
+  var cache = Cache(chip)
+  cache.write(enable, 1)
+  Bus.fail_after(1)
+  expect cache.write(enable, 0) fails BusFailed {}
+  _ = Bus.take_transfers()
+
+  expect cache.read_direct(flags) == 0 and Bus.take_transfers() == [:read(0x05, 1)]
+  expect cache.read_direct(enable) == 0 and Bus.take_transfers() == [:read(0x10, 1)]
+  expect cache.read(enable) == 1 and Bus.take_transfers() == []
+  cache.flush()
+  expect Bus.take_transfers() == [:write(0x10, [1])]
+}
+
+test "a direct read leaves its own register's change held back" {
+  var cache = Cache(chip)
+  cache.write(mode, 7)
+  expect cache.read_direct(mode) == 0x04 and cache.read(mode) == 7
+  cache.drop_changes()
+  cache.flush()
+  expect cache.read(mode) == 0x04 and Bus.take_transfers() == [:read(0x00, 1)]
+}
+
+test "a direct read locks a group that was left open, and doesn't write it" {
+  var cache = Cache(chip)
+  var stubborn = Stubborn { simulator: Simulator(chip), refused: trim }
+  with Bus = edit stubborn {
+    cache.write(enable, 1)
+    cache.write(trim, 3)
+    expect cache.flush() fails BusFailed {}
+  }
+
+  expect stubborn.simulator.take_transfers() == [:write(0x10, [1]), :write(0x7f, [0x55])]
+
+  var simulator = stubborn.simulator
+  with Bus = edit simulator { expect cache.read_direct(flags) == 0 }
+  expect simulator.take_transfers() == [:write(0x7f, [0]), :read(0x05, 1)]
+  expect simulator.is_all_locked()
+  with Bus = edit simulator { cache.flush() }
+  expect simulator.peek(trim) == 3 and simulator.is_all_locked()
+}
+
+test "a direct read shows a brownout, which rewriting everything puts right" {
+  var cache = Cache(chip)
+  cache.write(offset, 1)
+  cache.flush()
+  Bus.cycle_power()
+  _ = Bus.take_transfers()
+
+  expect cache.read_direct(offset) == 0
+  expect Bus.take_transfers() == [:write(0x7e, [1]), :read(0x40, 1)]
+  expect cache.read(offset) == 1
+  cache.rewrite_all()
+  expect cache.read_direct(offset) == 1
+}
+
+test "a direct read outside the banks leaves the bank selected" {
+  var cache = Cache(chip)
+  _ = cache.read_direct(offset)
+  _ = cache.read_direct(gain)
+  cache.write(offset, 1)
+  cache.flush()
+  expect Bus.take_transfers()
+    == [:write(0x7e, [1]), :read(0x40, 1), :read(0x03, 1), :write(0x40, [1])]
+}
+
+const limit = Wide {
+  registers: [Register { address: 0x01 }, Register { address: 0x02 }],
+  order: :most_significant_first,
+}
+
+fn cache_with_limit() -> Cache {
+  Cache.with_wide_values(Chip { ..chip, registers: chip.registers + limit.registers }, [limit])
+}
+
+test "a direct call is refused for a stranger, for part of a wide value, and while asleep" {
+  var cache = cache_with_limit()
+  other = each(Register { address: 0x06 }, limit.registers[0], limit.registers[1])
+  expect cache.read_direct(other) fails :not_described(other)
+  cache.sleep()
+  expect cache.read_direct(gain) fails :asleep
+  expect Bus.take_transfers() == []
+}
