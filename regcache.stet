@@ -149,14 +149,20 @@ pub unique type Cache {
   }
   // Only `rewrite_all` and a reset begin a repair. The calls that can write one say so
   // for themselves.
-  claim every pub method except [rewrite_all, write, set, set_signed] {
+  claim every pub method except [rewrite_all, write, write_direct, set, set_signed] {
     if @is_repairing { old @is_repairing }
   }
   // A dropped change is no longer wanted, so no call sends it and no later drop brings it back. The
   // calls that make a change say for themselves what else they send.
-  claim every pub method except [write, set, set_signed, write_wide, set_wide, set_wide_signed] {
-    @sent_only_the_wanted_since(old self)
-  }
+  claim every pub method except [
+    write,
+    write_direct,
+    set,
+    set_signed,
+    write_wide,
+    set_wide,
+    set_wide_signed,
+  ] { @sent_only_the_wanted_since(old self) }
   claim every pub method { @kept_only_the_wanted_since(old self) }
 
 // Returns a cache for a chip that has just powered up or been reset. It doesn't use the bus.
@@ -518,6 +524,20 @@ pub fn Cache.read_direct(edit self, register: Register) -> u32 fails Refusal | B
   @wire.lock_all()
   words = @fetch(at)
   words[0]
+}
+
+// Writes a whole register as `write` does, but at once, even if that changes nothing. It replaces
+// what's pending for this register, and sends nothing that's pending for any other.
+pub fn Cache.write_direct(edit self, register: Register, value: u32) fails Refusal | BusFailed
+    uses Bus {
+  at = @slot_of_whole(register)
+  slot = @layout.slots[at]
+  all = slot.bits.all()
+  if value > all { fail Refusal.too_wide(value) }
+  if not slot.is_written_by(all) { fail Refusal.read_only(register) }
+  @check_awake()
+  @wire.doubt_for_write(slot)
+  @send_and_record(at, all, value)
 }
 
 // Sends the pending changes. If it fails, those that may not have arrived stay pending.
@@ -1117,20 +1137,36 @@ fn Cache.change_now(edit self, at: Size, mask: u64, number: u64) fails Refusal |
   @send_and_record(at, mask, number)
 }
 
+// Sends this change alone. Once all of that has succeeded, it's wanted and can't be dropped.
 fn Cache.send_and_record(edit self, at: Size, mask: u64, number: u64) fails BusFailed {
   require at < @layout.slots.size
   spec own = (old @layout).slots[at]
   proved require @layout.slots[at].can_change_alone(mask)
   proved require not @is_asleep
-  proved require @has_nothing_to_drop()
-  proved require @layout.slots[at].is_reset_by(mask, number)
-    or (@is_settled(except: :value(at)) and not @is_repairing)
-  claim @has_nothing_to_drop()
+  spec is_stored = not own.is_reset_by(mask, number)
+  claim every i in 0..@wanted.size {
+    is_kept = succeeds and is_stored and @layout.has_part(at, i)
+    @fallback[i] == if is_kept { @wanted[i] } else { (old @fallback)[i] }
+  }
+
   claim @sent_only_the_change_since(old self, at, mask, number)
   claim if succeeds {
-    @is_locked_up()
-      and not @is_repairing
-      and if own.is_reset_by(mask, number) { @is_asleep_at_defaults() } else { @is_in_step() }
+    @is_locked_up() and (is_stored or (@is_asleep_at_defaults() and not @is_repairing))
+  }
+
+  claim if is_stored {
+    every i in 0..@wanted.size {
+      if @layout.has_part(at, i) {
+        fails or @held[i] == @wanted[i]
+      } else {
+        @held[i] == (old @held)[i]
+      }
+    }
+  }
+
+  claim if is_stored { @is_repairing == old @is_repairing }
+  claim every i in 0..@wanted.size {
+    @layout.has_part(at, i) or @cells()[i].writes == (old self).cells()[i].writes
   }
 
   claim before Bus.read(_, _) { not old @is_asleep }
@@ -1187,7 +1223,7 @@ fn Cache.send_and_record(edit self, at: Size, mask: u64, number: u64) fails BusF
   }
 
   @record(at, mask, number)
-  @keep_changes()
+  for part in span.start..span.end { @fallback[part] = @wanted[part] }
 }
 
 // Makes the settings in `mask` the wanted ones.

@@ -71,6 +71,14 @@ pub fn Wire.doubt(edit self, bank: u16?) {
   if bank is not none { @bank = none }
 }
 
+// The same, for each bank that a write to the slot needs.
+pub fn Wire.doubt_for_write(edit self, slot: Slot) {
+  claim @model() == (old self).model()
+
+  @doubt(slot.register.bank)
+  if slot.group is some(number) { @doubt(@groups[number].key_bank) }
+}
+
 // Whether the register can be reached without changing banks.
 pub fn Wire.can_see(self, register: Register) -> Bool {
   register.bank is none or register.bank == @bank

@@ -66,7 +66,7 @@ fn main() {
     cache.sleep()
     cache.wake()
     cache.rewrite_all()
-    _ = cache.read_direct(control)
+    cache.write_direct(control, cache.read_direct(control) + 1)
     Console.print("{cache.read_many([control])} {cache.read_entries([:wide(limit)])}")
   }
 }
@@ -76,4 +76,4 @@ for call in $(sed -n 's/^pub fn Cache\.\([a-z_]*\)(edit self.*/\1/p' "$package/r
   grep -q "cache\.$call(" "$work/every_call.stet" || { echo "every_call lacks $call"; exit 1; }
 done
 
-release every_call "[3] [33]" < "$work/every_call.stet"
+release every_call "[4] [33]" < "$work/every_call.stet"

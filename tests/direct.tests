@@ -1,6 +1,6 @@
 // Reads and writes that go ahead of whatever is held back or owed.
 import ../bus { Bus }
-import ../regcache { BankSelector, BusFailed, Cache, Chip, LockedGroup, Register, Wide }
+import ../regcache { BankSelector, BusFailed, Cache, Chip, Field, LockedGroup, Register, Wide }
 import ../simulator { Simulator }
 
 const mode = Register { address: 0x00, default: 0x04 }
@@ -103,6 +103,124 @@ test "a direct read outside the banks leaves the bank selected" {
     == [:write(0x7e, [1]), :read(0x40, 1), :read(0x03, 1), :write(0x40, [1])]
 }
 
+test "a direct write switches the output off, past a write that the chip keeps refusing" {
+  var cache = Cache(chip)
+  var stubborn = Stubborn { simulator: Simulator(chip), refused: gain }
+  with Bus = edit stubborn {
+    cache.write(enable, 1)
+    cache.write(gain, 9)
+    expect cache.flush() fails BusFailed {}
+    cache.drop_changes()
+    cache.write_direct(enable, 0)
+  }
+
+  expect stubborn.simulator.take_transfers() == [:write(0x10, [1]), :write(0x10, [0])]
+  with Bus = edit stubborn { cache.flush() }
+  expect stubborn.simulator.take_transfers() == [:write(0x03, [0])]
+}
+
+test "a direct write replaces its register's change, and a drop doesn't undo it" {
+  var cache = Cache(chip)
+  cache.write(mode, 7)
+  cache.write(gain, 9)
+  value = each(u32(5), 0, 9)
+  cache.write_direct(gain, value)
+  expect Bus.take_transfers() == [:write(0x03, [value])]
+  cache.drop_changes()
+  expect cache.read(mode) == 0x04 and cache.read(gain) == value
+  cache.flush()
+  expect Bus.take_transfers() == []
+}
+
+test "a direct write that fails is taken back, and its register's change is still held back" {
+  var cache = Cache(chip)
+  cache.write(gain, 9)
+  Bus.fail_after(1)
+  expect cache.write_direct(gain, 5) fails BusFailed {}
+  expect Bus.take_transfers() == [:write(0x03, [5])] and cache.read(gain) == 9
+  cache.drop_changes()
+  cache.flush()
+  expect Bus.take_transfers() == [:write(0x03, [0])]
+}
+
+test "a direct write replaces nothing if only its relock fails" {
+  var cache = Cache(chip)
+  cache.write(trim, 3)
+  Bus.fail_after(3)
+  expect cache.write_direct(trim, each(3, 5)) fails BusFailed {}
+  expect Bus.take_transfers().last() == :write(0x7f, [0]) and cache.read(trim) == 3
+  is_dropped = each(false, true)
+  if is_dropped { cache.drop_changes() }
+  cache.flush()
+  expect Bus.peek(trim) == if is_dropped { 0 } else { 3 }
+}
+
+test "a direct write replaces its register's repair, and the rest is still owed" {
+  var cache = Cache(chip)
+  cache.write(gain, 5)
+  cache.write(enable, 1)
+  Bus.fail_after(1)
+  expect cache.write(restart, 1) fails BusFailed {}
+  _ = Bus.take_transfers()
+
+  cache.write_direct(enable, 0)
+  expect Bus.take_transfers() == [:write(0x7f, [0]), :write(0x10, [0])]
+  cache.flush()
+  expect Bus.peek(gain) == 5
+    and Bus.take_transfers().all(transfer => transfer is not :write(0x10, _))
+}
+
+test "a reset leaves the output to the wake, whichever call failed before it" {
+  var cache = Cache(chip)
+  cache.write(gain, 5)
+  cache.write(enable, 1)
+  Bus.fail_after(1)
+  (failed, word) = each((restart, u32(1)), (enable, u32(0)))
+  expect cache.write(failed, word) fails BusFailed {}
+  _ = Bus.take_transfers()
+
+  if each(false, true) { cache.write(restart, 1) } else { cache.write_direct(restart, 1) }
+  expect Bus.take_transfers().all(transfer => transfer is not :write(0x10, _))
+  cache.wake()
+  expect Bus.take_transfers() == [:write(0x03, [5]), :write(0x10, [1])]
+}
+
+test "a direct reset changes no setting, and the changes stay held back through its sleep" {
+  resetting = Chip { ..chip, fields: [Field { register: mode, shift: 7, access: :reset }] }
+  var cache = Cache(resetting)
+  with Bus = Simulator(resetting) {
+    cache.write(mode, 7)
+    cache.write(gain, 9)
+    cache.write_direct(mode, 0x81)
+    expect cache.is_asleep and Bus.take_transfers() == [:write(0x00, [0x81])]
+    is_dropped = each(false, true)
+    if is_dropped { cache.drop_changes() }
+    cache.wake()
+    expect (Bus.peek(mode), Bus.peek(gain)) == if is_dropped { (0x04, 0) } else { (7, 9) }
+  }
+}
+
+test "after a brownout, a direct write and its keys still land in their banks" {
+  lock = LockedGroup { key_address: 0x7f, key_bank: 1, keys: [0x55], registers: [trim] }
+  banked = Chip { ..chip, locked_groups: [lock] }
+  var cache = Cache(banked)
+  with Bus = Simulator(banked) {
+    cache.write(offset, 1)
+    cache.flush()
+    Bus.cycle_power()
+    register = each(offset, trim)
+    cache.write_direct(register, 1)
+    expect Bus.peek(register) == 1 and Bus.is_all_locked()
+  }
+}
+
+test "a direct write is refused if an ordinary one would be" {
+  var cache = Cache(chip)
+  expect cache.write_direct(gain, 0x100) fails :too_wide(0x100)
+  expect cache.write_direct(flags, 1) fails :read_only(flags)
+  expect Bus.take_transfers() == []
+}
+
 const limit = Wide {
   registers: [Register { address: 0x01 }, Register { address: 0x02 }],
   order: :most_significant_first,
@@ -116,7 +234,9 @@ test "a direct call is refused for a stranger, for part of a wide value, and whi
   var cache = cache_with_limit()
   other = each(Register { address: 0x06 }, limit.registers[0], limit.registers[1])
   expect cache.read_direct(other) fails :not_described(other)
+  expect cache.write_direct(other, 1) fails :not_described(other)
   cache.sleep()
   expect cache.read_direct(gain) fails :asleep
+  expect cache.write_direct(gain, 1) fails :asleep
   expect Bus.take_transfers() == []
 }
