@@ -6,6 +6,10 @@ import ../regcache { Access, BankSelector, Cache, Chip, Field, LockedGroup, Orde
 // The selector and the keys are at this address and above.
 pub const first_control: u32 = 20
 
+pub fn is_banked(address: u32) -> Bool {
+  6 <= address < first_control or address == first_control + 2
+}
+
 pub fn word_of(width: Int, value: u32) -> u32 { u32(Int(value) % (1 << width)) }
 
 pub fn chip(edit rng: Rng) -> Chip {

@@ -16,6 +16,8 @@ type Action =
   | get
   | read
   | read_many
+  | read_direct
+  | write_direct
   | flush
   | drop
   | hardware
@@ -45,6 +47,7 @@ type Bench {
   // The registers that a failed call may have changed, since the chip's state was last known.
   in_doubt: List<Register> = [],
   debts: Map<Register, Debt> = Map(),
+  is_repairing: Bool = false,
   // What each register had before the first of its changes that are still held back.
   held_back: Map<Register, List<u32>> = Map(),
   // The words of each register whose settings are sure, by the transfers so far.
@@ -74,7 +77,7 @@ fn Bench.is_reset(self, step: Step) -> Bool {
   field = @field(step)
   match step.action {
     :set => field.access is :reset and word_of(field.width, step.value) != 0
-    :write => @plain.resets(field.register, step.value)
+    :write | :write_direct => @plain.resets(field.register, step.value)
     else => false
   }
 }
@@ -163,14 +166,19 @@ fn Bench.run(edit self, step: Step) {
     }
   }
 
-  if transfers != [] or (outcome is :answered(_) and step.action is :flush | :wake | :rewrite) {
+  is_direct = step.action is :read_direct | :write_direct
+  if is_direct {
+    expect_banks_selected_anew(transfers)
+    @follow_direct(writes, step, plain_before, is_done: outcome is :answered(_))
+  } else if transfers != []
+      or (outcome is :answered(_) and step.action is :flush | :wake | :rewrite) {
     @follow_writes(writes, step, plain_before)
   } else if outcome is :answered(_) and step.action is :set | :write {
     _ = @held_back.get_or_insert(@own(step), plain_before.words_of(@own(step)))
   }
 
   if outcome is :answered(_) { @expect_order_kept(writes, step) }
-  if not was_asleep and (transfers != [] or step.action is :flush) {
+  if not was_asleep and not is_direct and (transfers != [] or step.action is :flush) {
     @expect_debts_paid(writes, step, plain_before, has_failed: outcome is :bus_failed(_))
   }
 
@@ -216,6 +224,8 @@ fn Bench.run(edit self, step: Step) {
     expect outcome == expected and effects == expected_effects
     if outcome is :refused(_) or step.action is :sleep | :drop {
       expect transfers == []
+    } else if is_direct {
+      expect @simulator.is_all_locked()
     } else if not @is_asleep and (transfers != [] or step.action is :flush | :wake | :rewrite) {
       @expect_same_chips()
       @in_doubt.clear()
@@ -228,16 +238,20 @@ fn Bench.run(edit self, step: Step) {
     }
   }
 
-  if @is_asleep { @debts.clear() }
+  if @is_asleep {
+    @debts.clear()
+    @is_repairing = false
+  }
+
   expect @cache.is_asleep == @is_asleep
 }
 
 // A change is held back until a finished transfer carries it, or the chip is sure to have every
 // setting that the call's flush owes it.
 fn Bench.follow_writes(edit self, writes: [Write], step: Step, before: Driver) {
-  if step.action is :rewrite { @known.clear() }
+  if step.action is :rewrite { @begin_repair() }
   for register, _ in @debts { _ = @known.swap_remove(register) }
-  if @is_flushed(step, before) { @held_back.clear() }
+  @follow_flush(step, before)
   for write in writes {
     if write.is_done {
       @known[write.register] = write.words
@@ -246,8 +260,62 @@ fn Bench.follow_writes(edit self, writes: [Write], step: Step, before: Driver) {
       _ = @known.swap_remove(write.register)
     }
 
-    if @plain.resets(write.register, write.words[0]) { @known.clear() }
-    if not @held_back.is_empty() and @is_flushed(step, before) { @held_back.clear() }
+    if @plain.resets(write.register, write.words[0]) {
+      @begin_repair()
+    } else {
+      @follow_flush(step, before)
+    }
+  }
+}
+
+fn Bench.begin_repair(edit self) {
+  @known.clear()
+  @is_repairing = true
+}
+
+fn Bench.follow_flush(edit self, step: Step, before: Driver) {
+  if (@held_back.is_empty() and not @is_repairing) or not @is_flushed(step, before) { return }
+  @held_back.clear()
+  if not @is_reset(step) or @debts.is_empty() { @is_repairing = false }
+}
+
+// A direct call writes at most its own word, and only settles its register if all of it succeeds.
+fn Bench.follow_direct(edit self, writes: [Write], step: Step, before: Driver, is_done: Bool) {
+  if step.action is :read_direct or (writes.is_empty() and not is_done) {
+    expect writes == []
+    return
+  }
+
+  own = @own(step)
+  words = [word_of(@plain.chip.width, step.value)].list()
+  expect writes.map(write => (write.register, write.words)) == [(own, words)]
+  if @is_reset(step) {
+    @begin_repair()
+    @owe_repairs()
+  } else if is_done {
+    expect @simulator.peek(own) == @plain.simulator.peek(own)
+    @known[own] = words
+    _ = @held_back.swap_remove(own)
+    _ = @debts.swap_remove(own)
+    @in_doubt.retain(register => register != own)
+  } else {
+    was_settled =
+      not @debts.has(own) and @known.get(own) is some(known) and before.has_settings_of(own, known)
+    is_sure = was_settled and writes[0].is_done
+    if is_sure { @known[own] = words } else { _ = @known.swap_remove(own) }
+    may_differ = not is_sure or not before.has_settings_of(own, words)
+    if may_differ and own.is_ordered and @plain.has_settings(own) {
+      @debts[own] = if @is_repairing { :repair } else { :taking_back }
+    }
+  }
+}
+
+// Nothing in a bank is reached before the call has selected one, not even a key register.
+fn expect_banks_selected_anew(transfers: [Transfer]) {
+  for transfer in transfers {
+    (:read(address, _) | :write(address, _)) = transfer
+    if address == invented.first_control { return }
+    expect not invented.is_banked(address)
   }
 }
 
@@ -318,13 +386,14 @@ fn Bench.was_asked_for(self, effect: Effect, step: Step) -> Bool {
         register == field.register and field.access is :queue
       :reset => field.access is :reset
     }
-    :write => match effect {
+    :write | :write_direct => match effect {
       :cleared(register, _) | :started(register, _) | :added(register, _) =>
         register == field.register
       :taken(_) => false
       :reset => @plain.resets(field.register, step.value)
     }
-    :read => effect is :cleared(register, _) | :taken(register) and register == field.register
+    :read | :read_direct =>
+      effect is :cleared(register, _) | :taken(register) and register == field.register
     :read_many => effect is :cleared(register, _) | :taken(register) and @listed(step).has(register)
     :flush | :drop | :sleep | :wake | :rewrite | :hardware | :fault | :power_cut => false
   }
@@ -357,6 +426,8 @@ fn Bench.run_cache(edit self, step: Step) -> Outcome {
         :read => return :answered([@cache.read(field.register)])
         :read_many if @plain.wide_values != [] => return :answered(@cache.read_entries(entries))
         :read_many => return :answered(@cache.read_many(listed).map(word => u64(word)))
+        :read_direct => return :answered([@cache.read_direct(field.register)])
+        :write_direct => @cache.write_direct(field.register, word_of(width, step.value))
         :set => @cache.set(field, word_of(field.width, step.value))
         :clear => @cache.clear(field)
         :write => @cache.write(field.register, word_of(width, step.value))
@@ -409,6 +480,7 @@ fn Bench.run_plain(edit self, step: Step) -> Outcome {
       return @set_plain(field, if field.access is :clear_on_one { u32.max_value() } else { 0 })
     }
     :write => return @write_plain(fields, word_of(@plain.chip.width, step.value))
+    :read_direct | :write_direct => return @run_plain_direct(step)
     :flush => if @is_asleep { return :refused(:asleep) }
     :drop => {
       for register, words in @held_back { @plain.put_settings(register, words) }
@@ -424,6 +496,21 @@ fn Bench.run_plain(edit self, step: Step) -> Outcome {
   }
 
   :answered([])
+}
+
+fn Bench.run_plain_direct(edit self, step: Step) -> Outcome {
+  register = @field(step).register
+  if @plain.wide_of(register) is not none { return :refused(:not_described(register)) }
+  if step.action is :write_direct {
+    word = word_of(@plain.chip.width, step.value)
+    return @write_plain(@plain.fields_of(register), word, is_direct: true)
+  }
+
+  if @is_asleep { return :refused(:asleep) }
+
+  // The plain driver's chip has the changes that are pending, so it only gives the side effects.
+  _ = @plain.read(register)
+  :answered([@simulator.peek(register)])
 }
 
 fn Bench.run_plain_wide(edit self, part: WideField, step: Step) -> Outcome {
@@ -462,14 +549,14 @@ fn Bench.set_plain(edit self, field: Field, value: u32) -> Outcome {
   @write_plain([field], @plain.word_for(field, word_of(field.width, value)))
 }
 
-fn Bench.write_plain(edit self, written: [Field], word: u32) -> Outcome {
+fn Bench.write_plain(edit self, written: [Field], word: u32, is_direct: Bool = false) -> Outcome {
   register = written[0].register
   if written.all(field => field.access is :status | :clear_on_read) {
     return :refused(:read_only(register))
   }
 
   needs_chip = register.is_ordered or @plain.fields_of(register).any(field => acts(field, word))
-  if @is_asleep and needs_chip { return :refused(:asleep) }
+  if @is_asleep and (needs_chip or is_direct) { return :refused(:asleep) }
   @plain.write(register, word)
   if @plain.resets(register, word) { @is_asleep = true }
   :answered([])
@@ -550,6 +637,7 @@ fn Bench.expect_none_needless(self, writes: [Write], step: Step) {
     repairs = if @in_doubt.has(register) { 1 } else { 0 }
     allowed = match step.action {
       :set | :clear | :write if register == @own(step) => repairs + 1
+      :write_direct if register == @own(step) => 1
       :wake if @plain.differs_from_default(register) => 1
       :rewrite => 1
       else => repairs
@@ -643,7 +731,7 @@ test "the cache agrees with a plain driver" (seed: Int, steps: List<Step>) {
 }
 
 // Generated lists are short and evenly mixed. These runs are long, and lean one way or another.
-type Mix = large_flushes | broken_restores | retries | broken_reads | drops
+type Mix = large_flushes | broken_restores | retries | broken_reads | drops | direct_calls
 
 table weight_of(mix: Mix, action: Action) -> F64 {
   :large_flushes   | :set                          => 30.0
@@ -654,10 +742,19 @@ table weight_of(mix: Mix, action: Action) -> F64 {
   :broken_reads    | :fault or :read_many          => 30.0
   :drops           | :set or :fault                => 30.0
   :drops           | :drop or :sleep               => 10.0
+  :direct_calls    | :fault or :write_direct       => 30.0
+  :direct_calls    | :set or :read_direct or :drop => 10.0
   _                | :write                        => 15.0
   _                | :hardware or :clear           => 10.0
   _                | :wake                         => 8.0
   _                | _                             => 3.0
+}
+
+// How many of the steps are moved to an ordered register.
+table ordered_share(mix: Mix) -> F64 {
+  :retries      => 0.7
+  :direct_calls => 0.4
+  else          => 0.0
 }
 
 fn Bench.ordered_picks(self) -> List<u8> {
@@ -675,7 +772,7 @@ test "the cache agrees with a plain driver over long runs" {
     for _ in 0..300 {
       action = Action.all[rng.weighted(weights) else panic("the weights are positive")]
       var step = Step { action, pick: u8.wrap(rng.next()), value: u32.wrap(rng.next()) }
-      if mix is :retries and action is not :fault and ordered.size > 0 and rng.chance(0.7) {
+      if action is not :fault and ordered.size > 0 and rng.chance(ordered_share(mix)) {
         step.pick = ordered[rng.below(ordered.size)]
       }
 
