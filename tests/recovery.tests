@@ -173,6 +173,25 @@ test "a reset that fails before it's sent still owes the ordered registers" {
   }
 }
 
+test "a reset that fails before it's sent leaves the repair its order" {
+  restart = Register { address: 0x10, access: :reset }
+  lock = LockedGroup { key_address: 0x70, keys: [0x5a], registers: [restart] }
+  locked = Chip { registers: [level, enable, latch, restart], locked_groups: [lock] }
+  var cache = Cache(locked)
+  with Bus = Simulator(locked) {
+    Bus.fail_after(0)
+    expect cache.rewrite_all() fails BusFailed {}
+
+    // The reset relocks and repairs level, and then its key fails.
+    Bus.fail_after(3)
+    expect cache.write(restart, 1) fails BusFailed {}
+    expect Bus.take_transfers().last_items(2) == [:write(1, [0]), :write(0x70, [0x5a])]
+    cache.write(enable, 1)
+    expect Bus.take_transfers()
+      == [:write(0x70, [0]), :write(2, [0]), :write(3, [0]), :write(2, [1])]
+  }
+}
+
 test "a reset in an ordered register doesn't repair that register first" {
   power = Register { address: 0, is_ordered: true }
   restart = Field { register: power, shift: 7, access: :reset }
