@@ -516,6 +516,19 @@ pub fn Cache.clear(edit self, field: Field) fails Refusal | BusFailed uses Bus {
 // Returns what the chip holds, even in a register of settings. It sends nothing that's pending, and
 // the cache doesn't remember the answer.
 pub fn Cache.read_direct(edit self, register: Register) -> u32 fails Refusal | BusFailed uses Bus {
+  claim @had_only_the_effects_of_reading(old self, register, u32.max_value())
+  claim if succeeds {
+    @is_answer_of_chip(old self, register, result) and @is_locked_up()
+  }
+
+  claim every at in 0..@held.size { @cells()[at].writes == (old self).cells()[at].writes }
+  claim @wanted == old @wanted and @fallback == old @fallback and @held == old @held
+  claim @is_asleep == old @is_asleep and @is_repairing == old @is_repairing
+  claim if fails Refusal(_) { identical(self, old self) }
+  claim if old @is_asleep {
+    fails Refusal and Bus.read never called and Bus.write never called
+  }
+
   at = @slot_of_whole(register)
   @check_awake()
   @wire.doubt(register.bank)
@@ -530,12 +543,34 @@ pub fn Cache.read_direct(edit self, register: Register) -> u32 fails Refusal | B
 // what's pending for this register, and sends nothing that's pending for any other.
 pub fn Cache.write_direct(edit self, register: Register, value: u32) fails Refusal | BusFailed
     uses Bus {
+  spec whole = u32.max_value()
+  claim @wrote_only_the_word_since(old self, register, value, is_done: succeeds)
+  claim if succeeds {
+    @recorded_since(old self, register, whole, value) and @is_locked_up()
+  }
+
+  claim if succeeds and not @is_asleep { @has_settled(register) }
+  claim if fails or @is_asleep { @wanted == old @wanted and @fallback == old @fallback }
+  claim @left_the_rest_pending_since(old self, register, value)
+  claim @had_only_the_effects_of(old self, register, whole, value, is_done: succeeds)
+  claim @heeded_any_reset_since(old self, register, value, is_done: succeeds)
+  claim if fails Refusal(_) { identical(self, old self) }
+  claim if old @is_asleep {
+    fails Refusal and Bus.read never called and Bus.write never called
+  }
+
   at = @slot_of_whole(register)
   slot = @layout.slots[at]
   all = slot.bits.all()
   if value > all { fail Refusal.too_wide(value) }
   if not slot.is_written_by(all) { fail Refusal.read_only(register) }
   @check_awake()
+  proof other_bits_do_nothing(slot.bits, @wanted[at], value)
+  proof bits.whole_word_replaces_settings(slot.bits, @wanted[at], value)
+  prove slot.mask_from(all) == all and slot.word_from(value) == value
+  prove every other, its in @layout.slots { (its.register == register) == (other == at) }
+  prove @layout.find(register) == at
+  prove slot.with_settings(@wanted[at], all, value) == slot.bits.quiet_word(value)
   @wire.doubt_for_write(slot)
   @send_and_record(at, all, value)
 }
@@ -1191,6 +1226,7 @@ fn Cache.send_and_record(edit self, at: Size, mask: u64, number: u64) fails BusF
     is_done: succeeds,
   )
   claim own.is_reset_by(mask, number) or not @is_asleep
+  claim @sent_the_change_once_since(old self, at, mask, number, is_done: succeeds)
   claim if own.is_reset_by(mask, number) { @spared_the_ordered_since(old self, at) }
   claim every i in @layout.start_of(at)..@layout.end_of(at) {
     @cells()[i].writes <= (old self).cells()[i].writes + 1
@@ -1500,6 +1536,7 @@ fn Cache.send_change(edit self, at: Size, mask: u64, number: u64) fails BusFaile
   }
 
   claim @is_repairing == old @is_repairing or (fails and is_reset)
+  claim @sent_the_change_once_since(old self, at, mask, number, is_done: succeeds)
   claim @cells()[at].writes == earlier.writes
     or (@cells()[at].writes == earlier.writes + 1 and @cells()[at].effects == asked)
   claim every i in 0..@held.size {
@@ -1665,6 +1702,13 @@ pub spec fn Cache.is_fresh_answer(self, earlier: Cache, register: Register, valu
     }
 }
 
+// The same, but only the bus will do.
+pub spec fn Cache.is_answer_of_chip(self, earlier: Cache, register: Register, value: u32) -> Bool {
+  earlier.wanted.size == @wanted.size
+    and @layout.find(register) is some(at)
+    and @cells()[at].answered_since(earlier.cells()[at], value)
+}
+
 // Whether each of the wide value's registers has its part of the number: as the last thing that the
 // bus has returned for it since then, or as its wanted settings if the value isn't volatile.
 pub spec fn Cache.is_fresh_number(self, earlier: Cache, wide: Wide, number: u64) -> Bool {
@@ -1827,6 +1871,64 @@ pub spec fn Cache.sent_only_the_number_since(
     )
     @cells()[at].was_only_sent_since(earlier.cells()[at], was, asked)
   }
+}
+
+// Whether the slot has had one write since then, with the settings of this change, or if the call
+// isn't done, perhaps none.
+spec fn Cache.sent_the_change_once_since(
+  self,
+  earlier: Cache,
+  at: Size,
+  mask: u64,
+  number: u64,
+  is_done: Bool,
+) -> Bool {
+  require at < @wanted.size and at < earlier.wanted.size
+
+  (cell, was) = (@cells()[at], earlier.cells()[at])
+  word = @layout.slots[at].with_settings(earlier.wanted[at], mask, number)
+  cell.was_written_once_since(was, word) or (not is_done and cell.writes == was.writes)
+}
+
+// Whether the register has had one write since then, with the settings in `value`, or if the call
+// isn't done, perhaps none. No other register has had any.
+pub spec fn Cache.wrote_only_the_word_since(
+  self,
+  earlier: Cache,
+  register: Register,
+  value: u32,
+  is_done: Bool,
+) -> Bool {
+  earlier.wanted.size == @wanted.size and every at, slot in @layout.slots {
+    (cell, was) = (@cells()[at], earlier.cells()[at])
+    is_own = slot.register == register
+    (is_own and cell.was_written_once_since(was, slot.bits.quiet_word(value)))
+      or (not (is_own and is_done) and cell.writes == was.writes)
+  }
+}
+
+// Whether the register has its wanted settings, so that nothing is owed to it or can be dropped.
+pub spec fn Cache.has_settled(self, register: Register) -> Bool {
+  @layout.find(register) is some(at) and @held[at] == @wanted[at] and @fallback[at] == @wanted[at]
+}
+
+// Whether every other register has the same change held back as earlier, and is owed the same
+// unless the word has a reset bit.
+pub spec fn Cache.left_the_rest_pending_since(
+  self,
+  earlier: Cache,
+  register: Register,
+  word: u32,
+) -> Bool {
+  is_reset = @layout.find(register) is some(own) and word & @layout.slots[own].bits.reset != 0
+  earlier.wanted.size == @wanted.size
+    and (is_reset or @is_repairing == earlier.is_repairing)
+    and every at, slot in @layout.slots {
+      slot.register == register
+        or (@wanted[at] == earlier.wanted[at]
+          and @fallback[at] == earlier.fallback[at]
+          and (is_reset or @held[at] == earlier.held[at]))
+    }
 }
 
 // Whether every group that was sent a key has since had its relock, or lost its power.

@@ -149,6 +149,13 @@ pub proof fn other_bits_do_nothing(bits: Bits, word: u32, value: u32) {
   claim bits.disturbed_by_write(value) & bits.all() == bits.disturbed_by_write(value) & whole
 }
 
+pub proof fn whole_word_replaces_settings(bits: Bits, word: u32, value: u32) {
+  require word == bits.quiet_word(word)
+  claim bits.with_settings(word, bits.all(), value) == bits.quiet_word(value)
+
+  prove bits.having(:setting) & bits.having(:clear_on_zero) == 0
+}
+
 pub proof fn only_settings_are_stored(
   bits: Bits,
   access: Access,

@@ -297,4 +297,9 @@ pub spec fn Cell.was_only_sent_since(self, earlier: Cell, kept: u32, asked: u32)
   }
 }
 
+// Whether it has had just one write since then, which had the settings in this word.
+pub spec fn Cell.was_written_once_since(self, earlier: Cell, word: u32) -> Bool {
+  @writes == earlier.writes + 1 and @sent == earlier.sent + [word]
+}
+
 pub spec fn Cell.times_sent(self, word: u32) -> Int { @sent.count(other => other == word) }
