@@ -110,10 +110,12 @@ A `WideField` is any run of its bits that have one access, where bit 0 is the nu
 | `drop_changes()` | Drops the changes that are held back, so each setting is as it was before the first of them. Those that any call has sent stay. It doesn't use the bus and can't fail, even while the cache is asleep. |
 | `sleep()`, `wake()` | Records that the chip loses its settings, and later writes those that differ from the defaults. In between, reads that the cache answers and changes that it holds back still work, and the rest are refused. |
 | `rewrite_all()` | Writes every setting, for a chip whose state isn't known, as when your program restarts and the chip doesn't. |
+| `read_direct(register)` | Reads the chip without a flush, even for a register of settings. It changes none of your settings. |
+| `write_direct(register, value)` | Writes at once without a flush, even if that changes nothing. It replaces whatever is held back or owed for that register, and a later drop doesn't undo it. |
 
 To take either kind of field out of a value that you've already read, use `field.extract(value)` or `field.extract_signed(value)`. For an ordinary field of a wide value, `wide.locate(field, chip)` first gives the `WideField` that it is.
 
-Writing a `reset` bit counts as a `sleep`. It changes none of the cache's settings, not even those in its own word, so `wake` brings back the settings from before it. To start from the defaults, make a new Cache after the reset.
+Writing a `reset` bit counts as a `sleep`. It changes none of the cache's settings, not even those in its own word, so `wake` brings back the settings from before it. To start from the defaults, make a new Cache after the reset. A reset never restores or takes back an ordered register first, so it won't switch an output back on. `wake` brings those back, and if the reset fails, they're still owed.
 
 A bad description fails with a `Mistake`, a bad call with a `Refusal`, and a bad transfer with `BusFailed`. A signed or wide number that doesn't fit is refused with `OutOfRange`. After a bad transfer, a group may be left unlocked until you flush again. A write that failed is taken back by the next flush, but if you retry one to an ordered register, the chip doesn't see the old value in between, except in the repair after a failed reset or `rewrite_all`.
 
@@ -123,29 +125,41 @@ In `read_many`, a bad transfer is a `ReadFailed` instead. Its `values` are those
 
 NOTES.md has the finer rules.
 
+## Direct calls
+After a bad transfer, **an ordinary call that uses the bus still sends what's owed first.** So a status read can switch an output back on, by taking back a switch-off that failed, and one write that the chip keeps refusing blocks the rest. In an error handler, use `read_direct` to look and `write_direct` to switch off.
+
+Both leave what's held back or owed for other registers until the next flush, and the read does so for its own too. They lock any group that may be open, and always select their register's bank anew. They're refused while the cache is asleep, and for a register of a wide value. A direct write that fails is taken back as any write is, and a change that was held back there is still held back. One with a `reset` bit changes none of your settings, and counts as a `sleep`.
+
+**The cache doesn't notice a brownout by itself.** It goes on answering with your settings, and an ordinary write may land in the wrong bank. To check, compare `read_direct` with a setting that you've flushed and that isn't its default. If they differ, call `rewrite_all`.
+
 ## What's proved, and what's tested
 The proofs hold for every description that's accepted, whichever transfers fail. They're about a model of the chip, in core/line.stet, and take three things on trust:
 - Your chip behaves as you described it.
 - Nothing else writes to it.
-- It goes back to its defaults and locks itself whenever you call `sleep` or write a `reset` bit, and never while the cache is awake.
+- It goes back to its defaults and locks itself whenever you call `sleep` or write a `reset` bit, and never while the cache is awake. So they say nothing of a brownout.
 
 These are proved. They're numbered as the rules in NOTES.md are, and a wide value counts as one register.
 1. If a register has any bit that isn't a setting, `read`, `get`, `read_many`, `read_wide` and `get_wide` answer with what the chip gave for it during that call. Any other register is answered with your settings, and a `read` or `read_wide` of it doesn't use the bus.
-2. `get`, `set` and `clear` have no side effect outside their field: they clear no event, start no action and touch no queue. The exception is a `reset`, which loses every event. A `write`, `set` or `clear` that succeeds has its own side effects exactly once. `read_many` and `read_entries` cause a register's side effects at most once for each time that you list it. `read_wide`, `write_wide`, `get_wide` and `set_wide` have none.
-3. A `write`, `set`, `write_wide` or `set_wide` that succeeds stores your value and keeps every other setting, unless it's a reset. One that fails changes no setting in the cache. Only those calls, their signed forms and `drop_changes` change your settings. After a `flush` that succeeds, the chip has them all.
-4. After a `wake` or a `rewrite_all` that succeeds, the chip has all your settings, even if its power was cut again while it slept. On the first try after a `sleep`, `wake` writes no register whose settings are at their defaults. Reads, changes and flushes don't use the bus while the cache is asleep. A `write` or `set` that succeeds puts the cache to sleep if it has a `reset` bit, and not otherwise.
+2. `get`, `set` and `clear` have no side effect outside their field: they clear no event, start no action and touch no queue. The exception is a `reset`, which loses every event. A `write`, `set` or `clear` that succeeds has its own side effects exactly once. `read_many` and `read_entries` cause a register's side effects at most once for each time that you list it. `read_wide`, `write_wide`, `get_wide` and `set_wide` have none. `write_direct` has the side effects of a `write`, and `read_direct` those of at most one read.
+3. A `write`, `write_direct`, `set`, `write_wide` or `set_wide` that succeeds stores your value and keeps every other setting, unless it's a reset. One that fails changes no setting in the cache. Only those calls, their signed forms and `drop_changes` change your settings. After a `flush` that succeeds, the chip has them all.
+4. After a `wake` or a `rewrite_all` that succeeds, the chip has all your settings, even if its power was cut again while it slept. On the first try after a `sleep`, `wake` writes no register whose settings are at their defaults. Reads, changes and flushes don't use the bus while the cache is asleep. A `write`, `write_direct` or `set` that succeeds puts the cache to sleep if it has a `reset` bit, and not otherwise.
 5. `flush`, `wake` and `rewrite_all` have no side effects, even when they bridge a gap. Every transfer goes to described registers, the bank selector or a key register, and no register is written while it's locked.
 6. When a call that used the bus succeeds, every group that the cache began to unlock is locked again.
 7. After any bus failures, the next flush that succeeds gives the chip all your settings. If a reset may or may not have arrived, the cache assumes nothing about the chip's settings, bank or locks.
-8. A call that changes an ordered register writes it at most once, so a retry can't send the old value and then the new one. The exception is the repair after a failed reset or `rewrite_all`, which is over once a call that uses the bus succeeds.
-9. A `write` or `set` with a `reset` bit changes none of your settings, whether it succeeds or fails.
+8. A call that changes an ordered register writes it at most once, so a retry can't send the old value and then the new one. The exception is the repair after a failed reset or `rewrite_all`, which is over once an ordinary call that uses the bus succeeds.
+9. A `write`, `write_direct` or `set` with a `reset` bit changes none of your settings, whether it succeeds or fails.
 10. `read_many` hands over every value that its finished transfers read for you, in order. If the bus fails, the values so far are right, and they stop at a register that needs the bus. That no value is lost is only tested for a register that has both settings and `live` bits.
 11. Every transfer reaches all of a wide value's registers or none of them.
 12. Setting a field of a wide value changes none of its other settings.
-13. A dropped change is never sent, even in a bridge or a transfer that fails, since a call sends only your current settings and its own change. `drop_changes` puts back the settings from before the changes that are held back, even across a `sleep`, and no later drop undoes that. It doesn't use the bus and can't panic. There's nothing to drop after a `flush` that succeeds, or any other call that uses the bus and succeeds. Which changes a drop keeps after a bus failure is only tested.
+13. A dropped change is never sent, even in a bridge or a transfer that fails, since a call sends only your current settings and its own change. `drop_changes` puts back the settings from before the changes that are held back, even across a `sleep`, and no later drop undoes that. It doesn't use the bus and can't panic. There's nothing to drop after a `flush` that succeeds, or any other ordinary call that uses the bus and succeeds. Which changes a drop keeps after an ordinary call fails is only tested.
+14. A call with a `reset` bit writes no ordered register, except by the reset's own word, even if it fails.
+15. `read_direct` writes none of your registers, and `write_direct` writes only its own, at most once and with your value's settings. So all else that they write is the bank selector and key registers.
+16. After any direct calls, a `flush` that succeeds gives the chip all your settings.
 
 Also proved:
 - A call that's refused changes nothing.
+- `read_direct` answers with what the chip gave during that call, and leaves all that's held back or owed as it is.
+- A `write_direct` that succeeds has written its register. Unless it's a reset, nothing is then owed there or can be dropped, and what's owed to other registers is as it was. It leaves their changes held back, and its own register's too if it fails or is a reset.
 - Signed numbers are converted as two's complement, and the conversion refuses just those that don't fit.
 
 The proofs about wide values rely on each one's registers being laid out together, with bits that don't overlap. That's checked whenever a cache is made.
@@ -157,12 +171,15 @@ The rest is only tested:
 - That each signed call is its unsigned call with that conversion, and that `read_entries` puts its words together into the right numbers.
 - Which register each `order` makes the most significant.
 - That one group's keys and relock never unlock another that shares its key register. Every pair of small locks is tried, with two bus faults.
+- That a direct call selects its bank anew, and so works after a brownout.
 - That `live` bits are kept.
 - That ordered registers keep their order, and are written only when asked or to undo a failure. That a retry which fails sent the new value, and not the old one.
 - That a reset is sent with the rest of its word, that `rewrite_all` writes everything, and that a repeated `wake` writes no needless default.
 - That bursts are the cheapest that cut no wide value, wherever harmless registers of one bank and group lie together. The planner is compared with a plain search. That each burst of a list takes as many entries as fit.
 
-The tests also compare the cache with a driver that makes each write singly, on invented chips with and without wide values, and with events, sleeps, drops, power cuts and bus faults. The two have to give the same answers and side effects, and leave the same registers after each flush, with every group locked. Each write to an ordered register has to be just the one that's due, and a failed `read_many` or `read_entries` has to hand over just what it read. The simulated chip shares no logic with the proofs' model. Nothing has run on real hardware.
+The tests also compare the cache with a driver that makes each write singly, on invented chips with and without wide values, and with events, sleeps, drops, direct calls, power cuts and bus faults. The two have to give the same answers and side effects, and leave the same registers after each flush, with every group locked. A direct read has to give what the chip holds. Each write to an ordered register has to be just the one that's due, and a failed `read_many` or `read_entries` has to hand over just what it read. The simulated chip shares no logic with the proofs' model. Nothing has run on real hardware.
+
+slow/release_drivers.sh releases the two examples above and a driver that makes every call, each as a separate program. A driver's first `stet release` takes a few minutes, as it proves the claims that it needs again.
 
 Apart from `drop_changes`, calls aren't proved never to panic, as the cache's own indexes are checked at run time. Nor are calls proved to end.
 
