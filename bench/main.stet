@@ -63,6 +63,16 @@ fn main() {
 
     report("one write and a drop", start, rounds * chosen.size)
 
+    // The whole chip is pending, which shouldn't slow a direct call.
+    for register in registers { cache.write(register, 0xff) }
+    start = Clock.monotonic()
+    for _ in 0..rounds {
+      for register in chosen { cache.write_direct(register, cache.read_direct(register)) }
+    }
+
+    report("a direct read and a direct write", start, rounds * chosen.size)
+    cache.drop_changes()
+
     start = Clock.monotonic()
     var total = 0
     for _ in 0..rounds {
