@@ -2,7 +2,8 @@
 # Releases drivers as separate programs that add this package, and runs them.
 #
 # A driver's release proves the package's claims again, without proofs/found/, and may miss a proof
-# that this project finds. Run this after a change to any claim or proof. It takes some minutes.
+# that this project finds, or that this machine's cache has kept. Run this after a change to any
+# claim or proof. It takes some minutes.
 set -eu
 
 package=$(cd "$(dirname "$0")/.." && pwd)
@@ -16,7 +17,7 @@ release() {
   cd "$1"
   cat > src/main.stet
   stet add "$package" chips/regcache > /dev/null
-  stet release < /dev/null
+  stet release --fresh < /dev/null
   out/main > printed
   [ "$(tail -n 1 printed)" = "$2" ] || { echo "$1 printed: $(cat printed)"; exit 1; }
 }
