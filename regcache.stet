@@ -1593,6 +1593,10 @@ fn Cache.send_change(edit self, at: Size, mask: u64, number: u64) fails BusFaile
       i == at or @cells()[i].effects == (old self).cells()[i].effects
     }
 
+    prove every i in 0..@held.size {
+      @layout.has_part(at, i) or @cells()[i].writes == (old self).cells()[i].writes
+    }
+
     if @layout.slots[at].is_reset_by(mask, number) { @assume_nothing() }
     fail failure
   }
