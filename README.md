@@ -140,21 +140,17 @@ The proofs hold for every description that's accepted, whichever transfers fail.
 
 These are proved. They're numbered as the rules in NOTES.md are, and a wide value counts as one register.
 1. If a register has any bit that isn't a setting, `read`, `get`, `read_many`, `read_wide` and `get_wide` answer with what the chip gave for it during that call. Any other register is answered with your settings, and a `read` or `read_wide` of it doesn't use the bus.
-2. `get`, `set` and `clear` have no side effect outside their field: they clear no event, start no action and touch no queue. The exception is a `reset`, which loses every event. A `write`, `set` or `clear` that succeeds has its own side effects exactly once. `read_many` and `read_entries` cause a register's side effects at most once for each time that you list it. `read_wide`, `write_wide`, `get_wide` and `set_wide` have none. `write_direct` has the side effects of a `write`, and `read_direct` those of at most one read.
-3. A `write`, `write_direct`, `set`, `write_wide` or `set_wide` that succeeds stores your value and keeps every other setting, unless it's a reset. One that fails changes no setting in the cache. Only those calls, their signed forms and `drop_changes` change your settings. After a `flush` that succeeds, the chip has them all.
+2. `get`, `set` and `clear` have no side effect outside their field: they clear no event, start no action and touch no queue. The exception is a `reset`, which loses every event. A `write`, `set` or `clear` that succeeds has its own side effects exactly once. `read_many` and `read_entries` cause a register's side effects at most once for each time that you list it. `read_wide`, `write_wide`, `get_wide` and `set_wide` have none. `write_direct` has the side effects of a `write`, and `read_direct` those of at most one read. Setting a field of a wide value changes none of its other settings.
+3. A `write`, `write_direct`, `set`, `write_wide` or `set_wide` that succeeds stores your value and keeps every other setting, unless it's a reset. One that fails changes no setting in the cache. Only those calls, their signed forms and `drop_changes` change your settings. After a `flush` that succeeds, the chip has them all, whatever bus failures or direct calls came before it. If a reset may or may not have arrived, the cache assumes nothing about the chip's settings, bank or locks.
 4. After a `wake` or a `rewrite_all` that succeeds, the chip has all your settings, even if its power was cut again while it slept. On the first try after a `sleep`, `wake` writes no register whose settings are at their defaults. Reads, changes and flushes don't use the bus while the cache is asleep. A `write`, `write_direct` or `set` that succeeds puts the cache to sleep if it has a `reset` bit, and not otherwise.
 5. `flush`, `wake` and `rewrite_all` have no side effects, even when they bridge a gap. Every transfer goes to described registers, the bank selector or a key register, and no register is written while it's locked.
 6. When a call that used the bus succeeds, every group that the cache began to unlock is locked again.
-7. After any bus failures, the next flush that succeeds gives the chip all your settings. If a reset may or may not have arrived, the cache assumes nothing about the chip's settings, bank or locks.
-8. A call that changes an ordered register writes it at most once, so a retry can't send the old value and then the new one. The exception is the repair after a failed reset or `rewrite_all`, which is over once an ordinary call that uses the bus succeeds.
-9. A `write`, `write_direct` or `set` with a `reset` bit changes none of your settings, whether it succeeds or fails.
-10. `read_many` hands over every value that its finished transfers read for you, in order. If the bus fails, the values so far are right, and they stop at a register that needs the bus. That no value is lost is only tested for a register that has both settings and `live` bits.
-11. Every transfer reaches all of a wide value's registers or none of them.
-12. Setting a field of a wide value changes none of its other settings.
-13. A dropped change is never sent, even in a bridge or a transfer that fails, since a call sends only your current settings and its own change. `drop_changes` puts back the settings from before the changes that are held back, even across a `sleep`, and no later drop undoes that. It doesn't use the bus and can't panic. There's nothing to drop after a `flush` that succeeds, or any other ordinary call that uses the bus and succeeds. Which changes a drop keeps after an ordinary call fails is only tested.
-14. A call with a `reset` bit writes no ordered register, except by the reset's own word, even if it fails.
-15. `read_direct` writes none of your registers, and `write_direct` writes only its own, at most once and with your value's settings. So all else that they write is the bank selector and key registers.
-16. After any direct calls, a `flush` that succeeds gives the chip all your settings.
+7. A call that changes an ordered register writes it at most once, so a retry can't send the old value and then the new one. The exception is the repair after a failed reset or `rewrite_all`, which is over once an ordinary call that uses the bus succeeds.
+8. A `write`, `write_direct` or `set` with a `reset` bit changes none of your settings, whether it succeeds or fails. It writes no ordered register, except by the reset's own word.
+9. `read_many` hands over every value that its finished transfers read for you, in order. If the bus fails, the values so far are right, and they stop at a register that needs the bus. That no value is lost is only tested for a register that has both settings and `live` bits.
+10. Every transfer reaches all of a wide value's registers or none of them.
+11. A dropped change is never sent, even in a bridge or a transfer that fails, since a call sends only your current settings and its own change. `drop_changes` puts back the settings from before the changes that are held back, even across a `sleep`, and no later drop undoes that. It doesn't use the bus and can't panic. There's nothing to drop after a `flush` that succeeds, or any other ordinary call that uses the bus and succeeds. Which changes a drop keeps after an ordinary call fails is only tested.
+12. `read_direct` writes none of your registers, and `write_direct` writes only its own, at most once and with your value's settings. So all else that they write is the bank selector and key registers.
 
 Also proved:
 - A call that's refused changes nothing.
