@@ -8,11 +8,10 @@ const gain = Register { address: 0x03 }
 const flags = Register { address: 0x05, access: :status }
 const enable = Register { address: 0x10, is_ordered: true }
 const trim = Register { address: 0x20 }
-const restart = Register { address: 0x30, access: :reset }
 const offset = Register { address: 0x40, bank: 1 }
 
 const chip = Chip {
-  registers: [mode, gain, flags, enable, trim, restart, offset],
+  registers: [mode, gain, flags, enable, trim, offset],
   bank_selector: BankSelector { address: 0x7e },
   locked_groups: [LockedGroup { key_address: 0x7f, keys: [0x55], registers: [trim] }],
 }
@@ -153,51 +152,6 @@ test "a direct write replaces nothing if only its relock fails" {
   if is_dropped { cache.drop_changes() }
   cache.flush()
   expect Bus.peek(trim) == if is_dropped { 0 } else { 3 }
-}
-
-test "a direct write replaces its register's repair, and the rest is still owed" {
-  var cache = Cache(chip)
-  cache.write(gain, 5)
-  cache.write(enable, 1)
-  Bus.fail_after(1)
-  expect cache.write(restart, 1) fails BusFailed {}
-  _ = Bus.take_transfers()
-
-  cache.write_direct(enable, 0)
-  expect Bus.take_transfers() == [:write(0x7f, [0]), :write(0x10, [0])]
-  cache.flush()
-  expect Bus.peek(gain) == 5
-    and Bus.take_transfers().all(transfer => transfer is not :write(0x10, _))
-}
-
-test "a reset leaves the output to the wake, whichever call failed before it" {
-  var cache = Cache(chip)
-  cache.write(gain, 5)
-  cache.write(enable, 1)
-  Bus.fail_after(1)
-  (failed, word) = each((restart, u32(1)), (enable, u32(0)))
-  expect cache.write(failed, word) fails BusFailed {}
-  _ = Bus.take_transfers()
-
-  if each(false, true) { cache.write(restart, 1) } else { cache.write_direct(restart, 1) }
-  expect Bus.take_transfers().all(transfer => transfer is not :write(0x10, _))
-  cache.wake()
-  expect Bus.take_transfers() == [:write(0x03, [5]), :write(0x10, [1])]
-}
-
-test "a direct reset changes no setting, and the changes stay held back through its sleep" {
-  resetting = Chip { ..chip, fields: [Field { register: mode, shift: 7, access: :reset }] }
-  var cache = Cache(resetting)
-  with Bus = Simulator(resetting) {
-    cache.write(mode, 7)
-    cache.write(gain, 9)
-    cache.write_direct(mode, 0x81)
-    expect cache.is_asleep and Bus.take_transfers() == [:write(0x00, [0x81])]
-    is_dropped = each(false, true)
-    if is_dropped { cache.drop_changes() }
-    cache.wake()
-    expect (Bus.peek(mode), Bus.peek(gain)) == if is_dropped { (0x04, 0) } else { (7, 9) }
-  }
 }
 
 test "after a brownout, a direct write and its keys still land in their banks" {

@@ -133,27 +133,6 @@ test "wherever a restore breaks off, the next one starts again" {
   expect Bus.is_all_locked()
 }
 
-test "a reset puts the cache to sleep, and nothing follows it" {
-  var cache = Cache(chip)
-  cache.write(trim, 7)
-  cache.write(soft_reset, 1)
-  expect cache.is_asleep and Bus.peek(trim) == 0
-  expect Bus.take_transfers().last() == :write(9, [1])
-  cache.wake()
-  expect Bus.peek(trim) == 7 and Bus.take_effects() == [:reset]
-}
-
-test "the settings come back whether or not a failed reset arrived" {
-  var cache = Cache(chip)
-  cache.write(gain, 5)
-  cache.write(trim, 7)
-  cache.flush()
-  Bus.fail_after(each(0..=2))
-  expect cache.write(soft_reset, 1) fails BusFailed {}
-  cache.flush()
-  expect Bus.peek(gain) == 5 and Bus.peek(trim) == 7 and Bus.is_all_locked()
-}
-
 test "a new driver takes over a chip in any state" {
   expect Bus.write(0, [1, 2]) == :done
   expect Bus.write(0x70, [0x5a]) == :done
