@@ -2,6 +2,7 @@
 import ../bus { Bus }
 import ../regcache { BankSelector, BusFailed, Cache, Chip, Field, LockedGroup, Register, Wide }
 import ../simulator { Simulator }
+import ./meter
 
 const mode = Register { address: 0x00, default: 0x04 }
 const gain = Register { address: 0x03 }
@@ -59,6 +60,16 @@ test "a direct read leaves its own register's change held back" {
   expect cache.read(mode) == 0x04 and Bus.take_transfers() == [:read(0x00, 1)]
 }
 
+test "each direct read clears the events, and leaves a change for the flush"
+    with Bus = meter.simulated(raised: 0x11) {
+  var cache = meter.new_cache()
+  cache.write(meter.gain, 9)
+  expect cache.read_direct(meter.events) == 0x11 and Bus.take_transfers() == [:read(0x04, 1)]
+  expect cache.read_direct(meter.events) == 0 and Bus.take_transfers() == [:read(0x04, 1)]
+  cache.flush()
+  expect Bus.take_transfers() == [:write(0x03, [9])]
+}
+
 test "a direct read locks a group that was left open, and doesn't write it" {
   var cache = Cache(chip)
   var stubborn = Stubborn { simulator: Simulator(chip), refused: trim }
@@ -76,6 +87,19 @@ test "a direct read locks a group that was left open, and doesn't write it" {
   expect simulator.is_all_locked()
   with Bus = edit simulator { cache.flush() }
   expect simulator.peek(trim) == 3 and simulator.is_all_locked()
+}
+
+test "a direct read whose relock fails loses no event" with Bus = meter.simulated(raised: 0x11) {
+  var cache = meter.new_cache()
+  Bus.fail_after(3)
+  expect cache.write(meter.go, 1) fails BusFailed {}
+  _ = Bus.take_transfers()
+
+  Bus.fail_after(each(0, 1))
+  expect cache.read_direct(meter.events) fails BusFailed {}
+  expect Bus.take_transfers() == [:write(0x7f, [0])]
+  expect cache.read_direct(meter.events) == 0x11
+  expect Bus.take_transfers() == [:write(0x7f, [0]), :read(0x04, 1)]
 }
 
 test "a direct read shows a brownout, which rewriting everything puts right" {
@@ -152,6 +176,22 @@ test "a direct write replaces nothing if only its relock fails" {
   if is_dropped { cache.drop_changes() }
   cache.flush()
   expect Bus.peek(trim) == if is_dropped { 0 } else { 3 }
+}
+
+test "after a brownout, only a direct write sends a lost setting again"
+    with Bus = meter.simulated() {
+  var cache = meter.new_cache()
+  cache.write(meter.gain, 9)
+  cache.flush()
+  Bus.cycle_power()
+  expect cache.read_direct(meter.gain) == 0
+  _ = Bus.take_transfers()
+
+  cache.write(meter.gain, 9)
+  cache.flush()
+  expect Bus.take_transfers() == []
+  cache.write_direct(meter.gain, 9)
+  expect Bus.take_transfers() == [:write(0x03, [9])]
 }
 
 test "after a brownout, a direct write and its keys still land in their banks" {

@@ -2,6 +2,7 @@
 import ../bus { Bus }
 import ../regcache { Cache, Chip, Field, ReadFailed, Register }
 import ../simulator { Simulator }
+import ./meter
 
 const level = Register { address: 0x01 }
 const events = Register { address: 0x04, access: :clear_on_read }
@@ -11,6 +12,13 @@ const fifo = Register { address: 0x09, access: :queue }
 const chip = Chip { registers: [level, events, heat, volts, fifo] }
 
 with Bus = Simulator(chip)
+
+test "a burst reads a locked register with its neighbor, and sends no key"
+    with Bus = meter.simulated() {
+  var cache = meter.new_cache()
+  expect cache.read_many([meter.go, meter.flags]) == [0, 0]
+  expect Bus.take_transfers() == [:read(0x20, 2)]
+}
 
 fn whole(register: Register) -> Field { Field { register, shift: 0, width: 8 } }
 

@@ -2,6 +2,7 @@
 import ../bus { Bus }
 import ../regcache { BankSelector, BusFailed, Cache, Chip, LockedGroup, Register }
 import ../simulator { Simulator }
+import ./meter
 
 const key: u32 = 0x70
 const selector: u32 = 0x7f
@@ -80,6 +81,17 @@ test "wherever a flush breaks off, the next one finishes it and locks up" {
   cache.flush()
   expect (Bus.peek(trim), Bus.peek(voltage)) == if is_undone { (0, 0) } else { (1, 3) }
   expect Bus.is_all_locked()
+}
+
+test "a command has run though its relock failed, and only the relock is sent again"
+    with Bus = meter.simulated() {
+  var cache = meter.new_cache()
+  Bus.fail_after(3)
+  expect cache.write(meter.go, 1) fails BusFailed {}
+  expect Bus.take_transfers() == [:write(0x7f, [0x55]), :write(0x20, [1]), :write(0x7f, [0])]
+  expect Bus.take_effects() == [:started(meter.go, 1)]
+  cache.flush()
+  expect Bus.take_transfers() == [:write(0x7f, [0])] and Bus.take_effects() == []
 }
 
 // Every lock with up to three keys, made from three values, that would be accepted by itself.

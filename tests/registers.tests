@@ -1,7 +1,8 @@
 // Reading and writing whole registers.
 import ../bus { Bus }
-import ../regcache { Access, BusFailed, Cache, Chip, Field, Register }
+import ../regcache { Access, BusFailed, Cache, Chip, Field, Refusal, Register }
 import ../simulator { Simulator }
+import ./meter
 
 const gain = Register { address: 0x10, default: 4 }
 const rate = Register { address: 0x20 }
@@ -79,6 +80,22 @@ test "a bad call is refused" {
   expect cache.write(level, 0) fails :read_only(level)
   cache.flush()
   expect Bus.take_transfers() == []
+}
+
+fn shown_refusal(call: fn() fails Refusal | BusFailed) -> Text {
+  call() catch Refusal(refusal) { return "{refusal}" }
+  panic("the call wasn't refused")
+}
+
+test "a refusal says why" with Bus = meter.simulated() {
+  var cache = meter.new_cache()
+  expect shown_refusal(() => cache.write(meter.gain, 256))
+    == "0x100 doesn't fit in the register or field"
+  expect shown_refusal(() => cache.write(meter.flags, 1))
+    == "those bits of register 0x21 can't be written"
+  expect shown_refusal(() => cache.wake()) == "the cache wasn't told that the chip went to sleep"
+  cache.sleep()
+  expect shown_refusal(() => cache.flush()) == "that needs the chip, which is asleep"
 }
 
 test "a write that may have arrived is put right, even after it's undone" {

@@ -2,6 +2,7 @@
 import ../bus { Bus }
 import ../regcache { BankSelector, BusFailed, Cache, Chip, Field, Register }
 import ../simulator { Simulator, Transfer }
+import ./meter
 import ./supply { chip, control, enable, latch, level, restart, soft_reset, with_lock }
 
 const trim = Register { address: 0x28, bank: 1 }
@@ -174,4 +175,25 @@ test "a direct write replaces its register's repair, and the rest is still owed"
   expect Bus.take_transfers() == [:write(0x70, [0]), :write(2, [0])]
   cache.flush()
   expect Bus.peek(level) == 5 and Bus.take_transfers().all(transfer => transfer is not :write(2, _))
+}
+
+test "after a direct write fails in a repair, only a direct retry skips the old value"
+    with Bus = meter.simulated() {
+  var cache = meter.new_cache()
+  cache.write(meter.enable, 1)
+  Bus.fail_after(1)
+  expect cache.write(meter.restart, 1) fails BusFailed {}
+  _ = Bus.take_transfers()
+  Bus.fail_after(2)
+  expect cache.write_direct(meter.enable, 0) fails BusFailed {}
+  expect Bus.take_transfers() == [:write(0x7f, [0]), :write(0x10, [0])]
+
+  if each(false, true) {
+    cache.write_direct(meter.enable, 0)
+    expect Bus.take_transfers() == [:write(0x10, [0])]
+  } else {
+    cache.write(meter.enable, 0)
+    expect Bus.take_transfers()
+      == [:write(0x00, [4]), :write(0x03, [0]), :write(0x10, [1]), :write(0x10, [0])]
+  }
 }

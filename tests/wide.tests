@@ -5,6 +5,7 @@ import ../regcache {
   OutOfRange, Register, Wide, WideField,
 }
 import ../simulator { Simulator }
+import ./meter
 
 fn pair(first: Register, order: Order) -> Wide {
   Wide { registers: [first, Register { ..first, address: first.address + 1, default: 0 }], order }
@@ -148,6 +149,16 @@ test "live bits are kept by reading all of the value" with Bus = holding(0x12, [
   cache.sleep()
   cache.wake()
   expect Bus.take_transfers() == []
+}
+
+test "a failed write to live bits isn't taken back" with Bus = meter.simulated() {
+  var cache = meter.new_cache()
+  cache.write_wide(meter.count, 0x00ff)
+  Bus.fail_after(1)
+  expect cache.write_wide(meter.count, 0x0100) fails BusFailed {}
+  _ = Bus.take_transfers()
+  cache.flush()
+  expect Bus.take_transfers() == [] and cache.read_wide(meter.count) == 0x01ff
 }
 
 test "a field is refused unless its bits are in the value, and have one access" {
