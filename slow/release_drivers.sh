@@ -73,7 +73,9 @@ fn main() {
 }
 END
 
-for call in $(sed -n 's/^pub fn Cache\.\([a-z_]*\)(edit self.*/\1/p' "$package/regcache.stet"); do
+calls=$(sed -n 's/^pub fn Cache\.\([a-z_]*\)(edit self.*/\1/p' "$package/regcache.stet" "$package"/cache/*.stet)
+[ -n "$calls" ] || { echo "the package's calls weren't found"; exit 1; }
+for call in $calls; do
   grep -q "cache\.$call(" "$work/every_call.stet" || { echo "every_call lacks $call"; exit 1; }
 done
 

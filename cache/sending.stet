@@ -1,0 +1,204 @@
+// Writes one burst or one change to the chip, and keeps track of what the chip then holds.
+part of regcache
+
+fn Cache.send_burst(edit self, burst: Span) fails BusFailed {
+  proved require @layout.can_burst(burst.start, burst.end)
+  proved require @layout.slots[burst.start].value.has_settings
+  proved require not @is_asleep
+  claim if fails { @wire.survives_power_cut() }
+  claim before Bus.read(_, _) { not old @is_asleep }
+  claim before Bus.write(_, _) { not old @is_asleep }
+  claim @only_sent_settings_since(old self)
+  claim @sent_only_the_wanted_since(old self)
+  claim every at in 0..@held.size {
+    if burst.start <= at < burst.end {
+      fails or @held[at] == @wanted[at]
+    } else {
+      @held[at] == (old @held)[at] and @cells()[at] == (old self).cells()[at]
+    }
+  }
+
+  claim every at in burst.start..burst.end { @is_kept_unless_written_since(old self, at) }
+  claim @is_repairing == old @is_repairing
+
+  first = @layout.slots[burst.start]
+  if not first.can_wait() {
+    // A change of no bits sends the wanted settings, and keeps any live bits.
+    proof layout.can_send_settings(@layout, burst.start)
+    prove every at in burst.start..burst.end {
+      @layout.slots[at].with_settings(@wanted[at], 0, 0) == @wanted[at]
+    }
+
+    @send_change(burst.start, mask: 0, number: 0)
+    return
+  }
+
+  @wire.prepare_write(first)
+  proof wire.burst_is_these_slots(@layout, burst.start, burst.end)
+
+  // This comes first, since a burst that fails may have changed any of them.
+  @mark_unknown(burst.start, burst.end)
+  @wire.write(first.register, @wanted[burst.start..burst.end])
+  spec unknown = @held
+  for at in burst.start..burst.end {
+    invariant @held.size == unknown.size
+    invariant every i in 0..@held.size {
+      @held[i] == if burst.start <= i < at { some(@wanted[i]) } else { unknown[i] }
+    }
+
+    @held[at] = @wanted[at]
+
+    // This change stays, even if a later burst fails.
+    @fallback[at] = @wanted[at]
+  }
+}
+
+// Writes the bits in `mask` by a transfer of their value's own, and keeps its other bits.
+fn Cache.send_change(edit self, at: Size, mask: u64, number: u64) fails BusFailed {
+  require at < @layout.slots.size
+  spec own = (old @layout).slots[at]
+  proved require @layout.slots[at].can_change_alone(mask)
+  proved require not @is_asleep
+  claim if fails { @wire.survives_power_cut() }
+  claim before Bus.read(_, _) { not old @is_asleep }
+  claim before Bus.write(_, _) { not old @is_asleep }
+  spec earlier = (old self).cells()[at]
+  spec asked = with_effect(earlier.effects, own.disturbed_by(mask, number))
+  claim @cells()[at].effects == asked or (fails and @cells()[at].effects == earlier.effects)
+  spec is_reset = own.is_reset_by(mask, number)
+  claim if fails and is_reset {
+    @cells()[at].effects == earlier.effects or @wire.model().knows_nothing()
+  }
+
+  claim @is_repairing == old @is_repairing or (fails and is_reset)
+  claim @sent_the_change_once_since(old self, at, mask, number, is_done: succeeds)
+  claim @cells()[at].writes == earlier.writes
+    or (@cells()[at].writes == earlier.writes + 1 and @cells()[at].effects == asked)
+  claim every i in 0..@held.size {
+    @layout.has_part(at, i) or @cells()[i].writes == (old self).cells()[i].writes
+  }
+
+  claim @sent_only_the_change_since(old self, at, mask, number)
+  claim every i in 0..@held.size {
+    i == at or @cells()[i].effects == (old self).cells()[i].effects
+  }
+
+  claim every i in @layout.start_of(at)..@layout.end_of(at) {
+    (cell, was) = (@cells()[i], (old self).cells()[i])
+    was.answers.size <= cell.answers.size
+      and (own.value.has_live_bits or cell.answers == was.answers)
+      and @is_kept_unless_written_since(old self, i)
+      and cell.writes <= was.writes + 1
+  }
+
+  claim if succeeds {
+    every i in @layout.start_of(at)..@layout.end_of(at) {
+      @held[i] == @layout.slots[i].with_settings(@wanted[i], mask, number)
+    }
+  }
+
+  claim every i in 0..@held.size {
+    @layout.has_part(at, i)
+      or (@held[i] == (old @held)[i] and @cells()[i] == (old self).cells()[i])
+      or (fails and is_reset and @cells()[at].writes > earlier.writes)
+  }
+
+  span = @layout.span(at)
+  proof layout.value_can_burst(@layout, at)
+  @wire.prepare_write(@layout.slots[span.start])
+  must_read = @layout.must_read_to_change(at, mask)
+  prove not must_read or own.bits.disturbed_by_read() == 0 by {
+    bits.nothing_is_disturbed(own.bits, 0, 0)
+  }
+
+  var words: Words = if must_read { @fetch(at) } else { [0; 64] }
+  prove every i in 0..@held.size { @cells()[i].effects == (old self).cells()[i].effects }
+  @layout.change_words(at, mask, number, cached: @wanted, edit words)
+  sent = words[..span.size()]
+  prove every i in span.start..span.end {
+    @layout.slots[i].bits.disturbed_by_write(sent[i - span.start])
+      == if i == at { own.disturbed_by(mask, number) } else { 0 }
+  } by {
+    bits.nothing_is_disturbed(@layout.slots[i].bits, 0, sent[i - span.start])
+  }
+
+  @send_words(span, sent) catch failure {
+    prove @cells()[at].effects == asked and @cells()[at].writes > earlier.writes
+    prove every i in 0..@held.size {
+      i == at or @cells()[i].effects == (old self).cells()[i].effects
+    }
+
+    prove every i in 0..@held.size {
+      @layout.has_part(at, i) or @cells()[i].writes == (old self).cells()[i].writes
+    }
+
+    if @layout.slots[at].is_reset_by(mask, number) { @assume_nothing() }
+    fail failure
+  }
+}
+
+// Makes the transfer that gives these slots their words, so call `prepare_write` first.
+fn Cache.send_words(edit self, span: Span, words: [u32]) fails BusFailed {
+  proved require @layout.can_burst(span.start, span.end) and words.size == span.end - span.start
+  proved require not @is_asleep and @wire.can_see(@layout.slots[span.start].register)
+  proved require @wire.model().is_unlocked(@layout.slots[span.start].group)
+  claim if fails { @wire.survives_power_cut() }
+  claim before Bus.write(_, _) { not old @is_asleep }
+  claim @is_repairing == old @is_repairing and @wanted == old @wanted
+  claim every at in 0..@held.size {
+    span.has(at) or (@cells()[at] == (old self).cells()[at] and @held[at] == (old @held)[at])
+  }
+
+  claim every at in span.start..span.end {
+    (cell, was) = (@cells()[at], (old self).cells()[at])
+    (bits, word) = (@layout.slots[at].bits, words[at - span.start])
+    cell.answers == was.answers
+      and cell.writes == was.writes + 1
+      and cell.sent == was.sent + [bits.quiet_word(word)]
+      and cell.effects == with_effect(was.effects, bits.disturbed_by_write(word))
+      and (fails or @held[at] == bits.quiet_word(word))
+  }
+
+  @mark_unknown(span.start, span.end)
+  proof wire.burst_is_these_slots(@layout, span.start, span.end)
+  @wire.write(@layout.slots[span.start].register, words)
+  spec unknown = @held
+  for at in span.start..span.end {
+    invariant every i, slot in @layout.slots {
+      @held[i]
+        == if span.start <= i < at {
+          some(slot.bits.quiet_word(words[i - span.start]))
+        } else {
+          unknown[i]
+        }
+    }
+
+    @held[at] = @layout.slots[at].bits.quiet_word(words[at - span.start])
+  }
+}
+
+// Only claims use the rest.
+
+// Whether the slot has had one write since then, with the settings of this change, or if the call
+// isn't done, perhaps none.
+spec fn Cache.sent_the_change_once_since(
+  self,
+  earlier: Cache,
+  at: Size,
+  mask: u64,
+  number: u64,
+  is_done: Bool,
+) -> Bool {
+  require at < @wanted.size and at < earlier.wanted.size
+
+  (cell, was) = (@cells()[at], earlier.cells()[at])
+  word = @layout.slots[at].with_settings(earlier.wanted[at], mask, number)
+  cell.was_written_once_since(was, word) or (not is_done and cell.writes == was.writes)
+}
+
+// Whether the cache believes what it did of this slot, or else has sent the register something.
+spec fn Cache.is_kept_unless_written_since(self, earlier: Cache, at: Int) -> Bool {
+  require 0 <= at < @held.size and at < earlier.held.size
+
+  @held[at] == earlier.held[at] or @cells()[at].writes > earlier.cells()[at].writes
+}
