@@ -26,7 +26,7 @@ pub data Register {
   // How its bits behave, unless one of the chip's fields gives them another access.
   access: Access = :setting,
   // Whether it matters when it's written, as with an enable bit or a latch. Each write to it is
-  // sent at once, after the pending changes, and never as part of a burst.
+  // sent at once, and never as part of a burst. Unless it's direct, the pending changes go first.
   is_ordered: Bool = false,
 }
 

@@ -1,4 +1,4 @@
-// Says which registers can be joined into a wide value, and what they then have in common.
+// Says which registers can be joined into a wide value.
 import ./bursts { BurstSize }
 import ./description { Register, Width }
 import ./layout { Slot }
@@ -29,26 +29,6 @@ BadJoin is Shown {
       :over_64_bits(register) => "{register} takes its wide value past 64 bits"
       :over_burst_limit(register) => "{register} takes its wide value past the link's max_burst"
     }
-  }
-}
-
-// What the registers of one value share. An ordinary register is a value by itself.
-pub data Value {
-  // How many registers it has.
-  size: u8 = 1,
-  is_volatile: Bool = false,
-  has_settings: Bool = false,
-  has_live_bits: Bool = false,
-}
-
-pub fn Value.is_wide(self) -> Bool { @size > 1 }
-
-pub fn Value.of_parts(parts: [Slot]) -> Value {
-  Value {
-    size: u8(parts.size),
-    is_volatile: parts.any(part => part.bits.volatile() != 0),
-    has_settings: parts.any(part => part.bits.setting != 0),
-    has_live_bits: parts.any(part => part.bits.live != 0),
   }
 }
 

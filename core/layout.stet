@@ -1,12 +1,12 @@
 // Checks a chip's description, and gives each register a numbered slot.
-part values
+part listings, value_lemmas, values
 
 import ./bits { Bits }
 import ./bursts { BurstSize, Span }
 import ./description {
   Access, Chip, Field, LockedGroup, Register, Wide, Width, listed_as, listed_bits, low_bits,
 }
-import ./joins { BadJoin, Value, check_join }
+import ./joins { BadJoin, check_join }
 
 // What's wrong with a description.
 pub type Mistake =
@@ -219,18 +219,6 @@ pub fn Layout.join(self, at: Size, words: [u32]) -> u64 {
   }
 
   number
-}
-
-// Returns a number for each value whose words were read, from a list of slots that has them whole.
-pub fn Layout.numbers(self, listed: [Size], words: [u32]) -> List<u64> {
-  var numbers = List<u64>()
-  for i, word in words {
-    slot = @slots[listed[i]]
-    if slot.offset > 0 { continue }
-    numbers.push(if slot.value.is_wide() { @join(listed[i], words[i..]) } else { word })
-  }
-
-  numbers
 }
 
 // Whether the slot's value has to be read before the bits in the mask are changed.
