@@ -14,7 +14,7 @@ part cache/planning, cache/reads, cache/rules, cache/sending
 
 import ./bus { Bus }
 import ./core/bits { only_settings_are_stored, other_bits_do_nothing }
-import ./core/bursts { Span, are_in_order, is_among, is_covered, is_rising }
+import ./core/bursts { Span, are_in_order, is_covered, is_rising }
 import ./core/description { low_bits }
 import ./core/joins
 import ./core/layout {
@@ -22,6 +22,7 @@ import ./core/layout {
 }
 import ./core/line { Cell, Line, with_effect }
 import ./core/numbers { from_signed, ones, to_signed }
+import ./core/slot_set { SlotSet, is_among }
 import ./core/wire { Wire, are_described, is_same_chip }
 
 // So every transfer is in the model that the other claims speak of.
@@ -91,7 +92,8 @@ EntriesFailed is Shown {
   }
 }
 
-// The lists are indexed by slot. A Cache is unique, as a copy wouldn't know what the other sent.
+// A Cache is unique, as a copy wouldn't know what the other sent. The lists are indexed by slot,
+// and cache/books.stet says how they fit together.
 pub unique type Cache {
   layout: Layout,
   link: Link,
@@ -100,47 +102,39 @@ pub unique type Cache {
   // go straight to the bus.
   wanted: List<u32>,
   // The same for the settings that the chip holds, or none if that isn't known.
-  held: List<u32?>,
-  // Every slot in which those two may differ, once each and in no order.
-  pending: List<Size>,
-  is_pending: List<Bool>,
-  // What would be wanted without the changes that are held back. `held` can't say, as a sleep or a
-  // failure loses it.
+  on_chip: List<u32?>,
+  // Every slot in which those two may differ.
+  pending: SlotSet,
+  // What would be wanted without the changes that are held back. `on_chip` can't say, as a sleep or
+  // a failure loses it.
   fallback: List<u32>,
-  // Every slot in which that may differ from `wanted`, once each and in no order.
-  changed: List<Size>,
-  is_changed: List<Bool>,
+  // Every slot in which that may differ from `wanted`.
+  held_back: SlotSet,
   // Whether every setting is being written anew, after a `rewrite_all` or a reset that failed.
   is_repairing: Bool = false,
   pub readonly is_asleep: Bool = false,
 }
   claim @wire.model().slots == @layout.slots and @wire.model().chip == @layout.chip
   claim @wire.model().wide_values == @layout.wide_values
-  claim @is_pending.size == @layout.slots.size and every at in @pending { at < @is_pending.size }
-  claim @wanted.size == @layout.slots.size and @held.size == @layout.slots.size
+  claim @wanted.size == @layout.slots.size and @on_chip.size == @layout.slots.size
+  claim @pending.is_member.size == @layout.slots.size
   claim every at, slot in @layout.slots {
     @wanted[at] == slot.bits.quiet_word(@wanted[at])
-      and (slot.bits.setting != 0 or @held[at] == @wanted[at])
+      and (slot.bits.setting != 0 or @on_chip[at] == @wanted[at])
   }
   // Whatever has failed, the chip has what the cache takes it to have, and the rest is pending.
   claim every at, slot in @layout.slots {
-    if @held[at] is some(word) { @wire.model().cells[at].has_settings(word, slot.bits) }
+    if @on_chip[at] is some(word) { @wire.model().cells[at].has_settings(word, slot.bits) }
   }
-  claim every at in 0..@held.size { @held[at] == @wanted[at] or @is_pending[at] }
-  claim every at in 0..@held.size {
-    if @is_pending[at] { is_among(at, @pending) }
-  }
-  claim @fallback.size == @wanted.size and @is_changed.size == @wanted.size
-  claim every at in @changed { at < @is_changed.size }
+  claim every at in 0..@on_chip.size { @on_chip[at] == @wanted[at] or @pending.is_member[at] }
+  claim @fallback.size == @wanted.size and @held_back.is_member.size == @wanted.size
   claim every at, slot in @layout.slots { @fallback[at] == slot.bits.quiet_word(@fallback[at]) }
-  claim every at in 0..@wanted.size { @fallback[at] == @wanted[at] or @is_changed[at] }
-  claim every at in 0..@wanted.size {
-    if @is_changed[at] { is_among(at, @changed) }
-  }
+  claim every at in 0..@wanted.size { @fallback[at] == @wanted[at] or @held_back.is_member[at] }
   // Nothing that a sleeping cache believes would be made false by a power cut.
   claim if @is_asleep {
-    @wire.survives_power_cut()
-      and every at, slot in @layout.slots { @held[at] is none or @held[at] == slot.default_word() }
+    @wire.survives_power_cut() and every at, slot in @layout.slots {
+      @on_chip[at] is none or @on_chip[at] == slot.default_word()
+    }
   }
   // Whatever makes the chip lose its settings, those that come back are the ones from before.
   claim every pub method {
@@ -192,12 +186,10 @@ pub fn Cache.with_wide_values(chip: Chip, wide_values: [Wide], link: Link = Link
   checked = Layout(chip, wide_values, link.max_burst)
   wanted = checked.slots.map(slot => slot.default_word())
   Cache {
-    held: wanted.map(word => some(word)),
-    pending: [],
-    is_pending: List.filled(wanted.size, false),
+    on_chip: wanted.map(word => some(word)),
+    pending: SlotSet(wanted.size),
     fallback: wanted,
-    changed: [],
-    is_changed: List.filled(wanted.size, false),
+    held_back: SlotSet(wanted.size),
     wanted,
     link,
     wire: Wire(chip, checked),
@@ -520,8 +512,8 @@ pub fn Cache.read_direct(edit self, register: Register) -> u32 fails Refusal | B
     @is_answer_of_chip(old self, register, result) and @is_locked_up()
   }
 
-  claim every at in 0..@held.size { @cells()[at].writes == (old self).cells()[at].writes }
-  claim @wanted == old @wanted and @fallback == old @fallback and @held == old @held
+  claim every at in 0..@on_chip.size { @cells()[at].writes == (old self).cells()[at].writes }
+  claim @wanted == old @wanted and @fallback == old @fallback and @on_chip == old @on_chip
   claim @is_asleep == old @is_asleep and @is_repairing == old @is_repairing
   claim if fails Refusal(_) { identical(self, old self) }
   claim if old @is_asleep {
@@ -593,23 +585,21 @@ pub fn Cache.flush(edit self) fails Refusal | BusFailed uses Bus {
 // Those that a finished transfer has sent stay. It doesn't use the bus, and works while asleep.
 pub fn Cache.drop_changes(edit self) uses nothing {
   claim @wanted == old @fallback and @has_nothing_to_drop()
-  claim identical(@wire, old @wire) and @held == old @held
+  claim identical(@wire, old @wire) and @on_chip == old @on_chip
   claim @is_asleep == old @is_asleep and @is_repairing == old @is_repairing
   claim never panics
 
-  for i in 0..@changed.size {
+  for done, dropped in @held_back.members {
     invariant every at in 0..@wanted.size {
-      @wanted[at] == @fallback[at] or is_among(at, @changed[i..])
+      @wanted[at] == @fallback[at] or is_among(at, @held_back.members[done..])
     }
 
-    at = @changed[i]
-
     // The chip may not have the old settings, after a sleep or a failure.
-    @mark_pending(at)
-    @wanted[at] = @fallback[at]
+    @pending.add(dropped)
+    @wanted[dropped] = @fallback[dropped]
   }
 
-  @keep_changes()
+  @held_back.clear()
 }
 
 // Records that the chip has lost its settings, or is about to. It doesn't use the bus. Until the
@@ -618,26 +608,22 @@ pub fn Cache.sleep(edit self) {
   claim @is_asleep_at_defaults() and @is_locked_up() and not @is_repairing
   claim @only_sent_settings_since(old self)
   claim @is_asleep and @wanted == old @wanted and @fallback == old @fallback
-  claim every at in 0..@held.size { @cells()[at].writes == (old self).cells()[at].writes }
-  claim every at in 0..@held.size { @cells()[at].sent == (old self).cells()[at].sent }
+  claim every at in 0..@on_chip.size { @cells()[at].writes == (old self).cells()[at].writes }
+  claim every at in 0..@on_chip.size { @cells()[at].sent == (old self).cells()[at].sent }
 
   @is_asleep = true
   @is_repairing = false
   @wire.assume_power_up()
   @pending.clear()
   for at, slot in @layout.slots {
-    invariant @held.size == @wanted.size and @is_pending.size == @wanted.size
+    invariant @on_chip.size == @wanted.size and @pending.is_member.size == @wanted.size
     invariant every i in 0..at {
-      @held[i] == @layout.slots[i].default_word() and @is_pending[i] == (@held[i] != @wanted[i])
+      @on_chip[i] == @layout.slots[i].default_word()
+        and (@on_chip[i] == @wanted[i] or @pending.is_member[i])
     }
 
-    invariant every i in 0..at {
-      if @is_pending[i] { is_among(i, @pending) }
-    }
-
-    @held[at] = slot.default_word()
-    @is_pending[at] = @held[at] != @wanted[at]
-    if @is_pending[at] { @pending.push(at) }
+    @on_chip[at] = slot.default_word()
+    if @on_chip[at] != @wanted[at] { @pending.add(at) }
   }
 }
 

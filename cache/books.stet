@@ -1,4 +1,18 @@
 // Keeps track of what's wanted, what the chip holds and what a drop goes back to.
+//
+// The cache has three words for each slot: `wanted`, `on_chip` and `fallback`. The other terms
+// compare them.
+// - A slot is *pending* while `on_chip` differs from `wanted`, or isn't known. A flush sends these.
+// - A change is *held back* while `fallback` differs from `wanted`. A drop undoes these.
+// - A pending slot is *owed* a write if a drop wouldn't settle it, as `on_chip` isn't `fallback`
+//   either. That's a restore after a sleep, the taking back of a failed write, or a repair. No set
+//   lists these, since a flush treats them as it does any pending slot.
+//
+// So a slot is pending because a change is held back, because a write is owed, or both. A change
+// can also be held back and not pending, as when it goes back to a default while the chip sleeps.
+//
+// The sets `pending` and `held_back` spare a flush and a drop from looking at every slot. Each has
+// every slot that it's named for, and may still have some whose words have come to agree.
 part of regcache
 
 // Makes the settings in `mask` the wanted ones.
@@ -39,8 +53,8 @@ fn Cache.record_part(edit self, at: Size, mask: u64, number: u64) {
 
   slot = @layout.slots[at]
   word = slot.bits.quiet_word(slot.changing_word(mask, number, cached: @wanted[at], current: 0))
-  @mark_pending(at)
-  @mark_changed(at)
+  @pending.add(at)
+  @held_back.add(at)
   @wanted[at] = word
 }
 
@@ -48,67 +62,39 @@ fn Cache.record_part(edit self, at: Size, mask: u64, number: u64) {
 fn Cache.keep_changes(edit self) {
   claim @has_nothing_to_drop()
 
-  for at in @changed {
-    @fallback[at] = @wanted[at]
-    @is_changed[at] = false
-  }
-
-  @changed.clear()
-}
-
-fn Cache.mark_pending(edit self, at: Size) {
-  claim @is_pending == (old @is_pending).with_item_at(at, true)
-
-  if @is_pending[at] { return }
-  @is_pending[at] = true
-  @pending.push(at)
-}
-
-fn Cache.mark_changed(edit self, at: Size) {
-  claim @is_changed == (old @is_changed).with_item_at(at, true)
-
-  if @is_changed[at] { return }
-  @is_changed[at] = true
-  @changed.push(at)
+  for at in @held_back.members { @fallback[at] = @wanted[at] }
+  @held_back.clear()
 }
 
 // A register without settings has nothing to put right, and writing it again could have an effect.
 fn Cache.mark_unknown(edit self, start: Size, end: Size) {
-  require start <= end <= @held.size
+  require start <= end <= @on_chip.size
   claim every at, slot in @layout.slots {
-    @held[at] == if start <= at < end and slot.bits.setting != 0 { none } else { (old @held)[at] }
+    @on_chip[at]
+      == if start <= at < end and slot.bits.setting != 0 { none } else { (old @on_chip)[at] }
   }
 
   for at in start..end {
     if @layout.slots[at].bits.setting == 0 { continue }
-    @mark_pending(at)
-    @held[at] = none
+    @pending.add(at)
+    @on_chip[at] = none
   }
 }
 
-// Takes the slots off the pending list in which the chip already holds what's wanted.
-fn Cache.drop_settled(edit self) {
-  claim every at in @pending { @held[at] != @wanted[at] }
+// Takes the slots out of `pending` in which the chip already holds what's wanted.
+fn Cache.prune_pending(edit self) {
+  claim every at in @pending.members { @on_chip[at] != @wanted[at] }
 
-  for done, at in @pending {
-    invariant every i in 0..@held.size {
-      @is_pending[i]
-        == if is_among(i, @pending[..done]) { @held[i] != @wanted[i] } else { (old @is_pending)[i] }
-    }
-
-    @is_pending[at] = @held[at] != @wanted[at]
-  }
-
-  @pending.retain(at => @is_pending[at])
+  @pending.retain(at => @on_chip[at] != @wanted[at])
 }
 
 fn Cache.assume_nothing(edit self) {
   claim @only_sent_settings_since(old self) and @wire.model().knows_nothing()
-  claim every at in 0..@held.size { @cells()[at].writes == (old self).cells()[at].writes }
-  claim every at in 0..@held.size { @cells()[at].sent == (old self).cells()[at].sent }
+  claim every at in 0..@on_chip.size { @cells()[at].writes == (old self).cells()[at].writes }
+  claim every at in 0..@on_chip.size { @cells()[at].sent == (old self).cells()[at].sent }
 
   @is_repairing = true
-  @mark_unknown(0, @held.size)
+  @mark_unknown(0, @on_chip.size)
   @wire.assume_nothing()
 }
 
@@ -117,12 +103,12 @@ fn Cache.resume_sleep(edit self) {
   proved require not @is_asleep and @wire.survives_power_cut()
   claim @is_asleep
 
-  for at in 0..@held.size {
+  for at in 0..@on_chip.size {
     invariant every i in 0..at {
-      @held[i] is none or @held[i] == @layout.slots[i].default_word()
+      @on_chip[i] is none or @on_chip[i] == @layout.slots[i].default_word()
     }
 
-    if @held[at] != @layout.slots[at].default_word() { @mark_unknown(at, at + 1) }
+    if @on_chip[at] != @layout.slots[at].default_word() { @mark_unknown(at, at + 1) }
   }
 
   @is_asleep = true

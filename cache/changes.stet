@@ -133,9 +133,9 @@ fn Cache.send_and_record(edit self, at: Size, mask: u64, number: u64) fails BusF
   claim if is_stored {
     every i in 0..@wanted.size {
       if @layout.has_part(at, i) {
-        fails or @held[i] == @wanted[i]
+        fails or @on_chip[i] == @wanted[i]
       } else {
-        @held[i] == (old @held)[i]
+        @on_chip[i] == (old @on_chip)[i]
       }
     }
   }
@@ -183,7 +183,7 @@ fn Cache.send_and_record(edit self, at: Size, mask: u64, number: u64) fails BusF
   }
 
   span = @layout.span(at)
-  is_retry = any i in span.start..span.end { @held[i] != @wanted[i] }
+  is_retry = any i in span.start..span.end { @on_chip[i] != @wanted[i] }
   @send_change(at, mask, number)
 
   // The chip may be gone as soon as a reset arrives, so nothing is sent after one. The rest of its

@@ -26,7 +26,7 @@ fn Cache.restore(edit self, link: Link) fails BusFailed {
 
 fn Cache.send_pending(edit self, link: Link, except: Spared = :nothing) fails BusFailed {
   proved require not @is_asleep
-  proved require if except is :value(at) { at < @held.size and not @layout.slots[at].can_wait() }
+  proved require if except is :value(at) { at < @on_chip.size and not @layout.slots[at].can_wait() }
   claim if fails { @wire.survives_power_cut() }
   claim before Bus.read(_, _) { not old @is_asleep }
   claim before Bus.write(_, _) { not old @is_asleep }
@@ -42,7 +42,7 @@ fn Cache.send_pending(edit self, link: Link, except: Spared = :nothing) fails Bu
   claim @spared_since(old self, except)
   claim if link.transfer_cost == 0 { @spared_the_settled_since(old self) }
 
-  @drop_settled()
+  @prune_pending()
   if @pending.is_empty() {
     @is_repairing = false
     @keep_changes()
@@ -50,16 +50,16 @@ fn Cache.send_pending(edit self, link: Link, except: Spared = :nothing) fails Bu
   }
 
   @pending.sort()
-  prove every at in @pending { @layout.slots[at].value.has_settings }
+  prove every at in @pending.members { @layout.slots[at].value.has_settings }
   planned = @plan_pending(link)
-  prove every at in @pending { (old @held)[at] != @wanted[at] }
-  prove every at in 0..@held.size {
+  prove every at in @pending.members { (old @on_chip)[at] != @wanted[at] }
+  prove every at in 0..@on_chip.size {
     if @is_value_pending(at) { (old self).is_value_unsettled(at) }
   } by {
-    prove every part in @pending {
+    prove every part in @pending.members {
       if @layout.has_part(part, at) { (old self).is_value_unsettled(at) }
     } by {
-      prove (old @held)[part] != (old @wanted)[part] and (old @layout).has_part(part, at)
+      prove (old @on_chip)[part] != (old @wanted)[part] and (old @layout).has_part(part, at)
     }
   }
 
@@ -77,8 +77,8 @@ fn Cache.send_pending(edit self, link: Link, except: Spared = :nothing) fails Bu
     invariant @spared_since(old self, except)
     invariant @sent_only_the_wanted_since(old self)
     invariant if link.transfer_cost == 0 { @spared_the_settled_since(old self) }
-    invariant every at in 0..@held.size {
-      @held[at] == @wanted[at] or @is_spared(at, except) or is_covered(at, planned[done..])
+    invariant every at in 0..@on_chip.size {
+      @on_chip[at] == @wanted[at] or @is_spared(at, except) or is_covered(at, planned[done..])
     }
 
     prove if link.transfer_cost == 0 {
@@ -98,11 +98,11 @@ fn Cache.send_pending(edit self, link: Link, except: Spared = :nothing) fails Bu
     if is_left { continue }
     spec before = @cells()
     @send_burst(burst)
-    prove every at in 0..@held.size { burst.has(at) or @cells()[at].writes == before[at].writes }
+    prove every at in 0..@on_chip.size { burst.has(at) or @cells()[at].writes == before[at].writes }
   }
 
   @keep_changes()
-  @drop_settled()
+  @prune_pending()
 
   // A repair goes on while it still owes the ordered registers.
   if except is not :ordered or @pending.is_empty() { @is_repairing = false }
@@ -111,11 +111,11 @@ fn Cache.send_pending(edit self, link: Link, except: Spared = :nothing) fails Bu
 // Only claims use the rest.
 
 spec fn Cache.is_settled(self, except: Spared) -> Bool {
-  every at in 0..@held.size { @held[at] == @wanted[at] or @is_spared(at, except) }
+  every at in 0..@on_chip.size { @on_chip[at] == @wanted[at] or @is_spared(at, except) }
 }
 
 spec fn Cache.is_spared(self, at: Int, spared: Spared) -> Bool {
-  require 0 <= at < @held.size
+  require 0 <= at < @on_chip.size
 
   match spared {
     :nothing => false
@@ -127,17 +127,19 @@ spec fn Cache.is_spared(self, at: Int, spared: Spared) -> Bool {
 spec fn Cache.is_value_unsettled(self, at: Int) -> Bool {
   opaque
 
-  any part in 0..@held.size { @layout.has_part(part, at) and @held[part] != @wanted[part] }
+  any part in 0..@on_chip.size {
+    @layout.has_part(part, at) and @on_chip[part] != @wanted[part]
+  }
 }
 
 spec fn Cache.spared_since(self, earlier: Cache, spared: Spared) -> Bool {
-  @held.size == earlier.held.size and every at in 0..@held.size {
+  @on_chip.size == earlier.on_chip.size and every at in 0..@on_chip.size {
     not @is_spared(at, spared) or @cells()[at].writes == earlier.cells()[at].writes
   }
 }
 
 spec fn Cache.spared_the_settled_since(self, earlier: Cache) -> Bool {
-  @held.size == earlier.held.size and every at in 0..@held.size {
+  @on_chip.size == earlier.on_chip.size and every at in 0..@on_chip.size {
     earlier.is_value_unsettled(at) or @cells()[at].writes == earlier.cells()[at].writes
   }
 }

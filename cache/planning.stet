@@ -3,12 +3,12 @@ part of regcache
 
 // Returns the bursts for the pending slots, in the order in which to send them.
 fn Cache.plan_pending(self, link: Link) -> List<Span> {
-  proved require is_rising(@pending)
-  claim every at in @pending { is_covered(at, result) }
+  proved require is_rising(@pending.members)
+  claim every at in @pending.members { is_covered(at, result) }
   claim every burst in result { @suits(burst, link) }
 
   var planned = List<Span>(), values = List<Span>(), from = 0
-  while from < @pending.size {
+  while from < @pending.members.size {
     end = @gather_run(from, edit values)
     spec earlier = planned
     bursts.plan(values, link, edit planned)
@@ -26,15 +26,15 @@ fn Cache.plan_pending(self, link: Link) -> List<Span> {
 // Lists the values of the pending slots from `from` until they leave its run, and returns where
 // that is. A value is listed whole, however little of it has changed.
 fn Cache.gather_run(self, from: Size, edit values: List<Span>) -> Size {
-  require from < @pending.size
-  proved require is_rising(@pending)
-  claim from < result <= @pending.size
+  require from < @pending.members.size
+  proved require is_rising(@pending.members)
+  claim from < result <= @pending.members.size
   claim are_in_order(values) and @are_pending_in_one_run(values)
-  claim every i in from..result { is_covered(@pending[i], values) }
+  claim every i in from..result { is_covered(@pending.members[i], values) }
 
   values.clear()
-  run = @layout.slots[@layout.span(@pending[from]).start].run
-  for end in from..@pending.size {
+  run = @layout.slots[@layout.span(@pending.members[from]).start].run
+  for end in from..@pending.members.size {
     invariant every value in values {
       @is_pending_value(value) and @layout.slots[value.start].run == run
     }
@@ -42,21 +42,21 @@ fn Cache.gather_run(self, from: Size, edit values: List<Span>) -> Size {
     invariant if end == from {
       values.is_empty()
     } else {
-      values.size > 0 and @layout.is_span_of(values[values.size - 1], @pending[end - 1])
+      values.size > 0 and @layout.is_span_of(values[values.size - 1], @pending.members[end - 1])
     }
 
-    value = @layout.span(@pending[end])
+    value = @layout.span(@pending.members[end])
     if @layout.slots[value.start].run != run { return end }
     prove if end > from {
       values[values.size - 1] == value or values[values.size - 1].end <= value.start
     } by {
-      layout.values_are_in_order(@layout, @pending[end - 1], @pending[end])
+      layout.values_are_in_order(@layout, @pending.members[end - 1], @pending.members[end])
     }
 
     if values.last() != value { values.push(value) }
   }
 
-  @pending.size
+  @pending.members.size
 }
 
 // Starting with the bank that's already selected saves selecting it again. Otherwise bursts keep
@@ -69,7 +69,7 @@ fn Cache.turn_of(self, burst: Span) -> Int {
 // Only claims use the rest.
 
 spec fn Cache.is_value_pending(self, at: Int) -> Bool {
-  any part in @pending { @layout.has_part(part, at) }
+  any part in @pending.members { @layout.has_part(part, at) }
 }
 
 // It keeps to the link's limit, starts and ends with pending values, and bridges nothing if
@@ -83,7 +83,7 @@ spec fn Cache.suits(self, burst: Span, link: Link) -> Bool {
 }
 
 spec fn Cache.is_pending_value(self, value: Span) -> Bool {
-  any at in @pending { @layout.is_span_of(value, at) }
+  any at in @pending.members { @layout.is_span_of(value, at) }
 }
 
 spec fn Cache.are_pending_in_one_run(self, values: [Span]) -> Bool {

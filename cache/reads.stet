@@ -77,7 +77,7 @@ fn Cache.fetch(edit self, at: Size) -> Words fails BusFailed {
   spec earlier = (old self).cells()[at]
   spec asked = with_effect(earlier.effects, own.bits.disturbed_by_read())
   claim @cells()[at].effects == asked or (fails and @cells()[at].effects == earlier.effects)
-  claim every i in 0..@held.size {
+  claim every i in 0..@on_chip.size {
     (cell, was) = (@cells()[i], (old self).cells()[i])
     if @layout.has_part(at, i) {
       cell.word == was.word

@@ -126,7 +126,9 @@ pub spec fn Cache.wrote_only_the_word_since(
 
 // Whether the register has its wanted settings, so that nothing is owed to it or can be dropped.
 pub spec fn Cache.has_settled(self, register: Register) -> Bool {
-  @layout.find(register) is some(at) and @held[at] == @wanted[at] and @fallback[at] == @wanted[at]
+  @layout.find(register) is some(at)
+    and @on_chip[at] == @wanted[at]
+    and @fallback[at] == @wanted[at]
 }
 
 // Whether every other register has the same change held back as earlier, and is owed the same
@@ -144,7 +146,7 @@ pub spec fn Cache.left_the_rest_pending_since(
       slot.register == register
         or (@wanted[at] == earlier.wanted[at]
           and @fallback[at] == earlier.fallback[at]
-          and (is_reset or @held[at] == earlier.held[at]))
+          and (is_reset or @on_chip[at] == earlier.on_chip[at]))
     }
 }
 
@@ -352,7 +354,7 @@ pub spec fn values_for(register: Register, registers: [Register], values: [u32])
 // and there's nothing to drop.
 pub spec fn Cache.is_tidy_since(self, earlier: Cache) -> Bool {
   (@wire.model() == earlier.wire.model()
-      and @held == earlier.held
+      and @on_chip == earlier.on_chip
       and @fallback == earlier.fallback
       and @is_asleep == earlier.is_asleep)
     or (not earlier.is_asleep
@@ -364,7 +366,7 @@ pub spec fn Cache.is_tidy_since(self, earlier: Cache) -> Bool {
 
 // This holds from a sleep or a reset until a restore begins.
 pub spec fn Cache.is_asleep_at_defaults(self) -> Bool {
-  @is_asleep and every at, slot in @layout.slots { @held[at] == slot.default_word() }
+  @is_asleep and every at, slot in @layout.slots { @on_chip[at] == slot.default_word() }
 }
 
 // Whether no value whose wanted settings are all its defaults has been written since then.

@@ -10,11 +10,11 @@ fn Cache.send_burst(edit self, burst: Span) fails BusFailed {
   claim before Bus.write(_, _) { not old @is_asleep }
   claim @only_sent_settings_since(old self)
   claim @sent_only_the_wanted_since(old self)
-  claim every at in 0..@held.size {
+  claim every at in 0..@on_chip.size {
     if burst.start <= at < burst.end {
-      fails or @held[at] == @wanted[at]
+      fails or @on_chip[at] == @wanted[at]
     } else {
-      @held[at] == (old @held)[at] and @cells()[at] == (old self).cells()[at]
+      @on_chip[at] == (old @on_chip)[at] and @cells()[at] == (old self).cells()[at]
     }
   }
 
@@ -39,14 +39,14 @@ fn Cache.send_burst(edit self, burst: Span) fails BusFailed {
   // This comes first, since a burst that fails may have changed any of them.
   @mark_unknown(burst.start, burst.end)
   @wire.write(first.register, @wanted[burst.start..burst.end])
-  spec unknown = @held
+  spec unknown = @on_chip
   for at in burst.start..burst.end {
-    invariant @held.size == unknown.size
-    invariant every i in 0..@held.size {
-      @held[i] == if burst.start <= i < at { some(@wanted[i]) } else { unknown[i] }
+    invariant @on_chip.size == unknown.size
+    invariant every i in 0..@on_chip.size {
+      @on_chip[i] == if burst.start <= i < at { some(@wanted[i]) } else { unknown[i] }
     }
 
-    @held[at] = @wanted[at]
+    @on_chip[at] = @wanted[at]
 
     // This change stays, even if a later burst fails.
     @fallback[at] = @wanted[at]
@@ -74,12 +74,12 @@ fn Cache.send_change(edit self, at: Size, mask: u64, number: u64) fails BusFaile
   claim @sent_the_change_once_since(old self, at, mask, number, is_done: succeeds)
   claim @cells()[at].writes == earlier.writes
     or (@cells()[at].writes == earlier.writes + 1 and @cells()[at].effects == asked)
-  claim every i in 0..@held.size {
+  claim every i in 0..@on_chip.size {
     @layout.has_part(at, i) or @cells()[i].writes == (old self).cells()[i].writes
   }
 
   claim @sent_only_the_change_since(old self, at, mask, number)
-  claim every i in 0..@held.size {
+  claim every i in 0..@on_chip.size {
     i == at or @cells()[i].effects == (old self).cells()[i].effects
   }
 
@@ -93,13 +93,13 @@ fn Cache.send_change(edit self, at: Size, mask: u64, number: u64) fails BusFaile
 
   claim if succeeds {
     every i in @layout.start_of(at)..@layout.end_of(at) {
-      @held[i] == @layout.slots[i].with_settings(@wanted[i], mask, number)
+      @on_chip[i] == @layout.slots[i].with_settings(@wanted[i], mask, number)
     }
   }
 
-  claim every i in 0..@held.size {
+  claim every i in 0..@on_chip.size {
     @layout.has_part(at, i)
-      or (@held[i] == (old @held)[i] and @cells()[i] == (old self).cells()[i])
+      or (@on_chip[i] == (old @on_chip)[i] and @cells()[i] == (old self).cells()[i])
       or (fails and is_reset and @cells()[at].writes > earlier.writes)
   }
 
@@ -112,7 +112,7 @@ fn Cache.send_change(edit self, at: Size, mask: u64, number: u64) fails BusFaile
   }
 
   var words: Words = if must_read { @fetch(at) } else { [0; 64] }
-  prove every i in 0..@held.size { @cells()[i].effects == (old self).cells()[i].effects }
+  prove every i in 0..@on_chip.size { @cells()[i].effects == (old self).cells()[i].effects }
   @layout.change_words(at, mask, number, cached: @wanted, edit words)
   sent = words[..span.size()]
   prove every i in span.start..span.end {
@@ -124,11 +124,11 @@ fn Cache.send_change(edit self, at: Size, mask: u64, number: u64) fails BusFaile
 
   @send_words(span, sent) catch failure {
     prove @cells()[at].effects == asked and @cells()[at].writes > earlier.writes
-    prove every i in 0..@held.size {
+    prove every i in 0..@on_chip.size {
       i == at or @cells()[i].effects == (old self).cells()[i].effects
     }
 
-    prove every i in 0..@held.size {
+    prove every i in 0..@on_chip.size {
       @layout.has_part(at, i) or @cells()[i].writes == (old self).cells()[i].writes
     }
 
@@ -145,8 +145,8 @@ fn Cache.send_words(edit self, span: Span, words: [u32]) fails BusFailed {
   claim if fails { @wire.survives_power_cut() }
   claim before Bus.write(_, _) { not old @is_asleep }
   claim @is_repairing == old @is_repairing and @wanted == old @wanted
-  claim every at in 0..@held.size {
-    span.has(at) or (@cells()[at] == (old self).cells()[at] and @held[at] == (old @held)[at])
+  claim every at in 0..@on_chip.size {
+    span.has(at) or (@cells()[at] == (old self).cells()[at] and @on_chip[at] == (old @on_chip)[at])
   }
 
   claim every at in span.start..span.end {
@@ -156,16 +156,16 @@ fn Cache.send_words(edit self, span: Span, words: [u32]) fails BusFailed {
       and cell.writes == was.writes + 1
       and cell.sent == was.sent + [bits.quiet_word(word)]
       and cell.effects == with_effect(was.effects, bits.disturbed_by_write(word))
-      and (fails or @held[at] == bits.quiet_word(word))
+      and (fails or @on_chip[at] == bits.quiet_word(word))
   }
 
   @mark_unknown(span.start, span.end)
   proof wire.burst_is_these_slots(@layout, span.start, span.end)
   @wire.write(@layout.slots[span.start].register, words)
-  spec unknown = @held
+  spec unknown = @on_chip
   for at in span.start..span.end {
     invariant every i, slot in @layout.slots {
-      @held[i]
+      @on_chip[i]
         == if span.start <= i < at {
           some(slot.bits.quiet_word(words[i - span.start]))
         } else {
@@ -173,7 +173,7 @@ fn Cache.send_words(edit self, span: Span, words: [u32]) fails BusFailed {
         }
     }
 
-    @held[at] = @layout.slots[at].bits.quiet_word(words[at - span.start])
+    @on_chip[at] = @layout.slots[at].bits.quiet_word(words[at - span.start])
   }
 }
 
@@ -198,7 +198,7 @@ spec fn Cache.sent_the_change_once_since(
 
 // Whether the cache believes what it did of this slot, or else has sent the register something.
 spec fn Cache.is_kept_unless_written_since(self, earlier: Cache, at: Int) -> Bool {
-  require 0 <= at < @held.size and at < earlier.held.size
+  require 0 <= at < @on_chip.size and at < earlier.on_chip.size
 
-  @held[at] == earlier.held[at] or @cells()[at].writes > earlier.cells()[at].writes
+  @on_chip[at] == earlier.on_chip[at] or @cells()[at].writes > earlier.cells()[at].writes
 }

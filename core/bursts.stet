@@ -144,10 +144,6 @@ pub spec fn Span.suits(self, values: [Span], link: Link) -> Bool {
     and (link.transfer_cost > 0 or every at in @start..@end { is_covered(at, values) })
 }
 
-pub spec fn is_among(at: Int, positions: [Size]) -> Bool {
-  any position in positions { position == at }
-}
-
 spec fn has_no_gap(values: [Span]) -> Bool {
   values.is_empty()
     or every at in values[0].start..values[values.size - 1].end { is_covered(at, values) }
