@@ -13,7 +13,7 @@ part cache/books, cache/changes, cache/flushing, cache/list_reads, cache/lookups
 part cache/planning, cache/reads, cache/rules, cache/sending
 
 import ./bus { Bus }
-import ./core/bits { only_settings_are_stored, other_bits_do_nothing }
+import ./core/bits { only_settings_are_stored }
 import ./core/bursts { Span, are_in_order, is_covered, is_rising }
 import ./core/description { low_bits }
 import ./core/joins
@@ -296,13 +296,8 @@ pub fn Cache.write(edit self, register: Register, value: u32) fails Refusal | Bu
   claim @sent_only_as_asked_since(old self, register, whole, value)
   claim if old @is_asleep { Bus.read never called and Bus.write never called }
 
-  at = @slot_of_whole(register)
-  all = @layout.slots[at].bits.all()
-  if value > all { fail Refusal.too_wide(value) }
-  proof other_bits_do_nothing(@layout.slots[at].bits, @wanted[at], value)
-  prove @layout.slots[at].mask_from(all) == all and @layout.slots[at].word_from(value) == value
-  prove every other, slot in @layout.slots { (slot.register == register) == (other == at) }
-  @change(at, all, value)
+  at = @slot_to_write(register, value)
+  @change(at, u64.max_value(), value)
 }
 
 // Writes all of a wide value, as `write` does a register.
@@ -379,7 +374,7 @@ pub fn Cache.set(edit self, field: Field, value: u32) fails Refusal | BusFailed 
     fail Refusal.would_lose_events(field)
   }
 
-  prove every other, slot in @layout.slots { (slot.register == field.register) == (other == at) }
+  proof layout.has_one_slot(@layout, at)
   proof only_settings_are_stored(
     @layout.slots[at].bits,
     field.actual_access(),
@@ -390,6 +385,7 @@ pub fn Cache.set(edit self, field: Field, value: u32) fails Refusal | BusFailed 
   slot = @layout.slots[at]
   (mask, number) = (slot.in_place(field.mask()), slot.in_place(value << field.shift))
   proof layout.field_stays_in_place(@layout, at, field, value, mask, number, @wanted)
+  @check_writable(at, mask)
   @change(at, mask, number)
   prove every i in 0..@wanted.size { i == at or @wanted[i] == (old @wanted)[i] }
   prove @wanted[at]
@@ -522,7 +518,9 @@ pub fn Cache.read_direct(edit self, register: Register) -> u32 fails Refusal | B
 
   at = @slot_of_whole(register)
   @check_awake()
-  @wire.doubt(register.bank)
+
+  // A brownout may have changed the bank.
+  if register.bank is not none { @wire.forget_bank() }
 
   // This comes first, since a relock that failed after the read would lose its events.
   @wire.lock_all()
@@ -550,20 +548,12 @@ pub fn Cache.write_direct(edit self, register: Register, value: u32) fails Refus
     fails Refusal and Bus.read never called and Bus.write never called
   }
 
-  at = @slot_of_whole(register)
-  slot = @layout.slots[at]
-  all = slot.bits.all()
-  if value > all { fail Refusal.too_wide(value) }
-  if not slot.is_written_by(all) { fail Refusal.read_only(register) }
+  at = @slot_to_write(register, value)
   @check_awake()
-  proof other_bits_do_nothing(slot.bits, @wanted[at], value)
-  proof bits.whole_word_replaces_settings(slot.bits, @wanted[at], value)
-  prove slot.mask_from(all) == all and slot.word_from(value) == value
-  prove every other, its in @layout.slots { (its.register == register) == (other == at) }
-  prove @layout.find(register) == at
-  prove slot.with_settings(@wanted[at], all, value) == slot.bits.quiet_word(value)
-  @wire.doubt_for_write(slot)
-  @send_and_record(at, all, value)
+
+  // A brownout may have changed the bank.
+  if @wire.needs_bank_to_write(@layout.slots[at]) { @wire.forget_bank() }
+  @send_and_record(at, u64.max_value(), value)
 }
 
 // Sends the pending changes. If it fails, those that may not have arrived stay pending.

@@ -66,6 +66,16 @@ fn Cache.keep_changes(edit self) {
   @held_back.clear()
 }
 
+// The same, for these slots alone.
+fn Cache.keep_changes_in(edit self, span: Span) {
+  require span.start <= span.end <= @wanted.size
+  claim every at in 0..@wanted.size {
+    @fallback[at] == if span.has(at) { @wanted[at] } else { (old @fallback)[at] }
+  }
+
+  for at in span.start..span.end { @fallback[at] = @wanted[at] }
+}
+
 // A register without settings has nothing to put right, and writing it again could have an effect.
 fn Cache.mark_unknown(edit self, start: Size, end: Size) {
   require start <= end <= @on_chip.size

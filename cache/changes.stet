@@ -32,6 +32,7 @@ fn Cache.change_number(edit self, wide: ProofOnly<Wide>, at: Size, mask: u64, nu
     layout.parts_are_as_described(@layout, i, wide, @wanted[i], mask, number)
   }
 
+  @check_writable(at, mask)
   @change(at, mask, number)
   proof recording_keeps_the_rest(self, old self, wide, mask, number)
 }
@@ -70,15 +71,8 @@ fn Cache.change(edit self, at: Size, mask: u64, number: u64) fails Refusal | Bus
   claim own.disturbed_by(mask, number) != 0 or @had_no_effects_since(old self)
 
   slot = @layout.slots[at]
-
-  // Asking the slot first saves an ordinary register the time of a loop.
-  if not slot.is_written_by(mask) and not @layout.parts(at).any(part => part.is_written_by(mask)) {
-    fail Refusal.read_only(slot.register)
-  }
-
   word = slot.changing_word(mask, number, cached: @wanted[at], current: 0)
-  prove every other, its in @layout.slots { (its.register == slot.register) == (other == at) }
-  prove @layout.find(slot.register) == at
+  proof layout.has_one_slot(@layout, at)
   if slot.can_wait() and slot.bits.is_quiet(word) {
     prove slot.bits.disturbed_by_write(word) == 0
     prove slot.disturbed_by(mask, number) == 0 and not slot.is_reset_by(mask, number)
@@ -174,8 +168,7 @@ fn Cache.send_and_record(edit self, at: Size, mask: u64, number: u64) fails BusF
   }
 
   slot = @layout.slots[at]
-  prove every other, its in @layout.slots { (its.register == slot.register) == (other == at) }
-  prove @layout.find(slot.register) == at
+  proof layout.has_one_slot(@layout, at)
   prove if slot.is_reset_by(mask, number) {
     not slot.value.is_wide() and slot.disturbed_by(mask, number) != 0
   } by {
@@ -200,7 +193,7 @@ fn Cache.send_and_record(edit self, at: Size, mask: u64, number: u64) fails BusF
   }
 
   @record(at, mask, number)
-  for part in span.start..span.end { @fallback[part] = @wanted[part] }
+  @keep_changes_in(span)
 }
 
 // Only claims use the rest.

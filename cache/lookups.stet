@@ -7,6 +7,16 @@ fn Cache.check_awake(self) fails Refusal {
   if @is_asleep { fail :asleep }
 }
 
+// Refuses a change unless the mask has some bit of the slot's value that can be written.
+inline fn Cache.check_writable(self, at: Size, mask: u64) fails Refusal {
+  slot = @layout.slots[at]
+
+  // Asking the slot first saves an ordinary register the time of a loop.
+  if not slot.is_written_by(mask) and not @layout.parts(at).any(part => part.is_written_by(mask)) {
+    fail :read_only(slot.register)
+  }
+}
+
 fn Cache.slot_of(self, register: Register) -> Size fails Refusal {
   @layout.find(register) else fail :not_described(register)
 }
@@ -15,6 +25,22 @@ fn Cache.slot_of(self, register: Register) -> Size fails Refusal {
 inline fn Cache.slot_of_whole(self, register: Register) -> Size fails Refusal {
   at = @slot_of(register)
   if @layout.slots[at].value.is_wide() { fail :not_described(register) }
+  at
+}
+
+// Returns the slot for a write of the whole register, which is a change to every bit of its value.
+fn Cache.slot_to_write(self, register: Register, value: u32) -> Size fails Refusal {
+  claim if succeeds {
+    @layout.find(register) == result
+      and (every at, slot in @layout.slots { (slot.register == register) == (at == result) })
+      and @layout.slots[result].takes_whole_word(@wanted[result], value)
+  }
+
+  at = @slot_of_whole(register)
+  if value > @layout.slots[at].bits.all() { fail :too_wide(value) }
+  @check_writable(at, u64.max_value())
+  proof layout.has_one_slot(@layout, at)
+  proof layout.whole_write_is_a_change(@layout, at, @wanted[at], value)
   at
 }
 

@@ -1,6 +1,7 @@
 // Writes one burst or one change to the chip, and keeps track of what the chip then holds.
 part of regcache
 
+// Gives these slots their wanted settings.
 fn Cache.send_burst(edit self, burst: Span) fails BusFailed {
   proved require @layout.can_burst(burst.start, burst.end)
   proved require @layout.slots[burst.start].value.has_settings
@@ -34,23 +35,10 @@ fn Cache.send_burst(edit self, burst: Span) fails BusFailed {
   }
 
   @wire.prepare_write(first)
-  proof wire.burst_is_these_slots(@layout, burst.start, burst.end)
+  @send_words(burst)
 
-  // This comes first, since a burst that fails may have changed any of them.
-  @mark_unknown(burst.start, burst.end)
-  @wire.write(first.register, @wanted[burst.start..burst.end])
-  spec unknown = @on_chip
-  for at in burst.start..burst.end {
-    invariant @on_chip.size == unknown.size
-    invariant every i in 0..@on_chip.size {
-      @on_chip[i] == if burst.start <= i < at { some(@wanted[i]) } else { unknown[i] }
-    }
-
-    @on_chip[at] = @wanted[at]
-
-    // This change stays, even if a later burst fails.
-    @fallback[at] = @wanted[at]
-  }
+  // These changes stay, even if a later burst fails.
+  @keep_changes_in(burst)
 }
 
 // Writes the bits in `mask` by a transfer of their value's own, and keeps its other bits.
@@ -137,9 +125,11 @@ fn Cache.send_change(edit self, at: Size, mask: u64, number: u64) fails BusFaile
   }
 }
 
-// Makes the transfer that gives these slots their words, so call `prepare_write` first.
-fn Cache.send_words(edit self, span: Span, words: [u32]) fails BusFailed {
-  proved require @layout.can_burst(span.start, span.end) and words.size == span.end - span.start
+// Makes the transfer that gives these slots the words of a change, or else their wanted words, so
+// call `prepare_write` first. A caller that passed the wanted words itself would have to copy them.
+fn Cache.send_words(edit self, span: Span, change: [u32]? = none) fails BusFailed {
+  proved require @layout.can_burst(span.start, span.end)
+  proved require if change is some(given) { given.size == span.end - span.start }
   proved require not @is_asleep and @wire.can_see(@layout.slots[span.start].register)
   proved require @wire.model().is_unlocked(@layout.slots[span.start].group)
   claim if fails { @wire.survives_power_cut() }
@@ -151,7 +141,8 @@ fn Cache.send_words(edit self, span: Span, words: [u32]) fails BusFailed {
 
   claim every at in span.start..span.end {
     (cell, was) = (@cells()[at], (old self).cells()[at])
-    (bits, word) = (@layout.slots[at].bits, words[at - span.start])
+    bits = @layout.slots[at].bits
+    word = if change is some(given) { given[at - span.start] } else { @wanted[at] }
     cell.answers == was.answers
       and cell.writes == was.writes + 1
       and cell.sent == was.sent + [bits.quiet_word(word)]
@@ -159,7 +150,9 @@ fn Cache.send_words(edit self, span: Span, words: [u32]) fails BusFailed {
       and (fails or @on_chip[at] == bits.quiet_word(word))
   }
 
+  // This comes first, since a transfer that fails may have changed any of them.
   @mark_unknown(span.start, span.end)
+  words = change else @wanted[span.start..span.end]
   proof wire.burst_is_these_slots(@layout, span.start, span.end)
   @wire.write(@layout.slots[span.start].register, words)
   spec unknown = @on_chip

@@ -1,6 +1,29 @@
 // What follows from a layout's slots making whole values. Only proofs use these.
 part of layout
 
+// No other slot has this one's register.
+pub proof fn has_one_slot(layout: Layout, at: Size) {
+  require at < layout.slots.size
+
+  spec register = layout.slots[at].register
+  claim every other, slot in layout.slots { (slot.register == register) == (other == at) }
+  claim layout.find(register) == at
+}
+
+pub proof fn whole_write_is_a_change(layout: Layout, at: Size, cached: u32, value: u32) {
+  require at < layout.slots.size
+
+  spec slot = layout.slots[at]
+
+  require not slot.value.is_wide() and cached == slot.bits.quiet_word(cached)
+
+  claim slot.takes_whole_word(cached, value)
+
+  bits.other_bits_do_nothing(slot.bits, cached, value)
+  bits.whole_word_replaces_settings(slot.bits, cached, value)
+  prove slot.mask_from(u64.max_value()) == slot.bits.all() and slot.word_from(value) == value
+}
+
 pub proof fn parts_are_as_described(
   layout: Layout,
   at: Size,

@@ -206,3 +206,17 @@ pub spec fn has_every_part(slots: [Slot], wide_values: [Wide]) -> Bool {
     }
   }
 }
+
+// Whether a change to every bit of its value does just what writing `value` to the register does,
+// which has the settings in `cached`.
+pub spec fn Slot.takes_whole_word(self, cached: u32, value: u32) -> Bool {
+  (every_bit, whole) = (u64.max_value(), u32.max_value())
+  not @value.is_wide()
+    and @can_change_alone(every_bit)
+    and @mask_from(every_bit) == @bits.all()
+    and @word_from(value) == value
+    and value & @bits.all() & @bits.reset == value & @bits.reset
+    and @with_settings(cached, every_bit, value) == @bits.with_settings(cached, whole, value)
+    and @with_settings(cached, every_bit, value) == @bits.quiet_word(value)
+    and @disturbed_by(every_bit, value) == @bits.disturbed_by_write(value) & whole
+}

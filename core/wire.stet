@@ -64,19 +64,17 @@ pub fn Wire.assume_nothing(edit self) {
   @to_relock = List.filled_by(@groups.size, number => number)
 }
 
-// If this is a bank, it's selected anew when it's next needed, as a brownout may have changed it.
-pub fn Wire.doubt(edit self, bank: u16?) {
+// Has the bank selected anew when one is next needed.
+pub fn Wire.forget_bank(edit self) {
   claim @model() == (old self).model()
 
-  if bank is not none { @bank = none }
+  @bank = none
 }
 
-// The same, for each bank that a write to the slot needs.
-pub fn Wire.doubt_for_write(edit self, slot: Slot) {
-  claim @model() == (old self).model()
-
-  @doubt(slot.register.bank)
-  if slot.group is some(number) { @doubt(@groups[number].key_bank) }
+// Whether the slot's register, or its group's key register, is in a bank.
+pub fn Wire.needs_bank_to_write(self, slot: Slot) -> Bool {
+  slot.register.bank is not none
+    or (slot.group is some(number) and @groups[number].key_bank is not none)
 }
 
 // Whether the register can be reached without changing banks.
