@@ -105,12 +105,9 @@ spec fn are_whole_values(slots: [Slot]) -> Bool {
 spec fn are_joined_as(slots: [Slot], wide_values: [Wide], width: Width) -> Bool {
   opaque
 
-  // This is no limit of the cache's. `has_own_share` and `is_wide_at` are code, and Stet's code
-  // takes no longer list, though a proof's list may have any size.
-  slots.size <= 1 << 48
-    and (every at, slot in slots {
-      has_own_share(slots, at) and slot.is_alone_or_among(wide_values)
-    })
+  (every at, slot in slots {
+    has_own_share(slots, at) and slot.is_alone_or_among(wide_values)
+  })
     and every wide in wide_values {
       any at in 0..slots.size { is_wide_at(slots, at, wide, width) }
     }
