@@ -24,94 +24,84 @@ fn Cache.restore(edit self, link: Link) fails BusFailed {
   }
 }
 
+// Gives every slot that isn't spared its wanted settings. After that there's nothing to drop.
 fn Cache.send_pending(edit self, link: Link, except: Spared = :nothing) fails BusFailed {
-  proved require not @is_asleep
-  proved require if except is :value(at) { at < @on_chip.size and not @layout.slots[at].can_wait() }
+  proved require not @is_asleep and @can_spare(except)
   claim if fails { @wire.survives_power_cut() }
   claim before Bus.read(_, _) { not old @is_asleep }
   claim before Bus.write(_, _) { not old @is_asleep }
   claim @only_sent_settings_since(old self)
   claim @sent_only_the_wanted_since(old self)
   claim if succeeds { @is_settled(except) and @has_nothing_to_drop() }
-  claim if except is :ordered and succeeds {
-    old @is_repairing or not @is_repairing
-  } else {
-    @is_repairing == (old @is_repairing and fails)
-  }
-
+  claim @is_repairing == (old @is_repairing and (fails or not @is_settled(:nothing)))
   claim @spared_since(old self, except)
   claim if link.transfer_cost == 0 { @spared_the_settled_since(old self) }
 
   @prune_pending()
-  if @pending.is_empty() {
-    @is_repairing = false
-    @keep_changes()
-    return
+  if not @pending.is_empty() {
+    @pending.sort()
+    @send_bursts(@plan_pending(link), except)
+    @prune_pending()
   }
 
-  @pending.sort()
-  prove every at in @pending.members { @layout.slots[at].value.has_settings }
-  planned = @plan_pending(link)
-  prove every at in @pending.members { (old @on_chip)[at] != @wanted[at] }
-  prove every at in 0..@on_chip.size {
-    if @is_value_pending(at) { (old self).is_value_unsettled(at) }
-  } by {
-    prove every part in @pending.members {
-      if @layout.has_part(part, at) { (old self).is_value_unsettled(at) }
-    } by {
-      prove (old @on_chip)[part] != (old @wanted)[part] and (old @layout).has_part(part, at)
-    }
+  @keep_changes()
+
+  // A repair is over once nothing is owed, even to a slot that was spared.
+  if @pending.is_empty() { @is_repairing = false }
+}
+
+// Sends the planned bursts in their order, apart from those that are spared.
+fn Cache.send_bursts(edit self, planned: [Span], except: Spared) fails BusFailed {
+  proved require not @is_asleep and @can_spare(except)
+  proved require every burst in planned { @can_send(burst) }
+  proved require every at in 0..@on_chip.size {
+    @on_chip[at] == @wanted[at] or is_covered(at, planned)
   }
 
-  prove every burst in planned {
-    @layout.can_burst(burst.start, burst.end) and @layout.slots[burst.start].value.has_settings
-  }
-
-  prove if link.transfer_cost == 0 {
-    every burst in planned {
-      every at in burst.start..burst.end { (old self).is_value_unsettled(at) }
-    }
-  }
+  claim if fails { @wire.survives_power_cut() }
+  claim before Bus.read(_, _) { not old @is_asleep }
+  claim before Bus.write(_, _) { not old @is_asleep }
+  claim @only_sent_settings_since(old self)
+  claim @sent_only_the_wanted_since(old self)
+  claim if succeeds { @is_settled(except) }
+  claim @is_repairing == old @is_repairing
+  claim @spared_since(old self, except) and @wrote_only_in(old self, planned)
 
   for done, burst in planned {
-    invariant @spared_since(old self, except)
+    invariant @spared_since(old self, except) and @wrote_only_in(old self, planned)
     invariant @sent_only_the_wanted_since(old self)
-    invariant if link.transfer_cost == 0 { @spared_the_settled_since(old self) }
     invariant every at in 0..@on_chip.size {
       @on_chip[at] == @wanted[at] or @is_spared(at, except) or is_covered(at, planned[done..])
     }
 
-    prove if link.transfer_cost == 0 {
-      every at in burst.start..burst.end { (old self).is_value_unsettled(at) }
-    }
-
-    is_left = match except {
-      :nothing => false
-      :value(at) => burst.has(at)
-      :ordered => @layout.slots[burst.start].register.is_ordered
-    }
-
-    prove every at in burst.start..burst.end { @is_spared(at, except) == is_left } by {
-      layout.is_sent_alone(@layout, burst, if except is :value(its) { some(its) } else { none })
-    }
-
-    if is_left { continue }
+    if @is_burst_spared(burst, except) { continue }
     spec before = @cells()
     @send_burst(burst)
     prove every at in 0..@on_chip.size { burst.has(at) or @cells()[at].writes == before[at].writes }
   }
+}
 
-  @keep_changes()
-  @prune_pending()
+// What can be spared is sent alone, so a burst is spared whole or not at all.
+fn Cache.is_burst_spared(self, burst: Span, spared: Spared) -> Bool {
+  proved require @can_send(burst) and @can_spare(spared)
+  claim every at in burst.start..burst.end { @is_spared(at, spared) == result }
 
-  // A repair goes on while it still owes the ordered registers.
-  if except is not :ordered or @pending.is_empty() { @is_repairing = false }
+  proof layout.is_sent_alone(@layout, burst, if spared is :value(at) { some(at) } else { none })
+  match spared {
+    :nothing => false
+    :value(at) => burst.has(at)
+    :ordered => @layout.slots[burst.start].register.is_ordered
+  }
 }
 
 // Only claims use the rest.
 
 spec fn Cache.is_settled(self, except: Spared) -> Bool {
   every at in 0..@on_chip.size { @on_chip[at] == @wanted[at] or @is_spared(at, except) }
+}
+
+spec fn Cache.can_spare(self, spared: Spared) -> Bool {
+  spared is not :value(at) or (at < @on_chip.size and not @layout.slots[at].can_wait())
 }
 
 spec fn Cache.is_spared(self, at: Int, spared: Spared) -> Bool {
@@ -135,6 +125,12 @@ spec fn Cache.is_value_unsettled(self, at: Int) -> Bool {
 spec fn Cache.spared_since(self, earlier: Cache, spared: Spared) -> Bool {
   @on_chip.size == earlier.on_chip.size and every at in 0..@on_chip.size {
     not @is_spared(at, spared) or @cells()[at].writes == earlier.cells()[at].writes
+  }
+}
+
+spec fn Cache.wrote_only_in(self, earlier: Cache, planned: [Span]) -> Bool {
+  @on_chip.size == earlier.on_chip.size and every at in 0..@on_chip.size {
+    is_covered(at, planned) or @cells()[at].writes == earlier.cells()[at].writes
   }
 }
 

@@ -4,8 +4,12 @@ part of regcache
 // Returns the bursts for the pending slots, in the order in which to send them.
 fn Cache.plan_pending(self, link: Link) -> List<Span> {
   proved require is_rising(@pending.members)
+  proved require every at in @pending.members { @on_chip[at] != @wanted[at] }
   claim every at in @pending.members { is_covered(at, result) }
-  claim every burst in result { @suits(burst, link) }
+  claim every burst in result { @suits(burst, link) and @can_send(burst) }
+  claim if link.transfer_cost == 0 {
+    every at in 0..@on_chip.size { not is_covered(at, result) or @is_value_unsettled(at) }
+  }
 
   var planned = List<Span>(), values = List<Span>(), from = 0
   while from < @pending.members.size {
@@ -20,6 +24,7 @@ fn Cache.plan_pending(self, link: Link) -> List<Span> {
   }
 
   if planned.size > 1 { planned.sort_by(burst => @turn_of(burst)) }
+  proof pending_values_are_unsettled(self)
   planned
 }
 
@@ -107,4 +112,22 @@ proof fn planned_burst_suits(cache: Cache, values: [Span], burst: Span, link: Li
   }
 
   if burst.suits(values, link) { layout.runs_can_burst(checked, burst.start, burst.end) }
+}
+
+proof fn pending_values_are_unsettled(cache: Cache) {
+  require every at in cache.pending.members { cache.on_chip[at] != cache.wanted[at] }
+  claim every at in 0..cache.on_chip.size {
+    if cache.is_value_pending(at) {
+      cache.is_value_unsettled(at) and cache.layout.slots[at].value.has_settings
+    }
+  }
+
+  prove every at in cache.pending.members { cache.layout.slots[at].value.has_settings }
+  prove every at in 0..cache.on_chip.size {
+    if cache.is_value_pending(at) { cache.is_value_unsettled(at) }
+  } by {
+    prove every part in cache.pending.members {
+      if cache.layout.has_part(part, at) { cache.is_value_unsettled(at) }
+    }
+  }
 }

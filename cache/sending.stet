@@ -3,9 +3,7 @@ part of regcache
 
 // Gives these slots their wanted settings.
 fn Cache.send_burst(edit self, burst: Span) fails BusFailed {
-  proved require @layout.can_burst(burst.start, burst.end)
-  proved require @layout.slots[burst.start].value.has_settings
-  proved require not @is_asleep
+  proved require not @is_asleep and @can_send(burst)
   claim if fails { @wire.survives_power_cut() }
   claim before Bus.read(_, _) { not old @is_asleep }
   claim before Bus.write(_, _) { not old @is_asleep }
@@ -171,6 +169,10 @@ fn Cache.send_words(edit self, span: Span, change: [u32]? = none) fails BusFaile
 }
 
 // Only claims use the rest.
+
+spec fn Cache.can_send(self, burst: Span) -> Bool {
+  @layout.can_burst(burst.start, burst.end) and @layout.slots[burst.start].value.has_settings
+}
 
 // Whether the slot has had one write since then, with the settings of this change, or if the call
 // isn't done, perhaps none.
