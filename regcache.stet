@@ -9,8 +9,8 @@
 
 pub module
 
-part cache/books, cache/changes, cache/flushing, cache/list_reads, cache/lookups
-part cache/planning, cache/reads, cache/rules, cache/sending
+part cache/books, cache/changes, cache/flushing, cache/former_names, cache/list_reads
+part cache/lookups, cache/planning, cache/reads, cache/rules, cache/sending
 
 import ./bus { Bus }
 import ./core/bits { only_settings_are_stored }
@@ -201,7 +201,7 @@ pub fn Cache.with_wide_values(chip: Chip, wide_values: [Wide], link: Link = Link
 pub fn Cache.read(edit self, register: Register) -> u32 fails Refusal | BusFailed uses Bus {
   claim @had_only_the_effects_of_reading(old self, register, u32.max_value())
   claim if succeeds { @is_fresh_answer(old self, register, result) }
-  claim if succeeds or old @is_asleep { @is_tidy_since(old self) }
+  claim if succeeds or old @is_asleep { @flushed_if_bus_used_since(old self) }
   claim if fails Refusal(_) { identical(self, old self) }
   claim @wanted == old @wanted
   claim if succeeds and (old self).is_volatile(register) {
@@ -220,7 +220,7 @@ pub fn Cache.read(edit self, register: Register) -> u32 fails Refusal | BusFaile
 pub fn Cache.read_wide(edit self, wide: Wide) -> u64 fails Refusal | BusFailed uses Bus {
   claim if succeeds { @is_fresh_number(old self, wide, result) }
   claim @had_no_effects_since(old self)
-  claim if succeeds or old @is_asleep { @is_tidy_since(old self) }
+  claim if succeeds or old @is_asleep { @flushed_if_bus_used_since(old self) }
   claim if fails Refusal(_) { identical(self, old self) }
   claim @wanted == old @wanted
   claim if not (old self).is_volatile(wide.registers[0]) {
@@ -251,7 +251,7 @@ pub fn Cache.read_many(edit self, registers: [Register]) -> List<u32> fails Refu
   }
 
   claim @read_no_more_than(old self, registers)
-  claim if succeeds or old @is_asleep { @is_tidy_since(old self) }
+  claim if succeeds or old @is_asleep { @flushed_if_bus_used_since(old self) }
   claim if fails Refusal(_) { identical(self, old self) }
   claim @wanted == old @wanted
   claim if old @is_asleep { Bus.read never called and Bus.write never called }
@@ -265,7 +265,7 @@ pub fn Cache.read_many(edit self, registers: [Register]) -> List<u32> fails Refu
 pub fn Cache.read_entries(edit self, entries: [Entry]) -> List<u64> fails Refusal | EntriesFailed
     uses Bus {
   claim @read_no_more_than(old self, entries.flat_map(entry => entry.registers()))
-  claim if succeeds or old @is_asleep { @is_tidy_since(old self) }
+  claim if succeeds or old @is_asleep { @flushed_if_bus_used_since(old self) }
   claim if fails Refusal(_) { identical(self, old self) }
   claim @wanted == old @wanted
   claim if old @is_asleep { Bus.read never called and Bus.write never called }
@@ -284,16 +284,17 @@ pub fn Cache.read_entries(edit self, entries: [Entry]) -> List<u64> fails Refusa
 // Writes a whole register. Its event and trigger bits do what the datasheet says. A value with a
 // reset bit puts the cache to sleep, and changes none of its settings.
 pub fn Cache.write(edit self, register: Register, value: u32) fails Refusal | BusFailed uses Bus {
-  claim if succeeds or old @is_asleep { @is_tidy_since(old self) }
+  claim if succeeds or old @is_asleep { @flushed_if_bus_used_since(old self) }
   spec whole = u32.max_value()
-  claim if succeeds { @recorded_since(old self, register, whole, value) }
+  spec change = Change.to_register(register, whole, value)
+  claim if succeeds { @stored_change_since(old self, change) }
   claim @had_only_the_effects_of(old self, register, whole, value, is_done: succeeds)
   claim @heeded_any_reset_since(old self, register, value, is_done: succeeds)
   claim @sent_no_taking_back_since(old self, register)
   claim @reset_before_any_ordered_since(old self, register, value)
   claim if fails Refusal(_) { identical(self, old self) }
   claim if fails { @wanted == old @wanted }
-  claim @sent_only_as_asked_since(old self, register, whole, value)
+  claim @sent_only_the_wanted_or_asked_since(old self, change)
   claim if old @is_asleep { Bus.read never called and Bus.write never called }
 
   at = @slot_to_write(register, value)
@@ -303,16 +304,14 @@ pub fn Cache.write(edit self, register: Register, value: u32) fails Refusal | Bu
 // Writes all of a wide value, as `write` does a register.
 pub fn Cache.write_wide(edit self, wide: Wide, number: u64) fails Refusal | OutOfRange | BusFailed
     uses Bus {
-  claim if succeeds {
-    @recorded_number_since(old self, wide, u64.max_value(), number)
-  }
-
+  spec change = Change.to_wide(wide, u64.max_value(), number)
+  claim if succeeds { @stored_change_since(old self, change) }
   claim @had_no_effects_since(old self) and @is_asleep == old @is_asleep
   claim @sent_no_taking_back_since(old self, wide.registers[0])
-  claim if succeeds or old @is_asleep { @is_tidy_since(old self) }
+  claim if succeeds or old @is_asleep { @flushed_if_bus_used_since(old self) }
   claim if fails Refusal(_) or fails OutOfRange(_) { identical(self, old self) }
   claim if fails { @wanted == old @wanted }
-  claim @sent_only_the_number_since(old self, wide, u64.max_value(), number)
+  claim @sent_only_the_wanted_or_asked_since(old self, change)
   claim if old @is_asleep { Bus.read never called and Bus.write never called }
 
   at = @slot_of_wide(wide)
@@ -330,7 +329,7 @@ pub fn Cache.get(edit self, field: Field) -> u32 fails Refusal | BusFailed uses 
     }
   }
 
-  claim if succeeds or old @is_asleep { @is_tidy_since(old self) }
+  claim if succeeds or old @is_asleep { @flushed_if_bus_used_since(old self) }
   claim if fails Refusal(_) { identical(self, old self) }
   claim @wanted == old @wanted
   claim if succeeds and (old self).is_volatile(field.register) {
@@ -352,19 +351,17 @@ pub fn Cache.get(edit self, field: Field) -> u32 fails Refusal | BusFailed uses 
 // Writes one field. The register's other settings are kept, and its other events stay pending.
 pub fn Cache.set(edit self, field: Field, value: u32) fails Refusal | BusFailed uses Bus {
   claim field.actual_access() is :setting or @wanted == old @wanted
-  claim if succeeds or old @is_asleep { @is_tidy_since(old self) }
+  claim if succeeds or old @is_asleep { @flushed_if_bus_used_since(old self) }
   spec word = value <<% field.shift
-  claim if succeeds {
-    @recorded_since(old self, field.register, field.mask(), word)
-  }
-
+  spec change = Change.to_register(field.register, field.mask(), word)
+  claim if succeeds { @stored_change_since(old self, change) }
   claim @had_only_the_effects_of(old self, field.register, field.mask(), word, is_done: succeeds)
   claim @heeded_any_reset_since(old self, field.register, word & field.mask(), is_done: succeeds)
   claim @reset_before_any_ordered_since(old self, field.register, word & field.mask())
   claim @sent_no_taking_back_since(old self, field.register)
   claim if fails Refusal(_) { identical(self, old self) }
   claim if fails { @wanted == old @wanted }
-  claim @sent_only_as_asked_since(old self, field.register, field.mask(), word)
+  claim @sent_only_the_wanted_or_asked_since(old self, change)
   claim field.actual_access() is :setting or @sent_only_the_wanted_since(old self)
   claim if old @is_asleep { Bus.read never called and Bus.write never called }
 
@@ -411,14 +408,20 @@ pub fn Cache.set_signed(edit self, field: Field, number: Int) fails Refusal | Ou
   claim if fails { @wanted == old @wanted }
   claim if succeeds {
     from_signed(number, field.width) returns value
-      and @recorded_since(old self, field.register, field.mask(), u32.wrap(value) <<% field.shift)
+      and @stored_change_since(
+        old self,
+        :to_register(field.register, field.mask(), u32.wrap(value) <<% field.shift),
+      )
   }
 
   claim if from_signed(number, field.width) returns value {
     word = u32.wrap(value) <<% field.shift
     @heeded_any_reset_since(old self, field.register, word & field.mask(), is_done: succeeds)
       and @reset_before_any_ordered_since(old self, field.register, word & field.mask())
-      and @sent_only_as_asked_since(old self, field.register, field.mask(), word)
+      and @sent_only_the_wanted_or_asked_since(
+        old self,
+        :to_register(field.register, field.mask(), word),
+      )
   }
 
   @set(field, u32(from_signed(number, field.width)))
@@ -433,7 +436,7 @@ pub fn Cache.get_wide(edit self, field: WideField) -> u64 fails Refusal | BusFai
   }
 
   claim @had_no_effects_since(old self)
-  claim if succeeds or old @is_asleep { @is_tidy_since(old self) }
+  claim if succeeds or old @is_asleep { @flushed_if_bus_used_since(old self) }
   claim if fails Refusal(_) { identical(self, old self) }
   claim @wanted == old @wanted
   claim if old @is_asleep { Bus.read never called and Bus.write never called }
@@ -444,17 +447,15 @@ pub fn Cache.get_wide(edit self, field: WideField) -> u64 fails Refusal | BusFai
 // Writes one field of a wide value, and keeps its other bits.
 pub fn Cache.set_wide(edit self, field: WideField, number: u64)
     fails Refusal | OutOfRange | BusFailed uses Bus {
-  claim if succeeds {
-    @recorded_number_since(old self, field.value, field.mask(), number <<% field.shift)
-  }
-
+  spec change = Change.to_wide(field.value, field.mask(), number <<% field.shift)
+  claim if succeeds { @stored_change_since(old self, change) }
   claim @kept_the_settings_outside(old self, field.value, field.mask())
   claim @had_no_effects_since(old self) and @is_asleep == old @is_asleep
   claim @sent_no_taking_back_since(old self, field.value.registers[0])
-  claim if succeeds or old @is_asleep { @is_tidy_since(old self) }
+  claim if succeeds or old @is_asleep { @flushed_if_bus_used_since(old self) }
   claim if fails Refusal(_) or fails OutOfRange(_) { identical(self, old self) }
   claim if fails { @wanted == old @wanted }
-  claim @sent_only_the_number_since(old self, field.value, field.mask(), number <<% field.shift)
+  claim @sent_only_the_wanted_or_asked_since(old self, change)
   claim if old @is_asleep { Bus.read never called and Bus.write never called }
 
   at = @slot_of_wide_field(field)
@@ -477,7 +478,10 @@ pub fn Cache.set_wide_signed(edit self, field: WideField, number: Int)
   claim @kept_the_settings_outside(old self, field.value, field.mask())
   claim if fails Refusal(_) or fails OutOfRange(_) { identical(self, old self) }
   claim if from_signed(number, field.width) returns value {
-    @sent_only_the_number_since(old self, field.value, field.mask(), value <<% field.shift)
+    @sent_only_the_wanted_or_asked_since(
+      old self,
+      :to_wide(field.value, field.mask(), value <<% field.shift),
+    )
   }
 
   @set_wide(field, from_signed(number, field.width))
@@ -486,7 +490,7 @@ pub fn Cache.set_wide_signed(edit self, field: WideField, number: Int)
 // Clears the events in one field, by whichever write does that.
 pub fn Cache.clear(edit self, field: Field) fails Refusal | BusFailed uses Bus {
   claim @wanted == old @wanted
-  claim if succeeds or old @is_asleep { @is_tidy_since(old self) }
+  claim if succeeds or old @is_asleep { @flushed_if_bus_used_since(old self) }
   spec word = if field.actual_access() is :clear_on_one { field.mask() } else { 0 }
   claim @had_only_the_effects_of(old self, field.register, field.mask(), word, is_done: succeeds)
   claim @sent_no_taking_back_since(old self, field.register)
@@ -535,7 +539,7 @@ pub fn Cache.write_direct(edit self, register: Register, value: u32) fails Refus
   spec whole = u32.max_value()
   claim @wrote_only_the_word_since(old self, register, value, is_done: succeeds)
   claim if succeeds {
-    @recorded_since(old self, register, whole, value) and @is_locked_up()
+    @stored_change_since(old self, :to_register(register, whole, value)) and @is_locked_up()
   }
 
   claim if succeeds and not @is_asleep { @has_settled(register) }
@@ -559,10 +563,8 @@ pub fn Cache.write_direct(edit self, register: Register, value: u32) fails Refus
 // Sends the pending changes. If it fails, those that may not have arrived stay pending.
 pub fn Cache.flush(edit self) fails Refusal | BusFailed uses Bus {
   claim if fails Refusal(_) { identical(self, old self) }
-  claim if succeeds { @is_in_step() and @is_locked_up() and not @is_repairing }
-  claim if succeeds { @has_nothing_to_drop() }
-  claim @only_sent_settings_since(old self)
-  claim @wanted == old @wanted
+  claim if succeeds { @is_in_step() and @has_no_loose_ends() }
+  claim @disturbed_nothing_since(old self)
   claim if old @is_asleep { Bus.read never called and Bus.write never called }
   claim (fails Refusal) == old @is_asleep
 
@@ -596,8 +598,8 @@ pub fn Cache.drop_changes(edit self) uses nothing {
 // chip wakes, whatever would need it is refused, including a write that would go at once.
 pub fn Cache.sleep(edit self) {
   claim @is_asleep_at_defaults() and @is_locked_up() and not @is_repairing
-  claim @only_sent_settings_since(old self)
-  claim @is_asleep and @wanted == old @wanted and @fallback == old @fallback
+  claim @disturbed_nothing_since(old self)
+  claim @fallback == old @fallback
   claim every at in 0..@on_chip.size { @cells()[at].writes == (old self).cells()[at].writes }
   claim every at in 0..@on_chip.size { @cells()[at].sent == (old self).cells()[at].sent }
 
@@ -622,13 +624,11 @@ pub fn Cache.sleep(edit self) {
 // again. The chip may lose its power in between.
 pub fn Cache.wake(edit self) fails Refusal | BusFailed uses Bus {
   claim if fails Refusal(_) { identical(self, old self) }
-  claim if succeeds { @is_in_step() and @is_locked_up() and not @is_repairing }
-  claim if succeeds { @has_nothing_to_drop() }
+  claim if succeeds { @is_in_step() and @has_no_loose_ends() }
   claim @is_asleep == (old @is_asleep and fails)
-  claim @only_sent_settings_since(old self)
+  claim @disturbed_nothing_since(old self)
   claim (fails Refusal) != old @is_asleep
   claim if (old self).is_asleep_at_defaults() { @wrote_no_default_since(old self) }
-  claim @wanted == old @wanted
 
   if not @is_asleep { fail Refusal.not_asleep }
 
@@ -639,10 +639,9 @@ pub fn Cache.wake(edit self) fails Refusal | BusFailed uses Bus {
 // Writes every setting, selects the bank anew and locks every group, for a chip whose state isn't
 // known, as after a brownout or a restart of the driver. It wakes a cache that's asleep.
 pub fn Cache.rewrite_all(edit self) fails BusFailed uses Bus {
-  claim if succeeds { @is_in_step() and @is_locked_up() and not @is_repairing }
-  claim if succeeds { @has_nothing_to_drop() }
+  claim if succeeds { @is_in_step() and @has_no_loose_ends() }
   claim @is_asleep == (old @is_asleep and fails)
-  claim @only_sent_settings_since(old self)
+  claim @disturbed_nothing_since(old self)
 
   @assume_nothing()
   @restore(@link)

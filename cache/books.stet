@@ -99,7 +99,7 @@ fn Cache.prune_pending(edit self) {
 }
 
 fn Cache.assume_nothing(edit self) {
-  claim @only_sent_settings_since(old self) and @wire.model().knows_nothing()
+  claim @disturbed_nothing_since(old self) and @wire.model().knows_nothing()
   claim every at in 0..@on_chip.size { @cells()[at].writes == (old self).cells()[at].writes }
   claim every at in 0..@on_chip.size { @cells()[at].sent == (old self).cells()[at].sent }
 

@@ -6,15 +6,15 @@ fn Cache.change_number(edit self, wide: ProofOnly<Wide>, at: Size, mask: u64, nu
     fails Refusal | BusFailed {
   require at < @layout.slots.size
   proved require @layout.is_first_of(at, wide)
-  claim if succeeds { @recorded_number_since(old self, wide, mask, number) }
+  claim if succeeds { @stored_change_since(old self, :to_wide(wide, mask, number)) }
   claim @kept_the_settings_outside(old self, wide, mask)
   claim @had_no_effects_since(old self) and @is_asleep == old @is_asleep
   claim if @is_repairing { old @is_repairing }
   claim @sent_no_taking_back_since(old self, wide.registers[0])
-  claim if succeeds or old @is_asleep { @is_tidy_since(old self) }
+  claim if succeeds or old @is_asleep { @flushed_if_bus_used_since(old self) }
   claim if fails Refusal(_) { identical(self, old self) }
   claim if fails { @wanted == old @wanted }
-  claim @sent_only_the_number_since(old self, wide, mask, number)
+  claim @sent_only_the_wanted_or_asked_since(old self, :to_wide(wide, mask, number))
   claim @kept_only_the_wanted_since(old self)
   claim if old @is_asleep { Bus.read never called and Bus.write never called }
 
@@ -32,9 +32,10 @@ fn Cache.change_number(edit self, wide: ProofOnly<Wide>, at: Size, mask: u64, nu
     layout.parts_are_as_described(@layout, i, wide, @wanted[i], mask, number)
   }
 
+  proof layout.bits_are_among_its_parts(@layout, at, wide, mask)
+  proof layout.bits_are_among_its_parts(@layout, at, wide, number)
   @check_writable(at, mask)
   @change(at, mask, number)
-  proof recording_keeps_the_rest(self, old self, wide, mask, number)
 }
 
 // Writes `number` to the bits in `mask` of the value that the slot is part of. If that fails, the
@@ -44,13 +45,13 @@ fn Cache.change(edit self, at: Size, mask: u64, number: u64) fails Refusal | Bus
   require at < @layout.slots.size
   spec own = (old @layout).slots[at]
   proved require @layout.slots[at].can_change_alone(mask)
-  claim if succeeds or old @is_asleep { @is_tidy_since(old self) }
+  claim if succeeds or old @is_asleep { @flushed_if_bus_used_since(old self) }
   claim if fails { @wanted == old @wanted }
-  claim @sent_only_the_change_since(old self, at, mask, number)
+  claim @sent_only_the_wanted_or_asked_since(old self, :to_slot(at, mask, number))
   claim @kept_only_the_wanted_since(old self)
   claim if old @is_asleep { Bus.read never called and Bus.write never called }
   claim if fails Refusal(_) { identical(self, old self) }
-  claim if succeeds { @recorded_change_since(old self, at, mask, number) }
+  claim if succeeds { @stored_change_since(old self, :to_slot(at, mask, number)) }
   claim @had_only_the_effects_of(
     old self,
     own.register,
@@ -119,7 +120,7 @@ fn Cache.send_and_record(edit self, at: Size, mask: u64, number: u64) fails BusF
     @fallback[i] == if is_kept { @wanted[i] } else { (old @fallback)[i] }
   }
 
-  claim @sent_only_the_change_since(old self, at, mask, number)
+  claim @sent_only_the_wanted_or_asked_since(old self, :to_slot(at, mask, number))
   claim if succeeds {
     @is_locked_up() and (is_stored or (@is_asleep_at_defaults() and not @is_repairing))
   }
@@ -142,7 +143,7 @@ fn Cache.send_and_record(edit self, at: Size, mask: u64, number: u64) fails BusF
   claim before Bus.read(_, _) { not old @is_asleep }
   claim before Bus.write(_, _) { not old @is_asleep }
   claim if succeeds {
-    @recorded_change_since(old self, at, mask, number)
+    @stored_change_since(old self, :to_slot(at, mask, number))
   } else {
     @wanted == old @wanted
   }
@@ -194,55 +195,4 @@ fn Cache.send_and_record(edit self, at: Size, mask: u64, number: u64) fails BusF
 
   @record(at, mask, number)
   @keep_changes_in(span)
-}
-
-// Only claims use the rest.
-
-proof fn recording_keeps_the_rest(now: Cache, earlier: Cache, wide: Wide, mask: u64, number: u64) {
-  require now.recorded_number_since(earlier, wide, mask, number)
-  claim now.kept_the_settings_outside(earlier, wide, mask)
-
-  if now.layout.find(wide.registers[0]) is some(first) {
-    spec width = now.layout.chip.width
-    prove every at, slot in now.layout.slots {
-      now.wanted[at] == earlier.wanted[at]
-        or (now.wanted[at] ^ earlier.wanted[at]) & ~now.layout.bits_among(at, wide, mask) == 0
-    } by {
-      if first <= at < first + wide.registers.size {
-        prove now.layout.bits_among(at, wide, mask) == wide.word_at(at - first, width, mask)
-      }
-    }
-  }
-}
-
-// The same, for a change to the number of the value that the slot is part of.
-spec fn Cache.sent_only_the_change_since(
-  self,
-  earlier: Cache,
-  at: Size,
-  mask: u64,
-  number: u64,
-) -> Bool {
-  earlier.wanted.size == @wanted.size and every i, slot in @layout.slots {
-    was = earlier.wanted[i]
-    asked = if @layout.has_part(at, i) { slot.with_settings(was, mask, number) } else { was }
-    @cells()[i].was_only_sent_since(earlier.cells()[i], was, asked)
-  }
-}
-
-// The same, for a change to the number of the value that the slot is part of.
-spec fn Cache.recorded_change_since(
-  self,
-  earlier: Cache,
-  at: Size,
-  mask: u64,
-  number: u64,
-) -> Bool {
-  require at < @layout.slots.size
-
-  earlier.wanted.size == @wanted.size and every i, slot in @layout.slots {
-    was = earlier.wanted[i]
-    is_stored = @layout.has_part(at, i) and not @layout.slots[at].is_reset_by(mask, number)
-    @wanted[i] == if is_stored { slot.with_settings(was, mask, number) } else { was }
-  }
 }

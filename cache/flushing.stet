@@ -7,10 +7,9 @@ type Spared = nothing | value(Size) | ordered
 
 // Sends the pending changes, and leaves the cache awake. If that fails, it sleeps on if it slept.
 fn Cache.restore(edit self, link: Link) fails BusFailed {
-  claim if succeeds { @is_in_step() and @is_locked_up() and not @is_repairing }
-  claim if succeeds { @has_nothing_to_drop() }
+  claim if succeeds { @is_in_step() and @has_no_loose_ends() }
   claim @is_asleep == (old @is_asleep and fails)
-  claim @only_sent_settings_since(old self)
+  claim @disturbed_nothing_since(old self)
   claim @sent_only_the_wanted_since(old self)
   claim if link.transfer_cost == 0 { @spared_the_settled_since(old self) }
 
@@ -30,7 +29,7 @@ fn Cache.send_pending(edit self, link: Link, except: Spared = :nothing) fails Bu
   claim if fails { @wire.survives_power_cut() }
   claim before Bus.read(_, _) { not old @is_asleep }
   claim before Bus.write(_, _) { not old @is_asleep }
-  claim @only_sent_settings_since(old self)
+  claim @disturbed_nothing_since(old self)
   claim @sent_only_the_wanted_since(old self)
   claim if succeeds { @is_settled(except) and @has_nothing_to_drop() }
   claim @is_repairing == (old @is_repairing and (fails or not @is_settled(:nothing)))
@@ -61,7 +60,7 @@ fn Cache.send_bursts(edit self, planned: [Span], except: Spared) fails BusFailed
   claim if fails { @wire.survives_power_cut() }
   claim before Bus.read(_, _) { not old @is_asleep }
   claim before Bus.write(_, _) { not old @is_asleep }
-  claim @only_sent_settings_since(old self)
+  claim @disturbed_nothing_since(old self)
   claim @sent_only_the_wanted_since(old self)
   claim if succeeds { @is_settled(except) }
   claim @is_repairing == old @is_repairing

@@ -20,7 +20,7 @@ fn Cache.read_slots(edit self, registers: [Register], slots: [Size]) -> List<u32
   }
 
   claim @read_no_more_than(old self, registers)
-  claim if succeeds or old @is_asleep { @is_tidy_since(old self) }
+  claim if succeeds or old @is_asleep { @flushed_if_bus_used_since(old self) }
   claim if fails Refusal(_) { identical(self, old self) }
   claim @wanted == old @wanted
   claim @sent_only_the_wanted_since(old self)

@@ -15,7 +15,7 @@ fn Cache.read_slot(edit self, at: Size) -> u32 fails Refusal | BusFailed {
     @is_fresh_answer(old self, (old @layout).slots[at].register, result)
   }
 
-  claim if succeeds or old @is_asleep { @is_tidy_since(old self) }
+  claim if succeeds or old @is_asleep { @flushed_if_bus_used_since(old self) }
   claim if fails Refusal(_) { identical(self, old self) }
   claim @wanted == old @wanted
   claim @sent_only_the_wanted_since(old self)
@@ -41,7 +41,7 @@ fn Cache.read_number(edit self, wide: ProofOnly<Wide>, at: Size) -> u64 fails Re
   proved require @layout.is_first_of(at, wide)
   claim if succeeds { @is_fresh_number(old self, wide, result) }
   claim @had_no_effects_since(old self)
-  claim if succeeds or old @is_asleep { @is_tidy_since(old self) }
+  claim if succeeds or old @is_asleep { @flushed_if_bus_used_since(old self) }
   claim if fails Refusal(_) { identical(self, old self) }
   claim @wanted == old @wanted
   claim @sent_only_the_wanted_since(old self)

@@ -7,7 +7,7 @@ fn Cache.send_burst(edit self, burst: Span) fails BusFailed {
   claim if fails { @wire.survives_power_cut() }
   claim before Bus.read(_, _) { not old @is_asleep }
   claim before Bus.write(_, _) { not old @is_asleep }
-  claim @only_sent_settings_since(old self)
+  claim @disturbed_nothing_since(old self)
   claim @sent_only_the_wanted_since(old self)
   claim every at in 0..@on_chip.size {
     if burst.start <= at < burst.end {
@@ -64,7 +64,7 @@ fn Cache.send_change(edit self, at: Size, mask: u64, number: u64) fails BusFaile
     @layout.has_part(at, i) or @cells()[i].writes == (old self).cells()[i].writes
   }
 
-  claim @sent_only_the_change_since(old self, at, mask, number)
+  claim @sent_only_the_wanted_or_asked_since(old self, :to_slot(at, mask, number))
   claim every i in 0..@on_chip.size {
     i == at or @cells()[i].effects == (old self).cells()[i].effects
   }

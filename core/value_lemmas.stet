@@ -42,6 +42,18 @@ pub proof fn parts_are_as_described(
   bits.other_bits_store_nothing(slot.bits, word, own_mask, own_word)
 }
 
+pub proof fn bits_are_among_its_parts(layout: Layout, first: Size, wide: Wide, mask: u64) {
+  require layout.is_first_of(first, wide)
+  claim every at in 0..layout.slots.size {
+    layout.bits_among(at, wide, mask)
+      == if layout.has_part(first, at) {
+        wide.word_at(at - first, layout.chip.width, mask)
+      } else {
+        0
+      }
+  }
+}
+
 pub proof fn values_are_in_order(layout: Layout, a: Int, b: Int) {
   require 0 <= a <= b < layout.slots.size
   claim layout.end_of(a) <= layout.start_of(b)

@@ -36,6 +36,53 @@ import chips/regcache { Cache, Chip, Register }
 fn main() { Console.print("{Cache(Chip { registers: [Register { address: 0 }] }).is_asleep}") }
 END
 
+# A driver may rely on the package's claims in its own, even by their terms' former names.
+release own_claims "0" <<'END'
+import chips/regcache { Cache, Chip, Register, Wide }
+import chips/regcache/bus { Bus }
+import chips/regcache/simulator { Simulator }
+
+const gain = Register { address: 0 }
+const limit = Wide {
+  registers: [Register { address: 2 }, Register { address: 3 }],
+  order: :most_significant_first,
+}
+
+const chip = Chip { registers: [gain] + limit.registers }
+
+fn set_gain(edit cache: Cache, value: u32) {
+  claim if succeeds { cache.recorded_since(old cache, gain, u32.max_value(), value) }
+  claim if succeeds { cache.is_tidy_since(old cache) }
+  claim cache.sent_only_as_asked_since(old cache, gain, u32.max_value(), value)
+
+  cache.write(gain, value)
+}
+
+fn set_limit(edit cache: Cache, wide: Wide, number: u64) {
+  claim if succeeds { cache.recorded_number_since(old cache, wide, u64.max_value(), number) }
+  claim cache.sent_only_the_number_since(old cache, wide, u64.max_value(), number)
+
+  cache.write_wide(wide, number)
+}
+
+fn settle(edit cache: Cache) {
+  claim cache.only_sent_settings_since(old cache)
+  claim if succeeds { cache.is_in_step() and cache.is_locked_up() and cache.has_nothing_to_drop() }
+
+  cache.flush()
+}
+
+fn main() {
+  var cache = Cache.with_wide_values(chip, [limit])
+  with Bus = Simulator(chip) {
+    set_gain(edit cache, 0)
+    set_limit(edit cache, limit, 7)
+    settle(edit cache)
+    Console.print("{cache.read(gain)}")
+  }
+}
+END
+
 cat > "$work/every_call.stet" <<'END'
 import chips/regcache { Cache, Chip, Field, Register, Wide, WideField }
 import chips/regcache/bus { Bus }
