@@ -9,8 +9,8 @@
 
 pub module
 
-part cache/books, cache/changes, cache/flushing, cache/former_names, cache/list_reads
-part cache/lookups, cache/planning, cache/reads, cache/rules, cache/sending
+part cache/books, cache/changes, cache/flushing, cache/former_names, cache/list_read_lemmas
+part cache/list_reads, cache/lookups, cache/planning, cache/reads, cache/rules, cache/sending
 
 import ./bus { Bus }
 import ./core/bits { only_settings_are_stored }
@@ -20,10 +20,10 @@ import ./core/joins
 import ./core/layout {
   Layout, Slot, burst_cuts_nothing, is_in_burst, stays_in_place, volatile_as_described,
 }
-import ./core/line { Cell, Line, with_effect }
+import ./core/line { Cell, Line, Model, with_effect }
 import ./core/numbers { from_signed, ones, to_signed }
 import ./core/slot_set { SlotSet, is_among }
-import ./core/wire { Wire, are_described, is_same_chip }
+import ./core/wire { Wire, are_described, is_after_read, is_same_chip }
 
 // So every transfer is in the model that the other claims speak of.
 claim never uses Bus except [Line.read, Line.write]
@@ -238,16 +238,13 @@ pub fn Cache.read_wide(edit self, wide: Wide) -> u64 fails Refusal | BusFailed u
 pub fn Cache.read_many(edit self, registers: [Register]) -> List<u32> fails Refusal | ReadFailed
     uses Bus {
   claim if succeeds {
-    result.size == registers.size
-      and (every i, register in registers { @is_fresh_answer(old self, register, result[i]) })
-      and @lost_no_answer_since(old self, registers, result)
+    result.size == registers.size and @handed_over_since(old self, registers, result)
   }
 
   claim if fails ReadFailed(partial) {
     partial.values.size < registers.size
       and @is_volatile(registers[partial.values.size])
-      and (every i, value in partial.values { @is_fresh_answer(old self, registers[i], value) })
-      and @lost_no_answer_since(old self, registers, partial.values)
+      and @handed_over_since(old self, registers, partial.values)
   }
 
   claim @read_no_more_than(old self, registers)

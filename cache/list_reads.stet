@@ -7,16 +7,13 @@ fn Cache.read_slots(edit self, registers: [Register], slots: [Size]) -> List<u32
   proved require @layout.are_slots_of(slots, registers) and @layout.lists_whole_values(slots)
   claim @is_asleep == old @is_asleep and if @is_repairing { old @is_repairing }
   claim if succeeds {
-    result.size == registers.size
-      and (every i, register in registers { @is_fresh_answer(old self, register, result[i]) })
-      and @lost_no_answer_since(old self, registers, result)
+    result.size == registers.size and @handed_over_since(old self, registers, result)
   }
 
   claim if fails ReadFailed(partial) {
     partial.values.size < registers.size
       and @is_volatile(registers[partial.values.size])
-      and (every i, value in partial.values { @is_fresh_answer(old self, registers[i], value) })
-      and @lost_no_answer_since(old self, registers, partial.values)
+      and @handed_over_since(old self, registers, partial.values)
   }
 
   claim @read_no_more_than(old self, registers)
@@ -28,12 +25,8 @@ fn Cache.read_slots(edit self, registers: [Register], slots: [Size]) -> List<u32
   claim if old @is_asleep { Bus.read never called and Bus.write never called }
 
   var values = slots.map(at => @wanted[at]), start = 0
-  prove every i, register in registers { @layout.find(register) == slots[i] }
   is_volatile = slots.map(at => @layout.slots[at].value.is_volatile)
-  prove every i, register in registers { @is_volatile(register) == is_volatile[i] } by {
-    volatile_as_described(@layout, slots[i])
-  }
-
+  proof listed_as_described(@layout, registers, slots)
   if is_volatile.find(true) is some(first) {
     @flush() catch BusFailed(_) { fail ReadFailed { values: values[..first] } }
   }
@@ -41,111 +34,71 @@ fn Cache.read_slots(edit self, registers: [Register], slots: [Size]) -> List<u32
   spec flushed = @wire.model()
   while start < slots.size {
     invariant 0 <= start <= slots.size and values.size == slots.size
-    invariant is_same_chip(@wire.model(), flushed) and @wire.model().locks == flushed.locks
+    invariant was_only_read(@wire.model(), flushed)
     invariant is_volatile.has(true) or identical(@wire, old @wire)
     invariant @layout.can_start_read(slots, start)
-    invariant @read_no_more_than(old self, registers[..start])
-    invariant @lost_no_answer_since(old self, registers, values[..start])
-    invariant every at in 0..@wanted.size {
-      @cells()[at].word == flushed.cells[at].word
-        and @cells()[at].sent == flushed.cells[at].sent
-        and @cells()[at].answers.size >= (old self).cells()[at].answers.size
-    }
+    invariant @has_read_so_far(old self, registers, values[..start])
+    invariant every i in start..slots.size { values[i] == @wanted[slots[i]] }
 
-    invariant every i in 0..slots.size { is_volatile[i] or values[i] == @wanted[slots[i]] }
-    invariant every i in 0..start {
-      if is_volatile[i] {
-        @cells()[slots[i]].answered_since((old self).cells()[slots[i]], values[i])
-      }
-    }
-
-    end = if is_volatile[start] { @end_of_read(slots, start) } else { start + 1 }
-    spec so_far = values[..start]
     if is_volatile[start] {
-      prove every i in start..end {
-        is_volatile[i]
-          and registers[i].bank == registers[start].bank
-          and registers[i].address == registers[start].address + i - start
-      }
-
-      prove are_described(@layout.slots, registers[start], end - start) by {
-        prove every address in registers[start].address..registers[start].address + end - start {
-          wire.has_register(@layout.slots, registers[start].bank, address)
-        } by {
-          prove @layout.slots[slots[start + address - registers[start].address]].register.address
-            == address
-        }
-      }
-
-      proof burst_cuts_nothing(@layout, slots[start], slots[end - 1], end - start)
-      prove every i in start..end {
-        is_in_burst(@layout.slots[slots[i]].register, registers[start], end - start)
-      }
-
-      prove every slot in @layout.slots {
-        if is_in_burst(slot.register, registers[start], end - start) {
-          registers[start..end].has(slot.register)
-        }
-      } by {
-        spec i = start + slot.register.address - registers[start].address
-        prove @layout.slots[slots[i]].register.overlaps(slot.register)
-        prove registers[i] == slot.register
-      }
-
-      prove every slot in @layout.slots {
-        is_read = is_in_burst(slot.register, registers[start], end - start)
-        times_listed(slot.register, registers[..start]) + Int(is_read)
-          <= times_listed(slot.register, registers[..end])
-          <= times_listed(slot.register, registers)
-      } by {
-        listings_add_up(slot.register, registers, start, end)
-      }
-
-      spec earlier = @cells()
-      @wire.read(registers[start], edit values[start..end]) catch BusFailed(_) {
+      end = @end_of_read(slots, start)
+      @read_burst(
+        proof_only(old self),
+        registers,
+        proof_only(slots),
+        start,
+        end,
+        edit values,
+      ) catch BusFailed(_) {
         fail ReadFailed { values: values[..start] }
       }
 
-      prove values[..start] == so_far
-      prove every slot in @layout.slots {
-        i = start + slot.register.address - registers[start].address
-        is_read = is_in_burst(slot.register, registers[start], end - start)
-        values_for(slot.register, registers, values[..end])
-          == values_for(slot.register, registers, so_far) + if is_read { [values[i]] } else { [] }
-      } by {
-        spec i = start + slot.register.address - registers[start].address
-        spec is_read = is_in_burst(slot.register, registers[start], end - start)
-        prove if is_read { @layout.slots[slots[i]].register.overlaps(slot.register) }
-        prove if is_read { registers[i] == slot.register }
-        values_add_up(slot.register, registers, values, start, end, if is_read { i } else { -1 })
-      }
-
-      prove @lost_no_answer_since(old self, registers, values[..end])
-      prove every at in 0..@wanted.size { earlier[at].answers.is_prefix_of(@cells()[at].answers) }
-      prove every i in start..end {
-        @cells()[slots[i]].answers == earlier[slots[i]].answers + [values[i]]
-      }
-
-      prove every i in start..end {
-        @cells()[slots[i]].answers[earlier[slots[i]].answers.size] == values[i]
-      }
+      start = end
+    } else {
+      proof cached_value_is_handed_over(self, old self, registers, slots, values, start)
+      start += 1
     }
 
-    prove if not is_volatile[start] {
-      every slot in @layout.slots {
-        not slot.value.is_volatile
-          or values_for(slot.register, registers, values[..end])
-            == values_for(slot.register, registers, so_far)
-      }
-    } by {
-      prove values[..end][..start] == so_far
-    }
-
-    proof layout.next_can_start_read(@layout, slots, end)
-    start = end
+    proof layout.next_can_start_read(@layout, slots, start)
   }
 
   values
+}
+
+// Reads the listed registers from `start` to `end` by one transfer, into their places in `values`.
+// `earlier` is the cache as it was before the list was begun.
+fn Cache.read_burst(
+  edit self,
+  earlier: ProofOnly<Cache>,
+  registers: [Register],
+  slots: ProofOnly<List<Size>>,
+  start: Size,
+  end: Size,
+  edit values: [u32],
+) fails BusFailed {
+  proved require not @is_asleep and values.size == registers.size
+  proved require @layout.are_slots_of(slots, registers) and @layout.can_read(slots, start, end)
+  proved require @has_read_so_far(earlier, registers, values[..start])
+  claim before Bus.read(_, _) { not old @is_asleep }
+  claim before Bus.write(_, _) { not old @is_asleep }
+  claim was_only_read(@wire.model(), (old @wire).model())
+  claim values[..start] == (old values)[..start] and values[end..] == (old values)[end..]
+  claim if succeeds {
+    @has_read_so_far(earlier, registers, values[..end])
+  } else {
+    @handed_over_since(earlier, registers, values[..start])
+      and @read_no_more_than(earlier, registers)
+  }
+
+  proof burst_is_as_listed(@layout, registers, slots, start, end)
+  @wire.read(registers[start], edit values[start..end]) catch failure {
+    prove values[..start] == (old values)[..start]
+    proof failed_burst_loses_nothing(self, old self, earlier, registers, slots, values, start, end)
+    fail failure
+  }
+
+  prove values[..start] == (old values)[..start]
+  proof burst_is_handed_over(self, old self, earlier, registers, slots, values, start, end)
 }
 
 // Returns where the burst ends that starts at this place in a list of slots to read.
@@ -170,33 +123,4 @@ fn Cache.end_of_read(self, slots: [Size], start: Size) -> Size {
   }
 
   end
-}
-
-// Only claims use the rest.
-
-proof fn listings_add_up(register: Register, registers: [Register], start: Int, end: Int) {
-  require 0 <= start <= end <= registers.size
-  claim times_listed(register, registers[..start]) + Int(registers[start..end].has(register))
-    <= times_listed(register, registers[..end])
-    <= times_listed(register, registers)
-}
-
-// From `start` to `end`, the register is listed only at `place`, or nowhere if that's outside them.
-proof fn values_add_up(
-  register: Register,
-  registers: [Register],
-  values: [u32],
-  start: Int,
-  end: Int,
-  place: Int,
-) {
-  require 0 <= start <= end <= values.size <= registers.size
-  require every i in start..end { (registers[i] == register) == (i == place) }
-  claim values_for(register, registers, values[..end])
-    == values_for(register, registers, values[..start])
-      + if start <= place < end { [values[place]] } else { [] }
-
-  if start < end {
-    values_add_up(register, registers, values, start, end - 1, place)
-  }
 }

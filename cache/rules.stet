@@ -48,6 +48,18 @@ pub spec fn Cache.is_fresh_number(self, earlier: Cache, wide: Wide, number: u64)
     }
 }
 
+// Whether the values are fresh answers for the first of the registers, and leave none out.
+pub spec fn Cache.handed_over_since(
+  self,
+  earlier: Cache,
+  registers: [Register],
+  values: [u32],
+) -> Bool {
+  values.size <= registers.size
+    and (every i, value in values { @is_fresh_answer(earlier, registers[i], value) })
+    and @lost_no_answer_since(earlier, registers, values)
+}
+
 // Whether the values, which answer the first of the registers, have all that the bus has returned
 // since then, in order. That leaves out the registers that a flush may read for itself.
 pub spec fn Cache.lost_no_answer_since(

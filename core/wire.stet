@@ -91,27 +91,7 @@ pub fn Wire.read(edit self, first: Register, edit values: [u32]) fails BusFailed
     last Bus.read(address, _) returned :done and address == first.address
   }
 
-  spec was = (old self).model()
-  claim is_same_chip(@model(), was) and @model().locks == was.locks
-  claim every at, slot in was.slots {
-    (cell, earlier) = (@model().cells[at], was.cells[at])
-    if is_in_burst(slot.register, first, values.size) {
-      effects = with_effect(earlier.effects, slot.bits.disturbed_by_read())
-      cell.word == earlier.word
-        and cell.writes == earlier.writes
-        and cell.sent == earlier.sent
-        and if succeeds {
-          cell.effects == effects
-            and cell.answers == earlier.answers + [values[slot.register.address - first.address]]
-        } else {
-          cell.answers == earlier.answers
-            and (cell.effects == effects or cell.effects == earlier.effects)
-        }
-    } else {
-      cell == earlier
-    }
-  }
-
+  claim is_after_read(@model(), (old self).model(), first, values, is_done: succeeds)
   claim if succeeds { @can_see(first) } else { @survives_power_cut() }
 
   @select(first.bank)
@@ -262,6 +242,38 @@ pub spec fn is_same_chip(a: Model, b: Model) -> Bool {
 
 pub spec fn has_same_registers(a: Model, b: Model) -> Bool {
   is_same_chip(a, b) and a.cells == b.cells
+}
+
+// Whether all that has happened is one read, which gave these values if it's done.
+pub spec fn is_after_read(
+  now: Model,
+  was: Model,
+  first: Register,
+  values: [u32],
+  is_done: Bool,
+) -> Bool {
+  now.is_whole()
+    and was.is_whole()
+    and is_same_chip(now, was)
+    and now.locks == was.locks
+    and every at, slot in was.slots {
+      (cell, earlier) = (now.cells[at], was.cells[at])
+      if is_in_burst(slot.register, first, values.size) {
+        effects = with_effect(earlier.effects, slot.bits.disturbed_by_read())
+        cell.word == earlier.word
+          and cell.writes == earlier.writes
+          and cell.sent == earlier.sent
+          and if is_done {
+            cell.effects == effects
+              and cell.answers == earlier.answers + [values[slot.register.address - first.address]]
+          } else {
+            cell.answers == earlier.answers
+              and (cell.effects == effects or cell.effects == earlier.effects)
+          }
+      } else {
+        cell == earlier
+      }
+    }
 }
 
 pub spec fn are_described(slots: [Slot], first: Register, size: Int) -> Bool {
