@@ -36,6 +36,7 @@ fn Cache.change_number(edit self, wide: ProofOnly<Wide>, at: Size, mask: u64, nu
   proof layout.bits_are_among_its_parts(@layout, at, wide, number)
   @check_writable(at, mask)
   @change(at, mask, number)
+  proof storing_keeps_the_rest(self, old self, wide, mask, number)
 }
 
 // Writes `number` to the bits in `mask` of the value that the slot is part of. If that fails, the
@@ -195,4 +196,11 @@ fn Cache.send_and_record(edit self, at: Size, mask: u64, number: u64) fails BusF
 
   @record(at, mask, number)
   @keep_changes_in(span)
+}
+
+// Only claims use the rest.
+
+proof fn storing_keeps_the_rest(now: Cache, earlier: Cache, wide: Wide, mask: u64, number: u64) {
+  require now.stored_change_since(earlier, :to_wide(wide, mask, number))
+  claim now.kept_the_settings_outside(earlier, wide, mask)
 }

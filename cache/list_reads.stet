@@ -35,6 +35,7 @@ fn Cache.read_slots(edit self, registers: [Register], slots: [Size]) -> List<u32
   while start < slots.size {
     invariant 0 <= start <= slots.size and values.size == slots.size
     invariant was_only_read(@wire.model(), flushed)
+    invariant @sent_only_the_wanted_since(old self)
     invariant is_volatile.has(true) or identical(@wire, old @wire)
     invariant @layout.can_start_read(slots, start)
     invariant @has_read_so_far(old self, registers, values[..start])
@@ -82,6 +83,7 @@ fn Cache.read_burst(
   claim before Bus.read(_, _) { not old @is_asleep }
   claim before Bus.write(_, _) { not old @is_asleep }
   claim was_only_read(@wire.model(), (old @wire).model())
+  claim @sent_only_the_wanted_since(old self)
   claim values[..start] == (old values)[..start] and values[end..] == (old values)[end..]
   claim if succeeds {
     @has_read_so_far(earlier, registers, values[..end])
