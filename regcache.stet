@@ -578,17 +578,13 @@ pub fn Cache.drop_changes(edit self) uses nothing {
   claim @is_asleep == old @is_asleep and @is_repairing == old @is_repairing
   claim never panics
 
-  for done, dropped in @held_back.members {
-    invariant every at in 0..@wanted.size {
-      @wanted[at] == @fallback[at] or is_among(at, @held_back.members[done..])
-    }
+  while @held_back.pop() is some(at) {
+    decreases @held_back.members.size
 
     // The chip may not have the old settings, after a sleep or a failure.
-    @pending.add(dropped)
-    @wanted[dropped] = @fallback[dropped]
+    @pending.add(at)
+    @wanted[at] = @fallback[at]
   }
-
-  @held_back.clear()
 }
 
 // Records that the chip has lost its settings, or is about to. It doesn't use the bus. Until the
@@ -611,8 +607,9 @@ pub fn Cache.sleep(edit self) {
         and (@on_chip[i] == @wanted[i] or @pending.is_member[i])
     }
 
-    @on_chip[at] = slot.default_word()
-    if @on_chip[at] != @wanted[at] { @pending.add(at) }
+    word = slot.default_word()
+    @on_chip[at] = word
+    if word != @wanted[at] { @pending.add(at) }
   }
 }
 

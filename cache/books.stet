@@ -62,8 +62,11 @@ fn Cache.record_part(edit self, at: Size, mask: u64, number: u64) {
 fn Cache.keep_changes(edit self) {
   claim @has_nothing_to_drop()
 
-  for at in @held_back.members { @fallback[at] = @wanted[at] }
-  @held_back.clear()
+  while @held_back.pop() is some(at) {
+    decreases @held_back.members.size
+
+    @fallback[at] = @wanted[at]
+  }
 }
 
 // The same, for these slots alone.

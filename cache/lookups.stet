@@ -29,7 +29,7 @@ inline fn Cache.slot_of_whole(self, register: Register) -> Size fails Refusal {
 }
 
 // Returns the slot for a write of the whole register, which is a change to every bit of its value.
-fn Cache.slot_to_write(self, register: Register, value: u32) -> Size fails Refusal {
+inline fn Cache.slot_to_write(self, register: Register, value: u32) -> Size fails Refusal {
   claim if succeeds {
     @layout.find(register) == result
       and (every at, slot in @layout.slots { (slot.register == register) == (at == result) })
@@ -37,8 +37,9 @@ fn Cache.slot_to_write(self, register: Register, value: u32) -> Size fails Refus
   }
 
   at = @slot_of_whole(register)
-  if value > @layout.slots[at].bits.all() { fail :too_wide(value) }
-  @check_writable(at, u64.max_value())
+  bits = @layout.slots[at].bits
+  if value > bits.all() { fail :too_wide(value) }
+  if bits.writable() == 0 { fail :read_only(register) }
   proof layout.has_one_slot(@layout, at)
   proof layout.whole_write_is_a_change(@layout, at, @wanted[at], value)
   at

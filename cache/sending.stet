@@ -125,7 +125,7 @@ fn Cache.send_change(edit self, at: Size, mask: u64, number: u64) fails BusFaile
 
 // Makes the transfer that gives these slots the words of a change, or else their wanted words, so
 // call `prepare_write` first. A caller that passed the wanted words itself would have to copy them.
-fn Cache.send_words(edit self, span: Span, change: [u32]? = none) fails BusFailed {
+inline fn Cache.send_words(edit self, span: Span, change: [u32]? = none) fails BusFailed {
   proved require @layout.can_burst(span.start, span.end)
   proved require if change is some(given) { given.size == span.end - span.start }
   proved require not @is_asleep and @wire.can_see(@layout.slots[span.start].register)

@@ -29,6 +29,21 @@ pub fn SlotSet.add(edit self, at: Size) {
   @members.push(at)
 }
 
+// Takes out any one slot, and returns it.
+pub fn SlotSet.pop(edit self) -> Size? {
+  claim if result is some(at) {
+    at < @is_member.size
+      and @is_member == (old @is_member).with_item_at(at, false)
+      and @members.size < (old @members).size
+  } else {
+    @is_member == old @is_member and not @is_member.has(true)
+  }
+
+  at = try @members.pop()
+  @is_member[at] = false
+  at
+}
+
 pub fn SlotSet.clear(edit self) {
   claim @members.is_empty() and @is_member.size == (old @is_member).size
 
@@ -43,22 +58,38 @@ pub fn SlotSet.retain(edit self, keep: pure fn(Size) -> Bool) {
     if (old @is_member)[at] and keep(at) { @is_member[at] }
   }
 
-  for done, at in @members {
-    invariant every i in 0..@is_member.size {
-      @is_member[i] == if is_among(i, @members[..done]) { keep(i) } else { (old @is_member)[i] }
+  if @is_empty() { return }
+  var kept = 0
+  for done in 0..@members.size {
+    invariant kept <= done and @members.size == (old @members).size
+    invariant @is_member.size == (old @is_member).size
+    invariant every i in done..@members.size { @members[i] == (old @members)[i] }
+    invariant every i in 0..kept { @members[i] < @is_member.size and keep(@members[i]) }
+    invariant every at in 0..@is_member.size {
+      if (old @is_member)[at] and keep(at) { @is_member[at] }
     }
 
-    @is_member[at] = keep(at)
+    invariant every at in 0..@is_member.size {
+      not @is_member[at] or is_among(at, @members[..kept]) or is_among(at, (old @members)[done..])
+    }
+
+    at = @members[done]
+    if keep(at) {
+      @members[kept] = at
+      kept += 1
+    } else {
+      @is_member[at] = false
+    }
   }
 
-  @members.retain(at => @is_member[at])
+  @members.truncate(kept)
 }
 
 pub fn SlotSet.sort(edit self) {
   claim is_rising(@members) and @is_member == old @is_member
   claim every at in @members { is_among(at, old @members) }
 
-  @members.sort()
+  if @members.size > 1 { @members.sort() }
 }
 
 // Only claims use the rest.

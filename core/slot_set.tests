@@ -1,5 +1,5 @@
 type Position = Size where it < 6
-type Step = add(Position) | retain_above(Position) | sort | clear
+type Step = add(Position) | retain_above(Position) | pop | sort | clear
 
 test "a set of slots agrees with a plain Set, and lists each slot once" (steps: List<Step>) {
   var slots = SlotSet(6), plain = Set<Int>()
@@ -12,6 +12,12 @@ test "a set of slots agrees with a plain Set, and lists each slot once" (steps: 
       :retain_above(low) => {
         slots.retain(at => at > low)
         plain.retain(at => at > low)
+      }
+      :pop => if slots.pop() is some(at) {
+        expect plain.has(at)
+        plain.retain(other => other != at)
+      } else {
+        expect plain.is_empty()
       }
       :sort => {
         slots.sort()
