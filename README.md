@@ -1,9 +1,13 @@
 # regcache
-A register cache for chips on slow buses such as I2C and SPI. You describe the chip. It answers reads of settings from its own copy, sends your changes as the cheapest bursts, selects banks, works locks, and puts the settings back after the chip sleeps.
+This is a Stet package for people who write drivers for chips on slow buses, such as I2C and SPI, where every transfer is expensive. You describe the chip's registers. The cache then answers reads of settings from its own copy, sends your changes as the cheapest bursts, selects banks, works locks, and puts the settings back after the chip sleeps. It needs no permissions, as it only reaches the bus that you provide.
 
-Add it with `stet add DIR chips/regcache`. It needs no permissions, as it only reaches the bus that you provide.
+## Try it
+Set `REGCACHE` to the full path of this package's folder, and run these commands in an empty folder. They make a program that drives a simulated chip.
 
-```
+```sh
+stet new . tool empty
+stet add "$REGCACHE" chips/regcache
+cat > src/main.stet <<'END'
 import chips/regcache { Cache, Chip, Field, Register }
 import chips/regcache/bus { Bus }
 import chips/regcache/simulator { Simulator }
@@ -28,14 +32,35 @@ fn main() {
     cache.wake()
   }
 }
+END
+stet run
 ```
 
-For real hardware, replace the Simulator with your own provider of the two operations in bus.stet. demo/main.stet is a longer driver that prints its transfers. Build it with `stet build demo/main.stet -o tmp/demo`.
+The program prints `gain 2, ready 0`.
+
+For real hardware, replace the Simulator with your own provider of the `read` and `write` operations in bus.stet. Ship your driver with `stet release`, which takes a few minutes the first time, as it proves the claims that it needs again.
+
+## Everyday calls
+A change to a setting is *held back* in the cache until a flush. Any ordinary call that needs the chip flushes first, so the chip never acts or answers on settings that are out of date.
+
+| Call | What it does |
+|-|-|
+| `read(register)`, `get(field)` | It answers from the cache if every bit of the register is a setting. Otherwise it flushes and reads the chip. |
+| `read_many(registers)` | It does the same for a list, and reads neighbors in one burst. |
+| `write(register, value)`, `set(field, value)` | It holds a change of settings back. A write that does more, or is to a register that's ordered or has `live`, `clear_on_write` or `queue` bits, flushes and goes at once. |
+| `get_signed`, `set_signed` | They are `get` and `set` in two's complement. |
+| `clear(field)` | It clears that field's events and no others. |
+| `flush()` | It sends the changes that are held back. |
+| `drop_changes()` | It drops the changes that are held back, so each setting is as it was before the first of them. Those that any call has sent stay. It doesn't use the bus and can't fail, even while the cache is asleep. |
+
+To take a field out of a value that you've already read, use `field.extract(value)` or `field.extract_signed(value)`.
+
+A bad description fails with a `Mistake`, a bad call with a `Refusal`, and a bad transfer with `BusFailed`. A signed or wide number that doesn't fit is refused with `OutOfRange`. A call that's refused changes nothing, and doesn't use the bus.
 
 ## Describing a chip
 A `Chip` has registers of one `width`, from 1 to 32 bits, and may have a `bank_selector` and `locked_groups`. core/description.stet explains each part. A register holds settings unless you give it another `access`, and a field behaves as its register does unless you give it its own. **List every field that differs from its register in the chip's `fields`.**
 
-| Access | The bit |
+| Access | Such a bit |
 |-|-|
 | `setting` | keeps what's written |
 | `status` | is set by the hardware, and ignores writes |
@@ -51,6 +76,13 @@ Locked groups may share a key register, but are refused with `:keys_clash` if wh
 A flush sends changes in whatever order is cheap. Give a register `is_ordered: true` if it has to come after the rest, like an enable bit, or if it mustn't be written in a burst or to bridge a gap.
 
 `Cache(chip, Link { transfer_cost: 2, register_cost: 1, max_burst: 32 })` says what the bus charges. Those costs are the defaults. Bursts have no limit by default, so give `max_burst: 1` for a chip that doesn't step through its addresses.
+
+## Sleep and resets
+Call `sleep()` when the chip loses its settings, and `wake()` once it's back. The wake writes the settings that differ from their defaults. In between, reads that the cache answers and changes that it holds back still work, and the rest are refused.
+
+Writing a `reset` bit counts as a `sleep`. It changes none of the cache's settings, not even those in its own word, so `wake` brings back the settings from before it. To start from the defaults, make a new Cache after the reset. A reset never restores an ordered register first, so it won't switch an output back on.
+
+`rewrite_all()` writes every setting, and wakes a cache that's asleep. Use it when the chip's state isn't known, as when your program restarts and the chip doesn't.
 
 ## Wide values
 A threshold, a counter or a sample that spans registers is a `Wide`, of up to 64 bits. List its registers from the lowest address up, and give it to `Cache.with_wide_values`.
@@ -86,6 +118,10 @@ fn main() {
 }
 ```
 
+This program prints `flags 0, tilt 0`.
+
+The calls `read_wide`, `write_wide`, `get_wide`, `set_wide`, `get_wide_signed` and `set_wide_signed` do for a `Wide` or a `WideField` what the everyday calls do for a register or a field. `read_entries` is `read_many` for a list of wide values and ordinary registers, and each of its bursts takes as many whole entries as fit.
+
 A wide value behaves as one register that has all of its registers' bits, and no transfer ever cuts it. So **a chip that doesn't step through its addresses can't have one.** Costs and `max_burst` still count single registers.
 
 It's refused with a `BadJoin`, which names a register at fault, unless it has two or more registers that:
@@ -94,42 +130,33 @@ It's refused with a `BadJoin`, which names a register at fault, unless it has tw
 - hold only `setting`, `status` and `live` bits;
 - fit in 64 bits, and in `max_burst`.
 
-A `WideField` is any run of its bits that have one access, where bit 0 is the number's least significant. An ordinary `Field` in one of its registers works too, and moves the whole value. Reading, listing or writing one of those registers alone is refused with `:not_described`.
+A `WideField` is any run of its bits that have one access, where bit 0 is the number's least significant. An ordinary `Field` in one of its registers works too, and moves the whole value. Reading, listing or writing one of those registers alone is refused with `:not_described`. To extract an ordinary field from a number that you've read, first turn it into a `WideField` with `wide.locate(field, chip)`.
 
-## Calls
+## After a bus failure
+Any part of a failed transfer may have arrived, and a group may be left unlocked. **The usual cure is to call `flush` until it succeeds.** The chip then has all your settings, and is locked again. A write that failed isn't among those settings, so make it again if you still want it.
+
+Until then, the cache *owes* the chip the writes that put it right. A write that failed is *taken back*, which means that its register gets its old settings again. After a failed reset or `rewrite_all`, a *repair* writes every setting. If you retry a write to an ordered register without a flush, the chip doesn't see the old value in between, except in a repair.
+
+A flush doesn't cure everything:
+- **A failed write to `live` bits isn't taken back, so write it again.** A wide counter may be left at a number that nobody wrote.
+- **A command may have run though its call failed,** as when only the relock failed. The cache never sends a command or the clearing of an event again, but your retry would.
+- **A failed read may lose the events or queued items that it cleared.** `read_many` fails with a `ReadFailed`, whose `values` are those of the listed registers up to the first one that needs the bus and wasn't read by a finished transfer. Those answered from the cache count, and there may be none at all. `read_entries` does the same with an `EntriesFailed`.
+- **A drop keeps the changes that earlier transfers carried,** even those of the flush that failed. The rest are dropped. Those in the failed transfer may have arrived, so the next flush writes their old settings.
+- **A `wake` that fails leaves the cache asleep, so call it again.** The power may be cut in between.
+- **`wake` writes ordered registers in the order of the description,** and not in the order in which you wrote them. So does a repair. List them in the order that the chip needs.
+- **Use `rewrite_all` in place of `wake` if a `sleep` may not have cut the power,** as when you give up on a failed wake and sleep again. Otherwise the chip may keep wrong settings and an open lock.
+
+### Looking and switching off in an error handler
+**An ordinary call that uses the bus still sends what's owed first.** So a status read can switch an output back on, by taking back a switch-off that failed, and one write that the chip keeps refusing blocks the rest. The two direct calls don't flush:
+
 | Call | What it does |
 |-|-|
-| `read(register)`, `get(field)` | Answers from the cache if every bit of the register is a setting. Otherwise it flushes and reads the chip. |
-| `read_many(registers)` | The same, in bursts. If the bus fails, you still get the values so far. |
-| `write(register, value)`, `set(field, value)` | Holds a change of settings until the next flush. A write that does more, or is to a register that's ordered or has `live`, `clear_on_write` or `queue` bits, flushes and goes at once. |
-| `read_wide`, `write_wide`, `get_wide`, `set_wide` | The same as `read`, `write`, `get` and `set`, for a `Wide` or a `WideField`, as a u64. |
-| `read_entries(entries)` | The same as `read_many`, for a list of wide values and ordinary registers. Each burst takes as many whole entries as fit. |
-| `get_signed`, `set_signed`, `get_wide_signed`, `set_wide_signed` | The same as those without `_signed`, in two's complement. |
-| `clear(field)` | Clears that field's events and no others. |
-| `flush()` | Sends the pending changes. |
-| `drop_changes()` | Drops the changes that are held back, so each setting is as it was before the first of them. Those that any call has sent stay. It doesn't use the bus and can't fail, even while the cache is asleep. |
-| `sleep()`, `wake()` | Records that the chip loses its settings, and later writes those that differ from the defaults. In between, reads that the cache answers and changes that it holds back still work, and the rest are refused. |
-| `rewrite_all()` | Writes every setting, for a chip whose state isn't known, as when your program restarts and the chip doesn't. |
-| `read_direct(register)` | Reads the chip without a flush, even for a register of settings. It changes none of your settings. |
-| `write_direct(register, value)` | Writes at once without a flush, even if that changes nothing. It replaces whatever is held back or owed for that register, and a later drop doesn't undo it. |
-
-To take either kind of field out of a value that you've already read, use `field.extract(value)` or `field.extract_signed(value)`. For an ordinary field of a wide value, `wide.locate(field, chip)` first gives the `WideField` that it is.
-
-Writing a `reset` bit counts as a `sleep`. It changes none of the cache's settings, not even those in its own word, so `wake` brings back the settings from before it. To start from the defaults, make a new Cache after the reset. A reset never restores or takes back an ordered register first, so it won't switch an output back on. `wake` brings those back, and if the reset fails, they're still owed.
-
-A bad description fails with a `Mistake`, a bad call with a `Refusal`, and a bad transfer with `BusFailed`. A signed or wide number that doesn't fit is refused with `OutOfRange`. After a bad transfer, a group may be left unlocked until you flush again. A write that failed is taken back by the next flush, but if you retry one to an ordered register, the chip doesn't see the old value in between, except in the repair after a failed reset or `rewrite_all`.
-
-If you call `drop_changes` after a bad transfer, **the changes that earlier transfers carried stay,** even those of the same flush. The rest are dropped. Those in the bad transfer may have arrived, so the next flush writes their old settings.
-
-In `read_many`, a bad transfer is a `ReadFailed` instead. Its `values` are those of the listed registers, in order, up to but not including the first one that needs the bus and wasn't read by a finished transfer. Those answered from the cache count, and there may be none at all. Nothing of the failed transfer is handed over, so **the events or queued items that it cleared may be lost.** `read_entries` does the same with an `EntriesFailed`, whose `values` are the numbers of the entries so far.
-
-NOTES.md has the finer rules.
-
-## Direct calls
-After a bad transfer, **an ordinary call that uses the bus still sends what's owed first.** So a status read can switch an output back on, by taking back a switch-off that failed, and one write that the chip keeps refusing blocks the rest. In an error handler, use `read_direct` to look and `write_direct` to switch off.
+| `read_direct(register)` | It reads the chip, even for a register of settings, and changes none of your settings. |
+| `write_direct(register, value)` | It writes at once, even if that changes nothing. It replaces whatever is held back or owed for that register, and a later drop doesn't undo it. |
 
 Both leave what's held back or owed for other registers until the next flush, and the read does so for its own too. They lock any group that may be open, and always select their register's bank anew. They're refused while the cache is asleep, and for a register of a wide value. A direct write that fails is taken back as any write is, and a change that was held back there is still held back. One with a `reset` bit changes none of your settings, and counts as a `sleep`.
 
+### Brownouts
 **The cache doesn't notice a brownout by itself.** It goes on answering with your settings, and an ordinary write may land in the wrong bank. To check, compare `read_direct` with a setting that you've flushed and that isn't its default. If they differ, call `rewrite_all`.
 
 ## What's proved, and what's tested
@@ -152,7 +179,7 @@ These are proved. They're numbered as the rules in NOTES.md are, and a wide valu
 11. A dropped change is never sent, even in a bridge or a transfer that fails, since a call sends only your current settings and its own change. `drop_changes` puts back the settings from before the changes that are held back, even across a `sleep`, and no later drop undoes that. It doesn't use the bus and can't panic. There's nothing to drop after a `flush` that succeeds, or any other ordinary call that uses the bus and succeeds. Which changes a drop keeps after an ordinary call fails is only tested.
 12. `read_direct` writes none of your registers, and `write_direct` writes only its own, at most once and with your value's settings. So all else that they write is the bank selector and key registers.
 
-Also proved:
+These are proved too:
 - A call that's refused changes nothing.
 - `read_direct` answers with what the chip gave during that call, and leaves all that's held back or owed as it is.
 - A `write_direct` that succeeds has written its register. Unless it's a reset, nothing is then owed there or can be dropped, and what's owed to other registers is as it was. It leaves their changes held back, and its own register's too if it fails or is a reset.
@@ -161,23 +188,34 @@ Also proved:
 The proofs about wide values rely on each one's registers being laid out together, with bits that don't overlap. That's checked whenever a cache is made.
 
 The rest is only tested:
-- **Which writes are held back, and so can be dropped.** The proofs would allow an awake cache to send every write at once.
-- That pending changes reach the chip before a read, a command or an ordered write, and not just by the end of that call.
-- Which calls and descriptions are refused, and that the others succeed if the bus works.
-- That each signed call is its unsigned call with that conversion, and that `read_entries` puts its words together into the right numbers.
-- Which register each `order` makes the most significant.
-- That one group's keys and relock never unlock another that shares its key register. Every pair of small locks is tried, with two bus faults.
-- That a direct call selects its bank anew, and so works after a brownout.
-- That `live` bits are kept.
-- That ordered registers keep their order, and are written only when asked or to undo a failure. That a retry which fails sent the new value, and not the old one.
-- That a reset is sent with the rest of its word, that `rewrite_all` writes everything, and that a repeated `wake` writes no needless default.
-- That bursts are the cheapest that cut no wide value, wherever harmless registers of one bank and group lie together. The planner is compared with a plain search. That each burst of a list takes as many entries as fit.
+- **The tests alone show which writes are held back, and so can be dropped.** The proofs would allow an awake cache to send every write at once.
+- Pending changes reach the chip before a read, a command or an ordered write, and not just by the end of that call.
+- The right calls and descriptions are refused, and the others succeed if the bus works.
+- Each signed call is its unsigned call with that conversion, and `read_entries` puts its words together into the right numbers.
+- Each `order` makes the right register the most significant.
+- One group's keys and relock never unlock another that shares its key register. Every pair of small locks is tried, with two bus faults.
+- A direct call selects its bank anew, and so works after a brownout.
+- A change keeps the `live` bits beside it.
+- Ordered registers keep their order, and are written only when asked or to undo a failure. A retry that fails has sent the new value, and not the old one.
+- A reset is sent with the rest of its word, `rewrite_all` writes everything, and a repeated `wake` writes no needless default.
+- Bursts are the cheapest that cut no wide value, wherever harmless registers of one bank and group lie together. The planner is compared with a plain search. Each burst of a list takes as many entries as fit.
 
 The tests also compare the cache with a driver that makes each write singly, on invented chips with and without wide values, and with events, sleeps, drops, direct calls, power cuts and bus faults. The two have to give the same answers and side effects, and leave the same registers after each flush, with every group locked. A direct read has to give what the chip holds. Each write to an ordered register has to be just the one that's due, and a failed `read_many` or `read_entries` has to hand over just what it read. The simulated chip shares no logic with the proofs' model. Nothing has run on real hardware.
-
-slow/release_drivers.sh releases the two examples above and a driver that makes every call, each as a separate program. A driver's first `stet release` takes a few minutes, as it proves the claims that it needs again.
 
 Apart from `drop_changes`, calls aren't proved never to panic, as the cache's own indexes are checked at run time. Nor are calls proved to end.
 
 ## Speed
 bench/main.stet uses a chip of 65,536 registers, in 12 MB. A cached read took about 20 ns, a write in a large flush 180 ns, and a write with a flush of its own 330 ns. One byte of 400 kHz I2C takes 22,500 ns. The time of a flush or a drop depends on what changed, and not on the size of the chip.
+
+## Working on the package
+NOTES.md has the rules that must always hold, and the finer ones that this page leaves out.
+
+| Where | What's there |
+|-|-|
+| regcache.stet | It has the public calls and their claims. |
+| cache/ | Each part does one job for those calls. Start with books.stet, which says how the cache keeps track of the settings. rules.stet defines the terms of the claims. |
+| core/ | These modules check a description, work out words and bursts, and make the transfers. |
+| tests/ | The tests are filed by subject. model.tests is the comparison with a plain driver. |
+| demo/main.stet | This longer driver prints its transfers. Run it with `stet run demo/main.stet`. |
+
+Check a change with `stet prove --thorough` and `stet test --thorough --scripts`, which also runs the commands under "Try it". After you change a claim or a proof, run slow/release_drivers.sh as well. It releases this page's two examples and three more drivers, one of which makes every call, each as a separate program. That takes about a quarter of an hour.

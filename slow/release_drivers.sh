@@ -23,7 +23,10 @@ release() {
 }
 
 readme_example() {
-  awk -v number="$1" '/^```/ { fences++; next } fences == 2 * number - 1' "$package/README.md"
+  awk -v number="$1" '
+    /^import chips\/regcache / { inside = ++seen == number }
+    /^(```|END$)/ { inside = 0 }
+    inside' "$package/README.md"
 }
 
 readme_example 1 | release first_example "gain 2, ready 0"
