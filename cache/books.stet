@@ -98,7 +98,7 @@ fn Cache.mark_unknown(edit self, start: Size, end: Size) {
 fn Cache.prune_pending(edit self) {
   claim every at in @pending.members { @on_chip[at] != @wanted[at] }
 
-  @pending.retain(at => @on_chip[at] != @wanted[at])
+  @pending.retain_differing(@on_chip, @wanted)
 }
 
 fn Cache.assume_nothing(edit self) {

@@ -18,22 +18,7 @@ fn Cache.change_number(edit self, wide: ProofOnly<Wide>, at: Size, mask: u64, nu
   claim @kept_only_the_wanted_since(old self)
   claim if old @is_asleep { Bus.read never called and Bus.write never called }
 
-  spec own = @layout.slots[at]
-  proof bits.nothing_is_disturbed(own.bits, own.mask_from(mask), own.word_from(number))
-  prove @layout.find(own.register) == at
-  prove own.disturbed_by(mask, number) == 0 and not own.is_reset_by(mask, number)
-  prove every i in at..@layout.end_of(at) {
-    @layout.slots[i].with_settings(@wanted[i], mask, number) == @layout.slots[i].bits.with_settings(
-      @wanted[i],
-      wide.word_at(i - at, @layout.chip.width, mask),
-      wide.word_at(i - at, @layout.chip.width, number),
-    )
-  } by {
-    layout.parts_are_as_described(@layout, i, wide, @wanted[i], mask, number)
-  }
-
-  proof layout.bits_are_among_its_parts(@layout, at, wide, mask)
-  proof layout.bits_are_among_its_parts(@layout, at, wide, number)
+  proof wide_change_is_its_slots(self, wide, at, mask, number)
   @check_writable(at, mask)
   @change(at, mask, number)
   proof storing_keeps_the_rest(self, old self, wide, mask, number)
@@ -199,6 +184,34 @@ fn Cache.send_and_record(edit self, at: Size, mask: u64, number: u64) fails BusF
 }
 
 // Only claims use the rest.
+
+// A change to a wide value is the same change to its first slot's value, and has no side effect.
+proof fn wide_change_is_its_slots(cache: Cache, wide: Wide, at: Size, mask: u64, number: u64) {
+  require cache.layout.is_first_of(at, wide)
+
+  spec checked = cache.layout
+  spec own = checked.slots[at]
+  claim checked.find(own.register) == at and own.can_change_alone(mask)
+  claim own.disturbed_by(mask, number) == 0 and not own.is_reset_by(mask, number)
+  claim every i, was in cache.wanted {
+    cache.settings_after(:to_wide(wide, mask, number), i, was)
+      == cache.settings_after(:to_slot(at, mask, number), i, was)
+  } by {
+    if checked.has_part(at, i) {
+      prove checked.start_of(i) == at and checked.slots[i].offset == i - at
+      layout.parts_are_as_described(checked, i, wide, was, mask, number)
+      prove checked.bits_among(i, wide, mask) == wide.word_at(i - at, checked.chip.width, mask)
+      prove checked.bits_among(i, wide, number) == wide.word_at(i - at, checked.chip.width, number)
+    } else {
+      prove checked.bits_among(i, wide, mask) == 0 and checked.bits_among(i, wide, number) == 0
+      prove checked.slots[i].bits.with_settings(was, 0, 0) == was
+    }
+  }
+
+  bits.nothing_is_disturbed(own.bits, own.mask_from(mask), own.word_from(number))
+  layout.bits_are_among_its_parts(checked, at, wide, mask)
+  layout.bits_are_among_its_parts(checked, at, wide, number)
+}
 
 proof fn storing_keeps_the_rest(now: Cache, earlier: Cache, wide: Wide, mask: u64, number: u64) {
   require now.stored_change_since(earlier, :to_wide(wide, mask, number))

@@ -60,15 +60,8 @@ fn Cache.send_change(edit self, at: Size, mask: u64, number: u64) fails BusFaile
   claim @sent_the_change_once_since(old self, at, mask, number, is_done: succeeds)
   claim @cells()[at].writes == earlier.writes
     or (@cells()[at].writes == earlier.writes + 1 and @cells()[at].effects == asked)
-  claim every i in 0..@on_chip.size {
-    @layout.has_part(at, i) or @cells()[i].writes == (old self).cells()[i].writes
-  }
-
+  claim @touched_only_the_value_since(old self, at)
   claim @sent_only_the_wanted_or_asked_since(old self, :to_slot(at, mask, number))
-  claim every i in 0..@on_chip.size {
-    i == at or @cells()[i].effects == (old self).cells()[i].effects
-  }
-
   claim every i in @layout.start_of(at)..@layout.end_of(at) {
     (cell, was) = (@cells()[i], (old self).cells()[i])
     was.answers.size <= cell.answers.size
@@ -90,37 +83,69 @@ fn Cache.send_change(edit self, at: Size, mask: u64, number: u64) fails BusFaile
   }
 
   span = @layout.span(at)
+  words = @prepare_change(at, mask, number)
   proof layout.value_can_burst(@layout, at)
-  @wire.prepare_write(@layout.slots[span.start])
+  @send_words(span, words[..span.size()]) catch failure {
+    prove @cells()[at].effects == asked and @cells()[at].writes > earlier.writes
+    prove @touched_only_the_value_since(old self, at)
+    if @layout.slots[at].is_reset_by(mask, number) { @assume_nothing() }
+    fail failure
+  }
+}
+
+// Readies the chip for a change, reads any live bits that it has to keep, and returns its words.
+fn Cache.prepare_change(edit self, at: Size, mask: u64, number: u64) -> Words fails BusFailed {
+  require at < @layout.slots.size
+  spec own = (old @layout).slots[at]
+  spec start = (old @layout).start_of(at)
+  proved require not @is_asleep and @layout.slots[at].can_change_alone(mask)
+  claim before Bus.read(_, _) { not old @is_asleep }
+  claim before Bus.write(_, _) { not old @is_asleep }
+  claim if succeeds {
+    @wire.can_see(@layout.slots[start].register) and @wire.model().is_unlocked(own.group)
+  } else {
+    @wire.survives_power_cut()
+  }
+
+  claim every i in 0..@on_chip.size {
+    (cell, was) = (@cells()[i], (old self).cells()[i])
+    if @layout.has_part(at, i) and own.value.has_live_bits {
+      cell.word == was.word
+        and cell.writes == was.writes
+        and cell.sent == was.sent
+        and cell.effects == was.effects
+        and cell.answers.size >= was.answers.size
+    } else {
+      cell == was
+    }
+  }
+
+  claim if succeeds {
+    every i in start..@layout.end_of(at) {
+      (slot, word) = (@layout.slots[i], result[i - start])
+      slot.bits.quiet_word(word) == slot.with_settings(@wanted[i], mask, number)
+        and slot.bits.disturbed_by_write(word)
+          == if i == at { own.disturbed_by(mask, number) } else { 0 }
+    }
+  }
+
+  proof layout.value_can_burst(@layout, at)
+  @wire.prepare_write(@layout.slots[@layout.span(at).start])
   must_read = @layout.must_read_to_change(at, mask)
   prove not must_read or own.bits.disturbed_by_read() == 0 by {
     bits.nothing_is_disturbed(own.bits, 0, 0)
   }
 
   var words: Words = if must_read { @fetch(at) } else { [0; 64] }
-  prove every i in 0..@on_chip.size { @cells()[i].effects == (old self).cells()[i].effects }
   @layout.change_words(at, mask, number, cached: @wanted, edit words)
-  sent = words[..span.size()]
-  prove every i in span.start..span.end {
-    @layout.slots[i].bits.disturbed_by_write(sent[i - span.start])
+  prove every i in start..@layout.end_of(at) {
+    @layout.slots[i].bits.disturbed_by_write(words[i - start])
       == if i == at { own.disturbed_by(mask, number) } else { 0 }
   } by {
-    bits.nothing_is_disturbed(@layout.slots[i].bits, 0, sent[i - span.start])
+    bits.nothing_is_disturbed(@layout.slots[i].bits, 0, words[i - start])
   }
 
-  @send_words(span, sent) catch failure {
-    prove @cells()[at].effects == asked and @cells()[at].writes > earlier.writes
-    prove every i in 0..@on_chip.size {
-      i == at or @cells()[i].effects == (old self).cells()[i].effects
-    }
-
-    prove every i in 0..@on_chip.size {
-      @layout.has_part(at, i) or @cells()[i].writes == (old self).cells()[i].writes
-    }
-
-    if @layout.slots[at].is_reset_by(mask, number) { @assume_nothing() }
-    fail failure
-  }
+  words
 }
 
 // Makes the transfer that gives these slots the words of a change, or else their wanted words, so
@@ -189,6 +214,15 @@ spec fn Cache.sent_the_change_once_since(
   (cell, was) = (@cells()[at], earlier.cells()[at])
   word = @layout.slots[at].with_settings(earlier.wanted[at], mask, number)
   cell.was_written_once_since(was, word) or (not is_done and cell.writes == was.writes)
+}
+
+// Whether no other value has had a write since then, and no other slot a side effect.
+spec fn Cache.touched_only_the_value_since(self, earlier: Cache, at: Size) -> Bool {
+  @cells().size == earlier.cells().size and every i, cell in @cells() {
+    was = earlier.cells()[i]
+    (@layout.has_part(at, i) or cell.writes == was.writes)
+      and (i == at or cell.effects == was.effects)
+  }
 }
 
 // Whether the cache believes what it did of this slot, or else has sent the register something.

@@ -51,11 +51,13 @@ pub fn SlotSet.clear(edit self) {
   @members.clear()
 }
 
-pub fn SlotSet.retain(edit self, keep: pure fn(Size) -> Bool) {
+// Keeps only the slots in which the two lists of words differ.
+pub fn SlotSet.retain_differing(edit self, known: [u32?], words: [u32]) {
+  proved require known.size == @is_member.size and words.size == @is_member.size
   claim @is_member.size == (old @is_member).size
-  claim every at in @members { keep(at) }
+  claim every at in @members { known[at] != words[at] }
   claim every at in 0..@is_member.size {
-    if (old @is_member)[at] and keep(at) { @is_member[at] }
+    if (old @is_member)[at] and known[at] != words[at] { @is_member[at] }
   }
 
   if @is_empty() { return }
@@ -64,9 +66,12 @@ pub fn SlotSet.retain(edit self, keep: pure fn(Size) -> Bool) {
     invariant kept <= done and @members.size == (old @members).size
     invariant @is_member.size == (old @is_member).size
     invariant every i in done..@members.size { @members[i] == (old @members)[i] }
-    invariant every i in 0..kept { @members[i] < @is_member.size and keep(@members[i]) }
+    invariant every i in 0..kept {
+      @members[i] < @is_member.size and known[@members[i]] != words[@members[i]]
+    }
+
     invariant every at in 0..@is_member.size {
-      if (old @is_member)[at] and keep(at) { @is_member[at] }
+      if (old @is_member)[at] and known[at] != words[at] { @is_member[at] }
     }
 
     invariant every at in 0..@is_member.size {
@@ -74,7 +79,7 @@ pub fn SlotSet.retain(edit self, keep: pure fn(Size) -> Bool) {
     }
 
     at = @members[done]
-    if keep(at) {
+    if known[at] != words[at] {
       @members[kept] = at
       kept += 1
     } else {

@@ -10,7 +10,8 @@ test "a set of slots agrees with a plain Set, and lists each slot once" (steps: 
         _ = plain.add(at)
       }
       :retain_above(low) => {
-        slots.retain(at => at > low)
+        known = List.filled_by(6, at => some(if at > low { u32(1) } else { 0 }))
+        slots.retain_differing(known, [0; 6])
         plain.retain(at => at > low)
       }
       :pop => if slots.pop() is some(at) {
