@@ -218,4 +218,4 @@ NOTES.md has the rules that must always hold, and the finer ones that this page 
 | tests/ | The tests are filed by subject. model.tests is the comparison with a plain driver. |
 | demo/main.stet | This longer driver prints its transfers. Run it with `stet run demo/main.stet`. |
 
-Check a change with `stet prove --thorough` and `stet test --thorough --scripts`, which also runs the commands under "Try it". After you change a claim or a proof, run slow/release_drivers.sh as well. It releases this page's two examples and three more drivers, one of which makes every call, each as a separate program. That takes about a quarter of an hour.
+Check a change with `stet prove --thorough` and `stet test --thorough --scripts`, which also runs the commands under "Try it". After you change a claim or a proof, run slow/release_drivers.sh as well. It releases this page's two examples and three more drivers, one of which makes every call, each as a separate program. That takes about ten minutes.

@@ -80,11 +80,11 @@ fn Cache.send_bursts(edit self, planned: [Span], except: Spared) fails BusFailed
   }
 }
 
-// What can be spared is sent alone, so a burst is spared whole or not at all.
 fn Cache.is_burst_spared(self, burst: Span, spared: Spared) -> Bool {
   proved require @can_send(burst) and @can_spare(spared)
   claim every at in burst.start..burst.end { @is_spared(at, spared) == result }
 
+  // What can be spared is sent alone, so a burst is spared whole or not at all.
   proof layout.is_sent_alone(@layout, burst, if spared is :value(at) { some(at) } else { none })
   match spared {
     :nothing => false

@@ -53,10 +53,6 @@ proof fn burst_is_as_listed(
     }
   }
 
-  prove every i in start..end {
-    registers[i].bank == first.bank and registers[i].address == first.address + i - start
-  }
-
   prove every address in first.address..first.address + end - start {
     wire.has_register(checked.slots, first.bank, address)
   } by {
@@ -64,15 +60,6 @@ proof fn burst_is_as_listed(
   }
 
   burst_cuts_nothing(checked, slots[start], slots[end - 1], end - start)
-  prove every slot in checked.slots {
-    if is_in_burst(slot.register, first, end - start) {
-      registers[start + slot.register.address - first.address] == slot.register
-    }
-  } by {
-    prove checked.slots[slots[start + slot.register.address - first.address]].register.overlaps(
-      slot.register
-    )
-  }
 }
 
 // Each register that a burst reaches is listed once more by its end.
@@ -91,10 +78,6 @@ proof fn burst_is_counted(
       <= times_listed(slot.register, registers)
   } by {
     burst_is_as_listed(checked, registers, slots, start, end)
-    prove if is_in_burst(slot.register, registers[start], end - start) {
-      registers[start..end].has(slot.register)
-    }
-
     listings_add_up(slot.register, registers, start, end)
   }
 }
@@ -155,8 +138,6 @@ proof fn burst_is_handed_over(
   prove every i in start..end {
     now.cells()[slots[i]].answers[was.cells()[slots[i]].answers.size] == values[i]
   }
-
-  prove every i in start..end { now.is_fresh_answer(earlier, registers[i], values[i]) }
 }
 
 proof fn failed_burst_loses_nothing(

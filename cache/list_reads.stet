@@ -94,12 +94,10 @@ fn Cache.read_burst(
 
   proof burst_is_as_listed(@layout, registers, slots, start, end)
   @wire.read(registers[start], edit values[start..end]) catch failure {
-    prove values[..start] == (old values)[..start]
     proof failed_burst_loses_nothing(self, old self, earlier, registers, slots, values, start, end)
     fail failure
   }
 
-  prove values[..start] == (old values)[..start]
   proof burst_is_handed_over(self, old self, earlier, registers, slots, values, start, end)
 }
 

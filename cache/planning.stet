@@ -121,13 +121,4 @@ proof fn pending_values_are_unsettled(cache: Cache) {
       cache.is_value_unsettled(at) and cache.layout.slots[at].value.has_settings
     }
   }
-
-  prove every at in cache.pending.members { cache.layout.slots[at].value.has_settings }
-  prove every at in 0..cache.on_chip.size {
-    if cache.is_value_pending(at) { cache.is_value_unsettled(at) }
-  } by {
-    prove every part in cache.pending.members {
-      if cache.layout.has_part(part, at) { cache.is_value_unsettled(at) }
-    }
-  }
 }

@@ -86,7 +86,6 @@ fn Cache.send_change(edit self, at: Size, mask: u64, number: u64) fails BusFaile
   words = @prepare_change(at, mask, number)
   proof layout.value_can_burst(@layout, at)
   @send_words(span, words[..span.size()]) catch failure {
-    prove @cells()[at].effects == asked and @cells()[at].writes > earlier.writes
     prove @touched_only_the_value_since(old self, at)
     if @layout.slots[at].is_reset_by(mask, number) { @assume_nothing() }
     fail failure

@@ -63,17 +63,7 @@ pub fn SlotSet.retain_differing(edit self, known: [u32?], words: [u32]) {
   if @is_empty() { return }
   var kept = 0
   for done in 0..@members.size {
-    invariant kept <= done and @members.size == (old @members).size
-    invariant @is_member.size == (old @is_member).size
     invariant every i in done..@members.size { @members[i] == (old @members)[i] }
-    invariant every i in 0..kept {
-      @members[i] < @is_member.size and known[@members[i]] != words[@members[i]]
-    }
-
-    invariant every at in 0..@is_member.size {
-      if (old @is_member)[at] and known[at] != words[at] { @is_member[at] }
-    }
-
     invariant every at in 0..@is_member.size {
       not @is_member[at] or is_among(at, @members[..kept]) or is_among(at, (old @members)[done..])
     }

@@ -19,9 +19,9 @@ pub proof fn whole_write_is_a_change(layout: Layout, at: Size, cached: u32, valu
 
   claim slot.takes_whole_word(cached, value)
 
+  // The word's bits beyond the register's own do nothing, and its own replace every setting.
   bits.other_bits_do_nothing(slot.bits, cached, value)
   bits.whole_word_replaces_settings(slot.bits, cached, value)
-  prove slot.mask_from(u64.max_value()) == slot.bits.all() and slot.word_from(value) == value
 }
 
 pub proof fn parts_are_as_described(
