@@ -133,7 +133,7 @@ It's refused with a `BadJoin`, which names a register at fault, unless it has tw
 A `WideField` is any run of its bits that have one access, where bit 0 is the number's least significant. An ordinary `Field` in one of its registers works too, and moves the whole value. Reading, listing or writing one of those registers alone is refused with `:not_described`. To extract an ordinary field from a number that you've read, first turn it into a `WideField` with `wide.locate(field, chip)`.
 
 ## After a bus failure
-Any part of a failed transfer may have arrived, and a group may be left unlocked. **The usual cure is to call `flush` until it succeeds.** The chip then has all your settings, and is locked again. A write that failed isn't among those settings, so make it again if you still want it.
+Any part of a failed transfer may have arrived, and a group may be left unlocked. **The usual cure is to call `flush` until it succeeds.** The chip then has all your settings, and is locked again. That includes the changes that a failed flush was sending. But if a `write` or a `set` itself failed, its value wasn't kept, so make it again if you still want it.
 
 Until then, the cache *owes* the chip the writes that put it right. A write that failed is *taken back*, which means that its register gets its old settings again. After a failed reset or `rewrite_all`, a *repair* writes every setting. If you retry a write to an ordered register without a flush, the chip doesn't see the old value in between, except in a repair.
 
